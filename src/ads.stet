@@ -1,0 +1,90 @@
+// A job ad as its summary describes it, whichever service it came from.
+import time
+
+pub type Source = board | partner
+
+// Names one ad. The two services choose their ids separately, so an id alone isn't enough.
+pub data Key { source: Source, id: Text }
+
+pub type State = act | nsw | nt | qld | sa | tas | vic | wa
+
+// A region is a city or a district, such as Sydney. Agencies often leave the suburb out.
+pub data Place { state: State, region: Text, suburb: Text? = none }
+
+// A range of yearly pay, in cents.
+pub data Pay { low: Size, high: Size } where low <= high
+
+pub data Ad {
+  key: Key,
+  posted: time.Date,
+  closes: time.Date?,  // the last day that it's listed, or none if it has no end yet
+  advertiser: Text,
+  title: Text,
+  teaser: Text,
+  place: Place,
+  pay: Pay?,
+}
+
+fn Key.order(self) -> (Int, Str) { (Int(@source), @id) }
+
+// Has every field in it, so that two ads only tie if they're the same.
+data Order is Ordered {
+  key: (Int, Str),
+  posted: time.Date,
+  closes: (Bool, time.Date),
+  words: (Str, Str, Str),
+  place: (Int, Str, Bool, Str),
+  pay: (Bool, Int, Int),
+}
+
+fn Ad.order(self) -> Order {
+  Order {
+    key: @key.order(),
+    posted: @posted,
+    closes: (@closes is none, @closes else @posted),
+    words: (@advertiser, @title, @teaser),
+    place: (Int(@place.state), @place.region, @place.suburb is none, @place.suburb else ""),
+    pay: if @pay is some(pay) { (false, pay.low, pay.high) } else { (true, 0, 0) },
+  }
+}
+
+fn in_order(ads: [Ad]) -> List<Ad> { ads.sorted_by(ad => ad.order()) }
+
+// Returns each ad once, in the order of their keys. All later steps work from this list, which is
+// why the order of the pages can't matter to them.
+//
+// An ad that's edited while the pages are being read may come in two versions. The one that's kept
+// is chosen by what they say, and not by which came first.
+pub fn distinct(listed: [Ad]) -> List<Ad> {
+  claim every ad in listed { result.any(kept => kept.key == ad.key) }
+  claim every ad in result { listed.has(ad) }
+  claim every i in 1..result.size { result[i - 1].key.order() < result[i].key.order() }
+
+  var ads = in_order(listed)
+  ads.dedup_by(ad => ad.key)
+  ads
+}
+
+pub proof fn page_order_is_ignored(one_order: [Ad], another: [Ad]) {
+  require is_permutation(one_order, another)
+
+  claim distinct(one_order) == distinct(another)
+
+  first = in_order(one_order)
+  second = in_order(another)
+  prove is_permutation(first, second)
+  prove every i in 1..second.size {
+    second[i - 1].order() < second[i].order() or identical(second[i - 1], second[i])
+  } by {
+    only_the_same_ads_tie(second[i - 1], second[i])
+  }
+
+  permutation_sorted(first, second, (a, b) => a.order() < b.order())
+  prove identical(first, second)
+}
+
+proof fn only_the_same_ads_tie(a: Ad, b: Ad) {
+  claim a.order() < b.order() or b.order() < a.order() or identical(a, b)
+
+  prove a.order() < b.order() or b.order() < a.order() or a.order() == b.order()
+}
