@@ -20,3 +20,29 @@ pub fn sample(id: Str, title: Str = "Baker", advertiser: Str = "Acme", posted: I
     pay: none,
   }
 }
+
+pub const about_us = """
+  Acme is a proud family business that has served Australian communities for more than sixty years.
+  We offer paid parental leave, flexible hours, staff discounts and a friendly and supportive team.
+  We are an equal opportunity employer, and welcome applications from people of all backgrounds.
+  """
+
+pub const about_the_agency = """
+  Hunt Recruitment places talented people with leading employers across every state and territory.
+  Send your resume to our consultants today, or call for a confidential chat about your next move.
+  """
+
+pub const baking = """
+  You will shape and bake sourdough loaves from four each morning in our wood fired ovens.
+  Bring a trade certificate and at least two years spent working with long fermented doughs.
+  """
+
+pub const icing = """
+  Decorate wedding cakes to order, piping buttercream and modelling sugar flowers by hand.
+  Show us a portfolio of celebration designs that demonstrates patience and an eye for colour.
+  """
+
+pub const driving = """
+  Deliver chilled stock to cafes around the inner west, starting before dawn on weekdays.
+  A medium rigid licence and a clean driving record are both essential for this position.
+  """

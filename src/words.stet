@@ -19,22 +19,22 @@ pub fn split(text: Str) -> List<Text> {
 // Returns a form of a name that's the same however it's capitalized, spaced or punctuated.
 pub fn name_key(name: Str) -> Text { split(name).join("") }
 
-// Returns every run in a paragraph. One that's too short for a run, as a bullet point may be,
-// counts as a single run.
-pub fn runs(paragraph: Str) -> List<Run> {
-  words = split(paragraph)
+// `words` has the hash of each word.
+pub data Paragraph { words: List<u64>, runs: List<Run> }
+
+// Returns the paragraphs of a description. Every line break begins one.
+pub fn paragraphs(description: Str) -> List<Paragraph> {
+  lines = description.lines().map(line => split(line)).filter(words => not words.is_empty())
+  lines.map(words => Paragraph { words: words.map(word => xxh.xxh64(word)), runs: runs(words) })
+}
+
+// Returns every run of these words. If they're too few for one, as in a bullet point, they count as
+// a single run.
+pub fn runs(words: [Text]) -> List<Run> {
   if words.is_empty() { return [] }
 
   length = min(words.size, words_in_a_run)
-  List.filled_by(
-    words.size - length + 1,
-    start => xxh.xxh64(words[start..start + length].join(" ")),
-  )
-}
-
-// Returns the runs in each paragraph of a description. Every line break begins a paragraph.
-pub fn paragraphs(description: Str) -> List<List<Run>> {
-  description.lines().map(line => runs(line)).filter(paragraph => not paragraph.is_empty())
+  List.filled_by(words.size - length + 1, at => xxh.xxh64(words[at..at + length].join(" ")))
 }
 
 pub fn count_shared<T: Key>(a: Set<T>, b: Set<T>) -> Int { a.count(item => b.has(item)) }

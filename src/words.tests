@@ -11,16 +11,19 @@ test name_key {
   " ST  KILDA " => "stkilda"
 }
 
+fn runs_in(text: Str) -> List<Run> { runs(split(text)) }
+
 test "runs overlap, and are four words long" {
-  expect runs("a b c d e") == runs("a b c d") + runs("b c d e")
-  expect runs("a b c d") != runs("a b d c")
-  expect runs("ab c d e") != runs("a bc d e")
+  expect runs_in("a b c d e") == runs_in("a b c d") + runs_in("b c d e")
+  expect runs_in("a b c d") != runs_in("a b d c")
+  expect runs_in("ab c d e") != runs_in("a bc d e")
 }
 
 test "a short paragraph is one run, and a blank one is left out" {
-  expect paragraphs("About us\r\n\r\n* * *\none two three four five").map(p => p.size) == [1, 2]
+  expect paragraphs("About us\r\n\r\n* * *\none two three four five").map(p => p.runs.size)
+    == [1, 2]
 }
 
 test "case and punctuation don't change a run" {
-  expect runs("• Bake bread, cakes & pies.") == runs("bake BREAD cakes pies")
+  expect runs_in("• Bake bread, cakes & pies.") == runs_in("bake BREAD cakes pies")
 }

@@ -1,0 +1,81 @@
+// Compares what two ads say, apart from their advertisers' stock paragraphs.
+import ./words { Paragraph, Run }
+
+// Five runs are eight words in a row. Any two ads might share fewer, in headings and set phrases.
+const min_shared_runs = 5
+
+// An ad needs about a sentence that another lacks, before it's taken to say something different.
+const min_different_words = 10
+
+pub type Percent = Int where 0 <= it <= 100
+
+// What's left of a description once the stock is removed.
+pub type Wording { pub readonly runs: Set<Run>, paragraphs: List<List<u64>>, vocabulary: Set<u64> }
+
+// Half is enough, because a stock paragraph may have the job's title or place filled in.
+fn is_stock(paragraph: Paragraph, stock: Set<Run>) -> Bool {
+  2 * paragraph.runs.count(run => stock.has(run)) >= paragraph.runs.size
+}
+
+pub fn Wording.of(description: [Paragraph], stock: Set<Run>) -> Wording {
+  claim every run in result.runs { not stock.has(run) }
+  claim every run in result.runs {
+    any paragraph in description { paragraph.runs.has(run) }
+  }
+
+  own = description.filter(paragraph => not is_stock(paragraph, stock))
+  Wording {
+    runs: Set.of(own.flat_map(paragraph => paragraph.runs).filter(run => not stock.has(run))),
+    paragraphs: own.map(paragraph => paragraph.words),
+    vocabulary: Set.of(own.flat_map(paragraph => paragraph.words)),
+  }
+}
+
+// Returns how much of the shorter wording is in the longer one. An agency's copy often leaves parts
+// out or adds its own, so the longer one's size is ignored.
+pub fn Wording.similarity(self, other: Wording) -> Percent {
+  claim if result > 0 {
+    any run in @runs { other.runs.has(run) }
+  }
+
+  shared = words.count_shared(@runs, other.runs)
+  if shared < min_shared_runs { return 0 }
+
+  Percent(100 * shared / min(@runs.size, other.runs.size))
+}
+
+// True if each has paragraphs that the other lacks. For two ads from one advertiser, what they
+// share may then be stock that wasn't found, because it has only been seen under related titles.
+pub fn Wording.diverges_from(self, other: Wording) -> Bool {
+  @has_paragraphs_missing_from(other) and other.has_paragraphs_missing_from(self)
+}
+
+// A paragraph that was only edited isn't missing, so a quarter of its words have to be new.
+fn Wording.has_paragraphs_missing_from(self, other: Wording) -> Bool {
+  var different_words = 0
+  for paragraph in @paragraphs {
+    new_words = paragraph.count(word => not other.vocabulary.has(word))
+    if 4 * new_words >= paragraph.size { different_words += paragraph.size }
+  }
+
+  different_words >= min_different_words
+}
+
+// If all that two descriptions share is one advertiser's stock or the other's, they have no
+// similarity at all.
+pub proof fn stock_is_never_similar(
+  first: [Paragraph],
+  first_stock: Set<Run>,
+  second: [Paragraph],
+  second_stock: Set<Run>,
+) {
+  require every a in first, b in second {
+    every run in a.runs {
+      not b.runs.has(run) or first_stock.has(run) or second_stock.has(run)
+    }
+  }
+
+  claim if Wording.of(first, first_stock) returns one {
+    if Wording.of(second, second_stock) returns other { one.similarity(other) == 0 }
+  }
+}

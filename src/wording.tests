@@ -1,0 +1,55 @@
+import ./samples { about_the_agency, about_us, baking, icing }
+
+fn wording(text: Str, stock: Str = "") -> Wording {
+  stock_runs = words.paragraphs(stock).flat_map(paragraph => paragraph.runs)
+  Wording.of(words.paragraphs(text), Set.of(stock_runs))
+}
+
+test "a copy with paragraphs added or reordered has all of the original" {
+  reordered = baking.lines().reversed().join("\n")
+  expect wording(baking).similarity(wording("{about_the_agency}\n{reordered}")) == 100
+}
+
+test "a changed word costs the four runs that it's in" {
+  // There are 13 runs in the first paragraph, and 12 in the second.
+  expect wording(baking).similarity(wording(baking.replace("four", "five"))) == 100 * 21 / 25
+}
+
+test "stock paragraphs don't count" {
+  (first, second) = ("{about_us}\n{baking}", "{about_us}\n{icing}")
+  expect wording(first).similarity(wording(second)) > 50
+  expect wording(first, about_us).similarity(wording(second, about_us)) == 0
+  expect wording(about_us, about_us).similarity(wording(about_us, about_us)) == 0
+}
+
+test "a stock paragraph goes as a whole, with the words that were filled in" {
+  filled_in = about_us.replace("a friendly and", "a friendly baking and")
+  expect wording(filled_in, about_us).runs.is_empty()
+}
+
+test "stock inside a job's own paragraph is removed too" {
+  phrase = "an equal opportunity employer that welcomes people of all backgrounds"
+  (first, second) = ("{baking} {phrase}".replace("\n", " "), "{icing} {phrase}".replace("\n", " "))
+  expect wording(first).similarity(wording(second)) > 0
+  expect wording(first, phrase).similarity(wording(second)) == 0
+}
+
+test "seven words in a row are too few to go by, and eight are enough" {
+  expect wording("a b c d e f g").similarity(wording("a b c d e f g")) == 0
+  expect wording("a b c d e f g h").similarity(wording("a b c d e f g h")) == 100
+}
+
+fn diverge(first: Str, second: Str) -> Bool {
+  wording("{about_us}\n{first}").diverges_from(wording("{about_us}\n{second}"))
+}
+
+test "ads with different duties diverge" { expect diverge(baking, icing) }
+
+test "edits, additions and short notes don't make ads diverge" {
+  expect not diverge(baking, baking.replace("four", "five").replace("two years", "six months"))
+  expect not diverge(baking, "{baking}\n{icing}")
+  expect not diverge(
+    "{baking}\nCall Anna by 3 May",
+    "{baking}\nPrevious applicants needn't reapply",
+  )
+}
