@@ -1,0 +1,68 @@
+// What an ad's summary says, in the form that it's compared in, and the rules on place, pay and
+// dates that two ads for one vacancy have to meet.
+import time
+import ./ads { Ad, Pay, State }
+import ./titles { Title }
+import ./words { Run }
+
+// The most days that there may be from an ad's last day to the day that it's reposted.
+pub type Gap = Size
+
+pub data Summary {
+  advertiser: Text,
+  title: Title,
+  teaser: Set<Run>,
+  region: (State, Text),
+  suburb: Text?,
+  pay: Pay?,
+  posted: time.Date,
+  closes: time.Date?,
+}
+
+pub fn Summary.of(ad: Ad) -> Summary {
+  suburb = words.name_key(ad.place.suburb else "")
+  Summary {
+    advertiser: advertiser_key(ad.advertiser),
+    title: Title.of(ad.title),
+    teaser: Set.of(words.runs(words.split(ad.teaser))),
+    region: (ad.place.state, words.name_key(ad.place.region)),
+    suburb: if suburb.is_empty() { none } else { suburb },
+    pay: ad.pay,
+    posted: ad.posted,
+    closes: ad.closes,
+  }
+}
+
+const company_words: List<Text> = ["the", "pty", "ltd", "limited", "inc"]
+
+// One service may say "Acme" where the other says "ACME Pty. Ltd."
+fn advertiser_key(name: Str) -> Text {
+  words.split(name).filter(word => not company_words.has(word)).join("")
+}
+
+// True unless the place, the pay or the dates show that the ads are for different vacancies.
+pub fn Summary.fits(self, other: Summary, gap: Gap) -> Bool {
+  @region == other.region
+    and suburbs_agree(@suburb, other.suburb)
+    and pay_agrees(@pay, other.pay)
+    and @is_posted_in_time(other, gap)
+    and other.is_posted_in_time(self, gap)
+}
+
+pub fn suburbs_agree(a: Text?, b: Text?) -> Bool { a is none or b is none or a == b }
+
+// The ranges may be a tenth apart, since a job that's hard to fill is often reposted with a rise.
+fn pay_agrees(a: Pay?, b: Pay?) -> Bool {
+  (some(one), some(other)) = (a, b) else return true
+  10 * max(one.low, other.low) <= 11 * min(one.high, other.high)
+}
+
+fn Summary.is_posted_in_time(self, other: Summary, gap: Gap) -> Bool {
+  closes = other.closes else return true
+  time.days_between(closes, @posted) <= gap
+}
+
+// True if more than half of the shorter teaser is in the longer one.
+pub fn Summary.has_teaser_like(self, other: Summary) -> Bool {
+  2 * words.count_shared(@teaser, other.teaser) > min(@teaser.size, other.teaser.size)
+}
