@@ -1,0 +1,52 @@
+// Decides from their descriptions which of the likely duplicates are for the same vacancy.
+import ./likely { Pair }
+import ./stock { Usage }
+import ./summaries { Summary }
+import ./wording { Percent, Wording }
+import ./words { Paragraph }
+
+// At 0, ads would match with no wording in common.
+pub type Threshold = Int where 1 <= it <= 100
+
+// Returns the pairs whose wording matches, with the most similar first. `descriptions` has those
+// that were read, by the ad's position. An ad that wasn't read matches nothing.
+pub fn links(
+  ads: [Summary],
+  likely_pairs: [Pair],
+  descriptions: Map<Size, Text>,
+  min_similarity: Threshold,
+) -> List<Pair> {
+  wordings = own_wordings(ads, descriptions)
+
+  var matches = List<(Percent, Pair)>()
+  for pair in likely_pairs {
+    first = wordings.get(pair.first) else continue
+    second = wordings.get(pair.second) else continue
+    similarity = first.similarity(second)
+    if similarity < min_similarity { continue }
+
+    has_one_advertiser = ads[pair.first].advertiser == ads[pair.second].advertiser
+    if has_one_advertiser and first.diverges_from(second) { continue }
+
+    matches.push((similarity, pair))
+  }
+
+  matches.sort_by(((similarity, pair)) => (-similarity, pair.first, pair.second))
+  matches.map(((_, pair)) => pair)
+}
+
+// Removes from each description the stock of its own advertiser.
+fn own_wordings(ads: [Summary], descriptions: Map<Size, Text>) -> Map<Size, Wording> {
+  var wordings = Map<Size, Wording>()
+  for _, positions in descriptions.keys().group_by(ad => ads[ad].advertiser) {
+    texts = positions.map(ad => (ad, words.paragraphs(descriptions[ad])))
+    stock_runs = stock.find(texts.map(((ad, text)) => usage(ads[ad], text)))
+    for (ad, text) in texts { wordings[ad] = Wording.of(text, stock_runs) }
+  }
+
+  wordings
+}
+
+fn usage(ad: Summary, description: [Paragraph]) -> Usage {
+  Usage { title: ad.title, runs: description.flat_map(paragraph => paragraph.runs) }
+}
