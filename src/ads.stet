@@ -23,7 +23,7 @@ pub data Ad {
   teaser: Text,
   place: Place,
   pay: Pay?,
-}
+} where posted <= (closes else posted)
 
 fn Key.order(self) -> (Int, Str) { (Int(@source), @id) }
 

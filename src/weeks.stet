@@ -1,0 +1,73 @@
+// Counts the new and continuing vacancies in each week.
+import time
+import ./ads { Ad }
+
+// One opening, and all the ads for it.
+pub data Vacancy { ads: List<Ad> } where not ads.is_empty()
+
+// The days from `first` to `last`, including both.
+pub data Period { first: time.Date, last: time.Date } where first <= last
+
+// Returns the weeks, Monday to Sunday, that the period touches. It returns none if one of them
+// isn't wholly in the calendar.
+pub fn Period.whole_weeks(self) -> Period? {
+  first = try @first.plus_days(1 - @first.weekday())
+  last = try @last.plus_days(7 - @last.weekday())
+  Period { first, last }
+}
+
+pub fn Period.has_listing_of(self, ad: Ad) -> Bool {
+  ad.posted <= @last and (ad.closes else @last) >= @first
+}
+
+// A vacancy is `unlisted` in a period when none of its ads is up, as it is between two of them.
+pub type Status = new | continuing | unlisted
+
+pub fn Vacancy.status(self, period: Period) -> Status {
+  // A vacancy is new when its first ad is posted, and a repost never makes it new again.
+  claim (result == :new)
+    == (@ads.all(ad => ad.posted >= period.first) and @ads.any(ad => ad.posted <= period.last))
+
+  // After that, it's continuing whenever one of its ads is up.
+  claim (result == :continuing)
+    == (@ads.any(ad => ad.posted < period.first)
+      and @ads.any(
+        ad => ad.posted <= period.last and not (ad.closes is some(day) and day < period.first)
+      ))
+
+  if period.first <= @first_ad().posted <= period.last { return :new }
+  if @ads.any(ad => period.has_listing_of(ad)) { :continuing } else { :unlisted }
+}
+
+pub fn Vacancy.first_ad(self) -> read Ad {
+  @ads.min_by(ad => ad.posted) else panic("a vacancy has an ad")
+}
+
+// No vacancy is counted as new twice.
+pub proof fn is_new_only_once(vacancy: Vacancy, earlier: Period, later: Period) {
+  require earlier.last < later.first
+
+  claim vacancy.status(earlier) != :new or vacancy.status(later) != :new
+}
+
+pub data Counts { period: Period, new: Int, continuing: Int, ads: Int }
+
+pub fn count(vacancies: [Vacancy], period: Period) -> Counts {
+  claim result.period == period
+  claim result.new == vacancies.count(vacancy => vacancy.status(period) == :new)
+  claim result.continuing == vacancies.count(vacancy => vacancy.status(period) == :continuing)
+
+  Counts {
+    period,
+    new: vacancies.count(vacancy => vacancy.status(period) == :new),
+    continuing: vacancies.count(vacancy => vacancy.status(period) == :continuing),
+    ads: vacancies.sum(vacancy => vacancy.ads.count(ad => period.has_listing_of(ad))),
+  }
+}
+
+// Returns the counts for each seven days of a period of whole weeks.
+pub fn count_weekly(vacancies: [Vacancy], weeks: Period) -> List<Counts> {
+  weeks.first.through(weeks.last).chunks(7).map(days => {
+    count(vacancies, Period { first: days[0], last: days[days.size - 1] })
+  })
+}
