@@ -39,3 +39,10 @@ pub fn pairs(ads: [Summary], gap: Gap) -> List<Pair> {
 
   found
 }
+
+// Returns the ads that are in any of these pairs.
+pub fn ads_in(some_pairs: [Pair]) -> Set<Size> {
+  var ads = Set<Size>()
+  for pair in some_pairs { ads.extend([pair.first, pair.second]) }
+  ads
+}
