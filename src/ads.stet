@@ -58,11 +58,25 @@ fn in_order(ads: [Ad]) -> List<Ad> { ads.sorted_by(ad => ad.order()) }
 pub fn distinct(listed: [Ad]) -> List<Ad> {
   claim every ad in listed { result.any(kept => kept.key == ad.key) }
   claim every ad in result { listed.has(ad) }
-  claim every i in 1..result.size { result[i - 1].key.order() < result[i].key.order() }
+  claim every a in 0..result.size, b in 0..a { result[a].key != result[b].key }
 
-  var ads = in_order(listed)
-  ads.dedup_by(ad => ad.key)
-  ads
+  one_for_each_key(in_order(listed))
+}
+
+fn one_for_each_key(ads: [Ad]) -> List<Ad> {
+  claim every ad in ads { result.any(kept => kept.key == ad.key) }
+  claim every ad in result { ads.has(ad) }
+  claim every a in 0..result.size, b in 0..a { result[a].key != result[b].key }
+
+  var kept = List<Ad>(), seen = Set<Key>()
+  for ad in ads {
+    if seen.has(ad.key) { continue }
+
+    seen.add(ad.key)
+    kept.push(ad)
+  }
+
+  kept
 }
 
 pub proof fn page_order_is_ignored(one_order: [Ad], another: [Ad]) {

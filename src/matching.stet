@@ -8,6 +8,10 @@ import ./words { Paragraph }
 // At 0, ads would match with no wording in common.
 pub type Threshold = Int where 1 <= it <= 100
 
+// Well under half, because stock can't be found for an advertiser that has only one job, and it's
+// often half of an ad.
+pub const default_threshold: Threshold = 40
+
 // Returns the pairs whose wording matches, with the most similar first. `descriptions` has those
 // that were read, by the ad's position. An ad that wasn't read matches nothing.
 pub fn links(
