@@ -6,10 +6,8 @@ pub type Source = board | partner
 // Names one ad. The two services choose their ids separately, so an id alone isn't enough.
 pub data Key { source: Source, id: Text }
 
-pub type State = act | nsw | nt | qld | sa | tas | vic | wa
-
 // A region is a city or a district, such as Sydney. Agencies often leave the suburb out.
-pub data Place { state: State, region: Text, suburb: Text? = none }
+pub data Place { state: Text, region: Text, suburb: Text? = none }
 
 // A range of yearly pay, in cents.
 pub data Pay { low: Size, high: Size } where low <= high
@@ -33,7 +31,7 @@ data Order is Ordered {
   posted: time.Date,
   closes: (Bool, time.Date),
   words: (Str, Str, Str),
-  place: (Int, Str, Bool, Str),
+  place: (Str, Str, Bool, Str),
   pay: (Bool, Int, Int),
 }
 
@@ -43,7 +41,7 @@ fn Ad.order(self) -> Order {
     posted: @posted,
     closes: (@closes is none, @closes else @posted),
     words: (@advertiser, @title, @teaser),
-    place: (Int(@place.state), @place.region, @place.suburb is none, @place.suburb else ""),
+    place: (@place.state, @place.region, @place.suburb is none, @place.suburb else ""),
     pay: if @pay is some(pay) { (false, pay.low, pay.high) } else { (true, 0, 0) },
   }
 }

@@ -1,5 +1,4 @@
 // Picks out the pairs of ads whose summaries make them likely duplicates.
-import ./ads { State }
 import ./summaries { Gap, Summary }
 import ./words { Run }
 
@@ -21,7 +20,7 @@ fn clues(summary: Summary) -> List<Clue> {
 
 // Returns each likely pair once. An ad is only compared with those in its region that share a clue.
 pub fn pairs(ads: [Summary], gap: Gap) -> List<Pair> {
-  var found = List<Pair>(), ads_by_clue = Map<((State, Text), Clue), List<Size>>()
+  var found = List<Pair>(), ads_by_clue = Map<((Text, Text), Clue), List<Size>>()
   var last_compared_with = List<Size?>.filled(ads.size, none)
   for second, ad in ads {
     for clue in clues(ad) {

@@ -33,7 +33,7 @@ table Phrase | text: Str {
 data Draft { title: Phrase, teaser: Phrase, is_in_perth: Bool, posted: u8 }
 
 fn Draft.ad(self) -> Ad {
-  place = Place { state: :wa, region: if @is_in_perth { "Perth" } else { "Pilbara" } }
+  place = Place { state: "WA", region: if @is_in_perth { "Perth" } else { "Pilbara" } }
   Ad { ..sample("a", @title.text, posted: @posted / 4), teaser: @teaser.text, place }
 }
 

@@ -16,7 +16,7 @@ pub fn sample(id: Str, title: Str = "Baker", advertiser: Str = "Acme", posted: I
     advertiser,
     title,
     teaser: "",
-    place: Place { state: :nsw, region: "Sydney" },
+    place: Place { state: "NSW", region: "Sydney" },
     pay: none,
   }
 }

@@ -1,7 +1,7 @@
 // What an ad's summary says, in the form that it's compared in, and the rules on place, pay and
 // dates that two ads for one vacancy have to meet.
 import time
-import ./ads { Ad, Pay, State }
+import ./ads { Ad, Pay }
 import ./titles { Title }
 import ./words { Run }
 
@@ -12,7 +12,7 @@ pub data Summary {
   advertiser: Text,
   title: Title,
   teaser: Set<Run>,
-  region: (State, Text),
+  region: (Text, Text),
   suburb: Text?,
   pay: Pay?,
   posted: time.Date,
@@ -25,7 +25,7 @@ pub fn Summary.of(ad: Ad) -> Summary {
     advertiser: advertiser_key(ad.advertiser),
     title: Title.of(ad.title),
     teaser: Set.of(words.runs(words.split(ad.teaser))),
-    region: (ad.place.state, words.name_key(ad.place.region)),
+    region: (words.name_key(ad.place.state), words.name_key(ad.place.region)),
     suburb: if suburb.is_empty() { none } else { suburb },
     pay: ad.pay,
     posted: ad.posted,

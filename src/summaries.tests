@@ -23,8 +23,8 @@ test "an ad with no end overlaps all later ones" {
   expect not fit(Ad { ..sample("a", posted: 37), closes: none }, sample("b"))
 }
 
-fn fits_st_kilda(state: State, region: Text, suburb: Text?) -> Bool {
-  st_kilda = Place { state: :vic, region: "Melbourne", suburb: "St Kilda" }
+fn fits_st_kilda(state: Text, region: Text, suburb: Text?) -> Bool {
+  st_kilda = Place { state: "VIC", region: "Melbourne", suburb: "St Kilda" }
   fit(
     Ad { ..sample("a"), place: st_kilda },
     Ad { ..sample("b"), place: Place { state, region, suburb } },
@@ -32,12 +32,12 @@ fn fits_st_kilda(state: State, region: Text, suburb: Text?) -> Bool {
 }
 
 test fits_st_kilda {
-  :vic, "MELBOURNE", "St. Kilda" => true
-  :vic, "Melbourne", none        => true
-  :vic, "Melbourne", " "         => true
-  :vic, "Melbourne", "Richmond"  => false
-  :vic, "Geelong", none          => false
-  :sa, "Melbourne", "St Kilda"   => false
+  "VIC", "MELBOURNE", "St. Kilda" => true
+  "VIC", "Melbourne", none        => true
+  "VIC", "Melbourne", " "         => true
+  "VIC", "Melbourne", "Richmond"  => false
+  "VIC", "Geelong", none          => false
+  "SA", "Melbourne", "St Kilda"   => false
 }
 
 fn fits_100_to_200(pay: Pay?) -> Bool {
