@@ -1,0 +1,22 @@
+fn yearly(text: Str) -> Pay? { json.decode<Salary>(text).yearly() }
+
+test yearly {
+  `{"min":70000,"max":80000,"per":"year"}` => Pay { low: 7_000_000, high: 8_000_000 }
+  `{"min":35.50,"per":"hour"}`             => Pay { low: 7_014_800, high: 7_014_800 }
+  `{"min":0,"max":500,"per":"day"}`        => Pay { low: 0, high: 13_000_000 }
+  `{"min":0,"per":"year"}`                 => none
+}
+
+test "pay that makes no sense is refused" {
+  bad = each(
+    `{"min":2,"max":1,"per":"year"}`,
+    `{"min":-1,"per":"year"}`,
+    `{"min":1e15,"per":"hour"}`,
+    `{"min":1,"per":"loaf"}`,
+  )
+  expect yearly(bad) fails json.Error { .. }
+}
+
+test "any salary can be made yearly" (salary: Salary) {
+  expect (salary.yearly() is none) == ((salary.max else salary.min) == 0)
+}
