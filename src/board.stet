@@ -1,0 +1,67 @@
+// The analysts' own job board, whose pages are numbered. README.md describes its API.
+import error
+import json { Json }
+import time
+import web
+import ./ads { Ad, Key, Place }
+import ./salary { Salary }
+import ./service { Rate, Service }
+import ./weeks { Period }
+
+pub type Board { api: Service }
+
+pub fn Board.from_env(rate: Rate) -> Board {
+  Board { api: Service(rate, () => web.from_env(url: "BOARD_URL", bearer: "BOARD_TOKEN")) }
+}
+
+data Page is Json { ads: List<Listing>, total_pages: Size, total_ads: Size }
+
+data Listing is Json {
+  id: Text,
+  title: Text,
+  advertiser: Text,
+  teaser: Text = "",
+  location: Location,
+  salary: Salary?,
+  posted: time.Date,
+  closes: time.Date?,
+} where posted <= (closes else posted), "it closes before it's posted"
+
+data Location is Json { state: Text, region: Text, suburb: Text? }
+
+fn Listing.ad(self) -> Ad {
+  Ad {
+    key: Key { source: :board, id: @id },
+    posted: @posted,
+    closes: @closes,
+    advertiser: @advertiser,
+    title: @title,
+    teaser: @teaser,
+    place: Place { state: @location.state, region: @location.region, suburb: @location.suburb },
+    pay: @salary?.yearly(),
+  }
+}
+
+data Detail is Json { description: Text }
+
+// Returns the ads that were up on any day of the period. An ad may be there more than once.
+pub fn Board.list(self, period: Period) -> List<Ad> {
+  var listed = List<Ad>(), ids = Set<Text>(), number = 1
+  loop {
+    page = @api.pages.get_json<Page>("/ads?from={period.first}&to={period.last}&page={number}")
+    for listing in page.ads {
+      ids.add(listing.id)
+      listed.push(listing.ad())
+    }
+
+    if number >= page.total_pages or page.ads.is_empty() {
+      // An ad can move to a page that has been read, if the list changes meanwhile.
+      if ids.size >= page.total_ads { return listed }
+      fail error.new(502, "its pages had only {ids.size} of its {page.total_ads} ads")
+    }
+
+    number += 1
+  }
+}
+
+pub fn Board.description(self, id: Str) -> Text? { @api.detail<Detail>("/ads/{id}")?.description }

@@ -1,0 +1,62 @@
+import ./samples { day, sample }
+
+const period = Period { first: day(0), last: day(6) }
+
+fn test_board() -> Board {
+  Board { api: Service(60, () => web.Client { site: web.site("https://board.example") }) }
+}
+
+fn page(ids: [Str], total_pages: Int, total_ads: Int) -> web.SendResult {
+  listings = ids.map(id => {
+    `{"id":"ID","title":"Baker","advertiser":"Acme","location":{"state":"NSW","region":"Sydney"},`.replace(
+      "ID",
+      id,
+    ) + `"posted":"2026-11-02","closes":"2026-11-08"}`
+  })
+
+  totals = json.object().put("total_pages", total_pages).put("total_ads", total_ads)
+  web.reply(200, totals.raw_list("ads", listings).finish())
+}
+
+test "every page is read" {
+  var http = web.FakeHttp { replies: [page(["a", "b"], 2, 3), page(["c"], 2, 3)] }
+  with Http = edit http {
+    expect test_board().list(period) == [sample("a"), sample("b"), sample("c")]
+  }
+
+  expect http.sent.map(call => call.url)
+    == [1, 2].map(n => "https://board.example/ads?from=2026-11-02&to=2026-11-08&page={n}")
+}
+
+test "an empty list may have no pages" with Http = web.FakeHttp { replies: [page([], 0, 0)] } {
+  expect test_board().list(period).is_empty()
+}
+
+test "a list with ads missing is refused" {
+  second = each(page(["b"], 2, 3), page([], 9, 3))
+  with Http = web.FakeHttp { replies: [page(["a", "b"], 2, 3), second] } {
+    expect test_board().list(period) fails error.Error {
+      reason: "its pages had only 2 of its 3 ads",
+      ..,
+    }
+  }
+}
+
+test "a withdrawn ad has no description" {
+  with Http = web.FakeHttp { replies: [web.reply(each(404, 410))] } {
+    expect test_board().description("a") is none
+  }
+}
+
+test "a detail request is tried again after an error that may pass, and fails after any other" {
+  replies = [
+    web.reply(429),
+    web.reply(500),
+    web.reply(200, `{"description":"Bake"}`),
+    web.reply(403),
+  ]
+  with Http = web.FakeHttp { replies } {
+    expect test_board().description("a") == "Bake"
+    expect test_board().description("a") fails error.Error { code: "403", .. }
+  }
+}
