@@ -1,0 +1,59 @@
+// Writes the weekly counts, and the ads under each vacancy.
+import unicode
+import ./ads { Ad, Place }
+import ./weeks { Counts, Period, Status, Vacancy }
+
+pub type Report { period: Period, weekly: List<Counts>, vacancies: List<Vacancy>, unread: Int }
+
+// `unread` is the number of likely duplicates whose descriptions weren't read.
+pub fn Report.new(period: Period, take vacancies: List<Vacancy>, unread: Int) -> Report {
+  var by_date = vacancies.map(vacancy => Vacancy { ads: vacancy.ads.sorted_by(ad => ad.posted) })
+  by_date.sort_by(vacancy => vacancy.first_ad().posted)
+  weekly = weeks.count_weekly(by_date, period)
+  Report { period, weekly, vacancies: by_date, unread }
+}
+
+// Says why the counts can't be fully trusted, if they can't.
+pub fn Report.warning(self) -> Text? {
+  if @unread == 0 { return none }
+
+  "The counts may be too high: the wording of {@unread.with_noun("likely duplicate", "likely duplicates")} wasn't read."
+}
+
+pub fn Report.text(self) -> Text {
+  var text = weekly_table(@weekly)
+  if @warning() is some(warning) { text.add("\n{warning}\n") }
+
+  for at, vacancy in @vacancies {
+    text.add("\nVacancy {at + 1}: {describe(vacancy.status(@period))}\n")
+    text.add(unicode.format_table(vacancy.ads.map(ad => row(ad)), []))
+  }
+
+  text
+}
+
+fn weekly_table(weekly: [Counts]) -> Text {
+  var rows: List<List<Text>> = [["Week of", "New", "Continuing", "Ads"]]
+  for week in weekly {
+    rows.push(["{week.period.first}", "{week.new}", "{week.continuing}", "{week.ads}"])
+  }
+
+  unicode.format_table(rows, [:left, :right, :right, :right])
+}
+
+table describe(status: Status) -> Str {
+  :new        => "new"
+  :continuing => "continuing"
+  :unlisted   => "not listed in these weeks"
+}
+
+// The empty first cell indents the row.
+fn row(ad: Ad) -> List<Text> {
+  dates = if ad.closes is some(closes) { "{ad.posted} to {closes}" } else { "{ad.posted} onward" }
+  ["", "{ad.key.source.name}/{ad.key.id}", dates, ad.advertiser, ad.title, place_name(ad.place)]
+}
+
+fn place_name(place: Place) -> Text {
+  region = "{place.region} {place.state}"
+  if place.suburb is some(suburb) and not suburb.is_blank() { "{suburb}, {region}" } else { region }
+}

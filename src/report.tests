@@ -1,0 +1,42 @@
+import ./ads { Key }
+import ./samples { day, sample }
+
+const fortnight = Period { first: day(0), last: day(13) }
+
+fn example(unread: Int) -> Report {
+  agencys = Ad {
+    ..sample("p7", "Artisan Baker", "Hunt", posted: 8),
+    key: Key { source: :partner, id: "p7" },
+    closes: none,
+    place: Place { state: "NSW", region: "Sydney", suburb: "Bondi" },
+  }
+
+  old_ad = sample("c", "Cook", posted: -20)
+  Report(fortnight, [Vacancy { ads: [agencys, sample("a")] }, Vacancy { ads: [old_ad] }], unread)
+}
+
+test "the counts come first, and then the vacancies and their ads by date" {
+  expect example(0).text() == """
+    Week of     New  Continuing  Ads
+    2026-11-02    1           0    1
+    2026-11-09    0           1    1
+
+    Vacancy 1: not listed in these weeks
+      board/c  2026-10-13 to 2026-10-19  Acme  Cook  Sydney NSW
+
+    Vacancy 2: new
+      board/a     2026-11-02 to 2026-11-08  Acme  Baker          Sydney NSW
+      partner/p7  2026-11-10 onward         Hunt  Artisan Baker  Bondi, Sydney NSW
+
+    """
+}
+
+test "unread duplicates are mentioned under the counts" {
+  expect example(2).text().lines()[4]
+    == "The counts may be too high: the wording of 2 likely duplicates wasn't read."
+}
+
+test "an ad can't add lines to the report, or send escapes to the terminal" {
+  report = Report(fortnight, [Vacancy { ads: [sample("a", "x\nVacancy 9\u{1b}[2J")] }], 0)
+  expect report.text().contains("x\u{fffd}Vacancy 9\u{fffd}[2J")
+}
