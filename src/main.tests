@@ -164,3 +164,81 @@ test "a repost that's one day past the gap is a new vacancy" {
     expect three_weeks("--gap 29").stdout.lines()[1] == "2026-11-02    2           0    3"
   })
 }
+
+test "detail requests stay under the rate, and pages aren't held up by it" {
+  with_services(() => {
+    start = Clock.now()
+    expect three_weeks("--rate 2").stdout == whole_report
+
+    times = Peers.reads.filter(read => read.peer == "board").map(read => read.at)
+    expect times.size == 5 and times[1] - start < 10s
+    for at in 2..times.size { expect times[at] - times[at - 2] >= 1m }
+  })
+}
+
+test "a short budget is kept to, and the report says what it cost" {
+  with_services(() => {
+    run = three_weeks("--max-details 4")
+    warning = "Some vacancies may be counted twice: the wording of 2 likely duplicates wasn't read."
+    expect Peers.reads.map(read => read.route[2]).sorted() == ["bread1", "bread2", "van1", "van2"]
+    expect run.exit_code == 0 and run.stdout.contains(warning) and run.stderr.contains(warning)
+  })
+}
+
+test "a withdrawn ad is a vacancy of its own, and the report says that it wasn't read" {
+  with_services(() => {
+    set_peer_behavior("board", Behavior { path: "/ads/bread2", response: :status(404) })
+    run = three_weeks()
+    expect run.exit_code == 0 and run.stdout.contains("1 likely duplicate wasn't read")
+    expect run.stdout.contains(": new\n  board/bread2  ")
+  })
+}
+
+test "if a service fails, it's named and no counts are printed" {
+  (peer, path) = each(
+    ("board", "/ads"),
+    ("board", "/ads/cakes"),
+    ("partner", "/listings"),
+    ("partner", "/listings/bread3"),
+  )
+  behavior = each(
+    Behavior { path, response: :status(401) },
+    Behavior { path, response: :status(503) },
+    Behavior { path, response: :stall },
+    Behavior { path, body: "<html>" },
+    Behavior { path, body: "\{}" },
+  )
+  with_services(() => {
+    set_peer_behavior(peer, behavior)
+    run = three_weeks()
+    expect run.exit_code == 3 and run.stdout == ""
+    expect run.stderr.contains("vacancies: can't read the {peer}: ")
+  })
+}
+
+test "whatever goes wrong with the calls, the report is whole or there's none" {
+  with_services(() => {
+    set_peer("board", :flaky(20))
+    set_peer("partner", :flaky(20))
+    run = simulate(() => three_weeks())
+    expect run.stdout == if run.exit_code == 0 { whole_report } else { "" }
+  })
+}
+
+test "wrong options and settings are refused before any call" {
+  command = each(
+    "--from 2026-11-04",
+    "--from 2026-11-04 --to 2026-11-03",
+    "--from 2026-02-30 --to 2026-11-04",
+    "--from 2026-11-04 --to 9999-12-31",
+    "--from 2026-11-04 --to 2026-11-04 --gap 9999999",
+    "--from 2026-11-04 --to 2026-11-04 --gap -1",
+    "--from 2026-11-04 --to 2026-11-04 --similarity 0",
+    "--from 2026-11-04 --to 2026-11-04 --rate 0",
+    "PARTNER_TOKEN= --from 2026-11-04 --to 2026-11-04",
+  )
+  with_services(() => {
+    since = checkpoint()
+    expect run_command(command).exit_code == 2 and since.outgoing_calls("GET").is_empty()
+  })
+}

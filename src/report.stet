@@ -17,7 +17,8 @@ pub fn Report.new(period: Period, take vacancies: List<Vacancy>, unread: Int) ->
 pub fn Report.warning(self) -> Text? {
   if @unread == 0 { return none }
 
-  "The counts may be too high: the wording of {@unread.with_noun("likely duplicate", "likely duplicates")} wasn't read."
+  unread = @unread.with_noun("likely duplicate", "likely duplicates")
+  "Some vacancies may be counted twice: the wording of {unread} wasn't read."
 }
 
 pub fn Report.text(self) -> Text {

@@ -33,7 +33,7 @@ test "the counts come first, and then the vacancies and their ads by date" {
 
 test "unread duplicates are mentioned under the counts" {
   expect example(2).text().lines()[4]
-    == "The counts may be too high: the wording of 2 likely duplicates wasn't read."
+    == "Some vacancies may be counted twice: the wording of 2 likely duplicates wasn't read."
 }
 
 test "an ad can't add lines to the report, or send escapes to the terminal" {
