@@ -6,6 +6,7 @@ import cli
 import io
 import system
 import time
+import ./json_report
 import ./matching { Threshold }
 import ./report { Report }
 import ./service { Rate }
@@ -23,6 +24,7 @@ data Options is cli.Cli {
   similarity: Threshold = matching.default_threshold,  // the percentage of wording that must match
   rate: Rate = 60,  // the most detail requests in a minute, to each service
   max_details: Size?,  // the most ads to read in full
+  json: Bool,  // print JSON in place of tables
 } where from <= to, "--from is after --to"
 
 // The ways that a run can fail. Each one holds the message for the user.
@@ -57,7 +59,8 @@ fn run(options: Options) {
     fail Failure.service_failed("can't read the {e.source}: {e.cause}")
   }
 
-  io.write_stdout(findings.text()) catch e { fail Failure.output_lost("output was lost: {e}") }
+  output = if options.json { json_report.text(findings) } else { findings.text() }
+  io.write_stdout(output) catch e { fail Failure.output_lost("output was lost: {e}") }
   if findings.warning() is some(warning) { Log.line("vacancies: {system.unquoted_line(warning)}") }
 }
 

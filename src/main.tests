@@ -165,6 +165,14 @@ test "a repost that's one day past the gap is a new vacancy" {
   })
 }
 
+test "--json prints the same findings for programs" {
+  with_services(() => {
+    document = json.parse(three_weeks("--json").stdout)
+    expect document.at("weeks").item(1).at("new").int() == 2
+    expect document.at("vacancies").item(1).at("ads").item(1).at("id").text() == "bread3"
+  })
+}
+
 test "detail requests stay under the rate, and pages aren't held up by it" {
   with_services(() => {
     start = Clock.now()

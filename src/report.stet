@@ -3,10 +3,14 @@ import unicode
 import ./ads { Ad, Place }
 import ./weeks { Counts, Period, Status, Vacancy }
 
-pub type Report { period: Period, weekly: List<Counts>, vacancies: List<Vacancy>, unread: Int }
+pub type Report {
+  pub readonly period: Period,
+  pub readonly weekly: List<Counts>,
+  pub readonly vacancies: List<Vacancy>,
+  pub readonly unread: Int,  // the likely duplicates whose descriptions weren't read
+}
 
-// `unread` is the number of likely duplicates whose descriptions weren't read.
-pub fn Report.new(period: Period, take vacancies: List<Vacancy>, unread: Int) -> Report {
+pub fn Report.new(period: Period, vacancies: [Vacancy], unread: Int) -> Report {
   var by_date = vacancies.map(vacancy => Vacancy { ads: vacancy.ads.sorted_by(ad => ad.posted) })
   by_date.sort_by(vacancy => vacancy.first_ad().posted)
   weekly = weeks.count_weekly(by_date, period)
