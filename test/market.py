@@ -1,0 +1,158 @@
+#!/usr/bin/env python3
+# Runs the built program, $PROGRAM, over real sockets on a made-up market whose true vacancies are
+# known, and checks every group and every count. The first argument is the number of vacancies.
+import datetime
+import http.server
+import json
+import os
+import random
+import subprocess
+import sys
+import threading
+import urllib.parse
+
+VACANCIES = int(sys.argv[1]) if len(sys.argv) > 1 else 5000
+WEEKS = 8
+PAGE_SIZE = 100
+MONDAY = datetime.date(2026, 11, 2)
+REGIONS = ["Sydney"] * 5 + ["Newcastle", "Wollongong", "Dubbo"]
+
+rng = random.Random(1)
+vocabulary = [f"word{n}" for n in range(5000)]
+
+
+def paragraphs(count):
+    return [" ".join(rng.choices(vocabulary, k=40)) for _ in range(count)]
+
+
+def edited(paragraph):
+    words = paragraph.split()
+    words[rng.randrange(len(words))] = rng.choice(vocabulary)
+    return " ".join(words)
+
+
+def date(day):
+    return str(MONDAY + datetime.timedelta(days=day))
+
+
+employers = [(f"Employer {n}", paragraphs(4)) for n in range(VACANCIES // 20 + 1)]
+agencies = [(f"Agency {n}", paragraphs(2)) for n in range(10)]
+
+
+# Returns one vacancy's ads: the original, any reposts, and any agencies' copies. Every ad is up for
+# 21 days, and none ends before the first week.
+def make_vacancy():
+    employer, duties = rng.choice(employers), paragraphs(4)
+    facts = {
+        "title": f"Field{rng.randrange(30)} Role{int(rng.expovariate(0.2))}",
+        "teaser": " ".join(duties[0].split()[:20]),
+        "region": rng.choice(REGIONS),
+        "suburb": f"Suburb {rng.randrange(20)}",
+        "pay": {"min": rng.randrange(60, 150) * 1000, "per": "year"},
+    }
+    days = [rng.randrange(-20, 7 * WEEKS)]
+    while rng.random() < 0.4:
+        days.append(days[-1] + 20 + rng.randint(0, 30))
+
+    def ad(source, advertiser, day, **changes):
+        text = "\n".join(advertiser[1] + [edited(paragraph) for paragraph in duties])
+        return {**facts, **changes, "source": source, "by": advertiser[0], "day": day, "text": text}
+
+    ads = [ad("board", employer, day) for day in days]
+    while rng.random() < 0.4:
+        ads.append(ad("partner", rng.choice(agencies), days[0] + 3, suburb=None, pay=None))
+    return [ad for ad in ads if ad["day"] < 7 * WEEKS]
+
+
+vacancies = [make_vacancy() for _ in range(VACANCIES)]
+ads = [ad for vacancy in vacancies for ad in vacancy]
+for number, ad in enumerate(ads):
+    ad["id"] = str(number)
+listed = {source: [ad for ad in ads if ad["source"] == source] for source in ["board", "partner"]}
+
+
+def board_page(number):
+    page = [
+        {
+            "id": ad["id"], "title": ad["title"], "advertiser": ad["by"], "teaser": ad["teaser"],
+            "location": {"state": "NSW", "region": ad["region"], "suburb": ad["suburb"]},
+            "salary": ad["pay"], "posted": date(ad["day"]), "closes": date(ad["day"] + 20),
+        }
+        for ad in listed["board"][(number - 1) * PAGE_SIZE:number * PAGE_SIZE]
+    ]
+    total = len(listed["board"])
+    return {"ads": page, "total_pages": -(-total // PAGE_SIZE), "total_ads": total}
+
+
+def partner_page(start):
+    end = start + PAGE_SIZE
+    page = [
+        {
+            "reference": ad["id"], "headline": ad["title"], "company": ad["by"],
+            "summary": ad["teaser"], "state": "NSW", "area": ad["region"],
+            "listed": date(ad["day"]), "expires": date(ad["day"] + 20),
+        }
+        for ad in listed["partner"][start:end]
+    ]
+    return {"listings": page, "next_cursor": str(end) if end < len(listed["partner"]) else None}
+
+
+class Services(http.server.BaseHTTPRequestHandler):
+    protocol_version = "HTTP/1.1"
+    disable_nagle_algorithm = True
+
+    def do_GET(self):
+        url = urllib.parse.urlsplit(self.path)
+        query = dict(urllib.parse.parse_qsl(url.query))
+        kind, _, number = url.path[1:].partition("/")
+        if number:
+            reply = {"description" if kind == "ads" else "body": ads[int(number)]["text"]}
+        elif kind == "ads":
+            reply = board_page(int(query["page"]))
+        else:
+            reply = partner_page(int(query.get("cursor", 0)))
+
+        body = json.dumps(reply).encode()
+        self.send_response(200)
+        self.send_header("Content-Length", str(len(body)))
+        self.end_headers()
+        self.wfile.write(body)
+
+    def log_message(self, *_):
+        pass
+
+
+server = http.server.ThreadingHTTPServer(("127.0.0.1", int(os.environ["PORT"])), Services)
+threading.Thread(target=server.serve_forever, daemon=True).start()
+
+
+def run():
+    url = f"http://127.0.0.1:{server.server_port}"
+    settings = {"BOARD_URL": url, "BOARD_TOKEN": "a", "PARTNER_URL": url, "PARTNER_TOKEN": "b"}
+    options = ["--from", date(0), "--to", date(7 * WEEKS - 1), "--rate", "10000000", "--json"]
+    environment = {**os.environ, **settings}
+    return subprocess.check_output([os.environ["PROGRAM"], *options], env=environment)
+
+
+def expected_week(start):
+    def count_up(some_ads):
+        return sum(start - 20 <= ad["day"] < start + 7 for ad in some_ads)
+
+    return {
+        "week_of": date(start),
+        "new": sum(start <= own[0]["day"] < start + 7 for own in vacancies),
+        "continuing": sum(own[0]["day"] < start and count_up(own) > 0 for own in vacancies),
+        "ads": count_up(ads),
+    }
+
+
+output = run()
+report = json.loads(output)
+found = sorted(sorted(ad["id"] for ad in vacancy["ads"]) for vacancy in report["vacancies"])
+assert found == sorted(sorted(ad["id"] for ad in own) for own in vacancies), len(found)
+assert report["weeks"] == [expected_week(7 * week) for week in range(WEEKS)], report["weeks"]
+assert report["unread_likely_duplicates"] == 0
+
+for source_ads in listed.values():
+    rng.shuffle(source_ads)
+assert run() == output, "the order of the pages changed the report"
