@@ -9,34 +9,51 @@ fn is_likely(a: Summary, b: Summary, gap: Gap) -> Bool {
   a.fits(b, gap) and (a.title.is_like(b.title) or a.has_teaser_like(b))
 }
 
-// Two ads that are likely duplicates always have one of these in common.
-type Clue = title_word(Text) | empty_title | teaser_run(Run)
-
-fn clues(summary: Summary) -> List<Clue> {
-  var found = summary.title.words.map(word => Clue.title_word(word))
-  if found.is_empty() { found.push(:empty_title) }
-  found + summary.teaser.map(run => Clue.teaser_run(run))
-}
-
-// Returns each likely pair once. An ad is only compared with those in its region that share a clue.
+// Returns each likely pair once. Comparing every two ads would be too slow, so indexes propose the
+// earlier ads in the region whose title or teaser overlaps enough.
 pub fn pairs(ads: [Summary], gap: Gap) -> List<Pair> {
-  var found = List<Pair>(), ads_by_clue = Map<((Text, Text), Clue), List<Size>>()
-  var last_compared_with = List<Size?>.filled(ads.size, none)
+  var found = List<Pair>(), titles = Index<Text> {}, teasers = Index<Run> {}
   for second, ad in ads {
-    for clue in clues(ad) {
-      edit earlier = ads_by_clue.get_or_insert((ad.region, clue), [])
-      for first in earlier {
-        if last_compared_with[first] == second { continue }
-
-        last_compared_with[first] = second
-        if is_likely(ads[first], ad, gap) { found.push(Pair { first, second }) }
-      }
-
-      earlier.push(second)
+    // Titles that are all filler are like each other, so they're indexed under a stand-in word.
+    title_words = if ad.title.words.is_empty() { [Text("")] } else { ad.title.words.keys() }
+    proposed = titles.add(ad.region, title_words) + teasers.add(ad.region, ad.teaser.keys())
+    for first in Set.of(proposed) {
+      if is_likely(ads[first], ad, gap) { found.push(Pair { first, second }) }
     }
   }
 
   found
+}
+
+// Finds ads by the items that they have, which are words or runs. Ads are numbered as they're
+// added. `shared` is all zeros between calls, and is only kept to save allocating it each time.
+type Index<T: Key + Copy> {
+  ads_by_item: Map<((Text, Text), T), List<Size>> = Map(),
+  sizes: List<Size> = [],
+  shared: List<Int> = [],
+}
+
+// Adds an ad, and returns the earlier ones in its region that share more than half of the items of
+// whichever has fewer.
+fn Index.add(edit self, region: (Text, Text), items: [T]) -> List<Size> {
+  from items
+
+  var overlapping = List<Size>()
+  for item in items {
+    edit others = @ads_by_item.get_or_insert((region, item), [])
+    for other in others {
+      if @shared[other] == 0 { overlapping.push(other) }
+      @shared[other] += 1
+    }
+
+    others.push(@sizes.size)
+  }
+
+  alike = overlapping.filter(other => 2 * @shared[other] > min(@sizes[other], items.size))
+  for other in overlapping { @shared[other] = 0 }
+  @sizes.push(items.size)
+  @shared.push(0)
+  alike
 }
 
 // Returns the ads that are in any of these pairs.

@@ -37,7 +37,7 @@ fn Draft.ad(self) -> Ad {
   Ad { ..sample("a", @title.text, posted: @posted / 4), teaser: @teaser.text, place }
 }
 
-test "the clues find the same pairs as comparing every two ads" (drafts: List<Draft>) {
+test "the indexes find the same pairs as comparing every two ads" (drafts: List<Draft>) {
   ads = drafts.map(draft => draft.ad())
   all = ads.map(ad => Summary.of(ad))
   var expected = List<(Int, Int)>()
