@@ -58,6 +58,16 @@ test "stock that's only been seen under one title doesn't join different jobs" {
   expect linked(ads, 1).is_empty()
 }
 
+test "nor does it join them through a third ad that has the same stock" {
+  jobs: List<(Str, Str, Str)> = [
+    ("Acme", "Baker", "{about_us}\n{baking}"),
+    ("Acme", "Baker", "{about_us}\n{icing}"),
+  ]
+  expect linked(jobs + [("Hunt", "Baker", "{about_us}\n{baking}")]) == [(0, 2)]
+  expect linked(jobs + [("Acme", "Baker", "{about_us}\n{baking}")]) == [(0, 2)]
+  expect linked(jobs + [("Acme", "Baker", about_us)]).is_empty()
+}
+
 test "the most similar pair comes first" {
   ads: [(Str, Str, Str)] = [
     ("Acme", "Baker", baking.replace("four", "five")),

@@ -44,8 +44,19 @@ pub fn Wording.similarity(self, other: Wording) -> Percent {
   Percent(100 * shared / min(@runs.size, other.runs.size))
 }
 
-// True if each has paragraphs that the other lacks. For two ads from one advertiser, what they
-// share may then be stock that wasn't found, because it has only been seen under related titles.
+// True if they'd still share enough to go by without the runs in these two sets.
+pub fn Wording.shares_more_than(self, other: Wording, these: Set<Run>, those: Set<Run>) -> Bool {
+  claim if result {
+    any run in @runs {
+      other.runs.has(run) and not these.has(run) and not those.has(run)
+    }
+  }
+
+  @runs.count(run => other.runs.has(run) and not these.has(run) and not those.has(run))
+    >= min_shared_runs
+}
+
+// True if each has paragraphs that the other lacks.
 pub fn Wording.diverges_from(self, other: Wording) -> Bool {
   @has_paragraphs_missing_from(other) and other.has_paragraphs_missing_from(self)
 }
