@@ -60,3 +60,26 @@ test "a detail request is tried again after an error that may pass, and fails af
     expect test_board().description("a") fails error.Error { code: "403", .. }
   }
 }
+
+fn only_ad(listing: Str) -> Ad {
+  body = json.object().put("total_pages", 1).put("total_ads", 1).raw_list("ads", [listing]).finish()
+  with Http = web.FakeHttp { replies: [web.reply(200, body)] } { test_board().list(period)[0] }
+}
+
+const full_listing = `{"id":"a","title":"Baker","advertiser":"Acme","teaser":"Early starts",`
+  + `"location":{"state":"NSW","region":"Sydney","suburb":"Bondi"},`
+  + `"salary":{"min":70000,"max":80000,"per":"year"},"posted":"2026-11-02","closes":null}`
+
+test "an ad's optional fields are read" {
+  expect only_ad(full_listing) == Ad {
+    ..sample("a"),
+    closes: none,
+    teaser: "Early starts",
+    place: Place { state: "NSW", region: "Sydney", suburb: "Bondi" },
+    pay: ads.Pay { low: 7_000_000, high: 8_000_000 },
+  }
+}
+
+test "an ad that closes before it's posted is refused" {
+  expect only_ad(full_listing.replace("null", `"2026-11-01"`)) fails error.Error { .. }
+}
