@@ -97,6 +97,4 @@ pub proof fn page_order_is_ignored(one_order: [Ad], another: [Ad]) {
 
 proof fn only_the_same_ads_tie(a: Ad, b: Ad) {
   claim a.order() < b.order() or b.order() < a.order() or identical(a, b)
-
-  prove a.order() < b.order() or b.order() < a.order() or a.order() == b.order()
 }

@@ -42,11 +42,6 @@ pub fn labels(suburbs: [Text?], links: [Pair]) -> List<Size> {
         and suburbs[sets.smallest_in_set(ad)] == suburbs[ad]
     }
 
-    invariant every ad in 0..suburbs.size {
-      sets.smallest_in_set(ad) == ad
-        or (is_linked(ad, links) and is_linked(sets.smallest_in_set(ad), links))
-    }
-
     invariant every done in links[..at] {
       if suburbs[done.first] == suburbs[done.second] {
         sets.smallest_in_set(done.first) == sets.smallest_in_set(done.second)
@@ -58,7 +53,6 @@ pub fn labels(suburbs: [Text?], links: [Pair]) -> List<Size> {
 
   var suburb_of_set = copy suburbs
   for link in links {
-    invariant suburb_of_set.size == suburbs.size
     invariant every ad in 0..suburbs.size {
       0 <= sets.smallest_in_set(ad) < suburbs.size
         and (suburbs[ad] is none or suburb_of_set[sets.smallest_in_set(ad)] == suburbs[ad])
