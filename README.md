@@ -57,7 +57,7 @@ Proved, for every input on which the code returns:
 - Every ad that was listed is put in exactly one vacancy, even if it's on several pages. Reading the pages and printing the vacancies are only tested.
 - The ads and likely pairs that the grouping starts from are the same in any page order. That the whole report is then the same is tested.
 - Two descriptions that share only the stock that was found have a similarity of 0. Finding the stock, and turning similarities into matches, are only tested.
-- Matched ads that give the same suburb, or both give none, are in one group. No group has two suburbs, and an ad that matches nothing is alone. Deciding which ads match, by the gap, place and pay, is only tested, and so is joining an ad with no suburb to one that has one.
+- Given the matches and the suburbs, matched ads that give the same suburb, or both give none, are in one group. No group has two suburbs, and an ad that matches nothing is alone. Deciding which ads match, by the gap, place and pay, is only tested, and so is joining an ad with no suburb to one that has one.
 - A vacancy is counted as new only in the week of its first ad, and as continuing in exactly the later weeks when one of its ads is up. Dividing the period into weeks is only tested.
 - No more ads are chosen for reading than `--max-details` allows.
 

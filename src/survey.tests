@@ -68,3 +68,14 @@ test "likely duplicates with no description are counted" {
   expect survey.count_unread(Map()) == 2
   expect survey.count_unread(Map.of_pairs([(sample("a").key, baking)])) == 1
 }
+
+test "an agency's copy with no suburb doesn't merge a chain's openings in two" {
+  sydney = sample("a").place
+  listed = [
+    Ad { ..sample("a"), place: ads.Place { ..sydney, suburb: "Bondi" } },
+    Ad { ..sample("b"), place: ads.Place { ..sydney, suburb: "Manly" } },
+    sample("c", advertiser: "Hunt"),
+  ]
+  found = Survey.of(listed, 30).vacancies(Map.of(listed, ad => (ad.key, Text(baking))), 100)
+  expect found.map(vacancy => vacancy.ads.map(ad => ad.key.id).join("")) == ["ac", "b"]
+}
