@@ -6,6 +6,7 @@ import server/scenarios {
   set_peer, set_peer_behavior,
 }
 import ./ads { Ad, Key, Source }
+import ./banksia { about, cook, first_closing, help, nurse, second_closing, theatre }
 import ./samples { about_the_agency, about_us, baking, driving, icing, sample }
 
 with scenarios
@@ -32,7 +33,11 @@ fn market() -> List<(Ad, Text)> {
 const page_size = 2
 
 // `seed` decides the order of the ads on the pages, and `reads` has each detail request.
-shared type Services { seed: u32 = 0, reads: List<PeerRequest> = [] }
+shared type Services {
+  ads: List<(Ad, Text)> = market(),
+  seed: u32 = 0,
+  reads: List<PeerRequest> = [],
+}
 
 Services is Peers {
   fn respond(edit self, request: PeerRequest) -> FakeResponse {
@@ -40,7 +45,7 @@ Services is Peers {
       return FakeResponse { status: 401 }
     }
 
-    var own = market().filter(((ad, _)) => ad.key.source.name == request.peer)
+    var own = @ads.filter(((ad, _)) => ad.key.source.name == request.peer)
     var rng = random.new(@seed)
     rng.shuffle(edit own)
     match request.route {
@@ -249,4 +254,72 @@ test "wrong options and settings are refused before any call" {
     since = checkpoint()
     expect run_command(command).exit_code == 2 and since.outgoing_calls("GET").is_empty()
   })
+}
+
+// ## Telling reposts from stock
+
+fn early(id: Str, title: Str, texts: [Str], advertiser: Str = "Banksia Care") -> (Ad, Text) {
+  (Ad { ..sample(id, title, advertiser), closes: samples.day(13) }, texts.join("\n"))
+}
+
+fn late(id: Str, title: Str, texts: [Str], advertiser: Str = "Banksia Care") -> (Ad, Text) {
+  (Ad { ..sample(id, title, advertiser, 21), closes: samples.day(34) }, texts.join("\n"))
+}
+
+fn cooks_ad() -> (Ad, Text) { early("x", "Cook", [about, cook]) }
+
+// Each vacancy is its ads' ids in one word, and the counts are for the four weeks of November.
+fn expect_report(ads: [(Ad, Text)], vacancies: [Str], new: [Int], continuing: [Int]) {
+  with Peers = Services { ads } {
+    with_services(() => {
+      run = run_command("--from 2026-11-02 --to 2026-11-29 --json")
+      expect run.exit_code == 0 and run.stderr.lines().size == 1  // A warning would be a second.
+
+      report = json.decode<PrintedReport>(run.stdout)
+      found = report.vacancies.map(vacancy => vacancy.ads.map(ad => ad.id).sorted().join(""))
+      expect found.sorted().join(" ") == vacancies.join(" ")
+      expect report.weeks.map(week => week.new) == new
+      expect report.weeks.map(week => week.continuing) == continuing
+    })
+  }
+}
+
+data PrintedReport is json.Json { weeks: List<PrintedWeek>, vacancies: List<PrintedVacancy> }
+data PrintedWeek { new: Int, continuing: Int }
+data PrintedVacancy { ads: List<PrintedAd> }
+data PrintedAd { id: Text }
+
+test "a repost with a new closing line continues its vacancy" {
+  ads = [
+    early("a", "Registered Nurse", [about, nurse, first_closing]),
+    late("b", "Registered Nurse", [about, nurse, second_closing]),
+    cooks_ad(),
+  ]
+  expect_report(ads, ["ab", "x"], new: [2, 0, 0, 0], continuing: [0, 2, 0, 1])
+}
+
+test "a repost continues its vacancy though the duties take only seven words" {
+  ads = [
+    early("a", "Care Worker", [about, help, first_closing]),
+    late("b", "Care Worker", [about, help, second_closing]),
+    cooks_ad(),
+  ]
+  expect_report(ads, ["ab", "x"], new: [2, 0, 0, 0], continuing: [0, 2, 0, 1])
+}
+
+test "two jobs with one title and one closing line are two vacancies" {
+  ads = [
+    early("a", "Registered Nurse", [about, nurse, first_closing]),
+    late("b", "Registered Nurse", [about, theatre, first_closing]),
+    cooks_ad(),
+  ]
+  expect_report(ads, ["a", "b", "x"], new: [2, 0, 0, 1], continuing: [0, 2, 0, 0])
+}
+
+test "two jobs with one title are two vacancies, with no other ad to show the stock" {
+  ads = [
+    early("a", "Registered Nurse", [about, nurse]),
+    late("b", "Registered Nurse", [about, theatre]),
+  ]
+  expect_report(ads, ["a", "b"], new: [1, 0, 0, 1], continuing: [0, 1, 0, 0])
 }

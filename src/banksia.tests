@@ -1,0 +1,36 @@
+// The wording of an aged care provider's ads, which several modules' tests share.
+
+pub const about = """
+  Banksia Care is a not for profit provider that has looked after older Australians in their own homes and in our residences since 1952.
+  We offer salary packaging of up to $15,900 a year, paid parental leave, an employee assistance program and ongoing training.
+  Aboriginal and Torres Strait Islander people are encouraged to apply. All staff need a current police check and the right to work in Australia.
+  """
+
+pub const nurse = """
+  You will lead the night shift in our forty bed dementia wing, giving medication, dressing wounds and updating care plans.
+  You hold AHPRA registration and have two years behind you in residential aged care or a geriatric ward.
+  The roster is four ten hour nights each week, with a handover to the clinical manager at seven.
+  """
+
+pub const theatre = """
+  Scrub and scout for orthopaedic and ophthalmic lists across three day surgery theatres, Monday to Friday.
+  Perioperative experience is essential, along with a sound knowledge of sterile technique and instrument counts.
+  """
+
+pub const cook = """
+  Prepare breakfast and lunch for ninety residents, including texture modified meals, from a seasonal menu.
+  A certificate in commercial cookery and a food safety supervisor ticket are needed.
+  """
+
+pub const driver = """
+  Drive our twelve seat bus on outings and to medical appointments around the northern suburbs.
+  You need a light rigid licence, a first aid certificate and plenty of patience.
+  """
+
+pub const help = "Help residents with showering, dressing and meals."
+
+pub const first_closing =
+  "Applications close Sunday 15 November at midnight. Quote reference REQ482113."
+
+pub const second_closing =
+  "Applications close Friday 4 December at midnight. Quote reference REQ490277."
