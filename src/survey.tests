@@ -1,4 +1,5 @@
 import random
+import ./banksia
 import ./samples { about_the_agency, about_us, baking, driving, icing, sample }
 
 // Two of the jobs have one title, so only their wording tells them apart.
@@ -15,13 +16,23 @@ table Advertiser | stock: Str {
 
 data Draft { job: Job, by: Advertiser, posted: u8 }
 
-// Returns the positions of the drafts for each vacancy, after listing them in a shuffled order.
 fn groups(drafts: [Draft], max_details: Size?, seed: u32) -> List<List<Int>> {
+  market = drafts.map(draft => {
+    ad = sample("", draft.job.title, draft.by.name, draft.posted)
+    (ad, "{draft.by.stock}\n{draft.job.duties}")
+  })
+
+  grouped(market, max_details, seed)
+}
+
+// Takes each ad and its description, and lists the ads in a shuffled order. Returns the positions
+// of the ads for each vacancy.
+fn grouped(market: [(Ad, Text)], max_details: Size?, seed: u32) -> List<List<Int>> {
   var listed = List<Ad>(), texts = Map<Key, Text>(), rng = random.new(seed)
-  for position, draft in drafts {
-    ad = sample("{position}", draft.job.title, draft.by.name, draft.posted)
-    texts[ad.key] = "{draft.by.stock}\n{draft.job.duties}"
-    listed.push(ad)
+  for position, (ad, text) in market {
+    key = Key { source: :board, id: "{position}" }
+    texts[key] = text
+    listed.push(Ad { ..ad, key })
   }
 
   rng.shuffle(edit listed)
@@ -78,4 +89,75 @@ test "an agency's copy with no suburb doesn't merge a chain's openings in two" {
   ]
   found = Survey.of(listed, 30).vacancies(Map.of(listed, ad => (ad.key, Text(baking))), 100)
   expect found.map(vacancy => vacancy.ads.map(ad => ad.key.id).join("")) == ["ac", "b"]
+}
+
+// ## Telling reposts from stock
+
+// One of Banksia's ads, with these lines after its stock.
+fn banksias(title: Str, lines: [Str]) -> (Ad, Text) {
+  (sample("", title, "Banksia"), "{banksia.about}\n{lines.join("\n")}")
+}
+
+fn cooks_ad() -> (Ad, Text) { banksias("Cook", [banksia.cook]) }
+
+// True if one vacancy has the first `count` ads, and no others.
+fn has_first_together(found: [List<Int>], count: Size) -> Bool {
+  count == 0 or found.has(List.filled_by(count, at => Int(at)))
+}
+
+table Work | duties: Str {
+  ward     | banksia.nurse
+  theatre  | banksia.theatre
+  bus      | banksia.driver
+  helping  | banksia.help
+}
+
+table Closing | text: Str {
+  unstated    | ""
+  sunday      | banksia.first_closing
+  friday      | banksia.second_closing
+  terse       | "Closing date: 20/12/2026\nJob ref 77-1204"
+  wordy       | "Get your resume and cover letter to us before our deadline of 9 January, since we interview soon afterwards."
+}
+
+table Contact | text: Str {
+  unstated    | ""
+  priya       | "For a confidential discussion about this opportunity, please call Priya Raman on (02) 9555 0101 during business hours."
+  tom         | "Anything you're unsure of? Tom Nguyen, who heads people and culture, is happy to hear from candidates at tom@banksia.example."
+  mei         | "Ask for Mei at reception."
+}
+
+data Ending { closing: Closing, contact: Contact, is_after_duties_on_their_line: Bool }
+
+fn Ending.after(self, duties: Str) -> Text {
+  separator = if @is_after_duties_on_their_line { " " } else { "\n" }
+  [duties, @closing.text, @contact.text].join(separator)
+}
+
+test "reposts are one vacancy, whatever their closing dates, references and contacts" (
+  work: Work,
+  endings: List<Ending>,
+  has_another_job: Bool,
+  seed: u32,
+) {
+  var market = endings.map(ending => banksias("Carer", [ending.after(work.duties)]))
+  if has_another_job { market.push(cooks_ad()) }
+  expect has_first_together(grouped(market, none, seed), endings.size)
+}
+
+table Aside | text: Str {
+  unstated  | ""
+  again     | "Previous applicants need not apply again, as they are still being considered."
+  start     | "Whoever is chosen would ideally begin before Christmas, following five days of fully paid induction at head office."
+  parking   | "Free parking onsite."
+}
+
+test "reposts are one vacancy though any other sentence is added or replaced" (
+  asides: List<Aside>,
+  has_another_job: Bool,
+  seed: u32,
+) {
+  var market = asides.map(aside => banksias("Nurse", [banksia.nurse, aside.text]))
+  if has_another_job { market.push(cooks_ad()) }
+  expect has_first_together(grouped(market, none, seed), asides.size)
 }
