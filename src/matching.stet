@@ -27,11 +27,20 @@ pub fn links(
   for pair in likely_pairs {
     first = wordings.get(pair.first) else continue
     second = wordings.get(pair.second) else continue
+    first_suspects = suspects[ads[pair.first].advertiser]
+    second_suspects = suspects[ads[pair.second].advertiser]
+
+    // Duties can be too brief to have a similarity, and their repost still has to match.
+    is_exact_repost =
+      ads[pair.first].advertiser == ads[pair.second].advertiser and first.is_same_as(second)
+    if is_exact_repost and not first_suspects.has_all(first.runs) {
+      matches.push((100, pair))
+      continue
+    }
+
     similarity = first.similarity(second)
     if similarity < min_similarity { continue }
 
-    first_suspects = suspects[ads[pair.first].advertiser]
-    second_suspects = suspects[ads[pair.second].advertiser]
     if first.shares_more_than(second, first_suspects, second_suspects) {
       matches.push((similarity, pair))
     }

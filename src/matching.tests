@@ -81,3 +81,13 @@ test "ads that weren't read match nothing" {
   all = [Summary.of(sample("a")), Summary.of(sample("b"))]
   expect links(all, likely.pairs(all, 30), Map(), 1).is_empty()
 }
+
+test "a few words match only if they're all the same, and from one advertiser" {
+  ads: [(Str, Str, Str)] = [
+    ("Acme", "Baker", "Bake bread and rolls daily."),
+    ("Acme", "Baker", "Bake bread and rolls daily."),
+    ("Acme", "Baker", "Bake bread and rolls nightly."),
+    ("Hunt", "Baker", "Bake bread and rolls daily."),
+  ]
+  expect linked(ads) == [(0, 1)]
+}

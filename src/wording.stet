@@ -7,10 +7,13 @@ const min_shared_runs = 5
 // An ad needs about a sentence that another lacks, before it's taken to say something different.
 const min_different_words = 10
 
+// A repost may swap one sentence for another, so two jobs have to differ by more than that.
+const min_different_words_in_all = 40
+
 pub type Percent = Int where 0 <= it <= 100
 
 // What's left of a description once the stock is removed.
-pub type Wording { pub readonly runs: Set<Run>, paragraphs: List<List<u64>>, vocabulary: Set<u64> }
+pub type Wording { pub readonly runs: Set<Run>, sentences: List<List<u64>>, vocabulary: Set<u64> }
 
 // Half is enough, because a stock paragraph may have the job's title or place filled in.
 fn is_stock(paragraph: Paragraph, stock: Set<Run>) -> Bool {
@@ -24,10 +27,11 @@ pub fn Wording.of(description: [Paragraph], stock: Set<Run>) -> Wording {
   }
 
   own = description.filter(paragraph => not is_stock(paragraph, stock))
+  sentences = own.flat_map(paragraph => paragraph.sentences)
   Wording {
     runs: Set.of(own.flat_map(paragraph => paragraph.runs).filter(run => not stock.has(run))),
-    paragraphs: own.map(paragraph => paragraph.words),
-    vocabulary: Set.of(own.flat_map(paragraph => paragraph.words)),
+    vocabulary: Set.of(sentences.flat_map(sentence => sentence)),
+    sentences,
   }
 }
 
@@ -44,6 +48,11 @@ pub fn Wording.similarity(self, other: Wording) -> Percent {
   Percent(100 * shared / min(@runs.size, other.runs.size))
 }
 
+// True if they have the same runs, and at least one.
+pub fn Wording.is_same_as(self, other: Wording) -> Bool {
+  not @runs.is_empty() and @runs == other.runs
+}
+
 // True if they'd still share enough to go by without the runs in these two sets.
 pub fn Wording.shares_more_than(self, other: Wording, these: Set<Run>, those: Set<Run>) -> Bool {
   claim if result {
@@ -56,20 +65,19 @@ pub fn Wording.shares_more_than(self, other: Wording, these: Set<Run>, those: Se
     >= min_shared_runs
 }
 
-// True if each has paragraphs that the other lacks.
+// True if each says enough that the other doesn't for them to describe different work.
 pub fn Wording.diverges_from(self, other: Wording) -> Bool {
-  @has_paragraphs_missing_from(other) and other.has_paragraphs_missing_from(self)
+  (ours, theirs) = (@words_missing_from(other), other.words_missing_from(self))
+  min(ours, theirs) >= min_different_words and ours + theirs >= min_different_words_in_all
 }
 
-// A paragraph that was only edited isn't missing, so a quarter of its words have to be new.
-fn Wording.has_paragraphs_missing_from(self, other: Wording) -> Bool {
-  var different_words = 0
-  for paragraph in @paragraphs {
-    new_words = paragraph.count(word => not other.vocabulary.has(word))
-    if 4 * new_words >= paragraph.size { different_words += paragraph.size }
-  }
-
-  different_words >= min_different_words
+// Counts the words in the sentences that the other lacks. A sentence that was only edited isn't
+// missing, so a quarter of its words have to be new.
+fn Wording.words_missing_from(self, other: Wording) -> Int {
+  @sentences.sum(sentence => {
+    new_words = sentence.count(word => not other.vocabulary.has(word))
+    if 4 * new_words >= sentence.size { sentence.size } else { 0 }
+  })
 }
 
 // If all that two descriptions share is one advertiser's stock or the other's, they have no

@@ -53,3 +53,14 @@ test "edits, additions and short notes don't make ads diverge" {
     "{baking}\nPrevious applicants needn't reapply",
   )
 }
+
+// A sentence of this many different words, which all begin with the letter.
+fn sentence(letter: Str, size: Size) -> Text {
+  List.filled_by(size, at => "{letter}{at}").join(" ")
+}
+
+test "to diverge takes ten words each, and forty between them" {
+  expect diverge(sentence("a", 10), sentence("b", 30))
+  expect not diverge(sentence("a", 9), sentence("b", 60))
+  expect not diverge(sentence("a", 19), sentence("b", 20))
+}

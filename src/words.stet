@@ -1,8 +1,12 @@
 // Turns text into words, and into the overlapping runs of words that ads are compared by.
 import unicode
 import xxh
+import ./notices
 
 const words_in_a_run = 4
+
+// A full stop also ends a sentence, but only before a space, since an email address has one.
+const sentence_ends = ascii_set("!?")
 
 // The hash of a few words in a row.
 pub type Run = u64
@@ -19,13 +23,25 @@ pub fn split(text: Str) -> List<Text> {
 // Returns a form of a name that's the same however it's capitalized, spaced or punctuated.
 pub fn name_key(name: Str) -> Text { split(name).join("") }
 
-// `words` has the hash of each word.
-pub data Paragraph { words: List<u64>, runs: List<Run> }
+// A sentence is the hash of each of its words.
+pub data Paragraph { sentences: List<List<u64>>, runs: List<Run> }
 
-// Returns the paragraphs of a description. Every line break begins one.
+// Returns the paragraphs of a description, without the sentences that give a closing date, a
+// reference or a contact. Every line break begins a paragraph.
 pub fn paragraphs(description: Str) -> List<Paragraph> {
-  lines = description.lines().map(line => split(line)).filter(words => not words.is_empty())
-  lines.map(words => Paragraph { words: words.map(word => xxh.xxh64(word)), runs: runs(words) })
+  description.lines().map(line => Paragraph.of(line)).filter(each => not each.runs.is_empty())
+}
+
+fn Paragraph.of(line: Str) -> Paragraph {
+  kept = sentences(line).filter(each => not notices.is_notice(each)).map(each => split(each))
+  Paragraph {
+    sentences: kept.map(words => words.map(word => xxh.xxh64(word))),
+    runs: runs(kept.flat_map(words => words)),
+  }
+}
+
+fn sentences(line: Str) -> List<Str> {
+  line.split_text(". ").flat_map(part => part.split_in(sentence_ends))
 }
 
 // Returns every run of these words. If they're too few for one, as in a bullet point, they count as

@@ -27,3 +27,8 @@ test "a short paragraph is one run, and a blank one is left out" {
 test "case and punctuation don't change a run" {
   expect runs_in("• Bake bread, cakes & pies.") == runs_in("bake BREAD cakes pies")
 }
+
+test "a closing date, a reference or a contact is left out, wherever it comes" {
+  expect paragraphs("Bake bread. Keen? Call Mei! Ice cakes.\nRef 12. Write to a@b.example")
+    == paragraphs("Bake bread. Keen? Ice cakes.")
+}
