@@ -5,7 +5,7 @@ import server/scenarios {
   Behavior, CommandResult, FakeResponse, PeerRequest, Peers, checkpoint, peer_address, run_command,
   set_peer, set_peer_behavior,
 }
-import ./ads { Ad, Key, Source }
+import ./ads { Ad, Key, Place, Source }
 import ./banksia { about, cook, first_closing, help, nurse, second_closing, theatre }
 import ./samples { about_the_agency, about_us, baking, driving, icing, sample }
 
@@ -77,7 +77,8 @@ fn board_page(listed: [Ad], request: PeerRequest) -> FakeResponse {
       .put("id", ad.key.id)
       .put("title", ad.title)
       .put("advertiser", ad.advertiser)
-      .raw("location", `{"state":"NSW","region":"Sydney"}`)
+      .put("teaser", ad.teaser)
+      .raw("location", json.object().put("state", "NSW").put("region", ad.place.region).finish())
       .put("posted", ad.posted)
       .put("closes", ad.closes)
       .finish()
@@ -322,4 +323,25 @@ test "two jobs with one title are two vacancies, with no other ad to show the st
     late("b", "Registered Nurse", [about, theatre]),
   ]
   expect_report(ads, ["a", "b"], new: [1, 0, 0, 1], continuing: [0, 1, 0, 0])
+}
+
+test "an ad's wording under another title elsewhere doesn't split its reposts" {
+  (nights, text) = late("c", "RN - Night Shift", [about, nurse])
+  ads = [
+    early("a", "Registered Nurse", [about, nurse]),
+    late("b", "Registered Nurse", [about, nurse]),
+    (Ad { ..nights, place: Place { state: "NSW", region: "Dubbo" } }, text),
+    cooks_ad(),
+  ]
+  expect_report(ads, ["ab", "c", "x"], new: [2, 0, 0, 1], continuing: [0, 2, 0, 1])
+}
+
+test "a repost under another title, with the same teaser, continues its vacancy" {
+  teaser = "Lead the night shift in our dementia wing."
+  posts = [
+    early("a", "Registered Nurse", [about, nurse]),
+    late("b", "RN - Night Shift", [about, nurse]),
+  ]
+  ads = posts.map(((ad, text)) => (Ad { ..ad, teaser }, text)) + [cooks_ad()]
+  expect_report(ads, ["ab", "x"], new: [2, 0, 0, 0], continuing: [0, 2, 0, 1])
 }
