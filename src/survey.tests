@@ -161,3 +161,48 @@ test "reposts are one vacancy though any other sentence is added or replaced" (
   if has_another_job { market.push(cooks_ad()) }
   expect has_first_together(grouped(market, none, seed), asides.size)
 }
+
+table Name   | title: Str {
+  registered | "Registered Nurse"
+  senior     | "Senior Registered Nurse"
+  enrolled   | "Enrolled Nurse"
+  nights     | "RN - Night Shift"
+}
+
+data Retitled { name: Name, ending: Ending, is_in_dubbo: Bool }
+
+fn in_dubbo(ad: Ad) -> Ad {
+  Ad { ..ad, place: ads.Place { state: "NSW", region: "Dubbo" } }
+}
+
+test "one job is one vacancy in each place, whatever its titles" (
+  work: Work,
+  posts: List<Retitled>,
+  has_another_job: Bool,
+  seed: u32,
+) {
+  var market = posts.sorted_by(post => post.is_in_dubbo).map(post => {
+    (ad, text) = banksias(post.name.title, [post.ending.after(work.duties)])
+    teased = Ad { ..ad, teaser: "Join our team" }
+    (if post.is_in_dubbo { in_dubbo(teased) } else { teased }, text)
+  })
+
+  if has_another_job { market.push(cooks_ad()) }
+
+  found = grouped(market, none, seed)
+  expect has_first_together(found, posts.count(post => not post.is_in_dubbo))
+  expect found.size == Set.of(posts.map(post => post.is_in_dubbo)).size + Int(has_another_job)
+}
+
+test "running a job elsewhere, with any title and a sentence changed, doesn't split its reposts" (
+  here: Aside,
+  there: Aside,
+  name: Name,
+  has_another_job: Bool,
+) {
+  post = banksias("Registered Nurse", [banksia.nurse, here.text])
+  (other, text) = banksias(name.title, [banksia.nurse, there.text])
+  var market: List<(Ad, Text)> = [post, post, (in_dubbo(other), text)]
+  if has_another_job { market.push(cooks_ad()) }
+  expect has_first_together(grouped(market, none, 0), 2)
+}
