@@ -2,7 +2,7 @@
 
 ## Open questions
 - **What do the two services' APIs look like?** SPEC.md doesn't say, so README.md defines one for each. If the real ones differ, change src/board.stet and src/partner.stet. The services are taken to use the same names for states and regions.
-- **How is a stock paragraph told from a repost?** Both are wording that an advertiser uses twice. SPEC.md says that stock *never* joins ads, so a doubtful case is counted as two vacancies. That happens to a repost whose new title has no word in common with the old one, which makes all of that job's wording stock, and to a repost in which more than a sentence was replaced.
+- **How is a stock paragraph told from a repost?** Both are wording that an advertiser uses twice. SPEC.md says that stock *never* joins ads, so a doubtful case is counted as two vacancies. That happens to a repost in which more than a sentence was replaced.
 - **Can stock always be found?** Only if the ads that were read show the advertiser using it for different jobs. Two ads that are identical and give no such sign are taken for a repost.
 - **Are the defaults right?** The 30-day gap, the 40% similarity and the rules below are guesses, to be checked against real ads.
 - **Is a vacancy open in the gap between two of its ads?** Here it isn't counted in a week when none of its ads is up, since that would make a week's count depend on later reposts.
@@ -25,7 +25,7 @@
 - Places fit if the state and region are the same, and the suburbs are too where both ads give one. An ad with no suburb that matches ads in several joins the most similar.
 - Pay fits if either ad gives none or 0, or the yearly ranges are within 10% of overlapping. A year is 52 weeks of five days, or of 38 hours.
 - Titles or teasers are alike if more than half of the shorter is in the longer.
-- A run of words is stock if its advertiser uses it under two titles with no word in common. A paragraph that's at least half stock is removed whole.
+- A run of words is stock if its advertiser uses it for different work under two titles with no word in common. If no stock has been found in either ad, it's enough that each has five words in sentences that the other lacks, or that one has twenty. A paragraph that's at least half stock is removed whole.
 - Two likely duplicates from one advertiser describe different work if each has ten words or more in sentences of which at least a quarter is new, and they have forty between them. What they share is then suspected of being stock.
 - A match needs five shared runs that aren't stock or suspected of it, as well as the similarity. Fewer will do for two ads from one advertiser whose runs are all the same. A paragraph of under four words counts as one run.
 - `--max-details` goes first to pairs that are alike in both title and teaser, and then to the latest. A pair is read with its stock samples or not at all. Retries count toward `--rate`, but not toward `--max-details`.

@@ -3,7 +3,7 @@ import ./likely { Pair }
 import ./stock { Usage }
 import ./summaries { Summary }
 import ./wording { Percent, Wording }
-import ./words { Paragraph, Run }
+import ./words { Run }
 
 // At 0, ads would match with no wording in common.
 pub type Threshold = Int where 1 <= it <= 100
@@ -54,9 +54,15 @@ pub fn links(
 fn own_wordings(ads: [Summary], descriptions: Map<Size, Text>) -> Map<Size, Wording> {
   var wordings = Map<Size, Wording>()
   for _, positions in descriptions.keys().group_by(ad => ads[ad].advertiser) {
-    texts = positions.map(ad => (ad, words.paragraphs(descriptions[ad])))
-    stock_runs = stock.find(texts.map(((ad, text)) => usage(ads[ad], text)))
-    for (ad, text) in texts { wordings[ad] = Wording.of(text, stock_runs) }
+    usages = positions.map(ad => Usage {
+      title: ads[ad].title,
+      description: words.paragraphs(descriptions[ad]),
+    })
+
+    stock_runs = stock.find(usages)
+    for at, ad in positions {
+      wordings[ad] = Wording.of(usages[at].description, stock_runs)
+    }
   }
 
   wordings
@@ -83,8 +89,4 @@ fn suspected_stock(
   }
 
   suspects
-}
-
-fn usage(ad: Summary, description: [Paragraph]) -> Usage {
-  Usage { title: ad.title, runs: description.flat_map(paragraph => paragraph.runs) }
 }

@@ -1,19 +1,42 @@
-fn usage(title: Str, runs: List<Run>) -> Usage { Usage { title: Title.of(title), runs } }
+import ./samples { about_us, baking, driving }
+
+fn usage(title: Str, text: Str) -> Usage {
+  Usage { title: Title.of(title), description: words.paragraphs(text) }
+}
+
+fn runs_in(text: Str) -> Set<Run> { Set.of(words.paragraphs(text).flat_map(each => each.runs)) }
 
 test "wording that's used for unrelated jobs is stock" {
-  expect find([usage("Baker", [1, 2]), usage("Driver", [2, 3])]).keys() == [2]
+  ads = [usage("Baker", "{about_us}\n{baking}"), usage("Driver", "{driving}\n{about_us}")]
+  expect find(ads) == runs_in(about_us)
 }
 
 test "reposting an ad doesn't make it stock, even under a new title" {
-  titles = ["Payroll Officer", "Payroll Officer", "Payroll Specialist"]
-  expect find(titles.map(title => usage(title, [1, 2, 1]))).is_empty()
+  titles = ["Payroll Officer", "Payroll Officer", "Payroll Specialist", "Wages Clerk"]
+  expect find(titles.map(title => usage(title, "{about_us}\n{baking}\n{about_us}"))).is_empty()
 }
 
-test "a title that's related to two others doesn't hide that they're unrelated" {
-  expect find(["Baker and Cook", "Baker", "Cook"].map(title => usage(title, [1]))).has(1)
+test "an ad that's like two others doesn't hide that they're different jobs" {
+  ads = [
+    usage("Baker and Driver", "{about_us}\n{baking}\n{driving}"),
+    usage("Baker", "{about_us}\n{baking}"),
+    usage("Driver", "{about_us}\n{driving}"),
+  ]
+  expect find(ads) == runs_in(about_us)
 }
 
-type FewRuns = Run where it < 4
+test "jobs of one sentence show the stock, unless it has been found already" {
+  (oven, van) = ("Bake our bread each morning.", "Drive the van around town.")
+  expect find([usage("Baker", "{about_us}\n{oven}"), usage("Driver", "{about_us}\n{van}")])
+    == runs_in(about_us)
+
+  ads = [
+    usage("Baker", "{about_us}\n{baking}\n{oven}"),
+    usage("Artisan", "{about_us}\n{baking}\n{van}"),
+    usage("Driver", "{about_us}\n{driving}"),
+  ]
+  expect find(ads) == runs_in(about_us)
+}
 
 // Each letter is a word of a title.
 table Letters | text: Str {
@@ -24,8 +47,55 @@ table Letters | text: Str {
   yz          | "y z"
 }
 
-test "matches a simple model" (ads: List<(Letters, List<FewRuns>)>, run: FewRuns) {
-  users = ads.filter(ad => ad.1.has(run)).map(ad => ad.0.name)
-  is_stock = users.any(a => users.any(b => not a.bytes.any(letter => b.bytes.has(letter))))
-  expect find(ads.map(ad => usage(ad.0.text, ad.1.map(each => Run(each))))).has(run) == is_stock
+// A paragraph that has no word in common with any other.
+table Block | size: Size {
+  a         | 4
+  b         | 5
+  c         | 10
+  d         | 15
+  e         | 20
+  f         | 30
+}
+
+fn text_of(blocks: [Block]) -> Text {
+  blocks.map(block => List.filled_by(block.size, at => "{block.name}{at}").join(" ")).join("\n")
+}
+
+data Draft { title: Letters, has_block: [Bool; 6] }
+
+fn Draft.blocks(self) -> List<Block> { Block.all.filter(block => @has_block[Int(block)]) }
+
+fn model_differs(one: Draft, other: Draft, stock: [Block], sign: Sign) -> Bool {
+  sizes = [(one, other), (other, one)].map(((has, lacks)) => {
+    has.blocks()
+      .filter(block => not lacks.blocks().has(block) and not stock.has(block))
+      .sum(block => Int(block.size))
+  })
+
+  is_unrelated = not one.title.name.bytes.any(letter => other.title.name.has(letter))
+  is_clear = sizes.all(size => size >= 10) and sizes.sum() >= 40
+  is_in_doubt = (one.blocks() + other.blocks()).all(block => not stock.has(block))
+  match sign {
+    :titles_and_wording => is_unrelated and is_clear
+    :guess => is_in_doubt
+      and is_unrelated
+      and (sizes.all(size => size >= 5) or sizes.any(size => size >= 20))
+  }
+}
+
+type Drafts = List<Draft> where it.size <= 6
+
+test "matches a simple model" (drafts: Drafts) {
+  var stock = List<Block>()
+  for sign in Sign.all {
+    found = Block.all.filter(block => {
+      users = drafts.filter(draft => draft.blocks().has(block))
+      users.any(one => users.any(other => model_differs(one, other, stock, sign)))
+    })
+
+    stock.append(found)
+  }
+
+  expect find(drafts.map(draft => usage(draft.title.text, text_of(draft.blocks()))))
+    == runs_in(text_of(stock))
 }

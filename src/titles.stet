@@ -19,8 +19,8 @@ pub fn Title.is_like(self, other: Title) -> Bool {
   self == other or 2 * words.count_shared(@words, other.words) > min(@words.size, other.words.size)
 }
 
-// True if the titles have no word in common, which shows that they're for different jobs. A repost
-// is often retitled, so titles that are merely unalike don't show that.
+// True if the titles have no word in common, which suggests that they're for different jobs. A
+// repost is often retitled, so titles that are merely unalike say less.
 pub fn Title.is_unrelated_to(self, other: Title) -> Bool {
   self != other and not @words.has_any(other.words)
 }

@@ -13,7 +13,12 @@ const min_different_words_in_all = 40
 pub type Percent = Int where 0 <= it <= 100
 
 // What's left of a description once the stock is removed.
-pub type Wording { pub readonly runs: Set<Run>, sentences: List<List<u64>>, vocabulary: Set<u64> }
+pub type Wording {
+  pub readonly runs: Set<Run>,
+  pub readonly had_stock: Bool,  // whether a paragraph was removed
+  sentences: List<List<u64>>,
+  vocabulary: Set<u64>,
+}
 
 // Half is enough, because a stock paragraph may have the job's title or place filled in.
 fn is_stock(paragraph: Paragraph, stock: Set<Run>) -> Bool {
@@ -30,6 +35,7 @@ pub fn Wording.of(description: [Paragraph], stock: Set<Run>) -> Wording {
   sentences = own.flat_map(paragraph => paragraph.sentences)
   Wording {
     runs: Set.of(own.flat_map(paragraph => paragraph.runs).filter(run => not stock.has(run))),
+    had_stock: own.size < description.size,
     vocabulary: Set.of(sentences.flat_map(sentence => sentence)),
     sentences,
   }
@@ -73,7 +79,7 @@ pub fn Wording.diverges_from(self, other: Wording) -> Bool {
 
 // Counts the words in the sentences that the other lacks. A sentence that was only edited isn't
 // missing, so a quarter of its words have to be new.
-fn Wording.words_missing_from(self, other: Wording) -> Int {
+pub fn Wording.words_missing_from(self, other: Wording) -> Int {
   @sentences.sum(sentence => {
     new_words = sentence.count(word => not other.vocabulary.has(word))
     if 4 * new_words >= sentence.size { sentence.size } else { 0 }
