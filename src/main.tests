@@ -6,7 +6,7 @@ import server/scenarios {
   set_peer, set_peer_behavior,
 }
 import ./ads { Ad, Key, Place, Source }
-import ./banksia { about, cook, first_closing, help, nurse, second_closing, theatre }
+import ./banksia { about, cook, driver, first_closing, help, nurse, second_closing, theatre }
 import ./samples { about_the_agency, about_us, baking, driving, icing, sample }
 
 with scenarios
@@ -344,4 +344,13 @@ test "a repost under another title, with the same teaser, continues its vacancy"
   ]
   ads = posts.map(((ad, text)) => (Ad { ..ad, teaser }, text)) + [cooks_ad()]
   expect_report(ads, ["ab", "x"], new: [2, 0, 0, 0], continuing: [0, 2, 0, 1])
+}
+
+test "stock doesn't join two jobs of an employer whose titles all share a word" {
+  ads = [
+    early("a", "Care Worker", [about, help]),
+    late("b", "Care Worker Driver", [about, driver]),
+    early("c", "Care Home Cook", [about, cook]),
+  ]
+  expect_report(ads, ["a", "b", "c"], new: [2, 0, 0, 1], continuing: [0, 2, 0, 0])
 }
