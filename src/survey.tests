@@ -206,3 +206,36 @@ test "running a job elsewhere, with any title and a sentence changed, doesn't sp
   if has_another_job { market.push(cooks_ad()) }
   expect has_first_together(grouped(market, none, 0), 2)
 }
+
+// Words that an employer puts in every title.
+table Prefix | text: Str {
+  nothing    | ""
+  care       | "Care"
+  aged       | "Aged Care"
+  long       | "Residential Aged Care"
+}
+
+// The first two are likely duplicates of each other, and so are the last two.
+table Role | title: Str      | duties: Str {
+  helper   | "Worker"        | banksia.help
+  driver   | "Worker Driver" | banksia.driver
+  ward     | "Nurse"         | banksia.nurse
+  theatre  | "Nurse"         | banksia.theatre
+}
+
+// Small markets are the hard ones, since they have the least to show the stock, so all are tried.
+test "an employer's jobs are told apart, whatever words their titles share" {
+  prefix = each(Prefix.all)
+  roles = Role.all.flat_map(role => List.filled(each(0..3), role))
+  var market = roles.map(role => {
+    banksias("{prefix.text} {role.title}", [role.duties, banksia.first_closing])
+  })
+
+  (cook, text) = banksias("{prefix.text} Home Cook", [banksia.cook])
+  market.push((each(cook, in_dubbo(cook)), text))
+
+  positions = List.filled_by(roles.size, at => Int(at))
+  var expected = positions.group_by(at => roles[at]).values()
+  expected.push([roles.size])
+  expect grouped(market, none, 0).sorted() == expected
+}
