@@ -25,8 +25,9 @@
 - Places fit if the state and region are the same, and the suburbs are too where both ads give one. An ad with no suburb that matches ads in several joins the most similar.
 - Pay fits if either ad gives none or 0, or the yearly ranges are within 10% of overlapping. A year is 52 weeks of five days, or of 38 hours.
 - Titles or teasers are alike if more than half of the shorter is in the longer.
-- A run of words is stock if its advertiser uses it for different work under two titles with no word in common. If no stock has been found in either ad, it's enough that each has five words in sentences that the other lacks, or that one has twenty. A paragraph that's at least half stock is removed whole.
-- Two likely duplicates from one advertiser describe different work if each has ten words or more in sentences of which at least a quarter is new, and they have forty between them. What they share is then suspected of being stock.
-- A match needs five shared runs that aren't stock or suspected of it, as well as the similarity. Fewer will do for two ads from one advertiser whose runs are all the same. A paragraph of under four words counts as one run.
+- A run of words is stock if its advertiser uses it for two different jobs. A paragraph that's at least half stock is removed whole.
+- Two ads from one advertiser are for different jobs if each has ten words or more in sentences of which at least a quarter is new, and they have forty between them. Ads whose titles have no word in common are compared first, and then all ads, without the stock that those showed. If no stock has been found in either ad, it's enough that their titles differ and each has five such words, or that their titles have no word in common and one has twenty.
+- A match needs five shared runs that aren't stock, as well as the similarity. Fewer will do for two ads from one advertiser whose runs are all the same. A paragraph of under four words counts as one run.
+- The two ads that are read to show an ad's stock have titles with no word in common with its own. Failing that, they have the other titles that share the fewest words. An ad with the same title is never read just for this.
 - `--max-details` goes first to pairs that are alike in both title and teaser, and then to the latest. A pair is read with its stock samples or not at all. Retries count toward `--rate`, but not toward `--max-details`.
 - A call is tried up to five times. If it still fails, a reply is malformed, the board's pages have fewer ads than its total, or the partner repeats a cursor, no report is printed.

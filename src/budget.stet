@@ -1,6 +1,8 @@
 // Chooses the ads to spend detail requests on.
 import ./likely { Pair }
 import ./summaries { Summary }
+import ./titles { Title }
+import ./words
 
 // One would do, unless it has been withdrawn or uses another of the advertiser's templates.
 const stock_samples_per_ad = 2
@@ -33,20 +35,35 @@ fn priority(ads: [Summary], pair: Pair) -> (Bool, Int, Int, Int) {
   (not is_alike_in_both, -latest, pair.first, pair.second)
 }
 
-// For each likely duplicate, returns some of its advertiser's ads for unrelated jobs. Other likely
-// duplicates are preferred, because they may be read anyway, and then the latest ads.
+// For each likely duplicate, returns some of its advertiser's ads that seem to be for other jobs.
+// Other likely duplicates are preferred, because they may be read anyway, and then the latest ads.
 fn stock_samples(ads: [Summary], likely_ads: Set<Size>) -> Map<Size, List<Size>> {
   var positions = List<Size>.filled_by(ads.size, ad => ad)
   positions.sort_by(ad => (not likely_ads.has(ad), -ads[ad].posted.day_number()))
   by_advertiser = positions.group_by(ad => ads[ad].advertiser)
+  Map.of(
+    likely_ads.keys(),
+    ad => (ad, samples_for(ads[ad].title, by_advertiser[ads[ad].advertiser], ads)),
+  )
+}
 
-  var samples = Map<Size, List<Size>>()
-  for ad in likely_ads {
-    edit found = samples.get_or_insert(ad, [])
-    for other in by_advertiser[ads[ad].advertiser] {
-      if ads[other].title.is_unrelated_to(ads[ad].title) { found.push(other) }
-      if found.size == stock_samples_per_ad { break }
-    }
+// Unrelated titles are best. An advertiser may have the same word in all of its titles, so failing
+// those, this takes one ad for each of the titles that share the fewest words.
+fn samples_for(title: Title, candidates: [Size], ads: [Summary]) -> List<Size> {
+  var samples = List<Size>()
+  for other in candidates {
+    if ads[other].title.is_unrelated_to(title) { samples.push(other) }
+    if samples.size == stock_samples_per_ad { return samples }
+  }
+
+  while samples.size < stock_samples_per_ad {
+    untried = candidates.filter(other => {
+      ads[other].title != title and not samples.any(sample => ads[sample].title == ads[other].title)
+    })
+
+    samples.push(
+      untried.min_by(other => words.count_shared(title.words, ads[other].title.words)) else break
+    )
   }
 
   samples

@@ -17,6 +17,21 @@ test "the advertiser's two latest ads for unrelated jobs are read for their stoc
   expect chosen([sample("a"), sample("b")] + others) == "abde"
 }
 
+test "failing those, the two titles that share the fewest words are read" {
+  ads = [
+    sample("a", "Aged Care Worker"),
+    sample("b", "Aged Care Worker"),
+    sample("c", "Aged Care Worker", posted: 400),
+    sample("d", "Aged Care Cook", posted: 300),
+    sample("e", "Home Care Nurse", posted: 200),
+    sample("f", "Home Care Nurse", posted: 100),
+    sample("g", "Aged Care Driver", posted: 50),
+  ]
+  expect chosen(ads) == "abde"
+  expect chosen(ads, 3) == ""
+  expect chosen(ads[..3]) == "ab"
+}
+
 test "likely duplicates serve as each other's samples" {
   pairs = [sample("a"), sample("b"), sample("c", "Cook"), sample("d", "Cook")]
   expect chosen(pairs + [sample("e", "Clerk", posted: 2)]) == "abcd"

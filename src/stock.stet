@@ -15,8 +15,9 @@ pub data Usage { title: Title, description: List<Paragraph> }
 data Job { title: Title, wording: Wording }
 
 // The ways that two ads show themselves to be for different jobs, beginning with the surest. Each
-// is tried on what the earlier ones left.
-type Sign = titles_and_wording | guess
+// is tried on what the earlier ones left, so that a repost whose stock was replaced isn't taken for
+// another job.
+type Sign = titles_and_wording | wording | guess
 
 // Returns the stock runs among one advertiser's ads.
 pub fn find(usages: [Usage]) -> Set<Run> {
@@ -33,6 +34,7 @@ pub fn find(usages: [Usage]) -> Set<Run> {
 fn are_different(a: Job, b: Job, sign: Sign) -> Bool {
   match sign {
     :titles_and_wording => a.title.is_unrelated_to(b.title) and a.wording.diverges_from(b.wording)
+    :wording => a.wording.diverges_from(b.wording)
     :guess => are_probably_different(a, b)
   }
 }
@@ -40,13 +42,12 @@ fn are_different(a: Job, b: Job, sign: Sign) -> Bool {
 // Two ads that differ by a sentence may be one job with a line changed, or two brief jobs under the
 // same stock. If their stock is known, the rest is taken for the job. If not, the titles decide.
 fn are_probably_different(a: Job, b: Job) -> Bool {
-  if a.wording.had_stock or b.wording.had_stock or not a.title.is_unrelated_to(b.title) {
-    return false
-  }
+  if a.wording.had_stock or b.wording.had_stock or a.title == b.title { return false }
 
   (ours, theirs) =
     (a.wording.words_missing_from(b.wording), b.wording.words_missing_from(a.wording))
-  min(ours, theirs) >= min_swapped_words or max(ours, theirs) >= min_added_words
+  min(ours, theirs) >= min_swapped_words
+    or (a.title.is_unrelated_to(b.title) and max(ours, theirs) >= min_added_words)
 }
 
 // Comparing every two jobs would be too slow, so they're only compared if they share a run that

@@ -1,4 +1,4 @@
-import ./samples { about_us, baking, driving }
+import ./samples { about_the_agency, about_us, baking, driving, icing }
 
 fn usage(title: Str, text: Str) -> Usage {
   Usage { title: Title.of(title), description: words.paragraphs(text) }
@@ -36,6 +36,21 @@ test "jobs of one sentence show the stock, unless it has been found already" {
     usage("Driver", "{about_us}\n{driving}"),
   ]
   expect find(ads) == runs_in(about_us)
+}
+
+test "wording that's used for different work is stock, whatever the titles" {
+  ads = [usage("Baker", "{about_us}\n{baking}"), usage("Baker", "{about_us}\n{icing}")]
+  expect find(ads) == runs_in(about_us)
+}
+
+test "a repost under the advertiser's other stock doesn't make its duties stock" {
+  ads = [
+    usage("Baker", "{about_us}\n{baking}"),
+    usage("Baker", "{about_the_agency}\n{baking}"),
+    usage("Driver", "{about_us}\n{driving}"),
+    usage("Decorator", "{about_the_agency}\n{icing}"),
+  ]
+  expect find(ads) == runs_in("{about_us}\n{about_the_agency}")
 }
 
 // Each letter is a word of a title.
@@ -77,9 +92,10 @@ fn model_differs(one: Draft, other: Draft, stock: [Block], sign: Sign) -> Bool {
   is_in_doubt = (one.blocks() + other.blocks()).all(block => not stock.has(block))
   match sign {
     :titles_and_wording => is_unrelated and is_clear
+    :wording => is_clear
     :guess => is_in_doubt
-      and is_unrelated
-      and (sizes.all(size => size >= 5) or sizes.any(size => size >= 20))
+      and one.title != other.title
+      and (sizes.all(size => size >= 5) or (is_unrelated and sizes.any(size => size >= 20)))
   }
 }
 

@@ -59,18 +59,6 @@ pub fn Wording.is_same_as(self, other: Wording) -> Bool {
   not @runs.is_empty() and @runs == other.runs
 }
 
-// True if they'd still share enough to go by without the runs in these two sets.
-pub fn Wording.shares_more_than(self, other: Wording, these: Set<Run>, those: Set<Run>) -> Bool {
-  claim if result {
-    any run in @runs {
-      other.runs.has(run) and not these.has(run) and not those.has(run)
-    }
-  }
-
-  @runs.count(run => other.runs.has(run) and not these.has(run) and not those.has(run))
-    >= min_shared_runs
-}
-
 // True if each says enough that the other doesn't for them to describe different work.
 pub fn Wording.diverges_from(self, other: Wording) -> Bool {
   (ours, theirs) = (@words_missing_from(other), other.words_missing_from(self))
