@@ -354,3 +354,14 @@ test "stock doesn't join two jobs of an employer whose titles all share a word" 
   ]
   expect_report(ads, ["a", "b", "c"], new: [2, 0, 0, 1], continuing: [0, 2, 0, 0])
 }
+
+test "an employer's stock doesn't join two agencies' ads that quote it" {
+  ads = [
+    early("a", "Registered Nurse", [about, nurse], "Hunt"),
+    late("b", "Registered Nurse", [about, theatre], "Medistaff"),
+    cooks_ad(),
+    late("y", "Cook", [about, cook]),
+    early("z", "Driver", [about, driver]),
+  ]
+  expect_report(ads, ["a", "b", "xy", "z"], new: [3, 0, 0, 1], continuing: [0, 3, 0, 1])
+}
