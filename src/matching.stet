@@ -3,7 +3,7 @@ import ./likely { Pair }
 import ./stock { Usage }
 import ./summaries { Summary }
 import ./wording { Percent, Wording }
-import ./words
+import ./words { Paragraph, Run }
 
 // At 0, ads would match with no wording in common.
 pub type Threshold = Int where 1 <= it <= 100
@@ -20,9 +20,43 @@ pub fn links(
   descriptions: Map<Size, Text>,
   min_similarity: Threshold,
 ) -> List<Pair> {
-  wordings = own_wordings(ads, descriptions)
+  var texts = Map<Size, List<Paragraph>>()
+  for ad, description in descriptions { texts[ad] = words.paragraphs(description) }
 
-  var matches = List<(Percent, Pair)>()
+  var stocks = Map<Text, Set<Run>>()
+  for advertiser, positions in texts.keys().group_by(ad => ads[ad].advertiser) {
+    stocks[advertiser] = stock.find(positions.map(ad => Usage { title: ads[ad].title, description: texts[ad] }))
+  }
+
+  var found = matches(ads, likely_pairs, texts, stocks, min_similarity)
+  found.sort_by(((similarity, pair)) => (-similarity, pair.first, pair.second))
+  found.map(((_, pair)) => pair)
+}
+
+spec fn has_run(text: [Paragraph], run: Run) -> Bool {
+  any paragraph in text { paragraph.runs.has(run) }
+}
+
+// `stocks` has the stock that was found for each advertiser.
+fn matches(
+  ads: [Summary],
+  likely_pairs: [Pair],
+  texts: Map<Size, List<Paragraph>>,
+  stocks: Map<Text, Set<Run>>,
+  min_similarity: Threshold,
+) -> List<(Percent, Pair)> {
+  // Two ads only match if they share wording that's nobody's stock, whoever placed them.
+  claim every found in result {
+    any run: Run {
+      has_run(texts[found.1.first], run) and has_run(texts[found.1.second], run)
+        and every _, runs in stocks { not runs.has(run) }
+    }
+  }
+
+  var wordings = Map<Size, Wording>()
+  for ad, text in texts { wordings[ad] = Wording.of(text, stocks[ads[ad].advertiser]) }
+
+  var found = List<(Percent, Pair)>()
   for pair in likely_pairs {
     first = wordings.get(pair.first) else continue
     second = wordings.get(pair.second) else continue
@@ -31,27 +65,8 @@ pub fn links(
     is_exact_repost =
       ads[pair.first].advertiser == ads[pair.second].advertiser and first.is_same_as(second)
     similarity = if is_exact_repost { 100 } else { first.similarity(second) }
-    if similarity >= min_similarity { matches.push((similarity, pair)) }
+    if similarity >= min_similarity { found.push((similarity, pair)) }
   }
 
-  matches.sort_by(((similarity, pair)) => (-similarity, pair.first, pair.second))
-  matches.map(((_, pair)) => pair)
-}
-
-// Removes from each description the stock of its own advertiser.
-fn own_wordings(ads: [Summary], descriptions: Map<Size, Text>) -> Map<Size, Wording> {
-  var wordings = Map<Size, Wording>()
-  for _, positions in descriptions.keys().group_by(ad => ads[ad].advertiser) {
-    usages = positions.map(ad => Usage {
-      title: ads[ad].title,
-      description: words.paragraphs(descriptions[ad]),
-    })
-
-    stock_runs = stock.find(usages)
-    for at, ad in positions {
-      wordings[ad] = Wording.of(usages[at].description, stock_runs)
-    }
-  }
-
-  wordings
+  found
 }

@@ -239,3 +239,17 @@ test "an employer's jobs are told apart, whatever words their titles share" {
   expected.push([roles.size])
   expect grouped(market, none, 0).sorted() == expected
 }
+
+test "stock that one advertiser's ads show doesn't join two ads, whoever placed them" {
+  advertisers: [Str] = ["Banksia", "Hunt", "Medistaff"]
+  duties: [Str] = ["", banksia.nurse, banksia.theatre, banksia.help]
+  (first, second) = (each(duties), each(duties))
+  market = [
+    (sample("", "Nurse", each(advertisers)), "{banksia.about}\n{first}"),
+    (sample("", "Nurse", each(advertisers)), "{second}\n{banksia.about}"),
+    cooks_ad(),
+    cooks_ad(),
+    each(banksias("Driver", [banksia.driver]), banksias("Cook", [banksia.driver])),
+  ]
+  expect (first == second and first != "") or grouped(market, none, 0).has([0])
+}
