@@ -10,7 +10,7 @@
 ## Rules that must always hold
 1. Every ad belongs to exactly one vacancy.
 2. The order of the pages never changes the groups.
-3. Shared stock paragraphs alone never join two ads.
+3. Paragraphs that the ads read in a run show to be stock never join two ads by themselves, whoever placed those two.
 4. An ad that's reposted within the allowed gap continues its vacancy, and isn't counted as a new one, even if its closing date, reference or contact has changed.
 5. Openings in different places are never counted as one.
 6. Detail requests stay within the rate and the number that I allow.
@@ -25,7 +25,7 @@
 - Places fit if the state and region are the same, and the suburbs are too where both ads give one. An ad with no suburb that matches ads in several joins the most similar.
 - Pay fits if either ad gives none or 0, or the yearly ranges are within 10% of overlapping. A year is 52 weeks of five days, or of 38 hours.
 - Titles or teasers are alike if more than half of the shorter is in the longer.
-- A run of words is stock if its advertiser uses it for two different jobs. A paragraph that's at least half stock is removed whole.
+- A run of words is stock if any one advertiser uses it for two different jobs, and is then removed from everyone's ads. A paragraph that's at least half stock is removed whole.
 - Two ads from one advertiser are for different jobs if each has ten words or more in sentences of which at least a quarter is new, and they have forty between them. Ads whose titles have no word in common are compared first, and then all ads, without the stock that those showed. If no stock has been found in either ad, it's enough that their titles differ and each has five such words, or that their titles have no word in common and one has twenty.
 - A match needs five shared runs that aren't stock, as well as the similarity. Fewer will do for two ads from one advertiser whose runs are all the same. A paragraph of under four words counts as one run.
 - The two ads that are read to show an ad's stock have titles with no word in common with its own. Failing that, they have the other titles that share the fewest words. An ad with the same title is never read just for this.

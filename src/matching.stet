@@ -25,7 +25,8 @@ pub fn links(
 
   var stocks = Map<Text, Set<Run>>()
   for advertiser, positions in texts.keys().group_by(ad => ads[ad].advertiser) {
-    stocks[advertiser] = stock.find(positions.map(ad => Usage { title: ads[ad].title, description: texts[ad] }))
+    stocks[advertiser] =
+      stock.find(positions.map(ad => Usage { title: ads[ad].title, description: texts[ad] }))
   }
 
   var found = matches(ads, likely_pairs, texts, stocks, min_similarity)
@@ -48,13 +49,18 @@ fn matches(
   // Two ads only match if they share wording that's nobody's stock, whoever placed them.
   claim every found in result {
     any run: Run {
-      has_run(texts[found.1.first], run) and has_run(texts[found.1.second], run)
+      has_run(texts[found.1.first], run)
+        and has_run(texts[found.1.second], run)
         and every _, runs in stocks { not runs.has(run) }
     }
   }
 
+  // Agencies quote employers, so every advertiser's stock is removed from every ad.
+  var all_stock = Set<Run>()
+  for _, runs in stocks { all_stock.add_all(runs) }
+
   var wordings = Map<Size, Wording>()
-  for ad, text in texts { wordings[ad] = Wording.of(text, stocks[ads[ad].advertiser]) }
+  for ad, text in texts { wordings[ad] = Wording.of(text, all_stock) }
 
   var found = List<(Percent, Pair)>()
   for pair in likely_pairs {
