@@ -4,6 +4,12 @@ import ./titles { Title }
 import ./wording { Wording }
 import ./words { Paragraph, Run }
 
+// An ad needs about a sentence that another lacks, before it's taken to say something different.
+const min_different_words = 10
+
+// A repost may swap one sentence for another, so two jobs have to differ by more than that.
+const min_different_words_in_all = 40
+
 // The least that a guess goes by: a short sentence in each ad, or about two added to one.
 const min_swapped_words = 5
 const min_added_words = 20
@@ -12,7 +18,34 @@ const min_added_words = 20
 pub data Usage { title: Title, description: List<Paragraph> }
 
 // An ad without the stock that has been found so far.
-data Job { title: Title, wording: Wording }
+data Job {
+  title: Title,
+  had_stock: Bool,
+  wording: Wording,
+  sentences: List<List<u64>>,
+  vocabulary: Set<u64>,
+}
+
+fn Job.of(usage: Usage, stock: Set<Run>) -> Job {
+  own = usage.description.filter(paragraph => not wording.is_stock(paragraph, stock))
+  sentences = own.flat_map(paragraph => paragraph.sentences)
+  Job {
+    title: usage.title,
+    had_stock: own.size < usage.description.size,
+    wording: Wording.of(own, stock),
+    vocabulary: Set.of(sentences.flat_map(sentence => sentence)),
+    sentences,
+  }
+}
+
+// Counts the words in the sentences that the other lacks. A sentence that was only edited isn't
+// missing, so a quarter of its words have to be new.
+fn Job.words_missing_from(self, other: Job) -> Int {
+  @sentences.sum(sentence => {
+    new_words = sentence.count(word => not other.vocabulary.has(word))
+    if 4 * new_words >= sentence.size { sentence.size } else { 0 }
+  })
+}
 
 // The ways that two ads show themselves to be for different jobs, beginning with the surest. Each
 // is tried on what the earlier ones left, so that a repost whose stock was replaced isn't taken for
@@ -23,8 +56,7 @@ type Sign = titles_and_wording | wording | guess
 pub fn find(usages: [Usage]) -> Set<Run> {
   var stock = Set<Run>()
   for sign in Sign.all {
-    jobs =
-      usages.map(usage => Job { title: usage.title, wording: Wording.of(usage.description, stock) })
+    jobs = usages.map(usage => Job.of(usage, stock))
     stock.add_all(shared_by_different_jobs(jobs, sign))
   }
 
@@ -33,19 +65,24 @@ pub fn find(usages: [Usage]) -> Set<Run> {
 
 fn are_different(a: Job, b: Job, sign: Sign) -> Bool {
   match sign {
-    :titles_and_wording => a.title.is_unrelated_to(b.title) and a.wording.diverges_from(b.wording)
-    :wording => a.wording.diverges_from(b.wording)
+    :titles_and_wording => a.title.is_unrelated_to(b.title) and diverge(a, b)
+    :wording => diverge(a, b)
     :guess => are_probably_different(a, b)
   }
+}
+
+// True if each says enough that the other doesn't for them to describe different work.
+fn diverge(a: Job, b: Job) -> Bool {
+  (ours, theirs) = (a.words_missing_from(b), b.words_missing_from(a))
+  min(ours, theirs) >= min_different_words and ours + theirs >= min_different_words_in_all
 }
 
 // Two ads that differ by a sentence may be one job with a line changed, or two brief jobs under the
 // same stock. If their stock is known, the rest is taken for the job. If not, the titles decide.
 fn are_probably_different(a: Job, b: Job) -> Bool {
-  if a.wording.had_stock or b.wording.had_stock or a.title == b.title { return false }
+  if a.had_stock or b.had_stock or a.title == b.title { return false }
 
-  (ours, theirs) =
-    (a.wording.words_missing_from(b.wording), b.wording.words_missing_from(a.wording))
+  (ours, theirs) = (a.words_missing_from(b), b.words_missing_from(a))
   min(ours, theirs) >= min_swapped_words
     or (a.title.is_unrelated_to(b.title) and max(ours, theirs) >= min_added_words)
 }

@@ -53,6 +53,36 @@ test "a repost under the advertiser's other stock doesn't make its duties stock"
   expect find(ads) == runs_in("{about_us}\n{about_the_agency}")
 }
 
+fn duties_diverge(first: Str, second: Str) -> Bool {
+  jobs = [first, second].map(duties => Job.of(usage("Baker", "{about_us}\n{duties}"), Set()))
+  diverge(jobs[0], jobs[1])
+}
+
+test "ads with different duties diverge" { expect duties_diverge(baking, icing) }
+
+test "edits, additions and short notes don't make ads diverge" {
+  expect not duties_diverge(
+    baking,
+    baking.replace("four", "five").replace("two years", "six months"),
+  )
+  expect not duties_diverge(baking, "{baking}\n{icing}")
+  expect not duties_diverge(
+    "{baking}\nCall Anna by 3 May",
+    "{baking}\nPrevious applicants needn't reapply",
+  )
+}
+
+// A sentence of this many different words, which all begin with the letter.
+fn sentence(letter: Str, size: Size) -> Text {
+  List.filled_by(size, at => "{letter}{at}").join(" ")
+}
+
+test "to diverge takes ten words each, and forty between them" {
+  expect duties_diverge(sentence("a", 10), sentence("b", 30))
+  expect not duties_diverge(sentence("a", 9), sentence("b", 60))
+  expect not duties_diverge(sentence("a", 19), sentence("b", 20))
+}
+
 // Each letter is a word of a title.
 table Letters | text: Str {
   x           | "x"

@@ -4,24 +4,13 @@ import ./words { Paragraph, Run }
 // Five runs are eight words in a row. Any two ads might share fewer, in headings and set phrases.
 const min_shared_runs = 5
 
-// An ad needs about a sentence that another lacks, before it's taken to say something different.
-const min_different_words = 10
-
-// A repost may swap one sentence for another, so two jobs have to differ by more than that.
-const min_different_words_in_all = 40
-
 pub type Percent = Int where 0 <= it <= 100
 
 // What's left of a description once the stock is removed.
-pub type Wording {
-  pub readonly runs: Set<Run>,
-  pub readonly had_stock: Bool,  // whether a paragraph was removed
-  sentences: List<List<u64>>,
-  vocabulary: Set<u64>,
-}
+pub type Wording { pub readonly runs: Set<Run> }
 
 // Half is enough, because a stock paragraph may have the job's title or place filled in.
-fn is_stock(paragraph: Paragraph, stock: Set<Run>) -> Bool {
+pub fn is_stock(paragraph: Paragraph, stock: Set<Run>) -> Bool {
   2 * paragraph.runs.count(run => stock.has(run)) >= paragraph.runs.size
 }
 
@@ -32,12 +21,8 @@ pub fn Wording.of(description: [Paragraph], stock: Set<Run>) -> Wording {
   }
 
   own = description.filter(paragraph => not is_stock(paragraph, stock))
-  sentences = own.flat_map(paragraph => paragraph.sentences)
   Wording {
     runs: Set.of(own.flat_map(paragraph => paragraph.runs).filter(run => not stock.has(run))),
-    had_stock: own.size < description.size,
-    vocabulary: Set.of(sentences.flat_map(sentence => sentence)),
-    sentences,
   }
 }
 
@@ -57,21 +42,6 @@ pub fn Wording.similarity(self, other: Wording) -> Percent {
 // True if they have the same runs, and at least one.
 pub fn Wording.is_same_as(self, other: Wording) -> Bool {
   not @runs.is_empty() and @runs == other.runs
-}
-
-// True if each says enough that the other doesn't for them to describe different work.
-pub fn Wording.diverges_from(self, other: Wording) -> Bool {
-  (ours, theirs) = (@words_missing_from(other), other.words_missing_from(self))
-  min(ours, theirs) >= min_different_words and ours + theirs >= min_different_words_in_all
-}
-
-// Counts the words in the sentences that the other lacks. A sentence that was only edited isn't
-// missing, so a quarter of its words have to be new.
-pub fn Wording.words_missing_from(self, other: Wording) -> Int {
-  @sentences.sum(sentence => {
-    new_words = sentence.count(word => not other.vocabulary.has(word))
-    if 4 * new_words >= sentence.size { sentence.size } else { 0 }
-  })
 }
 
 // If all that two descriptions share is one advertiser's stock or the other's, they have no

@@ -38,29 +38,3 @@ test "seven words in a row are too few to go by, and eight are enough" {
   expect wording("a b c d e f g").similarity(wording("a b c d e f g")) == 0
   expect wording("a b c d e f g h").similarity(wording("a b c d e f g h")) == 100
 }
-
-fn diverge(first: Str, second: Str) -> Bool {
-  wording("{about_us}\n{first}").diverges_from(wording("{about_us}\n{second}"))
-}
-
-test "ads with different duties diverge" { expect diverge(baking, icing) }
-
-test "edits, additions and short notes don't make ads diverge" {
-  expect not diverge(baking, baking.replace("four", "five").replace("two years", "six months"))
-  expect not diverge(baking, "{baking}\n{icing}")
-  expect not diverge(
-    "{baking}\nCall Anna by 3 May",
-    "{baking}\nPrevious applicants needn't reapply",
-  )
-}
-
-// A sentence of this many different words, which all begin with the letter.
-fn sentence(letter: Str, size: Size) -> Text {
-  List.filled_by(size, at => "{letter}{at}").join(" ")
-}
-
-test "to diverge takes ten words each, and forty between them" {
-  expect diverge(sentence("a", 10), sentence("b", 30))
-  expect not diverge(sentence("a", 9), sentence("b", 60))
-  expect not diverge(sentence("a", 19), sentence("b", 20))
-}
