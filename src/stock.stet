@@ -22,7 +22,7 @@ data Job {
   title: Title,
   had_stock: Bool,
   wording: Wording,
-  sentences: List<List<u64>>,
+  sentences: Map<u64, List<u64>>,
   vocabulary: Set<u64>,
 }
 
@@ -33,18 +33,23 @@ fn Job.of(usage: Usage, stock: Set<Run>) -> Job {
     title: usage.title,
     had_stock: own.size < usage.description.size,
     wording: Wording.of(own, stock),
-    vocabulary: Set.of(sentences.flat_map(sentence => sentence)),
-    sentences,
+    vocabulary: Set.of(sentences.flat_map(sentence => sentence.words)),
+    sentences: Map.of(sentences, sentence => (sentence.hash, sentence.words)),
   }
 }
 
 // Counts the words in the sentences that the other lacks. A sentence that was only edited isn't
 // missing, so a quarter of its words have to be new.
 fn Job.words_missing_from(self, other: Job) -> Int {
-  @sentences.sum(sentence => {
+  var missing = 0
+  for hash, sentence in @sentences {
+    if other.sentences.has(hash) { continue }  // This only saves time.
+
     new_words = sentence.count(word => not other.vocabulary.has(word))
-    if 4 * new_words >= sentence.size { sentence.size } else { 0 }
-  })
+    if 4 * new_words >= sentence.size { missing += sentence.size }
+  }
+
+  missing
 }
 
 // The ways that two ads show themselves to be for different jobs, beginning with the surest. Each
@@ -73,8 +78,11 @@ fn are_different(a: Job, b: Job, sign: Sign) -> Bool {
 
 // True if each says enough that the other doesn't for them to describe different work.
 fn diverge(a: Job, b: Job) -> Bool {
-  (ours, theirs) = (a.words_missing_from(b), b.words_missing_from(a))
-  min(ours, theirs) >= min_different_words and ours + theirs >= min_different_words_in_all
+  ours = a.words_missing_from(b)
+  if ours < min_different_words { return false }
+
+  theirs = b.words_missing_from(a)
+  theirs >= min_different_words and ours + theirs >= min_different_words_in_all
 }
 
 // Two ads that differ by a sentence may be one job with a line changed, or two brief jobs under the
@@ -91,7 +99,7 @@ fn are_probably_different(a: Job, b: Job) -> Bool {
 // isn't in the result yet, and then only once.
 fn shared_by_different_jobs(jobs: [Job], sign: Sign) -> Set<Run> {
   var shared = Set<Run>(), users_by_run = Map<Run, List<Size>>()
-  var last_compared_with = List<Size?>.filled(jobs.size, none)
+  var last_compared_with = List<Size>.filled_by(jobs.size, user => user)
   for user, job in jobs {
     for run in job.wording.runs {
       if shared.has(run) { continue }

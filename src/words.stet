@@ -23,8 +23,10 @@ pub fn split(text: Str) -> List<Text> {
 // Returns a form of a name that's the same however it's capitalized, spaced or punctuated.
 pub fn name_key(name: Str) -> Text { split(name).join("") }
 
-// A sentence is the hash of each of its words.
-pub data Paragraph { sentences: List<List<u64>>, runs: List<Run> }
+// `words` has the hash of each word.
+pub data Sentence { hash: u64, words: List<u64> }
+
+pub data Paragraph { sentences: List<Sentence>, runs: List<Run> }
 
 // Returns the paragraphs of a description, without the sentences that give a closing date, a
 // reference or a contact. Every line break begins a paragraph.
@@ -35,7 +37,10 @@ pub fn paragraphs(description: Str) -> List<Paragraph> {
 fn Paragraph.of(line: Str) -> Paragraph {
   kept = sentences(line).filter(each => not notices.is_notice(each)).map(each => split(each))
   Paragraph {
-    sentences: kept.map(words => words.map(word => xxh.xxh64(word))),
+    sentences: kept.map(words => Sentence {
+      hash: xxh.xxh64(words.join(" ")),
+      words: words.map(word => xxh.xxh64(word)),
+    }),
     runs: runs(kept.flat_map(words => words)),
   }
 }
