@@ -38,6 +38,19 @@ spec fn has_run(text: [Paragraph], run: Run) -> Bool {
   any paragraph in text { paragraph.runs.has(run) }
 }
 
+// True if both ads have some run that isn't any advertiser's stock.
+spec fn share_more_than_stock(
+  pair: Pair,
+  texts: Map<Size, List<Paragraph>>,
+  stocks: Map<Text, Set<Run>>,
+) -> Bool {
+  texts.has(pair.first) and texts.has(pair.second) and any run: Run {
+    has_run(texts[pair.first], run)
+      and has_run(texts[pair.second], run)
+      and every _, runs in stocks { not runs.has(run) }
+  }
+}
+
 // `stocks` has the stock that was found for each advertiser.
 fn matches(
   ads: [Summary],
@@ -47,23 +60,23 @@ fn matches(
   min_similarity: Threshold,
 ) -> List<(Percent, Pair)> {
   // Two ads only match if they share wording that's nobody's stock, whoever placed them.
-  claim every found in result {
-    any run: Run {
-      has_run(texts[found.1.first], run)
-        and has_run(texts[found.1.second], run)
-        and every _, runs in stocks { not runs.has(run) }
-    }
-  }
+  claim every found in result { share_more_than_stock(found.1, texts, stocks) }
 
-  // Agencies quote employers, so every advertiser's stock is removed from every ad.
-  var all_stock = Set<Run>()
-  for _, runs in stocks { all_stock.add_all(runs) }
-
+  all_stock = pooled(stocks)
   var wordings = Map<Size, Wording>()
-  for ad, text in texts { wordings[ad] = Wording.of(text, all_stock) }
+  for ad, text in texts {
+    invariant every done, own in wordings {
+      texts.has(done)
+        and every run in own.runs { has_run(texts[done], run) and not all_stock.has(run) }
+    }
+
+    wordings[ad] = Wording.of(text, all_stock)
+  }
 
   var found = List<(Percent, Pair)>()
   for pair in likely_pairs {
+    invariant every earlier in found { share_more_than_stock(earlier.1, texts, stocks) }
+
     first = wordings.get(pair.first) else continue
     second = wordings.get(pair.second) else continue
 
@@ -71,8 +84,28 @@ fn matches(
     is_exact_repost =
       ads[pair.first].advertiser == ads[pair.second].advertiser and first.is_same_as(second)
     similarity = if is_exact_repost { 100 } else { first.similarity(second) }
-    if similarity >= min_similarity { found.push((similarity, pair)) }
+    if similarity >= min_similarity {
+      prove any run in first.runs { second.runs.has(run) }
+      prove every run in first.runs {
+        has_run(texts[pair.first], run) and every _, runs in stocks { not runs.has(run) }
+      }
+
+      prove every run in second.runs { has_run(texts[pair.second], run) }
+      prove share_more_than_stock(pair, texts, stocks)
+      found.push((similarity, pair))
+    }
   }
 
   found
+}
+
+// Agencies quote employers, so every advertiser's stock is removed from every ad.
+fn pooled(stocks: Map<Text, Set<Run>>) -> Set<Run> {
+  claim every _, runs in stocks {
+    every run in runs { result.has(run) }
+  }
+
+  var all = Set<Run>()
+  for _, runs in stocks { all.add_all(runs) }
+  all
 }

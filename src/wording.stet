@@ -41,6 +41,10 @@ pub fn Wording.similarity(self, other: Wording) -> Percent {
 
 // True if they have the same runs, and at least one.
 pub fn Wording.is_same_as(self, other: Wording) -> Bool {
+  claim if result {
+    any run in @runs { other.runs.has(run) }
+  }
+
   not @runs.is_empty() and @runs == other.runs
 }
 
