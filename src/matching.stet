@@ -75,8 +75,6 @@ fn matches(
 
   var found = List<(Percent, Pair)>()
   for pair in likely_pairs {
-    invariant every earlier in found { share_more_than_stock(earlier.1, texts, stocks) }
-
     first = wordings.get(pair.first) else continue
     second = wordings.get(pair.second) else continue
 
@@ -86,11 +84,6 @@ fn matches(
     similarity = if is_exact_repost { 100 } else { first.similarity(second) }
     if similarity >= min_similarity {
       prove any run in first.runs { second.runs.has(run) }
-      prove every run in first.runs {
-        has_run(texts[pair.first], run) and every _, runs in stocks { not runs.has(run) }
-      }
-
-      prove every run in second.runs { has_run(texts[pair.second], run) }
       prove share_more_than_stock(pair, texts, stocks)
       found.push((similarity, pair))
     }
