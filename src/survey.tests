@@ -145,6 +145,28 @@ test "reposts are one vacancy, whatever their closing dates, references and cont
   expect has_first_together(grouped(market, none, seed), endings.size)
 }
 
+test "reposts are one vacancy though their duties look like a contact" {
+  duties = each(
+    "Forklift driver needed for nights in our chilled warehouse, call Dave on 0412 555 666",
+    "Answer every call to our Parramatta office, and book each new client's first visit.",
+  )
+  closings = each(("", ""), (banksia.first_closing, banksia.second_closing))
+  stock = each("", banksia.about)
+  market = [
+    (sample("", "Carer", "Banksia"), "{stock}\n{duties}\n{closings.0}"),
+    (sample("", "Carer", "Banksia"), "{stock}\n{duties}\n{closings.1}"),
+    cooks_ad(),
+  ]
+  expect has_first_together(grouped(market, none, 0), 2)
+}
+
+test "a contact that's in the stock doesn't join ads that have nothing else" {
+  contact = Contact.priya.text
+  stock_only = banksias("Carer", [contact])
+  market = [stock_only, stock_only, banksias("Cook", [banksia.cook, contact])]
+  expect grouped(market, none, 0).size == 3
+}
+
 table Aside | text: Str {
   unstated  | ""
   again     | "Previous applicants need not apply again, as they are still being considered."
