@@ -1,7 +1,7 @@
 // Finds an advertiser's stock wording: the runs that it uses for two different jobs. Being repeated
 // isn't enough, and nor is a second title, since a repost repeats every word and may be retitled.
 import ./titles { Title }
-import ./wording { Wording }
+import ./wording
 import ./words { Paragraph, Run }
 
 // An ad needs about a sentence that another lacks, before it's taken to say something different.
@@ -21,18 +21,18 @@ pub data Usage { title: Title, description: List<Paragraph> }
 data Job {
   title: Title,
   had_stock: Bool,
-  wording: Wording,
+  runs: Set<Run>,  // These include its notices, which may be stock too.
   sentences: Map<u64, List<u64>>,
   vocabulary: Set<u64>,
 }
 
 fn Job.of(usage: Usage, stock: Set<Run>) -> Job {
   own = usage.description.filter(paragraph => not wording.is_stock(paragraph, stock))
-  sentences = own.flat_map(paragraph => paragraph.sentences)
+  sentences = wording.about_the_job(own, stock).flat_map(paragraph => paragraph.sentences)
   Job {
     title: usage.title,
     had_stock: own.size < usage.description.size,
-    wording: Wording.of(own, stock),
+    runs: Set.of(own.flat_map(paragraph => paragraph.runs)),
     vocabulary: Set.of(sentences.flat_map(sentence => sentence.words)),
     sentences: Map.of(sentences, sentence => (sentence.hash, sentence.words)),
   }
@@ -101,7 +101,7 @@ fn shared_by_different_jobs(jobs: [Job], sign: Sign) -> Set<Run> {
   var shared = Set<Run>(), users_by_run = Map<Run, List<Size>>()
   var last_compared_with = List<Size>.filled_by(jobs.size, user => user)
   for user, job in jobs {
-    for run in job.wording.runs {
+    for run in job.runs {
       if shared.has(run) { continue }
 
       edit earlier_users = users_by_run.get_or_insert(run, [])
@@ -110,7 +110,7 @@ fn shared_by_different_jobs(jobs: [Job], sign: Sign) -> Set<Run> {
 
         last_compared_with[earlier] = user
         if are_different(job, jobs[earlier], sign) {
-          shared.add_all(job.wording.runs.intersection(jobs[earlier].wording.runs))
+          shared.add_all(job.runs.intersection(jobs[earlier].runs))
           break
         }
       }

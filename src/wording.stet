@@ -14,13 +14,23 @@ pub fn is_stock(paragraph: Paragraph, stock: Set<Run>) -> Bool {
   2 * paragraph.runs.count(run => stock.has(run)) >= paragraph.runs.size
 }
 
+// Returns the paragraphs that describe the job. Notices don't, unless there's nothing else, as in
+// "Baker wanted, call Mei".
+pub fn about_the_job(description: [Paragraph], stock: Set<Run>) -> List<Paragraph> {
+  claim every paragraph in result { description.has(paragraph) }
+
+  own = description.filter(paragraph => not is_stock(paragraph, stock))
+  has_only_notices = own.all(paragraph => paragraph.is_notice)
+  own.filter(paragraph => has_only_notices or not paragraph.is_notice)
+}
+
 pub fn Wording.of(description: [Paragraph], stock: Set<Run>) -> Wording {
   claim every run in result.runs { not stock.has(run) }
   claim every run in result.runs {
     any paragraph in description { paragraph.runs.has(run) }
   }
 
-  own = description.filter(paragraph => not is_stock(paragraph, stock))
+  own = about_the_job(description, stock)
   Wording {
     runs: Set.of(own.flat_map(paragraph => paragraph.runs).filter(run => not stock.has(run))),
   }

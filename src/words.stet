@@ -26,22 +26,32 @@ pub fn name_key(name: Str) -> Text { split(name).join("") }
 // `words` has the hash of each word.
 pub data Sentence { hash: u64, words: List<u64> }
 
-pub data Paragraph { sentences: List<Sentence>, runs: List<Run> }
+// A notice gives a closing date, a reference or a contact.
+pub data Paragraph { sentences: List<Sentence>, runs: List<Run>, is_notice: Bool }
 
-// Returns the paragraphs of a description, without the sentences that give a closing date, a
-// reference or a contact. Every line break begins a paragraph.
+// Returns the paragraphs of a description. Every line break begins one, and a line's notices are
+// split off as another.
 pub fn paragraphs(description: Str) -> List<Paragraph> {
-  description.lines().map(line => Paragraph.of(line)).filter(each => not each.runs.is_empty())
+  var found = List<Paragraph>()
+  for line in description.lines() {
+    for is_notice, texts in sentences(line).group_by(text => notices.is_notice(text)) {
+      found.push(Paragraph.of(texts, is_notice))
+    }
+  }
+
+  found.retain(paragraph => not paragraph.runs.is_empty())
+  found
 }
 
-fn Paragraph.of(line: Str) -> Paragraph {
-  kept = sentences(line).filter(each => not notices.is_notice(each)).map(each => split(each))
+fn Paragraph.of(texts: [Str], is_notice: Bool) -> Paragraph {
+  each_split = texts.map(text => split(text))
   Paragraph {
-    sentences: kept.map(words => Sentence {
+    sentences: each_split.map(words => Sentence {
       hash: xxh.xxh64(words.join(" ")),
       words: words.map(word => xxh.xxh64(word)),
     }),
-    runs: runs(kept.flat_map(words => words)),
+    runs: runs(each_split.flat_map(words => words)),
+    is_notice,
   }
 }
 

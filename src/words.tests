@@ -28,7 +28,8 @@ test "case and punctuation don't change a run" {
   expect runs_in("• Bake bread, cakes & pies.") == runs_in("bake BREAD cakes pies")
 }
 
-test "a closing date, a reference or a contact is left out, wherever it comes" {
-  expect paragraphs("Bake bread. Keen? Call Mei! Ice cakes.\nRef 12. Write to a@b.example")
-    == paragraphs("Bake bread. Keen? Ice cakes.")
+test "a closing date, a reference or a contact is split off, wherever it comes" {
+  found = paragraphs("Bake bread. Keen? Call Mei! Ice cakes.\nRef 12. Write to a@b.example")
+  expect found == paragraphs("Bake bread. Keen? Ice cakes.\nCall Mei\nRef 12. Write to a@b.example")
+  expect found.map(paragraph => paragraph.is_notice) == [false, true, true]
 }
