@@ -55,7 +55,8 @@ def make_vacancy():
         days.append(days[-1] + 20 + rng.randint(0, 30))
 
     def ad(source, advertiser, day, **changes):
-        text = "\n".join(advertiser[1] + [edited(paragraph) for paragraph in duties])
+        closing = f"Applications close on {date(day + 20)}. Quote reference R{rng.randrange(10**6)}."
+        text = "\n".join(advertiser[1] + [edited(paragraph) for paragraph in duties] + [closing])
         return {**facts, **changes, "source": source, "by": advertiser[0], "day": day, "text": text}
 
     ads = [ad("board", employer, day) for day in days]
