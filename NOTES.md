@@ -1,11 +1,7 @@
 # Notes
 
 ## Open questions
-- **What do the two services' APIs look like?** SPEC.md doesn't say, so README.md defines one for each. If the real ones differ, change src/board.stet and src/partner.stet. The services are taken to use the same names for states and regions.
-- **How is a stock paragraph told from a repost?** Both are wording that an advertiser uses twice. SPEC.md says that stock *never* joins ads, so a doubtful case is counted as two vacancies. That happens to a repost in which more than a sentence was replaced.
-- **Can stock always be found?** Only if the ads that were read show the advertiser using it for different jobs. Two ads that are identical and give no such sign are taken for a repost.
-- **Are the defaults right?** The 30-day gap, the 40% similarity and the rules below are guesses, to be checked against real ads.
-- **Is a vacancy open in the gap between two of its ads?** Here it isn't counted in a week when none of its ads is up, since that would make a week's count depend on later reposts.
+- **Which rule wins when an advertiser rewrites a job?** If two of its ads keep a job's duties and each has a different paragraph beside them, they look just like two jobs under one stock. Rule 3 then wins over rule 4: the duties are stock for everyone, and ads that have nothing else are counted separately.
 
 ## Rules that must always hold
 1. Every ad belongs to exactly one vacancy.
@@ -17,16 +13,19 @@
 7. I'm never shown counts from an incomplete reading as if they were complete.
 
 ## Other rules
+- The two services are taken to use the same names for states and regions.
+- A vacancy isn't counted in a week when none of its ads is up.
 - Ads are fetched from one gap before the first week. A vacancy that has only such early ads is listed, but not counted.
 - An ad with no closing date is up from the day it's posted onward.
 - If an ad comes in two versions, the one that's kept depends on their contents, and not on which came first.
-- Case and punctuation are ignored. So are "The", "Pty", "Ltd", "Limited" and "Inc" in an advertiser's name, and filler such as "urgent" or "full time" in a title.
+- Case and punctuation are ignored when wording is compared. So are "The", "Pty", "Ltd", "Limited" and "Inc" in an advertiser's name, and filler such as "urgent" or "full time" in a title.
 - A sentence of up to 40 words is ignored if it has an email address, a phone number of eight digits or more, or a cue such as "closes", "reference" or "call" with a number or a capitalized word among the next five. src/notices.stet lists the cues. An ad that has nothing else but stock is compared by those sentences.
 - Places fit if the state and region are the same, and the suburbs are too where both ads give one. An ad with no suburb that matches ads in several joins the most similar.
 - Pay fits if either ad gives none or 0, or the yearly ranges are within 10% of overlapping. A year is 52 weeks of five days, or of 38 hours.
 - Titles or teasers are alike if more than half of the shorter is in the longer.
-- A run of words is stock if any one advertiser uses it for two different jobs, and is then removed from everyone's ads. A paragraph that's at least half stock is removed whole.
-- Two ads from one advertiser are for different jobs if each has ten words or more in sentences of which at least a quarter is new, and they have forty between them. Ads whose titles have no word in common are compared first, and then all ads, without the stock that those showed. If no stock has been found in either ad, it's enough that their titles differ and each has five such words, or that their titles have no word in common and one has twenty.
+- Stock is found run by run, so it can be a phrase. A paragraph that's at least half stock is removed whole.
+- An ad lacks another's sentence if it lacks at least a quarter of its words.
+- In looking for stock, ads whose titles have no word in common are compared first. Then all are, without the stock that those showed, so a repost may swap one of the advertiser's known templates for another. The guess in README.md comes last.
 - A match needs five shared runs that aren't stock, as well as the similarity. Fewer will do for two ads from one advertiser whose runs are all the same. A paragraph of under four words counts as one run.
 - The two ads that are read to show an ad's stock have titles with no word in common with its own. Failing that, they have the other titles that share the fewest words. An ad with the same title is never read just for this.
 - `--max-details` goes first to pairs that are alike in both title and teaser, and then to the latest. A pair is read with its stock samples or not at all. Retries count toward `--rate`, but not toward `--max-details`.
