@@ -82,11 +82,7 @@ fn matches(
     is_exact_repost =
       ads[pair.first].advertiser == ads[pair.second].advertiser and first.is_same_as(second)
     similarity = if is_exact_repost { 100 } else { first.similarity(second) }
-    if similarity >= min_similarity {
-      prove any run in first.runs { second.runs.has(run) }
-      prove share_more_than_stock(pair, texts, stocks)
-      found.push((similarity, pair))
-    }
+    if similarity >= min_similarity { found.push((similarity, pair)) }
   }
 
   found
