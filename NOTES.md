@@ -19,14 +19,14 @@
 - An ad with no closing date is up from the day it's posted onward.
 - If an ad comes in two versions, the one that's kept depends on their contents, and not on which came first.
 - Case and punctuation are ignored when wording is compared. So are "The", "Pty", "Ltd", "Limited" and "Inc" in an advertiser's name, and filler such as "urgent" or "full time" in a title.
-- A sentence of up to 40 words is ignored if it has an email address, a phone number of eight digits or more, or a cue such as "closes", "reference" or "call" with a number or a capitalized word among the next five. src/notices.stet lists the cues. An ad that has nothing else but stock is compared by those sentences.
+- A sentence of up to 40 words is ignored if it has an email address, a phone number of eight digits or more, or a cue such as "closes", "reference" or "call" with a number or a capitalized word among the next five. src/notices.stet lists the cues. A question counts as part of the sentence after it on its line. An ad that has nothing else but stock is compared by those sentences.
 - Places fit if the state and region are the same, and the suburbs are too where both ads give one. An ad with no suburb that matches ads in several joins the most similar.
 - Pay fits if either ad gives none or 0, or the yearly ranges are within 10% of overlapping. A year is 52 weeks of five days, or of 38 hours.
 - Titles or teasers are alike if more than half of the shorter is in the longer.
 - Stock is found run by run, so it can be a phrase. A paragraph that's at least half stock is removed whole.
 - An ad lacks another's sentence if it lacks at least a quarter of its words.
 - In looking for stock, ads whose titles have no word in common are compared first. Then all are, without the stock that those showed, so a repost may swap one of the advertiser's known templates for another. The guess in README.md comes last.
-- A match needs five shared runs that aren't stock, as well as the similarity. Fewer will do for two ads from one advertiser whose runs are all the same. A paragraph of under four words counts as one run.
+- A match needs five shared runs that aren't stock, as well as the similarity. Fewer will do for two ads from one advertiser, if they're more than half of each. A paragraph of under four words counts as one run.
 - The two ads that are read to show an ad's stock have titles with no word in common with its own. Failing that, they have the other titles that share the fewest words. An ad with the same title is never read just for this.
 - `--max-details` goes first to pairs that are alike in both title and teaser, and then to the latest. A pair is read with its stock samples or not at all. Retries count toward `--rate`, but not toward `--max-details`.
 - A call is tried up to five times. If it still fails, a reply is malformed, the board's pages have fewer ads than its total, or the partner repeats a cursor, no report is printed.

@@ -77,11 +77,8 @@ fn matches(
   for pair in likely_pairs {
     first = wordings.get(pair.first) else continue
     second = wordings.get(pair.second) else continue
-
-    // Duties can be too brief to have a similarity, and their repost still has to match.
-    is_exact_repost =
-      ads[pair.first].advertiser == ads[pair.second].advertiser and first.is_same_as(second)
-    similarity = if is_exact_repost { 100 } else { first.similarity(second) }
+    from_one_advertiser = ads[pair.first].advertiser == ads[pair.second].advertiser
+    similarity = first.similarity(second, from_one_advertiser)
     if similarity >= min_similarity { found.push((similarity, pair)) }
   }
 

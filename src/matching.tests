@@ -82,12 +82,19 @@ test "ads that weren't read match nothing" {
   expect links(all, likely.pairs(all, 30), Map(), 1).is_empty()
 }
 
-test "a few words match only if they're all the same, and from one advertiser" {
+test "a few words match only if they're most of both ads, and from one advertiser" {
   ads: [(Str, Str, Str)] = [
     ("Acme", "Baker", "Bake bread and rolls daily."),
     ("Acme", "Baker", "Bake bread and rolls daily."),
     ("Acme", "Baker", "Bake bread and rolls nightly."),
+    ("Acme", "Baker", "Bake bread and rolls daily.\nSweep up.\nLock up."),
     ("Hunt", "Baker", "Bake bread and rolls daily."),
   ]
   expect linked(ads) == [(0, 1)]
+}
+
+test "a repost with brief duties matches though a short line is added" {
+  duties = "Bake bread and rolls every single morning."
+  expect linked([("Acme", "Baker", duties), ("Acme", "Baker", "{duties}\nFree parking.")])
+    == [(0, 1)]
 }

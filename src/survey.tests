@@ -145,6 +145,14 @@ test "reposts are one vacancy, whatever their closing dates, references and cont
   expect has_first_together(grouped(market, none, seed), endings.size)
 }
 
+test "a repost with brief duties is one vacancy though its new contact begins with a question" {
+  separator = each(" ", "\n")
+  market = [Contact.mei, :tom].map(contact => banksias("Carer", [
+    "{banksia.help}{separator}{contact.text}",
+  ]))
+  expect has_first_together(grouped(market + [cooks_ad()], none, 0), 2)
+}
+
 test "reposts are one vacancy though their duties look like a contact" {
   duties = each(
     "Forklift driver needed for nights in our chilled warehouse, call Dave on 0412 555 666",

@@ -38,24 +38,19 @@ pub fn Wording.of(description: [Paragraph], stock: Set<Run>) -> Wording {
 
 // Returns how much of the shorter wording is in the longer one. An agency's copy often leaves parts
 // out or adds its own, so the longer one's size is ignored.
-pub fn Wording.similarity(self, other: Wording) -> Percent {
+//
+// Duties can be too brief to have many runs, and their repost still has to match. So for two ads
+// from one advertiser, a few runs will do if they're most of what each says.
+pub fn Wording.similarity(self, other: Wording, from_one_advertiser: Bool = false) -> Percent {
   claim if result > 0 {
     any run in @runs { other.runs.has(run) }
   }
 
   shared = words.count_shared(@runs, other.runs)
-  if shared < min_shared_runs { return 0 }
+  is_brief_repost = from_one_advertiser and 2 * shared > max(@runs.size, other.runs.size)
+  if shared < min_shared_runs and not is_brief_repost { return 0 }
 
   Percent(100 * shared / min(@runs.size, other.runs.size))
-}
-
-// True if they have the same runs, and at least one.
-pub fn Wording.is_same_as(self, other: Wording) -> Bool {
-  claim if result {
-    any run in @runs { other.runs.has(run) }
-  }
-
-  not @runs.is_empty() and @runs == other.runs
 }
 
 // If all that two descriptions share is one advertiser's stock or the other's, they have no
@@ -65,6 +60,7 @@ pub proof fn stock_is_never_similar(
   first_stock: Set<Run>,
   second: [Paragraph],
   second_stock: Set<Run>,
+  from_one_advertiser: Bool,
 ) {
   require every a in first, b in second {
     every run in a.runs {
@@ -73,6 +69,8 @@ pub proof fn stock_is_never_similar(
   }
 
   claim if Wording.of(first, first_stock) returns one {
-    if Wording.of(second, second_stock) returns other { one.similarity(other) == 0 }
+    if Wording.of(second, second_stock) returns other {
+      one.similarity(other, from_one_advertiser) == 0
+    }
   }
 }

@@ -5,9 +5,6 @@ import ./notices
 
 const words_in_a_run = 4
 
-// A full stop also ends a sentence, but only before a space, since an email address has one.
-const sentence_ends = ascii_set("!?")
-
 // The hash of a few words in a row.
 pub type Run = u64
 
@@ -55,8 +52,10 @@ fn Paragraph.of(texts: [Str], is_notice: Bool) -> Paragraph {
   }
 }
 
+// A full stop needs a space after it, since an email address has one too. A question stays with
+// its answer, as in "Want to know more? Call Mei."
 fn sentences(line: Str) -> List<Str> {
-  line.split_text(". ").flat_map(part => part.split_in(sentence_ends))
+  line.split_text(". ").flat_map(part => part.split('!').list())
 }
 
 // Returns every run of these words. If they're too few for one, as in a bullet point, they count as

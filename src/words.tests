@@ -30,6 +30,6 @@ test "case and punctuation don't change a run" {
 
 test "a closing date, a reference or a contact is split off, wherever it comes" {
   found = paragraphs("Bake bread. Keen? Call Mei! Ice cakes.\nRef 12. Write to a@b.example")
-  expect found == paragraphs("Bake bread. Keen? Ice cakes.\nCall Mei\nRef 12. Write to a@b.example")
+  expect found == paragraphs("Bake bread. Ice cakes.\nKeen? Call Mei\nRef 12. Write to a@b.example")
   expect found.map(paragraph => paragraph.is_notice) == [false, true, true]
 }
