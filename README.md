@@ -43,11 +43,11 @@ NOTES.md has the details.
 ### What counts as stock
 Stock is wording that one advertiser uses for two different jobs, in ads that were read in this run. It's then removed from every ad, whoever placed it. A new title alone doesn't make a different job. Two ads are for different jobs if each has at least 10 words in sentences that the other lacks, and they have 40 such words between them.
 
-Ads that differ by less can't settle whether they're one job with a line changed, or two brief jobs under the same stock. If stock has been found in either, the rest is taken for the job. Otherwise the program guesses, and **the title decides:**
+Ads that differ by less can't settle whether they're one job with a line changed, or two brief jobs under the same stock. If the advertiser's ads have already shown stock in either, the rest is taken for the job. Otherwise the program guesses, and **the title decides:**
 - Under the same title, they're one job.
 - Under different titles, they're two jobs if each has a sentence, of five words or more, that the other lacks. If the titles have no word in common, it's enough that one ad adds 20 words.
 
-The guess can be wrong either way, and the report doesn't say when it was used. If an employer's only two ads have one title, and a sentence of duties each, they're counted as one vacancy. If its only two ads are a job and a repost with a new title and a replaced sentence, they're counted as two.
+The guess can be wrong either way, and the report doesn't say when it was used. If an employer's only two ads have one title, and a short sentence of duties each, they're counted as one vacancy. If its only two ads are a job and a repost with a new title and a replaced sentence, they're counted as two.
 
 Two more limits apply. A repost with more than a sentence or so replaced looks like a different job, so the wording that it kept is taken for stock, and other ads that have only that wording are counted separately. And stock that no single advertiser was seen to use for two jobs isn't found, so it can still join two ads.
 
