@@ -34,3 +34,12 @@ pub const first_closing =
 
 pub const second_closing =
   "Applications close Friday 4 December at midnight. Quote reference REQ490277."
+
+// An agency's opening paragraphs.
+pub const first_pitch = """
+  Our client is a much loved provider on the lower north shore, with a stable team, modern equipment and free parking for everyone who works there.
+  """
+
+pub const second_pitch = """
+  Ready for a change before Christmas? This role has just come back on the market, and interviews are being held straight away, so do not wait to apply.
+  """

@@ -6,7 +6,10 @@ import server/scenarios {
   set_peer, set_peer_behavior,
 }
 import ./ads { Ad, Key, Place, Source }
-import ./banksia { about, cook, driver, first_closing, help, nurse, second_closing, theatre }
+import ./banksia {
+  about, cook, driver, first_closing, first_pitch, help, nurse, second_closing, second_pitch,
+  theatre,
+}
 import ./samples { about_the_agency, about_us, baking, driving, icing, sample }
 
 with scenarios
@@ -270,10 +273,16 @@ fn late(id: Str, title: Str, texts: [Str], advertiser: Str = "Banksia Care") -> 
 fn cooks_ad() -> (Ad, Text) { early("x", "Cook", [about, cook]) }
 
 // Each vacancy is its ads' ids in one word, and the counts are for the four weeks of November.
-fn expect_report(ads: [(Ad, Text)], vacancies: [Str], new: [Int], continuing: [Int]) {
+fn expect_report(
+  ads: [(Ad, Text)],
+  vacancies: [Str],
+  new: [Int],
+  continuing: [Int],
+  options: Str = "",
+) {
   with Peers = Services { ads } {
     with_services(() => {
-      run = run_command("--from 2026-11-02 --to 2026-11-29 --json")
+      run = run_command("--from 2026-11-02 --to 2026-11-29 --json {options}")
       expect run.exit_code == 0 and run.stderr.lines().size == 1  // A warning would be a second.
 
       report = json.decode<PrintedReport>(run.stdout)
@@ -364,4 +373,77 @@ test "an employer's stock doesn't join two agencies' ads that quote it" {
     early("z", "Driver", [about, driver]),
   ]
   expect_report(ads, ["a", "b", "xy", "z"], new: [3, 0, 0, 1], continuing: [0, 3, 0, 1])
+}
+
+// ## Plain reposts
+
+fn drivers_ad() -> (Ad, Text) { early("z", "Driver", [about, driver]) }
+
+// The agency's two ads make the nurse's duties look like its stock.
+fn nurses_ads_with(repost: (Ad, Text)) -> List<(Ad, Text)> {
+  [
+    early("a", "Registered Nurse", [about, nurse, first_closing]),
+    repost,
+    early("c", "Registered Nurse", [first_pitch, nurse], "Hunt"),
+    late("d", "Registered Nurse", [second_pitch, nurse], "Hunt"),
+    cooks_ad(),
+  ]
+}
+
+test "an agency's ads don't split an employer's plain repost" {
+  ads = nurses_ads_with(late("b", "Registered Nurse", [about, nurse, second_closing]))
+  expect_report(ads, ["ab", "c", "d", "x"], new: [3, 0, 0, 1], continuing: [0, 3, 0, 1])
+}
+
+test "a plain repost is wholly similar, on either service and however its names are written" {
+  (ad, text) =
+    late("b", "Urgent: registered nurse", [about, nurse, second_closing], "BANKSIA CARE Pty Ltd")
+  expect_report(
+    nurses_ads_with((on_partner(ad), text)),
+    ["ab", "c", "d", "x"],
+    new: [3, 0, 0, 1],
+    continuing: [0, 3, 0, 1],
+    options: "--similarity 100",
+  )
+}
+
+test "an ad with other duties isn't a plain repost" {
+  ads = nurses_ads_with(late("b", "Registered Nurse", [about, theatre, second_closing]))
+  expect_report(ads, ["a", "b", "c", "d", "x"], new: [3, 0, 0, 2], continuing: [0, 3, 0, 0])
+}
+
+test "a plain repost that's past the gap is a new vacancy" {
+  expect_report(
+    nurses_ads_with(late("b", "Registered Nurse", [about, nurse, second_closing])),
+    ["a", "b", "c", "d", "x"],
+    new: [3, 0, 0, 2],
+    continuing: [0, 3, 0, 0],
+    options: "--gap 7",
+  )
+}
+
+test "a plain repost that's nothing but its advertiser's own stock is a new vacancy" {
+  ads = [early("a", "Cleaner", [about]), late("b", "Cleaner", [about]), cooks_ad(), drivers_ad()]
+  expect_report(ads, ["a", "b", "x", "z"], new: [3, 0, 0, 1], continuing: [0, 3, 0, 0])
+}
+
+// Two ads that only quote the employer's stock, of which Hunt placed the first.
+fn cleaners_ads(second_advertiser: Str) -> List<(Ad, Text)> {
+  [
+    early("a", "Cleaner", [about], "Hunt"),
+    late("b", "Cleaner", [about], second_advertiser),
+    cooks_ad(),
+    late("y", "Cook", [about, cook]),
+    drivers_ad(),
+  ]
+}
+
+test "another advertiser's copy isn't a plain repost" {
+  ads = cleaners_ads("Medistaff")
+  expect_report(ads, ["a", "b", "xy", "z"], new: [3, 0, 0, 1], continuing: [0, 3, 0, 1])
+}
+
+test "a plain repost continues its vacancy though it's all another advertiser's stock" {
+  ads = cleaners_ads("Hunt")
+  expect_report(ads, ["ab", "xy", "z"], new: [3, 0, 0, 0], continuing: [0, 3, 0, 2])
 }
