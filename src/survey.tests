@@ -27,7 +27,12 @@ fn groups(drafts: [Draft], max_details: Size?, seed: u32) -> List<List<Int>> {
 
 // Takes each ad and its description, and lists the ads in a shuffled order. Returns the positions
 // of the ads for each vacancy.
-fn grouped(market: [(Ad, Text)], max_details: Size?, seed: u32) -> List<List<Int>> {
+fn grouped(
+  market: [(Ad, Text)],
+  max_details: Size?,
+  seed: u32,
+  min_similarity: Threshold = matching.default_threshold,
+) -> List<List<Int>> {
   var listed = List<Ad>(), texts = Map<Key, Text>(), rng = random.new(seed)
   for position, (ad, text) in market {
     key = Key { source: :board, id: "{position}" }
@@ -38,7 +43,7 @@ fn grouped(market: [(Ad, Text)], max_details: Size?, seed: u32) -> List<List<Int
   rng.shuffle(edit listed)
   survey = Survey.of(listed, 30)
   descriptions = Map.of(survey.ads_to_read(max_details), key => (key, texts[key]))
-  survey.vacancies(descriptions, matching.default_threshold).map(vacancy => {
+  survey.vacancies(descriptions, min_similarity).map(vacancy => {
     vacancy.ads.map(ad => ad.key.id.to_int() else panic("ids are positions")).sorted()
   })
 }
@@ -282,4 +287,43 @@ test "stock that one advertiser's ads show doesn't join two ads, whoever placed 
     each(banksias("Driver", [banksia.driver]), banksias("Cook", [banksia.driver])),
   ]
   expect (first == second and first != "") or grouped(market, none, 0).has([0])
+}
+
+// ## Plain reposts
+
+table Passage | text: Str {
+  about       | banksia.about
+  ward        | banksia.nurse
+  helping     | banksia.help
+  pitch       | banksia.first_pitch
+  other_pitch | banksia.second_pitch
+}
+
+fn text_of(passages: [Passage]) -> Text { passages.map(passage => passage.text).join("\n") }
+
+table Agency | title: Str {
+  hunt       | "Carer"
+  medistaff  | "Nurse"
+}
+
+data AgencyAd { by: Agency, passages: List<Passage> }
+
+type AgencyAds = List<AgencyAd> where it.size <= 6
+
+test "a plain repost continues its vacancy, whatever other advertisers' ads say" (
+  work: Work,
+  endings: (Ending, Ending),
+  others: AgencyAds,
+  has_another_job: Bool,
+  min_similarity: Threshold,
+  seed: u32,
+) {
+  var market = [endings.0, endings.1].map(ending => banksias("Carer", [ending.after(work.duties)]))
+  if has_another_job { market.push(cooks_ad()) }
+  for other in others {
+    text = "{text_of(other.passages)}\n{work.duties}"
+    market.push((sample("", other.by.title, other.by.name), text))
+  }
+
+  expect grouped(market, none, seed, min_similarity).any(group => group.has(0) and group.has(1))
 }
