@@ -1,16 +1,17 @@
 # Notes
 
 ## Open questions
-- **Which rule wins when an advertiser rewrites a job?** If two of its ads keep a job's duties and each has a different paragraph beside them, they look just like two jobs under one stock. Rule 3 then wins over rule 4: the duties are stock for everyone, and ads that have nothing else are counted separately.
+None.
 
 ## Rules that must always hold
 1. Every ad belongs to exactly one vacancy.
 2. The order of the pages never changes the groups.
-3. Paragraphs that the ads read in a run show to be stock never join two ads by themselves, whoever placed those two.
-4. An ad that's reposted within the allowed gap continues its vacancy, and isn't counted as a new one, even if its closing date, reference or contact has changed.
+3. An advertiser's own stock never joins two of its ads by itself. Apart from plain reposts, nobody's stock joins any two ads by itself. Stock is what the ads read in a run show it to be.
+4. An ad that's reposted within the allowed gap continues its vacancy, and isn't counted as a new one, even if its closing date, reference or contact has changed. Where this clashes with rule 3, that one wins.
 5. Openings in different places are never counted as one.
 6. Detail requests stay within the rate and the number that I allow.
 7. I'm never shown counts from an incomplete reading as if they were complete.
+8. A plain repost that's read, and fits in place, pay and dates, matches its original, unless its own advertiser's ads show it to be nothing but stock.
 
 ## Other rules
 - The two services are taken to use the same names for states and regions.

@@ -1,5 +1,6 @@
 // Decides from their descriptions which of the likely duplicates are for the same vacancy.
 import ./likely { Pair }
+import ./reposts { Body }
 import ./stock { Usage }
 import ./summaries { Summary }
 import ./wording { Percent, Wording }
@@ -51,6 +52,19 @@ spec fn share_more_than_stock(
   }
 }
 
+spec fn is_plain_repost(
+  pair: Pair,
+  ads: [Summary],
+  texts: Map<Size, List<Paragraph>>,
+  stocks: Map<Text, Set<Run>>,
+) -> Bool {
+  (first, second) = (ads[pair.first], ads[pair.second])
+  first.advertiser == second.advertiser
+    and first.title == second.title
+    and Body.of(texts[pair.first], stocks[first.advertiser])
+      .repeats(Body.of(texts[pair.second], stocks[first.advertiser]))
+}
+
 // `stocks` has the stock that was found for each advertiser.
 fn matches(
   ads: [Summary],
@@ -59,11 +73,14 @@ fn matches(
   stocks: Map<Text, Set<Run>>,
   min_similarity: Threshold,
 ) -> List<(Percent, Pair)> {
-  // Two ads only match if they share wording that's nobody's stock, whoever placed them.
-  claim every found in result { share_more_than_stock(found.1, texts, stocks) }
+  // Apart from plain reposts, two ads only match if they share wording that's nobody's stock,
+  // whoever placed them.
+  claim every found in result {
+    share_more_than_stock(found.1, texts, stocks) or is_plain_repost(found.1, ads, texts, stocks)
+  }
 
   all_stock = pooled(stocks)
-  var wordings = Map<Size, Wording>()
+  var wordings = Map<Size, Wording>(), bodies = Map<Size, Body>()
   for ad, text in texts {
     invariant every done, own in wordings {
       texts.has(done)
@@ -71,6 +88,7 @@ fn matches(
     }
 
     wordings[ad] = Wording.of(text, all_stock)
+    bodies[ad] = Body.of(text, stocks[ads[ad].advertiser])
   }
 
   var found = List<(Percent, Pair)>()
@@ -78,7 +96,15 @@ fn matches(
     first = wordings.get(pair.first) else continue
     second = wordings.get(pair.second) else continue
     from_one_advertiser = ads[pair.first].advertiser == ads[pair.second].advertiser
-    similarity = first.similarity(second, from_one_advertiser)
+    is_repost = from_one_advertiser
+      and ads[pair.first].title == ads[pair.second].title
+      and bodies[pair.first].repeats(bodies[pair.second])
+    similarity: Percent = if is_repost {
+      100
+    } else {
+      first.similarity(second, from_one_advertiser)
+    }
+
     if similarity >= min_similarity { found.push((similarity, pair)) }
   }
 

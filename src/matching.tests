@@ -98,3 +98,26 @@ test "a repost with brief duties matches though a short line is added" {
   expect linked([("Acme", "Baker", duties), ("Acme", "Baker", "{duties}\nFree parking.")])
     == [(0, 1)]
 }
+
+test "only the same advertiser, title and words make a plain repost" {
+  agencys: List<(Str, Str, Str)> = [
+    ("Hunt", "Decorator", "{baking}\n{icing}"),
+    ("Hunt", "Driver", "{baking}\n{driving}"),
+    ("Acme", "Baker", baking),
+  ]
+  expect linked(agencys + [("The Acme", "Urgent BAKER", baking)], 100) == [(2, 3)]
+
+  other: (Str, Text, Text) = each(
+    ("Apex", "Baker", baking),
+    ("Acme", "Head Baker", baking),
+    ("Acme", "Baker", baking.replace("four", "five")),
+    ("Acme", "Baker", "{baking}\nFree parking."),
+    ("Acme", "Baker", baking.lines().reversed().join("\n")),
+  )
+  expect linked(agencys + [(other.0, other.1, other.2)], 1).is_empty()
+}
+
+test "ads with nothing but notices aren't plain reposts" {
+  (first, second) = each(("", ""), ("Ask for Mei.", "Quote reference 12."))
+  expect linked([("Acme", "Baker", first), ("Acme", "Baker", second)], 1).is_empty()
+}

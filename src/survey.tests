@@ -275,18 +275,22 @@ test "an employer's jobs are told apart, whatever words their titles share" {
   expect grouped(market, none, 0).sorted() == expected
 }
 
-test "stock that one advertiser's ads show doesn't join two ads, whoever placed them" {
+test "stock that one advertiser's ads show joins no two ads, but for another's plain repost" {
   advertisers: [Str] = ["Banksia", "Hunt", "Medistaff"]
   duties: [Str] = ["", banksia.nurse, banksia.theatre, banksia.help]
   (first, second) = (each(duties), each(duties))
+  (first_by, second_by) = (each(advertisers), each(advertisers))
   market = [
-    (sample("", "Nurse", each(advertisers)), "{banksia.about}\n{first}"),
-    (sample("", "Nurse", each(advertisers)), "{second}\n{banksia.about}"),
+    (sample("", "Nurse", first_by), "{banksia.about}\n{first}"),
+    (sample("", "Nurse", second_by), "{second}\n{banksia.about}"),
     cooks_ad(),
     cooks_ad(),
     each(banksias("Driver", [banksia.driver]), banksias("Cook", [banksia.driver])),
   ]
-  expect (first == second and first != "") or grouped(market, none, 0).has([0])
+  is_agencys_repost =
+    first == "" and second == "" and first_by == second_by and first_by != "Banksia"
+  expected: List<Int> = if is_agencys_repost { [0, 1] } else { [0] }
+  expect (first == second and first != "") or grouped(market, none, 0).has(expected)
 }
 
 // ## Plain reposts
