@@ -407,6 +407,12 @@ test "a plain repost is wholly similar, on either service and however its names 
   )
 }
 
+test "a plain repost that's written as one paragraph continues its vacancy" {
+  posts = [early("a", "Cook", [about, cook]), late("b", "Cook", [about, cook]), drivers_ad()]
+  ads = posts.map(((ad, text)) => (ad, text.replace("\n", " ")))
+  expect_report(ads, ["ab", "z"], new: [2, 0, 0, 0], continuing: [0, 2, 0, 1])
+}
+
 test "an ad with other duties isn't a plain repost" {
   ads = nurses_ads_with(late("b", "Registered Nurse", [about, theatre, second_closing]))
   expect_report(ads, ["a", "b", "c", "d", "x"], new: [3, 0, 0, 2], continuing: [0, 3, 0, 0])
