@@ -331,3 +331,54 @@ test "a plain repost continues its vacancy, whatever other advertisers' ads say"
 
   expect grouped(market, none, seed, min_similarity).any(group => group.has(0) and group.has(1))
 }
+
+// Puts a line break or a space after each line, by the next bit of `breaks`.
+fn laid_out(text: Str, breaks: u16) -> Text {
+  var laid = ""
+  for at, line in text.lines() {
+    laid.add(line)
+    laid.add(if (Int(breaks) >> at) % 2 == 1 { "\n" } else { " " })
+  }
+
+  laid
+}
+
+// Two posts of one text, and two other jobs that show its stock. That has a heading and a bullet,
+// which are shorter than a run.
+fn posts_laid_out(
+  before: Str,
+  after: Str,
+  breaks: (u16, u16, u16),
+  second_title: Str = "Carer",
+) -> List<(Ad, Text)> {
+  stock = "About us\n{banksia.about}\nFree parking"
+  text = "{before}\n{stock}\n{after}".trim()
+  [
+    (sample("", "Carer"), laid_out(text, breaks.0)),
+    (sample("", second_title), laid_out(text, breaks.1)),
+    (sample("", "Cook"), "{laid_out(stock, breaks.2)}\n{banksia.cook}"),
+    (sample("", "Driver"), "{laid_out(stock, breaks.2)}\n{banksia.driver}"),
+  ]
+}
+
+test "however its lines break, a plain repost with any duties continues its vacancy" (
+  breaks: (u16, u16, u16),
+  seed: u32,
+) {
+  duties = each("Nights.", banksia.help, banksia.nurse)
+  (before, after) = each((duties, ""), ("", duties))
+  expect grouped(posts_laid_out(before, after, breaks), none, seed).has([0, 1])
+}
+
+test "however its lines break, a plain repost of its own stock is compared like any other ad" (
+  breaks: (u16, u16, u16),
+  seed: u32,
+) {
+  expect grouped(posts_laid_out("", "", breaks), none, seed)
+    == grouped(posts_laid_out("", "", breaks, "Senior Carer"), none, seed)
+}
+
+test "stock doesn't join two ads because their lines break in other places than it was seen with" {
+  breaks: (u16, u16, u16) = each((5, 0, 0), (0, 0, 31))
+  expect grouped(posts_laid_out("", "", breaks), none, 0).size == 4
+}
