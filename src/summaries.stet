@@ -24,7 +24,7 @@ pub fn Summary.of(ad: Ad) -> Summary {
   Summary {
     advertiser: advertiser_key(ad.advertiser),
     title: Title.of(ad.title),
-    teaser: Set.of(words.runs(words.split(ad.teaser))),
+    teaser: Set.of(words.runs(words.hashed(ad.teaser))),
     region: (words.name_key(ad.place.state), words.name_key(ad.place.region)),
     suburb: if suburb.is_empty() { none } else { suburb },
     pay: ad.pay,

@@ -3,7 +3,10 @@ import unicode
 import xxh
 import ./notices
 
-const words_in_a_run = 4
+pub const words_in_a_run = 4
+
+// The hash of a word.
+pub type Word = u64
 
 // The hash of a few words in a row.
 pub type Run = u64
@@ -17,11 +20,12 @@ pub fn split(text: Str) -> List<Text> {
     .map(word => Text(word))
 }
 
+pub fn hashed(text: Str) -> List<Word> { split(text).map(word => xxh.xxh64(word)) }
+
 // Returns a form of a name that's the same however it's capitalized, spaced or punctuated.
 pub fn name_key(name: Str) -> Text { split(name).join("") }
 
-// `words` has the hash of each word.
-pub data Sentence { hash: u64, words: List<u64> }
+pub data Sentence { hash: u64, words: List<Word> }
 
 // A notice gives a closing date, a reference or a contact.
 pub data Paragraph { sentences: List<Sentence>, runs: List<Run>, is_notice: Bool }
@@ -41,13 +45,10 @@ pub fn paragraphs(description: Str) -> List<Paragraph> {
 }
 
 fn Paragraph.of(texts: [Str], is_notice: Bool) -> Paragraph {
-  each_split = texts.map(text => split(text))
+  each_hashed = texts.map(text => hashed(text))
   Paragraph {
-    sentences: each_split.map(words => Sentence {
-      hash: xxh.xxh64(words.join(" ")),
-      words: words.map(word => xxh.xxh64(word)),
-    }),
-    runs: runs(each_split.flat_map(words => words)),
+    sentences: each_hashed.map(words => Sentence { hash: run_of(words), words }),
+    runs: runs(each_hashed.flat_map(words => words)),
     is_notice,
   }
 }
@@ -60,11 +61,17 @@ fn sentences(line: Str) -> List<Str> {
 
 // Returns every run of these words. If they're too few for one, as in a bullet point, they count as
 // a single run.
-pub fn runs(words: [Text]) -> List<Run> {
+pub fn runs(words: [Word]) -> List<Run> {
   if words.is_empty() { return [] }
 
   length = min(words.size, words_in_a_run)
-  List.filled_by(words.size - length + 1, at => xxh.xxh64(words[at..at + length].join(" ")))
+  List.filled_by(words.size - length + 1, at => run_of(words[at..at + length]))
+}
+
+pub fn run_of(words: [Word]) -> Run {
+  var hash = xxh.Xxh64.new()
+  for word in words { hash.add(word.le_bytes()) }
+  hash.digest()
 }
 
 pub fn count_shared<T: Key>(a: Set<T>, b: Set<T>) -> Int { a.count(item => b.has(item)) }

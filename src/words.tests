@@ -11,7 +11,7 @@ test name_key {
   " ST  KILDA " => "stkilda"
 }
 
-fn runs_in(text: Str) -> List<Run> { runs(split(text)) }
+fn runs_in(text: Str) -> List<Run> { runs(hashed(text)) }
 
 test "runs overlap, and are four words long" {
   expect runs_in("a b c d e") == runs_in("a b c d") + runs_in("b c d e")
