@@ -30,7 +30,7 @@ pub fn links(
       stock.find(positions.map(ad => Usage { title: ads[ad].title, description: texts[ad] }))
   }
 
-  var found = matches(ads, likely_pairs, texts, stocks, min_similarity)
+  var found = matches(ads, likely_pairs, descriptions, texts, stocks, min_similarity)
   found.sort_by(((similarity, pair)) => (-similarity, pair.first, pair.second))
   found.map(((_, pair)) => pair)
 }
@@ -52,7 +52,8 @@ spec fn share_more_than_stock(
   }
 }
 
-spec fn is_plain_repost(
+// True if the ads have one advertiser and title, and each says more than that advertiser's stock.
+spec fn may_be_plain_repost(
   pair: Pair,
   ads: [Summary],
   texts: Map<Size, List<Paragraph>>,
@@ -61,14 +62,15 @@ spec fn is_plain_repost(
   (first, second) = (ads[pair.first], ads[pair.second])
   first.advertiser == second.advertiser
     and first.title == second.title
-    and Body.of(texts[pair.first], stocks[first.advertiser])
-      .repeats(Body.of(texts[pair.second], stocks[first.advertiser]))
+    and reposts.says_more_than(texts[pair.first], stocks[first.advertiser])
+    and reposts.says_more_than(texts[pair.second], stocks[first.advertiser])
 }
 
 // `stocks` has the stock that was found for each advertiser.
 fn matches(
   ads: [Summary],
   likely_pairs: [Pair],
+  descriptions: Map<Size, Text>,
   texts: Map<Size, List<Paragraph>>,
   stocks: Map<Text, Set<Run>>,
   min_similarity: Threshold,
@@ -76,11 +78,13 @@ fn matches(
   // Apart from plain reposts, two ads only match if they share wording that's nobody's stock,
   // whoever placed them.
   claim every found in result {
-    share_more_than_stock(found.1, texts, stocks) or is_plain_repost(found.1, ads, texts, stocks)
+    share_more_than_stock(found.1, texts, stocks)
+      or may_be_plain_repost(found.1, ads, texts, stocks)
   }
 
   all_stock = pooled(stocks)
-  var wordings = Map<Size, Wording>(), bodies = Map<Size, Body>()
+  bodies = repost_bodies(ads, likely_pairs, descriptions, texts, stocks)
+  var wordings = Map<Size, Wording>()
   for ad, text in texts {
     invariant every done, own in wordings {
       texts.has(done)
@@ -88,7 +92,6 @@ fn matches(
     }
 
     wordings[ad] = Wording.of(text, all_stock)
-    bodies[ad] = Body.of(text, stocks[ads[ad].advertiser])
   }
 
   var found = List<(Percent, Pair)>()
@@ -96,9 +99,10 @@ fn matches(
     first = wordings.get(pair.first) else continue
     second = wordings.get(pair.second) else continue
     from_one_advertiser = ads[pair.first].advertiser == ads[pair.second].advertiser
-    is_repost = from_one_advertiser
-      and ads[pair.first].title == ads[pair.second].title
-      and bodies[pair.first].repeats(bodies[pair.second])
+    is_repost = have_same_names(ads[pair.first], ads[pair.second])
+      and bodies.get(pair.first) is some(original)
+      and bodies.get(pair.second) is some(body)
+      and body.repeats(original)
     similarity: Percent = if is_repost {
       100
     } else {
@@ -109,6 +113,35 @@ fn matches(
   }
 
   found
+}
+
+fn have_same_names(a: Summary, b: Summary) -> Bool {
+  a.advertiser == b.advertiser and a.title == b.title
+}
+
+// Returns the ads that may be a plain repost or its original. Only an advertiser's own stock rules
+// one out.
+fn repost_bodies(
+  ads: [Summary],
+  likely_pairs: [Pair],
+  descriptions: Map<Size, Text>,
+  texts: Map<Size, List<Paragraph>>,
+  stocks: Map<Text, Set<Run>>,
+) -> Map<Size, Body> {
+  var candidates = Set<Size>(), bodies = Map<Size, Body>()
+  for pair in likely_pairs {
+    if have_same_names(ads[pair.first], ads[pair.second]) {
+      candidates.extend([pair.first, pair.second])
+    }
+  }
+
+  for ad, text in texts {
+    if candidates.has(ad) and reposts.says_more_than(text, stocks[ads[ad].advertiser]) {
+      bodies[ad] = Body.of(descriptions[ad])
+    }
+  }
+
+  bodies
 }
 
 // Agencies quote employers, so every advertiser's stock is removed from every ad.

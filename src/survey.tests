@@ -382,3 +382,44 @@ test "stock doesn't join two ads because their lines break in other places than 
   breaks: (u16, u16, u16) = each((5, 0, 0), (0, 0, 31))
   expect grouped(posts_laid_out("", "", breaks), none, 0).size == 4
 }
+
+type Style = written | upper | lower | unpunctuated
+
+fn Style.of(self, text: Str) -> Text {
+  match self {
+    :written => text
+    :upper => text.upper_ascii()
+    :lower => text.lower_ascii()
+    :unpunctuated => text.replace(".", "").replace(",", "")
+  }
+}
+
+// In capitals, the first of these lines looks like a contact. So does all of the second without its
+// full stops, and in lower case the third doesn't. The stock has a comma in "$15,900".
+test "a plain repost continues its vacancy, whatever its case and punctuation" {
+  line = each(
+    "Answer the phone and greet our visitors. Sort the mail.",
+    "Mop the floors. Call Priya on 9555 0101. Empty the bins.",
+    Contact.mei.text,
+  )
+  job = "{banksia.about}\n{line}\n{banksia.help}"
+  posts = [banksia.first_closing, banksia.second_closing].map(closing => {
+    (sample("", "Carer", "Banksia"), each(Style.all).of("{job}\n{closing}"))
+  })
+
+  agencys =
+    [banksia.nurse, banksia.theatre].map(more => { (sample("", "Nurse", "Hunt"), "{job}\n{more}") })
+
+  expect grouped(posts + agencys + [cooks_ad()], none, 0, 100).has([0, 1])
+}
+
+test "an advertiser's own stock doesn't join its ad to a copy with other case or punctuation" {
+  (ad, text) = banksias("Carer", [])
+  market = [
+    (ad, text),
+    (ad, each(Style.all).of(text)),
+    cooks_ad(),
+    banksias("Driver", [banksia.driver]),
+  ]
+  expect grouped(market, none, 0, 1).size == 4
+}

@@ -55,7 +55,7 @@ fn Paragraph.of(texts: [Str], is_notice: Bool) -> Paragraph {
 
 // A full stop needs a space after it, since an email address has one too. A question stays with
 // its answer, as in "Want to know more? Call Mei."
-fn sentences(line: Str) -> List<Str> {
+pub fn sentences(line: Str) -> List<Str> {
   line.split_text(". ").flat_map(part => part.split('!').list())
 }
 
