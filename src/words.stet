@@ -12,18 +12,20 @@ pub type Word = u64
 pub type Run = u64
 
 // Returns the words in lower case, without punctuation, which reposts and copies often change.
-pub fn split(text: Str) -> List<Text> {
-  folded = unicode.lower(unicode.nfkc(text))
-  unicode
-    .split_where(folded, c => not (unicode.is_letter(c) or unicode.is_digit(c)))
-    .filter(word => not word.is_empty())
-    .map(word => Text(word))
-}
+pub fn split(text: Str) -> List<Text> { words_in(folded(text)).map(word => Text(word)) }
 
-pub fn hashed(text: Str) -> List<Word> { split(text).map(word => xxh.xxh64(word)) }
+pub fn hashed(text: Str) -> List<Word> { words_in(folded(text)).map(word => xxh.xxh64(word)) }
 
 // Returns a form of a name that's the same however it's capitalized, spaced or punctuated.
-pub fn name_key(name: Str) -> Text { split(name).join("") }
+pub fn name_key(name: Str) -> Text { words_in(folded(name)).join("") }
+
+fn folded(text: Str) -> Text { unicode.lower(unicode.nfkc(text)) }
+
+fn words_in(text: Str) -> List<Str> {
+  unicode
+    .split_where(text, c => not (unicode.is_letter(c) or unicode.is_digit(c)))
+    .filter(word => not word.is_empty())
+}
 
 pub data Sentence { hash: u64, words: List<Word> }
 
