@@ -52,18 +52,36 @@ spec fn share_more_than_stock(
   }
 }
 
-// True if the ads have one advertiser and title, and each says more than that advertiser's stock.
+spec fn says_more_than_own_stock(
+  ad: Size,
+  ads: [Summary],
+  texts: Map<Size, List<Paragraph>>,
+  stocks: Map<Text, Set<Run>>,
+) -> Bool {
+  ad < ads.size
+    and texts.has(ad)
+    and stocks.has(ads[ad].advertiser)
+    and reposts.says_more_than(texts[ad], stocks[ads[ad].advertiser])
+}
+
+// True if the ads were read, have one advertiser and title, and each says more than that
+// advertiser's stock.
 spec fn may_be_plain_repost(
   pair: Pair,
   ads: [Summary],
   texts: Map<Size, List<Paragraph>>,
   stocks: Map<Text, Set<Run>>,
 ) -> Bool {
-  (first, second) = (ads[pair.first], ads[pair.second])
-  first.advertiser == second.advertiser
-    and first.title == second.title
-    and reposts.says_more_than(texts[pair.first], stocks[first.advertiser])
-    and reposts.says_more_than(texts[pair.second], stocks[first.advertiser])
+  says_more_than_own_stock(pair.first, ads, texts, stocks)
+    and says_more_than_own_stock(pair.second, ads, texts, stocks)
+    and ads[pair.first].advertiser == ads[pair.second].advertiser
+    and ads[pair.first].title == ads[pair.second].title
+}
+
+spec fn say_the_same(pair: Pair, descriptions: Map<Size, Text>) -> Bool {
+  descriptions.has(pair.first)
+    and descriptions.has(pair.second)
+    and Body.of(descriptions[pair.second]).repeats(Body.of(descriptions[pair.first]))
 }
 
 // `stocks` has the stock that was found for each advertiser.
@@ -79,7 +97,14 @@ fn matches(
   // whoever placed them.
   claim every found in result {
     share_more_than_stock(found.1, texts, stocks)
-      or may_be_plain_repost(found.1, ads, texts, stocks)
+      or (may_be_plain_repost(found.1, ads, texts, stocks) and say_the_same(found.1, descriptions))
+  }
+
+  // A plain repost that was read is wholly similar, whatever the others' stock and the threshold.
+  claim every pair in likely_pairs {
+    if may_be_plain_repost(pair, ads, texts, stocks) and say_the_same(pair, descriptions) {
+      result.has((100, pair))
+    }
   }
 
   all_stock = pooled(stocks)
@@ -91,11 +116,20 @@ fn matches(
         and every run in own.runs { has_run(texts[done], run) and not all_stock.has(run) }
     }
 
+    invariant every done, _ in texts { _rest.has(done) or wordings.has(done) }
+
     wordings[ad] = Wording.of(text, all_stock)
   }
 
   var found = List<(Percent, Pair)>()
-  for pair in likely_pairs {
+  for at, pair in likely_pairs {
+    invariant every done in likely_pairs[..at] {
+      if may_be_plain_repost(done, ads, texts, stocks)
+          and bodies[done.second].repeats(bodies[done.first]) {
+        found.has((100, done))
+      }
+    }
+
     first = wordings.get(pair.first) else continue
     second = wordings.get(pair.second) else continue
     from_one_advertiser = ads[pair.first].advertiser == ads[pair.second].advertiser
@@ -128,14 +162,38 @@ fn repost_bodies(
   texts: Map<Size, List<Paragraph>>,
   stocks: Map<Text, Set<Run>>,
 ) -> Map<Size, Body> {
+  claim every ad, body in result {
+    says_more_than_own_stock(ad, ads, texts, stocks)
+      and descriptions.has(ad)
+      and identical(body, Body.of(descriptions[ad]))
+  }
+
+  claim every pair in likely_pairs {
+    if may_be_plain_repost(pair, ads, texts, stocks) {
+      result.has(pair.first) and result.has(pair.second)
+    }
+  }
+
   var candidates = Set<Size>(), bodies = Map<Size, Body>()
-  for pair in likely_pairs {
+  for at, pair in likely_pairs {
+    invariant every done in likely_pairs[..at] {
+      if may_be_plain_repost(done, ads, texts, stocks) {
+        candidates.has(done.first) and candidates.has(done.second)
+      }
+    }
+
     if have_same_names(ads[pair.first], ads[pair.second]) {
       candidates.extend([pair.first, pair.second])
     }
   }
 
   for ad, text in texts {
+    invariant every done in candidates {
+      if not _rest.has(done) and says_more_than_own_stock(done, ads, texts, stocks) {
+        bodies.has(done)
+      }
+    }
+
     if candidates.has(ad) and reposts.says_more_than(text, stocks[ads[ad].advertiser]) {
       bodies[ad] = Body.of(descriptions[ad])
     }
