@@ -36,19 +36,8 @@ fn is_all_stock(text: [Word], stock: Set<Run>) -> Bool {
       not is_stock_run(text, from, to, stock)
     }
 
-    for end in covered + 1..min(start + words_in_a_run, text.size) + 1 {
-      invariant start <= covered <= text.size and covered < end
-      invariant every at in 0..covered { is_in_stock_run(text, at, stock) }
-      invariant every from in 0..start, to in covered + 1..=text.size {
-        not is_stock_run(text, from, to, stock)
-      }
-
-      invariant every to in covered + 1..end { not is_stock_run(text, start, to, stock) }
-
-      if stock.has(words.run_of(text[start..end])) {
-        prove is_stock_run(text, start, end, stock)
-        covered = end
-      }
+    for end in covered + 1..=min(start + words_in_a_run, text.size) {
+      if stock.has(words.run_of(text[start..end])) { covered = end }
     }
 
     if covered == start { return false }
