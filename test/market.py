@@ -1,6 +1,7 @@
 #!/usr/bin/env python3
 # Runs the built program, $PROGRAM, over real sockets on a made-up market whose true vacancies are
-# known, and checks every group and every count. The first argument is the number of vacancies.
+# known, and checks every group and every count. The first argument is about how many
+# vacancies there are.
 import datetime
 import http.server
 import json
@@ -65,7 +66,25 @@ def make_vacancy():
     return [ad for ad in ads if ad["day"] < 7 * WEEKS]
 
 
+# Returns an employer's ad and its plain repost, which may be one paragraph. An agency advertises the
+# job twice too, under different openings, so the duties look like its stock and its ads stay apart.
+def make_plain_repost():
+    (employer, stock), duties = rng.choice(employers), paragraphs(2)
+    facts = {"title": f"Job{rng.randrange(30)}", "teaser": "", "region": rng.choice(REGIONS)}
+    start, separator = rng.randrange(-20, 7 * WEEKS - 25), rng.choice([".\n", ". "])
+
+    def ad(source, advertiser, day, opening):
+        text = separator.join(opening + duties + [f"Applications close on {date(day + 20)}."])
+        where = {"source": source, "by": advertiser, "suburb": None, "pay": None}
+        return {**facts, **where, "day": day, "text": text}
+
+    days, (agency, _) = [start, start + 25], rng.choice(agencies)
+    copies = [[ad("partner", agency, day, paragraphs(1))] for day in days]
+    return [[ad("board", employer, day, stock) for day in days]] + copies
+
+
 vacancies = [make_vacancy() for _ in range(VACANCIES)]
+vacancies += [vacancy for _ in range(VACANCIES // 20) for vacancy in make_plain_repost()]
 ads = [ad for vacancy in vacancies for ad in vacancy]
 for number, ad in enumerate(ads):
     ad["id"] = str(number)
