@@ -1,7 +1,7 @@
 # Notes
 
 ## Open questions
-None.
+- **Is a template with the job's title filled in "nothing but stock"?** It's taken not to be, since it can't be told from one paragraph of stock with very brief duties. So its plain repost matches.
 
 ## Rules that must always hold
 1. Every ad belongs to exactly one vacancy.
@@ -25,6 +25,8 @@ None.
 - Pay fits if either ad gives none or 0, or the yearly ranges are within 10% of overlapping. A year is 52 weeks of five days, or of 38 hours.
 - Titles or teasers are alike if more than half of the shorter is in the longer.
 - Stock is found run by run, so it can be a phrase. A paragraph that's at least half stock is removed whole.
+- A description is all stock if each of its words is in one of its advertiser's stock runs, wherever its lines break. If that's so of either ad, the two don't match as a plain repost.
+- If case or punctuation makes a sentence look like a closing date, a reference or a contact in only one of two ads, they're still a plain repost so long as both have its words.
 - An ad lacks another's sentence if it lacks at least a quarter of its words.
 - In looking for stock, ads whose titles have no word in common are compared first. Then all are, without the stock that those showed, so a repost may swap one of the advertiser's known templates for another. The guess in README.md comes last.
 - A match needs five shared runs that aren't stock, as well as the similarity. Fewer will do for two ads from one advertiser, if they're more than half of each. A paragraph of under four words counts as one run.

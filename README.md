@@ -30,18 +30,25 @@ It prints something like this:
 
 If a likely duplicate isn't read, because of `--max-details` or because it was withdrawn, it stands as a vacancy of its own, and the report says how many there were. The exit code is 0 with a report, 2 for a wrong option or setting, 3 if a service failed, and 4 if the output was lost.
 
-Nearly all of a run is spent waiting for the rate limit. Apart from that, a made-up market of 94,000 ads, almost all read in full, took about 40 seconds and 2 GB. An advertiser with thousands of near-identical ads takes longer, since every two of them are compared: 10 seconds for 4,800, or 50 if every paragraph of each was edited.
+Nearly all of a run is spent waiting for the rate limit. Apart from that, a made-up market of 94,000 ads, almost all read in full, took about 40 seconds and 2 GB. An advertiser with thousands of near-identical ads takes longer, since every two of them are compared: 15 to 45 seconds for 4,800, or 70 if every paragraph of each was edited.
 
 ## How ads are grouped
 1. Two ads are likely duplicates if their place, pay and dates fit, and their titles or teasers are alike.
 2. Those are read in full, with up to two of the advertiser's ads under the titles that are least like theirs, to show its stock paragraphs. These count toward `--max-details` and `--rate`.
-3. The stock is removed, and so are sentences that give a closing date, a reference or a contact. What's left is compared in overlapping runs of four words.
+3. The stock is removed, and so are sentences that give a closing date, a reference or a contact. What's left is compared in overlapping runs of four words. A plain repost matches without that.
 4. Ads that match, directly or through others, are one vacancy.
 
 NOTES.md has the details.
 
+### Plain reposts
+An ad is a plain repost of another if they have the same advertiser, title and description. In the description, case, punctuation, spacing and line breaks are ignored, and so are the sentences that give a closing date, a reference or a contact.
+
+A plain repost counts as wholly similar to its original, at any `--similarity`, whatever stock other advertisers' ads show. Both still have to be read, and their place, pay and dates still have to fit.
+
+There's one exception. If the advertiser's own ads show all of that description to be stock, or nothing is left of it, the two are compared like any other ads. One word that isn't stock is enough to avoid that, even in a paragraph that's mostly stock.
+
 ### What counts as stock
-Stock is wording that one advertiser uses for two different jobs, in ads that were read in this run. It's then removed from every ad, whoever placed it. A new title alone doesn't make a different job. Two ads are for different jobs if each has at least 10 words in sentences that the other lacks, and they have 40 such words between them.
+Stock is wording that one advertiser uses for two different jobs, in ads that were read in this run. It's then removed from every ad, whoever placed it, before any two that aren't a plain repost are compared. A new title alone doesn't make a different job. Two ads are for different jobs if each has at least 10 words in sentences that the other lacks, and they have 40 such words between them.
 
 Ads that differ by less can't settle whether they're one job with a line changed, or two brief jobs under the same stock. If the advertiser's ads have already shown stock in either, the rest is taken for the job. Otherwise the program guesses, and **the title decides:**
 - Under the same title, they're one job.
@@ -49,7 +56,7 @@ Ads that differ by less can't settle whether they're one job with a line changed
 
 The guess can be wrong either way, and the report doesn't say when it was used. If an employer's only two ads have one title, and a short sentence of duties each, they're counted as one vacancy. If its only two ads are a job and a repost with a new title and a replaced sentence, they're counted as two.
 
-Two more limits apply. A repost with more than a sentence or so replaced looks like a different job, so the wording that it kept is taken for stock, and other ads that have only that wording are counted separately. And stock that no single advertiser was seen to use for two jobs isn't found, so it can still join two ads.
+Three more limits apply. A repost with more than a sentence or so replaced looks like a different job, so the wording that it kept is taken for stock, and other ads that have only that wording are counted separately, apart from plain reposts. So an agency's two ads for one job, under different opening paragraphs, are two vacancies. A paragraph that's at least half stock is removed whole, so an edited repost that's written as one paragraph can be counted as new. And stock that no single advertiser was seen to use for two jobs isn't found, so it can still join two ads.
 
 ## The services
 Each gets its token as `Authorization: Bearer`. A list has the ads that were up on any day between two dates. A description is plain text, with a line for each paragraph. Fields marked `?` may be missing or null, except that a teaser or a summary can't be null.
@@ -67,7 +74,8 @@ Ids are strings, and dates are like `2026-11-02`. Pay is `{min, max?, per}` in d
 Proved, for every input on which the code returns:
 - Every ad that was listed is put in exactly one vacancy, even if it's on several pages. Reading the pages and printing the vacancies are only tested.
 - The ads and likely pairs that the grouping starts from are the same in any page order. That the whole report is then the same is tested.
-- Two ads match only if they share wording that isn't in the stock found for any advertiser in the run. That covers the stock of the two who placed them, and of every other advertiser whose ads were read in full, such as an employer that two agencies quote. It doesn't cover stock that wasn't found. Choosing the ads that show stock, splitting them into words, and finding the stock are only tested. So is that a repost does match, whatever its closing date, reference or contact.
+- Apart from plain reposts, two ads match only if they share wording that isn't in the stock found for any advertiser in the run. That covers the stock of the two who placed them, and of every other advertiser whose ads were read in full, such as an employer that two agencies quote. It doesn't cover stock that wasn't found. Choosing the ads that show stock, splitting them into words, and finding the stock are only tested. So is that other reposts do match.
+- Two ads are only taken for a plain repost if they have the same advertiser and title, their descriptions are found to be the same, and each has a word outside the stock found for that advertiser. Two likely duplicates that were read and meet all that always match, at any `--similarity` and whatever other advertisers' stock is. Telling that two descriptions are the same, and picking out their words apart from closing dates, references and contacts, are only tested.
 - Given the matches and the suburbs, matched ads that give the same suburb, or both give none, are in one group. No group has two suburbs, and an ad that matches nothing is alone. Deciding which ads match, by the gap, place and pay, is only tested, and so is joining an ad with no suburb to one that has one.
 - A vacancy is counted as new only in the week of its first ad, and as continuing in exactly the later weeks when one of its ads is up. Dividing the period into weeks is only tested.
 - No more ads are chosen for reading than `--max-details` allows.
