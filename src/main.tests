@@ -375,6 +375,16 @@ test "an employer's stock doesn't join two agencies' ads that quote it" {
   expect_report(ads, ["a", "b", "xy", "z"], new: [3, 0, 0, 1], continuing: [0, 3, 0, 1])
 }
 
+test "a heading doesn't join two ads because the employer's other ads run it into their stock" {
+  ads = [
+    early("a", "Night Cleaner", ["About us", about]),
+    late("b", "Night Cleaner Supervisor", ["About us", about]),
+    early("x", "Cook", ["About us {about}", cook]),
+    early("z", "Driver", ["About us {about}", driver]),
+  ]
+  expect_report(ads, ["a", "b", "x", "z"], new: [3, 0, 0, 1], continuing: [0, 3, 0, 0])
+}
+
 // ## Plain reposts
 
 fn drivers_ad() -> (Ad, Text) { early("z", "Driver", [about, driver]) }

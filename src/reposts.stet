@@ -2,48 +2,19 @@
 // than its advertiser's stock.
 import xxh
 import ./notices
-import ./words { Paragraph, Run, Word, words_in_a_run }
+import ./stock_words
+import ./words { Paragraph, Run }
 
 // True if the description has a word that's neither in a notice nor in the stock.
 pub fn says_more_than(description: [Paragraph], stock: Set<Run>) -> Bool {
-  job_words = description
-    .filter(paragraph => not paragraph.is_notice)
-    .flat_map(paragraph => paragraph.sentences)
-    .flat_map(sentence => sentence.words)
-  not is_all_stock(job_words, stock)
-}
-
-// A run is shorter than four words if it was a heading or a bullet point.
-spec fn is_stock_run(text: [Word], start: Int, end: Int, stock: Set<Run>) -> Bool {
-  0 <= start < end <= min(start + 4, text.size) and stock.has(words.run_of(text[start..end]))
-}
-
-spec fn is_in_stock_run(text: [Word], at: Int, stock: Set<Run>) -> Bool {
-  any start in 0..=at, end in at + 1..=text.size { is_stock_run(text, start, end, stock) }
-}
-
-// This goes by words, so that it doesn't matter where the lines break. A paragraph that's mostly
-// stock may have the duties too, and the runs that cross from one stock paragraph into the next
-// aren't stock themselves.
-fn is_all_stock(text: [Word], stock: Set<Run>) -> Bool {
-  claim result == every at in 0..text.size { is_in_stock_run(text, at, stock) }
-
-  var covered = 0
-  for start in 0..text.size {
-    invariant start <= covered <= text.size
-    invariant every at in 0..covered { is_in_stock_run(text, at, stock) }
-    invariant every from in 0..start, to in covered + 1..=text.size {
-      not is_stock_run(text, from, to, stock)
-    }
-
-    for end in covered + 1..=min(start + words_in_a_run, text.size) {
-      if stock.has(words.run_of(text[start..end])) { covered = end }
-    }
-
-    if covered == start { return false }
+  claim result == any paragraph in description {
+    not paragraph.is_notice and stock_words.has_own_word(description, paragraph.positions(), stock)
   }
 
-  true
+  in_stock = stock_words.positions(description, stock)
+  description.any(paragraph => {
+    not paragraph.is_notice and paragraph.positions().any(word => not in_stock.has(word))
+  })
 }
 
 // A description as a plain repost has to repeat it. It has no spaces either, since punctuation may

@@ -378,6 +378,15 @@ test "however its lines break, a plain repost of its own stock is compared like 
     == grouped(posts_laid_out("", "", breaks, "Senior Carer"), none, seed)
 }
 
+test "however their lines break, ads that are nothing but their own stock stay apart" (
+  breaks: (u16, u16, u16),
+  min_similarity: Threshold,
+  seed: u32,
+) {
+  market = posts_laid_out("", "", breaks, each("Carer", "Senior Carer"))
+  expect grouped(market, none, seed, min_similarity).size == 4
+}
+
 test "stock doesn't join two ads because their lines break in other places than it was seen with" {
   breaks: (u16, u16, u16) = each((5, 0, 0), (0, 0, 31))
   expect grouped(posts_laid_out("", "", breaks), none, 0).size == 4

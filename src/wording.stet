@@ -1,4 +1,5 @@
 // Compares what two ads say, apart from their advertisers' stock paragraphs.
+import ./stock_words
 import ./words { Paragraph, Run }
 
 // Five runs are eight words in a row. Any two ads might share fewer, in headings and set phrases.
@@ -30,9 +31,12 @@ pub fn Wording.of(description: [Paragraph], stock: Set<Run>) -> Wording {
     any paragraph in description { paragraph.runs.has(run) }
   }
 
-  own = about_the_job(description, stock)
+  claim every run in result.runs { stock_words.is_own_run(description, run, stock) }
+
+  removed = stock_words.runs(description, stock)
+  own = about_the_job(description, removed)
   Wording {
-    runs: Set.of(own.flat_map(paragraph => paragraph.runs).filter(run => not stock.has(run))),
+    runs: Set.of(own.flat_map(paragraph => paragraph.runs).filter(run => not removed.has(run))),
   }
 }
 

@@ -27,7 +27,10 @@ fn words_in(text: Str) -> List<Str> {
     .filter(word => not word.is_empty())
 }
 
-pub data Sentence { hash: u64, words: List<Word> }
+// The number of words that come before a word in its description.
+pub type Position = Size
+
+pub data Sentence { hash: u64, start: Position, words: List<Word> }
 
 // A notice gives a closing date, a reference or a contact.
 pub data Paragraph { sentences: List<Sentence>, runs: List<Run>, is_notice: Bool }
@@ -35,23 +38,53 @@ pub data Paragraph { sentences: List<Sentence>, runs: List<Run>, is_notice: Bool
 // Returns the paragraphs of a description. Every line break begins one, and a line's notices are
 // split off as another.
 pub fn paragraphs(description: Str) -> List<Paragraph> {
-  var found = List<Paragraph>()
+  var found = List<Paragraph>(), start: Position = 0
   for line in description.lines() {
-    for is_notice, texts in sentences(line).group_by(text => notices.is_notice(text)) {
-      found.push(Paragraph.of(texts, is_notice))
+    var by_kind = Map<Bool, List<Sentence>>()
+    for text in sentences(line) {
+      words = hashed(text)
+      sentence = Sentence { hash: run_of(words), start, words }
+      start += sentence.words.size
+      by_kind.get_or_insert(notices.is_notice(text), []).push(sentence)
     }
+
+    for is_notice, of_one_kind in take by_kind { found.push(Paragraph.of(of_one_kind, is_notice)) }
   }
 
   found.retain(paragraph => not paragraph.runs.is_empty())
   found
 }
 
-fn Paragraph.of(texts: [Str], is_notice: Bool) -> Paragraph {
-  each_hashed = texts.map(text => hashed(text))
-  Paragraph {
-    sentences: each_hashed.map(words => Sentence { hash: run_of(words), words }),
-    runs: runs(each_hashed.flat_map(words => words)),
-    is_notice,
+fn Paragraph.of(take of_one_kind: List<Sentence>, is_notice: Bool) -> Paragraph {
+  all_runs = runs(of_one_kind.flat_map(sentence => sentence.words))
+  Paragraph { sentences: of_one_kind, runs: all_runs, is_notice }
+}
+
+// Returns where each of its words is. A run begins at the word that has its own index.
+pub fn Paragraph.positions(self) -> List<Position> {
+  var positions = List<Position>()
+  for sentence in @sentences { positions.extend(sentence.positions()) }
+  positions
+}
+
+fn Sentence.positions(self) -> List<Position> { List.filled_by(@words.size, at => @start + at) }
+
+// A description's words in the order that they're written, without its line breaks.
+pub data Reading { words: List<Word>, positions: List<Position> } where words.size == positions.size
+
+// A description is read both with its notices and without them. A heading may run into a notice,
+// and a closing date that changes may come in the middle of wording that doesn't.
+pub fn readings(description: [Paragraph]) -> List<Reading> {
+  job = description.filter(paragraph => not paragraph.is_notice)
+  [Reading.of(description), Reading.of(job)]
+}
+
+fn Reading.of(description: [Paragraph]) -> Reading {
+  var all = description.flat_map(paragraph => paragraph.sentences)
+  all.sort_by(sentence => sentence.start)
+  Reading {
+    words: all.flat_map(sentence => sentence.words),
+    positions: all.flat_map(sentence => sentence.positions()),
   }
 }
 

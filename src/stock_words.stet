@@ -1,0 +1,96 @@
+// Finds the stock in a description word by word, so that it doesn't matter where the lines break. A
+// heading may be a line of its own in one ad, and begin a paragraph in the ads that showed the
+// stock. Then it's a run that isn't in the stock, though each of its words is.
+import ./words { Paragraph, Position, Run, Word, words_in_a_run }
+
+// A run is shorter than four words if it was a heading or a bullet point.
+spec fn is_stock_run(text: [Word], start: Int, end: Int, stock: Set<Run>) -> Bool {
+  0 <= start < end <= min(start + 4, text.size) and stock.has(words.run_of(text[start..end]))
+}
+
+spec fn is_in_stock_run(text: [Word], at: Int, stock: Set<Run>) -> Bool {
+  any start in 0..=at, end in at + 1..=text.size { is_stock_run(text, start, end, stock) }
+}
+
+spec fn is_stock_word(description: [Paragraph], word: Position, stock: Set<Run>) -> Bool {
+  opaque
+
+  any reading in words.readings(description) {
+    any at, position in reading.positions {
+      position == word and is_in_stock_run(reading.words, at, stock)
+    }
+  }
+}
+
+// True if one of these words of the description isn't in any run of the stock.
+pub spec fn has_own_word(description: [Paragraph], among: [Position], stock: Set<Run>) -> Bool {
+  any word in among { not is_stock_word(description, word, stock) }
+}
+
+// True if the description has this run, with a word that isn't in any run of the stock.
+pub spec fn is_own_run(description: [Paragraph], run: Run, stock: Set<Run>) -> Bool {
+  not stock.has(run) and any paragraph in description {
+    any at, each in paragraph.runs {
+      each == run and any word in at..min(at + 4, paragraph.positions().size) {
+        not is_stock_word(description, paragraph.positions()[word], stock)
+      }
+    }
+  }
+}
+
+// Returns the runs of the description that are stock, or have nothing but stock words.
+pub fn runs(description: [Paragraph], stock: Set<Run>) -> Set<Run> {
+  claim every paragraph in description {
+    every run in paragraph.runs { result.has(run) or is_own_run(description, run, stock) }
+  }
+
+  in_stock = positions(description, stock)
+  var found = Set<Run>()
+  for paragraph in description {
+    own_words = paragraph.positions()
+    for at, run in paragraph.runs {
+      words_of_run = own_words[at..].first_items(words_in_a_run)
+      if words_of_run.all(word => in_stock.has(word)) or stock.has(run) { found.add(run) }
+    }
+  }
+
+  found
+}
+
+// Returns the words of the description that are in a run of the stock.
+pub fn positions(description: [Paragraph], stock: Set<Run>) -> Set<Position> {
+  claim every word: Position { result.has(word) == is_stock_word(description, word, stock) }
+
+  var found = Set<Position>()
+  for reading in words.readings(description) {
+    for at, is_stock in mark(reading.words, stock) {
+      if is_stock { found.add(reading.positions[at]) }
+    }
+  }
+
+  found
+}
+
+// Says of each word whether it's in a run of the stock.
+fn mark(text: [Word], stock: Set<Run>) -> List<Bool> {
+  claim result.size == text.size
+  claim every at, is_stock in result { is_stock == is_in_stock_run(text, at, stock) }
+
+  var marks = List<Bool>(), covered = 0
+  for start in 0..text.size {
+    invariant marks.size == start and 0 <= covered <= text.size
+    invariant every at, is_stock in marks { is_stock == is_in_stock_run(text, at, stock) }
+    invariant every at in start..covered { is_in_stock_run(text, at, stock) }
+    invariant every from in 0..start, to in covered + 1..=text.size {
+      not is_stock_run(text, from, to, stock)
+    }
+
+    for end in max(start, covered) + 1..=min(start + words_in_a_run, text.size) {
+      if stock.has(words.run_of(text[start..end])) { covered = end }
+    }
+
+    marks.push(start < covered)
+  }
+
+  marks
+}
