@@ -18,13 +18,7 @@ const min_added_words = 20
 pub data Usage { title: Title, description: List<Paragraph> }
 
 // An ad without the stock that has been found so far.
-data Job {
-  title: Title,
-  had_stock: Bool,
-  runs: Set<Run>,  // These include its notices, which may be stock too.
-  sentences: Map<u64, List<u64>>,
-  vocabulary: Set<u64>,
-}
+data Job { title: Title, had_stock: Bool, sentences: Map<u64, List<u64>>, vocabulary: Set<u64> }
 
 fn Job.of(usage: Usage, stock: Set<Run>) -> Job {
   own = usage.description.filter(paragraph => not wording.is_stock(paragraph, stock))
@@ -32,7 +26,6 @@ fn Job.of(usage: Usage, stock: Set<Run>) -> Job {
   Job {
     title: usage.title,
     had_stock: own.size < usage.description.size,
-    runs: Set.of(own.flat_map(paragraph => paragraph.runs)),
     vocabulary: Set.of(sentences.flat_map(sentence => sentence.words)),
     sentences: Map.of(sentences, sentence => (sentence.hash, sentence.words)),
   }
@@ -59,10 +52,11 @@ type Sign = titles_and_wording | wording | guess
 
 // Returns the stock runs among one advertiser's ads.
 pub fn find(usages: [Usage]) -> Set<Run> {
+  runs = usages.map(usage => words.all_runs(usage.description))
   var stock = Set<Run>()
   for sign in Sign.all {
     jobs = usages.map(usage => Job.of(usage, stock))
-    stock.add_all(shared_by_different_jobs(jobs, sign))
+    add_shared_by_different_jobs(edit stock, jobs, runs, sign)
   }
 
   stock
@@ -95,14 +89,14 @@ fn are_probably_different(a: Job, b: Job) -> Bool {
     or (a.title.is_unrelated_to(b.title) and max(ours, theirs) >= min_added_words)
 }
 
-// Comparing every two jobs would be too slow, so they're only compared if they share a run that
-// isn't in the result yet, and then only once.
-fn shared_by_different_jobs(jobs: [Job], sign: Sign) -> Set<Run> {
-  var shared = Set<Run>(), users_by_run = Map<Run, List<Size>>()
+// `runs` has each job's runs. Comparing every two jobs would be too slow, so they're only compared
+// if they share a run that isn't in the stock yet, and then only once.
+fn add_shared_by_different_jobs(edit stock: Set<Run>, jobs: [Job], runs: [Set<Run>], sign: Sign) {
+  var users_by_run = Map<Run, List<Size>>()
   var last_compared_with = List<Size>.filled_by(jobs.size, user => user)
   for user, job in jobs {
-    for run in job.runs {
-      if shared.has(run) { continue }
+    for run in runs[user] {
+      if stock.has(run) { continue }
 
       edit earlier_users = users_by_run.get_or_insert(run, [])
       for earlier in earlier_users {
@@ -110,7 +104,7 @@ fn shared_by_different_jobs(jobs: [Job], sign: Sign) -> Set<Run> {
 
         last_compared_with[earlier] = user
         if are_different(job, jobs[earlier], sign) {
-          shared.add_all(job.runs.intersection(jobs[earlier].runs))
+          stock.add_all(runs[user].intersection(runs[earlier]))
           break
         }
       }
@@ -118,6 +112,4 @@ fn shared_by_different_jobs(jobs: [Job], sign: Sign) -> Set<Run> {
       earlier_users.push(user)
     }
   }
-
-  shared
 }

@@ -4,7 +4,8 @@ fn usage(title: Str, text: Str) -> Usage {
   Usage { title: Title.of(title), description: words.paragraphs(text) }
 }
 
-fn runs_in(text: Str) -> Set<Run> { Set.of(words.paragraphs(text).flat_map(each => each.runs)) }
+// Includes the runs that cross a line break. No line of these texts is shorter than a run.
+fn runs_in(text: Str) -> Set<Run> { Set.of(words.runs(words.hashed(text))) }
 
 test "wording that's used for unrelated jobs is stock" {
   ads = [usage("Baker", "{about_us}\n{baking}"), usage("Driver", "{driving}\n{about_us}")]
@@ -50,7 +51,7 @@ test "a repost under the advertiser's other stock doesn't make its duties stock"
     usage("Driver", "{about_us}\n{driving}"),
     usage("Decorator", "{about_the_agency}\n{icing}"),
   ]
-  expect find(ads) == runs_in("{about_us}\n{about_the_agency}")
+  expect find(ads) == runs_in(about_us).union(runs_in(about_the_agency))
 }
 
 fn duties_diverge(first: Str, second: Str) -> Bool {
@@ -132,16 +133,20 @@ fn model_differs(one: Draft, other: Draft, stock: [Block], sign: Sign) -> Bool {
 type Drafts = List<Draft> where it.size <= 6
 
 test "matches a simple model" (drafts: Drafts) {
-  var stock = List<Block>()
+  var stock = List<Block>(), expected = Set<Run>()
   for sign in Sign.all {
-    found = Block.all.filter(block => {
-      users = drafts.filter(draft => draft.blocks().has(block))
-      users.any(one => users.any(other => model_differs(one, other, stock, sign)))
-    })
+    var found = List<Block>()
+    for one in drafts {
+      for other in drafts.filter(each => model_differs(one, each, stock, sign)) {
+        found.append(one.blocks().filter(block => other.blocks().has(block)))
+        expected.add_all(
+          runs_in(text_of(one.blocks())).intersection(runs_in(text_of(other.blocks())))
+        )
+      }
+    }
 
     stock.append(found)
   }
 
-  expect find(drafts.map(draft => usage(draft.title.text, text_of(draft.blocks()))))
-    == runs_in(text_of(stock))
+  expect find(drafts.map(draft => usage(draft.title.text, text_of(draft.blocks())))) == expected
 }

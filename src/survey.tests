@@ -387,6 +387,47 @@ test "however their lines break, ads that are nothing but their own stock stay a
   expect grouped(market, none, seed, min_similarity).size == 4
 }
 
+// One heading comes before a contact, which makes it a notice if they're on one line.
+const stock_with_headings = """
+  About us
+  Banksia Care has looked after older Australians since 1952.
+  Why join us
+  Free parking
+  Paid leave
+  How to apply
+  Email your resume to jobs@banksia.example.
+  Everyone is welcome
+  """
+
+test "stock joins nothing, though its lines break differently in every ad" (
+  breaks: [u8; 4],
+  has_own_duties: Bool,
+  min_similarity: Threshold,
+  seed: u32,
+) {
+  jobs: [(Str, Str)] = [
+    ("Carer", if has_own_duties { "Mop the floors." } else { "" }),
+    (each("Carer", "Senior Carer"), if has_own_duties { "Fold clean linen." } else { "" }),
+    ("Cook", banksia.cook),
+    ("Driver", banksia.driver),
+  ]
+  market = List.filled_by(4, at => {
+    (sample("", jobs[at].0), "{jobs[at].1}\n{laid_out(stock_with_headings, breaks[at])}")
+  })
+
+  expect grouped(market, none, seed, min_similarity).size == 4
+}
+
+test "a heading is stock though only one of the ads that show it has it on a line of its own" {
+  market = [
+    (sample("", "Carer"), "About us\n{banksia.about}"),
+    (sample("", "Senior Carer"), "About us\n{banksia.about}"),
+    (sample("", "Cook"), "About us\n{banksia.about}\n{banksia.cook}"),
+    (sample("", "Driver"), "About us {banksia.about}\n{banksia.driver}"),
+  ]
+  expect grouped(market, none, 0).size == 4
+}
+
 test "stock doesn't join two ads because their lines break in other places than it was seen with" {
   breaks: (u16, u16, u16) = each((5, 0, 0), (0, 0, 31))
   expect grouped(posts_laid_out("", "", breaks), none, 0).size == 4

@@ -56,8 +56,8 @@ pub fn paragraphs(description: Str) -> List<Paragraph> {
 }
 
 fn Paragraph.of(take of_one_kind: List<Sentence>, is_notice: Bool) -> Paragraph {
-  all_runs = runs(of_one_kind.flat_map(sentence => sentence.words))
-  Paragraph { sentences: of_one_kind, runs: all_runs, is_notice }
+  own_runs = runs(of_one_kind.flat_map(sentence => sentence.words))
+  Paragraph { sentences: of_one_kind, runs: own_runs, is_notice }
 }
 
 // Returns where each of its words is. A run begins at the word that has its own index.
@@ -77,6 +77,14 @@ pub data Reading { words: List<Word>, positions: List<Position> } where words.si
 pub fn readings(description: [Paragraph]) -> List<Reading> {
   job = description.filter(paragraph => not paragraph.is_notice)
   [Reading.of(description), Reading.of(job)]
+}
+
+// Returns the runs of each paragraph, and those that cross from one into the next.
+pub fn all_runs(description: [Paragraph]) -> Set<Run> {
+  var found = Set<Run>()
+  for paragraph in description { found.extend(paragraph.runs) }
+  for reading in readings(description) { found.extend(runs(reading.words)) }
+  found
 }
 
 fn Reading.of(description: [Paragraph]) -> Reading {
