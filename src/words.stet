@@ -63,11 +63,14 @@ fn Paragraph.of(take of_one_kind: List<Sentence>, is_notice: Bool) -> Paragraph 
 // Returns where each of its words is. A run begins at the word that has its own index.
 pub fn Paragraph.positions(self) -> List<Position> {
   var positions = List<Position>()
-  for sentence in @sentences { positions.extend(sentence.positions()) }
+  for sentence in @sentences { sentence.add_positions(edit positions) }
   positions
 }
 
-fn Sentence.positions(self) -> List<Position> { List.filled_by(@words.size, at => @start + at) }
+fn Sentence.add_positions(self, edit positions: List<Position>) {
+  positions.reserve(@words.size)
+  for at in 0..@words.size { positions.push(@start + at) }
+}
 
 // A description's words in the order that they're written, without its line breaks.
 pub data Reading { words: List<Word>, positions: List<Position> } where words.size == positions.size
@@ -75,8 +78,15 @@ pub data Reading { words: List<Word>, positions: List<Position> } where words.si
 // A description is read both with its notices and without them. A heading may run into a notice,
 // and a closing date that changes may come in the middle of wording that doesn't.
 pub fn readings(description: [Paragraph]) -> List<Reading> {
-  job = description.filter(paragraph => not paragraph.is_notice)
-  [Reading.of(description), Reading.of(job)]
+  all = Reading.of(description, with_notices: true)
+  job = Reading.of(description, with_notices: false)
+  if job.has_gap() { [all, job] } else { [all] }
+}
+
+// If it has none, as when the notices all come last, it's just a part of the whole description.
+fn Reading.has_gap(self) -> Bool {
+  (some(first), some(last)) = (@positions.first(), @positions.last()) else return false
+  last - first >= @positions.size
 }
 
 // Returns the runs of each paragraph, and those that cross from one into the next.
@@ -87,13 +97,21 @@ pub fn all_runs(description: [Paragraph]) -> Set<Run> {
   found
 }
 
-fn Reading.of(description: [Paragraph]) -> Reading {
-  var all = description.flat_map(paragraph => paragraph.sentences)
-  all.sort_by(sentence => sentence.start)
-  Reading {
-    words: all.flat_map(sentence => sentence.words),
-    positions: all.flat_map(sentence => sentence.positions()),
+fn Reading.of(description: [Paragraph], with_notices: Bool) -> Reading {
+  var kept = List<read Sentence>()
+  for paragraph in description {
+    if paragraph.is_notice and not with_notices { continue }
+    for sentence in paragraph.sentences { kept.push(sentence) }
   }
+
+  kept.sort_by(sentence => sentence.start)
+  var text = List<Word>(), positions = List<Position>()
+  for sentence in kept {
+    text.extend(sentence.words)
+    sentence.add_positions(edit positions)
+  }
+
+  Reading { words: text, positions }
 }
 
 // A full stop needs a space after it, since an email address has one too. A question stays with
@@ -111,10 +129,14 @@ pub fn runs(words: [Word]) -> List<Run> {
   List.filled_by(words.size - length + 1, at => run_of(words[at..at + length]))
 }
 
+// Each word is a hash already, so this only has to make their order and their number matter.
 pub fn run_of(words: [Word]) -> Run {
-  var hash = xxh.Xxh64.new()
-  for word in words { hash.add(word.le_bytes()) }
-  hash.digest()
+  var hash: Run = 1
+  for word in words {
+    hash = (hash.rotate_left(23) +% word) *% 0x9e37_79b9_7f4a_7c15
+  }
+
+  hash
 }
 
 pub fn count_shared<T: Key>(a: Set<T>, b: Set<T>) -> Int { a.count(item => b.has(item)) }

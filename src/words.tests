@@ -16,6 +16,7 @@ fn runs_in(text: Str) -> List<Run> { runs(hashed(text)) }
 test "runs overlap, and are four words long" {
   expect runs_in("a b c d e") == runs_in("a b c d") + runs_in("b c d e")
   expect runs_in("a b c d") != runs_in("a b d c")
+  expect runs_in("a b c") != runs_in("a b c a") and runs_in("a a") != runs_in("b b")
   expect runs_in("ab c d e") != runs_in("a bc d e")
 }
 
@@ -52,4 +53,9 @@ test "a description is read in the order that it's written, with its notices and
     },
     Reading { words: hashed("bake bread ice cakes sweep"), positions: [0, 1, 4, 5, 6] },
   ]
+}
+
+test "one reading is enough if no notice comes between the other words" {
+  text = each("Ref 12\nBake bread.\nSweep\nCall Mei", "Bake bread", "Call Mei", "")
+  expect readings(paragraphs(text)).map(reading => reading.words) == [hashed(text)]
 }
