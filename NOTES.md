@@ -32,4 +32,4 @@
 - A match needs five shared runs that aren't stock, as well as the similarity. Fewer will do for two ads from one advertiser, if they're more than half of each. A paragraph of under four words counts as one run.
 - The two ads that are read to show an ad's stock have titles with no word in common with its own. Failing that, they have the other titles that share the fewest words. An ad with the same title is never read just for this.
 - `--max-details` goes first to pairs that are alike in both title and teaser, and then to the latest. A pair is read with its stock samples or not at all. Retries count toward `--rate`, but not toward `--max-details`.
-- A call is tried up to five times. If it still fails, a reply is malformed, the board's pages have fewer ads than its total, or the partner repeats a cursor, no report is printed.
+- A call is tried up to five times. If it still fails, a reply is malformed, the board's pages have fewer ads than the largest total that any of them gave, or the partner repeats a cursor, no report is printed.

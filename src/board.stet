@@ -46,7 +46,7 @@ data Detail is Json { description: Text }
 
 // Returns the ads that were up on any day of the period. An ad may be there more than once.
 pub fn Board.list(self, period: Period) -> List<Ad> {
-  var listed = List<Ad>(), ids = Set<Text>(), number = 1
+  var listed = List<Ad>(), ids = Set<Text>(), number = 1, most_ads = 0
   loop {
     page = @api.pages.get_json<Page>("/ads?from={period.first}&to={period.last}&page={number}")
     for listing in page.ads {
@@ -54,10 +54,12 @@ pub fn Board.list(self, period: Period) -> List<Ad> {
       listed.push(listing.ad())
     }
 
+    // If the list changes meanwhile, an ad can move to a page that has been read. Withdrawing an
+    // earlier ad does that, and also lowers the total, so the last page's total isn't enough.
+    most_ads = max(most_ads, page.total_ads)
     if number >= page.total_pages or page.ads.is_empty() {
-      // An ad can move to a page that has been read, if the list changes meanwhile.
-      if ids.size >= page.total_ads { return listed }
-      fail error.new(502, "its pages had only {ids.size} of its {page.total_ads} ads")
+      if ids.size >= most_ads { return listed }
+      fail error.new(502, "its pages had only {ids.size} of its {most_ads} ads")
     }
 
     number += 1

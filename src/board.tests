@@ -42,6 +42,38 @@ test "a list with ads missing is refused" {
   }
 }
 
+// Withdrawing "a" moves "c" to the first page, and lowers the total to the number that was read.
+test "a list is refused if an ad that's withdrawn meanwhile may have hidden another" {
+  with Http = web.FakeHttp { replies: [page(["a", "b"], 2, 4), page(["d"], 2, 3)] } {
+    expect test_board().list(period) fails error.Error {
+      reason: "its pages had only 3 of its 4 ads",
+      ..,
+    }
+  }
+}
+
+test "a list that grows at its end is read to the new end" {
+  replies = [page(["a", "b"], 2, 3), page(["c", "d"], 3, 5), page(["e"], 3, 5)]
+  with Http = web.FakeHttp { replies } { expect test_board().list(period).size == 5 }
+}
+
+test "whichever ad is posted or withdrawn between two pages, no other is missed unnoticed" {
+  before: List<Str> = ["a", "b", "c", "d", "e"]
+  var after = copy before
+  if each(true, false) { after.insert(each(0..=5), "new") } else { after.remove(each(0..5)) }
+
+  pages_before_the_change = each(1..=2)
+  replies = List.filled_by(3, at => {
+    ids = if at < pages_before_the_change { before } else { after }
+    page(ids[2 * at..].first_items(2), ids.size.ceil_div(2), ids.size)
+  })
+
+  with Http = web.FakeHttp { replies } {
+    listed = test_board().list(period) catch _ { return }
+    expect before.all(id => not after.has(id) or listed.has(sample(id)))
+  }
+}
+
 test "a withdrawn ad has no description" {
   with Http = web.FakeHttp { replies: [web.reply(each(404, 410))] } {
     expect test_board().description("a") is none
