@@ -1,7 +1,7 @@
 // Finds the stock in a description word by word, so that it doesn't matter where the lines break. A
 // heading may be a line of its own in one ad, and begin a paragraph in the ads that showed the
 // stock. Then it's a run that isn't in the stock, though each of its words is.
-import ./words { Paragraph, Position, Run, Word, words_in_a_run }
+import ./words { Paragraph, Position, Reading, Run, Word, words_in_a_run }
 
 // A run is shorter than four words if it was a heading or a bullet point.
 spec fn is_stock_run(text: [Word], start: Int, end: Int, stock: Set<Run>) -> Bool {
@@ -12,14 +12,18 @@ spec fn is_in_stock_run(text: [Word], at: Int, stock: Set<Run>) -> Bool {
   any start in 0..=at, end in at + 1..=text.size { is_stock_run(text, start, end, stock) }
 }
 
+spec fn shows_as_stock(reading: Reading, word: Position, stock: Set<Run>) -> Bool {
+  opaque
+
+  any at, position in reading.positions {
+    position == word and is_in_stock_run(reading.words, at, stock)
+  }
+}
+
 spec fn is_stock_word(description: [Paragraph], word: Position, stock: Set<Run>) -> Bool {
   opaque
 
-  any reading in words.readings(description) {
-    any at, position in reading.positions {
-      position == word and is_in_stock_run(reading.words, at, stock)
-    }
-  }
+  any reading in words.readings(description) { shows_as_stock(reading, word, stock) }
 }
 
 // True if one of these words of the description isn't in any run of the stock.
@@ -62,35 +66,59 @@ pub fn positions(description: [Paragraph], stock: Set<Run>) -> Set<Position> {
   claim every word: Position { result.has(word) == is_stock_word(description, word, stock) }
 
   var found = Set<Position>()
-  for reading in words.readings(description) {
-    for at, is_stock in mark(reading.words, stock) {
-      if is_stock { found.add(reading.positions[at]) }
+  readings = words.readings(description)
+  for at, reading in readings {
+    invariant every word: Position {
+      found.has(word) == any done in readings[..at] { shows_as_stock(done, word, stock) }
     }
+
+    add_positions(edit found, reading, stock)
   }
 
   found
 }
 
-// Says of each word whether it's in a run of the stock.
-fn mark(text: [Word], stock: Set<Run>) -> List<Bool> {
-  claim result.size == text.size
-  claim every at, is_stock in result { is_stock == is_in_stock_run(text, at, stock) }
+fn add_positions(edit found: Set<Position>, reading: Reading, stock: Set<Run>) {
+  claim every word: Position {
+    found.has(word) == ((old found).has(word) or shows_as_stock(reading, word, stock))
+  }
 
-  var marks = List<Bool>(), covered = 0
+  text = reading.words
+  var covered = 0
   for start in 0..text.size {
-    invariant marks.size == start and 0 <= covered <= text.size
-    invariant every at, is_stock in marks { is_stock == is_in_stock_run(text, at, stock) }
+    invariant 0 <= covered <= text.size
     invariant every at in start..covered { is_in_stock_run(text, at, stock) }
     invariant every from in 0..start, to in covered + 1..=text.size {
       not is_stock_run(text, from, to, stock)
     }
 
-    for end in max(start, covered) + 1..=min(start + words_in_a_run, text.size) {
-      if stock.has(words.run_of(text[start..end])) { covered = end }
+    invariant every word in old found { found.has(word) }
+    invariant every at in 0..start {
+      if is_in_stock_run(text, at, stock) { found.has(reading.positions[at]) }
     }
 
-    marks.push(start < covered)
+    invariant every word in found {
+      (old found).has(word) or shows_as_stock(reading, word, stock)
+    }
+
+    covered = extend_stock(text, start, covered, stock)
+    prove every at in start..covered { is_in_stock_run(text, at, stock) }
+    prove (start < covered) == is_in_stock_run(text, start, stock)
+    if start < covered { found.add(reading.positions[start]) }
+  }
+}
+
+// Returns the end of the longest stock run that begins at `start`, if that's beyond `covered`.
+fn extend_stock(text: [Word], start: Size, covered: Size, stock: Set<Run>) -> Size {
+  claim result == covered or (result > covered and is_stock_run(text, start, result, stock))
+  claim every end in result + 1..=text.size { not is_stock_run(text, start, end, stock) }
+
+  last = min(start + words_in_a_run, text.size)
+  for end in reverse max(start, covered) + 1..last + 1 {
+    invariant every longer in end..last + 1 { not is_stock_run(text, start, longer, stock) }
+
+    if stock.has(words.run_of(text[start..end])) { return end }
   }
 
-  marks
+  covered
 }
