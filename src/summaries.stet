@@ -20,6 +20,10 @@ pub data Summary {
 }
 
 pub fn Summary.of(ad: Ad) -> Summary {
+  claim result.posted == ad.posted and result.closes == ad.closes and result.pay == ad.pay
+  claim result.region == (words.name_key(ad.place.state), words.name_key(ad.place.region))
+  claim (result.suburb else "") == words.name_key(ad.place.suburb else "") and result.suburb != ""
+
   suburb = words.name_key(ad.place.suburb else "")
   Summary {
     advertiser: advertiser_key(ad.advertiser),
@@ -40,8 +44,30 @@ fn advertiser_key(name: Str) -> Text {
   words.split(name).filter(word => not company_words.has(word)).join("")
 }
 
+pub spec fn Summary.is_in_another_suburb_than(self, other: Summary) -> Bool {
+  @suburb is some(ours) and other.suburb is some(theirs) and ours != theirs
+}
+
+// True if even the bottom of its range is more than a tenth above the top of the other's.
+spec fn Summary.pays_far_more_than(self, other: Summary) -> Bool {
+  @pay is some(ours) and other.pay is some(theirs) and 10 * (ours.low - theirs.high) > theirs.high
+}
+
+spec fn Summary.comes_too_long_after(self, other: Summary, gap: Gap) -> Bool {
+  other.closes is some(last_day) and @posted.day_number() > last_day.day_number() + gap
+}
+
+pub spec fn Summary.could_be_one_vacancy_with(self, other: Summary, gap: Gap) -> Bool {
+  @region == other.region
+    and not @is_in_another_suburb_than(other)
+    and not (@pays_far_more_than(other) or other.pays_far_more_than(self))
+    and not (@comes_too_long_after(other, gap) or other.comes_too_long_after(self, gap))
+}
+
 // True unless the place, the pay or the dates show that the ads are for different vacancies.
 pub fn Summary.fits(self, other: Summary, gap: Gap) -> Bool {
+  claim result == @could_be_one_vacancy_with(other, gap)
+
   @region == other.region
     and suburbs_agree(@suburb, other.suburb)
     and pay_agrees(@pay, other.pay)
