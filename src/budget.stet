@@ -13,10 +13,21 @@ const stock_samples_per_ad = 2
 pub fn choose(ads: [Summary], likely_pairs: [Pair], max_details: Size?) -> Set<Size> {
   claim if max_details is some(limit) { result.size <= limit }
 
+  // With no limit, no likely duplicate is left out.
+  claim if max_details is none {
+    every pair in likely_pairs { result.has(pair.first) and result.has(pair.second) }
+  }
+
   samples = stock_samples(ads, likely.ads_in(likely_pairs))
   var chosen = Set<Size>()
-  for pair in likely_pairs.sorted_by(pair => priority(ads, pair)) {
+  by_priority = likely_pairs.sorted_by(pair => priority(ads, pair))
+  for at, pair in by_priority {
+    invariant if max_details is none {
+      every done in by_priority[..at] { chosen.has(done.first) and chosen.has(done.second) }
+    }
+
     needed = samples[pair.first] + samples[pair.second] + [pair.first, pair.second]
+    prove needed[needed.size - 2] == pair.first and needed[needed.size - 1] == pair.second
     extra = Set.of(needed.filter(ad => not chosen.has(ad)))
     if max_details is some(limit) and chosen.size + extra.size > limit { continue }
 

@@ -7,6 +7,24 @@ spec fn is_linked(ad: Int, links: [Pair]) -> Bool {
   any link in links { link.first == ad or link.second == ad }
 }
 
+// `sides` divides the ads in two. True if no link goes from one side to the other.
+pub spec fn separates(sides: [Bool], links: [Pair]) -> Bool {
+  every link in links { sides.get(link.first) == sides.get(link.second) }
+}
+
+// True if the two ads' groups are in different suburbs, so that joining them would merge openings.
+pub spec fn would_merge_suburbs(link: Pair, suburbs: [Text?], labels_of_ads: [Size]) -> Bool {
+  any a, one in suburbs {
+    any b, other in suburbs {
+      one is not none
+        and other is not none
+        and one != other
+        and labels_of_ads.get(a) == labels_of_ads.get(link.first)
+        and labels_of_ads.get(b) == labels_of_ads.get(link.second)
+    }
+  }
+}
+
 // Returns a label for each ad, which it shares with the others for its vacancy. `suburbs` has each
 // ad's suburb, and `links` begins with the strongest.
 //
@@ -21,6 +39,20 @@ pub fn labels(suburbs: [Text?], links: [Pair]) -> List<Size> {
   // Linked ads that give the same suburb, or none, are always for one vacancy.
   claim every link in links {
     if suburbs[link.first] == suburbs[link.second] { result[link.first] == result[link.second] }
+  }
+
+  // So are any other linked ads, unless that would merge two suburbs.
+  claim every link in links {
+    result[link.first] == result[link.second] or would_merge_suburbs(link, suburbs, result)
+  }
+
+  // Only a chain of links joins two ads: wherever no link crosses, no group does.
+  claim every sides: List<Bool> {
+    if separates(sides, links) {
+      every a in 0..suburbs.size, b in 0..suburbs.size {
+        if result[a] == result[b] { sides.get(a) == sides.get(b) }
+      }
+    }
   }
 
   // Openings in two suburbs are never counted as one.
@@ -48,11 +80,18 @@ pub fn labels(suburbs: [Text?], links: [Pair]) -> List<Size> {
       }
     }
 
+    invariant every sides: List<Bool> {
+      if separates(sides, links) {
+        every ad in 0..suburbs.size { sides.get(sets.smallest_in_set(ad)) == sides.get(ad) }
+      }
+    }
+
     if suburbs[link.first] == suburbs[link.second] { _ = sets.union(link.first, link.second) }
   }
 
   var suburb_of_set = copy suburbs
-  for link in links {
+  spec var giver = range_list(0, suburbs.size)  // For each set, an ad that gives its suburb.
+  for at, link in links {
     invariant every ad in 0..suburbs.size {
       0 <= sets.smallest_in_set(ad) < suburbs.size
         and (suburbs[ad] is none or suburb_of_set[sets.smallest_in_set(ad)] == suburbs[ad])
@@ -69,12 +108,35 @@ pub fn labels(suburbs: [Text?], links: [Pair]) -> List<Size> {
       }
     }
 
+    invariant every sides: List<Bool> {
+      if separates(sides, links) {
+        every ad in 0..suburbs.size { sides.get(sets.smallest_in_set(ad)) == sides.get(ad) }
+      }
+    }
+
+    invariant giver.size == suburbs.size and suburb_of_set.size == suburbs.size
+    invariant every ad in 0..suburbs.size {
+      0 <= giver[sets.smallest_in_set(ad)] < suburbs.size
+        and sets.smallest_in_set(giver[sets.smallest_in_set(ad)]) == sets.smallest_in_set(ad)
+        and suburbs[giver[sets.smallest_in_set(ad)]] == suburb_of_set[sets.smallest_in_set(ad)]
+    }
+
+    invariant every done in links[..at] {
+      sets.smallest_in_set(done.first) == sets.smallest_in_set(done.second)
+        or not suburbs_agree(
+          suburb_of_set[sets.smallest_in_set(done.first)],
+          suburb_of_set[sets.smallest_in_set(done.second)],
+        )
+    }
+
     one = suburb_of_set[sets.find(link.first)]
     other = suburb_of_set[sets.find(link.second)]
     if not suburbs_agree(one, other) { continue }
 
+    spec kept = giver[sets.smallest_in_set(if one is none { link.second } else { link.first })]
     _ = sets.union(link.first, link.second)
     suburb_of_set[sets.find(link.first)] = one else other
+    spec giver = giver.with_item_at(sets.smallest_in_set(link.first), kept)
   }
 
   sets.labels(suburbs.size)
