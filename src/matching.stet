@@ -1,10 +1,11 @@
 // Decides from their descriptions which of the likely duplicates are for the same vacancy.
+import ./corpus { Corpus }
 import ./likely { Pair }
 import ./reposts { Body }
-import ./stock { Usage }
+import ./stock_words
 import ./summaries { Summary }
-import ./wording { Percent, Wording }
-import ./words { Paragraph, Run }
+import ./wording { Percent }
+import ./words { Run }
 
 // At 0, ads would match with no wording in common.
 pub type Threshold = Int where 1 <= it <= 100
@@ -13,67 +14,18 @@ pub type Threshold = Int where 1 <= it <= 100
 // often half of an ad.
 pub const default_threshold: Threshold = 40
 
-// Returns the pairs whose wording matches, with the most similar first. `descriptions` has those
-// that were read, by the ad's position. An ad that wasn't read matches nothing.
-pub fn links(
-  ads: [Summary],
-  likely_pairs: [Pair],
-  descriptions: Map<Size, Text>,
-  min_similarity: Threshold,
-) -> List<Pair> {
-  var texts = Map<Size, List<Paragraph>>()
-  for ad, description in descriptions { texts[ad] = words.paragraphs(description) }
-
-  var stocks = Map<Text, Set<Run>>()
-  for advertiser, positions in texts.keys().group_by(ad => ads[ad].advertiser) {
-    stocks[advertiser] =
-      stock.find(positions.map(ad => Usage { title: ads[ad].title, description: texts[ad] }))
-  }
-
-  var found = matches(ads, likely_pairs, descriptions, texts, stocks, min_similarity)
-  found.sort_by(((similarity, pair)) => (-similarity, pair.first, pair.second))
-  found.map(((_, pair)) => pair)
-}
-
-spec fn has_run(text: [Paragraph], run: Run) -> Bool {
-  any paragraph in text { paragraph.runs.has(run) }
-}
-
-// True if both ads have some run that isn't any advertiser's stock.
-spec fn share_more_than_stock(
-  pair: Pair,
-  texts: Map<Size, List<Paragraph>>,
-  stocks: Map<Text, Set<Run>>,
-) -> Bool {
-  texts.has(pair.first) and texts.has(pair.second) and any run: Run {
-    has_run(texts[pair.first], run)
-      and has_run(texts[pair.second], run)
-      and every _, runs in stocks { not runs.has(run) }
-  }
-}
-
-spec fn says_more_than_own_stock(
-  ad: Size,
-  ads: [Summary],
-  texts: Map<Size, List<Paragraph>>,
-  stocks: Map<Text, Set<Run>>,
-) -> Bool {
+spec fn says_more_than_own_stock(ad: Size, ads: [Summary], read_ads: Corpus) -> Bool {
   ad < ads.size
-    and texts.has(ad)
-    and stocks.has(ads[ad].advertiser)
-    and reposts.says_more_than(texts[ad], stocks[ads[ad].advertiser])
+    and read_ads.texts.has(ad)
+    and read_ads.stocks.has(ads[ad].advertiser)
+    and reposts.says_more_than(read_ads.texts[ad], read_ads.stocks[ads[ad].advertiser])
 }
 
 // True if the ads were read, have one advertiser and title, and each says more than that
 // advertiser's stock.
-spec fn may_be_plain_repost(
-  pair: Pair,
-  ads: [Summary],
-  texts: Map<Size, List<Paragraph>>,
-  stocks: Map<Text, Set<Run>>,
-) -> Bool {
-  says_more_than_own_stock(pair.first, ads, texts, stocks)
-    and says_more_than_own_stock(pair.second, ads, texts, stocks)
+spec fn may_be_plain_repost(pair: Pair, ads: [Summary], read_ads: Corpus) -> Bool {
+  says_more_than_own_stock(pair.first, ads, read_ads)
+    and says_more_than_own_stock(pair.second, ads, read_ads)
     and ads[pair.first].advertiser == ads[pair.second].advertiser
     and ads[pair.first].title == ads[pair.second].title
 }
@@ -84,69 +36,118 @@ spec fn say_the_same(pair: Pair, descriptions: Map<Size, Text>) -> Bool {
     and Body.of(descriptions[pair.second]).repeats(Body.of(descriptions[pair.first]))
 }
 
-// `stocks` has the stock that was found for each advertiser.
+pub spec fn is_plain_repost(pair: Pair, ads: [Summary], read_ads: Corpus) -> Bool {
+  opaque
+
+  may_be_plain_repost(pair, ads, read_ads) and say_the_same(pair, read_ads.descriptions)
+}
+
+// True if both ads were read, and they're similar enough without the stock.
+pub spec fn are_similar(pair: Pair, ads: [Summary], read_ads: Corpus, min_similarity: Int) -> Bool {
+  opaque
+
+  pair.first < ads.size
+    and pair.second < ads.size
+    and read_ads.wordings.get(pair.first) is some(first)
+    and read_ads.wordings.get(pair.second) is some(second)
+    and first.is_similar_to(
+      second,
+      ads[pair.first].advertiser == ads[pair.second].advertiser,
+      min_similarity,
+    )
+}
+
+// True if both ads have some run, and in each of them it has a word that's nobody's stock.
+pub spec fn share_more_than_stock(pair: Pair, read_ads: Corpus) -> Bool {
+  opaque
+
+  read_ads.texts.has(pair.first) and read_ads.texts.has(pair.second) and any run: Run {
+    stock_words.is_own_run(read_ads.texts[pair.first], run, read_ads.all_stock)
+      and stock_words.is_own_run(read_ads.texts[pair.second], run, read_ads.all_stock)
+  }
+}
+
+// Returns the pairs whose wording matches, with the most similar first. An ad that wasn't read
+// matches nothing.
+pub fn links(
+  ads: [Summary],
+  likely_pairs: [Pair],
+  read_ads: Corpus,
+  min_similarity: Threshold,
+) -> List<Pair> {
+  claim every pair: Pair {
+    result.has(pair)
+      == (likely_pairs.has(pair)
+        and (is_plain_repost(pair, ads, read_ads)
+          or are_similar(pair, ads, read_ads, min_similarity)))
+  }
+
+  // Apart from plain reposts, stock alone never links two ads, whoever placed them.
+  claim every link in result {
+    is_plain_repost(link, ads, read_ads) or share_more_than_stock(link, read_ads)
+  }
+
+  var found = matches(ads, likely_pairs, read_ads, min_similarity)
+  found.sort_by(((similarity, pair)) => (-similarity, pair.first, pair.second))
+  found.map(((_, pair)) => pair)
+}
+
 fn matches(
   ads: [Summary],
   likely_pairs: [Pair],
-  descriptions: Map<Size, Text>,
-  texts: Map<Size, List<Paragraph>>,
-  stocks: Map<Text, Set<Run>>,
+  read_ads: Corpus,
   min_similarity: Threshold,
 ) -> List<(Percent, Pair)> {
-  // Apart from plain reposts, two ads only match if they share wording that's nobody's stock,
-  // whoever placed them.
-  claim every found in result {
-    share_more_than_stock(found.1, texts, stocks)
-      or (may_be_plain_repost(found.1, ads, texts, stocks) and say_the_same(found.1, descriptions))
+  claim every (_, pair) in result {
+    likely_pairs.has(pair)
+      and (is_plain_repost(pair, ads, read_ads)
+        or (are_similar(pair, ads, read_ads, min_similarity)
+          and share_more_than_stock(pair, read_ads)))
+  }
+
+  claim every pair in likely_pairs {
+    if are_similar(pair, ads, read_ads, min_similarity) {
+      any found in result { found.1 == pair }
+    }
   }
 
   // A plain repost that was read is wholly similar, whatever the others' stock and the threshold.
   claim every pair in likely_pairs {
-    if may_be_plain_repost(pair, ads, texts, stocks) and say_the_same(pair, descriptions) {
-      result.has((100, pair))
-    }
+    if is_plain_repost(pair, ads, read_ads) { result.has((100, pair)) }
   }
 
-  all_stock = pooled(stocks)
-  bodies = repost_bodies(ads, likely_pairs, descriptions, texts, stocks)
-  var wordings = Map<Size, Wording>()
-  for ad, text in texts {
-    invariant every done, own in wordings {
-      texts.has(done)
-        and every run in own.runs { has_run(texts[done], run) and not all_stock.has(run) }
-    }
-
-    invariant every done, _ in texts { _rest.has(done) or wordings.has(done) }
-
-    wordings[ad] = Wording.of(text, all_stock)
-  }
-
+  bodies = repost_bodies(ads, likely_pairs, read_ads)
   var found = List<(Percent, Pair)>()
   for at, pair in likely_pairs {
     invariant every done in likely_pairs[..at] {
-      if may_be_plain_repost(done, ads, texts, stocks)
-          and bodies[done.second].repeats(bodies[done.first]) {
-        found.has((100, done))
+      if is_plain_repost(done, ads, read_ads) { found.has((100, done)) }
+    }
+
+    invariant every done in likely_pairs[..at] {
+      if are_similar(done, ads, read_ads, min_similarity) {
+        any each in found { each.1 == done }
       }
     }
 
-    first = wordings.get(pair.first) else continue
-    second = wordings.get(pair.second) else continue
-    from_one_advertiser = ads[pair.first].advertiser == ads[pair.second].advertiser
     is_repost = have_same_names(ads[pair.first], ads[pair.second])
       and bodies.get(pair.first) is some(original)
       and bodies.get(pair.second) is some(body)
       and body.repeats(original)
-    similarity: Percent = if is_repost {
-      100
-    } else {
-      first.similarity(second, from_one_advertiser)
-    }
-
+    prove is_repost == is_plain_repost(pair, ads, read_ads)
+    similarity: Percent = if is_repost { 100 } else { similarity_of(pair, ads, read_ads) }
     if similarity >= min_similarity { found.push((similarity, pair)) }
   }
 
   found
+}
+
+fn similarity_of(pair: Pair, ads: [Summary], read_ads: Corpus) -> Percent {
+  claim every least: Threshold { (result >= least) == are_similar(pair, ads, read_ads, least) }
+  claim if result > 0 { share_more_than_stock(pair, read_ads) }
+
+  first = read_ads.wordings.get(pair.first) else return 0
+  second = read_ads.wordings.get(pair.second) else return 0
+  first.similarity(second, ads[pair.first].advertiser == ads[pair.second].advertiser)
 }
 
 fn have_same_names(a: Summary, b: Summary) -> Bool {
@@ -155,21 +156,15 @@ fn have_same_names(a: Summary, b: Summary) -> Bool {
 
 // Returns the ads that may be a plain repost or its original. Only an advertiser's own stock rules
 // one out.
-fn repost_bodies(
-  ads: [Summary],
-  likely_pairs: [Pair],
-  descriptions: Map<Size, Text>,
-  texts: Map<Size, List<Paragraph>>,
-  stocks: Map<Text, Set<Run>>,
-) -> Map<Size, Body> {
+fn repost_bodies(ads: [Summary], likely_pairs: [Pair], read_ads: Corpus) -> Map<Size, Body> {
   claim every ad, body in result {
-    says_more_than_own_stock(ad, ads, texts, stocks)
-      and descriptions.has(ad)
-      and identical(body, Body.of(descriptions[ad]))
+    says_more_than_own_stock(ad, ads, read_ads)
+      and read_ads.descriptions.has(ad)
+      and identical(body, Body.of(read_ads.descriptions[ad]))
   }
 
   claim every pair in likely_pairs {
-    if may_be_plain_repost(pair, ads, texts, stocks) {
+    if may_be_plain_repost(pair, ads, read_ads) {
       result.has(pair.first) and result.has(pair.second)
     }
   }
@@ -177,7 +172,7 @@ fn repost_bodies(
   var candidates = Set<Size>(), bodies = Map<Size, Body>()
   for at, pair in likely_pairs {
     invariant every done in likely_pairs[..at] {
-      if may_be_plain_repost(done, ads, texts, stocks) {
+      if may_be_plain_repost(done, ads, read_ads) {
         candidates.has(done.first) and candidates.has(done.second)
       }
     }
@@ -187,28 +182,15 @@ fn repost_bodies(
     }
   }
 
-  for ad, text in texts {
+  for ad, text in read_ads.texts {
     invariant every done in candidates {
-      if not _rest.has(done) and says_more_than_own_stock(done, ads, texts, stocks) {
-        bodies.has(done)
-      }
+      if not _rest.has(done) and says_more_than_own_stock(done, ads, read_ads) { bodies.has(done) }
     }
 
-    if candidates.has(ad) and reposts.says_more_than(text, stocks[ads[ad].advertiser]) {
-      bodies[ad] = Body.of(descriptions[ad])
+    if candidates.has(ad) and reposts.says_more_than(text, read_ads.stocks[ads[ad].advertiser]) {
+      bodies[ad] = Body.of(read_ads.descriptions[ad])
     }
   }
 
   bodies
-}
-
-// Agencies quote employers, so every advertiser's stock is removed from every ad.
-fn pooled(stocks: Map<Text, Set<Run>>) -> Set<Run> {
-  claim every _, runs in stocks {
-    every run in runs { result.has(run) }
-  }
-
-  var all = Set<Run>()
-  for _, runs in stocks { all.add_all(runs) }
-  all
 }

@@ -2,6 +2,7 @@
 // then to vacancies.
 import ./ads { Ad, Key }
 import ./budget
+import ./corpus { Corpus }
 import ./grouping
 import ./likely { Pair }
 import ./matching { Threshold }
@@ -65,7 +66,8 @@ pub fn Survey.vacancies(
     if descriptions.get(ad.key) is some(description) { by_position[position] = description }
   }
 
-  links = matching.links(@summaries, @likely_pairs, by_position, min_similarity)
+  links =
+    matching.links(@summaries, @likely_pairs, Corpus.of(@summaries, by_position), min_similarity)
   labels = grouping.labels(@summaries.map(summary => summary.suburb), links)
   groups = grouping.members(labels)
   found = groups.map(group => Vacancy { ads: group.map(ad => @ads[ad]) })

@@ -40,12 +40,30 @@ pub fn Wording.of(description: [Paragraph], stock: Set<Run>) -> Wording {
   }
 }
 
+// True if they share five runs, or one advertiser's two ads share most of theirs, and that's at
+// least this percentage of the shorter.
+pub spec fn Wording.is_similar_to(
+  self,
+  other: Wording,
+  from_one_advertiser: Bool,
+  percent: Int,
+) -> Bool {
+  shared = @runs.keys().count(run => other.runs.has(run))
+  (shared >= 5
+      or (from_one_advertiser and 2 * shared > @runs.size and 2 * shared > other.runs.size))
+    and (100 * shared >= percent * @runs.size or 100 * shared >= percent * other.runs.size)
+}
+
 // Returns how much of the shorter wording is in the longer one. An agency's copy often leaves parts
 // out or adds its own, so the longer one's size is ignored.
 //
 // Duties can be too brief to have many runs, and their repost still has to match. So for two ads
 // from one advertiser, a few runs will do if they're most of what each says.
 pub fn Wording.similarity(self, other: Wording, from_one_advertiser: Bool = false) -> Percent {
+  claim every percent in 1..=100 {
+    (result >= percent) == @is_similar_to(other, from_one_advertiser, percent)
+  }
+
   claim if result > 0 {
     any run in @runs { other.runs.has(run) }
   }
