@@ -10,12 +10,21 @@ import ./summaries { Gap, Summary }
 import ./weeks { Vacancy }
 
 // `summaries` is in the same order as `ads`, and a pair holds positions in both.
-pub type Survey { pub readonly ads: List<Ad>, summaries: List<Summary>, likely_pairs: List<Pair> }
+pub type Survey {
+  pub readonly ads: List<Ad>,
+  summaries: List<Summary>,
+  gap: Gap,
+  likely_pairs: List<Pair>,
+}
   claim @summaries.size == @ads.size
+  claim every at, ad in @ads { identical(@summaries[at], Summary.of(ad)) }
   claim every a in 0..@ads.size, b in 0..a { @ads[a].key != @ads[b].key }
+  claim every pair: Pair {
+    @likely_pairs.has(pair) == likely.is_likely_pair(pair, @summaries, @gap)
+  }
 
 pub fn Survey.of(listed: [Ad], gap: Gap) -> Survey {
-  claim result.ads == ads.distinct(listed)
+  claim result.ads == ads.distinct(listed) and result.gap == gap
 
   Survey.of_distinct(ads.distinct(listed), gap)
 }
@@ -25,7 +34,7 @@ fn Survey.of_distinct(take all: List<Ad>, gap: Gap) -> Survey {
 
   all_summaries = all.map(ad => Summary.of(ad))
   likely_pairs = likely.pairs(all_summaries, gap)
-  Survey { ads: all, summaries: all_summaries, likely_pairs }
+  Survey { ads: all, summaries: all_summaries, gap, likely_pairs }
 }
 
 // Whatever order the ads were listed in, the survey is the same, and so is all that comes from it.
@@ -41,6 +50,11 @@ pub proof fn page_order_is_ignored(one_order: [Ad], another: [Ad], gap: Gap) {
 
 pub fn Survey.ads_to_read(self, max_details: Size?) -> List<Key> {
   claim if max_details is some(limit) { result.size <= limit }
+  claim if max_details is none {
+    every pair in @likely_pairs {
+      result.has(@ads[pair.first].key) and result.has(@ads[pair.second].key)
+    }
+  }
 
   budget.choose(@summaries, @likely_pairs, max_details).keys().map(ad => @ads[ad].key)
 }
@@ -48,6 +62,58 @@ pub fn Survey.ads_to_read(self, max_details: Size?) -> List<Key> {
 // Returns how many likely duplicates had no description to compare.
 pub fn Survey.count_unread(self, descriptions: Map<Key, Text>) -> Int {
   likely.ads_in(@likely_pairs).count(ad => not descriptions.has(@ads[ad].key))
+}
+
+fn Survey.corpus(self, descriptions: Map<Key, Text>) -> Corpus {
+  claim every at, ad in @ads { result.descriptions.get(at) == descriptions.get(ad.key) }
+
+  var by_position = Map<Size, Text>()
+  for position, ad in @ads {
+    invariant every at, each in @ads {
+      by_position.get(at) == if at < position { descriptions.get(each.key) } else { none }
+    }
+
+    if descriptions.get(ad.key) is some(description) { by_position[position] = description }
+  }
+
+  Corpus.of(@summaries, by_position)
+}
+
+// True if the two ads fit in place, pay and dates, look alike, and are a plain repost or similar.
+spec fn Survey.is_match(self, pair: Pair, read_ads: Corpus, min_similarity: Threshold) -> Bool {
+  likely.is_likely_pair(pair, @summaries, @gap)
+    and (matching.is_plain_repost(pair, @summaries, read_ads)
+      or matching.are_similar(pair, @summaries, read_ads, min_similarity))
+}
+
+// True if the two ads have more in common than stock, or one is the other's plain repost.
+spec fn Survey.has_more_than_stock(self, pair: Pair, read_ads: Corpus) -> Bool {
+  matching.is_plain_repost(pair, @summaries, read_ads)
+    or matching.share_more_than_stock(pair, read_ads)
+}
+
+spec fn Survey.are_together(self, a: Int, b: Int, vacancies: [Vacancy]) -> Bool {
+  opaque
+
+  0 <= a < @ads.size
+    and 0 <= b < @ads.size
+    and any vacancy in vacancies { vacancy.ads.has(@ads[a]) and vacancy.ads.has(@ads[b]) }
+}
+
+spec fn Survey.are_in_different_suburbs(self, pair: Pair, vacancies: [Vacancy]) -> Bool {
+  any a, one in @summaries {
+    any b, other in @summaries {
+      one.is_in_another_suburb_than(other)
+        and @are_together(a, pair.first, vacancies)
+        and @are_together(b, pair.second, vacancies)
+    }
+  }
+}
+
+spec fn Survey.has_vacancy_on_both(self, sides: [Bool], vacancies: [Vacancy]) -> Bool {
+  any a in 0..@ads.size, b in 0..@ads.size {
+    @are_together(a, b, vacancies) and sides.get(a) != sides.get(b)
+  }
 }
 
 pub fn Survey.vacancies(
@@ -61,14 +127,82 @@ pub fn Survey.vacancies(
     every ad in vacancy.ads { @ads.has(ad) }
   }
 
-  var by_position = Map<Size, Text>()
-  for position, ad in @ads {
-    if descriptions.get(ad.key) is some(description) { by_position[position] = description }
+  // Openings in different places are never counted as one.
+  claim every a in 0..@ads.size, b in 0..@ads.size {
+    if @are_together(a, b, result) {
+      @summaries[a].region == @summaries[b].region
+        and not @summaries[a].is_in_another_suburb_than(@summaries[b])
+    }
   }
 
-  links =
-    matching.links(@summaries, @likely_pairs, Corpus.of(@summaries, by_position), min_similarity)
-  labels = grouping.labels(@summaries.map(summary => summary.suburb), links)
+  // A repost within the gap continues its vacancy. Only an ad with no suburb can be kept from one
+  // that it matches, and only if the two are in vacancies in different suburbs.
+  claim if @corpus(descriptions) returns read_ads {
+    every pair: Pair {
+      if @is_match(pair, read_ads, min_similarity) {
+        @are_together(pair.first, pair.second, result)
+          or (@summaries[pair.first].suburb != @summaries[pair.second].suburb
+            and @are_in_different_suburbs(pair, result))
+      }
+    }
+  }
+
+  // Nothing else joins ads, and nor does stock alone. However the ads are divided in two, a vacancy
+  // only has ads on both sides if two on different sides match, by more than stock.
+  claim if @corpus(descriptions) returns read_ads {
+    every sides: List<Bool> {
+      if @has_vacancy_on_both(sides, result) {
+        any pair: Pair {
+          sides.get(pair.first) != sides.get(pair.second)
+            and @is_match(pair, read_ads, min_similarity)
+            and @has_more_than_stock(pair, read_ads)
+        }
+      }
+    }
+  }
+
+  read_ads = @corpus(descriptions)
+  links = matching.links(@summaries, @likely_pairs, read_ads, min_similarity)
+  prove every link in links {
+    @is_match(link, read_ads, min_similarity) and @has_more_than_stock(link, read_ads)
+  }
+
+  prove every pair: Pair {
+    if @is_match(pair, read_ads, min_similarity) { links.has(pair) }
+  }
+
+  suburbs = @summaries.map(summary => summary.suburb)
+  labels = grouping.labels(suburbs, links)
+  prove every a in 0..@ads.size, b in 0..@ads.size {
+    if labels[a] == labels[b] { @summaries[a].region == @summaries[b].region }
+  } by {
+    spec sides = @summaries.map(summary => summary.region == @summaries[a].region)
+    prove grouping.separates(sides, links)
+    prove sides.get(a) == sides.get(b)
+  }
+
+  found = @with_labels(labels)
+  prove every link in links {
+    if grouping.would_merge_suburbs(link, suburbs, labels) {
+      @are_in_different_suburbs(link, found)
+    }
+  }
+
+  found
+}
+
+fn Survey.with_labels(self, labels: [Size]) -> List<Vacancy> {
+  proved require labels.size == @ads.size
+
+  claim every ad in @ads { result.sum(vacancy => vacancy.ads.count_of(ad)) == 1 }
+  claim every vacancy in result {
+    every ad in vacancy.ads { @ads.has(ad) }
+  }
+
+  claim every a in 0..@ads.size, b in 0..@ads.size {
+    @are_together(a, b, result) == (labels[a] == labels[b])
+  }
+
   groups = grouping.members(labels)
   found = groups.map(group => Vacancy { ads: group.map(ad => @ads[ad]) })
   prove every position in 0..@ads.size {
@@ -77,6 +211,14 @@ pub fn Survey.vacancies(
     prove every i in 0..groups.size {
       found[i].ads.count_of(@ads[position]) == groups[i].count_of(position)
     }
+  }
+
+  prove every position in 0..@ads.size, i in 0..groups.size {
+    found[i].ads.has(@ads[position]) == groups[i].has(position)
+  }
+
+  prove every position in 0..@ads.size {
+    any group in groups { group.has(position) }
   }
 
   found
