@@ -26,6 +26,27 @@ pub type Corpus {
     @texts.has(ad) and every run in own.runs { stock_words.is_own_run(@texts[ad], run, @all_stock) }
   }
 
+spec fn has_stock_of_every_two(
+  stocks: Map<Text, Set<Run>>,
+  ads: [Summary],
+  texts: Map<Size, List<Paragraph>>,
+) -> Bool {
+  every a, _ in texts {
+    a < ads.size and stocks.has(ads[a].advertiser) and every b, _ in texts {
+      if b < ads.size
+          and ads[a].advertiser == ads[b].advertiser
+          and stock.are_clearly_different(usage(a, ads, texts), usage(b, ads, texts)) {
+        stock.has_shared_runs(stocks[ads[a].advertiser], usage(a, ads, texts), usage(b, ads, texts))
+      }
+    }
+  }
+}
+
+// True if an advertiser's stock has whatever its ads for two clearly different jobs share.
+pub spec fn Corpus.has_stock_of(self, ads: [Summary]) -> Bool {
+  has_stock_of_every_two(@stocks, ads, @texts)
+}
+
 pub fn Corpus.of(ads: [Summary], take descriptions: Map<Size, Text>) -> Corpus {
   claim identical(result.descriptions, old descriptions)
   claim every ad, text in result.texts {
@@ -33,6 +54,7 @@ pub fn Corpus.of(ads: [Summary], take descriptions: Map<Size, Text>) -> Corpus {
   }
 
   claim identical(result.stocks, stock_by_advertiser(ads, result.texts))
+  claim result.has_stock_of(ads)
   claim every ad, own in result.wordings {
     identical(own, Wording.of(result.texts[ad], result.all_stock))
   }
@@ -54,15 +76,51 @@ fn split(descriptions: Map<Size, Text>) -> Map<Size, List<Paragraph>> {
 }
 
 fn stock_by_advertiser(ads: [Summary], texts: Map<Size, List<Paragraph>>) -> Map<Text, Set<Run>> {
-  claim every ad, _ in texts { ad < ads.size and result.has(ads[ad].advertiser) }
+  require texts.keys().all(ad => ad < ads.size)
 
+  claim has_stock_of_every_two(result, ads, texts)
+
+  prove every ad, _ in texts { texts.keys().has(ad) and ad < ads.size }
   var stocks = Map<Text, Set<Run>>()
-  for advertiser, positions in texts.keys().group_by(ad => ads[ad].advertiser) {
-    stocks[advertiser] =
-      stock.find(positions.map(ad => Usage { title: ads[ad].title, description: texts[ad] }))
+  by_advertiser = texts.keys().group_by(ad => ads[ad].advertiser)
+  for advertiser, positions in by_advertiser {
+    invariant every done, own in by_advertiser {
+      _rest.has(done) or (stocks.has(done) and has_stock_among(stocks[done], own, ads, texts))
+    }
+
+    stocks[advertiser] = stock_among(positions, ads, texts)
+  }
+
+  prove every ad, _ in texts {
+    ad < ads.size
+      and by_advertiser.has(ads[ad].advertiser)
+      and by_advertiser[ads[ad].advertiser].has(ad)
   }
 
   stocks
+}
+
+spec fn has_stock_among(
+  found: Set<Run>,
+  positions: [Size],
+  ads: [Summary],
+  texts: Map<Size, List<Paragraph>>,
+) -> Bool {
+  every a in positions, b in positions {
+    if stock.are_clearly_different(usage(a, ads, texts), usage(b, ads, texts)) {
+      stock.has_shared_runs(found, usage(a, ads, texts), usage(b, ads, texts))
+    }
+  }
+}
+
+fn stock_among(positions: [Size], ads: [Summary], texts: Map<Size, List<Paragraph>>) -> Set<Run> {
+  claim has_stock_among(result, positions, ads, texts)
+
+  stock.find(positions.map(ad => usage(ad, ads, texts)))
+}
+
+fn usage(ad: Size, ads: [Summary], texts: Map<Size, List<Paragraph>>) -> Usage {
+  Usage { title: ads[ad].title, description: texts[ad] }
 }
 
 fn pooled(stocks: Map<Text, Set<Run>>) -> Set<Run> {

@@ -97,8 +97,8 @@ const no_stock = Set<Run>()
 // Returns the stock runs among one advertiser's ads.
 pub fn find(usages: [Usage]) -> Set<Run> {
   // Whatever two clearly different jobs share is stock.
-  claim every a in 0..usages.size, b in 0..a {
-    if are_clearly_different(usages[a], usages[b]) { has_shared_runs(result, usages[a], usages[b]) }
+  claim every a in usages, b in usages {
+    if are_clearly_different(a, b) { has_shared_runs(result, a, b) }
   }
 
   // What only one ad says never is.
@@ -132,6 +132,14 @@ pub fn find(usages: [Usage]) -> Set<Run> {
     }
 
     add_shared_by_different_jobs(edit stock, jobs, runs, sign)
+  }
+
+  prove every a in 0..usages.size, b in 0..usages.size {
+    if are_clearly_different(usages[a], usages[b]) {
+      a != b
+        and are_clearly_different(usages[b], usages[a])
+        and has_all_shared(stock, runs[a], runs[b])
+    }
   }
 
   stock

@@ -42,10 +42,25 @@ pub spec fn is_own_run(description: [Paragraph], run: Run, stock: Set<Run>) -> B
   }
 }
 
+// True if the description has this run somewhere with every word in a run of the stock.
+pub spec fn has_only_stock_words(description: [Paragraph], run: Run, stock: Set<Run>) -> Bool {
+  any paragraph in description {
+    any at, each in paragraph.runs {
+      each == run and every word in at..min(at + 4, paragraph.positions().size) {
+        is_stock_word(description, paragraph.positions()[word], stock)
+      }
+    }
+  }
+}
+
 // Returns the runs of the description that are stock, or have nothing but stock words.
 pub fn runs(description: [Paragraph], stock: Set<Run>) -> Set<Run> {
   claim every paragraph in description {
     every run in paragraph.runs { result.has(run) or is_own_run(description, run, stock) }
+  }
+
+  claim every run in result {
+    stock.has(run) or has_only_stock_words(description, run, stock)
   }
 
   in_stock = positions(description, stock)

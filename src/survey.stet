@@ -66,6 +66,7 @@ pub fn Survey.count_unread(self, descriptions: Map<Key, Text>) -> Int {
 
 fn Survey.corpus(self, descriptions: Map<Key, Text>) -> Corpus {
   claim every at, ad in @ads { result.descriptions.get(at) == descriptions.get(ad.key) }
+  claim result.has_stock_of(@summaries)
 
   var by_position = Map<Size, Text>()
   for position, ad in @ads {

@@ -19,6 +19,9 @@ pub fn is_stock(paragraph: Paragraph, stock: Set<Run>) -> Bool {
 // "Baker wanted, call Mei".
 pub fn about_the_job(description: [Paragraph], stock: Set<Run>) -> List<Paragraph> {
   claim every paragraph in result { description.has(paragraph) }
+  claim every paragraph in description {
+    paragraph.is_notice or is_stock(paragraph, stock) or result.has(paragraph)
+  }
 
   own = description.filter(paragraph => not is_stock(paragraph, stock))
   has_only_notices = own.all(paragraph => paragraph.is_notice)
@@ -32,6 +35,16 @@ pub fn Wording.of(description: [Paragraph], stock: Set<Run>) -> Wording {
   }
 
   claim every run in result.runs { stock_words.is_own_run(description, run, stock) }
+
+  // Nothing else is removed, apart from notices and paragraphs that are at least half stock.
+  claim if stock_words.runs(description, stock) returns removed {
+    every paragraph in description {
+      if not paragraph.is_notice
+          and 2 * paragraph.runs.count(run => removed.has(run)) < paragraph.runs.size {
+        every run in paragraph.runs { removed.has(run) or result.runs.has(run) }
+      }
+    }
+  }
 
   removed = stock_words.runs(description, stock)
   own = about_the_job(description, removed)
