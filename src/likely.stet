@@ -176,6 +176,11 @@ fn tally(edit counts: List<Int>, edit counted: List<Size>, ads: [Size]) {
 
 // Returns the ads that are in any of these pairs.
 pub fn ads_in(some_pairs: [Pair]) -> Set<Size> {
+  claim every pair in some_pairs { result.has(pair.first) and result.has(pair.second) }
+  claim every ad in result {
+    any pair in some_pairs { pair.first == ad or pair.second == ad }
+  }
+
   var ads = Set<Size>()
   for pair in some_pairs { ads.extend([pair.first, pair.second]) }
   ads

@@ -33,6 +33,12 @@ type Failure = bad_setting(LogLine) | service_failed(LogLine) | output_lost(LogL
 // Returns the weeks to count, and the days to ask the services for. Those begin a gap earlier, so
 // that a repost in the first week can be told from a new vacancy.
 fn periods(options: Options) -> (Period, Period)? {
+  claim if result is some((counted, searched)) {
+    counted == Period { first: options.from, last: options.to }.whole_weeks()
+      and time.days_between(searched.first, counted.first) == options.gap
+      and searched.last == counted.last
+  }
+
   counted = try Period { first: options.from, last: options.to }.whole_weeks()
   (counted, Period { first: try counted.first.plus_days(-options.gap), last: counted.last })
 }

@@ -11,14 +11,38 @@ pub type Report {
 }
 
 pub fn Report.new(period: Period, vacancies: [Vacancy], unread: Int) -> Report {
-  var by_date = vacancies.map(vacancy => Vacancy { ads: vacancy.ads.sorted_by(ad => ad.posted) })
+  claim result.period == period and result.unread == unread
+  claim weeks.has_each_week(result.weekly, period)
+  claim every week in result.weekly { week.are_of(vacancies) }
+
+  // Only the order changes, of the vacancies and of the ads in each.
+  claim is_permutation(result.vacancies, vacancies.map(vacancy => in_date_order(vacancy)))
+
+  var by_date = vacancies.map(vacancy => in_date_order(vacancy))
+  spec unsorted = by_date
   by_date.sort_by(vacancy => vacancy.first_ad().posted)
   weekly = weeks.count_weekly(by_date, period)
+  prove every week in weekly { week.are_of(vacancies) } by {
+    prove week.are_of(unsorted)
+    prove every at, vacancy in vacancies {
+      unsorted[at].status(week.period) == vacancy.status(week.period)
+    }
+  }
+
   Report { period, weekly, vacancies: by_date, unread }
+}
+
+fn in_date_order(vacancy: Vacancy) -> Vacancy {
+  claim is_permutation(result.ads, vacancy.ads)
+  claim every period: Period { result.status(period) == vacancy.status(period) }
+
+  Vacancy { ads: vacancy.ads.sorted_by(ad => ad.posted) }
 }
 
 // Says why the counts can't be fully trusted, if they can't.
 pub fn Report.warning(self) -> Text? {
+  claim (result is none) == (@unread == 0)
+
   if @unread == 0 { return none }
 
   unread = @unread.with_noun("likely duplicate", "likely duplicates")

@@ -61,6 +61,10 @@ pub fn Survey.ads_to_read(self, max_details: Size?) -> List<Key> {
 
 // Returns how many likely duplicates had no description to compare.
 pub fn Survey.count_unread(self, descriptions: Map<Key, Text>) -> Int {
+  claim (result == 0) == every pair in @likely_pairs {
+    descriptions.has(@ads[pair.first].key) and descriptions.has(@ads[pair.second].key)
+  }
+
   likely.ads_in(@likely_pairs).count(ad => not descriptions.has(@ads[ad].key))
 }
 

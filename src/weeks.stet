@@ -11,6 +11,13 @@ pub data Period { first: time.Date, last: time.Date } where first <= last
 // Returns the weeks, Monday to Sunday, that the period touches. It returns none if one of them
 // isn't wholly in the calendar.
 pub fn Period.whole_weeks(self) -> Period? {
+  claim if result is some(weeks) {
+    weeks.first.weekday() == 1
+      and weeks.last.weekday() == 7
+      and 0 <= time.days_between(weeks.first, @first) < 7
+      and 0 <= time.days_between(@last, weeks.last) < 7
+  }
+
   first = try @first.plus_days(1 - @first.weekday())
   last = try @last.plus_days(7 - @last.weekday())
   Period { first, last }
@@ -65,9 +72,27 @@ pub fn count(vacancies: [Vacancy], period: Period) -> Counts {
   }
 }
 
+// True if these are the period's days, seven at a time, with none left out or repeated.
+pub spec fn has_each_week(weekly: [Counts], weeks: Period) -> Bool {
+  last_day = time.days_between(weeks.first, weeks.last)
+  weekly.size == last_day / 7 + 1 and every at, week in weekly {
+    time.days_between(weeks.first, week.period.first) == 7 * at
+      and time.days_between(weeks.first, week.period.last) == min(7 * at + 6, last_day)
+  }
+}
+
+pub spec fn Counts.are_of(self, vacancies: [Vacancy]) -> Bool {
+  @new == vacancies.count(vacancy => vacancy.status(@period) == :new)
+    and @continuing == vacancies.count(vacancy => vacancy.status(@period) == :continuing)
+}
+
 // Returns the counts for each seven days of a period of whole weeks.
 pub fn count_weekly(vacancies: [Vacancy], weeks: Period) -> List<Counts> {
-  weeks.first.through(weeks.last).chunks(7).map(days => {
-    count(vacancies, Period { first: days[0], last: days[days.size - 1] })
+  claim has_each_week(result, weeks)
+  claim every week in result { week.are_of(vacancies) }
+
+  days = weeks.first.through(weeks.last)
+  List.filled_by(days.size.ceil_div(7), at => {
+    count(vacancies, Period { first: days[7 * at], last: days[min(7 * at + 6, days.size - 1)] })
   })
 }
