@@ -46,6 +46,8 @@ data Detail is Json { description: Text }
 
 // Returns the ads that were up on any day of the period. An ad may be there more than once.
 pub fn Board.list(self, period: Period) -> List<Ad> {
+  claim if succeeds { web.Client.get_json never failed }
+
   var listed = List<Ad>(), ids = Set<Text>(), number = 1, most_ads = 0
   loop {
     page = @api.pages.get_json<Page>("/ads?from={period.first}&to={period.last}&page={number}")

@@ -9,7 +9,7 @@ import time
 import ./json_report
 import ./matching { Threshold }
 import ./report { Report }
-import ./service { Rate }
+import ./service { Rate, Service }
 import ./sources { Sources, Unavailable }
 import ./summaries { Gap }
 import ./survey { Survey }
@@ -30,6 +30,9 @@ data Options is cli.Cli {
 // The ways that a run can fail. Each one holds the message for the user.
 type Failure = bad_setting(LogLine) | service_failed(LogLine) | output_lost(LogLine)
 
+// No detail request gets around --max-details.
+claim never uses Service.detail except [Sources.descriptions]
+
 // Returns the weeks to count, and the days to ask the services for. Those begin a gap earlier, so
 // that a repost in the first week can be told from a new vacancy.
 fn periods(options: Options) -> (Period, Period)? {
@@ -44,6 +47,31 @@ fn periods(options: Options) -> (Period, Period)? {
 }
 
 fn investigate(services: Sources, counted: Period, searched: Period, options: Options) -> Report {
+  // There's no report unless both services gave their lists, and every description was asked for.
+  claim if succeeds {
+    Sources.list(period: searched) returned _ and Sources.descriptions returned _
+  }
+
+  // Each step gets its option, and all that the step before it gave.
+  claim before Survey.of(all, gap) { gap == options.gap and Sources.list returned all }
+  claim before Survey.ads_to_read(_, limit) { limit == options.max_details }
+  claim before Sources.descriptions(_, keys) { Survey.ads_to_read returned keys }
+  claim before Survey.vacancies(_, texts, min_similarity) {
+    min_similarity == options.similarity
+      and last Sources.descriptions returned given
+      and identical(given, texts)
+  }
+
+  claim before Report.new(period, found, unread) {
+    period == counted and Survey.vacancies returned found and Survey.count_unread returned unread
+  }
+
+  // No more ads are asked for than --max-details allows.
+  claim Sources.descriptions.calls.size <= 1
+  claim before Sources.descriptions(_, keys) {
+    if options.max_details is some(limit) { keys.size <= limit }
+  }
+
   listed = Survey.of(services.list(searched), options.gap)
   wanted = listed.ads_to_read(options.max_details)
   Log.line("vacancies: {listed.ads.size} listed, {wanted.size} to read in full")
@@ -57,6 +85,8 @@ fn investigate(services: Sources, counted: Period, searched: Period, options: Op
 }
 
 fn run(options: Options) {
+  claim before io.write_stdout(_) { investigate returned _ }
+
   (counted, searched) = periods(options)
     else fail Failure.bad_setting("the weeks and the gap must be within the years 0 to 9999")
   services = Sources.from_env(options.rate) catch e { fail Failure.bad_setting("{e}") }

@@ -35,10 +35,12 @@ fn market() -> List<(Ad, Text)> {
 
 const page_size = 2
 
-// `seed` decides the order of the ads on the pages, and `reads` has each detail request.
+// `seed` decides the order of the ads on the pages, and `reads` has each detail request. The first
+// `refusals` requests for each ad get a 503.
 shared type Services {
   ads: List<(Ad, Text)> = market(),
   seed: u32 = 0,
+  refusals: Int = 0,
   reads: List<PeerRequest> = [],
 }
 
@@ -56,6 +58,10 @@ Services is Peers {
       ["GET", "listings"] => partner_page(listed_between(own, request, "since", "until"), request)
       ["GET", kind, id] => {
         @reads.push(request)
+        if @reads.count(read => read.route[2] == id) <= @refusals {
+          return FakeResponse { status: 503 }
+        }
+
         (_, text) = own.first_where(((ad, _)) => ad.key.id == id) else panic("it was listed")
         field = if kind == "ads" { "description" } else { "body" }
         FakeResponse { body: json.object().put(field, text).finish() }
@@ -191,6 +197,19 @@ test "detail requests stay under the rate, and pages aren't held up by it" {
     expect times.size == 5 and times[1] - start < 10s
     for at in 2..times.size { expect times[at] - times[at - 2] >= 1m }
   })
+}
+
+test "retries count toward each service's rate, but not toward --max-details" {
+  rate = each(1, 3)
+  with Peers = Services { refusals: 2 } {
+    with_services(() => {
+      expect three_weeks("--rate {rate} --max-details 7").stdout == whole_report
+      expect Peers.reads.size == 3 * 7
+      for _, reads in Peers.reads.group_by(read => read.peer) {
+        for at in rate..reads.size { expect reads[at].at - reads[at - rate].at >= 1m }
+      }
+    })
+  }
 }
 
 test "a short budget is kept to, and the report says what it cost" {

@@ -46,6 +46,8 @@ data Detail is Json { body: Text }
 
 // Returns the ads that were up on any day of the period. An ad may be there more than once.
 pub fn Partner.list(self, period: Period) -> List<Ad> {
+  claim if succeeds { web.Client.get_json never failed }
+
   first_page: Url = "/listings?since={period.first}&until={period.last}"
   var listed = List<Ad>(), path = first_page, cursors = Set<Text>()
   loop {

@@ -15,6 +15,10 @@ pub fn Sources.from_env(rate: Rate) -> Sources {
 }
 
 pub fn Sources.list(self, period: Period) -> List<Ad> {
+  claim if succeeds {
+    Board.list(period: period) returned _ and Partner.list(period: period) returned _
+  }
+
   (ours, theirs) = tasks.all(
     () => @board.list(period) catch cause { fail Unavailable { source: :board, cause } },
     () => @partner.list(period) catch cause { fail Unavailable { source: :partner, cause } },
@@ -24,12 +28,22 @@ pub fn Sources.list(self, period: Period) -> List<Ad> {
 
 // Returns the descriptions of these ads, apart from any that have been withdrawn.
 pub fn Sources.descriptions(self, keys: [Key]) -> Map<Key, Text> {
+  claim if succeeds { Sources.description never failed }
+  claim before Sources.description(_, key) { keys.has(key) }
+  claim if succeeds { Sources.description.calls.size == keys.size }
+
   (ours, theirs) =
     tasks.all(() => @descriptions_from(:board, keys), () => @descriptions_from(:partner, keys))
   Map.of_pairs(ours + theirs)
 }
 
 fn Sources.descriptions_from(self, source: Source, keys: [Key]) -> List<(Key, Text)> {
+  claim Sources.description.calls.size <= keys.count(key => key.source == source)
+  claim if succeeds {
+    Sources.description never failed
+      and Sources.description.calls.size == keys.count(key => key.source == source)
+  }
+
   var found = List<(Key, Text)>()
   for key in keys.filter(each => each.source == source) {
     description = @description(key) catch cause { fail Unavailable { source, cause } }
