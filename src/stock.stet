@@ -22,10 +22,11 @@ data Job { title: Title, had_stock: Bool, sentences: Map<u64, List<u64>>, vocabu
 
 fn Job.of(usage: Usage, stock: Set<Run>) -> Job {
   own = usage.description.filter(paragraph => not wording.is_stock(paragraph, stock))
-  sentences = wording.about_the_job(own, stock).flat_map(paragraph => paragraph.sentences)
+  had_stock = own.size < usage.description.size
+  sentences = wording.about_the_job(own).flat_map(paragraph => paragraph.sentences)
   Job {
     title: usage.title,
-    had_stock: own.size < usage.description.size,
+    had_stock,
     vocabulary: Set.of(sentences.flat_map(sentence => sentence.words)),
     sentences: Map.of(sentences, sentence => (sentence.hash, sentence.words)),
   }

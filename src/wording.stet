@@ -12,20 +12,20 @@ pub type Wording { pub readonly runs: Set<Run> }
 
 // Half is enough, because a stock paragraph may have the job's title or place filled in.
 pub fn is_stock(paragraph: Paragraph, stock: Set<Run>) -> Bool {
+  claim result == (paragraph.runs.count(run => stock.has(run)) >= paragraph.runs.size.ceil_div(2))
+
   2 * paragraph.runs.count(run => stock.has(run)) >= paragraph.runs.size
 }
 
-// Returns the paragraphs that describe the job. Notices don't, unless there's nothing else, as in
-// "Baker wanted, call Mei".
-pub fn about_the_job(description: [Paragraph], stock: Set<Run>) -> List<Paragraph> {
-  claim every paragraph in result { description.has(paragraph) }
-  claim every paragraph in description {
-    paragraph.is_notice or is_stock(paragraph, stock) or result.has(paragraph)
-  }
+// Takes the paragraphs that aren't stock, and returns those that describe the job. Notices don't,
+// unless there's nothing else, as in "Baker wanted, call Mei".
+pub fn about_the_job(take own: List<Paragraph>) -> List<Paragraph> {
+  claim every paragraph in result { (old own).has(paragraph) }
+  claim every paragraph in old own { paragraph.is_notice or result.has(paragraph) }
 
-  own = description.filter(paragraph => not is_stock(paragraph, stock))
   has_only_notices = own.all(paragraph => paragraph.is_notice)
-  own.filter(paragraph => has_only_notices or not paragraph.is_notice)
+  own.retain(paragraph => has_only_notices or not paragraph.is_notice)
+  own
 }
 
 pub fn Wording.of(description: [Paragraph], stock: Set<Run>) -> Wording {
@@ -39,18 +39,41 @@ pub fn Wording.of(description: [Paragraph], stock: Set<Run>) -> Wording {
   // Nothing else is removed, apart from notices and paragraphs that are at least half stock.
   claim if stock_words.runs(description, stock) returns removed {
     every paragraph in description {
-      if not paragraph.is_notice
-          and 2 * paragraph.runs.count(run => removed.has(run)) < paragraph.runs.size {
+      if not paragraph.is_notice and not is_stock(paragraph, stock) {
         every run in paragraph.runs { removed.has(run) or result.runs.has(run) }
       }
     }
   }
 
   removed = stock_words.runs(description, stock)
-  own = about_the_job(description, removed)
-  Wording {
-    runs: Set.of(own.flat_map(paragraph => paragraph.runs).filter(run => not removed.has(run))),
+
+  // Only the runs that are stock themselves count toward half of a paragraph. A few set phrases can
+  // cover most of the words of a job's own duties.
+  left = description.filter(paragraph => {
+    not is_stock(paragraph, stock) and paragraph.runs.any(run => not removed.has(run))
+  })
+
+  prove every paragraph in left { description.has(paragraph) }
+  prove every paragraph in description {
+    every run in paragraph.runs {
+      is_stock(paragraph, stock) or removed.has(run) or left.has(paragraph)
+    }
   }
+
+  own = about_the_job(left)
+  prove every paragraph in own { description.has(paragraph) }
+  all_runs = own.flat_map(paragraph => paragraph.runs)
+  prove every paragraph in own {
+    every run in paragraph.runs { all_runs.has(run) }
+  }
+
+  prove every paragraph in description {
+    every run in paragraph.runs {
+      paragraph.is_notice or is_stock(paragraph, stock) or removed.has(run) or all_runs.has(run)
+    }
+  }
+
+  Wording { runs: Set.of(all_runs.filter(run => not removed.has(run))) }
 }
 
 // True if they share five runs, or one advertiser's two ads share most of theirs, and that's at

@@ -34,6 +34,18 @@ test "stock inside a job's own paragraph is removed too" {
   expect wording(first, phrase).similarity(wording(second)) == 0
 }
 
+test "a paragraph isn't removed whole because set phrases have most of its words" {
+  duties = "You will need to bake bread as part of a team on a rotating roster"
+  phrases = "You will need to\nAs part of a\nTeam on a rotating"
+  expect wording(duties, phrases).runs
+    == wording("will need to bake bread as part of\non a rotating roster").runs
+}
+
+test "a heading that's stock doesn't hide duties that look like a contact" {
+  duties = "Forklift driver needed for nights, call Dave on 0412 555 666"
+  expect wording("About us\n{about_us}\n{duties}", "About us {about_us}") == wording(duties)
+}
+
 test "seven words in a row are too few to go by, and eight are enough" {
   expect wording("a b c d e f g").similarity(wording("a b c d e f g")) == 0
   expect wording("a b c d e f g h").similarity(wording("a b c d e f g h")) == 100

@@ -1,7 +1,7 @@
 #!/usr/bin/env python3
 # Runs the built program, $PROGRAM, over real sockets on a made-up market whose true vacancies are
-# known, and checks every group and every count. The first argument is about how many
-# vacancies there are.
+# known, and checks every group and every count. Some of the ads are random words, and the rest are
+# in English. The first argument is about how many vacancies there are in random words.
 import datetime
 import http.server
 import json
@@ -11,6 +11,9 @@ import subprocess
 import sys
 import threading
 import urllib.parse
+
+sys.dont_write_bytecode = True
+import english
 
 VACANCIES = int(sys.argv[1]) if len(sys.argv) > 1 else 5000
 WEEKS = 8
@@ -36,6 +39,10 @@ def date(day):
     return str(MONDAY + datetime.timedelta(days=day))
 
 
+def closing_line(day):
+    return f"Applications close on {date(day + 20)}. Quote reference R{rng.randrange(10**6)}."
+
+
 employers = [(f"Employer {n}", paragraphs(4)) for n in range(VACANCIES // 20 + 1)]
 agencies = [(f"Agency {n}", paragraphs(2)) for n in range(10)]
 
@@ -56,7 +63,7 @@ def make_vacancy():
         days.append(days[-1] + 20 + rng.randint(0, 30))
 
     def ad(source, advertiser, day, **changes):
-        closing = f"Applications close on {date(day + 20)}. Quote reference R{rng.randrange(10**6)}."
+        closing = closing_line(day)
         text = "\n".join(advertiser[1] + [edited(paragraph) for paragraph in duties] + [closing])
         return {**facts, **changes, "source": source, "by": advertiser[0], "day": day, "text": text}
 
@@ -83,8 +90,63 @@ def make_plain_repost():
     return [[ad("board", employer, day, stock) for day in days]] + copies
 
 
+def english_advertisers(kind, count):
+    return [(f"{kind} {n}", english.stock_sections(rng, f"{kind} {n}")) for n in range(count)]
+
+
+businesses = english_advertisers("Business", VACANCIES // 100 + 1)
+recruiters = english_advertisers("Recruiter", VACANCIES // 500 + 1)
+
+
+def english_place():
+    return {"region": rng.choice(REGIONS), "suburb": f"Suburb {rng.randrange(20)}", "pay": None}
+
+
+# Returns one vacancy's ads in English. A repost or a copy is edited and laid out afresh, and it has
+# either a like title and a new teaser, or any title and the same teaser.
+def make_english_vacancy():
+    trade, business, place = rng.choice(english.TRADES), rng.choice(businesses), english_place()
+    job = english.job_sections(rng, trade)
+
+    def ad(source, advertiser, day, name, teaser, **changes):
+        title = rng.choice(["{}", "{}", "Senior {}", "URGENT: {} - Full Time"]).format(name)
+        sections = advertiser[1][:1] + english.edited(rng, job) + advertiser[1][1:]
+        sections.insert(rng.randrange(len(sections) + 1), (closing_line(day), []))
+        text = english.laid_out(rng, sections)
+        named = {"name": name, "title": title, "teaser": teaser, "by": advertiser[0]}
+        return {**place, **named, **changes, "source": source, "day": day, "text": text}
+
+    def retitled(earlier):
+        if rng.random() < 0.5:
+            return earlier["name"], english.duty(rng, trade)
+        return rng.choice(trade.titles), earlier["teaser"]
+
+    start = rng.randrange(-20, 7 * WEEKS)
+    ads = [ad("board", business, start, rng.choice(trade.titles), english.duty(rng, trade))]
+    while rng.random() < 0.5:
+        day = ads[-1]["day"] + 20 + rng.randint(0, 30)
+        ads.append(ad("board", business, day, *retitled(ads[-1])))
+    while rng.random() < 0.3:
+        ads.append(ad("partner", rng.choice(recruiters), start + 3, *retitled(ads[0]), suburb=None))
+    return [ad for ad in ads if ad["day"] < 7 * WEEKS]
+
+
+# Returns a small employer's ads, each a vacancy of its own. Two are likely duplicates that are
+# nothing but its stock, and only the other two show it, with their lines broken in other places.
+def make_small_employer(name):
+    stock, start = english.stock_sections(rng, name), rng.randrange(-20, 7 * WEEKS)
+    facts = {**english_place(), "source": "board", "by": name, "teaser": "", "day": start}
+    trades = rng.sample(english.TRADES, 2)
+    jobs = [(trade.titles[0], english.job_sections(rng, trade)) for trade in trades]
+    jobs += [("Night Cleaner", []), (rng.choice(["Night Cleaner", "Night Cleaner Supervisor"]), [])]
+    texts = [(title, english.laid_out(rng, stock + job)) for title, job in jobs]
+    return [[{**facts, "title": title, "text": text}] for title, text in texts]
+
+
 vacancies = [make_vacancy() for _ in range(VACANCIES)]
 vacancies += [vacancy for _ in range(VACANCIES // 20) for vacancy in make_plain_repost()]
+vacancies += [make_english_vacancy() for _ in range(VACANCIES // 5)]
+vacancies += [own for n in range(VACANCIES // 100) for own in make_small_employer(f"Shop {n}")]
 ads = [ad for vacancy in vacancies for ad in vacancy]
 for number, ad in enumerate(ads):
     ad["id"] = str(number)
@@ -169,7 +231,9 @@ def expected_week(start):
 output = run()
 report = json.loads(output)
 found = sorted(sorted(ad["id"] for ad in vacancy["ads"]) for vacancy in report["vacancies"])
-assert found == sorted(sorted(ad["id"] for ad in own) for own in vacancies), len(found)
+expected = sorted(sorted(ad["id"] for ad in own) for own in vacancies)
+wrong = [[ads[int(id)] for id in own] for own in set(map(tuple, found)) - set(map(tuple, expected))]
+assert found == expected, f"{len(wrong)} vacancies are wrong, such as {wrong[:1]}"
 assert report["weeks"] == [expected_week(7 * week) for week in range(WEEKS)], report["weeks"]
 assert report["unread_likely_duplicates"] == 0
 
