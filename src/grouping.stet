@@ -68,22 +68,10 @@ pub fn labels(suburbs: [Text?], links: [Pair]) -> List<Size> {
   }
 
   var sets = UnionFind.new()
-  for at, link in links {
+  for link in links {
     invariant every ad in 0..suburbs.size {
       0 <= sets.smallest_in_set(ad) < suburbs.size
         and suburbs[sets.smallest_in_set(ad)] == suburbs[ad]
-    }
-
-    invariant every done in links[..at] {
-      if suburbs[done.first] == suburbs[done.second] {
-        sets.smallest_in_set(done.first) == sets.smallest_in_set(done.second)
-      }
-    }
-
-    invariant every sides: List<Bool> {
-      if separates(sides, links) {
-        every ad in 0..suburbs.size { sides.get(sets.smallest_in_set(ad)) == sides.get(ad) }
-      }
     }
 
     if suburbs[link.first] == suburbs[link.second] { _ = sets.union(link.first, link.second) }

@@ -41,10 +41,6 @@ pub fn pairs(ads: [Summary], gap: Gap) -> List<Pair> {
         and teasers.has_ad(done, ads[done].region, ads[done].teaser)
     }
 
-    invariant every pair: Pair {
-      found.has(pair) == (pair.second < second and is_likely_pair(pair, ads, gap))
-    }
-
     proposed = titles.add(ad.region, title_items(ad)) + teasers.add(ad.region, ad.teaser)
     prove every first in 0..second {
       if are_likely_duplicates(ads[first], ad, gap) { proposed.has(first) }

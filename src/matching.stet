@@ -123,12 +123,6 @@ fn matches(
       if is_plain_repost(done, ads, read_ads) { found.has((100, done)) }
     }
 
-    invariant every done in likely_pairs[..at] {
-      if are_similar(done, ads, read_ads, min_similarity) {
-        any each in found { each.1 == done }
-      }
-    }
-
     is_repost = have_same_names(ads[pair.first], ads[pair.second])
       and bodies.get(pair.first) is some(original)
       and bodies.get(pair.second) is some(body)

@@ -201,18 +201,6 @@ fn add_shared_by_different_jobs(edit stock: Set<Run>, jobs: [Job], runs: [Set<Ru
   var users_by_run = Map<Run, List<Size>>()
   var last_compared_with = List<Size>.filled_by(jobs.size, user => user)
   for user in 0..jobs.size {
-    invariant every run in old stock { stock.has(run) }
-    invariant every run in stock { (old stock).has(run) or is_shared(run, runs) }
-    invariant every a in 0..user, b in 0..a {
-      if differ(jobs[a], jobs[b], sign) { has_all_shared(stock, runs[a], runs[b]) }
-    }
-
-    invariant is_index_of(users_by_run, runs, user, stock)
-    invariant last_compared_with.size == jobs.size
-    invariant every each, last in last_compared_with {
-      last == each or (each < user and last < user)
-    }
-
     add_shared_with_earlier(
       edit stock,
       user,

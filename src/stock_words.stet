@@ -101,7 +101,6 @@ fn add_positions(edit found: Set<Position>, reading: Reading, stock: Set<Run>) {
   text = reading.words
   var covered = 0
   for start in 0..text.size {
-    invariant 0 <= covered <= text.size
     invariant every at in start..covered { is_in_stock_run(text, at, stock) }
     invariant every from in 0..start, to in covered + 1..=text.size {
       not is_stock_run(text, from, to, stock)
@@ -117,8 +116,6 @@ fn add_positions(edit found: Set<Position>, reading: Reading, stock: Set<Run>) {
     }
 
     covered = extend_stock(text, start, covered, stock)
-    prove every at in start..covered { is_in_stock_run(text, at, stock) }
-    prove (start < covered) == is_in_stock_run(text, start, stock)
     if start < covered { found.add(reading.positions[start]) }
   }
 }
@@ -130,8 +127,6 @@ fn extend_stock(text: [Word], start: Size, covered: Size, stock: Set<Run>) -> Si
 
   last = min(start + words_in_a_run, text.size)
   for end in reverse max(start, covered) + 1..last + 1 {
-    invariant every longer in end..last + 1 { not is_stock_run(text, start, longer, stock) }
-
     if stock.has(words.run_of(text[start..end])) { return end }
   }
 

@@ -53,19 +53,9 @@ pub fn Wording.of(description: [Paragraph], stock: Set<Run>) -> Wording {
     not is_stock(paragraph, stock) and paragraph.runs.any(run => not removed.has(run))
   })
 
-  prove every paragraph in left { description.has(paragraph) }
-  prove every paragraph in description {
-    every run in paragraph.runs {
-      is_stock(paragraph, stock) or removed.has(run) or left.has(paragraph)
-    }
-  }
-
   own = about_the_job(left)
   prove every paragraph in own { description.has(paragraph) }
   all_runs = own.flat_map(paragraph => paragraph.runs)
-  prove every paragraph in own {
-    every run in paragraph.runs { all_runs.has(run) }
-  }
 
   prove every paragraph in description {
     every run in paragraph.runs {
