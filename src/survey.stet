@@ -105,6 +105,7 @@ spec fn Survey.are_together(self, a: Int, b: Int, vacancies: [Vacancy]) -> Bool 
     and any vacancy in vacancies { vacancy.ads.has(@ads[a]) and vacancy.ads.has(@ads[b]) }
 }
 
+// True if the two ads' vacancies have ads that give different suburbs.
 spec fn Survey.are_in_different_suburbs(self, pair: Pair, vacancies: [Vacancy]) -> Bool {
   any a, one in @summaries {
     any b, other in @summaries {
@@ -196,6 +197,7 @@ pub fn Survey.vacancies(
   found
 }
 
+// Returns a vacancy for each label, with the ads that have it.
 fn Survey.with_labels(self, labels: [Size]) -> List<Vacancy> {
   proved require labels.size == @ads.size
 
