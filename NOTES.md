@@ -2,6 +2,7 @@
 
 ## Open questions
 - **Is a template with the job's title filled in "nothing but stock"?** It's taken not to be, since it can't be told from one paragraph of stock with very brief duties. So its plain repost matches.
+- **Should a run stop if one of the board's ads is withdrawn while its pages are being read?** It does, with exit code 3, if fewer ads were read than the earlier total. That can't be told from an ad that was missed, so rule 7 comes first. On a busy board it may take several runs to get a report.
 
 ## Rules that must always hold
 1. Every ad belongs to exactly one vacancy.
@@ -24,8 +25,8 @@
 - Places fit if the state and region are the same, and the suburbs are too where both ads give one. An ad with no suburb that matches ads in several joins the most similar.
 - Pay fits if either ad gives none or 0, or the yearly ranges are within 10% of overlapping. A year is 52 weeks of five days, or of 38 hours.
 - Titles or teasers are alike if more than half of the shorter is in the longer.
-- Stock is found run by run, so it can be a phrase. A paragraph that's at least half stock is removed whole.
-- A description is all stock if each of its words is in one of its advertiser's stock runs, wherever its lines break. If that's so of either ad, the two don't match as a plain repost.
+- Stock is found run by run, including runs that cross a line break, so it can be a phrase. A run is removed from an ad if each of its words is in a stock run there. A paragraph is removed whole if at least half of its runs are stock runs themselves.
+- A description is all stock if each of its words is in one of its advertiser's stock runs, wherever its lines break. A run may go through a closing date, a reference or a contact, or skip it. If that's so of either ad, the two don't match as a plain repost.
 - If case or punctuation makes a sentence look like a closing date, a reference or a contact in only one of two ads, they're still a plain repost so long as both have its words.
 - An ad lacks another's sentence if it lacks at least a quarter of its words.
 - In looking for stock, ads whose titles have no word in common are compared first. Then all are, without the stock that those showed, so a repost may swap one of the advertiser's known templates for another. The guess in README.md comes last.

@@ -48,7 +48,7 @@ A plain repost counts as wholly similar to its original, at any `--similarity`, 
 There's one exception. If the advertiser's own ads show all of that description to be stock, or nothing is left of it, the two are compared like any other ads. One word that isn't stock is enough to avoid that, even in a paragraph that's mostly stock.
 
 ### What counts as stock
-Stock is wording that one advertiser uses for two different jobs, in ads that were read in this run. It's then removed from every ad, whoever placed it, before any two that aren't a plain repost are compared. A new title alone doesn't make a different job. Two ads are for different jobs if each has at least 10 words in sentences that the other lacks, and they have 40 such words between them.
+Stock is wording that one advertiser uses for two different jobs, in ads that were read in this run. It's then removed from every ad, whoever placed it, before any two that aren't a plain repost are compared. It's found and removed wherever the lines break, so a heading is stock whether it has a line of its own or runs into a paragraph. A new title alone doesn't make a different job. Two ads are for different jobs if each has at least 10 words in sentences that the other lacks, and they have 40 such words between them.
 
 Ads that differ by less can't settle whether they're one job with a line changed, or two brief jobs under the same stock. If the advertiser's ads have already shown stock in either, the rest is taken for the job. Otherwise the program guesses, and **the title decides:**
 - Under the same title, they're one job.
@@ -56,7 +56,7 @@ Ads that differ by less can't settle whether they're one job with a line changed
 
 The guess can be wrong either way, and the report doesn't say when it was used. If an employer's only two ads have one title, and a short sentence of duties each, they're counted as one vacancy. If its only two ads are a job and a repost with a new title and a replaced sentence, they're counted as two.
 
-Three more limits apply. A repost with more than a sentence or so replaced looks like a different job, so the wording that it kept is taken for stock, and other ads that have only that wording are counted separately, apart from plain reposts. So an agency's two ads for one job, under different opening paragraphs, are two vacancies. A paragraph that's at least half stock is removed whole, so an edited repost that's written as one paragraph can be counted as new. And stock that no single advertiser was seen to use for two jobs isn't found, so it can still join two ads.
+Three more limits apply. A repost with more than a sentence or so replaced looks like a different job, so the wording that it kept is taken for stock, and other ads that have only that wording are counted separately, apart from plain reposts. So an agency's two ads for one job, under different opening paragraphs, are two vacancies. A paragraph that's at least half stock is removed whole, so an edited repost that's written as one paragraph can be counted as new. And stock that no single advertiser was seen to use for two jobs isn't found, so it can still join two ads. Nor is a phrase of under four words, unless it's next to other stock or both jobs give it a line of its own.
 
 ## The services
 Each gets its token as `Authorization: Bearer`. A list has the ads that were up on any day between two dates. A description is plain text, with a line for each paragraph. Fields marked `?` may be missing or null, except that a teaser or a summary can't be null.
@@ -71,13 +71,20 @@ Each gets its token as `Authorization: Bearer`. A list has the ads that were up 
 Ids are strings, and dates are like `2026-11-02`. Pay is `{min, max?, per}` in dollars, where `per` is `hour`, `day`, `week`, `month` or `year`. A detail request for a withdrawn ad gets 404 or 410.
 
 ## What's proved, and what's tested
-Proved, for every input on which the code returns:
-- Every ad that was listed is put in exactly one vacancy, even if it's on several pages. Reading the pages and printing the vacancies are only tested.
-- The ads and likely pairs that the grouping starts from are the same in any page order. That the whole report is then the same is tested.
-- Apart from plain reposts, two ads match only if they share wording that isn't in the stock found for any advertiser in the run. That covers the stock of the two who placed them, and of every other advertiser whose ads were read in full, such as an employer that two agencies quote. It doesn't cover stock that wasn't found. Choosing the ads that show stock, splitting them into words, and finding the stock are only tested. So is that other reposts do match.
-- Two ads are only taken for a plain repost if they have the same advertiser and title, their descriptions are found to be the same, and each has a word outside the stock found for that advertiser. Two likely duplicates that were read and meet all that always match, at any `--similarity` and whatever other advertisers' stock is. Telling that two descriptions are the same, and picking out their words apart from closing dates, references and contacts, are only tested.
-- Given the matches and the suburbs, matched ads that give the same suburb, or both give none, are in one group. No group has two suburbs, and an ad that matches nothing is alone. Deciding which ads match, by the gap, place and pay, is only tested, and so is joining an ad with no suburb to one that has one.
-- A vacancy is counted as new only in the week of its first ad, and as continuing in exactly the later weeks when one of its ads is up. Dividing the period into weeks is only tested.
-- No more ads are chosen for reading than `--max-details` allows.
+The proofs cover every input on which the code returns. They go from the ads that were listed and the descriptions that were read, to the vacancies and their weekly counts. The numbers are those of the rules in NOTES.md.
 
-The rate limit, retries and failing services are tested against fakes. test/market.py runs the built program on a made-up market, and checks every group and count. The thresholds haven't been tried on real ads.
+| Rule | Proved | Only tested |
+|-|-|-|
+| 1 | Every ad that was listed is in exactly one vacancy, even if it's on several pages. The report has those vacancies, and only changes their order. | Turning a page into ads, and printing the report. |
+| 2 | The ads and likely pairs that the grouping starts from are the same in any page order. | That the whole report is then the same. |
+| 3 | Ads are in one vacancy only through a chain of matches. Apart from plain reposts, a match needs five shared runs, or most of the runs of two ads from one advertiser. Each of those runs has a word that's in no run of the stock found for any advertiser, wherever the lines break. An advertiser's stock has every run shared by two of its ads that were read, have no title word in common, and differ enough to be two jobs. | Splitting a description into words, sentences and runs. Choosing the ads that show stock. Finding stock from ads whose titles have a word in common, or by the guess. Stock that isn't found can join ads. |
+| 4 | Two ads are likely duplicates exactly when their place, pay and dates fit, and their titles or teasers are alike. With no `--max-details`, both are asked for. If they're read, and reach `--similarity` without the stock, they're one vacancy. The one exception is where just one gives a suburb, and their vacancies are in different suburbs. Ads are fetched from one gap before the first week. | That a real repost still reaches `--similarity`, which depends on what's taken for stock or for a closing date, a reference or a contact. Picking out the words of a title or a teaser, and turning pay into a yearly amount. |
+| 4 | The weeks run from Monday to Sunday, with none missing. A vacancy is counted as new only in the week of its first ad, and as continuing in exactly the later weeks when one of its ads is up. | The count of ads in each week. |
+| 5 | No vacancy has ads in two states, two regions or two suburbs. | Telling that two names are the same place, whatever their case and punctuation. |
+| 6 | No more ads are asked for than `--max-details` allows. | The rate, and that retries count toward it. |
+| 7 | There's no report if a page couldn't be read, or asking for a description failed. It has a warning exactly when a likely duplicate wasn't read. | That only a 404 or a 410 is taken for a withdrawal, that the last page is reached, and that ads missing from the board's pages are noticed. Printing the warning. |
+| 8 | Two ads are a plain repost exactly when they have the same advertiser and title, their descriptions are found to be the same, and each has a word outside the stock found for that advertiser. If they're read and fit in place, pay and dates, they're one vacancy at any `--similarity`, whatever other advertisers' stock is. Rule 4's exception for suburbs applies. | Telling that two descriptions, or two advertisers' names, are the same. Picking out closing dates, references and contacts. |
+
+An ad that's missing from the pages isn't always noticed. The partner gives no total, and the board's can't show it if one ad is withdrawn and another is posted between the same two requests.
+
+Retries, failing services and pages that change are tested against fakes. test/market.py runs the built program on a made-up market, and checks every group and count. Some of its ads are in English, with shared phrases, reposts under new titles, and lines that break anywhere. The thresholds haven't been tried on real ads.
