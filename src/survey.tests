@@ -428,6 +428,16 @@ test "a heading is stock though only one of the ads that show it has it on a lin
   expect grouped(market, none, 0).size == 4
 }
 
+test "a short sentence is stock though the ads that show it have it after their duties" {
+  market = [
+    banksias("Carer", ["Apply now!"]),
+    banksias(each("Carer", "Senior Carer"), ["Apply now!"]),
+    banksias("Cook", ["{banksia.cook}{each(" ", "\n")}Apply now!"]),
+    banksias("Driver", ["{banksia.driver} Apply now!"]),
+  ]
+  expect grouped(market, none, 0).size == 4
+}
+
 test "stock doesn't join two ads because their lines break in other places than it was seen with" {
   breaks: (u16, u16, u16) = each((5, 0, 0), (0, 0, 31))
   expect grouped(posts_laid_out("", "", breaks), none, 0).size == 4

@@ -89,10 +89,17 @@ fn Reading.has_gap(self) -> Bool {
   last - first >= @positions.size
 }
 
-// Returns the runs of each paragraph, and those that cross from one into the next.
+// Returns the runs of each paragraph, and those that cross from one into the next. A sentence
+// that's too short for a run counts as one, as it would on a line of its own.
 pub fn all_runs(description: [Paragraph]) -> Set<Run> {
   var found = Set<Run>()
-  for paragraph in description { found.extend(paragraph.runs) }
+  for paragraph in description {
+    found.extend(paragraph.runs)
+    for sentence in paragraph.sentences {
+      if sentence.words.size < words_in_a_run { found.extend(runs(sentence.words)) }
+    }
+  }
+
   for reading in readings(description) { found.extend(runs(reading.words)) }
   found
 }
