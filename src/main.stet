@@ -62,6 +62,10 @@ fn investigate(services: Sources, counted: Period, searched: Period, options: Op
       and identical(given, texts)
   }
 
+  claim before Survey.count_unread(_, texts) {
+    last Sources.descriptions returned given and identical(given, texts)
+  }
+
   claim before Report.new(period, found, unread) {
     period == counted and Survey.vacancies returned found and Survey.count_unread returned unread
   }
@@ -86,6 +90,9 @@ fn investigate(services: Sources, counted: Period, searched: Period, options: Op
 
 fn run(options: Options) {
   claim before io.write_stdout(_) { investigate returned _ }
+  claim before investigate(_, weeks_counted, days_searched, given) {
+    given == options and periods(options) == (weeks_counted, days_searched)
+  }
 
   (counted, searched) = periods(options)
     else fail Failure.bad_setting("the weeks and the gap must be within the years 0 to 9999")
