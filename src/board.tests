@@ -52,6 +52,17 @@ test "a list is refused if an ad that's withdrawn meanwhile may have hidden anot
   }
 }
 
+// Posting "g" then brings both the total and the number that was read back to six.
+test "a list is refused though a later posting makes up for the ad that was hidden" {
+  replies = [page(["a", "b"], 3, 6), page(["d", "e"], 3, 5), page(["f", "g"], 3, 6)]
+  with Http = web.FakeHttp { replies } {
+    expect test_board().list(period) fails error.Error {
+      reason: "its pages had only 6 of its 7 ads",
+      ..,
+    }
+  }
+}
+
 test "a list that grows at its end is read to the new end" {
   replies = [page(["a", "b"], 2, 3), page(["c", "d"], 3, 5), page(["e"], 3, 5)]
   with Http = web.FakeHttp { replies } { expect test_board().list(period).size == 5 }
