@@ -68,20 +68,29 @@ test "a list that grows at its end is read to the new end" {
   with Http = web.FakeHttp { replies } { expect test_board().list(period).size == 5 }
 }
 
-test "whichever ad is posted or withdrawn between two pages, no other is missed unnoticed" {
-  before: List<Str> = ["a", "b", "c", "d", "e"]
-  var after = copy before
-  if each(true, false) { after.insert(each(0..=5), "new") } else { after.remove(each(0..5)) }
+type Change = nothing | posting | withdrawal
 
-  pages_before_the_change = each(1..=2)
-  replies = List.filled_by(3, at => {
-    ids = if at < pages_before_the_change { before } else { after }
-    page(ids[2 * at..].first_items(2), ids.size.ceil_div(2), ids.size)
-  })
+test "whichever ad is posted or withdrawn after each page, no other is missed unnoticed" {
+  var ids = List.filled_by(each(5..=7), at => "old{at}")
+  var always_up = copy ids, replies = List<web.SendResult>()
+  loop {
+    start = min(2 * replies.size, ids.size)
+    shown = ids[start..].first_items(2).map(id => id[..])
+    replies.push(page(shown, ids.size.ceil_div(2), ids.size))
+    if start + 2 >= ids.size { break }
+
+    match each(Change.all) {
+      :nothing => {}
+      :posting => ids.insert(each(0..=ids.size), "new{replies.size}")
+      :withdrawal => _ = ids.remove(each(0..ids.size))
+    }
+
+    always_up.retain(id => ids.has(id))
+  }
 
   with Http = web.FakeHttp { replies } {
     listed = test_board().list(period) catch _ { return }
-    expect before.all(id => not after.has(id) or listed.has(sample(id)))
+    expect always_up.all(id => listed.has(sample(id)))
   }
 }
 
