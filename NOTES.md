@@ -2,7 +2,7 @@
 
 ## Open questions
 - **Is a template with the job's title filled in "nothing but stock"?** It's taken not to be, since it can't be told from one paragraph of stock with very brief duties. So its plain repost matches.
-- **Should a run stop if one of the board's ads is withdrawn while its pages are being read?** It does, with exit code 3, if fewer ads were read than the earlier total. That can't be told from an ad that was missed, so rule 7 comes first. On a busy board it may take several runs to get a report.
+- **Should a run stop if one of the board's ads is withdrawn or posted while its pages are being read?** It does, with exit code 3, if fewer ads were read than its totals show were ever listed. That can't be told from an ad that was missed, so rule 7 comes first. On a busy board it may take several runs to get a report.
 
 ## Rules that must always hold
 1. Every ad belongs to exactly one vacancy.
@@ -33,4 +33,4 @@
 - A match needs five shared runs that aren't stock, as well as the similarity. Fewer will do for two ads from one advertiser, if they're more than half of each. A paragraph of under four words counts as one run.
 - The two ads that are read to show an ad's stock have titles with no word in common with its own. Failing that, they have the other titles that share the fewest words. An ad with the same title is never read just for this.
 - `--max-details` goes first to pairs that are alike in both title and teaser, and then to the latest. A pair is read with its stock samples or not at all. Retries count toward `--rate`, but not toward `--max-details`.
-- A call is tried up to five times. If it still fails, a reply is malformed, the board's pages have fewer ads than the largest total that any of them gave, or the partner repeats a cursor, no report is printed.
+- A call is tried up to five times. If it still fails, a reply is malformed, the board's pages have fewer ads than its first total plus every rise in that total, or the partner repeats a cursor, no report is printed.

@@ -48,7 +48,8 @@ data Detail is Json { description: Text }
 pub fn Board.list(self, period: Period) -> List<Ad> {
   claim if succeeds { web.Client.get_json never failed }
 
-  var listed = List<Ad>(), ids = Set<Text>(), number = 1, most_ads = 0
+  var listed = List<Ad>(), ids = Set<Text>(), number = 1
+  var last_total = 0, ever_listed = 0
   loop {
     page = @api.pages.get_json<Page>("/ads?from={period.first}&to={period.last}&page={number}")
     for listing in page.ads {
@@ -56,12 +57,14 @@ pub fn Board.list(self, period: Period) -> List<Ad> {
       listed.push(listing.ad())
     }
 
-    // If the list changes meanwhile, an ad can move to a page that has been read. Withdrawing an
-    // earlier ad does that, and also lowers the total, so the last page's total isn't enough.
-    most_ads = max(most_ads, page.total_ads)
+    // Withdrawing an ad moves a later one to a page that may have been read. So every ad that was
+    // ever in the list has to be seen: those of the first total, and of each rise in it.
+    ever_listed = ever_listed.checked_add(max(page.total_ads - last_total, 0))
+      else fail error.new(502, "its totals are too large")
+    last_total = page.total_ads
     if number >= page.total_pages or page.ads.is_empty() {
-      if ids.size >= most_ads { return listed }
-      fail error.new(502, "its pages had only {ids.size} of its {most_ads} ads")
+      if ids.size >= ever_listed { return listed }
+      fail error.new(502, "its pages had only {ids.size} of its {ever_listed} ads")
     }
 
     number += 1

@@ -68,10 +68,11 @@ test "a list that grows at its end is read to the new end" {
   with Http = web.FakeHttp { replies } { expect test_board().list(period).size == 5 }
 }
 
-type Change = nothing | posting | withdrawal
+// The number picks a place in the list.
+type Change = nothing | posting(u8) | withdrawal(u8)
 
-test "whichever ad is posted or withdrawn after each page, no other is missed unnoticed" {
-  var ids = List.filled_by(each(5..=7), at => "old{at}")
+fn expect_no_ad_is_missed(size: Size, changes: [Change]) {
+  var ids = List.filled_by(size, at => "old{at}")
   var always_up = copy ids, replies = List<web.SendResult>()
   loop {
     start = min(2 * replies.size, ids.size)
@@ -79,10 +80,10 @@ test "whichever ad is posted or withdrawn after each page, no other is missed un
     replies.push(page(shown, ids.size.ceil_div(2), ids.size))
     if start + 2 >= ids.size { break }
 
-    match each(Change.all) {
+    match changes.get(replies.size - 1) else Change.nothing {
       :nothing => {}
-      :posting => ids.insert(each(0..=ids.size), "new{replies.size}")
-      :withdrawal => _ = ids.remove(each(0..ids.size))
+      :posting(at) => ids.insert(at % (ids.size + 1), "new{replies.size}")
+      :withdrawal(at) => _ = ids.remove(at % ids.size)
     }
 
     always_up.retain(id => ids.has(id))
@@ -92,6 +93,16 @@ test "whichever ad is posted or withdrawn after each page, no other is missed un
     listed = test_board().list(period) catch _ { return }
     expect always_up.all(id => listed.has(sample(id)))
   }
+}
+
+test "whichever ads are posted or withdrawn after two pages, no other is missed unnoticed" {
+  var changes: List<Change> = [:nothing]
+  for at in 0..=8 { changes.extend([:posting(u8(at)), :withdrawal(u8(at))]) }
+  expect_no_ad_is_missed(each(5..=7), [each(changes), each(changes)])
+}
+
+test "nor is one missed if the list changes after every page" (size: u8, changes: List<Change>) {
+  expect_no_ad_is_missed(size % 16, changes)
 }
 
 test "a withdrawn ad has no description" {
