@@ -404,6 +404,20 @@ test "a heading doesn't join two ads because the employer's other ads run it int
   expect_report(ads, ["a", "b", "x", "z"], new: [3, 0, 0, 1], continuing: [0, 3, 0, 0])
 }
 
+fn in_one_paragraph(ads: [(Ad, Text)]) -> List<(Ad, Text)> {
+  ads.map(((ad, text)) => (ad, text.replace("\n", " ")))
+}
+
+test "one contact doesn't join two jobs that are each written as one paragraph" {
+  contact = "For a confidential discussion about this role, please call Priya on (02) 9555 0101."
+  ads = in_one_paragraph([
+    early("a", "Registered Nurse", [about, nurse, contact]),
+    late("b", "Registered Nurse", [about, theatre, contact]),
+    cooks_ad(),
+  ])
+  expect_report(ads, ["a", "b", "x"], new: [2, 0, 0, 1], continuing: [0, 2, 0, 0])
+}
+
 // ## Plain reposts
 
 fn drivers_ad() -> (Ad, Text) { early("z", "Driver", [about, driver]) }
@@ -438,8 +452,7 @@ test "a plain repost is wholly similar, on either service and however its names 
 
 test "a plain repost that's written as one paragraph continues its vacancy" {
   posts = [early("a", "Cook", [about, cook]), late("b", "Cook", [about, cook]), drivers_ad()]
-  ads = posts.map(((ad, text)) => (ad, text.replace("\n", " ")))
-  expect_report(ads, ["ab", "z"], new: [2, 0, 0, 0], continuing: [0, 2, 0, 1])
+  expect_report(in_one_paragraph(posts), ["ab", "z"], new: [2, 0, 0, 0], continuing: [0, 2, 0, 1])
 }
 
 test "an ad with other duties isn't a plain repost" {

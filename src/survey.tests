@@ -158,6 +158,24 @@ test "a repost with brief duties is one vacancy though its new contact begins wi
   expect has_first_together(grouped(market + [cooks_ad()], none, 0), 2)
 }
 
+test "a repost that's one paragraph is one vacancy though its long closing and contact change" {
+  endings = [
+    Ending { closing: :sunday, contact: :priya, is_after_duties_on_their_line: true },
+    Ending { closing: :wordy, contact: :tom, is_after_duties_on_their_line: true },
+  ]
+  market = endings.map(ending => {
+    (
+      sample("", "Carer", "Banksia"),
+      "{banksia.about} {ending.after(banksia.help)}".replace("\n", " "),
+    )
+  })
+
+  expect has_first_together(
+    grouped(market + [cooks_ad(), banksias("Driver", [banksia.driver])], none, 0),
+    2,
+  )
+}
+
 test "reposts are one vacancy though their duties look like a contact" {
   duties = each(
     "Forklift driver needed for nights in our chilled warehouse, call Dave on 0412 555 666",
