@@ -150,6 +150,20 @@ test "reposts are one vacancy, whatever their closing dates, references and cont
   expect has_first_together(grouped(market, none, seed), endings.size)
 }
 
+test "in one paragraph, two ads are one vacancy just if their duties are the same" (
+  endings: (Ending, Ending),
+  seed: u32,
+) {
+  (first, second) = (each(Work.all), each(Work.all))
+  second_ending = each(endings.0, endings.1)
+  posts = [endings.0.after(first.duties), second_ending.after(second.duties)].map(job => {
+    (sample("", "Carer", "Banksia"), "{banksia.about} {job}".replace("\n", " "))
+  })
+
+  others = [cooks_ad(), banksias("Baker", [baking])]
+  expect grouped(posts + others, none, seed).has([0, 1]) == (first == second)
+}
+
 test "a repost with brief duties is one vacancy though its new contact begins with a question" {
   separator = each(" ", "\n")
   market = [Contact.mei, :tom].map(contact => banksias("Carer", [

@@ -1,4 +1,5 @@
 // Compares what two ads say, apart from their advertisers' stock paragraphs.
+import ./reposts
 import ./stock_words
 import ./words { Paragraph, Run }
 
@@ -35,6 +36,13 @@ pub fn Wording.of(description: [Paragraph], stock: Set<Run>) -> Wording {
   }
 
   claim every run in result.runs { stock_words.is_own_run(description, run, stock) }
+
+  // An ad that has any word of its own about the job is never compared by its notices.
+  claim if reposts.says_more_than(description, stock) {
+    every run in result.runs {
+      any paragraph in description { not paragraph.is_notice and paragraph.runs.has(run) }
+    }
+  }
 
   // Nothing else is removed, apart from notices and paragraphs that are at least half stock.
   claim if stock_words.runs(description, stock) returns removed {
