@@ -25,7 +25,8 @@ data Job { title: Title, had_stock: Bool, sentences: Map<u64, List<u64>>, vocabu
 fn Job.of(usage: Usage, stock: Set<Run>) -> Job {
   own = usage.description.filter(paragraph => not wording.is_stock(paragraph, stock))
   had_stock = own.size < usage.description.size
-  sentences = wording.about_the_job(own).flat_map(paragraph => paragraph.sentences)
+  sentences =
+    wording.about_the_job(own, usage.description, stock).flat_map(paragraph => paragraph.sentences)
   Job {
     title: usage.title,
     had_stock,

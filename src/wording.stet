@@ -18,13 +18,22 @@ pub fn is_stock(paragraph: Paragraph, stock: Set<Run>) -> Bool {
   2 * paragraph.runs.count(run => stock.has(run)) >= paragraph.runs.size
 }
 
-// Takes the paragraphs that aren't stock, and returns those that describe the job. Notices don't,
-// unless there's nothing else, as in "Baker wanted, call Mei".
-pub fn about_the_job(take own: List<Paragraph>) -> List<Paragraph> {
+// Takes the paragraphs of a description that aren't stock, and returns those that describe the job.
+// Notices don't, unless it has nothing else but stock, as in "Baker wanted, call Mei". Duties that
+// were removed along with a paragraph of stock are something else.
+pub fn about_the_job(
+  take own: List<Paragraph>,
+  description: [Paragraph],
+  stock: Set<Run>,
+) -> List<Paragraph> {
   claim every paragraph in result { (old own).has(paragraph) }
   claim every paragraph in old own { paragraph.is_notice or result.has(paragraph) }
+  claim if reposts.says_more_than(description, stock) {
+    every paragraph in result { not paragraph.is_notice }
+  }
 
-  has_only_notices = own.all(paragraph => paragraph.is_notice)
+  has_only_notices =
+    own.all(paragraph => paragraph.is_notice) and not reposts.says_more_than(description, stock)
   own.retain(paragraph => has_only_notices or not paragraph.is_notice)
   own
 }
@@ -61,7 +70,7 @@ pub fn Wording.of(description: [Paragraph], stock: Set<Run>) -> Wording {
     not is_stock(paragraph, stock) and paragraph.runs.any(run => not removed.has(run))
   })
 
-  own = about_the_job(left)
+  own = about_the_job(left, description, stock)
   prove every paragraph in own { description.has(paragraph) }
   all_runs = own.flat_map(paragraph => paragraph.runs)
 
