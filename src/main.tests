@@ -418,6 +418,16 @@ test "one contact doesn't join two jobs that are each written as one paragraph" 
   expect_report(ads, ["a", "b", "x"], new: [2, 0, 0, 1], continuing: [0, 2, 0, 0])
 }
 
+test "an edited repost or a copy continues its vacancy though it's written as one paragraph" {
+  second = each(
+    late("b", "Registered Nurse", [about, nurse.replace("forty", "fifty")]),
+    late("b", "Senior Registered Nurse", [about, nurse]),
+    late("b", "Registered Nurse", [about, nurse], "Hunt"),
+  )
+  ads = [early("a", "Registered Nurse", [about, nurse]), cooks_ad()] + in_one_paragraph([second])
+  expect_report(ads, ["ab", "x"], new: [2, 0, 0, 0], continuing: [0, 2, 0, 1])
+}
+
 // ## Plain reposts
 
 fn drivers_ad() -> (Ad, Text) { early("z", "Driver", [about, driver]) }
