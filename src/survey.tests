@@ -419,6 +419,48 @@ test "however their lines break, ads that are nothing but their own stock stay a
   expect grouped(market, none, seed, min_similarity).size == 4
 }
 
+table Post | title: Str     | advertiser: Str {
+  repost   | "Carer"        | "Banksia"
+  retitled | "Senior Carer" | "Banksia"
+  copied   | "Carer"        | "Hunt"
+}
+
+test "however their lines break, two ads with a few sentences of duties match just if those do" (
+  breaks: (u16, u16),
+  post: Post,
+  seed: u32,
+) {
+  jobs: [Str] = [banksia.nurse, banksia.theatre, banksia.driver]
+  (first, second) = (each(jobs), each(jobs))
+  edited = second.replace("forty", "fifty").replace("Friday", "Sunday").replace("bus", "van")
+  market = [
+    (sample("", "Carer", "Banksia"), laid_out("{banksia.about}\n{first}", breaks.0)),
+    (sample("", post.title, post.advertiser), laid_out("{edited}\n{banksia.about}", breaks.1)),
+    cooks_ad(),
+    banksias("Baker", [baking]),
+  ]
+  expect grouped(market, none, seed).has([0, 1]) == (first == second)
+}
+
+test "a template doesn't join two brief jobs by the words that were filled in" (breaks: u16) {
+  template = """
+    We are looking for a ROLE to join our Bondi team.
+    {banksia.about}
+    As our ROLE you will be supported by a friendly and experienced manager.
+    """.replace("\n", " ")
+  jobs: [(Str, Str)] = [
+    ("Personal Care Worker", banksia.help),
+    ("Personal Care Worker", "Take residents to their appointments."),
+    ("Cook", banksia.cook),
+    ("Driver", banksia.driver),
+  ]
+  market = jobs.map(((title, duties)) => {
+    (sample("", title), laid_out("{template.replace("ROLE", title)}\n{duties}", breaks))
+  })
+
+  expect grouped(market, none, 0).size == 4
+}
+
 // One heading comes before a contact, which makes it a notice if they're on one line.
 const stock_with_headings = """
   About us
