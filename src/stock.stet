@@ -23,10 +23,10 @@ pub data Usage { title: Title, description: List<Paragraph> }
 data Job { title: Title, had_stock: Bool, sentences: Map<u64, List<u64>>, vocabulary: Set<u64> }
 
 fn Job.of(usage: Usage, stock: Set<Run>) -> Job {
-  own = usage.description.filter(paragraph => not wording.is_stock(paragraph, stock))
-  had_stock = own.size < usage.description.size
-  sentences =
-    wording.about_the_job(own, usage.description, stock).flat_map(paragraph => paragraph.sentences)
+  description = usage.description
+  own = description.filter_map(paragraph => wording.own_passage(paragraph, stock))
+  had_stock = description.any(paragraph => wording.is_stock(paragraph.runs, stock))
+  sentences = wording.about_the_job(own, description, stock).flat_map(passage => passage.sentences)
   Job {
     title: usage.title,
     had_stock,

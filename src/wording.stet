@@ -1,40 +1,73 @@
 // Compares what two ads say, apart from their advertisers' stock paragraphs.
 import ./reposts
 import ./stock_words
-import ./words { Paragraph, Run }
+import ./words { Paragraph, Run, Sentence }
 
 // Five runs are eight words in a row. Any two ads might share fewer, in headings and set phrases.
 const min_shared_runs = 5
+
+// This is about two sentences. A paragraph of stock may have fewer runs that aren't, where its
+// blanks were filled in or a sentence was brought up to date.
+const min_runs_beside_stock = 20
 
 pub type Percent = Int where 0 <= it <= 100
 
 // What's left of a description once the stock is removed.
 pub type Wording { pub readonly runs: Set<Run> }
 
-// Half is enough, because a stock paragraph may have the job's title or place filled in.
-pub fn is_stock(paragraph: Paragraph, stock: Set<Run>) -> Bool {
-  claim result == (paragraph.runs.count(run => stock.has(run)) >= paragraph.runs.size.ceil_div(2))
+// Half is enough, because stock may have the job's title or place filled in.
+pub fn is_stock(runs: [Run], stock: Set<Run>) -> Bool {
+  claim result == (runs.count(run => stock.has(run)) >= runs.size.ceil_div(2))
 
-  2 * paragraph.runs.count(run => stock.has(run)) >= paragraph.runs.size
+  2 * runs.count(run => stock.has(run)) >= runs.size
 }
 
-// Takes the paragraphs of a description that aren't stock, and returns those that describe the job.
+// A paragraph, or some of its sentences.
+pub data Passage { sentences: List<Sentence>, runs: List<Run>, is_notice: Bool }
+
+// Returns all of a paragraph that isn't stock. One that is may have duties in it too, as when an ad
+// has lost its line breaks, and then this returns the sentences that aren't stock.
+pub fn own_passage(paragraph: Paragraph, stock: Set<Run>) -> Passage? {
+  claim if not is_stock(paragraph.runs, stock) {
+    result is some(passage) and passage.runs == paragraph.runs
+  }
+
+  claim if result is some(passage) {
+    passage.is_notice == paragraph.is_notice
+      and every run in passage.runs { paragraph.runs.has(run) }
+  }
+
+  is_notice = paragraph.is_notice
+  if not is_stock(paragraph.runs, stock) {
+    return Passage { sentences: paragraph.sentences, runs: paragraph.runs, is_notice }
+  }
+
+  new_runs = paragraph.runs.filter(run => not stock.has(run))
+  if new_runs.size < min_runs_beside_stock { return none }  // This only saves time.
+
+  sentences = paragraph.sentences.filter(each => not is_stock(words.runs(each.words), stock))
+  in_sentences = Set.of(sentences.flat_map(sentence => words.runs(sentence.words)))
+  runs = new_runs.filter(run => in_sentences.has(run))
+  if runs.size < min_runs_beside_stock { none } else { Passage { sentences, runs, is_notice } }
+}
+
+// Takes the passages of a description that aren't stock, and returns those that describe the job.
 // Notices don't, unless it has nothing else but stock, as in "Baker wanted, call Mei". Duties that
 // were removed along with a paragraph of stock are something else.
 pub fn about_the_job(
-  take own: List<Paragraph>,
+  take own: List<Passage>,
   description: [Paragraph],
   stock: Set<Run>,
-) -> List<Paragraph> {
-  claim every paragraph in result { (old own).has(paragraph) }
-  claim every paragraph in old own { paragraph.is_notice or result.has(paragraph) }
+) -> List<Passage> {
+  claim every passage in result { (old own).has(passage) }
+  claim every passage in old own { passage.is_notice or result.has(passage) }
   claim if reposts.says_more_than(description, stock) {
-    every paragraph in result { not paragraph.is_notice }
+    every passage in result { not passage.is_notice }
   }
 
   has_only_notices =
-    own.all(paragraph => paragraph.is_notice) and not reposts.says_more_than(description, stock)
-  own.retain(paragraph => has_only_notices or not paragraph.is_notice)
+    own.all(passage => passage.is_notice) and not reposts.says_more_than(description, stock)
+  own.retain(passage => has_only_notices or not passage.is_notice)
   own
 }
 
@@ -56,7 +89,7 @@ pub fn Wording.of(description: [Paragraph], stock: Set<Run>) -> Wording {
   // Nothing else is removed, apart from notices and paragraphs that are at least half stock.
   claim if stock_words.runs(description, stock) returns removed {
     every paragraph in description {
-      if not paragraph.is_notice and not is_stock(paragraph, stock) {
+      if not paragraph.is_notice and not is_stock(paragraph.runs, stock) {
         every run in paragraph.runs { removed.has(run) or result.runs.has(run) }
       }
     }
@@ -66,17 +99,17 @@ pub fn Wording.of(description: [Paragraph], stock: Set<Run>) -> Wording {
 
   // Only the runs that are stock themselves count toward half of a paragraph. A few set phrases can
   // cover most of the words of a job's own duties.
-  left = description.filter(paragraph => {
-    not is_stock(paragraph, stock) and paragraph.runs.any(run => not removed.has(run))
-  })
-
-  own = about_the_job(left, description, stock)
-  prove every paragraph in own { description.has(paragraph) }
-  all_runs = own.flat_map(paragraph => paragraph.runs)
+  left = description
+    .filter_map(paragraph => own_passage(paragraph, stock))
+    .filter(passage => passage.runs.any(run => not removed.has(run)))
+  all_runs = about_the_job(left, description, stock).flat_map(passage => passage.runs)
 
   prove every paragraph in description {
     every run in paragraph.runs {
-      paragraph.is_notice or is_stock(paragraph, stock) or removed.has(run) or all_runs.has(run)
+      paragraph.is_notice
+        or is_stock(paragraph.runs, stock)
+        or removed.has(run)
+        or all_runs.has(run)
     }
   }
 

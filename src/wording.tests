@@ -27,6 +27,16 @@ test "a stock paragraph goes as a whole, with the words that were filled in" {
   expect wording(filled_in, about_us).runs.is_empty()
 }
 
+test "sentences are kept from a paragraph of stock if they have twenty runs" {
+  stock = about_us.replace("\n", " ")
+  kept = [22, 23].map(size => {
+    sentence = List.filled_by(size, at => "word{at}").join(" ")
+    wording("{stock} {sentence}", stock).runs.size
+  })
+
+  expect kept == [0, 20]
+}
+
 test "stock inside a job's own paragraph is removed too" {
   phrase = "an equal opportunity employer that welcomes people of all backgrounds"
   (first, second) = ("{baking} {phrase}".replace("\n", " "), "{icing} {phrase}".replace("\n", " "))
