@@ -448,6 +448,32 @@ test "an agency's ads don't split an employer's plain repost" {
   expect_report(ads, ["ab", "c", "d", "x"], new: [3, 0, 0, 1], continuing: [0, 3, 0, 1])
 }
 
+test "a plain repost may change a reference or a date that has a full stop or a line break in it" {
+  (old_line, new_line) = each(
+    ("Ref. 48211", "Ref. 49027"),
+    ("Closing date:\n15 November 2026", "Closing date:\n4 December 2026"),
+  )
+  ads = [
+    early("a", "Registered Nurse", [about, nurse, old_line]),
+    late("b", "Registered Nurse", [about, nurse, new_line]),
+    early("c", "Registered Nurse", [first_pitch, nurse], "Hunt"),
+    late("d", "Registered Nurse", [second_pitch, nurse], "Hunt"),
+    cooks_ad(),
+  ]
+  expect_report(ads, ["ab", "c", "d", "x"], new: [3, 0, 0, 1], continuing: [0, 3, 0, 1])
+}
+
+test "a closing date that's on the line after its label doesn't join two brief jobs" {
+  closing = "Applications close:\nSunday 15 November 2026 at midnight Sydney time"
+  ads = [
+    early("a", "Care Worker", [about, "Mop the floors.", closing]),
+    late("b", "Care Worker Driver", [about, "Drive the bus.", closing]),
+    cooks_ad(),
+    drivers_ad(),
+  ]
+  expect_report(ads, ["a", "b", "x", "z"], new: [3, 0, 0, 1], continuing: [0, 3, 0, 0])
+}
+
 test "a plain repost is wholly similar, on either service and however its names are written" {
   (ad, text) =
     late("b", "Urgent: registered nurse", [about, nurse, second_closing], "BANKSIA CARE Pty Ltd")
