@@ -364,6 +364,39 @@ test "a plain repost continues its vacancy, whatever other advertisers' ads say"
   expect grouped(market, none, seed, min_similarity).any(group => group.has(0) and group.has(1))
 }
 
+// Ways to write a notice, each with two values for the detail that goes in place of the #.
+table Form | text: Str                       | details: [Str; 2] {
+  short    | "Ref. #"                        | ["48211", "REQ49027"]
+  numbered | "Job No. #"                     | ["48211", "49027"]
+  both     | "Please quote reference no. #." | ["48211", "49027"]
+  labelled | "Reference: #"                  | ["48211", "49027"]
+  closing  | "Closing date: #"               | ["15 November 2026", "Fri. 4 Dec. 2026"]
+  month    | "Closes #."                     | ["Nov. 15", "8 Jan. at 5pm"]
+  hour     | "Applications close at #."      | ["5 p.m. on 15 November", "9 a.m. Friday 4 December"]
+  due      | "Applications are due by #."    | ["15 November", "4 December"]
+  doctor   | "Contact: #."                   | ["Dr. Priya Raman", "Mr. Tom Nguyen"]
+  accented | "Ask for #."                    | ["Émile", "Özge"]
+}
+
+test "a plain repost may change a notice, however that's abbreviated, spaced or laid out" {
+  form = each(Form.all)
+  (space, after_label) = (each(" ", "\u{a0}", "\t"), each(": ", ":\n", ":\r\n\r\n"))
+  is_first = each(true, false)
+  notices = [form.details[0], form.details[1]].map(detail => form.text.replace("#", detail))
+  posts = [(notices[0], " "), (notices[1], space)].map(((notice, gap)) => {
+    written = notice.replace(": ", after_label).replace(" ", gap)
+    job = if is_first { "{written}\n{banksia.help}" } else { "{banksia.help}{gap}{written}" }
+    banksias("Carer", [job])
+  })
+
+  // These make the duties look like stock, so that only a plain repost can match.
+  agencys = [banksia.nurse, banksia.theatre].map(more => {
+    (sample("", "Nurse", "Hunt"), "{banksia.help}\n{more}")
+  })
+
+  expect grouped(posts + agencys + [cooks_ad()], none, 0).has([0, 1])
+}
+
 // Puts a line break or a space after each line, by the next bit of `breaks`.
 fn laid_out(text: Str, breaks: u16) -> Text {
   var laid = ""
