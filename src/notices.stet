@@ -1,5 +1,6 @@
 // Recognizes the sentences that give a closing date, a reference or a contact. They say nothing
 // about the job, a repost changes them, and two different jobs may have the same ones.
+import unicode
 
 // A longer sentence is more likely to be a whole paragraph that has lost its punctuation.
 const max_words = 40
@@ -18,7 +19,9 @@ const cues: List<Text> = [
 const cue_phrases: List<(Text, Text)> = [
   ("apply", "by"),
   ("apply", "before"),
+  ("due", "by"),
   ("job", "id"),
+  ("job", "no"),
   ("job", "number"),
   ("ask", "for"),
   ("speak", "to"),
@@ -26,10 +29,49 @@ const cue_phrases: List<(Text, Text)> = [
   ("talk", "to"),
 ]
 
+// These abbreviations always have a name or a number after them.
+const prefixes: Set<Text> = set_of("dr mr mrs ms prof ref")
+
+const short_dates: Set<Text> = set_of(
+  "mon tue tues wed thu thur thurs fri sat sun jan feb mar apr jun jul aug sep sept oct nov dec"
+)
+
+const dates: Set<Text> = short_dates.union(set_of("""
+  monday tuesday wednesday thursday friday saturday sunday
+  january february march april may june july august september october november december
+  """))
+
+// These may end a sentence as well.
+const abbreviations: Set<Text> = short_dates.union(set_of("no ext a.m p.m"))
+
+fn set_of(listed: Str) -> Set<Text> { Set.of(listed.words().map(word => Text(word))) }
+
 const separators = ascii_set_where(c => not (c.is_letter() or c.is_digit()))
 
+fn words_in(text: Str) -> List<Str> {
+  text.split_in(separators).filter(word => not word.is_empty())
+}
+
+// True if the line ends like "Closing date:", so that the notice's detail is on the next one.
+pub fn is_label(line: Str) -> Bool {
+  line.ends_with(":") and has_cue(words_in(line).last_items(2))
+}
+
+// True if the full stop between these ends an abbreviation in a notice, as in "Ref. 4821".
+pub fn continues_after_full_stop(before: Str, after: Str) -> Bool {
+  last = (before.cut_last(' ').1 else before).trim_prefix("(").lower_ascii()
+  is_unfinished = prefixes.has(last)
+    or (abbreviations.has(last) and words_in(after).first() is some(next) and is_more_detail(next))
+  is_unfinished and has_cue(words_in(before))
+}
+
+// These words seldom begin a sentence.
+fn is_more_detail(word: Str) -> Bool {
+  has_digit(word) or dates.has(word.lower_ascii()) or word is "at" | "on"
+}
+
 pub fn is_notice(sentence: Str) -> Bool {
-  words = sentence.split_in(separators).filter(word => not word.is_empty())
+  words = words_in(sentence)
   words.size <= max_words
     and (has_email_address(sentence) or has_phone_number(sentence) or has_cue_and_detail(words))
 }
@@ -58,8 +100,10 @@ fn has_cue_and_detail(words: [Str]) -> Bool {
 }
 
 fn is_number_or_name(word: Str) -> Bool {
-  word.get(0) is some('A'..='Z') or word.bytes.any(byte => byte.is_digit())
+  has_digit(word) or (word.bytes.decode_char(0) is some((first, _)) and unicode.is_upper(first))
 }
+
+fn has_digit(word: Str) -> Bool { word.bytes.any(byte => byte.is_digit()) }
 
 fn has_cue(words: [Str]) -> Bool {
   for at, word in words {

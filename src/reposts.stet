@@ -2,6 +2,7 @@
 // than its advertiser's stock.
 import xxh
 import ./notices
+import ./sentences
 import ./stock_words
 import ./words { Paragraph, Run }
 
@@ -25,8 +26,8 @@ data Span { start: Size, end: Size }
 
 pub fn Body.of(description: Str) -> Body {
   var letters = List<u8>(), spans = List<Span>(), job = xxh.Xxh64.new()
-  for line in description.lines() {
-    for sentence in words.sentences(line) {
+  for line in sentences.lines(description) {
+    for sentence in sentences.split(line) {
       key = words.name_key(sentence)
       if key.is_empty() { continue }
 

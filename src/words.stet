@@ -2,6 +2,7 @@
 import unicode
 import xxh
 import ./notices
+import ./sentences
 
 pub const words_in_a_run = 4
 
@@ -39,9 +40,9 @@ pub data Paragraph { sentences: List<Sentence>, runs: List<Run>, is_notice: Bool
 // split off as another.
 pub fn paragraphs(description: Str) -> List<Paragraph> {
   var found = List<Paragraph>(), start: Position = 0
-  for line in description.lines() {
+  for line in sentences.lines(description) {
     var by_kind = Map<Bool, List<Sentence>>()
-    for text in sentences(line) {
+    for text in sentences.split(line) {
       words = hashed(text)
       sentence = Sentence { hash: run_of(words), start, words }
       start += sentence.words.size
@@ -119,12 +120,6 @@ fn Reading.of(description: [Paragraph], with_notices: Bool) -> Reading {
   }
 
   Reading { words: text, positions }
-}
-
-// A full stop needs a space after it, since an email address has one too. A question stays with
-// its answer, as in "Want to know more? Call Mei."
-pub fn sentences(line: Str) -> List<Str> {
-  line.split_text(". ").flat_map(part => part.split('!').list())
 }
 
 // Returns every run of these words. If they're too few for one, as in a bullet point, they count as
