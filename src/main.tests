@@ -336,6 +336,28 @@ test "a repost continues its vacancy though the duties take only seven words" {
   expect_report(ads, ["ab", "x"], new: [2, 0, 0, 0], continuing: [0, 2, 0, 1])
 }
 
+test "a repost with a new closing line continues its vacancy though its duties look like a contact" {
+  duties = "Answer phone enquiries from NDIS participants."
+  ads = [
+    early("a", "Receptionist", [about, duties, first_closing]),
+    late("b", "Receptionist", [about, duties, second_closing]),
+    cooks_ad(),
+    drivers_ad(),
+  ]
+  expect_report(ads, ["ab", "x", "z"], new: [3, 0, 0, 0], continuing: [0, 3, 0, 1])
+}
+
+test "one closing date doesn't join two ads that have nothing else but stock" {
+  closing = "Applications close Sunday 15 November at midnight."
+  ads = [
+    early("a", "Night Cleaner", [about, closing]),
+    early("b", "Night Cleaner Supervisor", [about, closing]),
+    cooks_ad(),
+    drivers_ad(),
+  ]
+  expect_report(ads, ["a", "b", "x", "z"], new: [4, 0, 0, 0], continuing: [0, 4, 0, 0])
+}
+
 test "two jobs with one title and one closing line are two vacancies" {
   ads = [
     early("a", "Registered Nurse", [about, nurse, first_closing]),
