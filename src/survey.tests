@@ -205,6 +205,36 @@ test "reposts are one vacancy though their duties look like a contact" {
   expect has_first_together(grouped(market, none, 0), 2)
 }
 
+table Brief | duties: Str {
+  nothing   | ""
+  wanted    | "Baker wanted, call Mei"
+  phones    | "Answer phone enquiries from NDIS participants."
+  closing   | "Close the shop at 9pm."
+  helping   | banksia.help
+}
+
+data BriefAd { brief: Brief, is_senior: Bool, closing: u8 }
+
+type BriefAds = List<BriefAd> where it.size <= 5
+
+test "a sentence that only gives a closing date or a reference never changes the groups" (
+  posts: BriefAds,
+  min_similarity: Threshold,
+) {
+  closings = [Closing.unstated, :sunday, :friday, :terse]
+  found = [true, false].map(has_closings => {
+    market = posts.map(post => {
+      closing = if has_closings { closings[post.closing % 4] } else { Closing.unstated }
+      title = if post.is_senior { "Senior Carer" } else { "Carer" }
+      banksias(title, [post.brief.duties, closing.text])
+    })
+
+    grouped(market + [cooks_ad(), banksias("Baker", [baking])], none, 0, min_similarity)
+  })
+
+  expect found[0] == found[1]
+}
+
 test "a contact that's in the stock doesn't join ads that have nothing else" {
   contact = Contact.priya.text
   stock_only = banksias("Carer", [contact])
