@@ -44,6 +44,12 @@ const dates: Set<Text> = short_dates.union(set_of("""
 // These may end a sentence as well.
 const abbreviations: Set<Text> = short_dates.union(set_of("no ext a.m p.m"))
 
+// With cues, dates and numbers, these are all the words of a bare notice.
+const other_bare_words: Set<Text> = set_of("""
+  application applications apply date id job no number due please
+  are at before by is of on the will midnight noon am pm a p m aest aedt
+  """)
+
 fn set_of(listed: Str) -> Set<Text> { Set.of(listed.words().map(word => Text(word))) }
 
 const separators = ascii_set_where(c => not (c.is_letter() or c.is_digit()))
@@ -68,6 +74,23 @@ pub fn continues_after_full_stop(before: Str, after: Str) -> Bool {
 // These words seldom begin a sentence.
 fn is_more_detail(word: Str) -> Bool {
   has_digit(word) or dates.has(word.lower_ascii()) or word is "at" | "on"
+}
+
+// A notice that's `bare` has no words that could describe a job, as in "Applications close 4 May".
+// Any other may really be duties, as in "Answer phone enquiries from NDIS participants".
+pub table Kind | is_notice: Bool {
+  duties       | false
+  notice       | true
+  bare         | true
+}
+
+pub fn kind_of(sentence: Str) -> Kind {
+  if not is_notice(sentence) { return :duties }
+  if words_in(sentence).all(word => is_bare_word(word.lower_ascii())) { :bare } else { :notice }
+}
+
+fn is_bare_word(word: Str) -> Bool {
+  has_digit(word) or dates.has(word) or other_bare_words.has(word) or cues.any(cue => cue == word)
 }
 
 pub fn is_notice(sentence: Str) -> Bool {

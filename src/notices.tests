@@ -20,3 +20,12 @@ test "a notice has at most forty words" {
   expect is_notice("{"and ".repeat(38)}call Mei")
   expect not is_notice("{"and ".repeat(39)}call Mei")
 }
+
+test kind_of {
+  "Applications close at 5 p.m. on Friday 4 December" => :bare
+  "Please quote reference REQ482113."                 => :bare
+  "Phone (02) 9555 0101"                              => :bare
+  "Close the shop at 9pm"                             => :notice
+  "Baker wanted, applications close 4 May"            => :notice
+  "Please apply"                                      => :duties
+}

@@ -9,12 +9,13 @@ import ./words { Paragraph, Run }
 // True if the description has a word that's neither in a notice nor in the stock.
 pub fn says_more_than(description: [Paragraph], stock: Set<Run>) -> Bool {
   claim result == any paragraph in description {
-    not paragraph.is_notice and stock_words.has_own_word(description, paragraph.positions(), stock)
+    not paragraph.kind.is_notice
+      and stock_words.has_own_word(description, paragraph.positions(), stock)
   }
 
   in_stock = stock_words.positions(description, stock)
   description.any(paragraph => {
-    not paragraph.is_notice and paragraph.positions().any(word => not in_stock.has(word))
+    not paragraph.kind.is_notice and paragraph.positions().any(word => not in_stock.has(word))
   })
 }
 

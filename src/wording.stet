@@ -26,18 +26,22 @@ pub fn is_stock(runs: [Run], stock: Set<Run>) -> Bool {
 pub data Passage { sentences: List<Sentence>, runs: List<Run>, is_notice: Bool }
 
 // Returns all of a paragraph that isn't stock. One that is may have duties in it too, as when an ad
-// has lost its line breaks, and then this returns the sentences that aren't stock.
+// has lost its line breaks, and then this returns the sentences that aren't stock. A bare notice
+// says nothing about the job, so it's left out here.
 pub fn own_passage(paragraph: Paragraph, stock: Set<Run>) -> Passage? {
-  claim if not is_stock(paragraph.runs, stock) {
+  claim if paragraph.kind != :bare and not is_stock(paragraph.runs, stock) {
     result is some(passage) and passage.runs == paragraph.runs
   }
 
   claim if result is some(passage) {
-    passage.is_notice == paragraph.is_notice
+    paragraph.kind != :bare
+      and passage.is_notice == paragraph.kind.is_notice
       and every run in passage.runs { paragraph.runs.has(run) }
   }
 
-  is_notice = paragraph.is_notice
+  if paragraph.kind is :bare { return none }
+
+  is_notice = paragraph.kind.is_notice
   if not is_stock(paragraph.runs, stock) {
     return Passage { sentences: paragraph.sentences, runs: paragraph.runs, is_notice }
   }
@@ -73,23 +77,24 @@ pub fn about_the_job(
 
 pub fn Wording.of(description: [Paragraph], stock: Set<Run>) -> Wording {
   claim every run in result.runs { not stock.has(run) }
-  claim every run in result.runs {
-    any paragraph in description { paragraph.runs.has(run) }
-  }
-
   claim every run in result.runs { stock_words.is_own_run(description, run, stock) }
+
+  // No ad is compared by a sentence that only gives a closing date, a reference or a number.
+  claim every run in result.runs {
+    any paragraph in description { paragraph.kind != :bare and paragraph.runs.has(run) }
+  }
 
   // An ad that has any word of its own about the job is never compared by its notices.
   claim if reposts.says_more_than(description, stock) {
     every run in result.runs {
-      any paragraph in description { not paragraph.is_notice and paragraph.runs.has(run) }
+      any paragraph in description { not paragraph.kind.is_notice and paragraph.runs.has(run) }
     }
   }
 
   // Nothing else is removed, apart from notices and paragraphs that are at least half stock.
   claim if stock_words.runs(description, stock) returns removed {
     every paragraph in description {
-      if not paragraph.is_notice and not is_stock(paragraph.runs, stock) {
+      if not paragraph.kind.is_notice and not is_stock(paragraph.runs, stock) {
         every run in paragraph.runs { removed.has(run) or result.runs.has(run) }
       }
     }
@@ -106,7 +111,7 @@ pub fn Wording.of(description: [Paragraph], stock: Set<Run>) -> Wording {
 
   prove every paragraph in description {
     every run in paragraph.runs {
-      paragraph.is_notice
+      paragraph.kind.is_notice
         or is_stock(paragraph.runs, stock)
         or removed.has(run)
         or all_runs.has(run)

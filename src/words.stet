@@ -1,7 +1,7 @@
 // Turns text into words, and into the overlapping runs of words that ads are compared by.
 import unicode
 import xxh
-import ./notices
+import ./notices { Kind }
 import ./sentences
 
 pub const words_in_a_run = 4
@@ -33,32 +33,31 @@ pub type Position = Size
 
 pub data Sentence { hash: u64, start: Position, words: List<Word> }
 
-// A notice gives a closing date, a reference or a contact.
-pub data Paragraph { sentences: List<Sentence>, runs: List<Run>, is_notice: Bool }
+pub data Paragraph { sentences: List<Sentence>, runs: List<Run>, kind: Kind }
 
 // Returns the paragraphs of a description. Every line break begins one, and a line's notices are
-// split off as another.
+// split off by their kind.
 pub fn paragraphs(description: Str) -> List<Paragraph> {
   var found = List<Paragraph>(), start: Position = 0
   for line in sentences.lines(description) {
-    var by_kind = Map<Bool, List<Sentence>>()
+    var by_kind = Map<Kind, List<Sentence>>()
     for text in sentences.split(line) {
       words = hashed(text)
       sentence = Sentence { hash: run_of(words), start, words }
       start += sentence.words.size
-      by_kind.get_or_insert(notices.is_notice(text), []).push(sentence)
+      by_kind.get_or_insert(notices.kind_of(text), []).push(sentence)
     }
 
-    for is_notice, of_one_kind in take by_kind { found.push(Paragraph.of(of_one_kind, is_notice)) }
+    for kind, of_one_kind in take by_kind { found.push(Paragraph.of(of_one_kind, kind)) }
   }
 
   found.retain(paragraph => not paragraph.runs.is_empty())
   found
 }
 
-fn Paragraph.of(take of_one_kind: List<Sentence>, is_notice: Bool) -> Paragraph {
+fn Paragraph.of(take of_one_kind: List<Sentence>, kind: Kind) -> Paragraph {
   own_runs = runs(of_one_kind.flat_map(sentence => sentence.words))
-  Paragraph { sentences: of_one_kind, runs: own_runs, is_notice }
+  Paragraph { sentences: of_one_kind, runs: own_runs, kind }
 }
 
 // Returns where each of its words is. A run begins at the word that has its own index.
@@ -108,7 +107,7 @@ pub fn all_runs(description: [Paragraph]) -> Set<Run> {
 fn Reading.of(description: [Paragraph], with_notices: Bool) -> Reading {
   var kept = List<read Sentence>()
   for paragraph in description {
-    if paragraph.is_notice and not with_notices { continue }
+    if paragraph.kind.is_notice and not with_notices { continue }
     for sentence in paragraph.sentences { kept.push(sentence) }
   }
 

@@ -40,7 +40,7 @@ test "a closing date, a reference or a contact is split off, wherever it comes" 
   found = paragraphs("Bake bread. Keen? Call Mei! Ice cakes.\nRef 12. Write to a@b.example")
   expect unplaced(found)
     == unplaced(paragraphs("Bake bread. Ice cakes.\nKeen? Call Mei\nRef 12. Write to a@b.example"))
-  expect found.map(paragraph => paragraph.is_notice) == [false, true, true]
+  expect found.map(paragraph => paragraph.kind) == [:duties, :notice, :bare, :notice]
 }
 
 test "a description is read in the order that it's written, with its notices and without" {
