@@ -143,6 +143,11 @@ test "an ad's optional fields are read" {
   }
 }
 
+test "pay may have fractions of a cent" {
+  listing = full_listing.replace(`70000,"max":80000,"per":"year"`, `31.2375,"per":"hour"`)
+  expect only_ad(listing).pay == ads.Pay { low: 6_172_530, high: 6_172_530 }
+}
+
 test "an ad that closes before it's posted is refused" {
   expect only_ad(full_listing.replace("null", `"2026-11-01"`)) fails error.Error { .. }
 }
