@@ -20,3 +20,15 @@ test "pay that makes no sense is refused" {
 test "any salary can be made yearly" (salary: Salary) {
   expect (salary.yearly() is none) == ((salary.max else salary.min) == 0)
 }
+
+test "any number of dollars is read, to within a cent a year" (dollars: u16, fraction: u32) {
+  unit = each(Unit.all)
+  pay = yearly(
+    `{"min":N,"per":"UNIT"}`
+      .replace("N,", "{Int(dollars) + 1}.{fraction.zero_pad(10)},")
+      .replace("UNIT", unit.name)
+  )
+  ten_billionths = (i128(dollars) + 1) * 10_000_000_000 + fraction
+  cents = ten_billionths * unit.in_a_year / 100_000_000
+  expect pay is some(found) and cents <= found.low <= cents + 1 and found.high == found.low
+}
