@@ -2,8 +2,8 @@
 import json { Json }
 import ./ads { Pay }
 
-// The bound is far above any real pay, and keeps a yearly amount in range.
-pub type Dollars = Decimal(2) where 0 <= it <= 100_000_000_000
+// This is far above any real pay, and keeps a yearly amount in range.
+const max_dollars = 100_000_000_000.0
 
 // A full-time week in Australia is 38 hours.
 pub table Unit | in_a_year: Int {
@@ -14,15 +14,36 @@ pub table Unit | in_a_year: Int {
   year         | 1
 }
 
-pub data Salary { min: Dollars, max: Dollars?, per: Unit }
-  where min <= (max else min), "its min is above its max"
+// A number of dollars, which may have any fraction of a cent. Money is often written in quotes.
+pub type Amount = number(json.Number) | quoted(Text)
+
+pub Amount is Json { tag = :untagged }
+
+// Returns none unless it's a number that pay could be.
+fn Amount.dollars(self) -> F64? {
+  dollars = match self {
+    :number(number) => try number.float()
+    :quoted(text) => try text.to_float()
+  }
+
+  if 0.0 <= dollars <= max_dollars { dollars } else { none }
+}
+
+pub data Salary { min: Amount, max: Amount?, per: Unit }
+  where min.dollars() is some(low) and (max else min).dollars() is some(high) and low <= high,
+    "its min and max aren't a range of dollars"
 
 pub Salary is Json
 
 // Returns none for a salary of 0, which advertisers give when they won't say.
 pub fn Salary.yearly(self) -> Pay? {
   top = @max else @min
-  if top == 0 { return none }
+  if top.dollars() == 0.0 { return none }
 
-  Pay { low: @min.units * @per.in_a_year, high: top.units * @per.in_a_year }
+  Pay { low: cents_in_a_year(@min, @per), high: cents_in_a_year(top, @per) }
+}
+
+fn cents_in_a_year(amount: Amount, per: Unit) -> Size {
+  dollars = amount.dollars() else panic("a salary's amounts are in range")
+  Size((dollars * F64(100 * per.in_a_year)).round().to_int() else panic("so is a year of them"))
 }

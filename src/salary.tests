@@ -1,10 +1,11 @@
 fn yearly(text: Str) -> Pay? { json.decode<Salary>(text).yearly() }
 
 test yearly {
-  `{"min":70000,"max":80000,"per":"year"}` => Pay { low: 7_000_000, high: 8_000_000 }
-  `{"min":35.50,"per":"hour"}`             => Pay { low: 7_014_800, high: 7_014_800 }
-  `{"min":0,"max":500,"per":"day"}`        => Pay { low: 0, high: 13_000_000 }
-  `{"min":0,"per":"year"}`                 => none
+  `{"min":70000,"max":80000,"per":"year"}`  => Pay { low: 7_000_000, high: 8_000_000 }
+  `{"min":35.50,"per":"hour"}`              => Pay { low: 7_014_800, high: 7_014_800 }
+  `{"min":"35.50","max":35.5,"per":"hour"}` => Pay { low: 7_014_800, high: 7_014_800 }
+  `{"min":0,"max":500,"per":"day"}`         => Pay { low: 0, high: 13_000_000 }
+  `{"min":0,"per":"year"}`                  => none
 }
 
 test "pay that makes no sense is refused" {
@@ -13,12 +14,18 @@ test "pay that makes no sense is refused" {
     `{"min":-1,"per":"year"}`,
     `{"min":1e15,"per":"hour"}`,
     `{"min":1,"per":"loaf"}`,
+    `{"min":"NaN","per":"year"}`,
+    `{"min":1,"max":"lots","per":"year"}`,
   )
   expect yearly(bad) fails json.Error { .. }
 }
 
-test "any salary can be made yearly" (salary: Salary) {
-  expect (salary.yearly() is none) == ((salary.max else salary.min) == 0)
+type Dollars = Decimal(2) where 0 <= it <= 100_000_000_000
+
+data Written is Json { min: Dollars, max: Dollars?, per: Unit } where min <= (max else min)
+
+test "any salary can be made yearly" (salary: Written) {
+  expect (yearly(json.encode(salary)) is none) == ((salary.max else salary.min) == 0)
 }
 
 test "any number of dollars is read, to within a cent a year" (dollars: u16, fraction: u32) {
