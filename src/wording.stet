@@ -25,6 +25,12 @@ pub fn is_stock(runs: [Run], stock: Set<Run>) -> Bool {
 // A paragraph, or some of its sentences.
 pub data Passage { sentences: List<Sentence>, runs: List<Run>, is_notice: Bool }
 
+spec fn Passage.is_from(self, paragraph: Paragraph) -> Bool {
+  paragraph.kind != :bare
+    and @is_notice == paragraph.kind.is_notice
+    and every run in @runs { paragraph.runs.has(run) }
+}
+
 // Returns all of a paragraph that isn't stock. One that is may have duties in it too, as when an ad
 // has lost its line breaks, and then this returns the sentences that aren't stock. A bare notice
 // says nothing about the job, so it's left out here.
@@ -33,11 +39,7 @@ pub fn own_passage(paragraph: Paragraph, stock: Set<Run>) -> Passage? {
     result is some(passage) and passage.runs == paragraph.runs
   }
 
-  claim if result is some(passage) {
-    paragraph.kind != :bare
-      and passage.is_notice == paragraph.kind.is_notice
-      and every run in passage.runs { paragraph.runs.has(run) }
-  }
+  claim if result is some(passage) { passage.is_from(paragraph) }
 
   if paragraph.kind is :bare { return none }
 
@@ -101,13 +103,20 @@ pub fn Wording.of(description: [Paragraph], stock: Set<Run>) -> Wording {
   }
 
   removed = stock_words.runs(description, stock)
+  own = about_the_job(own_passages(description, stock, removed), description, stock)
+  prove every passage in own {
+    any paragraph in description { passage.is_from(paragraph) }
+  }
 
-  // Only the runs that are stock themselves count toward half of a paragraph. A few set phrases can
-  // cover most of the words of a job's own duties.
-  left = description
-    .filter_map(paragraph => own_passage(paragraph, stock))
-    .filter(passage => passage.runs.any(run => not removed.has(run)))
-  all_runs = about_the_job(left, description, stock).flat_map(passage => passage.runs)
+  all_runs = own.flat_map(passage => passage.runs)
+  spec has_no_notice = every passage in own { not passage.is_notice }
+  prove every run in all_runs {
+    any paragraph in description {
+      paragraph.kind != :bare
+        and not (has_no_notice and paragraph.kind.is_notice)
+        and paragraph.runs.has(run)
+    }
+  }
 
   prove every paragraph in description {
     every run in paragraph.runs {
@@ -119,6 +128,28 @@ pub fn Wording.of(description: [Paragraph], stock: Set<Run>) -> Wording {
   }
 
   Wording { runs: Set.of(all_runs.filter(run => not removed.has(run))) }
+}
+
+// Returns the passages that have a run left once these are removed. Only the runs that are stock
+// themselves count toward half of a paragraph, since a few set phrases can cover most of the words
+// of a job's own duties.
+fn own_passages(description: [Paragraph], stock: Set<Run>, removed: Set<Run>) -> List<Passage> {
+  claim every passage in result {
+    any paragraph in description { passage.is_from(paragraph) }
+  }
+
+  claim every paragraph in description {
+    if not paragraph.kind.is_notice and not is_stock(paragraph.runs, stock) {
+      every run in paragraph.runs {
+        removed.has(run)
+          or any passage in result { not passage.is_notice and passage.runs.has(run) }
+      }
+    }
+  }
+
+  description
+    .filter_map(paragraph => own_passage(paragraph, stock))
+    .filter(passage => passage.runs.any(run => not removed.has(run)))
 }
 
 // True if they share five runs, or one advertiser's two ads share most of theirs, and that's at
