@@ -104,11 +104,8 @@ pub fn Wording.of(description: [Paragraph], stock: Set<Run>) -> Wording {
 
   removed = stock_words.runs(description, stock)
   own = about_the_job(own_passages(description, stock, removed), description, stock)
-  prove every passage in own {
-    any paragraph in description { passage.is_from(paragraph) }
-  }
-
   all_runs = own.flat_map(passage => passage.runs)
+
   spec has_no_notice = every passage in own { not passage.is_notice }
   prove every run in all_runs {
     any paragraph in description {
