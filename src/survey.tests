@@ -505,11 +505,23 @@ test "however their lines break, two ads with a few sentences of duties match ju
   expect grouped(market, none, seed).has([0, 1]) == (first == second)
 }
 
+test "a repost matches though each ad runs a different sentence of its duties into the stock" {
+  (about, duties) = (banksia.about.replace("\n", " "), banksia.theatre)
+  market = [
+    (sample("", "Carer", "Banksia"), "{about} {duties}"),
+    (sample("", "Senior Carer", "Banksia"), "{duties} {about}"),
+    cooks_ad(),
+    banksias("Baker", [baking]),
+  ]
+  expect grouped(market, none, 0).has([0, 1])
+}
+
 test "a template doesn't join two brief jobs by the words that were filled in" (breaks: u16) {
   template = """
     We are looking for a ROLE to join our Bondi team.
     {banksia.about}
     As our ROLE you will be supported by a friendly and experienced manager.
+    This is a great chance for a ROLE with a caring nature.
     """.replace("\n", " ")
   jobs: [(Str, Str)] = [
     ("Personal Care Worker", banksia.help),
