@@ -25,7 +25,7 @@
 - Places fit if the state and region are the same, and the suburbs are too where both ads give one. An ad with no suburb that matches ads in several joins the most similar.
 - Pay fits if either ad gives none or 0, or the yearly ranges are within 10% of overlapping. A year is 52 weeks of five days, or of 38 hours.
 - Titles or teasers are alike if more than half of the shorter is in the longer.
-- Stock is found run by run, including runs that cross a line break, so it can be a phrase. A run is removed from an ad if each of its words is in a stock run there. A paragraph is removed if at least half of its runs are stock runs themselves. Its sentences that are under half stock are kept, if they have 20 runs between them that aren't stock.
+- Stock is found run by run, including runs that cross a line break, so it can be a phrase. A run is removed from an ad if each of its words is in a stock run there. A paragraph is removed if at least half of its runs are stock runs themselves. Its sentences that have no stock run are kept, if the whole ad has 20 runs in such sentences.
 - A description is all stock if each of its words is in one of its advertiser's stock runs, wherever its lines break. A run may go through a closing date, a reference or a contact, or skip it. If that's so of either ad, the two don't match as a plain repost.
 - If case or punctuation makes a sentence look like a closing date, a reference or a contact in only one of two ads, they're still a plain repost so long as both have its words.
 - An ad lacks another's sentence if it lacks at least a quarter of its words.

@@ -56,7 +56,7 @@ Ads that differ by less can't settle whether they're one job with a line changed
 
 The guess can be wrong either way, and the report doesn't say when it was used. If an employer's only two ads have one title, and a short sentence of duties each, they're counted as one vacancy. If its only two ads are a job and a repost with a new title and a replaced sentence, they're counted as two.
 
-Three more limits apply. A repost with more than a sentence or so replaced looks like a different job, so the wording that it kept is taken for stock, and other ads that have only that wording are counted separately, apart from plain reposts. So an agency's two ads for one job, under different opening paragraphs, are two vacancies. Duties are lost with a paragraph that's at least half stock, if they're under about 25 words or aren't in sentences of their own, and then an edited repost or a copy is counted as new. And stock that no single advertiser was seen to use for two jobs isn't found, so it can still join two ads. Nor is a phrase of under four words, unless it's next to other stock or is a whole sentence or line in both jobs.
+Three more limits apply. A repost with more than a sentence or so replaced looks like a different job, so the wording that it kept is taken for stock, and other ads that have only that wording are counted separately, apart from plain reposts. So an agency's two ads for one job, under different opening paragraphs, are two vacancies. Duties are lost with a paragraph that's at least half stock, unless about 25 words of them are in sentences that have no stock, and then an edited repost or a copy is counted as new. And stock that no single advertiser was seen to use for two jobs isn't found, so it can still join two ads. Nor is a phrase of under four words, unless it's next to other stock or is a whole sentence or line in both jobs.
 
 ## The services
 Each gets its token as `Authorization: Bearer`. A list has the ads that were up on any day between two dates. A description is plain text, with a line for each paragraph. Fields marked `?` may be missing or null, except that a teaser or a summary can't be null.

@@ -24,7 +24,7 @@ data Job { title: Title, had_stock: Bool, sentences: Map<u64, List<u64>>, vocabu
 
 fn Job.of(usage: Usage, stock: Set<Run>) -> Job {
   description = usage.description
-  own = description.filter_map(paragraph => wording.own_passage(paragraph, stock))
+  own = wording.own_passages(description, stock)
   had_stock = description.any(paragraph => wording.is_stock(paragraph.runs, stock))
   sentences = wording.about_the_job(own, description, stock).flat_map(passage => passage.sentences)
   Job {

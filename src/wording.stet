@@ -6,9 +6,9 @@ import ./words { Paragraph, Run, Sentence }
 // Five runs are eight words in a row. Any two ads might share fewer, in headings and set phrases.
 const min_shared_runs = 5
 
-// This is about two sentences. A paragraph of stock may have fewer runs that aren't, where its
-// blanks were filled in or a sentence was brought up to date.
-const min_runs_beside_stock = 20
+// This is about two sentences. An ad that's all stock may have one that wasn't seen in the others,
+// because it was brought up to date.
+const min_runs_of_duties = 20
 
 pub type Percent = Int where 0 <= it <= 100
 
@@ -31,15 +31,50 @@ spec fn Passage.is_from(self, paragraph: Paragraph) -> Bool {
     and every run in @runs { paragraph.runs.has(run) }
 }
 
-// Returns all of a paragraph that isn't stock. One that is may have duties in it too, as when an ad
-// has lost its line breaks, and then this returns the sentences that aren't stock. A bare notice
-// says nothing about the job, so it's left out here.
-pub fn own_passage(paragraph: Paragraph, stock: Set<Run>) -> Passage? {
+fn has_no_stock(sentence: Sentence, stock: Set<Run>) -> Bool {
+  not words.runs(sentence.words).any(run => stock.has(run))
+}
+
+// True if enough of the description's sentences have no stock in them to be taken for its duties.
+fn has_clear_duties(description: [Paragraph], stock: Set<Run>) -> Bool {
+  var runs = 0
+  for paragraph in description {
+    if paragraph.kind.is_notice { continue }
+
+    for sentence in paragraph.sentences {
+      if has_no_stock(sentence, stock) { runs += words.runs(sentence.words).size }
+      if runs >= min_runs_of_duties { return true }
+    }
+  }
+
+  false
+}
+
+// Returns the paragraphs that aren't stock or bare notices. One that's stock may have duties in it
+// too, as when an ad has lost its line breaks, so its sentences with no stock are kept if the ad's
+// duties are clear.
+pub fn own_passages(description: [Paragraph], stock: Set<Run>) -> List<Passage> {
+  claim every passage in result {
+    any paragraph in description { passage.is_from(paragraph) }
+  }
+
+  claim every paragraph in description {
+    if paragraph.kind != :bare and not is_stock(paragraph.runs, stock) {
+      any passage in result {
+        passage.is_from(paragraph) and passage.runs == paragraph.runs
+      }
+    }
+  }
+
+  keeps_sentences = has_clear_duties(description, stock)
+  description.filter_map(paragraph => own_passage(paragraph, stock, keeps_sentences))
+}
+
+fn own_passage(paragraph: Paragraph, stock: Set<Run>, keeps_sentences: Bool) -> Passage? {
+  claim if result is some(passage) { passage.is_from(paragraph) }
   claim if paragraph.kind != :bare and not is_stock(paragraph.runs, stock) {
     result is some(passage) and passage.runs == paragraph.runs
   }
-
-  claim if result is some(passage) { passage.is_from(paragraph) }
 
   if paragraph.kind is :bare { return none }
 
@@ -48,13 +83,12 @@ pub fn own_passage(paragraph: Paragraph, stock: Set<Run>) -> Passage? {
     return Passage { sentences: paragraph.sentences, runs: paragraph.runs, is_notice }
   }
 
-  new_runs = paragraph.runs.filter(run => not stock.has(run))
-  if new_runs.size < min_runs_beside_stock { return none }  // This only saves time.
+  if not keeps_sentences { return none }
 
-  sentences = paragraph.sentences.filter(each => not is_stock(words.runs(each.words), stock))
+  sentences = paragraph.sentences.filter(sentence => has_no_stock(sentence, stock))
   in_sentences = Set.of(sentences.flat_map(sentence => words.runs(sentence.words)))
-  runs = new_runs.filter(run => in_sentences.has(run))
-  if runs.size < min_runs_beside_stock { none } else { Passage { sentences, runs, is_notice } }
+  runs = paragraph.runs.filter(run => in_sentences.has(run))
+  if runs.is_empty() { none } else { Passage { sentences, runs, is_notice } }
 }
 
 // Takes the passages of a description that aren't stock, and returns those that describe the job.
@@ -103,7 +137,7 @@ pub fn Wording.of(description: [Paragraph], stock: Set<Run>) -> Wording {
   }
 
   removed = stock_words.runs(description, stock)
-  own = about_the_job(own_passages(description, stock, removed), description, stock)
+  own = about_the_job(passages_left(description, stock, removed), description, stock)
   all_runs = own.flat_map(passage => passage.runs)
 
   spec has_no_notice = every passage in own { not passage.is_notice }
@@ -130,7 +164,7 @@ pub fn Wording.of(description: [Paragraph], stock: Set<Run>) -> Wording {
 // Returns the passages that have a run left once these are removed. Only the runs that are stock
 // themselves count toward half of a paragraph, since a few set phrases can cover most of the words
 // of a job's own duties.
-fn own_passages(description: [Paragraph], stock: Set<Run>, removed: Set<Run>) -> List<Passage> {
+fn passages_left(description: [Paragraph], stock: Set<Run>, removed: Set<Run>) -> List<Passage> {
   claim every passage in result {
     any paragraph in description { passage.is_from(paragraph) }
   }
@@ -144,9 +178,7 @@ fn own_passages(description: [Paragraph], stock: Set<Run>, removed: Set<Run>) ->
     }
   }
 
-  description
-    .filter_map(paragraph => own_passage(paragraph, stock))
-    .filter(passage => passage.runs.any(run => not removed.has(run)))
+  own_passages(description, stock).filter(passage => passage.runs.any(run => not removed.has(run)))
 }
 
 // True if they share five runs, or one advertiser's two ads share most of theirs, and that's at
