@@ -257,7 +257,11 @@ test "whatever goes wrong with the calls, the report is whole or there's none" {
     set_peer("board", :flaky(20))
     set_peer("partner", :flaky(20))
     run = simulate(() => three_weeks())
-    expect run.stdout == if run.exit_code == 0 { whole_report } else { "" }
+
+    // The power may fail after the report is printed, and before the exit.
+    was_killed_after_printing = run.exit_code == 137 and run.stdout != ""
+    expect run.stdout
+      == if run.exit_code == 0 or was_killed_after_printing { whole_report } else { "" }
   })
 }
 
