@@ -516,6 +516,17 @@ test "a repost matches though each ad runs a different sentence of its duties in
   expect grouped(market, none, 0).has([0, 1])
 }
 
+test "a repost matches though each ad runs a different part of the stock into its duties" {
+  (about, duties) = (banksia.about.lines(), banksia.nurse.replace("\n", " "))
+  market = [
+    (sample("", "Carer", "Banksia"), "{about[0]}\n{about[1]} {about[2]} {duties}"),
+    (sample("", "Carer", "Banksia"), "{duties} {about[0]}\n{about[1]} {about[2]}"),
+    cooks_ad(),
+    banksias("Baker", [baking]),
+  ]
+  expect grouped(market, none, 0).has([0, 1])
+}
+
 test "a template doesn't join two brief jobs by the words that were filled in" (breaks: u16) {
   template = """
     We are looking for a ROLE to join our Bondi team.
