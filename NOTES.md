@@ -29,7 +29,7 @@
 - A description is all stock if each of its words is in one of its advertiser's stock runs, wherever its lines break. A run may go through a closing date, a reference or a contact, or skip it. If that's so of either ad, the two don't match as a plain repost.
 - If case or punctuation makes a sentence look like a closing date, a reference or a contact in only one of two ads, they're still a plain repost so long as both have its words.
 - An ad lacks another's sentence if it lacks at least a quarter of its words.
-- In looking for stock, ads whose titles have no word in common are compared first. Then all are, without the stock that those showed, so a repost may swap one of the advertiser's known templates for another. The guess in README.md comes last.
+- In looking for stock, ads whose titles have no word in common are compared first. Then all are, without the sentences that those showed to be at least half stock, so a repost may swap one of the advertiser's known templates for another. The guess in README.md comes last.
 - A match needs five shared runs that aren't stock, as well as the similarity. Fewer will do for two ads from one advertiser, if they're more than half of each. A paragraph of under four words counts as one run.
 - The two ads that are read to show an ad's stock have titles with no word in common with its own. Failing that, they have the other titles that share the fewest words. An ad with the same title is never read just for this.
 - `--max-details` goes first to pairs that are alike in both title and teaser, and then to the latest. A pair is read with its stock samples or not at all. Retries count toward `--rate`, but not toward `--max-details`.

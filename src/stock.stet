@@ -2,9 +2,11 @@
 // isn't enough, and nor is a second title, since a repost repeats every word and may be retitled.
 part stock_search
 
+import ./notices { Kind }
+import ./reposts
 import ./titles { Title }
 import ./wording
-import ./words { Paragraph, Run }
+import ./words { Paragraph, Run, Sentence }
 
 // An ad needs about a sentence that another lacks, before it's taken to say something different.
 const min_different_words = 10
@@ -22,17 +24,34 @@ pub data Usage { title: Title, description: List<Paragraph> }
 // An ad without the stock that has been found so far.
 data Job { title: Title, had_stock: Bool, sentences: Map<u64, List<u64>>, vocabulary: Set<u64> }
 
+// Its stock is removed sentence by sentence, so that where its lines break can't make it look like
+// another job. Its notices only count if it has nothing else.
 fn Job.of(usage: Usage, stock: Set<Run>) -> Job {
   description = usage.description
-  own = wording.own_passages(description, stock)
   had_stock = description.any(paragraph => wording.is_stock(paragraph.runs, stock))
-  sentences = wording.about_the_job(own, description, stock).flat_map(passage => passage.sentences)
+  var sentences = own_sentences(description, :duties, stock)
+  if sentences.is_empty() and not reposts.says_more_than(description, stock) {
+    sentences = own_sentences(description, :notice, stock)
+  }
+
   Job {
     title: usage.title,
     had_stock,
     vocabulary: Set.of(sentences.flat_map(sentence => sentence.words)),
     sentences: Map.of(sentences, sentence => (sentence.hash, sentence.words)),
   }
+}
+
+fn own_sentences(description: [Paragraph], kind: Kind, stock: Set<Run>) -> List<Sentence> {
+  var own = List<Sentence>()
+  for paragraph in description {
+    if paragraph.kind != kind { continue }
+    own.append(
+      paragraph.sentences.filter(each => not wording.is_stock(words.runs(each.words), stock))
+    )
+  }
+
+  own
 }
 
 // Counts the words in the sentences that the other lacks. A sentence that was only edited isn't

@@ -22,8 +22,8 @@ pub fn is_stock(runs: [Run], stock: Set<Run>) -> Bool {
   2 * runs.count(run => stock.has(run)) >= runs.size
 }
 
-// A paragraph, or some of its sentences.
-pub data Passage { sentences: List<Sentence>, runs: List<Run>, is_notice: Bool }
+// The runs of a paragraph, or of some of its sentences.
+data Passage { runs: List<Run>, is_notice: Bool }
 
 spec fn Passage.is_from(self, paragraph: Paragraph) -> Bool {
   paragraph.kind != :bare
@@ -50,26 +50,8 @@ fn has_clear_duties(description: [Paragraph], stock: Set<Run>) -> Bool {
   false
 }
 
-// Returns the paragraphs that aren't stock or bare notices. One that's stock may have duties in it
-// too, as when an ad has lost its line breaks, so its sentences with no stock are kept if the ad's
-// duties are clear.
-pub fn own_passages(description: [Paragraph], stock: Set<Run>) -> List<Passage> {
-  claim every passage in result {
-    any paragraph in description { passage.is_from(paragraph) }
-  }
-
-  claim every paragraph in description {
-    if paragraph.kind != :bare and not is_stock(paragraph.runs, stock) {
-      any passage in result {
-        passage.is_from(paragraph) and passage.runs == paragraph.runs
-      }
-    }
-  }
-
-  keeps_sentences = has_clear_duties(description, stock)
-  description.filter_map(paragraph => own_passage(paragraph, stock, keeps_sentences))
-}
-
+// Returns all of a paragraph that isn't stock or a bare notice. One that's stock may have duties in
+// it too, as when an ad has lost its line breaks, so its sentences with no stock can be kept.
 fn own_passage(paragraph: Paragraph, stock: Set<Run>, keeps_sentences: Bool) -> Passage? {
   claim if result is some(passage) { passage.is_from(paragraph) }
   claim if paragraph.kind != :bare and not is_stock(paragraph.runs, stock) {
@@ -79,22 +61,20 @@ fn own_passage(paragraph: Paragraph, stock: Set<Run>, keeps_sentences: Bool) -> 
   if paragraph.kind is :bare { return none }
 
   is_notice = paragraph.kind.is_notice
-  if not is_stock(paragraph.runs, stock) {
-    return Passage { sentences: paragraph.sentences, runs: paragraph.runs, is_notice }
-  }
+  if not is_stock(paragraph.runs, stock) { return Passage { runs: paragraph.runs, is_notice } }
 
   if not keeps_sentences { return none }
 
   sentences = paragraph.sentences.filter(sentence => has_no_stock(sentence, stock))
   in_sentences = Set.of(sentences.flat_map(sentence => words.runs(sentence.words)))
   runs = paragraph.runs.filter(run => in_sentences.has(run))
-  if runs.is_empty() { none } else { Passage { sentences, runs, is_notice } }
+  if runs.is_empty() { none } else { Passage { runs, is_notice } }
 }
 
 // Takes the passages of a description that aren't stock, and returns those that describe the job.
 // Notices don't, unless it has nothing else but stock, as in "Baker wanted, call Mei". Duties that
 // were removed along with a paragraph of stock are something else.
-pub fn about_the_job(
+fn about_the_job(
   take own: List<Passage>,
   description: [Paragraph],
   stock: Set<Run>,
@@ -178,7 +158,10 @@ fn passages_left(description: [Paragraph], stock: Set<Run>, removed: Set<Run>) -
     }
   }
 
-  own_passages(description, stock).filter(passage => passage.runs.any(run => not removed.has(run)))
+  keeps_sentences = has_clear_duties(description, stock)
+  description
+    .filter_map(paragraph => own_passage(paragraph, stock, keeps_sentences))
+    .filter(passage => passage.runs.any(run => not removed.has(run)))
 }
 
 // True if they share five runs, or one advertiser's two ads share most of theirs, and that's at
