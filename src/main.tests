@@ -258,8 +258,8 @@ test "whatever goes wrong with the calls, the report is whole or there's none" {
     set_peer("partner", :flaky(20))
     run = simulate(() => three_weeks())
 
-    // The power may fail after the report is printed, and before the exit.
-    was_killed_after_printing = run.exit_code == 137 and run.stdout != ""
+    // It may be stopped, or the power may fail, between printing the report and exiting.
+    was_killed_after_printing = run.exit_code is 137 | 143 and run.stdout != ""
     expect run.stdout
       == if run.exit_code == 0 or was_killed_after_printing { whole_report } else { "" }
   })
