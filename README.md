@@ -30,7 +30,7 @@ It prints something like this:
 
 If a likely duplicate isn't read, because of `--max-details` or because it was withdrawn, it stands as a vacancy of its own, and the report says how many there were. The exit code is 0 with a report, 2 for a wrong option or setting, 3 if a service failed, and 4 if the output was lost.
 
-Nearly all of a run is spent waiting for the rate limit. Apart from that, a made-up market of 94,000 ads, almost all read in full, took about 40 seconds and 2 GB. An advertiser with thousands of near-identical ads takes longer, since every two of them are compared: 15 to 45 seconds for 4,800, or 70 if every paragraph of each was edited.
+Nearly all of a run is spent waiting for the rate limit. Apart from that, a made-up market of 79,000 ads, almost all read in full, took about 40 seconds and 1.6 GB. An advertiser with thousands of near-identical ads takes longer, since every two of them are compared: 15 to 45 seconds for 4,800, or 70 if every paragraph of each was edited.
 
 ## How ads are grouped
 1. Two ads are likely duplicates if their place, pay and dates fit, and their titles or teasers are alike.
@@ -41,7 +41,7 @@ Nearly all of a run is spent waiting for the rate limit. Apart from that, a made
 NOTES.md has the details.
 
 ### Plain reposts
-An ad is a plain repost of another if they have the same advertiser, title and description. In the description, case, punctuation, spacing and line breaks are ignored, and so are the sentences that give a closing date, a reference or a contact.
+An ad is a plain repost of another if they have the same advertiser, title and description. In the description, case, punctuation, spacing and line breaks are ignored, and so are the sentences that give a closing date, a reference or a contact. Those are recognized by cues such as "closes" or "call", so one that's worded without a cue counts as an edit.
 
 A plain repost counts as wholly similar to its original, at any `--similarity`, whatever stock other advertisers' ads show. Both still have to be read, and their place, pay and dates still have to fit.
 
@@ -77,8 +77,8 @@ The proofs cover every input on which the code returns. They go from the ads tha
 |-|-|-|
 | 1 | Every ad that was listed is in exactly one vacancy, even if it's on several pages. The report has those vacancies, and only changes their order. | Asking for the pages, gathering their ads, and printing the report. |
 | 2 | The ads and likely pairs that the grouping starts from are the same in any page order. | That the whole report is then the same. |
-| 3 | Ads are in one vacancy only through a chain of matches. Apart from plain reposts, a match needs five shared runs, or most of the runs of two ads from one advertiser. Each of those runs has a word that's in no run of the stock found for any advertiser, wherever the lines break. An advertiser's stock has every run shared by two of its ads that were read, have no title word in common, and differ enough to be two jobs. | Splitting a description into words, sentences and runs, and reading its words across line breaks. Choosing the ads that show stock. Finding stock from ads whose titles have a word in common, or by the guess. Stock that isn't found can join ads. |
-| 4 | Two ads are likely duplicates exactly when their place, pay and dates fit, and their titles or teasers are alike. With no `--max-details`, both are asked for. If they're read, and reach `--similarity` without the stock, they're one vacancy. The one exception is where just one gives a suburb, and their vacancies are in different suburbs. The period that's searched begins one gap before the first week. | That a real repost still reaches `--similarity`, which depends on what's taken for stock or for a closing date, a reference or a contact. Picking out the words of a title or a teaser, and turning pay into a yearly amount. |
+| 3 | Ads are in one vacancy only through a chain of matches. Apart from plain reposts, a match needs five shared runs, or most of the runs of two ads from one advertiser. Each of those runs has a word that's in no run of the stock found for any advertiser, wherever the lines break. None comes from a sentence taken for a closing date, a reference or a contact, unless the ad has nothing else but stock and the sentence has other words too. An advertiser's stock has every run shared by two of its ads that were read, have no title word in common, and differ enough to be two jobs. | Splitting a description into words, sentences and runs, and reading its words across line breaks. Choosing the ads that show stock. Finding stock from ads whose titles have a word in common, or by the guess. Stock that isn't found can join ads. |
+| 4 | Two ads are likely duplicates exactly when their place, pay and dates fit, and their titles or teasers are alike. With no `--max-details`, both are asked for. If they're read, share the runs that rule 3 needs, and reach `--similarity` without the stock, they're one vacancy. The one exception is where just one gives a suburb, and their vacancies are in different suburbs. The period that's searched begins one gap before the first week. | That a real repost still reaches `--similarity`, which depends on what's taken for stock or for a closing date, a reference or a contact. Keeping duties that share a paragraph with stock. Picking out the words of a title or a teaser, and turning pay into a yearly amount. |
 | 4 | The weeks run from Monday to Sunday, with none missing. A vacancy is counted as new only in the week of its first ad, and as continuing in exactly the later weeks when one of its ads is up. | The count of ads in each week. |
 | 5 | No vacancy has ads in two states, two regions or two suburbs. | Telling that two names are the same place, whatever their case and punctuation. |
 | 6 | No more ads are asked for than `--max-details` allows. | The rate, and that retries count toward it. |
