@@ -1,14 +1,9 @@
 # Notes
 
 ## Open questions
-- **Is a template with the job's title filled in "nothing but stock"?** It's taken not to be, since it can't be told from one paragraph of stock with very brief duties. So its plain repost matches.
 - **Should a run stop if one of the board's ads is withdrawn or posted while its pages are being read?** It does, with exit code 3, if fewer ads were read than its totals show were ever listed. That can't be told from an ad that was missed, so rule 7 comes first. On a busy board it may take several runs to get a report.
-- **Is a repost with a rewritten paragraph the same vacancy?** It's counted as new, since it looks like a second job under the same stock, and rule 3 wins. If an agency runs one job under two openings, those two ads and the employer's own are three vacancies. Joining them would also join different jobs whose stock hasn't been seen elsewhere.
-- **Should the report say when stock may have been missed?** It doesn't. Two different jobs are joined without warning if both ads that were to show their stock have been withdrawn, if the title has to decide (README.md), or if two agencies quote an employer whose own ads weren't read. A warning could cover the first two, and more detail requests would make the first and last rarer.
-- **Should a copy match if it runs short bullets together?** It doesn't if the duties are all bullets of under four words, since each is a run of its own. Comparing runs across line breaks would match it, but would also count headings that follow each other.
-- **Should ads with no suburb stay together?** They do if they match each other. So an agency's copies of a chain's ads in Bondi and Manly both go under one of them, which can change the week in which the other is new. Dividing them could split a plain repost.
+- **Should the report say when stock may have been missed?** It doesn't. Two different jobs are joined without warning if both ads that were to show their stock have been withdrawn.
 - **Should one ad that makes no sense stop the run?** It does, by rule 7, as when pay has a `min` of 70000 and a `max` of 0. It could be read as having no pay.
-- **Does pay with no `max` mean "from"?** It's taken to be exact, so "from $60,000" doesn't fit "$70,000 to $80,000". An ad with no pay can join both.
 
 ## Rules that must always hold
 1. Every ad belongs to exactly one vacancy.
@@ -21,6 +16,15 @@
 8. A plain repost that's read, and fits in place, pay and dates, matches its original, unless its own advertiser's ads show it to be nothing but stock.
 
 ## Other rules
+The owner has settled these:
+- A template with the job's title filled in isn't "nothing but stock", so its plain repost matches.
+- A repost with a rewritten paragraph is a new vacancy. If an agency runs one job under two openings, those two ads and the employer's own are three vacancies.
+- A copy needn't match if it runs together duties that are all bullets of under four words.
+- Ads with no suburb that match each other stay together, and join the suburb that has their most similar match. So an agency's copies of a chain's ads in Bondi and Manly both go under one of them.
+- Pay with no `max` is exact, so "from $60,000" doesn't fit "$70,000 to $80,000".
+- There's no warning just because the title had to decide (README.md), or two agencies quote an employer whose own ads weren't read.
+
+The rest are:
 - The two services are taken to use the same names for states and regions.
 - A vacancy isn't counted in a week when none of its ads is up.
 - Ads are fetched from one gap before the first week. A vacancy that has only such early ads is listed, but not counted.
@@ -28,7 +32,7 @@
 - If an ad comes in two versions, the one that's kept depends on their contents, and not on which came first.
 - Case and punctuation are ignored when wording is compared. So are "The", "Pty", "Ltd", "Limited" and "Inc" in an advertiser's name, and filler such as "urgent" or "full time" in a title.
 - A sentence of up to 40 words is ignored if it has an email address, a phone number of eight digits or more, or a cue such as "closes", "reference" or "call" with a number or a capitalized word among the next five. src/notices.stet lists the cues. A question counts as part of the sentence after it on its line, and a label such as "Closing date:" as part of the next line. An abbreviation such as "Ref.", "Dr." or "Nov." doesn't end such a sentence. An ad that has nothing else but stock is compared by those sentences, since they may be its duties, but never by one that has only cues, dates, numbers and words such as "applications" or "please".
-- Places fit if the state and region are the same, and the suburbs are too where both ads give one. Ads with no suburb that match each other stay together, and join the suburb that has their most similar match.
+- Places fit if the state and region are the same, and the suburbs are too where both ads give one.
 - Pay fits if either ad gives none or 0, or the yearly ranges are within 10% of overlapping. A year is 52 weeks of five days, or of 38 hours, and its pay is rounded to a cent.
 - Titles or teasers are alike if more than half of the shorter is in the longer.
 - Stock is found run by run, including runs that cross a line break, so it can be a phrase. A run is removed from an ad if each of its words is in a stock run there. A paragraph is removed if at least half of its runs are stock runs themselves. Its sentences that have no stock run are kept, if the whole ad has 20 runs in such sentences.
