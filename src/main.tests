@@ -351,6 +351,29 @@ test "a repost with a new closing line continues its vacancy though its duties l
   expect_report(ads, ["ab", "x", "z"], new: [3, 0, 0, 0], continuing: [0, 3, 0, 1])
 }
 
+test "a repost that sends enquiries to someone else is wholly similar" {
+  ads = [
+    early("a", "Registered Nurse", [about, nurse, "Enquiries to Priya Nair."]),
+    late("b", "Registered Nurse", [about, nurse, "Enquiries to Tom Walsh."]),
+    cooks_ad(),
+  ]
+  expect_report(ads, ["ab", "x"], [2, 0, 0, 0], [0, 2, 0, 1], options: "--similarity 100")
+}
+
+test "duties that have a five-digit number aren't taken for a contact" {
+  ads = [
+    early("a", "Storeperson", [
+      "Start Monday.",
+      "Pick and pack orders for 65000 online customers.",
+    ]),
+    late("b", "Storeperson", [
+      "Start Monday.",
+      "Drive a forklift around our 12000 pallet freezer.",
+    ]),
+  ]
+  expect_report(ads, ["a", "b"], new: [1, 0, 0, 1], continuing: [0, 1, 0, 0])
+}
+
 test "one closing date doesn't join two ads that have nothing else but stock" {
   closing = "Applications close Sunday 15 November at midnight."
   ads = [

@@ -29,3 +29,75 @@ test kind_of {
   "Baker wanted, applications close 4 May"            => :notice
   "Please apply"                                      => :duties
 }
+
+// ## Each word and limit
+// The words are written out again here, so that a slip in notices.stet can't change them too.
+
+const expected_cues: List<Text> = [
+  "close", "closes", "closing", "deadline", "ref", "reference", "quote", "quoting", "contact",
+  "call", "phone", "ring", "email", "enquiries", "questions",
+]
+
+const expected_phrases: List<Text> = [
+  "apply by", "apply before", "due by", "job id", "job no", "job number", "ask for", "speak to",
+  "speak with", "talk to",
+]
+
+test "no cue or cue phrase is left out of these tests" {
+  expect cues == expected_cues
+  expect cue_phrases.map(((first, second)) => "{first} {second}") == expected_phrases
+}
+
+test "each cue and cue phrase makes a notice of a name or a number, but not by itself" {
+  written = each(expected_cues + expected_phrases)
+  cue = each(written, written.upper_ascii())
+  expect is_notice("{cue} Priya") and is_notice("{cue} 4821")
+  expect not is_notice("{cue} whenever you like")
+  expect is_label("{cue}:")
+}
+
+test "neither word of a cue phrase is a cue without the other" {
+  word = each(expected_phrases.flat_map(phrase => phrase.words().map(part => Text(part))))
+  expect not is_notice("{word} Priya")
+}
+
+test "a cue's name or number is among the five words after it" {
+  between = each(0..=7)
+  expect is_notice("call {"and ".repeat(between)}Mei") == (between < 5)
+}
+
+test "a phone number has eight digits or more, however they're divided" {
+  (count, divider) = (each(1..=12), each("", " ", "-", "(", ")", ") "))
+  expect is_notice("Tom is on {"5{divider}".repeat(count)}") == (count >= 8)
+}
+
+test "two shorter numbers don't make a phone number" {
+  divider = each(",", ".", "/", " to ", " - $")
+  expect not is_notice("Lift 1000{divider}2000 cartons")
+}
+
+const expected_short_dates =
+  "mon tue tues wed thu thur thurs fri sat sun jan feb mar apr jun jul aug sep sept oct nov dec"
+
+test "a title's or a reference's full stop never ends a notice" {
+  prefix = each("Dr", "Mr", "Mrs", "Ms", "Prof", "Ref")
+  expect continues_after_full_stop("Contact {prefix}", "Raman")
+}
+
+test "another abbreviation's full stop ends a notice unless more of its detail follows" {
+  abbreviation = each("{expected_short_dates} no ext a.m p.m".words().map(word => Text(word)))
+  before = "Closes {abbreviation}"
+  expect continues_after_full_stop(before, each("15", "Friday", "at noon", "on the day"))
+  expect not continues_after_full_stop(before, "Bake the bread")
+}
+
+test "no cue, date or word such as please makes a notice more than bare" {
+  others = """
+    {expected_short_dates} monday tuesday wednesday thursday friday saturday sunday
+    january february march april may june july august september october november december
+    application applications apply date id job no number due please
+    are at before by is of on the will midnight noon am pm a p m aest aedt
+    """
+  word = each(expected_cues + others.words().map(other => Text(other)))
+  expect kind_of("Closes 4 {word}") == :bare
+}
