@@ -35,10 +35,14 @@ fn market() -> List<(Ad, Text)> {
 
 const page_size = 2
 
+// Some JSON that a service gives for one of an ad's fields, in place of what's usual.
+data Override { id: Text, field: Text, value: Text }
+
 // `seed` decides the order of the ads on the pages, and `reads` has each detail request. The first
 // `refusals` requests for each ad get a 503.
 shared type Services {
   ads: List<(Ad, Text)> = market(),
+  overrides: List<Override> = [],
   seed: u32 = 0,
   refusals: Int = 0,
   reads: List<PeerRequest> = [],
@@ -54,8 +58,9 @@ Services is Peers {
     var rng = random.new(@seed)
     rng.shuffle(edit own)
     match request.route {
-      ["GET", "ads"] => board_page(listed_between(own, request, "from", "to"), request)
-      ["GET", "listings"] => partner_page(listed_between(own, request, "since", "until"), request)
+      ["GET", "ads"] => board_page(listed_between(own, request, "from", "to"), request, @overrides)
+      ["GET", "listings"] =>
+        partner_page(listed_between(own, request, "since", "until"), request, @overrides)
       ["GET", kind, id] => {
         @reads.push(request)
         if @reads.count(read => read.route[2] == id) <= @refusals {
@@ -79,10 +84,19 @@ fn listed_between(all: [(Ad, Text)], request: PeerRequest, first: Str, last: Str
   })
 }
 
-fn board_page(listed: [Ad], request: PeerRequest) -> FakeResponse {
+fn overridden(listing: Str, id: Str, overrides: [Override]) -> Text {
+  var fields = json.decode<Map<Text, json.RawJson>>(listing) catch _ { panic("it's an object") }
+  for override in overrides.filter(each => each.id == id) {
+    fields[override.field] = json.RawJson.read_json(override.value) else panic("it's JSON")
+  }
+
+  json.encode(fields)
+}
+
+fn board_page(listed: [Ad], request: PeerRequest, overrides: [Override]) -> FakeResponse {
   number = request.query["page"].to_int() else panic("pages are numbered")
   items = listed[(number - 1) * page_size..].first_items(page_size).map(ad => {
-    json.object()
+    listing = json.object()
       .put("id", ad.key.id)
       .put("title", ad.title)
       .put("advertiser", ad.advertiser)
@@ -91,6 +105,7 @@ fn board_page(listed: [Ad], request: PeerRequest) -> FakeResponse {
       .put("posted", ad.posted)
       .put("closes", ad.closes)
       .finish()
+    overridden(listing, ad.key.id, overrides)
   })
 
   totals =
@@ -98,10 +113,10 @@ fn board_page(listed: [Ad], request: PeerRequest) -> FakeResponse {
   FakeResponse { body: totals.raw_list("ads", items).finish() }
 }
 
-fn partner_page(listed: [Ad], request: PeerRequest) -> FakeResponse {
+fn partner_page(listed: [Ad], request: PeerRequest, overrides: [Override]) -> FakeResponse {
   start = (request.query.get("cursor") else "0").to_int() else panic("a cursor is a position")
   items = listed[start..].first_items(page_size).map(ad => {
-    json.object()
+    listing = json.object()
       .put("reference", ad.key.id)
       .put("headline", ad.title)
       .put("company", ad.advertiser)
@@ -110,6 +125,7 @@ fn partner_page(listed: [Ad], request: PeerRequest) -> FakeResponse {
       .put("listed", ad.posted)
       .put("expires", ad.closes)
       .finish()
+    overridden(listing, ad.key.id, overrides)
   })
 
   next: Text? = if start + page_size < listed.size { "{start + page_size}" } else { none }
@@ -295,7 +311,16 @@ fn late(id: Str, title: Str, texts: [Str], advertiser: Str = "Banksia Care") -> 
 
 fn cooks_ad() -> (Ad, Text) { early("x", "Cook", [about, cook]) }
 
-// Each vacancy is its ads' ids in one word, and the counts are for the four weeks of November.
+// Runs the command for the four weeks of November. Returns its report, and what it then has on
+// standard error, apart from the first line's progress.
+fn november(options: Str = "") -> (PrintedReport, List<Text>) {
+  var run = CommandResult {}
+  with_services(() => run = run_command("--from 2026-11-02 --to 2026-11-29 --json {options}"))
+  expect run.exit_code == 0
+
+  (json.decode<PrintedReport>(run.stdout), run.stderr.lines()[1..].map(line => Text(line)))
+}
+
 fn expect_report(
   ads: [(Ad, Text)],
   vacancies: [Str],
@@ -304,23 +329,28 @@ fn expect_report(
   options: Str = "",
 ) {
   with Peers = Services { ads } {
-    with_services(() => {
-      run = run_command("--from 2026-11-02 --to 2026-11-29 --json {options}")
-      expect run.exit_code == 0 and run.stderr.lines().size == 1  // A warning would be a second.
-
-      report = json.decode<PrintedReport>(run.stdout)
-      found = report.vacancies.map(vacancy => vacancy.ads.map(ad => ad.id).sorted().join(""))
-      expect found.sorted().join(" ") == vacancies.join(" ")
-      expect report.weeks.map(week => week.new) == new
-      expect report.weeks.map(week => week.continuing) == continuing
-    })
+    (report, messages) = november(options)
+    expect messages.is_empty()
+    expect report.groups() == vacancies.join(" ")
+    expect report.weeks.map(week => week.new) == new
+    expect report.weeks.map(week => week.continuing) == continuing
   }
 }
 
-data PrintedReport is json.Json { weeks: List<PrintedWeek>, vacancies: List<PrintedVacancy> }
-data PrintedWeek { new: Int, continuing: Int }
+data PrintedReport is json.Json {
+  weeks: List<PrintedWeek>,
+  unread_likely_duplicates: Int,
+  vacancies: List<PrintedVacancy>,
+}
+
+data PrintedWeek { new: Int, continuing: Int, ads: Int }
 data PrintedVacancy { ads: List<PrintedAd> }
-data PrintedAd { id: Text }
+data PrintedAd { id: Text, closes: Text? }
+
+// Each vacancy is its ads' ids in one word.
+fn PrintedReport.groups(self) -> Text {
+  @vacancies.map(vacancy => vacancy.ads.map(ad => ad.id).sorted().join("")).sorted().join(" ")
+}
 
 test "a repost with a new closing line continues its vacancy" {
   ads = [
@@ -579,4 +609,41 @@ test "another advertiser's copy isn't a plain repost" {
 test "a plain repost continues its vacancy though it's all another advertiser's stock" {
   ads = cleaners_ads("Hunt")
   expect_report(ads, ["ab", "xy", "z"], new: [3, 0, 0, 0], continuing: [0, 3, 0, 2])
+}
+
+// ## Odd ads
+
+fn nurses_ads(second_id: Str = "b") -> List<(Ad, Text)> {
+  [
+    early("a", "Registered Nurse", [about, nurse]),
+    late(second_id, "Registered Nurse", [about, nurse]),
+  ]
+}
+
+const odd_pay = "its pay isn't any known range of dollars, and is taken as none"
+const early_closing = "its closing date is too early, and is taken as the day it's posted"
+
+test "odd pay, a null teaser and a closing date that's too early don't stop a run" {
+  ads = nurses_ads() + [(sample("x", "Cook", "Banksia Care", 7), cooks_ad().1)]
+  overrides = [
+    Override { id: "a", field: "salary", value: `{"min":90000,"per":"year"}` },
+    Override { id: "b", field: "salary", value: `{"min":70000,"max":0,"per":"year"}` },
+    Override { id: "b", field: "teaser", value: "null" },
+    Override { id: "x", field: "closes", value: `"2026-11-02"` },
+  ]
+  with Peers = Services { ads, overrides } {
+    (report, messages) = november()
+    expect report.groups() == "ab x"
+    expect report.vacancies[1].ads == [PrintedAd { id: "x", closes: "2026-11-09" }]
+    expect report.weeks.map(week => (week.new, week.continuing, week.ads))
+      == [(1, 0, 1), (1, 1, 2), (0, 0, 0), (0, 1, 1)]
+    expect messages == ["vacancies: board/b: {odd_pay}", "vacancies: board/x: {early_closing}"]
+  }
+}
+
+test "an ad whose id can't be asked for is counted, and treated as withdrawn" {
+  with Peers = Services { ads: nurses_ads("..") + [cooks_ad()] } {
+    (report, _) = november()
+    expect report.groups() == ".. a x" and report.unread_likely_duplicates == 1
+  }
 }
