@@ -647,3 +647,123 @@ test "an ad whose id can't be asked for is counted, and treated as withdrawn" {
     expect report.groups() == ".. a x" and report.unread_likely_duplicates == 1
   }
 }
+
+table Fields | teaser: Str | pay: Str | closes: Str | title: Str | posted: Str {
+  board      | "teaser"    | "salary" | "closes"    | "title"    | "posted"
+  partner    | "summary"   | "pay"    | "expires"   | "headline" | "listed"
+}
+
+// The nurse's two ads and the cook's, with the second on this service.
+fn ads_on(service: Fields, second_id: Str = "b") -> List<(Ad, Text)> {
+  var ads = nurses_ads(second_id) + [cooks_ad()]
+  if service == :partner { ads[1].0 = on_partner(ads[1].0) }
+  ads
+}
+
+// The field is left out if `value` is empty.
+table Amount | value: Str      | dollars: Int? {
+  missing    | ""              | none
+  null       | "null"          | none
+  zero       | "0"             | 0
+  number     | "70000"         | 70_000
+  quoted     | `"80000.00"`    | 80_000
+  negative   | "-1"            | none
+  huge       | "1e999"         | none
+  words      | `"competitive"` | none
+  listed     | "[70000]"       | none
+}
+
+table Per   | value: Str {
+  missing   | ""
+  year      | `"year"`
+  fortnight | `"fortnight"`
+  numbered  | "12"
+}
+
+type WrittenPay = range(Amount, Amount, Per) | other(json.Sample)
+
+fn WrittenPay.written(self) -> Text {
+  match self {
+    :other(sample) => json.encode(sample.tree())
+    :range(low, high, per) => {
+      fields = [("min", low.value), ("max", high.value), ("per", per.value)]
+      given = fields.filter(((_, value)) => value != "")
+      "\{{given.map(((name, value)) => "{json.quote(name)}:{value}").join(",")}}"
+    }
+  }
+}
+
+fn WrittenPay.is_odd(self) -> Bool {
+  :range(low, high, per) = self else return @written() != "null"
+  top = if high is :missing | :null { low } else { high }
+  not (per == :year and low.dollars is some(from) and top.dollars is some(to) and from <= to)
+}
+
+test "no pay, closing date or null stops a run, and each odd ad has one line" (
+  pay: WrittenPay,
+  days_up: i8,
+  has_null_teaser: Bool,
+) {
+  service = each(Fields.all)
+  closes = samples.day(21 + Int(days_up))
+  overrides = [
+    Override { id: "b", field: service.pay, value: pay.written() },
+    Override { id: "b", field: service.closes, value: json.encode(closes) },
+    Override { id: "b", field: service.teaser, value: if has_null_teaser { "null" } else { `""` } },
+  ]
+
+  var oddities = List<Text>()
+  if pay.is_odd() { oddities.push(odd_pay) }
+  if days_up < 0 { oddities.push(early_closing) }
+
+  with Peers = Services { ads: ads_on(service), overrides } {
+    (report, messages) = november()
+    expect report.groups() == "ab x"
+    expect report.vacancies[0].ads[1].closes == "{samples.day(21 + max(Int(days_up), 0))}"
+    expect messages.join("\n")
+      == if oddities.is_empty() { "" } else { "vacancies: {service.name}/b: {oddities.join("; ")}" }
+  }
+}
+
+table IdPart | text: Str {
+  letter     | "b"
+  dot        | "."
+  dots       | ".."
+  slash      | "/"
+  backslash  | `\`
+  semicolon  | ";"
+  encoded    | "%2e"
+  nul        | "\u{0}"
+  newline    | "\n"
+}
+
+type IdParts = List<IdPart> where it.size <= 4
+
+test "no id stops a run, and an ad is unread just if it wasn't asked for" (parts: IdParts) {
+  id = parts.map(part => part.text).join("")
+  with Peers = Services { ads: ads_on(each(Fields.all), id) } {
+    (report, _) = november()
+    was_asked_for = Peers.reads.size == 3
+    expect report.vacancies.flat_map(vacancy => vacancy.ads.map(ad => ad.id)).has(id)
+    expect (report.vacancies.size, report.unread_likely_duplicates)
+      == if was_asked_for { (2, 0) } else { (3, 1) }
+    expect was_asked_for or parts.is_empty() or parts.any(part => part != :letter)
+  }
+}
+
+test "anything else that's malformed in an ad stops the run" {
+  service = each(Fields.all)
+  (field, value) = each(
+    (service.title, "null"),
+    (service.teaser, "7"),
+    (service.posted, "null"),
+    (service.closes, `"soon"`),
+    (service.closes, `"2026-02-30"`),
+  )
+  with Peers = Services { ads: ads_on(service), overrides: [Override { id: "b", field, value }] } {
+    with_services(() => {
+      run = run_command("--from 2026-11-02 --to 2026-11-29")
+      expect run.exit_code == 3 and run.stdout == ""
+    })
+  }
+}
