@@ -3,7 +3,6 @@
 ## Open questions
 - **Should a run stop if one of the board's ads is withdrawn or posted while its pages are being read?** It does, with exit code 3, if fewer ads were read than its totals show were ever listed. That can't be told from an ad that was missed, so rule 7 comes first. On a busy board it may take several runs to get a report.
 - **Should the report say when stock may have been missed?** It doesn't. Two different jobs are joined without warning if both ads that were to show their stock have been withdrawn.
-- **Should one ad that makes no sense stop the run?** It does, by rule 7, as when pay has a `min` of 70000 and a `max` of 0. It could be read as having no pay.
 
 ## Rules that must always hold
 1. Every ad belongs to exactly one vacancy.
@@ -14,6 +13,7 @@
 6. Detail requests stay within the rate and the number that I allow.
 7. I'm never shown counts from an incomplete reading as if they were complete.
 8. A plain repost that's read, and fits in place, pay and dates, matches its original, unless its own advertiser's ads show it to be nothing but stock.
+9. Odd pay, or a closing date that's too early, never stops a run.
 
 ## Other rules
 The owner has settled these:
@@ -29,7 +29,9 @@ The rest are:
 - A vacancy isn't counted in a week when none of its ads is up.
 - Ads are fetched from one gap before the first week. A vacancy that has only such early ads is listed, but not counted.
 - An ad with no closing date is up from the day it's posted onward.
-- If an ad comes in two versions, the one that's kept depends on their contents, and not on which came first.
+- If an ad comes in two versions, the one that's kept depends on their contents, and not on which came first. Only that one can be named as odd.
+- Pay of 0 isn't odd. Pay that's negative, or above $100 billion, is.
+- An id can't be asked for if the HTTP client won't put it in a path, as with "", "..", "a/../b" or "%2e", or if the service says that it's too long (414). It uses up one of `--max-details`, as a withdrawn ad does.
 - Case and punctuation are ignored when wording is compared. So are "The", "Pty", "Ltd", "Limited" and "Inc" in an advertiser's name, and filler such as "urgent" or "full time" in a title.
 - A sentence of up to 40 words is ignored if it has an email address, a phone number of eight digits or more, or a cue such as "closes", "reference" or "call" with a number or a capitalized word among the next five. src/notices.stet lists the cues. A question counts as part of the sentence after it on its line, and a label such as "Closing date:" as part of the next line. An abbreviation such as "Ref.", "Dr." or "Nov." doesn't end such a sentence. An ad that has nothing else but stock is compared by those sentences, since they may be its duties, but never by one that has only cues, dates, numbers and words such as "applications" or "please".
 - Places fit if the state and region are the same, and the suburbs are too where both ads give one.

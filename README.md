@@ -59,7 +59,7 @@ The guess can be wrong either way, and the report doesn't say when it was used. 
 Three more limits apply. A repost with more than a sentence or so replaced looks like a different job, so the wording that it kept is taken for stock, and other ads that have only that wording are counted separately, apart from plain reposts. So an agency's two ads for one job, under different opening paragraphs, are two vacancies. Duties are lost with a paragraph that's at least half stock, unless about 25 words of them are in sentences that have no stock, and then an edited repost or a copy is counted as new. And stock that no single advertiser was seen to use for two jobs isn't found, so it can still join two ads. Nor is a phrase of under four words, unless it's next to other stock or is a whole sentence or line in both jobs.
 
 ## The services
-Each gets its token as `Authorization: Bearer`. A list has the ads that were up on any day between two dates. A description is plain text, with a line for each paragraph. Fields marked `?` may be missing or null, except that a teaser or a summary can't be null.
+Each gets its token as `Authorization: Bearer`. A list has the ads that were up on any day between two dates. A description is plain text, with a line for each paragraph. Fields marked `?` may be missing or null.
 
 | Request | Reply |
 |-|-|
@@ -69,6 +69,13 @@ Each gets its token as `Authorization: Bearer`. A list has the ads that were up 
 | Partner: `GET /listings/REFERENCE` | `{body}` |
 
 Ids are strings, and dates are like `2026-11-02`. Pay is `{min, max?, per}` in dollars, where `per` is `hour`, `day`, `week`, `month` or `year`. A detail request for a withdrawn ad gets 404 or 410.
+
+An odd ad doesn't stop the run:
+- Pay that isn't a range of dollars in one of those units counts as no pay.
+- An ad that closes before it's posted closes on the day it's posted.
+- An ad whose id can't be asked for, such as "..", is counted, and treated as withdrawn.
+
+An ad whose pay or closing date was treated so gets one line on standard error, with its service, its id and which it was. Anything else that's malformed, such as an ad with no title, stops the run.
 
 ## What's proved, and what's tested
 The proofs cover every input on which the code returns. They go from the ads that were listed and the descriptions that were read, to the vacancies and their weekly counts. The numbers are those of the rules in NOTES.md.
@@ -82,8 +89,9 @@ The proofs cover every input on which the code returns. They go from the ads tha
 | 4 | The weeks run from Monday to Sunday, with none missing. A vacancy is counted as new only in the week of its first ad, and as continuing in exactly the later weeks when one of its ads is up. | The count of ads in each week. |
 | 5 | No vacancy has ads in two states, two regions or two suburbs. | Telling that two names are the same place, whatever their case and punctuation. |
 | 6 | No more ads are asked for than `--max-details` allows. | The rate, and that retries count toward it. |
-| 7 | There's no report if a page couldn't be read, or asking for a description failed. It has a warning exactly when a likely duplicate wasn't read. | That only a 404 or a 410 is taken for a withdrawal, that the last page is reached, and that ads missing from the board's pages are noticed. Printing the warning. |
+| 7 | There's no report if a page couldn't be read, or asking for a description failed. It has a warning exactly when a likely duplicate wasn't read. | That only a 404, a 410 or an id that can't be asked for is taken for a withdrawal, that the last page is reached, and that ads missing from the board's pages are noticed. Printing the warning. |
 | 8 | Two ads are a plain repost exactly when they have the same advertiser and title, their descriptions are found to be the same, and each has a word outside the stock found for that advertiser. If they're read and fit in place, pay and dates, they're one vacancy at any `--similarity`, whatever other advertisers' stock is. Rule 4's exception for suburbs applies. | Telling that two descriptions, or two advertisers' names, are the same. Picking out closing dates, references and contacts. |
+| 9 | A closing date that's too early is moved to the day of posting, and no other is changed. | That odd pay or such a date never stops a run, and the line that names the ad. |
 
 An ad that's missing from the pages isn't always noticed. The partner gives no total, and the board's can't show it if one ad is withdrawn and another is posted between the same two requests.
 

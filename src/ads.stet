@@ -21,7 +21,32 @@ pub data Ad {
   teaser: Text,
   place: Place,
   pay: Pay?,
+  has_odd_pay: Bool = false,      // its pay made no sense, and is taken as none
+  has_odd_closing: Bool = false,  // it closed before it was posted, and is taken to close that day
 } where posted <= (closes else posted)
+
+// Returns the day that an ad is taken to close, given the one that its service states.
+pub fn closing_day(posted: time.Date, stated: time.Date?) -> time.Date? {
+  claim result == if stated is some(day) and day < posted { some(posted) } else { stated }
+
+  max(try stated, posted)
+}
+
+// Says what made no sense in the ad, if anything did.
+pub fn Ad.warning(self) -> LogLine? {
+  claim (result is not none) == (@has_odd_pay or @has_odd_closing)
+
+  pay: LogLine = "its pay isn't any known range of dollars, and is taken as none"
+  closing: LogLine = "its closing date is too early, and is taken as the day it's posted"
+  oddities: LogLine = match (@has_odd_pay, @has_odd_closing) {
+    (false, false) => return none
+    (true, false) => pay
+    (false, true) => closing
+    (true, true) => "{pay}; {closing}"
+  }
+
+  "{@key.source}/{@key.id}: {oddities}"
+}
 
 fn Key.order(self) -> (Int, Str) { (Int(@source), @id) }
 
@@ -33,6 +58,7 @@ data Order is Ordered {
   words: (Str, Str, Str),
   place: (Str, Str, Bool, Str),
   pay: (Bool, Int, Int),
+  oddities: (Bool, Bool),
 }
 
 fn Ad.order(self) -> Order {
@@ -43,6 +69,7 @@ fn Ad.order(self) -> Order {
     words: (@advertiser, @title, @teaser),
     place: (@place.state, @place.region, @place.suburb is none, @place.suburb else ""),
     pay: if @pay is some(pay) { (false, pay.low, pay.high) } else { (true, 0, 0) },
+    oddities: (@has_odd_pay, @has_odd_closing),
   }
 }
 

@@ -16,6 +16,11 @@ test "the same version of an edited ad is kept, whichever came first" {
   expect distinct([before, after]) == distinct([after, before])
 }
 
+test "an odd ad's id can't add a line to its warning" {
+  warning = Ad { ..sample("a\nb"), has_odd_pay: true }.warning() else panic("it's odd")
+  expect warning.unquoted().lines().size == 1 and warning.starts_with(`board/"a\x0ab": `)
+}
+
 test "shuffling and repeating ads changes nothing" (listed: List<Ad>, seed: u32) {
   var again = listed + listed, rng = random.new(seed)
   rng.shuffle(edit again)

@@ -4,7 +4,7 @@ import json { Json }
 import time
 import web
 import ./ads { Ad, Key, Place }
-import ./salary { Salary }
+import ./salary
 import ./service { Rate, Service }
 import ./weeks { Period }
 
@@ -20,25 +20,29 @@ data Listing is Json {
   id: Text,
   title: Text,
   advertiser: Text,
-  teaser: Text = "",
+  teaser: Text?,
   location: Location,
-  salary: Salary?,
+  salary: json.RawJson?,
   posted: time.Date,
   closes: time.Date?,
-} where posted <= (closes else posted), "it closes before it's posted"
+}
 
 data Location is Json { state: Text, region: Text, suburb: Text? }
 
 fn Listing.ad(self) -> Ad {
+  (pay, has_odd_pay) = salary.read(@salary)
+  closes = ads.closing_day(@posted, @closes)
   Ad {
     key: Key { source: :board, id: @id },
     posted: @posted,
-    closes: @closes,
+    closes,
     advertiser: @advertiser,
     title: @title,
-    teaser: @teaser,
+    teaser: @teaser else "",
     place: Place { state: @location.state, region: @location.region, suburb: @location.suburb },
-    pay: @salary?.yearly(),
+    pay,
+    has_odd_pay,
+    has_odd_closing: closes != @closes,
   }
 }
 

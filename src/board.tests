@@ -111,6 +111,12 @@ test "a withdrawn ad has no description" {
   }
 }
 
+test "nor has one whose id is too long for the board" {
+  with Http = web.FakeHttp { replies: [web.reply(414)] } {
+    expect test_board().description("a".repeat(9000)) is none
+  }
+}
+
 test "a detail request is tried again after an error that may pass, and fails after any other" {
   replies = [
     web.reply(429),
@@ -148,6 +154,8 @@ test "pay may have fractions of a cent" {
   expect only_ad(listing).pay == ads.Pay { low: 6_172_530, high: 6_172_530 }
 }
 
-test "an ad that closes before it's posted is refused" {
-  expect only_ad(full_listing.replace("null", `"2026-11-01"`)) fails error.Error { .. }
+test "an ad that closes before it's posted closes on the day it's posted" {
+  (stated, has_odd_closing) = each((`"2026-11-01"`, true), (`"2026-11-02"`, false))
+  expect only_ad(full_listing.replace("null", stated))
+    == Ad { ..only_ad(full_listing), closes: day(0), has_odd_closing }
 }

@@ -79,6 +79,9 @@ fn investigate(services: Sources, counted: Period, searched: Period, options: Op
   listed = Survey.of(services.list(searched), options.gap)
   wanted = listed.ads_to_read(options.max_details)
   Log.line("vacancies: {listed.ads.size} listed, {wanted.size} to read in full")
+  for ad in listed.ads {
+    if ad.warning() is some(warning) { Log.line("vacancies: {warning}") }
+  }
 
   descriptions = services.descriptions(wanted)
   Report(

@@ -4,7 +4,7 @@ import json { Json }
 import time
 import web
 import ./ads { Ad, Key, Place }
-import ./salary { Salary }
+import ./salary
 import ./service { Rate, Service }
 import ./weeks { Period }
 
@@ -20,25 +20,29 @@ data Listing is Json {
   reference: Text,
   headline: Text,
   company: Text,
-  summary: Text = "",
+  summary: Text?,
   state: Text,
   area: Text,
   suburb: Text?,
-  pay: Salary?,
+  pay: json.RawJson?,
   listed: time.Date,
   expires: time.Date?,
-} where listed <= (expires else listed), "it expires before it's listed"
+}
 
 fn Listing.ad(self) -> Ad {
+  (pay, has_odd_pay) = salary.read(@pay)
+  closes = ads.closing_day(@listed, @expires)
   Ad {
     key: Key { source: :partner, id: @reference },
     posted: @listed,
-    closes: @expires,
+    closes,
     advertiser: @company,
     title: @headline,
-    teaser: @summary,
+    teaser: @summary else "",
     place: Place { state: @state, region: @area, suburb: @suburb },
-    pay: @pay?.yearly(),
+    pay,
+    has_odd_pay,
+    has_odd_closing: closes != @expires,
   }
 }
 

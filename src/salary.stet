@@ -6,18 +6,18 @@ import ./ads { Pay }
 const max_dollars = 100_000_000_000.0
 
 // A full-time week in Australia is 38 hours.
-pub table Unit | in_a_year: Int {
-  hour         | 38 * 52
-  day          | 5 * 52
-  week         | 52
-  month        | 12
-  year         | 1
+table Unit | in_a_year: Int {
+  hour     | 38 * 52
+  day      | 5 * 52
+  week     | 52
+  month    | 12
+  year     | 1
 }
 
 // A number of dollars, which may have any fraction of a cent. Money is often written in quotes.
-pub type Amount = number(json.Number) | quoted(Text)
+type Amount = number(json.Number) | quoted(Text)
 
-pub Amount is Json { tag = :untagged }
+Amount is Json { tag = :untagged }
 
 // Returns none unless it's a number that pay could be.
 fn Amount.dollars(self) -> F64? {
@@ -29,14 +29,21 @@ fn Amount.dollars(self) -> F64? {
   if 0.0 <= dollars <= max_dollars { dollars } else { none }
 }
 
-pub data Salary { min: Amount, max: Amount?, per: Unit }
-  where min.dollars() is some(low) and (max else min).dollars() is some(high) and low <= high,
-    "its min and max aren't a range of dollars"
+data Salary { min: Amount, max: Amount?, per: Unit }
+  where min.dollars() is some(low) and (max else min).dollars() is some(high) and low <= high
 
-pub Salary is Json
+Salary is Json
+
+// Returns the pay that a service's field states, and whether it's odd. Whatever is there that isn't
+// a Salary is odd, and counts as no pay.
+pub fn read(field: json.RawJson?) -> (Pay?, Bool) {
+  written = field else return (none, false)
+  salary = written.decode<Salary?>() catch _ { return (none, true) }
+  (salary?.yearly(), false)
+}
 
 // Returns none for a salary of 0, which advertisers give when they won't say.
-pub fn Salary.yearly(self) -> Pay? {
+fn Salary.yearly(self) -> Pay? {
   top = @max else @min
   if top.dollars() == 0.0 { return none }
 

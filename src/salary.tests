@@ -1,4 +1,8 @@
-fn yearly(text: Str) -> Pay? { json.decode<Salary>(text).yearly() }
+fn yearly(text: Str) -> Pay? {
+  (pay, is_odd) = read(json.decode<json.RawJson>(text))
+  expect not is_odd
+  pay
+}
 
 test yearly {
   `{"min":70000,"max":80000,"per":"year"}`  => Pay { low: 7_000_000, high: 8_000_000 }
@@ -8,7 +12,7 @@ test yearly {
   `{"min":0,"per":"year"}`                  => none
 }
 
-test "pay that makes no sense is refused" {
+test "pay that makes no sense is odd, and counts as none" {
   bad = each(
     `{"min":2,"max":1,"per":"year"}`,
     `{"min":-1,"per":"year"}`,
@@ -17,7 +21,13 @@ test "pay that makes no sense is refused" {
     `{"min":"NaN","per":"year"}`,
     `{"min":1,"max":"lots","per":"year"}`,
   )
-  expect yearly(bad) fails json.Error { .. }
+  expect read(json.RawJson.read_json(bad)) == (none, true)
+}
+
+test "pay that's missing, null or 0 isn't odd" {
+  field =
+    each(none, json.RawJson.read_json("null"), json.RawJson.read_json(`{"min":0,"per":"day"}`))
+  expect read(field) == (none, false)
 }
 
 type Dollars = Decimal(2) where 0 <= it <= 100_000_000_000

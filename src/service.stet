@@ -28,10 +28,13 @@ pub fn Service.new<E>(rate: Rate, connect: fn() -> web.Client fails E) -> Servic
   }
 }
 
-// Returns none if the ad has been withdrawn since it was listed.
+// Returns none if the ad has been withdrawn since it was listed, or its id can't be asked for.
 pub fn Service.detail<T: Json + Owned>(self, path: Url) -> T? {
-  @details.get_json<T>(path) catch e {
-    if e.code is not "404" | "410" { fail e }
-    none
-  }
+  call = web.Request { headers: [("accept", "application/json")], decompress: true }
+  result = @details.send(path, call)
+
+  // The client won't send an id such as "..", and a service gives 414 for one that's too long.
+  if result is :invalid(_) or result.status() is some(404 | 410 | 414) { return none }
+
+  result.require_success(call).parse_json<T>()
 }
