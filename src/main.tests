@@ -10,6 +10,7 @@ import ./banksia {
   about, cook, driver, first_closing, first_pitch, help, nurse, second_closing, second_pitch,
   theatre,
 }
+import ./busy { BusyBoard, Change }
 import ./samples { about_the_agency, about_us, baking, driving, icing, sample }
 
 with scenarios
@@ -764,6 +765,39 @@ test "anything else that's malformed in an ad stops the run" {
     with_services(() => {
       run = run_command("--from 2026-11-02 --to 2026-11-29")
       expect run.exit_code == 3 and run.stdout == ""
+    })
+  }
+}
+
+// ## A busy board
+
+// The partner has no ads.
+shared type BusyServices { board: BusyBoard }
+
+BusyServices is Peers {
+  fn respond(edit self, request: PeerRequest) -> FakeResponse {
+    if request.peer == "partner" { return FakeResponse { body: `{"listings":[]}` } }
+
+    number = request.query["page"].to_int() else panic("pages are numbered")
+    FakeResponse { body: @board.page(number) }
+  }
+}
+
+test "a board that keeps changing gets a report, with every ad that stayed up" {
+  set_time_limit(120s)
+  kinds: List<List<Change>> = [[:withdrawal(0), :posting(0)], [:withdrawal(0)], [:posting(0)]]
+  with Peers = BusyServices { board: BusyBoard(1000, 10, busy.after_every(7, each(kinds))) } {
+    (report, messages) = november()
+    reported = Set.of(report.vacancies.flat_map(vacancy => vacancy.ads.map(ad => ad.id)))
+    expect messages.is_empty() and Peers.board.always_up.all(id => reported.has(id))
+  }
+}
+
+test "a board that's always an ad short gets no report, after at most five requests a page" {
+  with Peers = BusyServices { board: BusyBoard { ..BusyBoard(30, 10), hidden: ["old29"] } } {
+    with_services(() => {
+      run = run_command("--from 2026-11-02 --to 2026-11-29")
+      expect run.exit_code == 3 and run.stdout == "" and Peers.board.requests <= 15
     })
   }
 }
