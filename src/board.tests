@@ -1,3 +1,4 @@
+import ./busy { BusyBoard, Change }
 import ./samples { day, sample }
 
 const period = Period { first: day(0), last: day(6) }
@@ -68,41 +69,101 @@ test "a list that grows at its end is read to the new end" {
   with Http = web.FakeHttp { replies } { expect test_board().list(period).size == 5 }
 }
 
-// The number picks a place in the list.
-type Change = nothing | posting(u8) | withdrawal(u8)
+type BusyHttp { board: BusyBoard }
 
-fn expect_no_ad_is_missed(size: Size, changes: [Change]) {
-  var ids = List.filled_by(size, at => "old{at}")
-  var always_up = copy ids, replies = List<web.SendResult>()
-  loop {
-    start = min(2 * replies.size, ids.size)
-    shown = ids[start..].first_items(2).map(id => id[..])
-    replies.push(page(shown, ids.size.ceil_div(2), ids.size))
-    if start + 2 >= ids.size { break }
+BusyHttp is Http {
+  forward send_listed, send_public, count_try, new_call, read, write, finish, close
+  forward socket_headers, accept_socket, run_socket, receive, send_message, unsent_bytes
+  forward wait_until_sent, close_socket, wait_to_retry
 
-    match changes.get(replies.size - 1) else Change.nothing {
-      :nothing => {}
-      :posting(at) => ids.insert(at % (ids.size + 1), "new{replies.size}")
-      :withdrawal(at) => _ = ids.remove(at % ids.size)
+  fn send(edit self, url: Url, _via: web.Route, _request: web.Request) -> Http.send {
+    number = (url.cut_last('=').1 else "").to_int() else panic("the page's number comes last")
+    :ok(web.reply(200, @board.page(number)))
+  }
+}
+
+// Reads the board, and checks what has to hold whether or not that succeeds. Returns the number of
+// requests, or none if the list was refused.
+fn requests_to_read(board: BusyBoard) -> Int? {
+  with Http = web.FakeHttp {} {
+    with Http = BusyHttp { board } {
+      listed = some(test_board().list(period)) catch _ { none }
+      expect Http.board.requests <= max(5 * Http.board.most_pages, 1)
+
+      ids = Set.of((try listed).map(ad => ad.key.id))
+      expect Http.board.always_up.all(id => ids.has(id))
+      Http.board.requests
     }
-
-    always_up.retain(id => ids.has(id))
-  }
-
-  with Http = web.FakeHttp { replies } {
-    listed = test_board().list(period) catch _ { return }
-    expect always_up.all(id => listed.has(sample(id)))
   }
 }
 
-test "whichever ads are posted or withdrawn after two pages, no other is missed unnoticed" {
-  var changes: List<Change> = [:nothing]
-  for at in 0..=8 { changes.extend([:posting(u8(at)), :withdrawal(u8(at))]) }
-  expect_no_ad_is_missed(each(5..=7), [each(changes), each(changes)])
+type PageSize = Size where 1 <= it <= 5
+
+// What happens between two requests. A withdrawal never hides behind a posting.
+type Burst = nothing | postings(Places) | withdrawals(Places)
+type Places = List<u8> where it.size <= 12
+
+fn Burst.changes(self) -> List<Change> {
+  match self {
+    :nothing => []
+    :postings(places) => places.map(at => Change.posting(at))
+    :withdrawals(places) => places.map(at => Change.withdrawal(at))
+  }
 }
 
-test "nor is one missed if the list changes after every page" (size: u8, changes: List<Change>) {
-  expect_no_ad_is_missed(size % 16, changes)
+test "a list that doesn't change takes one request for each page" {
+  (size, page_size) = (each(0..=12), each(1..=5))
+  expect requests_to_read(BusyBoard(size, page_size)) == max(size.ceil_div(page_size), 1)
+}
+
+test "whichever ads are posted or withdrawn after two requests, all the others are read" {
+  var choices: List<List<Change>> = [[]]
+  for at in 0..=8 { choices.extend([[:posting(u8(at))], [:withdrawal(u8(at))]]) }
+  changes = [each(choices), each(choices)] + List.filled(20, List<Change>())
+  expect requests_to_read(BusyBoard(each(5..=7), 2, changes)) is not none
+}
+
+test "so they are if any number are posted or withdrawn at once" (
+  size: u8,
+  page_size: PageSize,
+  burst: Burst,
+  delay: u8,
+) {
+  var changes = List.filled(200, List<Change>())
+  changes[delay % 8] = burst.changes()
+  expect requests_to_read(BusyBoard(size % 32, page_size, changes)) is not none
+}
+
+test "or if any change comes after every third request" (
+  size: u8,
+  page_size: PageSize,
+  changes: List<Change>,
+) {
+  expect requests_to_read(BusyBoard(size % 32, page_size, busy.after_every(3, changes))) is not none
+}
+
+test "or if a few changes come in turn, even after every request" {
+  choices: List<List<Change>> = [[], [:withdrawal(0)], [:posting(0)]]
+  changes = List.filled_by(each(1..=4), _ => each(choices))
+  expect requests_to_read(BusyBoard(60, 5, changes)) is not none
+}
+
+test "however the list changes, no ad is missed unnoticed" (
+  size: u8,
+  page_size: PageSize,
+  bursts: List<Burst>,
+) {
+  _ = requests_to_read(BusyBoard(size % 32, page_size, bursts.map(burst => burst.changes())))
+}
+
+test "nor is one that the pages always leave out" (
+  size: u8,
+  page_size: PageSize,
+  changes: List<Change>,
+  hidden: u8,
+) {
+  board = BusyBoard(size % 32 + 1, page_size, busy.after_every(each(1, 3), changes))
+  _ = requests_to_read(BusyBoard { ..board, hidden: [board.ids[hidden % board.ids.size]] })
 }
 
 test "a withdrawn ad has no description" {
