@@ -1,7 +1,7 @@
 # Notes
 
 ## Open questions
-- **Should a run stop if one of the board's ads is withdrawn or posted while its pages are being read?** It does, with exit code 3, if fewer ads were read than its totals show were ever listed. That can't be told from an ad that was missed, so rule 7 comes first. On a busy board it may take several runs to get a report.
+- **What does the board give for a page past its end?** Withdrawals can remove a page just before it's asked for. It's taken to give no ads and its usual totals. A 404 there would stop the run, by rule 7.
 - **Should the report say when stock may have been missed?** It doesn't. Two different jobs are joined without warning if both ads that were to show their stock have been withdrawn.
 
 ## Rules that must always hold
@@ -14,6 +14,7 @@
 7. I'm never shown counts from an incomplete reading as if they were complete.
 8. A plain repost that's read, and fits in place, pay and dates, matches its original, unless its own advertiser's ads show it to be nothing but stock.
 9. Odd pay, or a closing date that's too early, never stops a run.
+10. An ad that's on the board throughout the reading is in the report, or there's no report, unless a withdrawal is hidden by a posting between the same two requests.
 
 ## Other rules
 The owner has settled these:
@@ -45,4 +46,6 @@ The rest are:
 - A match needs five shared runs that aren't stock, as well as the similarity. Fewer will do for two ads from one advertiser, if they're more than half of each. A paragraph of under four words counts as one run.
 - The two ads that are read to show an ad's stock have titles with no word in common with its own. Failing that, they have the other titles that share the fewest words. An ad with the same title is never read just for this.
 - `--max-details` goes first to pairs that are alike in both title and teaser, and then to the latest. A pair is read with its stock samples or not at all. Retries count toward `--rate`, but not toward `--max-details`.
-- A call is tried up to five times. If it still fails, a reply is malformed, the board's pages have fewer ads than its first total plus every rise in that total, or the partner repeats a cursor, no report is printed.
+- A call is tried up to five times. If it still fails, a reply is malformed, or the partner repeats a cursor, no report is printed.
+- The board gets at most five page requests for each page of its list at its longest, and a call's retries count as one request. Only growth during the first five requests for each page that it began with adds to that, so a list that outgrows the reading ends in exit 3.
+- If a page has the wrong number of ads for the board's total, the list is only whole once every ad that the totals show was ever listed has been seen, or a fresh reading has no such page. A list that's short is read again until that turns up no more ads.

@@ -70,6 +70,8 @@ Each gets its token as `Authorization: Bearer`. A list has the ads that were up 
 
 Ids are strings, and dates are like `2026-11-02`. Pay is `{min, max?, per}` in dollars, where `per` is `hour`, `day`, `week`, `month` or `year`. A detail request for a withdrawn ad gets 404 or 410.
 
+The board's list may change while it's being read, so long as its ads keep their order. When its total falls, the program goes back for the ads that may have moved to an earlier page. The report has every ad that was listed from the first page request to the last, and one that was posted or withdrawn meanwhile may be in or out. If an ad may still be missing, the exit code is 3, after at most five page requests for each page of the list at its longest. A whole list that doesn't change takes one request for each page.
+
 An odd ad doesn't stop the run:
 - Pay that isn't a range of dollars in one of those units counts as no pay.
 - An ad that closes before it's posted closes on the day it's posted.
@@ -89,10 +91,11 @@ The proofs cover every input on which the code returns. They go from the ads tha
 | 4 | The weeks run from Monday to Sunday, with none missing. A vacancy is counted as new only in the week of its first ad, and as continuing in exactly the later weeks when one of its ads is up. | The count of ads in each week. |
 | 5 | No vacancy has ads in two states, two regions or two suburbs. | Telling that two names are the same place, whatever their case and punctuation. |
 | 6 | No more ads are asked for than `--max-details` allows. | The rate, and that retries count toward it. |
-| 7 | There's no report if a page couldn't be read, or asking for a description failed. It has a warning exactly when a likely duplicate wasn't read. | That only a 404, a 410 or an id that can't be asked for is taken for a withdrawal, that the last page is reached, and that ads missing from the board's pages are noticed. Printing the warning. |
+| 7 | There's no report if a page couldn't be read, or asking for a description failed. It has a warning exactly when a likely duplicate wasn't read. | That only a 404, a 410 or an id that can't be asked for is taken for a withdrawal, and that the last page is reached. Printing the warning. |
 | 8 | Two ads are a plain repost exactly when they have the same advertiser and title, their descriptions are found to be the same, and each has a word outside the stock found for that advertiser. If they're read and fit in place, pay and dates, they're one vacancy at any `--similarity`, whatever other advertisers' stock is. Rule 4's exception for suburbs applies. | Telling that two descriptions, or two advertisers' names, are the same. Picking out closing dates, references and contacts. |
 | 9 | A closing date that's too early is moved to the day of posting, and no other is changed. | That odd pay or such a date never stops a run, and the line that names the ad. |
+| 10 | Nothing. | That no ad that stayed up is missed, that a changing list gets a report, and the limit on page requests. |
 
-An ad that's missing from the pages isn't always noticed. The partner gives no total, and the board's can't show it if one ad is withdrawn and another is posted between the same two requests.
+An ad that's missing from the pages isn't always noticed. The partner gives no total, and the board's can't show a withdrawal that's hidden by a posting between the same two requests.
 
 Retries, failing services and pages that change are tested against fakes. test/market.py runs the built program on a made-up market, and checks every group and count. Some of its ads are in English, with shared phrases, reposts under new titles, and lines that break anywhere. The thresholds haven't been tried on real ads.

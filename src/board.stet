@@ -1,9 +1,9 @@
 // The analysts' own job board, whose pages are numbered. README.md describes its API.
-import error
 import json { Json }
 import time
 import web
 import ./ads { Ad, Key, Place }
+import ./paging { Paging }
 import ./salary
 import ./service { Rate, Service }
 import ./weeks { Period }
@@ -48,31 +48,21 @@ fn Listing.ad(self) -> Ad {
 
 data Detail is Json { description: Text }
 
-// Returns the ads that were up on any day of the period. An ad may be there more than once.
+// Returns the ads that were up on any day of the period. An ad may be there more than once, and
+// one that's posted or withdrawn meanwhile may be left out.
 pub fn Board.list(self, period: Period) -> List<Ad> {
   claim if succeeds { web.Client.get_json never failed }
 
-  var listed = List<Ad>(), ids = Set<Text>(), number = 1
-  var last_total = 0, ever_listed = 0
-  loop {
+  var listed = List<Ad>(), progress = Paging()
+  while progress.next_page is some(number) {
     page = @api.pages.get_json<Page>("/ads?from={period.first}&to={period.last}&page={number}")
-    for listing in page.ads {
-      ids.add(listing.id)
-      listed.push(listing.ad())
-    }
+    listed.append(page.ads.map(listing => listing.ad()))
 
-    // Withdrawing an ad moves a later one to a page that may have been read. So every ad that was
-    // ever in the list has to be seen: those of the first total, and of each rise in it.
-    ever_listed = ever_listed.checked_add(max(page.total_ads - last_total, 0))
-      else fail error.new(502, "its totals are too large")
-    last_total = page.total_ads
-    if number >= page.total_pages or page.ads.is_empty() {
-      if ids.size >= ever_listed { return listed }
-      fail error.new(502, "its pages had only {ids.size} of its {ever_listed} ads")
-    }
-
-    number += 1
+    ids = page.ads.map(listing => listing.id)
+    progress.add(paging.Page { ids, total_pages: page.total_pages, total_ads: page.total_ads })
   }
+
+  listed
 }
 
 pub fn Board.description(self, id: Str) -> Text? { @api.detail<Detail>("/ads/{id}")?.description }

@@ -1,3 +1,4 @@
+import error
 import ./busy { BusyBoard, Change }
 import ./samples { day, sample }
 
@@ -33,35 +34,57 @@ test "an empty list may have no pages" with Http = web.FakeHttp { replies: [page
   expect test_board().list(period).is_empty()
 }
 
+// The ids that are read, in one word. Each of the replies has to be asked for.
+fn ids_read(replies: [web.SendResult]) -> Text {
+  var http = web.FakeHttp { replies: copy replies }
+  listed = with Http = edit http { test_board().list(period) }
+  expect http.sent.size == replies.size
+  ads.distinct(listed).map(ad => ad.key.id).join("")
+}
+
 test "a list with ads missing is refused" {
-  second = each(page(["b"], 2, 3), page([], 9, 3))
-  with Http = web.FakeHttp { replies: [page(["a", "b"], 2, 3), second] } {
-    expect test_board().list(period) fails error.Error {
-      reason: "its pages had only 2 of its 3 ads",
-      ..,
-    }
+  pass = [page(["a", "b"], 2, 3), each(page(["b"], 2, 3), page([], 9, 3))]
+  expect ids_read(pass[..] + pass) fails error.Error {
+    reason: "its pages had only 2 of its 3 ads",
+    ..,
   }
+}
+
+test "a page that's short only once is made up for" {
+  (first, last) = (page(["a", "b"], 2, 4), page(["c", "d"], 2, 4))
+  expect ids_read([first, page(["d"], 2, 4), first, last]) == "abcd"
+}
+
+test "a list that's whole is read once, though its pages are uneven or a total is wrong" {
+  replies: List<List<web.SendResult>> = [
+    [page(["a"], 2, 3), page(["b", "c"], 2, 3)],
+    [page(["a", "b"], 2, 1), page(["c"], 2, 1)],
+    [page(["a", "b"], 9, 3), page(["c"], 9, 3), page([], 9, 3)],
+  ]
+  expect ids_read(each(replies)) == "abc"
 }
 
 // Withdrawing "a" moves "c" to the first page, and lowers the total to the number that was read.
-test "a list is refused if an ad that's withdrawn meanwhile may have hidden another" {
-  with Http = web.FakeHttp { replies: [page(["a", "b"], 2, 4), page(["d"], 2, 3)] } {
-    expect test_board().list(period) fails error.Error {
-      reason: "its pages had only 3 of its 4 ads",
-      ..,
-    }
-  }
+test "an ad that a withdrawal has moved to an earlier page is found there" {
+  expect ids_read([page(["a", "b"], 2, 4), page(["d"], 2, 3), page(["b", "c"], 2, 3)]) == "abcd"
 }
 
-// Posting "g" then brings both the total and the number that was read back to six.
-test "a list is refused though a later posting makes up for the ad that was hidden" {
-  replies = [page(["a", "b"], 3, 6), page(["d", "e"], 3, 5), page(["f", "g"], 3, 6)]
-  with Http = web.FakeHttp { replies } {
-    expect test_board().list(period) fails error.Error {
-      reason: "its pages had only 6 of its 7 ads",
-      ..,
-    }
-  }
+// Posting "g" then brings the total back to six.
+test "so it is though a later posting makes up the total" {
+  replies = [
+    page(["a", "b"], 3, 6),
+    page(["d", "e"], 3, 5),
+    page(["b", "c"], 3, 6),
+    page(["d", "e"], 3, 6),
+    page(["f", "g"], 3, 6),
+  ]
+  expect ids_read(replies) == "abcdefg"
+}
+
+// Posting "n" as "d" is withdrawn leaves the total as it was, but puts "b" on both pages.
+test "a list is read again if it has too few ads though its total never changed" {
+  (first, last) = (page(["n", "a"], 2, 4), page(["b", "c"], 2, 4))
+  expect ids_read([page(["a", "b"], 2, 4), last, first, last]) == "abcn"
 }
 
 test "a list that grows at its end is read to the new end" {
@@ -146,6 +169,10 @@ test "or if a few changes come in turn, even after every request" {
   choices: List<List<Change>> = [[], [:withdrawal(0)], [:posting(0)]]
   changes = List.filled_by(each(1..=4), _ => each(choices))
   expect requests_to_read(BusyBoard(60, 5, changes)) is not none
+}
+
+test "a list that grows faster than it's read is given up on" {
+  expect requests_to_read(BusyBoard(4, 2, [List.filled(3, Change.posting(0))])) is none
 }
 
 test "however the list changes, no ad is missed unnoticed" (
