@@ -44,6 +44,7 @@ data Override { id: Text, field: Text, value: Text }
 shared type Services {
   ads: List<(Ad, Text)> = market(),
   overrides: List<Override> = [],
+  withdrawn: List<Text> = [],  // the ads that are listed, but whose details give 404
   seed: u32 = 0,
   refusals: Int = 0,
   reads: List<PeerRequest> = [],
@@ -67,6 +68,8 @@ Services is Peers {
         if @reads.count(read => read.route[2] == id) <= @refusals {
           return FakeResponse { status: 503 }
         }
+
+        if @withdrawn.has(id) { return FakeResponse { status: 404 } }
 
         (_, text) = own.first_where(((ad, _)) => ad.key.id == id) else panic("it was listed")
         field = if kind == "ads" { "description" } else { "body" }
@@ -341,6 +344,7 @@ fn expect_report(
 data PrintedReport is json.Json {
   weeks: List<PrintedWeek>,
   unread_likely_duplicates: Int,
+  ads_with_unchecked_stock: Int?,
   vacancies: List<PrintedVacancy>,
 }
 
@@ -800,4 +804,41 @@ test "a board that's always an ad short gets no report, after at most five reque
       expect run.exit_code == 3 and run.stdout == "" and Peers.board.requests <= 15
     })
   }
+}
+
+// ## Withdrawn samples
+
+// Two brief jobs, which only another of Banksia's ads can tell apart.
+fn carers_ads() -> List<(Ad, Text)> {
+  [
+    early("a", "Care Worker", [about, help]),
+    late("b", "Care Worker", [about, "Drive clients to the shops and to appointments."]),
+  ]
+}
+
+// The two latest ads for other jobs, y and z, have been withdrawn.
+fn with_withdrawn_samples() -> Services {
+  latest = [("y", "Driver"), ("z", "Payroll Officer")].map(((id, title)) => {
+    (Ad { ..sample(id, title, "Banksia Care", 14), closes: samples.day(27) }, Text(about))
+  })
+
+  Services { ads: carers_ads() + [cooks_ad()] + latest, withdrawn: ["y", "z"] }
+}
+
+fn ids_asked_for() -> Text { Peers.reads.map(read => read.route[2]).sorted().join("") }
+
+test "a withdrawn sample is replaced" with Peers = with_withdrawn_samples() {
+  (report, messages) = november()
+  expect ids_asked_for() == "abxyz" and report.groups() == "a b x y z"
+  expect report.weeks.map(week => week.new) == [2, 0, 2, 1]
+  expect report.ads_with_unchecked_stock == 0 and messages.is_empty()
+}
+
+test "with no budget left to replace it, the report warns" with Peers = with_withdrawn_samples() {
+  (report, messages) = november("--max-details 4")
+  expect ids_asked_for() == "abyz" and report.groups() == "ab x y z"
+  expect report.weeks.map(week => week.new) == [2, 0, 2, 0]
+  expect report.ads_with_unchecked_stock == 2 and report.unread_likely_duplicates == 0
+  expect messages
+    == ["vacancies: Some vacancies may have been merged: the stock of 2 ads couldn't be checked."]
 }
