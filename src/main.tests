@@ -842,3 +842,93 @@ test "with no budget left to replace it, the report warns" with Peers = with_wit
   expect messages
     == ["vacancies: Some vacancies may have been merged: the stock of 2 ads couldn't be checked."]
 }
+
+// Another of Banksia's ads, under a title of its own that may share a word with the carers'.
+data OtherJob { shares_a_word: Bool, is_withdrawn: Bool, is_on_partner: Bool }
+
+type OtherJobs = List<OtherJob> where it.size <= 9
+
+// Each is posted a day before the last, and its id is its position.
+fn services_with(others: [OtherJob], seed: u32 = 0) -> Services {
+  var ads = carers_ads(), withdrawn = List<Text>()
+  for at, other in others {
+    title = if other.shares_a_word { "Care Job{at}" } else { "Job{at}" }
+    ad = sample("{at}", title, "Banksia Care", 20 - at)
+    ads.push((if other.is_on_partner { on_partner(ad) } else { ad }, cooks_ad().1))
+    if other.is_withdrawn { withdrawn.push("{at}") }
+  }
+
+  Services { ads, withdrawn, seed }
+}
+
+// A plain model, which asks for one sample at a time. Returns their positions.
+fn samples_to_try(others: [OtherJob], room: Int) -> List<Int> {
+  best_first = List.filled_by(others.size, at => Int(at)).sorted_by(at => others[at].shares_a_word)
+  var tried = List<Int>()
+  for at in best_first {
+    is_enough = tried.count(each => not others[each].is_withdrawn) == 2
+    if is_enough or tried.size == 6 or tried.size == room { break }
+    tried.push(at)
+  }
+
+  tried
+}
+
+fn expect_samples_are_replaced(others: [OtherJob], limit: Int, seed: u32) {
+  is_pair_read = limit >= 2 + min(others.size, 2)
+  tried = if is_pair_read { samples_to_try(others, limit - 2) } else { List<Int>() }
+  is_merged = is_pair_read and tried.all(at => others[at].is_withdrawn)
+  with Peers = services_with(others, seed) {
+    (report, _) = november("--max-details {limit} --rate 2")
+    expect ids_asked_for()
+      == tried.sorted().map(at => "{at}").join("") + if is_pair_read { "ab" } else { "" }
+    expect report.vacancies.size == others.size + 2 - Int(is_merged)
+    expect report.ads_with_unchecked_stock == if is_merged and others.size > 0 { 2 } else { 0 }
+    for _, reads in Peers.reads.group_by(read => read.peer) {
+      for at in 2..reads.size { expect reads[at].at - reads[at - 2].at >= 1m }
+    }
+  }
+}
+
+test "whichever samples are withdrawn, the next best are tried, within the rate and the number" (
+  others: OtherJobs,
+  limit: u8,
+  seed: u32,
+) {
+  expect_samples_are_replaced(others, each(limit % 9, 99), seed)
+}
+
+test "no more than six samples are tried" {
+  gone = OtherJob { shares_a_word: each(false, true), is_withdrawn: true, is_on_partner: false }
+  left = OtherJob { ..gone, is_withdrawn: false }
+  expect_samples_are_replaced(List.filled(each(4..=7), gone) + [left, left], 99, 0)
+}
+
+data Posting { title: u8, advertiser: u8, posted: u8, is_withdrawn: Bool }
+
+type Postings = List<Posting> where it.size <= 14
+
+test "on any market, no ad is asked for twice or beyond the number, and the order doesn't matter" (
+  postings: Postings,
+  limit: u8,
+  seed: u32,
+) {
+  var ads = List<(Ad, Text)>(), withdrawn = List<Text>()
+  for at, posting in postings {
+    (title, advertiser) = ("Job{posting.title % 6}", "Employer{posting.advertiser % 2}")
+    ad = sample("{at}", title, advertiser, posting.posted % 3)
+    ads.push((ad, carers_ads()[at % 2].1))
+    if posting.is_withdrawn { withdrawn.push("{at}") }
+  }
+
+  results = [0, seed].map(order => {
+    with Peers = Services { ads, withdrawn, seed: order } {
+      outcome = november("--max-details {limit % 12}")
+      asked = Peers.reads.map(read => read.route[2])
+      expect asked.size <= limit % 12 and Set.of(asked).size == asked.size
+      outcome
+    }
+  })
+
+  expect results[0] == results[1]
+}
