@@ -2,7 +2,7 @@
 
 ## Open questions
 - **What does the board give for a page past its end?** Withdrawals can remove a page just before it's asked for. It's taken to give no ads and its usual totals. A 404 there would stop the run, by rule 7.
-- **Should the report say when stock may have been missed?** It doesn't. Two different jobs are joined without warning if both ads that were to show their stock have been withdrawn.
+- **Does a sample that's already known to be withdrawn count among an ad's six?** It does, if it's the next best, though it isn't asked for again. Otherwise each of an advertiser's ads could add six requests of its own.
 
 ## Rules that must always hold
 1. Every ad belongs to exactly one vacancy.
@@ -10,7 +10,7 @@
 3. An advertiser's own stock never joins two of its ads by itself. Apart from plain reposts, nobody's stock joins any two ads by itself. Stock is what the ads read in a run show it to be.
 4. An ad that's reposted within the allowed gap continues its vacancy, and isn't counted as a new one, even if its closing date, reference or contact has changed. Where this clashes with rule 3, that one wins.
 5. Openings in different places are never counted as one.
-6. Detail requests stay within the rate and the number that I allow.
+6. Detail requests, replacements included, stay within the rate and the number that I allow.
 7. I'm never shown counts from an incomplete reading as if they were complete.
 8. A plain repost that's read, and fits in place, pay and dates, matches its original, unless its own advertiser's ads show it to be nothing but stock.
 9. Odd pay, or a closing date that's too early, never stops a run.
@@ -45,6 +45,7 @@ The rest are:
 - In looking for stock, ads whose titles have no word in common are compared first. Then all are, without the sentences that those showed to be at least half stock, so a repost may swap one of the advertiser's known templates for another. The guess in README.md comes last.
 - A match needs five shared runs that aren't stock, as well as the similarity. Fewer will do for two ads from one advertiser, if they're more than half of each. A paragraph of under four words counts as one run.
 - The two ads that are read to show an ad's stock have titles with no word in common with its own. Failing that, they have the other titles that share the fewest words. An ad with the same title is never read just for this.
+- A withdrawn sample is replaced by the same rule, so its replacement may have its title. That's done even if the ad that it was for has been withdrawn too, since others may quote its stock. What's left of `--max-details` goes to replacements a round at a time, in the order in which their ads were chosen.
 - `--max-details` goes first to pairs that are alike in both title and teaser, and then to the latest. A pair is read with its stock samples or not at all. Retries count toward `--rate`, but not toward `--max-details`.
 - A call is tried up to five times. If it still fails, a reply is malformed, or the partner repeats a cursor, no report is printed.
 - The board gets at most five page requests for each page of its list at its longest, and a call's retries count as one request. Only growth during the first five requests for each page that it began with adds to that, so a list that outgrows the reading ends in exit 3.

@@ -28,13 +28,15 @@ It prints something like this:
 | `--max-details` | The most ads to read in full | no limit |
 | `--json` | Print JSON in place of tables | |
 
-If a likely duplicate isn't read, because of `--max-details` or because it was withdrawn, it stands as a vacancy of its own, and the report says how many there were. The exit code is 0 with a report, 2 for a wrong option or setting, 3 if a service failed, and 4 if the output was lost.
+If a likely duplicate isn't read, because of `--max-details` or because it was withdrawn, it stands as a vacancy of its own, and the report says how many there were. It also warns "Some vacancies may have been merged" if any ads share a vacancy, and their advertiser has listed ads under other titles, none of which was read. Both warnings go on standard error too, and JSON always has their numbers, as `unread_likely_duplicates` and `ads_with_unchecked_stock`.
+
+The exit code is 0 with a report, 2 for a wrong option or setting, 3 if a service failed, and 4 if the output was lost.
 
 Nearly all of a run is spent waiting for the rate limit. Apart from that, a made-up market of 79,000 ads, almost all read in full, took about 50 seconds and 1.6 GB. An advertiser with thousands of near-identical ads takes longer, since every two of them are compared: 15 to 45 seconds for 4,800, or 70 if every paragraph of each was edited.
 
 ## How ads are grouped
 1. Two ads are likely duplicates if their place, pay and dates fit, and their titles or teasers are alike.
-2. Those are read in full, with up to two of the advertiser's ads under the titles that are least like theirs, to show its stock paragraphs. These count toward `--max-details` and `--rate`.
+2. Those are read in full, with up to two of the advertiser's ads under the titles that are least like theirs, to show its stock paragraphs. If one of those samples has been withdrawn, the next best is asked for, until two are read, none is left or six have been tried. Samples count toward `--max-details` and `--rate`, and replacements get only what's left after the first choices.
 3. The stock is removed, and so are sentences that give a closing date, a reference or a contact. What's left is compared in overlapping runs of four words. A plain repost matches without that.
 4. Ads that match, directly or through others, are one vacancy.
 

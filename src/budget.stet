@@ -7,6 +7,9 @@ import ./words
 // One would do, unless it has been withdrawn or uses another of the advertiser's templates.
 const stock_samples_per_ad = 2
 
+// This includes the withdrawn ones.
+const max_samples_tried = 6
+
 // Returns the positions of the ads to read: the likely duplicates, and the samples that show their
 // advertisers' stock. If there's a limit, a pair is taken with its samples or not at all, so that a
 // short budget can't leave stock in two ads that are then compared.
@@ -46,22 +49,82 @@ fn priority(ads: [Summary], pair: Pair) -> (Bool, Int, Int, Int) {
   (not is_alike_in_both, -latest, pair.first, pair.second)
 }
 
+// Returns the ads to ask for next, in place of samples that were withdrawn. Those for the ads that
+// were chosen first come first.
+pub fn replacements(
+  ads: [Summary],
+  likely_pairs: [Pair],
+  asked: Set<Size>,
+  withdrawn: Set<Size>,
+) -> Set<Size> {
+  var wanted = Set<Size>()
+  if withdrawn.is_empty() { return wanted }
+
+  affected = Set.of(withdrawn.map(ad => ads[ad].advertiser))
+  candidates = candidates_by_advertiser(ads, likely.ads_in(likely_pairs))
+  chosen =
+    likely.ads_in(likely_pairs.filter(pair => asked.has(pair.first) and asked.has(pair.second)))
+  for ad in asked {
+    if not (chosen.has(ad) and affected.has(ads[ad].advertiser)) { continue }
+
+    wanted.extend(
+      next_samples(ads[ad].title, candidates[ads[ad].advertiser], ads, asked, withdrawn)
+    )
+  }
+
+  wanted
+}
+
+// Retraces the samples that have been tried for an ad, and returns the next ones.
+fn next_samples(
+  title: Title,
+  candidates: [Size],
+  ads: [Summary],
+  asked: Set<Size>,
+  withdrawn: Set<Size>,
+) -> List<Size> {
+  var tried = samples_for(title, candidates, ads)
+  if not tried.all(ad => asked.has(ad)) { return [] }  // The budget left this ad's pairs out.
+
+  while tried.size < max_samples_tried {
+    kept = tried.filter(ad => not withdrawn.has(ad))
+    if kept.size == stock_samples_per_ad { break }
+
+    refilled = samples_for(title, candidates.filter(ad => not tried.has(ad)), ads, kept)
+    next = refilled[kept.size..].first_items(max_samples_tried - tried.size)
+    unasked = next.filter(ad => not asked.has(ad))
+    if next.is_empty() or not unasked.is_empty() { return unasked }
+
+    tried.extend(next)
+  }
+
+  []
+}
+
 // For each likely duplicate, returns some of its advertiser's ads that seem to be for other jobs.
-// Other likely duplicates are preferred, because they may be read anyway, and then the latest ads.
 fn stock_samples(ads: [Summary], likely_ads: Set<Size>) -> Map<Size, List<Size>> {
-  var positions = List<Size>.filled_by(ads.size, ad => ad)
-  positions.sort_by(ad => (not likely_ads.has(ad), -ads[ad].posted.day_number()))
-  by_advertiser = positions.group_by(ad => ads[ad].advertiser)
+  candidates = candidates_by_advertiser(ads, likely_ads)
   Map.of(
     likely_ads.keys(),
-    ad => (ad, samples_for(ads[ad].title, by_advertiser[ads[ad].advertiser], ads)),
+    ad => (ad, samples_for(ads[ad].title, candidates[ads[ad].advertiser], ads)),
   )
 }
 
+// Other likely duplicates come first, because they may be read anyway, and then the latest ads.
+fn candidates_by_advertiser(ads: [Summary], likely_ads: Set<Size>) -> Map<Text, List<Size>> {
+  var positions = List<Size>.filled_by(ads.size, ad => ad)
+  positions.sort_by(ad => (not likely_ads.has(ad), -ads[ad].posted.day_number()))
+  positions.group_by(ad => ads[ad].advertiser)
+}
+
+// Returns the samples that are `kept`, and enough of the candidates to make up their number.
+//
 // Unrelated titles are best. An advertiser may have the same word in all of its titles, so failing
 // those, this takes one ad for each of the titles that share the fewest words.
-fn samples_for(title: Title, candidates: [Size], ads: [Summary]) -> List<Size> {
-  var samples = List<Size>()
+fn samples_for(title: Title, candidates: [Size], ads: [Summary], kept: [Size] = []) -> List<Size> {
+  require kept.size < stock_samples_per_ad
+
+  var samples = copy kept
   for other in candidates {
     if ads[other].title.is_unrelated_to(title) { samples.push(other) }
     if samples.size == stock_samples_per_ad { return samples }

@@ -55,3 +55,49 @@ test "a short budget goes to the likeliest pairs, and then the latest" {
   ]
   expect [0, 3, 4, 6].map(limit => chosen(ads, limit)) == ["", "ef", "cdef", "abcdef"]
 }
+
+// The ids of the replacements that are asked for in each round, if these ads have been withdrawn.
+fn replaced(ads: [Ad], gone: Str, max_details: Size? = none) -> List<Text> {
+  all = ads.map(ad => Summary.of(ad))
+  pairs = likely.pairs(all, 30)
+  var asked = choose(all, pairs, max_details), rounds = List<Text>()
+  loop {
+    withdrawn = asked.filter(ad => gone.contains(ads[ad].key.id))
+    more = replacements(all, pairs, asked, withdrawn)
+    if more.is_empty() { return rounds }
+
+    rounds.push(more.map(ad => ads[ad].key.id).join(""))
+    asked.add_all(more)
+  }
+}
+
+// Ads with these titles and ids, each posted too long before the last to be its likely duplicate.
+fn far_apart(ids: Str, titles: [Str], advertiser: Str = "Acme") -> List<Ad> {
+  List.filled_by(ids.size, at => sample(ids[at..at + 1], titles[at], advertiser, -100 * (at + 1)))
+}
+
+test "a sample is replaced until two are read, or none is left" {
+  ads = far_apart("cdef", ["Cook", "Driver", "Clerk", "Nurse"]) + [sample("a"), sample("b")]
+  expect replaced(ads, "ab").is_empty()
+  expect replaced(ads, "d") == ["e"]
+  expect replaced(ads, "ce") == ["e", "f"]
+  expect replaced(ads, "cdef") == ["ef"]
+}
+
+test "another ad may replace one with its title, and no more than six are tried" {
+  cooks: [Str] = ["Care Cook"; 7]
+  carers = [sample("a", "Care Worker"), sample("b", "Care Worker")]
+  ads = far_apart("cdefghij", cooks + ["Care Driver"]) + carers
+  expect chosen(ads) == "abcj"
+  expect replaced(ads, "c") == ["d"]
+  expect replaced(ads, "cdefghi") == ["d", "e", "f", "g"]
+  expect replaced(ads, "j").is_empty()
+}
+
+test "replacements go first to the pair that was chosen first, and not to one that was left out" {
+  acmes = far_apart("cde", ["Cook", "Driver", "Nurse"]) + [sample("a"), sample("b")]
+  clerks = [sample("p", "Clerk", "Hunt", 9), sample("q", "Clerk", "Hunt")]
+  ads = acmes + far_apart("rst", ["Welder", "Vet", "Pilot"], "Hunt") + clerks
+  expect replaced(ads, "cr") == ["te"]
+  expect replaced(ads, "cr", 7) == ["t"]
+}

@@ -4,7 +4,13 @@ import time
 import ./ads { Ad }
 import ./report { Report }
 
-data Document is Json { weeks: List<Week>, unread_likely_duplicates: Int, vacancies: List<Group> }
+data Document is Json {
+  weeks: List<Week>,
+  unread_likely_duplicates: Int,
+  ads_with_unchecked_stock: Int,
+  vacancies: List<Group>,
+}
+
 data Week is Json { week_of: time.Date, new: Int, continuing: Int, ads: Int }
 data Group is Json { status: Text, ads: List<Member> }
 
@@ -29,7 +35,14 @@ pub fn text(findings: Report) -> Text {
     Group { status: vacancy.status(findings.period).name, ads: vacancy.ads.map(ad => member(ad)) }
   })
 
-  json.encode(Document { weeks, unread_likely_duplicates: findings.unread, vacancies }) + "\n"
+  document = Document {
+    weeks,
+    unread_likely_duplicates: findings.unread,
+    ads_with_unchecked_stock: findings.unchecked,
+    vacancies,
+  }
+
+  json.encode(document) + "\n"
 }
 
 fn member(ad: Ad) -> Member {

@@ -6,6 +6,7 @@ import cli
 import io
 import system
 import time
+import ./ads { Key }
 import ./json_report
 import ./matching { Threshold }
 import ./report { Report }
@@ -46,35 +47,61 @@ fn periods(options: Options) -> (Period, Period)? {
   (counted, Period { first: try counted.first.plus_days(-options.gap), last: counted.last })
 }
 
+// Returns the descriptions of the wanted ads, and of those that replace withdrawn stock samples.
+fn read_in_full(
+  services: Sources,
+  listed: Survey,
+  wanted: [Key],
+  max_details: Size?,
+) -> Map<Key, Text> {
+  var asked = copy wanted, descriptions = services.descriptions(wanted)
+  loop {
+    more = listed.replacements(asked, descriptions, max_details)
+    if more.is_empty() { return descriptions }
+
+    for key, text in services.descriptions(more) { descriptions[key] = text }
+    asked.append(more)
+  }
+}
+
 fn investigate(services: Sources, counted: Period, searched: Period, options: Options) -> Report {
   // There's no report unless both services gave their lists, and every description was asked for.
   claim if succeeds {
-    Sources.list(period: searched) returned _ and Sources.descriptions returned _
+    Sources.list(period: searched) returned _
+      and Sources.descriptions returned _
+      and Sources.descriptions never failed
   }
 
   // Each step gets its option, and all that the step before it gave.
   claim before Survey.of(all, gap) { gap == options.gap and Sources.list returned all }
   claim before Survey.ads_to_read(_, limit) { limit == options.max_details }
-  claim before Sources.descriptions(_, keys) { Survey.ads_to_read returned keys }
+  claim before read_in_full(_, _, keys, limit) {
+    limit == options.max_details and Survey.ads_to_read returned keys
+  }
+
   claim before Survey.vacancies(_, texts, min_similarity) {
     min_similarity == options.similarity
-      and last Sources.descriptions returned given
+      and last read_in_full returned given
       and identical(given, texts)
   }
 
   claim before Survey.count_unread(_, texts) {
-    last Sources.descriptions returned given and identical(given, texts)
+    last read_in_full returned given and identical(given, texts)
   }
 
-  claim before Report.new(period, found, unread) {
-    period == counted and Survey.vacancies returned found and Survey.count_unread returned unread
+  claim before Survey.count_unchecked(_, found, texts) {
+    Survey.vacancies returned found and last read_in_full returned given and identical(given, texts)
   }
 
-  // No more ads are asked for than --max-details allows.
-  claim Sources.descriptions.calls.size <= 1
-  claim before Sources.descriptions(_, keys) {
-    if options.max_details is some(limit) { keys.size <= limit }
+  claim before Report.new(period, found, unread, unchecked) {
+    period == counted
+      and Survey.vacancies returned found
+      and Survey.count_unread returned unread
+      and Survey.count_unchecked returned unchecked
   }
+
+  // No more ads are asked for than --max-details allows, replacements included.
+  claim if options.max_details is some(limit) { Sources.description.calls.size <= limit }
 
   listed = Survey.of(services.list(searched), options.gap)
   wanted = listed.ads_to_read(options.max_details)
@@ -83,12 +110,10 @@ fn investigate(services: Sources, counted: Period, searched: Period, options: Op
     if ad.warning() is some(warning) { Log.line("vacancies: {warning}") }
   }
 
-  descriptions = services.descriptions(wanted)
-  Report(
-    counted,
-    listed.vacancies(descriptions, options.similarity),
-    listed.count_unread(descriptions),
-  )
+  descriptions = read_in_full(services, listed, wanted, options.max_details)
+  found = listed.vacancies(descriptions, options.similarity)
+  unchecked = listed.count_unchecked(found, descriptions)
+  Report(counted, found, listed.count_unread(descriptions), unchecked)
 }
 
 fn run(options: Options) {
@@ -107,7 +132,7 @@ fn run(options: Options) {
 
   output = if options.json { json_report.text(findings) } else { findings.text() }
   io.write_stdout(output) catch e { fail Failure.output_lost("output was lost: {e}") }
-  if findings.warning() is some(warning) { Log.line("vacancies: {system.unquoted_line(warning)}") }
+  for warning in findings.warnings() { Log.line("vacancies: {system.unquoted_line(warning)}") }
 }
 
 fn main() -> u8 {

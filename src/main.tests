@@ -344,7 +344,7 @@ fn expect_report(
 data PrintedReport is json.Json {
   weeks: List<PrintedWeek>,
   unread_likely_duplicates: Int,
-  ads_with_unchecked_stock: Int?,
+  ads_with_unchecked_stock: Int,
   vacancies: List<PrintedVacancy>,
 }
 

@@ -7,11 +7,12 @@ pub type Report {
   pub readonly period: Period,
   pub readonly weekly: List<Counts>,
   pub readonly vacancies: List<Vacancy>,
-  pub readonly unread: Int,  // the likely duplicates whose descriptions weren't read
+  pub readonly unread: Int,     // the likely duplicates whose descriptions weren't read
+  pub readonly unchecked: Int,  // the ads that share a vacancy, though their stock wasn't checked
 }
 
-pub fn Report.new(period: Period, vacancies: [Vacancy], unread: Int) -> Report {
-  claim result.period == period and result.unread == unread
+pub fn Report.new(period: Period, vacancies: [Vacancy], unread: Int, unchecked: Int) -> Report {
+  claim result.period == period and result.unread == unread and result.unchecked == unchecked
   claim weeks.has_each_week(result.weekly, period)
   claim every week in result.weekly { week.are_of(vacancies) }
 
@@ -29,7 +30,7 @@ pub fn Report.new(period: Period, vacancies: [Vacancy], unread: Int) -> Report {
     }
   }
 
-  Report { period, weekly, vacancies: by_date, unread }
+  Report { period, weekly, vacancies: by_date, unread, unchecked }
 }
 
 fn in_date_order(vacancy: Vacancy) -> Vacancy {
@@ -40,18 +41,29 @@ fn in_date_order(vacancy: Vacancy) -> Vacancy {
 }
 
 // Says why the counts can't be fully trusted, if they can't.
-pub fn Report.warning(self) -> Text? {
-  claim (result is none) == (@unread == 0)
+pub fn Report.warnings(self) -> List<Text> {
+  claim result.size == Int(@unread != 0) + Int(@unchecked != 0)
 
-  if @unread == 0 { return none }
+  var warnings = List<Text>()
+  if @unread != 0 {
+    unread = @unread.with_noun("likely duplicate", "likely duplicates")
+    warnings.push("Some vacancies may be counted twice: the wording of {unread} wasn't read.")
+  }
 
-  unread = @unread.with_noun("likely duplicate", "likely duplicates")
-  "Some vacancies may be counted twice: the wording of {unread} wasn't read."
+  if @unchecked != 0 {
+    unchecked = @unchecked.with_noun("ad", "ads")
+    warnings.push(
+      "Some vacancies may have been merged: the stock of {unchecked} couldn't be checked."
+    )
+  }
+
+  warnings
 }
 
 pub fn Report.text(self) -> Text {
   var text = weekly_table(@weekly)
-  if @warning() is some(warning) { text.add("\n{warning}\n") }
+  warnings = @warnings()
+  if not warnings.is_empty() { text.add("\n{warnings.join("\n")}\n") }
 
   for at, vacancy in @vacancies {
     text.add("\nVacancy {at + 1}: {describe(vacancy.status(@period))}\n")

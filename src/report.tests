@@ -3,7 +3,7 @@ import ./samples { day, sample }
 
 const fortnight = Period { first: day(0), last: day(13) }
 
-fn example(unread: Int) -> Report {
+fn example(unread: Int, unchecked: Int = 0) -> Report {
   agencys = Ad {
     ..sample("p7", "Artisan Baker", "Hunt", posted: 8),
     key: Key { source: :partner, id: "p7" },
@@ -12,7 +12,12 @@ fn example(unread: Int) -> Report {
   }
 
   old_ad = sample("c", "Cook", posted: -20)
-  Report(fortnight, [Vacancy { ads: [agencys, sample("a")] }, Vacancy { ads: [old_ad] }], unread)
+  Report(
+    fortnight,
+    [Vacancy { ads: [agencys, sample("a")] }, Vacancy { ads: [old_ad] }],
+    unread,
+    unchecked,
+  )
 }
 
 test "the counts come first, and then the vacancies and their ads by date" {
@@ -36,7 +41,13 @@ test "unread duplicates are mentioned under the counts" {
     == "Some vacancies may be counted twice: the wording of 2 likely duplicates wasn't read."
 }
 
+test "unchecked stock is mentioned there too, after any unread duplicates" {
+  merged = "Some vacancies may have been merged: the stock of 1 ad couldn't be checked."
+  expect example(0, 1).text().lines()[3..6] == ["", merged, ""]
+  expect example(2, 1).text().lines()[3..7] == ["", example(2).text().lines()[4], merged, ""]
+}
+
 test "an ad can't add lines to the report, or send escapes to the terminal" {
-  report = Report(fortnight, [Vacancy { ads: [sample("a", "x\nVacancy 9\u{1b}[2J")] }], 0)
+  report = Report(fortnight, [Vacancy { ads: [sample("a", "x\nVacancy 9\u{1b}[2J")] }], 0, 0)
   expect report.text().contains("x\u{fffd}Vacancy 9\u{fffd}[2J")
 }

@@ -7,6 +7,7 @@ import ./grouping
 import ./likely { Pair }
 import ./matching { Threshold }
 import ./summaries { Gap, Summary }
+import ./titles { Title }
 import ./weeks { Vacancy }
 
 // `summaries` is in the same order as `ads`, and a pair holds positions in both.
@@ -59,6 +60,25 @@ pub fn Survey.ads_to_read(self, max_details: Size?) -> List<Key> {
   budget.choose(@summaries, @likely_pairs, max_details).keys().map(ad => @ads[ad].key)
 }
 
+// Returns the ads to ask for next, in place of stock samples that were asked for but withdrawn.
+pub fn Survey.replacements(
+  self,
+  asked: [Key],
+  descriptions: Map<Key, Text>,
+  max_details: Size?,
+) -> List<Key> {
+  claim if max_details is some(limit) { result.is_empty() or asked.size + result.size <= limit }
+
+  var positions = Map<Key, Size>()
+  for at, ad in @ads { positions[ad.key] = at }
+
+  tried = Set.of(asked.map(key => positions[key]))
+  withdrawn = tried.filter(ad => not descriptions.has(@ads[ad].key))
+  var wanted = budget.replacements(@summaries, @likely_pairs, tried, withdrawn).keys()
+  if max_details is some(limit) { wanted.truncate(max(limit - asked.size, 0)) }
+  wanted.map(ad => @ads[ad].key)
+}
+
 // Returns how many likely duplicates had no description to compare.
 pub fn Survey.count_unread(self, descriptions: Map<Key, Text>) -> Int {
   claim (result == 0) == every pair in @likely_pairs {
@@ -66,6 +86,38 @@ pub fn Survey.count_unread(self, descriptions: Map<Key, Text>) -> Int {
   }
 
   likely.ads_in(@likely_pairs).count(ad => not descriptions.has(@ads[ad].key))
+}
+
+// Returns how many ads share a vacancy though their advertiser's stock couldn't be checked.
+pub fn Survey.count_unchecked(self, found: [Vacancy], descriptions: Map<Key, Text>) -> Int {
+  unchecked = @with_unchecked_stock(descriptions)
+  shared = found.filter(vacancy => vacancy.ads.size > 1)
+  shared.sum(vacancy => vacancy.ads.count(ad => unchecked.has(ad.key)))
+}
+
+// Returns the ads whose advertiser has listed ads under other titles, none of which was read.
+fn Survey.with_unchecked_stock(self, descriptions: Map<Key, Text>) -> Set<Key> {
+  var unchecked = Set<Key>()
+  positions = List<Size>.filled_by(@ads.size, ad => ad)
+  for _, own in positions.group_by(ad => @summaries[ad].advertiser) {
+    listed_titles = @titles_of(own)
+    read_titles = @titles_of(own.filter(ad => descriptions.has(@ads[ad].key)))
+    for ad in own {
+      title = @summaries[ad].title
+      if listed_titles.any(other => other != title) and read_titles.all(other => other == title) {
+        unchecked.add(@ads[ad].key)
+      }
+    }
+  }
+
+  unchecked
+}
+
+// No title follows itself, so a search for a different one is quick however many ads there are.
+fn Survey.titles_of(self, positions: [Size]) -> List<Title> {
+  var found = positions.map(ad => @summaries[ad].title)
+  found.dedup()
+  found
 }
 
 fn Survey.corpus(self, descriptions: Map<Key, Text>) -> Corpus {
