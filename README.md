@@ -87,13 +87,13 @@ The proofs cover every input on which the code returns. They go from the ads tha
 | Rule | Proved | Only tested |
 |-|-|-|
 | 1 | Every ad that was listed is in exactly one vacancy, even if it's on several pages. The report has those vacancies, and only changes their order. | Asking for the pages, gathering their ads, and printing the report. |
-| 2 | The ads and likely pairs that the grouping starts from are the same in any page order. | That the whole report is then the same. |
-| 3 | Ads are in one vacancy only through a chain of matches. Apart from plain reposts, a match needs five shared runs, or most of the runs of two ads from one advertiser. Each of those runs has a word that's in no run of the stock found for any advertiser, wherever the lines break. None comes from a sentence taken for a closing date, a reference or a contact, unless the ad has nothing else but stock and the sentence has other words too. An advertiser's stock has every run shared by two of its ads that were read, have no title word in common, and differ enough to be two jobs. | Splitting a description into words, sentences and runs, and reading its words across line breaks. Choosing the ads that show stock. Finding stock from ads whose titles have a word in common, or by the guess. Stock that isn't found can join ads. |
+| 2 | The ads and likely pairs that the grouping starts from are the same in any page order. | That the replacements and the whole report are then the same. |
+| 3 | Ads are in one vacancy only through a chain of matches. Apart from plain reposts, a match needs five shared runs, or most of the runs of two ads from one advertiser. Each of those runs has a word that's in no run of the stock found for any advertiser, wherever the lines break. None comes from a sentence taken for a closing date, a reference or a contact, unless the ad has nothing else but stock and the sentence has other words too. An advertiser's stock has every run shared by two of its ads that were read, have no title word in common, and differ enough to be two jobs. | Splitting a description into words, sentences and runs, and reading its words across line breaks. Choosing the ads that show stock, and replacing withdrawn ones. Finding stock from ads whose titles have a word in common, or by the guess. Stock that isn't found can join ads. |
 | 4 | Two ads are likely duplicates exactly when their place, pay and dates fit, and their titles or teasers are alike. With no `--max-details`, both are asked for. If they're read, share the runs that rule 3 needs, and reach `--similarity` without the stock, they're one vacancy. The one exception is where just one gives a suburb, and their vacancies are in different suburbs. The period that's searched begins one gap before the first week. | That a real repost still reaches `--similarity`, which depends on what's taken for stock or for a closing date, a reference or a contact. Keeping duties that share a paragraph with stock. Picking out the words of a title or a teaser, and turning pay into a yearly amount. |
 | 4 | The weeks run from Monday to Sunday, with none missing. A vacancy is counted as new only in the week of its first ad, and as continuing in exactly the later weeks when one of its ads is up. | The count of ads in each week. |
 | 5 | No vacancy has ads in two states, two regions or two suburbs. | Telling that two names are the same place, whatever their case and punctuation. |
-| 6 | No more ads are asked for than `--max-details` allows. | The rate, and that retries count toward it. |
-| 7 | There's no report if a page couldn't be read, or asking for a description failed. It has a warning exactly when a likely duplicate wasn't read. | That only a 404, a 410 or an id that can't be asked for is taken for a withdrawal, and that the last page is reached. Printing the warning. |
+| 6 | No more ads are asked for than `--max-details` allows, replacements included. | The rate, and that retries count toward it. |
+| 7 | There's no report if a page couldn't be read, or asking for a description failed. It has a warning for unread ads exactly when a likely duplicate wasn't read. It has one for unchecked stock whenever an ad shares a vacancy, and its advertiser has ads under other titles, none of which was read. | That only a 404, a 410 or an id that can't be asked for is taken for a withdrawal, and that the last page is reached. The number of ads with unchecked stock, and that it's 0 otherwise. The warnings' words, and printing them. |
 | 8 | Two ads are a plain repost exactly when they have the same advertiser and title, their descriptions are found to be the same, and each has a word outside the stock found for that advertiser. If they're read and fit in place, pay and dates, they're one vacancy at any `--similarity`, whatever other advertisers' stock is. Rule 4's exception for suburbs applies. | Telling that two descriptions, or two advertisers' names, are the same. Picking out closing dates, references and contacts. |
 | 9 | A closing date that's too early is moved to the day of posting, and no other is changed. | That odd pay or such a date never stops a run, and the line that names the ad. |
 | 10 | Nothing. | That no ad that stayed up is missed, that a changing list gets a report, and the limit on page requests. |

@@ -54,8 +54,33 @@ fn read_in_full(
   wanted: [Key],
   max_details: Size?,
 ) -> Map<Key, Text> {
+  claim if succeeds {
+    Sources.descriptions(keys: wanted) returned _ and Sources.descriptions never failed
+  }
+
+  claim before Sources.descriptions(_, keys) { keys == wanted or Survey.replacements returned keys }
+  claim if max_details is some(limit) and wanted.size <= limit {
+    Sources.description.calls.size <= limit
+  }
+
+  // It has what the services gave, and nothing else.
+  claim if succeeds {
+    every Sources.descriptions(_, _) returned given {
+      every key, _ in given { result.has(key) }
+    }
+  }
+
+  claim if succeeds {
+    every key, text in result {
+      any Sources.descriptions(_, _) returned given { given.get(key) == text }
+    }
+  }
+
   var asked = copy wanted, descriptions = services.descriptions(wanted)
   loop {
+    invariant Sources.description.calls.size == asked.size
+    invariant if max_details is some(limit) and wanted.size <= limit { asked.size <= limit }
+
     more = listed.replacements(asked, descriptions, max_details)
     if more.is_empty() { return descriptions }
 

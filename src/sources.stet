@@ -30,6 +30,7 @@ pub fn Sources.list(self, period: Period) -> List<Ad> {
 pub fn Sources.descriptions(self, keys: [Key]) -> Map<Key, Text> {
   claim if succeeds { Sources.description never failed }
   claim before Sources.description(_, key) { keys.has(key) }
+  claim Sources.description.calls.size <= keys.size
   claim if succeeds { Sources.description.calls.size == keys.size }
 
   (ours, theirs) =

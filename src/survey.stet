@@ -7,7 +7,7 @@ import ./grouping
 import ./likely { Pair }
 import ./matching { Threshold }
 import ./summaries { Gap, Summary }
-import ./titles { Title }
+import ./titles { TitlesInUse }
 import ./weeks { Vacancy }
 
 // `summaries` is in the same order as `ads`, and a pair holds positions in both.
@@ -88,36 +88,68 @@ pub fn Survey.count_unread(self, descriptions: Map<Key, Text>) -> Int {
   likely.ads_in(@likely_pairs).count(ad => not descriptions.has(@ads[ad].key))
 }
 
+spec fn Survey.is_another_title_of(self, other: Int, ad: Int) -> Bool {
+  0 <= other < @ads.size
+    and 0 <= ad < @ads.size
+    and @summaries[other].advertiser == @summaries[ad].advertiser
+    and @summaries[other].title != @summaries[ad].title
+}
+
+// True if the ad's advertiser has listed ads under other titles, none of which was read.
+spec fn Survey.has_unchecked_stock(self, ad: Int, descriptions: Map<Key, Text>) -> Bool {
+  (any other in 0..@ads.size { @is_another_title_of(other, ad) }) and every other in 0..@ads.size {
+    if @is_another_title_of(other, ad) { not descriptions.has(@ads[other].key) }
+  }
+}
+
 // Returns how many ads share a vacancy though their advertiser's stock couldn't be checked.
 pub fn Survey.count_unchecked(self, found: [Vacancy], descriptions: Map<Key, Text>) -> Int {
+  // It's never 0 while such an ad shares a vacancy.
+  claim every at, ad in @ads {
+    if @has_unchecked_stock(at, descriptions)
+        and found.any(vacancy => vacancy.ads.size > 1 and vacancy.ads.has(ad)) {
+      result > 0
+    }
+  }
+
   unchecked = @with_unchecked_stock(descriptions)
   shared = found.filter(vacancy => vacancy.ads.size > 1)
   shared.sum(vacancy => vacancy.ads.count(ad => unchecked.has(ad.key)))
 }
 
-// Returns the ads whose advertiser has listed ads under other titles, none of which was read.
 fn Survey.with_unchecked_stock(self, descriptions: Map<Key, Text>) -> Set<Key> {
-  var unchecked = Set<Key>()
-  positions = List<Size>.filled_by(@ads.size, ad => ad)
-  for _, own in positions.group_by(ad => @summaries[ad].advertiser) {
-    listed_titles = @titles_of(own)
-    read_titles = @titles_of(own.filter(ad => descriptions.has(@ads[ad].key)))
-    for ad in own {
-      title = @summaries[ad].title
-      if listed_titles.any(other => other != title) and read_titles.all(other => other == title) {
-        unchecked.add(@ads[ad].key)
+  claim every at, ad in @ads { result.has(ad.key) == @has_unchecked_stock(at, descriptions) }
+
+  var listed_titles = TitlesInUse(), read_titles = TitlesInUse()
+  for at, summary in @summaries {
+    invariant every ad, own in @summaries {
+      listed_titles.has_other_than(own.advertiser, own.title)
+        == any other in 0..at { @is_another_title_of(other, ad) }
+    }
+
+    invariant every ad, own in @summaries {
+      read_titles.has_other_than(own.advertiser, own.title) == any other in 0..at {
+        @is_another_title_of(other, ad) and descriptions.has(@ads[other].key)
       }
+    }
+
+    listed_titles.add(summary.advertiser, summary.title)
+    if descriptions.has(@ads[at].key) { read_titles.add(summary.advertiser, summary.title) }
+  }
+
+  var unchecked = Set<Key>()
+  for at, own in @summaries {
+    invariant every done, ad in @ads {
+      unchecked.has(ad.key) == (done < at and @has_unchecked_stock(done, descriptions))
+    }
+
+    if listed_titles.has_other_than(own.advertiser, own.title)
+        and not read_titles.has_other_than(own.advertiser, own.title) {
+      unchecked.add(@ads[at].key)
     }
   }
 
   unchecked
-}
-
-// No title follows itself, so a search for a different one is quick however many ads there are.
-fn Survey.titles_of(self, positions: [Size]) -> List<Title> {
-  var found = positions.map(ad => @summaries[ad].title)
-  found.dedup()
-  found
 }
 
 fn Survey.corpus(self, descriptions: Map<Key, Text>) -> Corpus {

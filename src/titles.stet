@@ -24,3 +24,25 @@ pub fn Title.is_like(self, other: Title) -> Bool {
 pub fn Title.is_unrelated_to(self, other: Title) -> Bool {
   self != other and not @words.has_any(other.words)
 }
+
+// A title of each advertiser's, and the advertisers that have used more than one.
+pub type TitlesInUse { one: Map<Text, Title> = Map(), varied: Set<Text> = Set() }
+
+pub fn TitlesInUse.new() -> TitlesInUse { TitlesInUse {} }
+
+pub fn TitlesInUse.has_other_than(self, advertiser: Text, title: Title) -> Bool {
+  @varied.has(advertiser) or (@one.get(advertiser) is some(used) and used != title)
+}
+
+pub fn TitlesInUse.add(edit self, advertiser: Text, title: Title) {
+  claim every name: Text, other: Title {
+    @has_other_than(name, other)
+      == ((old self).has_other_than(name, other) or (name == advertiser and title != other))
+  }
+
+  if @has_other_than(advertiser, title) {
+    @varied.add(advertiser)
+  } else {
+    @one[advertiser] = title
+  }
+}

@@ -235,7 +235,7 @@ expected = sorted(sorted(ad["id"] for ad in own) for own in vacancies)
 wrong = [[ads[int(id)] for id in own] for own in set(map(tuple, found)) - set(map(tuple, expected))]
 assert found == expected, f"{len(wrong)} vacancies are wrong, such as {wrong[:1]}"
 assert report["weeks"] == [expected_week(7 * week) for week in range(WEEKS)], report["weeks"]
-assert report["unread_likely_duplicates"] == 0
+assert report["unread_likely_duplicates"] == report["ads_with_unchecked_stock"] == 0
 
 for source_ads in listed.values():
     rng.shuffle(source_ads)
