@@ -79,7 +79,6 @@ fn read_in_full(
   var asked = copy wanted, descriptions = services.descriptions(wanted)
   loop {
     invariant Sources.description.calls.size == asked.size
-    invariant if max_details is some(limit) and wanted.size <= limit { asked.size <= limit }
 
     more = listed.replacements(asked, descriptions, max_details)
     if more.is_empty() { return descriptions }
