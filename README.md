@@ -72,7 +72,7 @@ Each gets its token as `Authorization: Bearer`. A list has the ads that were up 
 
 Ids are strings, and dates are like `2026-11-02`. Pay is `{min, max?, per}` in dollars, where `per` is `hour`, `day`, `week`, `month` or `year`. A detail request for a withdrawn ad gets 404 or 410.
 
-The board's list may change while it's being read, so long as its ads keep their order. When its total falls, the program goes back for the ads that may have moved to an earlier page. The report has every ad that was listed from the first page request to the last, and one that was posted or withdrawn meanwhile may be in or out. If an ad may still be missing, the exit code is 3, after at most five page requests for each page of the list at its longest. A whole list that doesn't change takes one request for each page.
+The board's list may change while it's being read, so long as its ads keep their order. When its total falls, the program goes back for the ads that may have moved to an earlier page. The report has every ad that was listed from the first page request to the last, and one that was posted or withdrawn meanwhile may be in or out. If an ad may still be missing, the exit code is 3, after at most five page requests for each page of the list at its longest. A whole list that doesn't change takes one request for each page, and one that changes after every request usually takes two to four. A list that gains a page or more at every request gets no report.
 
 An odd ad doesn't stop the run:
 - Pay that isn't a range of dollars in one of those units counts as no pay.
@@ -95,7 +95,7 @@ The proofs cover every input on which the code returns. They go from the ads tha
 | 6 | No more ads are asked for than `--max-details` allows, replacements included. | The rate, and that retries count toward it. |
 | 7 | There's no report if a page couldn't be read, or asking for a description failed. It has a warning for unread ads exactly when a likely duplicate wasn't read. It has one for unchecked stock whenever an ad shares a vacancy, and its advertiser has ads under other titles, none of which was read. | That only a 404, a 410 or an id that can't be asked for is taken for a withdrawal, and that the last page is reached. The number of ads with unchecked stock, and that it's 0 otherwise. The warnings' words, and printing them. |
 | 8 | Two ads are a plain repost exactly when they have the same advertiser and title, their descriptions are found to be the same, and each has a word outside the stock found for that advertiser. If they're read and fit in place, pay and dates, they're one vacancy at any `--similarity`, whatever other advertisers' stock is. Rule 4's exception for suburbs applies. | Telling that two descriptions, or two advertisers' names, are the same. Picking out closing dates, references and contacts. |
-| 9 | A closing date that's too early is moved to the day of posting, and no other is changed. | That odd pay or such a date never stops a run, and the line that names the ad. |
+| 9 | A closing date that's too early is moved to the day of posting, and no other is changed. | That both services' ads go through that step, that odd pay or such a date never stops a run, and the line that names the ad. |
 | 10 | Nothing. | That no ad that stayed up is missed, that a changing list gets a report, and the limit on page requests. |
 
 An ad that's missing from the pages isn't always noticed. The partner gives no total, and the board's can't show a withdrawal that's hidden by a posting between the same two requests.

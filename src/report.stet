@@ -43,21 +43,23 @@ fn in_date_order(vacancy: Vacancy) -> Vacancy {
 // Says why the counts can't be fully trusted, if they can't.
 pub fn Report.warnings(self) -> List<Text> {
   claim result.size == Int(@unread != 0) + Int(@unchecked != 0)
+  claim if @unread != 0 { result.first() == unread_warning(@unread) }
+  claim if @unchecked != 0 { result.last() == unchecked_warning(@unchecked) }
 
   var warnings = List<Text>()
-  if @unread != 0 {
-    unread = @unread.with_noun("likely duplicate", "likely duplicates")
-    warnings.push("Some vacancies may be counted twice: the wording of {unread} wasn't read.")
-  }
-
-  if @unchecked != 0 {
-    unchecked = @unchecked.with_noun("ad", "ads")
-    warnings.push(
-      "Some vacancies may have been merged: the stock of {unchecked} couldn't be checked."
-    )
-  }
-
+  if @unread != 0 { warnings.push(unread_warning(@unread)) }
+  if @unchecked != 0 { warnings.push(unchecked_warning(@unchecked)) }
   warnings
+}
+
+fn unread_warning(count: Int) -> Text {
+  unread = count.with_noun("likely duplicate", "likely duplicates")
+  "Some vacancies may be counted twice: the wording of {unread} wasn't read."
+}
+
+fn unchecked_warning(count: Int) -> Text {
+  unchecked = count.with_noun("ad", "ads")
+  "Some vacancies may have been merged: the stock of {unchecked} couldn't be checked."
 }
 
 pub fn Report.text(self) -> Text {
