@@ -115,6 +115,8 @@ pub proof fn page_order_is_ignored(one_order: [Ad], another: [Ad]) {
   prove every i in 1..second.size {
     second[i - 1].order() < second[i].order() or identical(second[i - 1], second[i])
   } by {
+    // Naming the order first spares the prover a long search.
+    prove not (second[i].order() < second[i - 1].order())
     only_the_same_ads_tie(second[i - 1], second[i])
   }
 
