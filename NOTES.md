@@ -1,8 +1,8 @@
 # Notes
 
 ## Open questions
-- **What does the board give for a page past its end?** Withdrawals can remove a page just before it's asked for. It's taken to give no ads and its usual totals. A 404 there would stop the run, by rule 7.
-- **Does a sample that's already known to be withdrawn count among an ad's six?** It does, if it's the next best, though it isn't asked for again. Otherwise each of an advertiser's ads could add six requests of its own.
+- **Is an ad asked for again if it changes and then changes back?** It is, if a run listed it in between, since its description may not have changed back.
+- **Does a service go by a closing date that's too early?** It may, and then it stops listing that ad though the day it was posted is still searched. To keep rule 11, such an ad isn't taken for delisted in a period that begins after its stated date, unless a run has seen it listed in one. If it really was taken down, its repost is then counted as new.
 
 ## Rules that must always hold
 1. Every ad belongs to exactly one vacancy.
@@ -10,11 +10,15 @@
 3. An advertiser's own stock never joins two of its ads by itself. Apart from plain reposts, nobody's stock joins any two ads by itself. Stock is what the ads read in a run show it to be.
 4. An ad that's reposted within the allowed gap continues its vacancy, and isn't counted as a new one, even if its closing date, reference or contact has changed. Where this clashes with rule 3, that one wins.
 5. Openings in different places are never counted as one.
-6. Detail requests, replacements included, stay within the rate and the number that I allow.
+6. Detail requests, replacements and reading ahead included, stay within the rate and the number that I allow.
 7. I'm never shown counts from an incomplete reading as if they were complete.
 8. A plain repost that's read, and fits in place, pay and dates, matches its original, unless its own advertiser's ads show it to be nothing but stock.
 9. Odd pay, or a closing date that's too early, never stops a run.
 10. An ad that's on the board throughout the reading is in the report, or there's no report, unless a withdrawal is hidden by a posting between the same two requests.
+11. So long as the services' ads don't change, a report with no `--max-details` is the same with a store as without, whatever earlier runs asked for and however they ended.
+12. A repost within the gap continues its vacancy even if the original is delisted, provided that its description was saved and the two match.
+13. A run that exits with 3 keeps every answer that it got. One that's killed loses at most its last 100, and the next run just works.
+14. A damaged store is never replaced, and tokens are never saved.
 
 ## Other rules
 The owner has settled these:
@@ -24,6 +28,8 @@ The owner has settled these:
 - Ads with no suburb that match each other stay together, and join the suburb that has their most similar match. So an agency's copies of a chain's ads in Bondi and Manly both go under one of them.
 - Pay with no `max` is exact, so "from $60,000" doesn't fit "$70,000 to $80,000".
 - There's no warning just because the title had to decide (README.md), or two agencies quote an employer whose own ads weren't read.
+- A page past the end of the board's list is taken to have no ads, and its usual totals. A 404 there stops the run, by rule 7.
+- A sample that's already known to be withdrawn counts among an ad's six, if it's the next best, though it isn't asked for again.
 
 The rest are:
 - The two services are taken to use the same names for states and regions.
@@ -32,7 +38,7 @@ The rest are:
 - An ad with no closing date is up from the day it's posted onward.
 - If an ad comes in two versions, the one that's kept depends on their contents, and not on which came first. Only that one can be named as odd.
 - Pay of 0 isn't odd. Pay that's negative, or above $100 billion, is.
-- An id can't be asked for if the HTTP client won't put it in a path, as with "", "..", "a/../b" or "%2e", or if the service says that it's too long (414). It uses up one of `--max-details`, as a withdrawn ad does, and the client may log that it wasn't sent.
+- An id can't be asked for if the HTTP client won't put it in a path, as with "", "..", "a/../b" or "%2e", or if the service says that it's too long (414). It uses up one of `--max-details` and is saved, as a withdrawal is, and the client may log that it wasn't sent.
 - Case and punctuation are ignored when wording is compared. So are "The", "Pty", "Ltd", "Limited" and "Inc" in an advertiser's name, and filler such as "urgent" or "full time" in a title.
 - A sentence of up to 40 words is ignored if it has an email address, a phone number of eight digits or more, or a cue such as "closes", "reference" or "call" with a number or a capitalized word among the next five. src/notices.stet lists the cues. A question counts as part of the sentence after it on its line, and a label such as "Closing date:" as part of the next line. An abbreviation such as "Ref.", "Dr." or "Nov." doesn't end such a sentence. An ad that has nothing else but stock is compared by those sentences, since they may be its duties, but never by one that has only cues, dates, numbers and words such as "applications" or "please".
 - Places fit if the state and region are the same, and the suburbs are too where both ads give one.
@@ -50,3 +56,9 @@ The rest are:
 - A call is tried up to five times. If it still fails, a reply is malformed, or the partner repeats a cursor, no report is printed.
 - The board gets at most five page requests for each page of its list at its longest, and a call's retries count as one request. Only growth during the first five requests for each page that it began with adds to that, so a list that outgrows the reading ends in exit 3.
 - If a page has the wrong number of ads for the board's total, the list is only whole once every ad that the totals show was ever listed has been seen, or a fresh reading has no such page. A list that's short is read again until that turns up no more ads.
+- Any change to an ad's words counts as a change, even of case. Pay is compared as a yearly range, so one odd pay is the same as another.
+- An ad that has changed, and that `--max-details` leaves out, is unread. Its old description isn't used.
+- A replacement that costs nothing is used even when `--max-details` has run out.
+- A delisted ad costs nothing of `--max-details`, even if it has no description. It isn't in the number "listed" on standard error, but it's still named there if it's odd. It never closes before the day it's posted.
+- Reading ahead compares ids as text, so "10" comes before "9". It includes likely duplicates that `--max-details` left out, and it isn't in the number "to read in full".
+- If a service fails, and the answers so far can't be saved, the exit code is 5.
