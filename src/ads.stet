@@ -23,6 +23,7 @@ pub data Ad {
   pay: Pay?,
   has_odd_pay: Bool = false,      // its pay made no sense, and is taken as none
   has_odd_closing: Bool = false,  // it closed before it was posted, and is taken to close that day
+  is_delisted: Bool = false,      // only an earlier run listed it
 } where posted <= (closes else posted)
 
 // Returns the day that an ad is taken to close, given the one that its service states.
@@ -59,6 +60,7 @@ data Order is Ordered {
   place: (Str, Str, Bool, Str),
   pay: (Bool, Int, Int),
   oddities: (Bool, Bool),
+  is_delisted: Bool,
 }
 
 fn Ad.order(self) -> Order {
@@ -70,6 +72,7 @@ fn Ad.order(self) -> Order {
     place: (@place.state, @place.region, @place.suburb is none, @place.suburb else ""),
     pay: if @pay is some(pay) { (false, pay.low, pay.high) } else { (true, 0, 0) },
     oddities: (@has_odd_pay, @has_odd_closing),
+    is_delisted: @is_delisted,
   }
 }
 

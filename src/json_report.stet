@@ -24,6 +24,7 @@ data Member is Json {
   suburb: Text?,
   posted: time.Date,
   closes: time.Date?,
+  delisted: Bool,
 }
 
 pub fn text(findings: Report) -> Text {
@@ -56,5 +57,6 @@ fn member(ad: Ad) -> Member {
     suburb: ad.place.suburb,
     posted: ad.posted,
     closes: ad.closes,
+    delisted: ad.is_delisted,
   }
 }

@@ -93,7 +93,10 @@ table describe(status: Status) -> Str {
 // The empty first cell indents the row.
 fn row(ad: Ad) -> List<Text> {
   dates = if ad.closes is some(closes) { "{ad.posted} to {closes}" } else { "{ad.posted} onward" }
-  ["", "{ad.key.source.name}/{ad.key.id}", dates, ad.advertiser, ad.title, place_name(ad.place)]
+  name = "{ad.key.source.name}/{ad.key.id}"
+  var cells: List<Text> = ["", name, dates, ad.advertiser, ad.title, place_name(ad.place)]
+  if ad.is_delisted { cells.push("delisted") }
+  cells
 }
 
 fn place_name(place: Place) -> Text {

@@ -36,6 +36,16 @@ test "the counts come first, and then the vacancies and their ads by date" {
     """
 }
 
+test "a delisted ad's line ends by saying so, and no other line is padded for it" {
+  bondi = Place { state: "NSW", region: "Sydney", suburb: "Bondi" }
+  ads = [Ad { ..sample("a"), is_delisted: true }, sample("b"), Ad { ..sample("c"), place: bondi }]
+  expect Report(fortnight, [Vacancy { ads }], 0, 0).text().lines()[5..] == [
+    "  board/a  2026-11-02 to 2026-11-08  Acme  Baker  Sydney NSW         delisted",
+    "  board/b  2026-11-02 to 2026-11-08  Acme  Baker  Sydney NSW",
+    "  board/c  2026-11-02 to 2026-11-08  Acme  Baker  Bondi, Sydney NSW",
+  ]
+}
+
 test "unread duplicates are mentioned under the counts" {
   expect example(2).text().lines()[4]
     == "Some vacancies may be counted twice: the wording of 2 likely duplicates wasn't read."
