@@ -12,9 +12,15 @@ const max_samples_tried = 6
 
 // Returns the positions of the ads to read: the likely duplicates, and the samples that show their
 // advertisers' stock. If there's a limit, a pair is taken with its samples or not at all, so that a
-// short budget can't leave stock in two ads that are then compared.
-pub fn choose(ads: [Summary], likely_pairs: [Pair], max_details: Size?) -> Set<Size> {
-  claim if max_details is some(limit) { result.size <= limit }
+// short budget can't leave stock in two ads that are then compared. The `free` ads need no
+// request, so they don't count toward the limit.
+pub fn choose(
+  ads: [Summary],
+  likely_pairs: [Pair],
+  max_details: Size?,
+  free: Set<Size> = Set(),
+) -> Set<Size> {
+  claim if max_details is some(limit) { result.keys().count(ad => not free.has(ad)) <= limit }
 
   // With no limit, no likely duplicate is left out.
   claim if max_details is none {
@@ -22,7 +28,7 @@ pub fn choose(ads: [Summary], likely_pairs: [Pair], max_details: Size?) -> Set<S
   }
 
   samples = stock_samples(ads, likely.ads_in(likely_pairs))
-  var chosen = Set<Size>()
+  var chosen = Set<Size>(), spent = 0
   by_priority = likely_pairs.sorted_by(pair => priority(ads, pair))
   for at, pair in by_priority {
     invariant if max_details is none {
@@ -32,9 +38,11 @@ pub fn choose(ads: [Summary], likely_pairs: [Pair], max_details: Size?) -> Set<S
     needed = samples[pair.first] + samples[pair.second] + [pair.first, pair.second]
     prove needed[needed.size - 2] == pair.first and needed[needed.size - 1] == pair.second
     extra = Set.of(needed.filter(ad => not chosen.has(ad)))
-    if max_details is some(limit) and chosen.size + extra.size > limit { continue }
+    cost = extra.count(ad => not free.has(ad))
+    if max_details is some(limit) and spent + cost > limit { continue }
 
     chosen.add_all(extra)
+    spent += cost
   }
 
   chosen

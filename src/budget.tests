@@ -2,9 +2,12 @@ import ./ads { Ad }
 import ./samples { sample }
 
 // The ids of the ads that are chosen, in one word.
-fn chosen(ads: [Ad], max_details: Size? = none) -> Text {
+fn chosen(ads: [Ad], max_details: Size? = none, free: [Size] = []) -> Text {
   all = ads.map(ad => Summary.of(ad))
-  choose(all, likely.pairs(all, 30), max_details).map(ad => ads[ad].key.id).sorted().join("")
+  choose(all, likely.pairs(all, 30), max_details, Set.of(free))
+    .map(ad => ads[ad].key.id)
+    .sorted()
+    .join("")
 }
 
 test "nothing is spent on ads that have no likely duplicate" {
@@ -42,6 +45,13 @@ test "a pair is read with its samples or not at all" {
   expect chosen(ads, 3) == "abc"
   expect chosen(ads, 2) == ""
   expect chosen(ads + [sample("x", "Clerk", "Hunt"), sample("y", "Clerk", "Hunt")], 2) == "xy"
+}
+
+test "a saved answer costs nothing, and changes nothing else about the choice" {
+  ads = [sample("a"), sample("b"), sample("c", "Cook"), sample("d", "Clerk", "Hunt")]
+  expect chosen(ads, 2, free: [2]) == "abc"
+  expect chosen(ads, 1, free: [2, 3]) == ""
+  expect chosen(ads, 0, free: [0, 1, 2, 3]) == "abc"
 }
 
 test "a short budget goes to the likeliest pairs, and then the latest" {

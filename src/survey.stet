@@ -4,6 +4,7 @@ import ./ads { Ad, Key }
 import ./budget
 import ./corpus { Corpus }
 import ./grouping
+import ./known { Known }
 import ./likely { Pair }
 import ./matching { Threshold }
 import ./summaries { Gap, Summary }
@@ -49,34 +50,41 @@ pub proof fn page_order_is_ignored(one_order: [Ad], another: [Ad], gap: Gap) {
   ads.page_order_is_ignored(one_order, another)
 }
 
-pub fn Survey.ads_to_read(self, max_details: Size?) -> List<Key> {
-  claim if max_details is some(limit) { result.size <= limit }
+fn Survey.positions_where(self, is_wanted: fn(Ad) -> Bool) -> Set<Size> {
+  Set.of(List<Size>.filled_by(@ads.size, at => at).filter(at => is_wanted(@ads[at])))
+}
+
+// Returns the ads to compare, including those whose answers are saved.
+pub fn Survey.ads_to_read(self, max_details: Size?, known: Known = Known {}) -> List<Key> {
+  claim if max_details is some(limit) { known.cost(result) <= limit }
   claim if max_details is none {
     every pair in @likely_pairs {
       result.has(@ads[pair.first].key) and result.has(@ads[pair.second].key)
     }
   }
 
-  budget.choose(@summaries, @likely_pairs, max_details).keys().map(ad => @ads[ad].key)
+  free = @positions_where(ad => known.settled.has(ad.key))
+  budget.choose(@summaries, @likely_pairs, max_details, free).keys().map(ad => @ads[ad].key)
 }
 
-// Returns the ads to ask for next, in place of stock samples that were asked for but withdrawn.
+// Returns the ads to read next, in place of stock samples that were chosen but withdrawn.
 pub fn Survey.replacements(
   self,
-  asked: [Key],
+  chosen: [Key],
   descriptions: Map<Key, Text>,
   max_details: Size?,
+  known: Known = Known {},
 ) -> List<Key> {
-  claim if max_details is some(limit) { result.is_empty() or asked.size + result.size <= limit }
+  claim if max_details is some(limit) { known.cost(result) <= max(limit - known.cost(chosen), 0) }
 
   var positions = Map<Key, Size>()
   for at, ad in @ads { positions[ad.key] = at }
 
-  tried = Set.of(asked.map(key => positions[key]))
+  tried = Set.of(chosen.map(key => positions[key]))
   withdrawn = tried.filter(ad => not descriptions.has(@ads[ad].key))
-  var wanted = budget.replacements(@summaries, @likely_pairs, tried, withdrawn).keys()
-  if max_details is some(limit) { wanted.truncate(max(limit - asked.size, 0)) }
-  wanted.map(ad => @ads[ad].key)
+  wanted = budget.replacements(@summaries, @likely_pairs, tried, withdrawn).map(ad => @ads[ad].key)
+  limit = max_details else return wanted
+  known.affordable(wanted, limit - known.cost(chosen))
 }
 
 // Returns how many likely duplicates had no description to compare.
