@@ -7,6 +7,9 @@ pub data Known {
   descriptions: Map<Key, Text> = Map(),
 }
 
+// Returns those of these ads that have to be asked for.
+pub fn Known.unsettled(self, keys: [Key]) -> List<Key> { keys.filter(key => not @settled.has(key)) }
+
 // Returns how much of --max-details it takes to read these ads.
 pub fn Known.cost(self, keys: [Key]) -> Size { keys.count(key => not @settled.has(key)) }
 

@@ -7,29 +7,39 @@ import io
 import system
 import time
 import ./ads { Key }
+import ./journal { Problem }
 import ./json_report
+import ./known { Known }
 import ./matching { Threshold }
 import ./report { Report }
 import ./service { Rate, Service }
 import ./sources { Sources, Unavailable }
+import ./store { Store }
 import ./summaries { Gap }
 import ./survey { Survey }
 import ./weeks { Period }
 
 // Counts the real vacancies behind the ads on two job boards. BOARD_URL, BOARD_TOKEN, PARTNER_URL
 // and PARTNER_TOKEN say how to reach them.
-data Options is cli.Cli {
+data Options {
   from: time.Date,  // a day in the first week to count
   to: time.Date,  // a day in the last week to count
   gap: Gap = 30,  // the most days from an ad's last day to its repost
   similarity: Threshold = matching.default_threshold,  // the percentage of wording that must match
   rate: Rate = 60,  // the most detail requests in a minute, to each service
   max_details: Size?,  // the most ads to read in full
+  store: cli.File?,  // a folder that remembers ads from one run to the next
   json: Bool,  // print JSON in place of tables
 } where from <= to, "--from is after --to"
 
+Options is cli.Cli { store as "--store DIR" }
+
 // The ways that a run can fail. Each one holds the message for the user.
-type Failure = bad_setting(LogLine) | service_failed(LogLine) | output_lost(LogLine)
+type Failure =
+  | bad_setting(LogLine)
+  | service_failed(LogLine)
+  | output_lost(LogLine)
+  | store_failed(LogLine)
 
 // No detail request gets around --max-details.
 claim never uses Service.detail except [Sources.descriptions]
@@ -47,48 +57,80 @@ fn periods(options: Options) -> (Period, Period)? {
   (counted, Period { first: try counted.first.plus_days(-options.gap), last: counted.last })
 }
 
+// Returns the descriptions of these ads, and only asks for those that aren't settled.
+fn describe(services: Sources, edit store: Store, known: Known, keys: [Key]) -> Map<Key, Text> {
+  claim if succeeds {
+    Sources.descriptions returned _ and Sources.descriptions never failed
+  }
+
+  claim before Sources.descriptions(_, asked, _) { asked == known.unsettled(keys) }
+  claim Sources.description.calls.size <= known.cost(keys)
+
+  // It has what the services gave, or else what was saved, and nothing else.
+  claim if succeeds {
+    last Sources.descriptions returned given and every key: Key {
+      result.get(key)
+        == (given.get(key) else if keys.has(key) { known.descriptions.get(key) } else { none })
+    }
+  }
+
+  var descriptions = services.descriptions(known.unsettled(keys), edit store)
+  for key in keys {
+    if not descriptions.has(key) and known.descriptions.get(key) is some(text) {
+      descriptions[key] = text
+    }
+  }
+
+  descriptions
+}
+
 // Returns the descriptions of the wanted ads, and of those that replace withdrawn stock samples.
 fn read_in_full(
   services: Sources,
+  edit store: Store,
   listed: Survey,
+  known: Known,
   wanted: [Key],
   max_details: Size?,
 ) -> Map<Key, Text> {
-  claim if succeeds {
-    Sources.descriptions(keys: wanted) returned _ and Sources.descriptions never failed
-  }
-
-  claim before Sources.descriptions(_, keys) { keys == wanted or Survey.replacements returned keys }
-  claim if max_details is some(limit) and wanted.size <= limit {
+  claim if succeeds { describe(keys: wanted) returned _ and describe never failed }
+  claim before describe(_, _, _, keys) { keys == wanted or Survey.replacements returned keys }
+  claim if max_details is some(limit) and known.cost(wanted) <= limit {
     Sources.description.calls.size <= limit
   }
 
-  // It has what the services gave, and nothing else.
+  // It has the descriptions of the ads that were chosen, and nothing else.
   claim if succeeds {
-    every Sources.descriptions(_, _) returned given {
+    every describe(_, _, _, _) returned given {
       every key, _ in given { result.has(key) }
     }
   }
 
   claim if succeeds {
     every key, text in result {
-      any Sources.descriptions(_, _) returned given { given.get(key) == text }
+      any describe(_, _, _, _) returned given { given.get(key) == text }
     }
   }
 
-  var asked = copy wanted, descriptions = services.descriptions(wanted)
+  var chosen = copy wanted, descriptions = describe(services, edit store, known, wanted)
   loop {
-    invariant Sources.description.calls.size == asked.size
+    invariant Sources.description.calls.size <= known.cost(chosen)
 
-    more = listed.replacements(asked, descriptions, max_details)
+    more = listed.replacements(chosen, descriptions, max_details, known)
     if more.is_empty() { return descriptions }
 
-    for key, text in services.descriptions(more) { descriptions[key] = text }
-    asked.append(more)
+    for key, text in describe(services, edit store, known, more) { descriptions[key] = text }
+    chosen.append(more)
   }
 }
 
-fn investigate(services: Sources, counted: Period, searched: Period, options: Options) -> Report {
+fn investigate(
+  services: Sources,
+  edit store: Store,
+  counted: Period,
+  searched: Period,
+  options: Options,
+) -> Report {
   // There's no report unless both services gave their lists, and every description was asked for.
   claim if succeeds {
     Sources.list(period: searched) returned _
@@ -98,8 +140,8 @@ fn investigate(services: Sources, counted: Period, searched: Period, options: Op
 
   // Each step gets its option, and all that the step before it gave.
   claim before Survey.of(all, gap) { gap == options.gap and Sources.list returned all }
-  claim before Survey.ads_to_read(_, limit) { limit == options.max_details }
-  claim before read_in_full(_, _, keys, limit) {
+  claim before Survey.ads_to_read(_, limit, _) { limit == options.max_details }
+  claim before read_in_full(_, _, _, _, keys, limit) {
     limit == options.max_details and Survey.ads_to_read returned keys
   }
 
@@ -127,14 +169,16 @@ fn investigate(services: Sources, counted: Period, searched: Period, options: Op
   // No more ads are asked for than --max-details allows, replacements included.
   claim if options.max_details is some(limit) { Sources.description.calls.size <= limit }
 
-  listed = Survey.of(services.list(searched), options.gap)
-  wanted = listed.ads_to_read(options.max_details)
-  Log.line("vacancies: {listed.ads.size} listed, {wanted.size} to read in full")
+  up = services.list(searched)
+  known = store.remember(up)
+  listed = Survey.of(up, options.gap)
+  wanted = listed.ads_to_read(options.max_details, known)
+  Log.line("vacancies: {listed.ads.size} listed, {known.cost(wanted)} to read in full")
   for ad in listed.ads {
     if ad.warning() is some(warning) { Log.line("vacancies: {warning}") }
   }
 
-  descriptions = read_in_full(services, listed, wanted, options.max_details)
+  descriptions = read_in_full(services, edit store, listed, known, wanted, options.max_details)
   found = listed.vacancies(descriptions, options.similarity)
   unchecked = listed.count_unchecked(found, descriptions)
   Report(counted, found, listed.count_unread(descriptions), unchecked)
@@ -142,7 +186,7 @@ fn investigate(services: Sources, counted: Period, searched: Period, options: Op
 
 fn run(options: Options) {
   claim before io.write_stdout(_) { investigate returned _ }
-  claim before investigate(_, weeks_counted, days_searched, given) {
+  claim before investigate(_, _, weeks_counted, days_searched, given) {
     given == options and periods(options) == (weeks_counted, days_searched)
   }
 
@@ -150,8 +194,17 @@ fn run(options: Options) {
     else fail Failure.bad_setting("the weeks and the gap must be within the years 0 to 9999")
   services = Sources.from_env(options.rate) catch e { fail Failure.bad_setting("{e}") }
 
-  findings = investigate(services, counted, searched, options) catch Unavailable(e) {
-    fail Failure.service_failed("can't read the {e.source}: {e.cause}")
+  findings = {
+    var store = Store.open(options.store?.path())
+    investigate(services, edit store, counted, searched, options)
+  } catch failure {
+    match failure {
+      Unavailable(e) => fail Failure.service_failed("can't read the {e.source}: {e.cause}")
+      Problem(problem) => {
+        folder = options.store else panic("only a store has problems")
+        fail Failure.store_failed("can't use the store {folder}: {problem}")
+      }
+    }
   }
 
   output = if options.json { json_report.text(findings) } else { findings.text() }
@@ -166,6 +219,7 @@ fn main() -> u8 {
       :bad_setting(message) => io.report(2, "vacancies: {message}")
       :service_failed(message) => io.report(3, "vacancies: {message}")
       :output_lost(message) => io.report(4, "vacancies: {message}")
+      :store_failed(message) => io.report(5, "vacancies: {message}")
     }
   }
 

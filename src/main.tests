@@ -3,7 +3,8 @@ import json
 import random
 import server/scenarios {
   Behavior, CommandResult, FakeResponse, PeerRequest, Peers, checkpoint, peer_address, run_command,
-  set_peer, set_peer_behavior,
+  set_peer, set_peer_behavior, read_file, start_command, write_file, main_host, becomes_true, wait,
+  power_loss, set_disk_fault, count_writes_containing,
 }
 import ./ads { Ad, Key, Place, Source }
 import ./banksia {
@@ -40,13 +41,14 @@ const page_size = 2
 data Override { id: Text, field: Text, value: Text }
 
 // `seed` decides the order of the ads on the pages, and `reads` has each detail request. The first
-// `refusals` requests for each ad get a 503.
+// `refusals` requests for each ad get a 503, and all that come after `breaks_after` get a 500.
 shared type Services {
   ads: List<(Ad, Text)> = market(),
   overrides: List<Override> = [],
   withdrawn: List<Text> = [],  // the ads that are listed, but whose details give 404
   seed: u32 = 0,
   refusals: Int = 0,
+  breaks_after: Int? = none,
   reads: List<PeerRequest> = [],
 }
 
@@ -69,6 +71,10 @@ Services is Peers {
           return FakeResponse { status: 503 }
         }
 
+        if @breaks_after is some(count) and @reads.size > count {
+          return FakeResponse { status: 500 }
+        }
+
         if @withdrawn.has(id) { return FakeResponse { status: 404 } }
 
         (_, text) = own.first_where(((ad, _)) => ad.key.id == id) else panic("it was listed")
@@ -84,7 +90,8 @@ with Peers = Services {}
 
 fn listed_between(all: [(Ad, Text)], request: PeerRequest, first: Str, last: Str) -> List<Ad> {
   all.map(((ad, _)) => ad).filter(ad => {
-    "{ad.posted}" <= request.query[last] and "{ad.closes else ad.posted}" >= request.query[first]
+    "{ad.posted}" <= request.query[last]
+      and not (ad.closes is some(day) and "{day}" < request.query[first])
   })
 }
 
@@ -931,4 +938,193 @@ test "on any market, no ad is asked for twice or beyond the number, and the orde
   })
 
   expect results[0] == results[1]
+}
+
+// ## A store
+
+const in_november = "--from 2026-11-02 --to 2026-11-29"
+
+const bus_runs = """
+  Drive our twelve seat bus on morning and afternoon runs, taking clients to day centres and medical appointments.
+  You need a light rigid licence, a clean driving record and a current first aid certificate.
+  """
+
+// What a run printed, and the ids that it asked for, in one word.
+data Outcome { run: CommandResult, asked: Text }
+
+fn outcome_of(command: Str) -> Outcome {
+  Peers.reads.clear()
+  run = run_command(command)
+  Outcome { run, asked: ids_asked_for() }
+}
+
+fn without_store() -> Outcome { outcome_of("{in_november} --json") }
+
+fn with_store(options: Str = "", period: Str = in_november) -> Outcome {
+  outcome_of("{period} --json --store kept {options}")
+}
+
+fn Outcome.report(self) -> PrintedReport {
+  expect @run.exit_code == 0
+  json.decode<PrintedReport>(@run.stdout)
+}
+
+fn PrintedReport.new_counts(self) -> List<Int> { @weeks.map(week => week.new) }
+
+fn banksias_three() -> Services { Services { ads: nurses_ads() + [cooks_ad()] } }
+
+test "an ad whose answer is saved isn't asked for again" with Peers = banksias_three() {
+  with_services(() => {
+    plain = without_store()
+    report = plain.report()
+    expect main_host().edit_disk(disk => disk.files.is_empty())
+    expect report.groups() == "ab x" and report.new_counts() == [2, 0, 0, 0]
+    expect report.weeks.map(week => week.continuing) == [0, 2, 0, 1]
+
+    expect with_store() == plain and plain.asked == "abx"
+    run = CommandResult { ..plain.run, stderr: "vacancies: 3 listed, 0 to read in full\n" }
+    expect with_store() == Outcome { run, asked: "" }
+    expect with_store("--max-details 0") == Outcome { run, asked: "" }
+  })
+}
+
+test "repeated runs on a small budget get further each time" with Peers = banksias_three() {
+  freight = "Coastal Freight"
+  later = Ad { ..sample("d", "Driver", freight, 14), closes: samples.day(27) }
+  Peers.ads.extend([early("c", "Driver", [bus_runs], freight), (later, bus_runs)])
+  with_services(() => {
+    first = with_store("--max-details 3")
+    expect first.asked == "abx" and first.report().new_counts() == [3, 0, 1, 0]
+    expect first.report().unread_likely_duplicates == 2
+
+    second = with_store("--max-details 3")
+    expect second.asked == "cd" and second.report().new_counts() == [3, 0, 0, 0]
+    expect second.report().unread_likely_duplicates == 0
+  })
+}
+
+test "a changed ad is asked for again, and keeps its description if it's withdrawn"
+    with Peers = banksias_three() {
+  with_services(() => {
+    _ = with_store()
+    is_withdrawn = each(false, true)
+    Peers.ads[1].0.closes = samples.day(41)
+    Peers.ads[1].1 = "{about}\n{bus_runs}"
+    if is_withdrawn { Peers.withdrawn.push("b") }
+
+    second = with_store()
+    report = second.report()
+    expect second.asked == "b" and report.unread_likely_duplicates == 0
+    expect report.groups() == if is_withdrawn { "ab x" } else { "a b x" }
+    expect report.new_counts() == [2, 0, 0, Int(not is_withdrawn)]
+
+    third = with_store()
+    expect third.asked == "" and third.run.stdout == second.run.stdout
+  })
+}
+
+test "a run that a service fails keeps the answers that it got" with Peers = banksias_three() {
+  with_services(() => {
+    Peers.breaks_after = 2
+    expect with_store().run.exit_code == 3
+    third = copy Peers.reads[2].route[2]
+
+    Peers.breaks_after = none
+    next = with_store()
+    expect next.asked == third and next.run.stdout == without_store().run.stdout
+  })
+}
+
+fn expect_store_is_refused(reason: Str) {
+  since = checkpoint()
+  stderr = "vacancies: can't use the store kept: {reason}\n"
+  expect with_store().run == CommandResult { exit_code: 5, stderr }
+  expect since.outgoing_calls("GET").is_empty()
+}
+
+test "a plain file can't be a store" {
+  with_services(() => {
+    write_file("kept", "notes")
+    expect_store_is_refused(`"kept": it isn't a folder`)
+    expect read_file("kept") == "notes"
+  })
+}
+
+test "a damaged store is refused, and left as it is" with Peers = banksias_three() {
+  with_services(() => {
+    _ = with_store()
+    names = main_host().edit_disk(disk => disk.files.keys())
+    for name in names { write_file(name, "junk\n") }
+
+    expect_store_is_refused("it's damaged")
+    expect main_host().edit_disk(disk => disk.files.keys()) == names
+    expect names.all(name => read_file(name) == "junk\n")
+  })
+}
+
+test "a store that's in use is refused, until that run is killed" with Peers = banksias_three() {
+  with_services(() => {
+    other = start_command("{in_november} --store kept --rate 1")
+    expect becomes_true(10s, () => Peers.reads.size == 1)
+    expect_store_is_refused("another run is using it")
+
+    other.signal(:kill)
+    expect other.wait_for_exit(1s) == 137
+    expect with_store().report().groups() == "ab x"
+  })
+}
+
+// Pairs of likely duplicates, each from an advertiser of its own, with the second on the partner.
+fn many_pairs(count: Size) -> Services {
+  Services {
+    ads: List.filled_by(2 * count, at => {
+      ad = sample("{at}", "Job{at / 2}", "Employer{at / 2}")
+      (if at % 2 == 0 { ad } else { on_partner(ad) }, Text(baking))
+    }),
+  }
+}
+
+test "saving holds up neither service, and a kill loses at most 100 answers"
+    with Peers = many_pairs(90) {
+  set_time_limit(120s)
+  with_services(() => {
+    first = start_command("{in_november} --store kept --rate 40")
+    wait(90s)
+    expect Peers.reads.size == 2 * 2 * 40
+
+    first.signal(:kill)
+    expect first.wait_for_exit(1s) == 137
+    if each(false, true) { power_loss() }
+
+    expect with_store().report().vacancies.size == 90
+    expect Peers.reads.size <= 180 - 160 + 100
+  })
+}
+
+test "one service's answers are kept when the other fails" with Peers = many_pairs(3) {
+  (failing, path, left) = each(("partner", "/listings/3", "35"), ("board", "/ads/2", "24"))
+  with_services(() => {
+    set_peer_behavior(failing, Behavior { path, response: :status(500) })
+    expect with_store().run.exit_code == 3
+
+    set_peer_behavior(failing, Behavior { path })
+    expect with_store().asked == left
+  })
+}
+
+test "there's no report if the store can't be written" with Peers = banksias_three() {
+  with_services(() => {
+    _ = with_store("--max-details 0")
+    set_disk_fault(each(:full, :error))
+    Peers.breaks_after = each<Int?>(none, 2)
+    run = with_store().run
+    expect run.exit_code == 5 and run.stdout == "" and run.stderr.contains("the store kept: ")
+  })
+}
+
+test "no token is saved" {
+  with_services(() => {
+    _ = with_store()
+    expect count_writes_containing("sourdough") > 0 and count_writes_containing("placeholder") == 0
+  })
 }

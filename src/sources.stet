@@ -5,6 +5,7 @@ import ./ads { Ad, Key, Source }
 import ./board { Board }
 import ./partner { Partner }
 import ./service { Rate }
+import ./store { Store }
 import ./weeks { Period }
 
 pub type Sources { board: Board, partner: Partner }
@@ -26,32 +27,67 @@ pub fn Sources.list(self, period: Period) -> List<Ad> {
   ours + theirs
 }
 
-// Returns the descriptions of these ads, apart from any that have been withdrawn.
-pub fn Sources.descriptions(self, keys: [Key]) -> Map<Key, Text> {
+// Both services' answers gather here, so that they outlast a failure of either.
+shared port Inbox = Answers { add, take_all }
+
+type Answers { items: List<(Key, Text?)> = [] }
+
+fn Answers.add(edit self, take key: Key, take description: Text?) {
+  @items.push((key, description))
+}
+
+fn Answers.take_all(edit self) -> List<(Key, Text?)> { replace(edit @items, []) }
+
+// Returns the descriptions of these ads, apart from any that have been withdrawn. The answers are
+// saved a batch at a time, even if a service fails.
+pub fn Sources.descriptions(self, keys: [Key], edit store: Store) -> Map<Key, Text> {
   claim if succeeds { Sources.description never failed }
   claim before Sources.description(_, key) { keys.has(key) }
   claim Sources.description.calls.size <= keys.size
   claim if succeeds { Sources.description.calls.size == keys.size }
 
-  (ours, theirs) =
-    tasks.all(() => @descriptions_from(:board, keys), () => @descriptions_from(:partner, keys))
-  Map.of_pairs(ours + theirs)
+  var found = Map<Key, Text>()
+  for batch in taking_turns(keys).chunks(store.batch_size()) {
+    with Inbox = Answers {} {
+      _ = tasks.all(() => @ask(:board, batch), () => @ask(:partner, batch)) catch e {
+        store.save_answers(Inbox.take_all())
+        fail e
+      }
+
+      answers = Inbox.take_all()
+      store.save_answers(answers)
+      for (key, description) in take answers {
+        if take description is some(text) { found[key] = text }
+      }
+    }
+  }
+
+  found
 }
 
-fn Sources.descriptions_from(self, source: Source, keys: [Key]) -> List<(Key, Text)> {
+// Alternates between the services' ads, so that each batch uses both of their rates.
+fn taking_turns(keys: [Key]) -> List<Key> {
+  claim result.size == keys.size and every key in result { keys.has(key) }
+
+  var counts = Map<Source, Int>(), turns = List<(Int, Key)>()
+  for key in keys {
+    counts.increment(key.source)
+    turns.push((counts[key.source], key))
+  }
+
+  turns.sorted_by(turn => turn.0).map(turn => turn.1)
+}
+
+fn Sources.ask(self, source: Source, keys: [Key]) {
   claim Sources.description.calls.size <= keys.count(key => key.source == source)
   claim if succeeds {
     Sources.description never failed
       and Sources.description.calls.size == keys.count(key => key.source == source)
   }
 
-  var found = List<(Key, Text)>()
   for key in keys.filter(each => each.source == source) {
-    description = @description(key) catch cause { fail Unavailable { source, cause } }
-    if description is some(text) { found.push((key, text)) }
+    Inbox.add(key, @description(key) catch cause { fail Unavailable { source, cause } })
   }
-
-  found
 }
 
 fn Sources.description(self, key: Key) -> Text? {

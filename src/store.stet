@@ -1,0 +1,60 @@
+// Remembers ads and answers from one run to the next. Descriptions are most of a store, so only
+// those of this run's ads are held in memory.
+import bytes
+import system
+import ./ads { Ad, Key }
+import ./catalog { Catalog, Entry }
+import ./journal { Journal, Problem }
+import ./known { Known }
+
+// With no journal, it remembers nothing.
+pub type Store { journal: Journal? = none, catalog: Catalog = Catalog() }
+
+// Reads all of the store, so that any damage is found before it's used.
+pub fn Store.open(folder: Path?) -> Store {
+  opened = Journal.open(folder else return Store {})
+  var saved = Catalog()
+  opened.each_record(record => saved.apply(entry_in(record)))
+  Store { journal: opened, catalog: saved }
+}
+
+fn entry_in(record: [u8]) -> Entry { bytes.try_decode<Entry>(record) else fail Problem.damaged }
+
+// Saves the ads that this run has listed, and returns what's known about them.
+pub fn Store.remember(edit self, listed: [Ad]) -> Known {
+  if @journal is none { return Known {} }
+
+  @save(ads.distinct(listed).filter_map(ad => @catalog.news_of(ad)))
+  keys = Set.of(listed.map(ad => ad.key))
+  Known { settled: keys.filter(key => @catalog.has_answer(key)), descriptions: @descriptions(keys) }
+}
+
+// Returns the last description that was saved for each of these ads. A withdrawal leaves it alone.
+fn Store.descriptions(self, keys: Set<Key>) -> Map<Key, Text> {
+  var found = Map<Key, Text>()
+  saved = @journal else return found
+  saved.each_record(record => {
+    if entry_in(record) is :answered(key, some(text)) and keys.has(key) { found[key] = text }
+  })
+
+  found
+}
+
+// Returns how many answers a run may get before it saves them. One that's killed may lose 100.
+pub fn Store.batch_size(self) -> Size {
+  if @journal is none { system.no_limit } else { 50 }
+}
+
+// An answer has no description if the ad was withdrawn.
+pub fn Store.save_answers(edit self, answers: [(Key, Text?)]) {
+  if @journal is not none {
+    @save(answers.map(((key, text)) => Entry.answered(key, text)))
+  }
+}
+
+fn Store.save(edit self, entries: [Entry]) {
+  edit saved = @journal else panic("there's a store")
+  for entry in entries { saved.add(bytes.encode(entry)) }
+  saved.commit()
+  for entry in entries { @catalog.apply(entry) }
+}
