@@ -13,12 +13,13 @@ const max_samples_tried = 6
 // Returns the positions of the ads to read: the likely duplicates, and the samples that show their
 // advertisers' stock. If there's a limit, a pair is taken with its samples or not at all, so that a
 // short budget can't leave stock in two ads that are then compared. The `free` ads need no
-// request, so they don't count toward the limit.
+// request, so they don't count toward the limit. The `lost` ones can't serve as samples.
 pub fn choose(
   ads: [Summary],
   likely_pairs: [Pair],
   max_details: Size?,
   free: Set<Size> = Set(),
+  lost: Set<Size> = Set(),
 ) -> Set<Size> {
   claim if max_details is some(limit) { result.keys().count(ad => not free.has(ad)) <= limit }
 
@@ -27,7 +28,7 @@ pub fn choose(
     every pair in likely_pairs { result.has(pair.first) and result.has(pair.second) }
   }
 
-  samples = stock_samples(ads, likely.ads_in(likely_pairs))
+  samples = stock_samples(ads, likely.ads_in(likely_pairs), lost)
   var chosen = Set<Size>(), spent = 0
   by_priority = likely_pairs.sorted_by(pair => priority(ads, pair))
   for at, pair in by_priority {
@@ -64,12 +65,13 @@ pub fn replacements(
   likely_pairs: [Pair],
   asked: Set<Size>,
   withdrawn: Set<Size>,
+  lost: Set<Size> = Set(),
 ) -> Set<Size> {
   var wanted = Set<Size>()
   if withdrawn.is_empty() { return wanted }
 
   affected = Set.of(withdrawn.map(ad => ads[ad].advertiser))
-  candidates = candidates_by_advertiser(ads, likely.ads_in(likely_pairs))
+  candidates = candidates_by_advertiser(ads, likely.ads_in(likely_pairs), lost)
   chosen =
     likely.ads_in(likely_pairs.filter(pair => asked.has(pair.first) and asked.has(pair.second)))
   for ad in asked {
@@ -110,8 +112,8 @@ fn next_samples(
 }
 
 // For each likely duplicate, returns some of its advertiser's ads that seem to be for other jobs.
-fn stock_samples(ads: [Summary], likely_ads: Set<Size>) -> Map<Size, List<Size>> {
-  candidates = candidates_by_advertiser(ads, likely_ads)
+fn stock_samples(ads: [Summary], likely_ads: Set<Size>, lost: Set<Size>) -> Map<Size, List<Size>> {
+  candidates = candidates_by_advertiser(ads, likely_ads, lost)
   Map.of(
     likely_ads.keys(),
     ad => (ad, samples_for(ads[ad].title, candidates[ads[ad].advertiser], ads)),
@@ -119,10 +121,16 @@ fn stock_samples(ads: [Summary], likely_ads: Set<Size>) -> Map<Size, List<Size>>
 }
 
 // Other likely duplicates come first, because they may be read anyway, and then the latest ads.
-fn candidates_by_advertiser(ads: [Summary], likely_ads: Set<Size>) -> Map<Text, List<Size>> {
+fn candidates_by_advertiser(
+  ads: [Summary],
+  likely_ads: Set<Size>,
+  lost: Set<Size>,
+) -> Map<Text, List<Size>> {
   var positions = List<Size>.filled_by(ads.size, ad => ad)
   positions.sort_by(ad => (not likely_ads.has(ad), -ads[ad].posted.day_number()))
-  positions.group_by(ad => ads[ad].advertiser)
+  var candidates = positions.group_by(ad => ads[ad].advertiser)
+  for _, edit own in candidates { own.retain(ad => not lost.has(ad)) }
+  candidates
 }
 
 // Returns the samples that are `kept`, and enough of the candidates to make up their number.

@@ -1,31 +1,58 @@
 // The ads that runs have listed, and which of them have an answer that's still good.
 import bytes { Bytes }
+import time
 import ./ads { Ad, Key }
+import ./weeks { Period }
+
+// The latest version of an ad, and the latest Sunday that was counted by any run that listed it.
+pub data Listing { ad: Ad, last_sunday: time.Date }
 
 // One thing that a run learned. An answer is about the latest version of its ad before it, and has
 // no description if the ad was withdrawn.
-pub type Entry = listed(Ad) | answered(Key, Text?)
+pub type Entry = listed(Listing) | answered(Key, Text?)
 
 pub Entry is Bytes { is_saved = true }
 
 // `answered` has the ads that haven't changed since their last answer.
-pub type Catalog { listings: Map<Key, Ad> = Map(), answered: Set<Key> = Set() }
+pub type Catalog { listings: Map<Key, Listing> = Map(), answered: Set<Key> = Set() }
 
 pub fn Catalog.new() -> Catalog { Catalog {} }
 
 pub fn Catalog.apply(edit self, entry: Entry) {
   match entry {
     :answered(key, _) => _ = @answered.add(key)
-    :listed(ad) => {
-      if @listings.get(ad.key) != ad { @answered.swap_remove(ad.key) }
-      @listings[ad.key] = ad
+    :listed(listing) => {
+      key = listing.ad.key
+      if @listings.get(key)?.ad != listing.ad { @answered.swap_remove(key) }
+      @listings[key] = listing
     }
   }
 }
 
 // Returns what there is to save about an ad that a run has listed, unless it's nothing new.
-pub fn Catalog.news_of(self, ad: Ad) -> Entry? {
-  if @listings.get(ad.key) == ad { none } else { :listed(ad) }
+pub fn Catalog.news_of(self, ad: Ad, searched: Period) -> Entry? {
+  var listing = Listing { ad, last_sunday: searched.last }
+  if @listings.get(ad.key) is some(saved) {
+    listing.last_sunday = max(listing.last_sunday, saved.last_sunday)
+    if listing == saved { return none }
+  }
+
+  :listed(listing)
 }
 
 pub fn Catalog.has_answer(self, key: Key) -> Bool { @answered.has(key) }
+
+// Returns the saved ads that aren't `listed` now, but are taken to have been up in the period.
+pub fn Catalog.delisted(self, listed: Set<Key>, searched: Period) -> List<Ad> {
+  @listings.filter_map((_, saved) => {
+    if listed.has(saved.ad.key) { none } else { saved.delisted(searched) }
+  })
+}
+
+fn Listing.delisted(self, searched: Period) -> Ad? {
+  // Only a service that lists ads from after the period can put the Sunday before the posting.
+  closes = max(min(@ad.closes else @last_sunday, @last_sunday), @ad.posted)
+  if @ad.posted > searched.last or closes < searched.first { return none }
+
+  Ad { ..@ad, closes, is_delisted: true }
+}

@@ -1,11 +1,15 @@
 // What earlier runs have saved about this run's ads. With no store, that's nothing.
-import ./ads { Key }
+import ./ads { Ad, Key }
 
 pub data Known {
+  delisted: List<Ad> = [],
   settled: Set<Key> = Set(),  // the ads that aren't to be asked for
   // the last that was saved, even if the ad has changed since
   descriptions: Map<Key, Text> = Map(),
 }
+
+// True if the ad can't be asked for, and no description of it was saved.
+pub fn Known.is_lost(self, ad: Ad) -> Bool { ad.is_delisted and not @descriptions.has(ad.key) }
 
 // Returns those of these ads that have to be asked for.
 pub fn Known.unsettled(self, keys: [Key]) -> List<Key> { keys.filter(key => not @settled.has(key)) }

@@ -139,7 +139,13 @@ fn investigate(
   }
 
   // Each step gets its option, and all that the step before it gave.
-  claim before Survey.of(all, gap) { gap == options.gap and Sources.list returned all }
+  claim before Survey.of(all, gap) {
+    gap == options.gap
+      and last Sources.list returned given
+      and last Store.remember returned saved
+      and all == given + saved.delisted
+  }
+
   claim before Survey.ads_to_read(_, limit, _) { limit == options.max_details }
   claim before read_in_full(_, _, _, _, keys, limit) {
     limit == options.max_details and Survey.ads_to_read returned keys
@@ -170,10 +176,11 @@ fn investigate(
   claim if options.max_details is some(limit) { Sources.description.calls.size <= limit }
 
   up = services.list(searched)
-  known = store.remember(up)
-  listed = Survey.of(up, options.gap)
+  known = store.remember(up, searched)
+  listed = Survey.of(up + known.delisted, options.gap)
   wanted = listed.ads_to_read(options.max_details, known)
-  Log.line("vacancies: {listed.ads.size} listed, {known.cost(wanted)} to read in full")
+  still_listed = listed.ads.count(ad => not ad.is_delisted)
+  Log.line("vacancies: {still_listed} listed, {known.cost(wanted)} to read in full")
   for ad in listed.ads {
     if ad.warning() is some(warning) { Log.line("vacancies: {warning}") }
   }

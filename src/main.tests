@@ -357,7 +357,7 @@ data PrintedReport is json.Json {
 
 data PrintedWeek { new: Int, continuing: Int, ads: Int }
 data PrintedVacancy { ads: List<PrintedAd> }
-data PrintedAd { id: Text, closes: Text? }
+data PrintedAd { id: Text, closes: Text?, delisted: Bool }
 
 // Each vacancy is its ads' ids in one word.
 fn PrintedReport.groups(self) -> Text {
@@ -646,7 +646,7 @@ test "odd pay, a null teaser and a closing date that's too early don't stop a ru
   with Peers = Services { ads, overrides } {
     (report, messages) = november()
     expect report.groups() == "ab x"
-    expect report.vacancies[1].ads == [PrintedAd { id: "x", closes: "2026-11-09" }]
+    expect report.vacancies[1].ads == [PrintedAd { id: "x", closes: "2026-11-09", delisted: false }]
     expect report.weeks.map(week => (week.new, week.continuing, week.ads))
       == [(1, 0, 1), (1, 1, 2), (0, 0, 0), (0, 1, 1)]
     expect messages == ["vacancies: board/b: {odd_pay}", "vacancies: board/x: {early_closing}"]
@@ -1127,4 +1127,82 @@ test "no token is saved" {
     _ = with_store()
     expect count_writes_containing("sourdough") > 0 and count_writes_containing("placeholder") == 0
   })
+}
+
+// ## Delisted ads
+
+const first_week = "--from 2026-11-02 --to 2026-11-08"
+
+fn PrintedReport.delisted(self) -> List<PrintedAd> {
+  @vacancies.flat_map(vacancy => vacancy.ads.filter(ad => ad.delisted))
+}
+
+fn before_the_repost() -> Services { Services { ads: [nurses_ads()[0], cooks_ad()] } }
+
+fn take_down_and_repost() {
+  Peers.ads[0] = nurses_ads()[1]
+  Peers.withdrawn = ["a"]
+}
+
+test "a repost continues its vacancy though the original is delisted"
+    with Peers = banksias_three() {
+  with_services(() => {
+    _ = with_store()
+    _ = Peers.ads.remove(0)
+    next = with_store()
+    expect next.asked == "" and next.report().groups() == "ab x"
+    expect next.report().delisted() == [PrintedAd { id: "a", closes: "2026-11-15", delisted: true }]
+    expect next.run.stderr == "vacancies: 2 listed, 0 to read in full\n"
+  })
+}
+
+test "a delisted ad that was never read is treated as withdrawn" with Peers = before_the_repost() {
+  with_services(() => {
+    expect with_store(period: first_week).asked == ""
+    take_down_and_repost()
+
+    next = with_store(each("", "--max-details 2"))
+    report = next.report()
+    expect next.asked == "bx" and report.groups() == "a b x" and report.new_counts() == [2, 0, 0, 1]
+    expect report.delisted() == [PrintedAd { id: "a", closes: "2026-11-08", delisted: true }]
+    expect report.unread_likely_duplicates == 1
+  })
+}
+
+test "a delisted ad has its last description, though it changed after that"
+    with Peers = banksias_three() {
+  with_services(() => {
+    _ = with_store()
+    Peers.ads[0].0.closes = samples.day(14)
+    expect with_store("--max-details 0").report().groups() == "a b x"
+
+    _ = Peers.ads.remove(0)
+    expect with_store("--max-details 0").report().groups() == "ab x"
+  })
+}
+
+test "a delisted ad shows stock if its description was saved" {
+  with Peers = Services { ads: carers_ads() + [cooks_ad()] } {
+    with_services(() => {
+      _ = with_store()
+      _ = Peers.ads.pop()
+      expect with_store("--max-details 0").report().groups() == "a b x"
+    })
+  }
+}
+
+test "delisted ads with no description aren't among the six samples" {
+  gone = OtherJob { shares_a_word: false, is_withdrawn: true, is_on_partner: false }
+  still_listed = each(0, 2)
+  with Peers = services_with(
+    List.filled(still_listed + 7, gone) + [OtherJob { ..gone, is_withdrawn: false }]
+  ) {
+    with_services(() => {
+      _ = with_store("--max-details 0")
+      Peers.ads.remove_range(2 + still_listed, 9 + still_listed)
+      next = with_store()
+      expect next.asked == if still_listed == 0 { "7ab" } else { "019ab" }
+      expect next.report().vacancies.all(vacancy => vacancy.ads.size == 1)
+    })
+  }
 }

@@ -6,6 +6,7 @@ import ./ads { Ad, Key }
 import ./catalog { Catalog, Entry }
 import ./journal { Journal, Problem }
 import ./known { Known }
+import ./weeks { Period }
 
 // With no journal, it remembers nothing.
 pub type Store { journal: Journal? = none, catalog: Catalog = Catalog() }
@@ -20,13 +21,16 @@ pub fn Store.open(folder: Path?) -> Store {
 
 fn entry_in(record: [u8]) -> Entry { bytes.try_decode<Entry>(record) else fail Problem.damaged }
 
-// Saves the ads that this run has listed, and returns what's known about them.
-pub fn Store.remember(edit self, listed: [Ad]) -> Known {
+// Saves the ads that this run has listed, and returns what's known of those and the delisted ones.
+pub fn Store.remember(edit self, listed: [Ad], searched: Period) -> Known {
   if @journal is none { return Known {} }
 
-  @save(ads.distinct(listed).filter_map(ad => @catalog.news_of(ad)))
+  @save(ads.distinct(listed).filter_map(ad => @catalog.news_of(ad, searched)))
   keys = Set.of(listed.map(ad => ad.key))
-  Known { settled: keys.filter(key => @catalog.has_answer(key)), descriptions: @descriptions(keys) }
+  delisted = @catalog.delisted(keys, searched)
+  gone = Set.of(delisted.map(ad => ad.key))
+  settled = keys.filter(key => @catalog.has_answer(key)).union(gone)
+  Known { delisted, settled, descriptions: @descriptions(keys.union(gone)) }
 }
 
 // Returns the last description that was saved for each of these ads. A withdrawal leaves it alone.

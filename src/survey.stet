@@ -64,7 +64,8 @@ pub fn Survey.ads_to_read(self, max_details: Size?, known: Known = Known {}) -> 
   }
 
   free = @positions_where(ad => known.settled.has(ad.key))
-  budget.choose(@summaries, @likely_pairs, max_details, free).keys().map(ad => @ads[ad].key)
+  lost = @positions_where(ad => known.is_lost(ad))
+  budget.choose(@summaries, @likely_pairs, max_details, free, lost).keys().map(ad => @ads[ad].key)
 }
 
 // Returns the ads to read next, in place of stock samples that were chosen but withdrawn.
@@ -82,7 +83,9 @@ pub fn Survey.replacements(
 
   tried = Set.of(chosen.map(key => positions[key]))
   withdrawn = tried.filter(ad => not descriptions.has(@ads[ad].key))
-  wanted = budget.replacements(@summaries, @likely_pairs, tried, withdrawn).map(ad => @ads[ad].key)
+  lost = @positions_where(ad => known.is_lost(ad))
+  wanted =
+    budget.replacements(@summaries, @likely_pairs, tried, withdrawn, lost).map(ad => @ads[ad].key)
   limit = max_details else return wanted
   known.affordable(wanted, limit - known.cost(chosen))
 }
