@@ -49,7 +49,7 @@ pub fn Ad.warning(self) -> LogLine? {
   "{@key.source}/{@key.id}: {oddities}"
 }
 
-fn Key.order(self) -> (Int, Str) { (Int(@source), @id) }
+pub fn Key.order(self) -> (Int, Str) { (Int(@source), @id) }
 
 // Has every field in it, so that two ads only tie if they're the same.
 data Order is Ordered {

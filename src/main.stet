@@ -29,8 +29,11 @@ data Options {
   rate: Rate = 60,  // the most detail requests in a minute, to each service
   max_details: Size?,  // the most ads to read in full
   store: cli.File?,  // a folder that remembers ads from one run to the next
+  read_ahead: Bool,  // spend what's left of --max-details on other ads, for later runs
   json: Bool,  // print JSON in place of tables
-} where from <= to, "--from is after --to"
+}
+  where from <= to, "--from is after --to",
+    store is not none or not read_ahead, "--read-ahead needs --store"
 
 Options is cli.Cli { store as "--store DIR" }
 
@@ -84,7 +87,7 @@ fn describe(services: Sources, edit store: Store, known: Known, keys: [Key]) -> 
   descriptions
 }
 
-// Returns the descriptions of the wanted ads, and of those that replace withdrawn stock samples.
+// Returns the wanted ads and those that replace withdrawn stock samples, and their descriptions.
 fn read_in_full(
   services: Sources,
   edit store: Store,
@@ -92,22 +95,24 @@ fn read_in_full(
   known: Known,
   wanted: [Key],
   max_details: Size?,
-) -> Map<Key, Text> {
+) -> (List<Key>, Map<Key, Text>) {
   claim if succeeds { describe(keys: wanted) returned _ and describe never failed }
   claim before describe(_, _, _, keys) { keys == wanted or Survey.replacements returned keys }
   claim if max_details is some(limit) and known.cost(wanted) <= limit {
     Sources.description.calls.size <= limit
   }
 
+  claim if succeeds { Sources.description.calls.size <= known.cost(result.0) }
+
   // It has the descriptions of the ads that were chosen, and nothing else.
   claim if succeeds {
     every describe(_, _, _, _) returned given {
-      every key, _ in given { result.has(key) }
+      every key, _ in given { result.1.has(key) }
     }
   }
 
   claim if succeeds {
-    every key, text in result {
+    every key, text in result.1 {
       any describe(_, _, _, _) returned given { given.get(key) == text }
     }
   }
@@ -117,7 +122,7 @@ fn read_in_full(
     invariant Sources.description.calls.size <= known.cost(chosen)
 
     more = listed.replacements(chosen, descriptions, max_details, known)
-    if more.is_empty() { return descriptions }
+    if more.is_empty() { return (chosen, descriptions) }
 
     for key, text in describe(services, edit store, known, more) { descriptions[key] = text }
     chosen.append(more)
@@ -154,15 +159,17 @@ fn investigate(
   claim before Survey.vacancies(_, texts, min_similarity) {
     min_similarity == options.similarity
       and last read_in_full returned given
-      and identical(given, texts)
+      and identical(given.1, texts)
   }
 
   claim before Survey.count_unread(_, texts) {
-    last read_in_full returned given and identical(given, texts)
+    last read_in_full returned given and identical(given.1, texts)
   }
 
   claim before Survey.count_unchecked(_, found, texts) {
-    Survey.vacancies returned found and last read_in_full returned given and identical(given, texts)
+    Survey.vacancies returned found
+      and last read_in_full returned given
+      and identical(given.1, texts)
   }
 
   claim before Report.new(period, found, unread, unchecked) {
@@ -172,7 +179,7 @@ fn investigate(
       and Survey.count_unchecked returned unchecked
   }
 
-  // No more ads are asked for than --max-details allows, replacements included.
+  // No more ads are asked for than --max-details allows, replacements and reading ahead included.
   claim if options.max_details is some(limit) { Sources.description.calls.size <= limit }
 
   up = services.list(searched)
@@ -185,7 +192,13 @@ fn investigate(
     if ad.warning() is some(warning) { Log.line("vacancies: {warning}") }
   }
 
-  descriptions = read_in_full(services, edit store, listed, known, wanted, options.max_details)
+  (chosen, descriptions) =
+    read_in_full(services, edit store, listed, known, wanted, options.max_details)
+  if options.read_ahead {
+    others = listed.ads_to_read_ahead(chosen, options.max_details, known)
+    _ = services.descriptions(others, edit store)
+  }
+
   found = listed.vacancies(descriptions, options.similarity)
   unchecked = listed.count_unchecked(found, descriptions)
   Report(counted, found, listed.count_unread(descriptions), unchecked)

@@ -302,6 +302,7 @@ test "wrong options and settings are refused before any call" {
     "--from 2026-11-04 --to 2026-11-04 --gap -1",
     "--from 2026-11-04 --to 2026-11-04 --similarity 0",
     "--from 2026-11-04 --to 2026-11-04 --rate 0",
+    "--from 2026-11-04 --to 2026-11-04 --read-ahead",
     "PARTNER_TOKEN= --from 2026-11-04 --to 2026-11-04",
   )
   with_services(() => {
@@ -1205,4 +1206,94 @@ test "delisted ads with no description aren't among the six samples" {
       expect next.report().vacancies.all(vacancy => vacancy.ads.size == 1)
     })
   }
+}
+
+// ## Reading ahead
+
+test "an original that was read ahead is continued by its repost" with Peers = before_the_repost() {
+  with_services(() => {
+    if each(false, true) { Peers.ads[0].0.closes = none }
+    expect with_store("--read-ahead", first_week).asked == "ax"
+    take_down_and_repost()
+
+    next = with_store()
+    report = next.report()
+    expect next.asked == "b" and report.groups() == "ab x"
+    expect report.delisted() == [PrintedAd { id: "a", closes: "2026-11-08", delisted: true }]
+    expect report.weeks.map(week => (week.new, week.continuing, week.ads))
+      == [(2, 0, 2), (0, 1, 1), (0, 0, 0), (0, 1, 1)]
+    expect next.run.stderr == "vacancies: 2 listed, 1 to read in full\n"
+    expect without_store().report().new_counts() == [1, 0, 0, 1]
+  })
+}
+
+test "a delisted ad is left out of later weeks, and is ordinary if it's listed again"
+    with Peers = before_the_repost() {
+  with_services(() => {
+    _ = with_store("--read-ahead", first_week)
+    take_down_and_repost()
+    _ = with_store()
+    expect with_store(period: "--from 2026-12-14 --to 2026-12-20").report().groups() == "b x"
+
+    Peers.ads.push(nurses_ads()[0])
+    Peers.withdrawn = []
+    again = with_store()
+    expect again.asked == "" and again.run.stdout == without_store().run.stdout
+    expect again.report().vacancies[0].ads[0]
+      == PrintedAd { id: "a", closes: "2026-11-15", delisted: false }
+  })
+}
+
+test "reading ahead takes the latest first, then the board's, then by id" {
+  posts = [("1", 0), ("9", 1), ("10", 1), ("0", 1), ("z", 2)].map(((id, posted)) => {
+    ad = sample(id, "Job{id}", "Hunt", posted)
+    (if id is "0" | "z" { on_partner(ad) } else { ad }, Text(baking))
+  })
+
+  with Peers = Services { ads: nurses_ads() + posts, withdrawn: ["9"] } {
+    with_services(() => {
+      asked =
+        [3, 1, 0, 1, 1, 9, 9].map(limit => with_store("--read-ahead --max-details {limit}").asked)
+      expect asked == ["abz", "10", "", "9", "0", "1", ""]
+    })
+  }
+}
+
+test "replacements come before reading ahead, and saved withdrawals cost nothing"
+    with Peers = with_withdrawn_samples() {
+  Peers.ads.push(late("n", "Vet", [help], "Paws"))
+  with_services(() => {
+    expect with_store("--read-ahead --max-details 4").asked == "abyz"
+    expect with_store("--read-ahead --max-details 1").asked == "x"
+    expect with_store("--max-details 0").report().groups() == "a b n x y z"
+  })
+}
+
+test "what's read ahead doesn't affect the report, nor a later one that doesn't choose it" {
+  // The last two show that the agencies' ads only share Banksia's stock, but nothing is like them.
+  ads = [
+    early("a", "Cleaner", [about], "Hunt"),
+    late("b", "Cleaner", [about], "Medistaff"),
+    cooks_ad(),
+    drivers_ad(),
+  ]
+  with Peers = Services { ads } {
+    with_services(() => {
+      plain = without_store()
+      expect plain.asked == "ab" and plain.report().groups() == "ab x z"
+      expect with_store("--read-ahead") == Outcome { run: plain.run, asked: "abxz" }
+      expect with_store().run.stdout == plain.run.stdout
+    })
+  }
+}
+
+test "a service that fails during reading ahead stops the run" with Peers = before_the_repost() {
+  with_services(() => {
+    Peers.breaks_after = 1
+    run = with_store("--read-ahead").run
+    expect run.exit_code == 3 and run.stdout == ""
+
+    Peers.breaks_after = none
+    expect with_store("--read-ahead").asked == "x"
+  })
 }
