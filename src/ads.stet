@@ -21,9 +21,9 @@ pub data Ad {
   teaser: Text,
   place: Place,
   pay: Pay?,
-  has_odd_pay: Bool = false,      // its pay made no sense, and is taken as none
-  has_odd_closing: Bool = false,  // it closed before it was posted, and is taken to close that day
-  is_delisted: Bool = false,      // only an earlier run listed it
+  has_odd_pay: Bool = false,       // its pay made no sense, and is taken as none
+  odd_closing: time.Date? = none,  // a closing date that it gave, which is before it's posted
+  is_delisted: Bool = false,       // only an earlier run listed it
 } where posted <= (closes else posted)
 
 // Returns the day that an ad is taken to close, given the one that its service states.
@@ -35,11 +35,11 @@ pub fn closing_day(posted: time.Date, stated: time.Date?) -> time.Date? {
 
 // Says what made no sense in the ad, if anything did.
 pub fn Ad.warning(self) -> LogLine? {
-  claim (result is not none) == (@has_odd_pay or @has_odd_closing)
+  claim (result is not none) == (@has_odd_pay or @odd_closing is not none)
 
   pay: LogLine = "its pay isn't any known range of dollars, and is taken as none"
   closing: LogLine = "its closing date is too early, and is taken as the day it's posted"
-  oddities: LogLine = match (@has_odd_pay, @has_odd_closing) {
+  oddities: LogLine = match (@has_odd_pay, @odd_closing is not none) {
     (false, false) => return none
     (true, false) => pay
     (false, true) => closing
@@ -59,7 +59,7 @@ data Order is Ordered {
   words: (Str, Str, Str),
   place: (Str, Str, Bool, Str),
   pay: (Bool, Int, Int),
-  oddities: (Bool, Bool),
+  oddities: (Bool, Bool, time.Date),
   is_delisted: Bool,
 }
 
@@ -71,7 +71,7 @@ fn Ad.order(self) -> Order {
     words: (@advertiser, @title, @teaser),
     place: (@place.state, @place.region, @place.suburb is none, @place.suburb else ""),
     pay: if @pay is some(pay) { (false, pay.low, pay.high) } else { (true, 0, 0) },
-    oddities: (@has_odd_pay, @has_odd_closing),
+    oddities: (@has_odd_pay, @odd_closing is not none, @odd_closing else @posted),
     is_delisted: @is_delisted,
   }
 }

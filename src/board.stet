@@ -42,7 +42,7 @@ fn Listing.ad(self) -> Ad {
     place: Place { state: @location.state, region: @location.region, suburb: @location.suburb },
     pay,
     has_odd_pay,
-    has_odd_closing: closes != @closes,
+    odd_closing: if closes == @closes { none } else { @closes },
   }
 }
 

@@ -243,7 +243,7 @@ test "pay may have fractions of a cent" {
 }
 
 test "an ad that closes before it's posted closes on the day it's posted" {
-  (stated, has_odd_closing) = each((`"2026-11-01"`, true), (`"2026-11-02"`, false))
+  (stated, odd_closing) = each((`"2026-11-01"`, some(day(-1))), (`"2026-11-02"`, none))
   expect only_ad(full_listing.replace("null", stated))
-    == Ad { ..only_ad(full_listing), closes: day(0), has_odd_closing }
+    == Ad { ..only_ad(full_listing), closes: day(0), odd_closing }
 }

@@ -4,8 +4,9 @@ import time
 import ./ads { Ad, Key }
 import ./weeks { Period }
 
-// The latest version of an ad, and the latest Sunday that was counted by any run that listed it.
-pub data Listing { ad: Ad, last_sunday: time.Date }
+// The latest version of an ad, and the latest days on which the search of any run that listed it
+// began and ended.
+pub data Listing { ad: Ad, last_start: time.Date, last_sunday: time.Date }
 
 // One thing that a run learned. An answer is about the latest version of its ad before it, and has
 // no description if the ad was withdrawn.
@@ -31,8 +32,9 @@ pub fn Catalog.apply(edit self, entry: Entry) {
 
 // Returns what there is to save about an ad that a run has listed, unless it's nothing new.
 pub fn Catalog.news_of(self, ad: Ad, searched: Period) -> Entry? {
-  var listing = Listing { ad, last_sunday: searched.last }
+  var listing = Listing { ad, last_start: searched.first, last_sunday: searched.last }
   if @listings.get(ad.key) is some(saved) {
+    listing.last_start = max(listing.last_start, saved.last_start)
     listing.last_sunday = max(listing.last_sunday, saved.last_sunday)
     if listing == saved { return none }
   }
@@ -53,6 +55,9 @@ fn Listing.delisted(self, searched: Period) -> Ad? {
   // Only a service that lists ads from after the period can put the Sunday before the posting.
   closes = max(min(@ad.closes else @last_sunday, @last_sunday), @ad.posted)
   if @ad.posted > searched.last or closes < searched.first { return none }
+
+  // Its service may go by a closing date that's too early, and then it's missing for that alone.
+  if @ad.odd_closing is some(stated) and @last_start <= stated < searched.first { return none }
 
   Ad { ..@ad, closes, is_delisted: true }
 }

@@ -60,3 +60,14 @@ test "an ad that was listed before it was posted closes on the day it's posted" 
   catalog.list(sample("a", posted: 9))
   expect catalog.closing_days(days(0, 13)) == [some(day(9))]
 }
+
+test "a closing date that's too early only hides an ad until it's been listed in spite of that" {
+  ad = Ad { ..sample("a", posted: 9), closes: day(9), odd_closing: day(2) }
+  var catalog = Catalog()
+  catalog.list(ad, days(2, 13))
+  expect [2, 3].map(first => catalog.closing_days(days(first, 13)).size) == [1, 0]
+
+  catalog.list(ad, days(3, 13))
+  catalog.list(ad, days(0, 13))
+  expect catalog.closing_days(days(7, 13)) == [some(day(9))]
+}

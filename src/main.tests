@@ -6,6 +6,7 @@ import server/scenarios {
   set_peer, set_peer_behavior, read_file, start_command, write_file, main_host, becomes_true, wait,
   power_loss, set_disk_fault, count_writes_containing,
 }
+import tasks
 import ./ads { Ad, Key, Place, Source }
 import ./banksia {
   about, cook, driver, first_closing, first_pitch, help, nurse, second_closing, second_pitch,
@@ -45,7 +46,8 @@ data Override { id: Text, field: Text, value: Text }
 shared type Services {
   ads: List<(Ad, Text)> = market(),
   overrides: List<Override> = [],
-  withdrawn: List<Text> = [],  // the ads that are listed, but whose details give 404
+  withdrawn: List<Text> = [],               // the ads that are listed, but whose details give 404
+  unlisted_after: Map<Text, Text> = Map(),  // the too early closing dates that the lists go by
   seed: u32 = 0,
   refusals: Int = 0,
   breaks_after: Int? = none,
@@ -59,6 +61,10 @@ Services is Peers {
     }
 
     var own = @ads.filter(((ad, _)) => ad.key.source.name == request.peer)
+    if (request.query.get("from") else request.query.get("since")) is some(first) {
+      own.retain(((ad, _)) => not (@unlisted_after.get(ad.key.id) is some(last) and last < first))
+    }
+
     var rng = random.new(@seed)
     rng.shuffle(edit own)
     match request.route {
@@ -1295,5 +1301,145 @@ test "a service that fails during reading ahead stops the run" with Peers = befo
 
     Peers.breaks_after = none
     expect with_store("--read-ahead").asked == "x"
+  })
+}
+
+// ## Whatever earlier runs did
+
+// Has the lists go by the ad's closing date, even if that's before it's posted.
+fn Services.state_closing(edit self, ad: Ad, day: Int) {
+  field = if ad.key.source == :board { "closes" } else { "expires" }
+  @overrides.push(Override { id: ad.key.id, field, value: json.encode(samples.day(day)) })
+  @unlisted_after[ad.key.id] = "{samples.day(day)}"
+}
+
+test "an ad isn't taken for delisted because its closing date is too early to be listed"
+    with Peers = banksias_three() {
+  cooks = sample("x", "Cook", "Banksia Care", 9)
+  Peers.ads[2].0 = cooks
+  Peers.state_closing(cooks, 2)
+  with_services(() => {
+    expect with_store().report().groups() == "ab x"
+
+    later = "--from 2026-11-09 --to 2026-11-29 --gap 0"
+    expect with_store(period: later).run.stdout == outcome_of("{later} --json").run.stdout
+  })
+}
+
+data Post { kind: Posting, days_up: i8?, is_on_partner: Bool }
+
+type Posts = List<Post> where it.size <= 8
+
+fn services_of(posts: [Post]) -> Services {
+  var services = Services { ads: [] }
+  duties: [Str] = [nurse, help, cook]
+  for at, post in posts {
+    (kind, posted) = (post.kind, post.kind.posted % 40)
+    var ad = sample("{at}", "Job{kind.title % 3}", "Employer{kind.advertiser % 2}", posted)
+    if post.is_on_partner { ad = on_partner(ad) }
+    ad.closes = post.days_up.map(days => samples.day(Int(posted) + max(Int(days) % 20, 0)))
+    if post.days_up is some(days) { services.state_closing(ad, Int(posted) + Int(days) % 20) }
+    if kind.is_withdrawn { services.withdrawn.push("{at}") }
+    services.ads.push((ad, "{about}\n{duties[(Int(kind.title) + at / 4) % 3]}"))
+  }
+
+  services
+}
+
+data Weeks { first: u8, more: u8, gap: u8 }
+
+fn Weeks.options(self) -> Text {
+  (first, more) = (Int(@first) % 6, Int(@more) % 4)
+  "--from {samples.day(7 * first)} --to {samples.day(7 * (first + more))} --gap {@gap % 31}"
+}
+
+type Ending = finished | service_fails(u8) | killed(u8)
+
+data EarlierRun { weeks: Weeks, limit: u8, reads_ahead: Bool, ending: Ending }
+
+type EarlierRuns = List<EarlierRun> where it.size <= 3
+
+// Makes the run, checks its rate and number, and returns the ads whose answers it has to keep.
+fn EarlierRun.make(self) -> List<Text> {
+  Peers.reads.clear()
+  Peers.breaks_after = if @ending is :service_fails(after) { some(Int(after) % 4) } else { none }
+  limit = @limit % 10
+  ahead = if @reads_ahead { "--read-ahead" } else { "" }
+  process = start_command("{@weeks.options()} --store kept --rate 2 --max-details {limit} {ahead}")
+  if @ending is :killed(seconds) and process.wait_for_exit(1s * seconds) is none {
+    process.signal(:kill)
+  }
+
+  exit_code = process.wait_for_exit(1h)
+  expect exit_code == 0
+    or (exit_code == 3 and @ending is :service_fails(_))
+    or (exit_code == 137 and @ending is :killed(_))
+
+  asked = Peers.reads.map(read => read.route[2])
+  expect Set.of(asked).size <= limit
+  for _, reads in Peers.reads.group_by(read => read.peer) {
+    for at in 2..reads.size { expect reads[at].at - reads[at - 2].at >= 1m }
+  }
+
+  answered = if exit_code == 137 { 0 } else { Peers.breaks_after else asked.size }
+  Peers.breaks_after = none
+  copy asked.first_items(answered)
+}
+
+test "while the ads don't change, earlier runs only change what's asked for" (
+  posts: Posts,
+  earlier: EarlierRuns,
+  weeks: Weeks,
+) {
+  set_time_limit(120s)
+  with Peers = services_of(posts) {
+    with_services(() => {
+      var kept = Set<Text>()
+      for run in earlier {
+        answered = run.make()
+        expect not Peers.reads.any(read => kept.has(read.route[2]))
+        kept.extend(answered)
+      }
+
+      stored = with_store(period: weeks.options())
+      expect not Peers.reads.any(read => kept.has(read.route[2]))
+
+      plain = outcome_of("{weeks.options()} --json")
+      expect stored.run.exit_code == 0 and stored.run.stdout == plain.run.stdout
+    })
+  }
+}
+
+test "after a kill, a power cut or a failing disk at any point, the next run just works"
+    with Peers = banksias_three() {
+  set_time_limit(120s)
+  with_services(() => {
+    if each(false, true) { _ = with_store("--read-ahead --max-details 1", first_week) }
+    plain = without_store().run.stdout
+    run = simulate(() => run_command("{in_november} --json --store kept"))
+    expect run.stdout
+      == if run.exit_code == 0 or (run.exit_code is 137 | 143 and run.stdout != "") {
+        plain
+      } else {
+        ""
+      }
+
+    next = with_store()
+    expect next.run.exit_code == 0 and next.run.stdout == plain
+    if run.exit_code == 0 { expect next.asked == "" }
+  })
+}
+
+test "of two runs that start together, each gives the report or finds the store in use"
+    with Peers = banksias_three() {
+  with_services(() => {
+    command = "{in_november} --json --store kept"
+    runs = simulate(only: [], () => tasks.map_index(2, _ => run_command(command)))
+    expect ids_asked_for() == "abx"
+
+    plain = without_store().run.stdout
+    for run in runs {
+      expect run.stdout == plain or (run.exit_code == 5 and run.stderr.contains("another run"))
+    }
   })
 }

@@ -42,7 +42,7 @@ fn Listing.ad(self) -> Ad {
     place: Place { state: @state, region: @area, suburb: @suburb },
     pay,
     has_odd_pay,
-    has_odd_closing: closes != @expires,
+    odd_closing: if closes == @expires { none } else { @expires },
   }
 }
 

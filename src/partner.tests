@@ -48,7 +48,6 @@ test "a cursor that comes back is refused" {
 
 test "an ad that expires before it's listed expires on the day it's listed" {
   with Http = web.FakeHttp { replies: [page([listing.replace("null", `"2026-11-02"`)], none)] } {
-    expect test_partner().list(period).map(ad => (ad.closes, ad.has_odd_closing))
-      == [(day(1), true)]
+    expect test_partner().list(period).map(ad => (ad.closes, ad.odd_closing)) == [(day(1), day(0))]
   }
 }
