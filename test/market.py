@@ -1,7 +1,8 @@
 #!/usr/bin/env python3
 # Runs the built program, $PROGRAM, over real sockets on a made-up market whose true vacancies are
 # known, and checks every group and every count. Some of the ads are random words, and the rest are
-# in English. The first argument is about how many vacancies there are in random words.
+# in English. Then it does the same with a store. The first argument is about how many vacancies
+# there are in random words.
 import datetime
 import http.server
 import json
@@ -9,7 +10,9 @@ import os
 import random
 import subprocess
 import sys
+import tempfile
 import threading
+import time
 import urllib.parse
 
 sys.dont_write_bytecode = True
@@ -179,6 +182,9 @@ def partner_page(start):
     return {"listings": page, "next_cursor": str(end) if end < len(listed["partner"]) else None}
 
 
+asked = []
+
+
 class Services(http.server.BaseHTTPRequestHandler):
     protocol_version = "HTTP/1.1"
     disable_nagle_algorithm = True
@@ -188,6 +194,7 @@ class Services(http.server.BaseHTTPRequestHandler):
         query = dict(urllib.parse.parse_qsl(url.query))
         kind, _, number = url.path[1:].partition("/")
         if number:
+            asked.append(number)
             reply = {"description" if kind == "ads" else "body": ads[int(number)]["text"]}
         elif kind == "ads":
             reply = board_page(int(query["page"]))
@@ -204,16 +211,31 @@ class Services(http.server.BaseHTTPRequestHandler):
         pass
 
 
-server = http.server.ThreadingHTTPServer(("127.0.0.1", int(os.environ["PORT"])), Services)
+class Server(http.server.ThreadingHTTPServer):
+    def handle_error(self, request, address):
+        if not isinstance(sys.exc_info()[1], ConnectionError):  # One run is killed.
+            super().handle_error(request, address)
+
+
+server = Server(("127.0.0.1", int(os.environ["PORT"])), Services)
 threading.Thread(target=server.serve_forever, daemon=True).start()
 
 
-def run():
+def launch(*more_options):
+    asked.clear()
     url = f"http://127.0.0.1:{server.server_port}"
     settings = {"BOARD_URL": url, "BOARD_TOKEN": "a", "PARTNER_URL": url, "PARTNER_TOKEN": "b"}
     options = ["--from", date(0), "--to", date(7 * WEEKS - 1), "--rate", "10000000", "--json"]
     environment = {**os.environ, **settings}
-    return subprocess.check_output([os.environ["PROGRAM"], *options], env=environment)
+    command = [os.environ["PROGRAM"], *options, *more_options]
+    return subprocess.Popen(command, env=environment, stdout=subprocess.PIPE)
+
+
+def run(*more_options):
+    process = launch(*more_options)
+    printed, _ = process.communicate()
+    assert process.returncode == 0, process.returncode
+    return printed
 
 
 def expected_week(start):
@@ -240,3 +262,26 @@ assert report["unread_likely_duplicates"] == report["ads_with_unchecked_stock"] 
 for source_ads in listed.values():
     rng.shuffle(source_ads)
 assert run() == output, "the order of the pages changed the report"
+
+with tempfile.TemporaryDirectory() as folder:
+    store = ["--store", os.path.join(folder, "new", "store")]
+    killed = launch(*store, "--read-ahead")
+    while len(asked) < len(ads) // 4 and killed.poll() is None:
+        time.sleep(0.001)
+    killed.kill()
+    assert killed.wait() == -9
+    asked_before = set(asked)
+
+    assert run(*store, "--read-ahead") == output, "a store changed the report"
+    assert len(asked_before & set(asked)) <= 100, "a kill lost too many answers"
+    assert len(asked_before | set(asked)) == len(ads), "some ads weren't read ahead"
+
+    # Every vacancy's first ad is taken down.
+    originals = {own[0]["id"] for own in vacancies}
+    for source_ads in listed.values():
+        source_ads[:] = [ad for ad in source_ads if ad["id"] not in originals]
+    later = json.loads(run(*store, "--max-details", "0"))
+    assert not asked and later["weeks"] == report["weeks"], "delisting changed the counts"
+    groups = [vacancy["ads"] for vacancy in later["vacancies"]]
+    assert sorted(sorted(ad["id"] for ad in own) for own in groups) == expected
+    assert {ad["id"] for own in groups for ad in own if ad["delisted"]} == originals
