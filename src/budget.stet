@@ -32,17 +32,26 @@ pub fn choose(
   var chosen = Set<Size>(), spent = 0
   by_priority = likely_pairs.sorted_by(pair => priority(ads, pair))
   for at, pair in by_priority {
+    invariant spent == chosen.keys().count(ad => not free.has(ad)) <= (max_details else spent)
     invariant if max_details is none {
       every done in by_priority[..at] { chosen.has(done.first) and chosen.has(done.second) }
     }
 
     needed = samples[pair.first] + samples[pair.second] + [pair.first, pair.second]
     prove needed[needed.size - 2] == pair.first and needed[needed.size - 1] == pair.second
-    extra = Set.of(needed.filter(ad => not chosen.has(ad)))
+    extra = Set.of(needed.filter(ad => not chosen.has(ad))).keys()
     cost = extra.count(ad => not free.has(ad))
     if max_details is some(limit) and spent + cost > limit { continue }
 
-    chosen.add_all(extra)
+    spec before = chosen.keys()
+    for done, ad in extra {
+      invariant chosen.keys() == before + extra[..done]
+      invariant every each in before + extra[..done] { chosen.has(each) }
+
+      chosen.add(ad)
+    }
+
+    prove every ad in needed { chosen.has(ad) }
     spent += cost
   }
 

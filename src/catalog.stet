@@ -20,6 +20,15 @@ pub type Catalog { listings: Map<Key, Listing> = Map(), answered: Set<Key> = Set
 pub fn Catalog.new() -> Catalog { Catalog {} }
 
 pub fn Catalog.apply(edit self, entry: Entry) {
+  // An answer is good from when it's saved until another version of its ad is.
+  claim every key: Key {
+    @has_answer(key) == match entry {
+      :answered(answered, _) => key == answered or (old self).has_answer(key)
+      :listed(listing) => (old self).has_answer(key)
+        and (key != listing.ad.key or (old @listings).get(key)?.ad == listing.ad)
+    }
+  }
+
   match entry {
     :answered(key, _) => _ = @answered.add(key)
     :listed(listing) => {
@@ -46,12 +55,35 @@ pub fn Catalog.has_answer(self, key: Key) -> Bool { @answered.has(key) }
 
 // Returns the saved ads that aren't `listed` now, but are taken to have been up in the period.
 pub fn Catalog.delisted(self, listed: Set<Key>, searched: Period) -> List<Ad> {
+  claim every ad in result {
+    ad.is_delisted and not listed.has(ad.key) and searched.has_listing_of(ad)
+  }
+
   @listings.filter_map((_, saved) => {
     if listed.has(saved.ad.key) { none } else { saved.delisted(searched) }
   })
 }
 
 fn Listing.delisted(self, searched: Period) -> Ad? {
+  claim if result is some(gone) { gone == Ad { ..@ad, closes: gone.closes, is_delisted: true } }
+
+  // It closes on its own closing date or the last Sunday, whichever is earlier.
+  claim if result is some(gone) and @ad.posted <= @last_sunday {
+    gone.closes == if @ad.closes is some(day) and day < @last_sunday { day } else { @last_sunday }
+  }
+
+  // It's kept if it was up by both of those, unless its closing date was too early.
+  claim if @ad.odd_closing is none
+      and searched.has_listing_of(@ad)
+      and @last_sunday >= searched.first {
+    result is not none
+  }
+
+  // An ad never comes back in a period for which its own dates would have left it unlisted.
+  claim if result is some(gone) {
+    searched.has_listing_of(@ad) and searched.has_listing_of(gone)
+  }
+
   // Only a service that lists ads from after the period can put the Sunday before the posting.
   closes = max(min(@ad.closes else @last_sunday, @last_sunday), @ad.posted)
   if @ad.posted > searched.last or closes < searched.first { return none }

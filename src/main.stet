@@ -67,6 +67,7 @@ fn describe(services: Sources, edit store: Store, known: Known, keys: [Key]) -> 
   }
 
   claim before Sources.descriptions(_, asked, _) { asked == known.unsettled(keys) }
+  claim before Sources.description(_, key) { not known.settled.has(key) }
   claim Sources.description.calls.size <= known.cost(keys)
 
   // It has what the services gave, or else what was saved, and nothing else.
@@ -98,6 +99,7 @@ fn read_in_full(
 ) -> (List<Key>, Map<Key, Text>) {
   claim if succeeds { describe(keys: wanted) returned _ and describe never failed }
   claim before describe(_, _, _, keys) { keys == wanted or Survey.replacements returned keys }
+  claim before Sources.description(_, key) { not known.settled.has(key) }
   claim if max_details is some(limit) and known.cost(wanted) <= limit {
     Sources.description.calls.size <= limit
   }
@@ -127,6 +129,24 @@ fn read_in_full(
     for key, text in describe(services, edit store, known, more) { descriptions[key] = text }
     chosen.append(more)
   }
+}
+
+// Saves answers for the ads that weren't chosen, and returns nothing that a report could use.
+fn read_ahead(
+  services: Sources,
+  edit store: Store,
+  listed: Survey,
+  known: Known,
+  chosen: [Key],
+  max_details: Size?,
+) {
+  claim if succeeds { Sources.descriptions never failed }
+  claim before Sources.description(_, key) { not known.settled.has(key) }
+  claim if max_details is some(limit) {
+    Sources.description.calls.size <= max(limit - known.cost(chosen), 0)
+  }
+
+  _ = services.descriptions(listed.ads_to_read_ahead(chosen, max_details, known), edit store)
 }
 
 fn investigate(
@@ -179,6 +199,16 @@ fn investigate(
       and Survey.count_unchecked returned unchecked
   }
 
+  // Nothing is saved until both lists are whole.
+  claim before Store.remember(_, given, period) {
+    period == searched and Sources.list returned given
+  }
+
+  // An ad that's delisted, or has a good answer saved, is never asked for.
+  claim before Sources.description(_, key) {
+    last Store.remember returned saved and not saved.settled.has(key)
+  }
+
   // No more ads are asked for than --max-details allows, replacements and reading ahead included.
   claim if options.max_details is some(limit) { Sources.description.calls.size <= limit }
 
@@ -195,8 +225,7 @@ fn investigate(
   (chosen, descriptions) =
     read_in_full(services, edit store, listed, known, wanted, options.max_details)
   if options.read_ahead {
-    others = listed.ads_to_read_ahead(chosen, options.max_details, known)
-    _ = services.descriptions(others, edit store)
+    read_ahead(services, edit store, listed, known, chosen, options.max_details)
   }
 
   found = listed.vacancies(descriptions, options.similarity)

@@ -47,9 +47,16 @@ pub fn Sources.descriptions(self, keys: [Key], edit store: Store) -> Map<Key, Te
   claim if succeeds { Sources.description.calls.size == keys.size }
 
   var found = Map<Key, Text>()
-  for batch in taking_turns(keys).chunks(store.batch_size()) {
+  in_turn = taking_turns(keys)
+  var done: Size = 0
+  while done < in_turn.size {
+    invariant Sources.description.calls.size == done <= in_turn.size
+
+    batch = in_turn[done..].first_items(store.batch_size())
+    prove done + batch.size <= keys.size and every key in batch { keys.has(key) }
+    done += batch.size
     with Inbox = Answers {} {
-      _ = tasks.all(() => @ask(:board, batch), () => @ask(:partner, batch)) catch e {
+      @ask_both(batch) catch e {
         store.save_answers(Inbox.take_all())
         fail e
       }
@@ -76,6 +83,16 @@ fn taking_turns(keys: [Key]) -> List<Key> {
   }
 
   turns.sorted_by(turn => turn.0).map(turn => turn.1)
+}
+
+fn Sources.ask_both(self, keys: [Key]) {
+  claim before Sources.description(_, key) { keys.has(key) }
+  claim Sources.description.calls.size <= keys.size
+  claim if succeeds {
+    Sources.description never failed and Sources.description.calls.size == keys.size
+  }
+
+  _ = tasks.all(() => @ask(:board, keys), () => @ask(:partner, keys))
 }
 
 fn Sources.ask(self, source: Source, keys: [Key]) {

@@ -23,6 +23,13 @@ fn entry_in(record: [u8]) -> Entry { bytes.try_decode<Entry>(record) else fail P
 
 // Saves the ads that this run has listed, and returns what's known of those and the delisted ones.
 pub fn Store.remember(edit self, listed: [Ad], searched: Period) -> Known {
+  // A delisted ad is never asked for, and never takes the place of one that's listed.
+  claim if succeeds {
+    every gone in result.delisted {
+      result.settled.has(gone.key) and every ad in listed { ad.key != gone.key }
+    }
+  }
+
   if @journal is none { return Known {} }
 
   @save(ads.distinct(listed).filter_map(ad => @catalog.news_of(ad, searched)))
