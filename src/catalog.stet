@@ -59,6 +59,10 @@ pub fn Catalog.delisted(self, listed: Set<Key>, searched: Period) -> List<Ad> {
     ad.is_delisted and not listed.has(ad.key) and searched.has_listing_of(ad)
   }
 
+  claim every ad in result {
+    any _, saved in @listings { saved.delisted(searched) == ad }
+  }
+
   @listings.filter_map((_, saved) => {
     if listed.has(saved.ad.key) { none } else { saved.delisted(searched) }
   })

@@ -30,12 +30,24 @@ pub fn Store.remember(edit self, listed: [Ad], searched: Period) -> Known {
     }
   }
 
+  claim if succeeds and (old self).journal is not none {
+    last Catalog.delisted(_, _, period) returned found
+      and period == searched
+      and result.delisted == found
+  }
+
+  // A listed ad is spared a request just if its answer is still good.
+  claim if succeeds and (old self).journal is not none {
+    every ad in listed { result.settled.has(ad.key) == @catalog.has_answer(ad.key) }
+  }
+
   if @journal is none { return Known {} }
 
   @save(ads.distinct(listed).filter_map(ad => @catalog.news_of(ad, searched)))
   keys = Set.of(listed.map(ad => ad.key))
   delisted = @catalog.delisted(keys, searched)
   gone = Set.of(delisted.map(ad => ad.key))
+  prove every ad in listed { keys.has(ad.key) and not gone.has(ad.key) }
   settled = keys.filter(key => @catalog.has_answer(key)).union(gone)
   Known { delisted, settled, descriptions: @descriptions(keys.union(gone)) }
 }
