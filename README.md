@@ -25,14 +25,31 @@ It prints something like this:
 | `--gap` | The most days from an ad's last day to its repost | 30 |
 | `--similarity` | The percentage of the shorter ad's own wording that must be in the other | 40 |
 | `--rate` | The most detail requests in a minute, to each service | 60 |
-| `--max-details` | The most ads to read in full | no limit |
+| `--max-details` | The most ads to ask for in full | no limit |
+| `--store` | A folder that remembers ads from one run to the next | nothing is saved |
+| `--read-ahead` | Spend what's left of `--max-details` on other ads, for later runs. It needs `--store` | |
 | `--json` | Print JSON in place of tables | |
 
 If a likely duplicate isn't read, because of `--max-details` or because it was withdrawn, it stands as a vacancy of its own, and the report says how many there were. It also warns "Some vacancies may have been merged" if any ads share a vacancy, and their advertiser has listed ads under other titles, none of which was read. Both warnings go on standard error too, and JSON always has their numbers, as `unread_likely_duplicates` and `ads_with_unchecked_stock`.
 
-The exit code is 0 with a report, 2 for a wrong option or setting, 3 if a service failed, and 4 if the output was lost.
+The exit code is 0 with a report, 2 for a wrong option or setting, 3 if a service failed, 4 if the output was lost, and 5 if the store can't be used.
 
 Nearly all of a run is spent waiting for the rate limit. Apart from that, a made-up market of 79,000 ads, almost all read in full, took about 50 seconds and 1.6 GB. An advertiser with thousands of near-identical ads takes longer, since every two of them are compared: 15 to 45 seconds for 4,800, or 70 if every paragraph of each was edited.
+
+## Remembering ads
+    tmp/main --from 2026-11-02 --to 2026-11-29 --store ads --read-ahead
+
+The folder is made if it's missing. It gets every ad that's listed, and every answer to a detail request, withdrawals included. Tokens are never saved.
+
+**Descriptions.** An ad is only asked for again if its title, advertiser, teaser, place, pay or dates have changed since its answer. If it then proves withdrawn, its old description is used. Ads are chosen and compared as they are without a store, but a saved answer costs nothing of `--max-details` or `--rate`, and isn't in the number "to read in full". So repeated runs on a small budget get further each time. A saved description that a run doesn't choose plays no part in its report, even for stock.
+
+**Delisted ads.** A saved ad that's missing from a run's lists is delisted. It's taken to close on its own closing date, or on the latest Sunday counted by any run that listed it, whichever is earlier. **That date is a guess,** since the services don't say when an ad was taken down. If it was then up in the period that's searched, it's grouped and counted like any other, and otherwise it's left out. (NOTES.md has an exception, for a closing date that's too early.) It's never asked for, and has its last saved description. Failing that, it's treated as withdrawn, and isn't chosen as a stock sample. Its line in the report ends with "delisted", and JSON gives every ad `delisted`, true or false. If it's listed again, it's an ordinary ad.
+
+**Reading ahead.** An original isn't a likely duplicate until its repost appears, and by then it may be gone. After the usual choices and replacements, `--read-ahead` spends what's left of `--max-details` on the other listed ads that have no answer saved since they last changed. The latest posted go first, then the board's before the partner's, then by id. They're only saved, and don't affect that report.
+
+**Failures.** A run that exits with 3 keeps every answer that it got. One that's killed, or loses power, loses at most its last 100, and the next run just works. If the store can't be read or written, is damaged, or is in use by another run, the exit code is 5, and the message names the folder and the reason. A damaged store is left as it is, so restore it or name another folder. Its two files, store.records and store.mark, belong together, so back them up together, while no run is using them.
+
+Nothing is ever removed from a store. One with 74,000 ads and their descriptions took 194 MB, and added little to a run's time or memory. Each run reads all of it, and holds every saved ad's summary in memory, but only its own ads' descriptions.
 
 ## How ads are grouped
 1. Two ads are likely duplicates if their place, pay and dates fit, and their titles or teasers are alike.
@@ -89,15 +106,18 @@ The proofs cover every input on which the code returns. They go from the ads tha
 | 1 | Every ad that was listed is in exactly one vacancy, even if it's on several pages. The report has those vacancies, and only changes their order. | Asking for the pages, gathering their ads, and printing the report. |
 | 2 | The ads and likely pairs that the grouping starts from are the same in any page order. | That the replacements and the whole report are then the same. |
 | 3 | Ads are in one vacancy only through a chain of matches. Apart from plain reposts, a match needs five shared runs, or most of the runs of two ads from one advertiser. Each of those runs has a word that's in no run of the stock found for any advertiser, wherever the lines break. None comes from a sentence taken for a closing date, a reference or a contact, unless the ad has nothing else but stock and the sentence has other words too. An advertiser's stock has every run shared by two of its ads that were read, have no title word in common, and differ enough to be two jobs. | Splitting a description into words, sentences and runs, and reading its words across line breaks. Choosing the ads that show stock, and replacing withdrawn ones. Finding stock from ads whose titles have a word in common, or by the guess. Stock that isn't found can join ads. |
-| 4 | Two ads are likely duplicates exactly when their place, pay and dates fit, and their titles or teasers are alike. With no `--max-details`, both are asked for. If they're read, share the runs that rule 3 needs, and reach `--similarity` without the stock, they're one vacancy. The one exception is where just one gives a suburb, and their vacancies are in different suburbs. The period that's searched begins one gap before the first week. | That a real repost still reaches `--similarity`, which depends on what's taken for stock or for a closing date, a reference or a contact. Keeping duties that share a paragraph with stock. Picking out the words of a title or a teaser, and turning pay into a yearly amount. |
+| 4 | Two ads are likely duplicates exactly when their place, pay and dates fit, and their titles or teasers are alike. With no `--max-details`, both are chosen to be read. If they're read, share the runs that rule 3 needs, and reach `--similarity` without the stock, they're one vacancy. The one exception is where just one gives a suburb, and their vacancies are in different suburbs. The period that's searched begins one gap before the first week. | That a real repost still reaches `--similarity`, which depends on what's taken for stock or for a closing date, a reference or a contact. Keeping duties that share a paragraph with stock. Picking out the words of a title or a teaser, and turning pay into a yearly amount. |
 | 4 | The weeks run from Monday to Sunday, with none missing. A vacancy is counted as new only in the week of its first ad, and as continuing in exactly the later weeks when one of its ads is up. | The count of ads in each week. |
 | 5 | No vacancy has ads in two states, two regions or two suburbs. | Telling that two names are the same place, whatever their case and punctuation. |
-| 6 | No more ads are asked for than `--max-details` allows, replacements included. | The rate, and that retries count toward it. |
+| 6 | No more ads are asked for than `--max-details` allows, replacements and reading ahead included. | The rate, and that retries count toward it. |
 | 7 | There's no report if a page couldn't be read, or asking for a description failed. It has a warning for unread ads exactly when a likely duplicate wasn't read. It has one for unchecked stock whenever an ad shares a vacancy, and its advertiser has ads under other titles, none of which was read. | That only a 404, a 410 or an id that can't be asked for is taken for a withdrawal, and that the last page is reached. The number of ads with unchecked stock, and that it's 0 otherwise. The warnings' words, and printing them. |
 | 8 | Two ads are a plain repost exactly when they have the same advertiser and title, their descriptions are found to be the same, and each has a word outside the stock found for that advertiser. If they're read and fit in place, pay and dates, they're one vacancy at any `--similarity`, whatever other advertisers' stock is. Rule 4's exception for suburbs applies. | Telling that two descriptions, or two advertisers' names, are the same. Picking out closing dates, references and contacts. |
 | 9 | A closing date that's too early is moved to the day of posting, and no other is changed. | That both services' ads go through that step, that odd pay or such a date never stops a run, and the line that names the ad. |
 | 10 | Nothing. | That no ad that stayed up is missed, that a changing list gets a report, and the limit on page requests. |
+| 11 | A saved description is only used for an ad that the run has chosen, and never in place of one that it has just been given. An ad isn't asked for if it's delisted, or the store holds a good answer for it. An answer is good until another version of its ad is saved. A delisted ad is only brought into a period in which its own dates have it up. | That the whole report is the same with a store as without. Saving each new version, and reading the store back. |
+| 12 | A delisted ad that's brought in is grouped by the same rules as any other, and closes on the earlier of its own date and its saved Sunday, unless that Sunday is before it was posted. | That every such ad is brought in, with its last description and its latest Sunday. That one with no description isn't a sample. The order of reading ahead. |
+| 13, 14 | Nothing. | Keeping answers through a failure, a kill or a power cut. Finding damage, and leaving it alone. Keeping a second run out, and not saving tokens. |
 
 An ad that's missing from the pages isn't always noticed. The partner gives no total, and the board's can't show a withdrawal that's hidden by a posting between the same two requests.
 
-Retries, failing services and pages that change are tested against fakes. test/market.py runs the built program on a made-up market, and checks every group and count. Some of its ads are in English, with shared phrases, reposts under new titles, and lines that break anywhere. The thresholds haven't been tried on real ads.
+Retries, failing services, pages that change and failing disks are tested against fakes. test/market.py runs the built program on a made-up market, and checks every group and count, with and without a store. Some of its ads are in English, with shared phrases, reposts under new titles, and lines that break anywhere. The thresholds haven't been tried on real ads.
