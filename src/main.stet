@@ -78,7 +78,9 @@ fn describe(services: Sources, edit store: Store, known: Known, keys: [Key]) -> 
     }
   }
 
-  var descriptions = services.descriptions(known.unsettled(keys), edit store)
+  to_ask_for = known.unsettled(keys)
+  prove to_ask_for.size == known.cost(keys)  // This spares the prover a long search.
+  var descriptions = services.descriptions(to_ask_for, edit store)
   for key in keys {
     if not descriptions.has(key) and known.descriptions.get(key) is some(text) {
       descriptions[key] = text
