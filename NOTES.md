@@ -1,8 +1,8 @@
 # Notes
 
 ## Open questions
-- **Is an ad asked for again if it changes and then changes back?** It is, if a run listed it in between, since its description may not have changed back.
-- **Does a service go by a closing date that's too early?** It may, and then it stops listing that ad though the day it was posted is still searched. To keep rule 11, such an ad isn't taken for delisted in a period that begins after its stated date, unless a run has seen it listed in one. If it really was taken down, its repost is then counted as new.
+- **With `--title`, is a repost new if its original's title lacks the words?** The ticket leaves the original out, and asks for no duplicates in other occupations, but rule 4 says that a repost is never new. The rule is kept. A likely original is read whatever its title, uses `--max-details`, and by rule 7 is warned of if it's unread. It's never shown or counted. So if "RN" is reposted weeks later as "Registered Nurse", `--title nurse` has that vacancy as continuing, and as new in no week.
+- **With `--title`, may other occupations' ads be read to show stock?** They are, since rule 3 needs ads for other jobs. One that's a likely duplicate is only taken if no other ad would do as well.
 
 ## Rules that must always hold
 1. Every ad belongs to exactly one vacancy.
@@ -19,6 +19,7 @@
 12. A repost within the gap continues its vacancy even if the original is delisted, provided that its description was saved and the two match.
 13. A run that exits with 3 keeps every answer that it got. One that's killed loses at most its last 100, and the next run just works.
 14. A damaged store is never replaced, and tokens are never saved.
+15. Every ad that has the words of `--title`, and would be in the report without it, is in the report with it.
 
 ## Other rules
 The owner has settled these:
@@ -30,6 +31,8 @@ The owner has settled these:
 - There's no warning just because the title had to decide (README.md), or two agencies quote an employer whose own ads weren't read.
 - A page past the end of the board's list is taken to have no ads, and its usual totals. A 404 there stops the run, by rule 7.
 - A sample that's already known to be withdrawn counts among an ad's six, if it's the next best, though it isn't asked for again.
+- An ad that changes and then changes back is asked for again, if a run listed it in between.
+- A service may go by a closing date that's too early, and stop listing that ad though the day it was posted is still searched. To keep rule 11, such an ad isn't taken for delisted in a period that begins after its stated date, unless a run has seen it listed in one. If it really was taken down, its repost is then counted as new.
 
 The rest are:
 - The two services are taken to use the same names for states and regions.
@@ -62,3 +65,8 @@ The rest are:
 - A delisted ad costs nothing of `--max-details`, even if it has no description. It isn't in the number "listed" on standard error, but it's still named there if it's odd. It never closes before the day it's posted.
 - Reading ahead compares ids as text, so "10" comes before "9". It includes likely duplicates that `--max-details` left out, and it isn't in the number "to read in full".
 - If a service fails, and the answers so far can't be saved, the exit code is 5.
+- For `--title`, punctuation divides words, so `rn` doesn't find "R.N.", and `nurse` finds "Nurse's Aide".
+- With `--title`, a likely pair is read if its later ad has the words, or has turned out to share a vacancy with one that does. If they were posted on one day, either will do. So two ads that only a later ad in another occupation would join may be two vacancies.
+- With `--title`, a vacancy that began under another title is still new if an ad with the words was posted in that same week.
+- With `--title`, `--max-details` goes first to pairs in which both ads have the words. The originals of an original get what's left after replacements, and aren't in the number "to read in full".
+- A store gets every ad that's listed, whatever `--title` is.
