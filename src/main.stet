@@ -11,6 +11,7 @@ import ./journal { Problem }
 import ./json_report
 import ./known { Known }
 import ./matching { Threshold }
+import ./occupation { Occupation }
 import ./report { Report }
 import ./service { Rate, Service }
 import ./sources { Sources, Unavailable }
@@ -24,6 +25,7 @@ import ./weeks { Period }
 data Options {
   from: time.Date,  // a day in the first week to count
   to: time.Date,  // a day in the last week to count
+  title: Text?,  // count only the ads whose titles have all of these words
   gap: Gap = 30,  // the most days from an ad's last day to its repost
   similarity: Threshold = matching.default_threshold,  // the percentage of wording that must match
   rate: Rate = 60,  // the most detail requests in a minute, to each service
@@ -33,9 +35,13 @@ data Options {
   json: Bool,  // print JSON in place of tables
 }
   where from <= to, "--from is after --to",
-    store is not none or not read_ahead, "--read-ahead needs --store"
+    store is not none or not read_ahead, "--read-ahead needs --store",
+    not (title is some(text) and Occupation.of(text).words.is_empty()),
+    "--title needs a letter or a digit"
 
-Options is cli.Cli { store as "--store DIR" }
+Options is cli.Cli { title as "--title WORDS", store as "--store DIR" }
+
+fn Options.occupation(self) -> Occupation { Occupation.of(@title else "") }
 
 // The ways that a run can fail. Each one holds the message for the user.
 type Failure =
@@ -188,15 +194,20 @@ fn investigate(
     last read_in_full returned given and identical(given.1, texts)
   }
 
+  claim before Occupation.vacancies_among(asked_for, all) {
+    asked_for == options.occupation() and Survey.vacancies returned all
+  }
+
   claim before Survey.count_unchecked(_, found, texts) {
-    Survey.vacancies returned found
+    Occupation.vacancies_among returned found
       and last read_in_full returned given
       and identical(given.1, texts)
   }
 
-  claim before Report.new(period, found, unread, unchecked) {
+  claim before Report.new(period, shown, unread, unchecked) {
     period == counted
-      and Survey.vacancies returned found
+      and last Occupation.vacancies_among returned found
+      and shown == found.map(each => options.occupation().part_of(each))
       and Survey.count_unread returned unread
       and Survey.count_unchecked returned unchecked
   }
@@ -214,6 +225,7 @@ fn investigate(
   // No more ads are asked for than --max-details allows, replacements and reading ahead included.
   claim if options.max_details is some(limit) { Sources.description.calls.size <= limit }
 
+  occupation = options.occupation()
   up = services.list(searched)
   known = store.remember(up, searched)
   listed = Survey.of(up + known.delisted, options.gap)
@@ -230,9 +242,10 @@ fn investigate(
     read_ahead(services, edit store, listed, known, chosen, options.max_details)
   }
 
-  found = listed.vacancies(descriptions, options.similarity)
+  found = occupation.vacancies_among(listed.vacancies(descriptions, options.similarity))
   unchecked = listed.count_unchecked(found, descriptions)
-  Report(counted, found, listed.count_unread(descriptions), unchecked)
+  shown = found.map(each => occupation.part_of(each))
+  Report(counted, shown, listed.count_unread(descriptions), unchecked)
 }
 
 fn run(options: Options) {

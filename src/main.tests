@@ -309,6 +309,8 @@ test "wrong options and settings are refused before any call" {
     "--from 2026-11-04 --to 2026-11-04 --similarity 0",
     "--from 2026-11-04 --to 2026-11-04 --rate 0",
     "--from 2026-11-04 --to 2026-11-04 --read-ahead",
+    "--from 2026-11-04 --to 2026-11-04 --title ''",
+    "--from 2026-11-04 --to 2026-11-04 --title ' / '",
     "PARTNER_TOKEN= --from 2026-11-04 --to 2026-11-04",
   )
   with_services(() => {
@@ -1441,5 +1443,99 @@ test "of two runs that start together, each gives the report or finds the store 
     for run in runs {
       expect run.stdout == plain or (run.exit_code == 5 and run.stderr.contains("another run"))
     }
+  })
+}
+
+// ## One occupation
+
+fn posted_on(day: Int, id: Str, title: Str, text: Str, advertiser: Str) -> (Ad, Text) {
+  (Ad { ..sample(id, title, advertiser, day), closes: samples.day(day + 13) }, text)
+}
+
+fn nurses_and_drivers() -> Services {
+  Services {
+    ads: [
+      early("a", "Registered Nurse", [nurse]),
+      late("b", "Registered Nurse", [nurse]),
+      posted_on(0, "c", "Driver", bus_runs, "Coastal Freight"),
+      posted_on(14, "d", "Driver", bus_runs, "Coastal Freight"),
+    ],
+  }
+}
+
+fn titled(title: Str, options: Str = "") -> Outcome {
+  outcome_of("{in_november} --json --title '{title}' {options}")
+}
+
+fn PrintedReport.continuing_counts(self) -> List<Int> { @weeks.map(week => week.continuing) }
+
+fn PrintedReport.ad_counts(self) -> List<Int> { @weeks.map(week => week.ads) }
+
+test "--title counts and lists only the ads that have its words" with Peers = nurses_and_drivers() {
+  with_services(() => {
+    nurses = titled("nurse").report()
+    expect nurses.groups() == "ab" and nurses.new_counts() == [1, 0, 0, 0]
+    expect nurses.continuing_counts() == [0, 1, 0, 1] and nurses.ad_counts() == [1, 1, 0, 1]
+
+    drivers = titled("DRIVER").report()
+    expect drivers.groups() == "cd" and drivers.new_counts() == [1, 0, 0, 0]
+    expect drivers.continuing_counts() == [0, 1, 1, 1]
+    expect without_store().report().new_counts() == [2, 0, 0, 0]
+  })
+}
+
+test "an agency's copy that has the words is in the same vacancy"
+    with Peers = nurses_and_drivers() {
+  (ad, text) = posted_on(2, "p", "Registered Nurse - Nights", nurse, "Hunt Recruitment")
+  Peers.ads.push((on_partner(ad), text))
+  with_services(() => {
+    report = titled("nurse").report()
+    expect report.groups() == "abp" and report.new_counts() == [1, 0, 0, 0]
+    expect report.continuing_counts() == [0, 1, 1, 1] and report.ad_counts() == [2, 2, 1, 1]
+  })
+}
+
+test "--title takes whole words in any order, and only looks at titles" {
+  titles = [
+    ("e", "Nurse - Registered (Casual)"),
+    ("f", "Enrolled NURSE"),
+    ("g", "Nurse/Midwife"),
+    ("h", "Nursery Hand"),
+    ("i", "Nurses Wanted"),
+  ]
+  var ads = titles.map(((id, title)) => early(id, title, [nurse], "Employer {id}"))
+  for edit post in ads { post.0.place.region = "Region {post.0.key.id}" }
+  ads[3].0.teaser = "Help our nurse"
+  with Peers = Services { ads } {
+    with_services(() => {
+      report = titled("nurse").report()
+      expect report.groups() == "e f g" and report.new_counts() == [3, 0, 0, 0]
+      expect titled(each("registered nurse", "casual")).report().groups() == "e"
+    })
+  }
+}
+
+test "if no ad has the words, the weeks are all zeros" with Peers = nurses_and_drivers() {
+  with_services(() => {
+    plumbers = titled("plumber")
+    expect plumbers.report().vacancies.is_empty()
+    expect plumbers.report().weeks == List.filled(4, PrintedWeek { new: 0, continuing: 0, ads: 0 })
+  })
+}
+
+test "a repost isn't new because its original lacks the words" with Peers = nurses_and_drivers() {
+  Peers.ads[1].0.title = "Registered Nurse - Nights"
+  with_services(() => {
+    expect run_command("{in_november} --title nights").stdout == """
+      Week of     New  Continuing  Ads
+      2026-11-02    0           0    0
+      2026-11-09    0           0    0
+      2026-11-16    0           0    0
+      2026-11-23    0           1    1
+
+      Vacancy 1: continuing
+        board/b  2026-11-23 to 2026-12-06  Banksia Care  Registered Nurse - Nights  Sydney NSW
+
+      """
   })
 }

@@ -37,7 +37,7 @@ fn in_date_order(vacancy: Vacancy) -> Vacancy {
   claim is_permutation(result.ads, vacancy.ads)
   claim every period: Period { result.status(period) == vacancy.status(period) }
 
-  Vacancy { ads: vacancy.ads.sorted_by(ad => ad.posted) }
+  Vacancy { ..vacancy, ads: vacancy.ads.sorted_by(ad => ad.posted) }
 }
 
 // Says why the counts can't be fully trusted, if they can't.

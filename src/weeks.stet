@@ -2,8 +2,11 @@
 import time
 import ./ads { Ad }
 
-// One opening, and all the ads for it.
-pub data Vacancy { ads: List<Ad> } where not ads.is_empty()
+// One opening, and the ads for it.
+pub data Vacancy {
+  ads: List<Ad>,
+  began_earlier: Bool = false,  // an ad that's left out was posted in an earlier week than these
+} where not ads.is_empty()
 
 // The days from `first` to `last`, including both.
 pub data Period { first: time.Date, last: time.Date } where first <= last
@@ -33,21 +36,29 @@ pub type Status = new | continuing | unlisted
 pub fn Vacancy.status(self, period: Period) -> Status {
   // A vacancy is new when its first ad is posted, and a repost never makes it new again.
   claim (result == :new)
-    == (@ads.all(ad => ad.posted >= period.first) and @ads.any(ad => ad.posted <= period.last))
+    == (not @began_earlier
+      and @ads.all(ad => ad.posted >= period.first)
+      and @ads.any(ad => ad.posted <= period.last))
 
   // After that, it's continuing whenever one of its ads is up.
   claim (result == :continuing)
-    == (@ads.any(ad => ad.posted < period.first)
+    == ((@began_earlier or @ads.any(ad => ad.posted < period.first))
       and @ads.any(
         ad => ad.posted <= period.last and not (ad.closes is some(day) and day < period.first)
       ))
 
-  if period.first <= @first_ad().posted <= period.last { return :new }
+  if not @began_earlier and period.first <= @first_ad().posted <= period.last { return :new }
   if @ads.any(ad => period.has_listing_of(ad)) { :continuing } else { :unlisted }
 }
 
 pub fn Vacancy.first_ad(self) -> read Ad {
   @ads.min_by(ad => ad.posted) else panic("a vacancy has an ad")
+}
+
+// Returns the day number of the Monday in its first ad's week.
+pub fn Vacancy.first_monday(self) -> Int {
+  posted = @first_ad().posted
+  posted.day_number() + 1 - posted.weekday()
 }
 
 // No vacancy is counted as new twice.
