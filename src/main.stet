@@ -147,6 +147,7 @@ fn read_ahead(
   known: Known,
   chosen: [Key],
   max_details: Size?,
+  occupation: Occupation,
 ) {
   claim if succeeds { Sources.descriptions never failed }
   claim before Sources.description(_, key) { not known.settled.has(key) }
@@ -154,7 +155,8 @@ fn read_ahead(
     Sources.description.calls.size <= max(limit - known.cost(chosen), 0)
   }
 
-  _ = services.descriptions(listed.ads_to_read_ahead(chosen, max_details, known), edit store)
+  others = listed.ads_to_read_ahead(chosen, max_details, known, occupation)
+  _ = services.descriptions(others, edit store)
 }
 
 fn investigate(
@@ -239,7 +241,7 @@ fn investigate(
   (chosen, descriptions) =
     read_in_full(services, edit store, listed, known, wanted, options.max_details)
   if options.read_ahead {
-    read_ahead(services, edit store, listed, known, chosen, options.max_details)
+    read_ahead(services, edit store, listed, known, chosen, options.max_details, occupation)
   }
 
   found = occupation.vacancies_among(listed.vacancies(descriptions, options.similarity))

@@ -1539,3 +1539,20 @@ test "a repost isn't new because its original lacks the words" with Peers = nurs
       """
   })
 }
+
+test "--title limits reading ahead and delisted ads, but every listed ad is saved"
+    with Peers = nurses_and_drivers() {
+  [a, b, c, _] = copy Peers.ads else panic("there are four")
+  with_services(() => {
+    Peers.ads = [a, c]
+    expect with_store("--read-ahead --title nurse", first_week).asked == "a"
+
+    Peers.ads = [b]
+    next = with_store("--title nurse")
+    report = next.report()
+    expect next.asked == "b" and report.groups() == "ab"
+    expect report.delisted() == [PrintedAd { id: "a", closes: "2026-11-08", delisted: true }]
+    expect report.new_counts() == [1, 0, 0, 0] and report.continuing_counts() == [0, 0, 0, 1]
+    expect with_store().report().groups() == "ab c"
+  })
+}

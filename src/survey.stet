@@ -7,6 +7,7 @@ import ./grouping
 import ./known { Known }
 import ./likely { Pair }
 import ./matching { Threshold }
+import ./occupation { Occupation }
 import ./summaries { Gap, Summary }
 import ./titles { TitlesInUse }
 import ./weeks { Vacancy }
@@ -90,24 +91,29 @@ pub fn Survey.replacements(
   known.affordable(wanted, limit - known.cost(chosen))
 }
 
-// Returns the other ads that have no answer, as far as the limit allows once the chosen ones are
-// read.
+// Returns the occupation's other ads that have no answer, as far as the limit allows once the
+// chosen ones are read.
 pub fn Survey.ads_to_read_ahead(
   self,
   chosen: [Key],
   max_details: Size?,
   known: Known,
+  wanted: Occupation,
 ) -> List<Key> {
   claim if max_details is some(limit) { result.size <= max(limit - known.cost(chosen), 0) }
   claim every key in result { not known.settled.has(key) and not chosen.has(key) }
+  claim every key in result { @ads.any(ad => ad.key == key and wanted.covers(ad)) }
   claim if max_details is none {
     every ad in @ads {
-      known.settled.has(ad.key) or chosen.has(ad.key) or result.has(ad.key)
+      if wanted.covers(ad) {
+        known.settled.has(ad.key) or chosen.has(ad.key) or result.has(ad.key)
+      }
     }
   }
 
   tried = Set.of(chosen)
-  var others = @ads.filter(ad => not (known.settled.has(ad.key) or tried.has(ad.key)))
+  var others =
+    @ads.filter(ad => wanted.covers(ad) and not (known.settled.has(ad.key) or tried.has(ad.key)))
   others.sort_by(ad => (-ad.posted.day_number(), ad.key.order()))
   if max_details is some(limit) { others.truncate(max(limit - known.cost(chosen), 0)) }
   others.map(ad => ad.key)
