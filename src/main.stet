@@ -147,7 +147,6 @@ fn read_ahead(
   known: Known,
   chosen: [Key],
   max_details: Size?,
-  occupation: Occupation,
 ) {
   claim if succeeds { Sources.descriptions never failed }
   claim before Sources.description(_, key) { not known.settled.has(key) }
@@ -155,8 +154,7 @@ fn read_ahead(
     Sources.description.calls.size <= max(limit - known.cost(chosen), 0)
   }
 
-  others = listed.ads_to_read_ahead(chosen, max_details, known, occupation)
-  _ = services.descriptions(others, edit store)
+  _ = services.descriptions(listed.ads_to_read_ahead(chosen, max_details, known), edit store)
 }
 
 fn investigate(
@@ -174,8 +172,9 @@ fn investigate(
   }
 
   // Each step gets its option, and all that the step before it gave.
-  claim before Survey.of(all, gap) {
+  claim before Survey.of(all, gap, asked_for) {
     gap == options.gap
+      and asked_for == options.occupation()
       and last Sources.list returned given
       and last Store.remember returned saved
       and all == given + saved.delisted
@@ -230,7 +229,7 @@ fn investigate(
   occupation = options.occupation()
   up = services.list(searched)
   known = store.remember(up, searched)
-  listed = Survey.of(up + known.delisted, options.gap)
+  listed = Survey.of(up + known.delisted, options.gap, occupation)
   wanted = listed.ads_to_read(options.max_details, known)
   still_listed = listed.ads.count(ad => not ad.is_delisted)
   Log.line("vacancies: {still_listed} listed, {known.cost(wanted)} to read in full")
@@ -241,7 +240,7 @@ fn investigate(
   (chosen, descriptions) =
     read_in_full(services, edit store, listed, known, wanted, options.max_details)
   if options.read_ahead {
-    read_ahead(services, edit store, listed, known, chosen, options.max_details, occupation)
+    read_ahead(services, edit store, listed, known, chosen, options.max_details)
   }
 
   found = occupation.vacancies_among(listed.vacancies(descriptions, options.similarity))

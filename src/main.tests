@@ -1518,7 +1518,7 @@ test "--title takes whole words in any order, and only looks at titles" {
 test "if no ad has the words, the weeks are all zeros" with Peers = nurses_and_drivers() {
   with_services(() => {
     plumbers = titled("plumber")
-    expect plumbers.report().vacancies.is_empty()
+    expect plumbers.asked == "" and plumbers.report().vacancies.is_empty()
     expect plumbers.report().weeks == List.filled(4, PrintedWeek { new: 0, continuing: 0, ads: 0 })
   })
 }
@@ -1555,4 +1555,66 @@ test "--title limits reading ahead and delisted ads, but every listed ad is save
     expect report.new_counts() == [1, 0, 0, 0] and report.continuing_counts() == [0, 0, 0, 1]
     expect with_store().report().groups() == "ab c"
   })
+}
+
+test "other occupations' duplicates aren't asked for or warned of"
+    with Peers = nurses_and_drivers() {
+  with_services(() => {
+    nurses = titled("nurse")
+    expect nurses.asked == "ab" and nurses.report().unread_likely_duplicates == 0
+    expect nurses.run.stderr == "vacancies: 4 listed, 2 to read in full\n"
+  })
+}
+
+test "other occupations' duplicates use none of --max-details" with Peers = nurses_and_drivers() {
+  with_services(() => {
+    drivers = titled("driver", "--max-details 2")
+    expect drivers.asked == "cd" and drivers == titled("DRIVER")
+
+    unread = titled("driver", "--max-details 0").report()
+    expect unread.groups() == "c d" and unread.new_counts() == [1, 0, 1, 0]
+    expect unread.unread_likely_duplicates == 2
+  })
+}
+
+test "odd ads in other occupations are still named" with Peers = nurses_and_drivers() {
+  Peers.state_closing(Peers.ads[3].0, 2)
+  with_services(() => {
+    expect titled("nurse").run.stderr
+      == "vacancies: 4 listed, 2 to read in full\nvacancies: board/d: {early_closing}\n"
+  })
+}
+
+test "a likely duplicate without the words is only needed if it may be the original"
+    with Peers = nurses_and_drivers() {
+  Peers.ads[0].0.title = "Registered Nurse (Casual)"
+  Peers.ads[1].0.title = "Registered Nurse (Permanent)"
+  with_services(() => {
+    original = titled("casual")
+    expect original.asked == "" and original.report().unread_likely_duplicates == 0
+    expect original.report().new_counts() == [1, 0, 0, 0]
+
+    repost = titled("permanent")
+    expect repost.asked == "ab" and repost.report().new_counts() == [0, 0, 0, 0]
+    expect titled("permanent", "--max-details 0").report().unread_likely_duplicates == 2
+  })
+}
+
+test "other occupations still show stock, or the report warns"
+    with Peers = with_withdrawn_samples() {
+  with_services(() => {
+    carers = titled("care worker")
+    expect carers.asked == "abxyz" and carers.report().groups() == "a b"
+
+    short = titled("care worker", "--max-details 4").report()
+    expect short.groups() == "ab" and short.ads_with_unchecked_stock == 2
+  })
+}
+
+test "samples that match each other add no warning" {
+  cooks = [cooks_ad(), late("y", "Cook", [about, cook])]
+  with Peers = Services { ads: carers_ads() + cooks, withdrawn: ["a", "b"] } {
+    expect november().0.ads_with_unchecked_stock == 2
+    expect november("--title care").0.ads_with_unchecked_stock == 0
+  }
 }

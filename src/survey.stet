@@ -12,12 +12,15 @@ import ./summaries { Gap, Summary }
 import ./titles { TitlesInUse }
 import ./weeks { Vacancy }
 
-// `summaries` is in the same order as `ads`, and a pair holds positions in both.
+// `summaries` is in the same order as `ads`, and a pair holds positions in both. `set_aside` has
+// the ads in other occupations.
 pub type Survey {
   pub readonly ads: List<Ad>,
   summaries: List<Summary>,
   gap: Gap,
   likely_pairs: List<Pair>,
+  occupation: Occupation,
+  set_aside: Set<Size>,
 }
   claim @summaries.size == @ads.size
   claim every at, ad in @ads { identical(@summaries[at], Summary.of(ad)) }
@@ -25,48 +28,68 @@ pub type Survey {
   claim every pair: Pair {
     @likely_pairs.has(pair) == likely.is_likely_pair(pair, @summaries, @gap)
   }
+  claim every at, ad in @ads { not (@occupation.covers(ad) and @set_aside.has(at)) }
 
-pub fn Survey.of(listed: [Ad], gap: Gap) -> Survey {
-  claim result.ads == ads.distinct(listed) and result.gap == gap
+pub fn Survey.of(listed: [Ad], gap: Gap, occupation: Occupation = Occupation {}) -> Survey {
+  claim result.ads == ads.distinct(listed) and result.gap == gap and result.occupation == occupation
 
-  Survey.of_distinct(ads.distinct(listed), gap)
+  Survey.of_distinct(ads.distinct(listed), gap, occupation)
 }
 
-fn Survey.of_distinct(take all: List<Ad>, gap: Gap) -> Survey {
+fn Survey.of_distinct(take all: List<Ad>, gap: Gap, occupation: Occupation) -> Survey {
   proved require every a in 0..all.size, b in 0..a { all[a].key != all[b].key }
 
   all_summaries = all.map(ad => Summary.of(ad))
   likely_pairs = likely.pairs(all_summaries, gap)
-  Survey { ads: all, summaries: all_summaries, gap, likely_pairs }
+  set_aside = positions_where(all, ad => not occupation.covers(ad))
+  Survey { ads: all, summaries: all_summaries, gap, likely_pairs, occupation, set_aside }
 }
 
 // Whatever order the ads were listed in, the survey is the same, and so is all that comes from it.
-pub proof fn page_order_is_ignored(one_order: [Ad], another: [Ad], gap: Gap) {
+pub proof fn page_order_is_ignored(
+  one_order: [Ad],
+  another: [Ad],
+  gap: Gap,
+  occupation: Occupation,
+) {
   require is_permutation(one_order, another)
 
-  claim if Survey.of(one_order, gap) returns one {
-    if Survey.of(another, gap) returns other { identical(one, other) }
+  claim if Survey.of(one_order, gap, occupation) returns one {
+    if Survey.of(another, gap, occupation) returns other { identical(one, other) }
   }
 
   ads.page_order_is_ignored(one_order, another)
 }
 
-fn Survey.positions_where(self, is_wanted: fn(Ad) -> Bool) -> Set<Size> {
-  Set.of(List<Size>.filled_by(@ads.size, at => at).filter(at => is_wanted(@ads[at])))
+fn positions_where(all: [Ad], is_wanted: fn(Ad) -> Bool) -> Set<Size> {
+  Set.of(List<Size>.filled_by(all.size, at => at).filter(at => is_wanted(all[at])))
+}
+
+// True if the ad isn't set aside, and the other was posted early enough to be its original.
+fn Survey.depends_on(self, ad: Size, other: Size) -> Bool {
+  not @set_aside.has(ad) and @ads[other].posted <= @ads[ad].posted
+}
+
+// Returns the likely pairs that the report depends on. An original is needed whatever its title,
+// or its repost would be counted as new.
+fn Survey.needed_pairs(self) -> List<Pair> {
+  @likely_pairs.filter(
+    pair => @depends_on(pair.first, pair.second) or @depends_on(pair.second, pair.first)
+  )
 }
 
 // Returns the ads to compare, including those whose answers are saved.
 pub fn Survey.ads_to_read(self, max_details: Size?, known: Known = Known {}) -> List<Key> {
   claim if max_details is some(limit) { known.cost(result) <= limit }
   claim if max_details is none {
-    every pair in @likely_pairs {
+    every pair in @needed_pairs() {
       result.has(@ads[pair.first].key) and result.has(@ads[pair.second].key)
     }
   }
 
-  free = @positions_where(ad => known.settled.has(ad.key))
-  lost = @positions_where(ad => known.is_lost(ad))
-  budget.choose(@summaries, @likely_pairs, max_details, free, lost).keys().map(ad => @ads[ad].key)
+  free = positions_where(@ads, ad => known.settled.has(ad.key))
+  lost = positions_where(@ads, ad => known.is_lost(ad))
+  budget.choose(@summaries, @needed_pairs(), max_details, free, lost).keys().map(ad => @ads[ad].key)
 }
 
 // Returns the ads to read next, in place of stock samples that were chosen but withdrawn.
@@ -84,9 +107,9 @@ pub fn Survey.replacements(
 
   tried = Set.of(chosen.map(key => positions[key]))
   withdrawn = tried.filter(ad => not descriptions.has(@ads[ad].key))
-  lost = @positions_where(ad => known.is_lost(ad))
+  lost = positions_where(@ads, ad => known.is_lost(ad))
   wanted =
-    budget.replacements(@summaries, @likely_pairs, tried, withdrawn, lost).map(ad => @ads[ad].key)
+    budget.replacements(@summaries, @needed_pairs(), tried, withdrawn, lost).map(ad => @ads[ad].key)
   limit = max_details else return wanted
   known.affordable(wanted, limit - known.cost(chosen))
 }
@@ -98,34 +121,34 @@ pub fn Survey.ads_to_read_ahead(
   chosen: [Key],
   max_details: Size?,
   known: Known,
-  wanted: Occupation,
 ) -> List<Key> {
   claim if max_details is some(limit) { result.size <= max(limit - known.cost(chosen), 0) }
   claim every key in result { not known.settled.has(key) and not chosen.has(key) }
-  claim every key in result { @ads.any(ad => ad.key == key and wanted.covers(ad)) }
+  claim every key in result { @ads.any(ad => ad.key == key and @occupation.covers(ad)) }
   claim if max_details is none {
     every ad in @ads {
-      if wanted.covers(ad) {
+      if @occupation.covers(ad) {
         known.settled.has(ad.key) or chosen.has(ad.key) or result.has(ad.key)
       }
     }
   }
 
   tried = Set.of(chosen)
-  var others =
-    @ads.filter(ad => wanted.covers(ad) and not (known.settled.has(ad.key) or tried.has(ad.key)))
+  var others = @ads.filter(
+    ad => @occupation.covers(ad) and not (known.settled.has(ad.key) or tried.has(ad.key))
+  )
   others.sort_by(ad => (-ad.posted.day_number(), ad.key.order()))
   if max_details is some(limit) { others.truncate(max(limit - known.cost(chosen), 0)) }
   others.map(ad => ad.key)
 }
 
-// Returns how many likely duplicates had no description to compare.
+// Returns how many of the likely duplicates that are needed had no description to compare.
 pub fn Survey.count_unread(self, descriptions: Map<Key, Text>) -> Int {
-  claim (result == 0) == every pair in @likely_pairs {
+  claim (result == 0) == every pair in @needed_pairs() {
     descriptions.has(@ads[pair.first].key) and descriptions.has(@ads[pair.second].key)
   }
 
-  likely.ads_in(@likely_pairs).count(ad => not descriptions.has(@ads[ad].key))
+  likely.ads_in(@needed_pairs()).count(ad => not descriptions.has(@ads[ad].key))
 }
 
 spec fn Survey.is_another_title_of(self, other: Int, ad: Int) -> Bool {
