@@ -96,17 +96,22 @@ fn describe(services: Sources, edit store: Store, known: Known, keys: [Key]) -> 
   descriptions
 }
 
-// Returns the wanted ads and those that replace withdrawn stock samples, and their descriptions.
+// Returns the wanted ads, those that replace withdrawn stock samples and any earlier originals that
+// come to light, and their descriptions.
 fn read_in_full(
   services: Sources,
   edit store: Store,
-  listed: Survey,
+  edit listed: Survey,
   known: Known,
   wanted: [Key],
   max_details: Size?,
+  min_similarity: Threshold,
 ) -> (List<Key>, Map<Key, Text>) {
   claim if succeeds { describe(keys: wanted) returned _ and describe never failed }
-  claim before describe(_, _, _, keys) { keys == wanted or Survey.replacements returned keys }
+  claim before describe(_, _, _, keys) {
+    keys == wanted or Survey.replacements returned keys or Survey.ads_to_read returned keys
+  }
+
   claim before Sources.description(_, key) { not known.settled.has(key) }
   claim if max_details is some(limit) and known.cost(wanted) <= limit {
     Sources.description.calls.size <= limit
@@ -131,8 +136,11 @@ fn read_in_full(
   loop {
     invariant Sources.description.calls.size <= known.cost(chosen)
 
-    more = listed.replacements(chosen, descriptions, max_details, known)
-    if more.is_empty() { return (chosen, descriptions) }
+    var more = listed.replacements(chosen, descriptions, max_details, known)
+    if more.is_empty() {
+      if not listed.follow_matches(descriptions, min_similarity) { return (chosen, descriptions) }
+      more = listed.ads_to_read(max_details, known, chosen)
+    }
 
     for key, text in describe(services, edit store, known, more) { descriptions[key] = text }
     chosen.append(more)
@@ -180,13 +188,18 @@ fn investigate(
       and all == given + saved.delisted
   }
 
-  claim before Survey.ads_to_read(_, limit, _) { limit == options.max_details }
-  claim before read_in_full(_, _, _, _, keys, limit) {
-    limit == options.max_details and Survey.ads_to_read returned keys
+  claim before Survey.ads_to_read(_, limit, _, _) { limit == options.max_details }
+  claim before read_in_full(_, _, _, _, keys, limit, min_similarity) {
+    limit == options.max_details
+      and min_similarity == options.similarity
+      and Survey.ads_to_read returned keys
   }
 
-  claim before Survey.vacancies(_, texts, min_similarity) {
-    min_similarity == options.similarity
+  claim before Survey.vacancies(_, _, min_similarity) { min_similarity == options.similarity }
+  claim before Report.new(_, _, _, _) {
+    last Survey.vacancies(_, texts, _) returned all
+      and last Occupation.vacancies_among(_, among) returned _
+      and among == all
       and last read_in_full returned given
       and identical(given.1, texts)
   }
@@ -229,7 +242,7 @@ fn investigate(
   occupation = options.occupation()
   up = services.list(searched)
   known = store.remember(up, searched)
-  listed = Survey.of(up + known.delisted, options.gap, occupation)
+  var listed = Survey.of(up + known.delisted, options.gap, occupation)
   wanted = listed.ads_to_read(options.max_details, known)
   still_listed = listed.ads.count(ad => not ad.is_delisted)
   Log.line("vacancies: {still_listed} listed, {known.cost(wanted)} to read in full")
@@ -237,8 +250,15 @@ fn investigate(
     if ad.warning() is some(warning) { Log.line("vacancies: {warning}") }
   }
 
-  (chosen, descriptions) =
-    read_in_full(services, edit store, listed, known, wanted, options.max_details)
+  (chosen, descriptions) = read_in_full(
+    services,
+    edit store,
+    edit listed,
+    known,
+    wanted,
+    options.max_details,
+    options.similarity,
+  )
   if options.read_ahead {
     read_ahead(services, edit store, listed, known, chosen, options.max_details)
   }

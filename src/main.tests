@@ -1618,3 +1618,81 @@ test "samples that match each other add no warning" {
     expect november("--title care").0.ads_with_unchecked_stock == 0
   }
 }
+
+// Each is only within the gap of the next, and the last is posted on 2 November.
+fn chain_of_reposts(titles: [Str]) -> List<(Ad, Text)> {
+  List.filled_by(titles.size, at => {
+    posted_on(14 * (at + 1 - titles.size), "{at}", titles[at], nurse, "Banksia Care")
+  })
+}
+
+const since_august = "--from 2026-08-03 --to 2026-11-29 --gap 1 --json"
+
+test "reposts without the words still join those that have them" {
+  with Peers = Services { ads: chain_of_reposts(["Casual RN", "RN", "RN", "RN", "Casual RN"]) } {
+    with_services(() => {
+      whole = outcome_of("{since_august} --title casual {each("", "--max-details 5")}")
+      expect whole.asked == "01234" and whole.report().groups() == "04"
+      expect whole.report().new_counts().sum() == 1 and whole.report().unread_likely_duplicates == 0
+
+      short = outcome_of("{since_august} --title casual --max-details 3")
+      expect short.asked == "234" and short.report().unread_likely_duplicates == 1
+    })
+  }
+}
+
+test "a copy of this week's repost isn't new, though only the copy has the words" {
+  (ad, text) = posted_on(each(1, 6), "p", "Casual RN", nurse, "Hunt Recruitment")
+  with Peers = Services { ads: chain_of_reposts(["RN", "RN"]) + [(on_partner(ad), text)] } {
+    with_services(() => {
+      report = outcome_of("{since_august} --title casual").report()
+      expect report.groups() == "p" and report.new_counts().sum() == 0
+    })
+  }
+}
+
+test "a likely original that doesn't match leads to no more requests" {
+  ads = chain_of_reposts(["RN", "RN"]) + [posted_on(14, "t", "Theatre RN", theatre, "Hunt")]
+  with Peers = Services { ads } {
+    with_services(() => {
+      outcome = outcome_of("{since_august} --title theatre")
+      expect outcome.asked == "1t" and outcome.report().new_counts().sum() == 1
+      expect outcome.report().unread_likely_duplicates == 0
+    })
+  }
+}
+
+fn PrintedReport.ids(self) -> List<Text> {
+  @vacancies.flat_map(vacancy => vacancy.ads.map(ad => ad.id)).sorted()
+}
+
+test "on any market, --title keeps its ads and the limit, whatever the order or the store" (
+  posts: Posts,
+  casual: [Bool; 8],
+  limit: u8,
+  seed: u32,
+) {
+  set_time_limit(120s)
+  var services = services_of(posts), casual_ids = List<Text>()
+  for at in 0..posts.size {
+    if not casual[at] { continue }
+
+    services.ads[at].0.title.add(" (Casual)")
+    casual_ids.push("{at}")
+  }
+
+  with Peers = take services {
+    with_services(() => {
+      expected = without_store().report().ids().filter(id => casual_ids.has(id))
+      plain = titled("casual")
+      expect plain.report().ids() == expected
+
+      Peers.seed = seed
+      short = with_store("--title casual --read-ahead --max-details {limit % 8}")
+      asked = Peers.reads.map(read => read.route[2])
+      expect short.report().ids() == expected
+      expect asked.size <= limit % 8 and Set.of(asked).size == asked.size
+      expect with_store("--title casual").run.stdout == plain.run.stdout
+    })
+  }
+}

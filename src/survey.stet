@@ -12,8 +12,8 @@ import ./summaries { Gap, Summary }
 import ./titles { TitlesInUse }
 import ./weeks { Vacancy }
 
-// `summaries` is in the same order as `ads`, and a pair holds positions in both. `set_aside` has
-// the ads in other occupations.
+// `summaries` is in the same order as `ads`, and a pair holds positions in both. An ad in another
+// occupation is `set_aside`, until it turns out to share a vacancy with one in this.
 pub type Survey {
   pub readonly ads: List<Ad>,
   summaries: List<Summary>,
@@ -78,18 +78,46 @@ fn Survey.needed_pairs(self) -> List<Pair> {
   )
 }
 
-// Returns the ads to compare, including those whose answers are saved.
-pub fn Survey.ads_to_read(self, max_details: Size?, known: Known = Known {}) -> List<Key> {
-  claim if max_details is some(limit) { known.cost(result) <= limit }
+// Returns the ads to compare that aren't `chosen` yet, including those whose answers are saved.
+pub fn Survey.ads_to_read(
+  self,
+  max_details: Size?,
+  known: Known = Known {},
+  chosen: [Key] = [],
+) -> List<Key> {
+  claim if max_details is some(limit) { known.cost(result) <= max(limit - known.cost(chosen), 0) }
   claim if max_details is none {
     every pair in @needed_pairs() {
-      result.has(@ads[pair.first].key) and result.has(@ads[pair.second].key)
+      (chosen.has(@ads[pair.first].key) or result.has(@ads[pair.first].key))
+        and (chosen.has(@ads[pair.second].key) or result.has(@ads[pair.second].key))
     }
   }
 
-  free = positions_where(@ads, ad => known.settled.has(ad.key))
+  tried = Set.of(chosen)
+  room = max_details.map(limit => Size(max(limit - known.cost(chosen), 0)))
+  free = positions_where(@ads, ad => known.settled.has(ad.key) or tried.has(ad.key))
   lost = positions_where(@ads, ad => known.is_lost(ad))
-  budget.choose(@summaries, @needed_pairs(), max_details, free, lost).keys().map(ad => @ads[ad].key)
+  wanted = budget.choose(@summaries, @needed_pairs(), room, free, lost)
+  wanted.keys().map(ad => @ads[ad].key).filter(key => not tried.has(key))
+}
+
+// Stops setting aside the ads that share a vacancy with one of the occupation's, since they may be
+// reposts too. Returns true if more pairs are then needed. Going by likeness alone would lead from
+// title to title through most of the market.
+pub fn Survey.follow_matches(
+  edit self,
+  descriptions: Map<Key, Text>,
+  min_similarity: Threshold,
+) -> Bool {
+  claim identical(self, Survey { ..old self, set_aside: @set_aside })
+
+  if @set_aside.is_empty() { return false }
+
+  found = @occupation.vacancies_among(@vacancies(descriptions, min_similarity))
+  joined = Set.of(found.flat_map(vacancy => vacancy.ads.map(ad => ad.key)))
+  needed_before = @needed_pairs().size
+  @set_aside = @set_aside.filter(ad => not joined.has(@ads[ad].key))
+  @needed_pairs().size > needed_before
 }
 
 // Returns the ads to read next, in place of stock samples that were chosen but withdrawn.
