@@ -13,13 +13,15 @@ const max_samples_tried = 6
 // Returns the positions of the ads to read: the likely duplicates, and the samples that show their
 // advertisers' stock. If there's a limit, a pair is taken with its samples or not at all, so that a
 // short budget can't leave stock in two ads that are then compared. The `free` ads need no
-// request, so they don't count toward the limit. The `lost` ones can't serve as samples.
+// request, so they don't count toward the limit. The `lost` ones can't serve as samples. The
+// `unwanted` ones go last, both in pairs and as samples.
 pub fn choose(
   ads: [Summary],
   likely_pairs: [Pair],
   max_details: Size?,
   free: Set<Size> = Set(),
   lost: Set<Size> = Set(),
+  unwanted: Set<Size> = Set(),
 ) -> Set<Size> {
   claim if max_details is some(limit) { result.keys().count(ad => not free.has(ad)) <= limit }
 
@@ -28,9 +30,9 @@ pub fn choose(
     every pair in likely_pairs { result.has(pair.first) and result.has(pair.second) }
   }
 
-  samples = stock_samples(ads, likely.ads_in(likely_pairs), lost)
+  samples = stock_samples(ads, likely.ads_in(likely_pairs), lost, unwanted)
   var chosen = Set<Size>(), spent = 0
-  by_priority = likely_pairs.sorted_by(pair => priority(ads, pair))
+  by_priority = likely_pairs.sorted_by(pair => priority(ads, pair, unwanted))
   for at, pair in by_priority {
     invariant spent == chosen.keys().count(ad => not free.has(ad)) <= (max_details else spent)
     invariant if max_details is none {
@@ -60,11 +62,12 @@ pub fn choose(
 
 // Pairs that are alike in both title and teaser go first. Then the latest do, since the earliest
 // ads are from before the weeks that are counted.
-fn priority(ads: [Summary], pair: Pair) -> (Bool, Int, Int, Int) {
+fn priority(ads: [Summary], pair: Pair, unwanted: Set<Size>) -> (Bool, Bool, Int, Int, Int) {
   (a, b) = (ads[pair.first], ads[pair.second])
   is_alike_in_both = a.title.is_like(b.title) and a.has_teaser_like(b)
   latest = max(a.posted.day_number(), b.posted.day_number())
-  (not is_alike_in_both, -latest, pair.first, pair.second)
+  is_unwanted = unwanted.has(pair.first) or unwanted.has(pair.second)
+  (is_unwanted, not is_alike_in_both, -latest, pair.first, pair.second)
 }
 
 // Returns the ads to ask for next, in place of samples that were withdrawn. Those for the ads that
@@ -75,12 +78,13 @@ pub fn replacements(
   asked: Set<Size>,
   withdrawn: Set<Size>,
   lost: Set<Size> = Set(),
+  unwanted: Set<Size> = Set(),
 ) -> Set<Size> {
   var wanted = Set<Size>()
   if withdrawn.is_empty() { return wanted }
 
   affected = Set.of(withdrawn.map(ad => ads[ad].advertiser))
-  candidates = candidates_by_advertiser(ads, likely.ads_in(likely_pairs), lost)
+  candidates = candidates_by_advertiser(ads, likely.ads_in(likely_pairs), lost, unwanted)
   chosen =
     likely.ads_in(likely_pairs.filter(pair => asked.has(pair.first) and asked.has(pair.second)))
   for ad in asked {
@@ -121,22 +125,29 @@ fn next_samples(
 }
 
 // For each likely duplicate, returns some of its advertiser's ads that seem to be for other jobs.
-fn stock_samples(ads: [Summary], likely_ads: Set<Size>, lost: Set<Size>) -> Map<Size, List<Size>> {
-  candidates = candidates_by_advertiser(ads, likely_ads, lost)
+fn stock_samples(
+  ads: [Summary],
+  likely_ads: Set<Size>,
+  lost: Set<Size>,
+  unwanted: Set<Size>,
+) -> Map<Size, List<Size>> {
+  candidates = candidates_by_advertiser(ads, likely_ads, lost, unwanted)
   Map.of(
     likely_ads.keys(),
     ad => (ad, samples_for(ads[ad].title, candidates[ads[ad].advertiser], ads)),
   )
 }
 
-// Other likely duplicates come first, because they may be read anyway, and then the latest ads.
+// Other likely duplicates come first, because they may be read anyway, and then the latest ads that
+// aren't `unwanted`.
 fn candidates_by_advertiser(
   ads: [Summary],
   likely_ads: Set<Size>,
   lost: Set<Size>,
+  unwanted: Set<Size>,
 ) -> Map<Text, List<Size>> {
   var positions = List<Size>.filled_by(ads.size, ad => ad)
-  positions.sort_by(ad => (not likely_ads.has(ad), -ads[ad].posted.day_number()))
+  positions.sort_by(ad => (not likely_ads.has(ad), unwanted.has(ad), -ads[ad].posted.day_number()))
   var candidates = positions.group_by(ad => ads[ad].advertiser)
   for _, edit own in candidates { own.retain(ad => not lost.has(ad)) }
   candidates

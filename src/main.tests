@@ -1696,3 +1696,27 @@ test "on any market, --title keeps its ads and the limit, whatever the order or 
     })
   }
 }
+
+test "another occupation's duplicate is only a sample if no other ad would do" {
+  drivers = ["c", "d"].map(id => late(id, "Driver", [about, driver]))
+  others = [cooks_ad(), early("y", "Baker", [about, baking]), early("z", "RN", [about, nurse])]
+  (count, gone, asked) =
+    each((3, "", "abxy"), (3, "x", "abxyz"), (2, "x", "abcxy"), (0, "", "abcd"))
+  with Peers = Services { ads: carers_ads() + drivers + others[..count], withdrawn: [gone] } {
+    (report, messages) = november("--title care")
+    expect ids_asked_for() == asked and report.groups() == "a b" and messages.is_empty()
+  }
+}
+
+test "a short budget goes first to pairs that both have the words"
+    with Peers = nurses_and_drivers() {
+  Peers.ads.extend([
+    early("e", "Courier", [driving], "Hunt"),
+    late("f", "Courier Van Driver", [driving], "Hunt"),
+  ])
+  for edit post in Peers.ads[4..] { post.0.place.region = "Dubbo" }
+  with_services(() => {
+    expect titled("driver", "--max-details 2").asked == "cd"
+    expect titled("driver", "--max-details 4").asked == "cdef"
+  })
+}

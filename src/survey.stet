@@ -78,6 +78,13 @@ fn Survey.needed_pairs(self) -> List<Pair> {
   )
 }
 
+// Returns the likely duplicates that are set aside.
+fn Survey.other_duplicates(self) -> Set<Size> {
+  if @set_aside.is_empty() { return Set() }  // This only saves time.
+
+  likely.ads_in(@likely_pairs).intersection(@set_aside)
+}
+
 // Returns the ads to compare that aren't `chosen` yet, including those whose answers are saved.
 pub fn Survey.ads_to_read(
   self,
@@ -97,7 +104,7 @@ pub fn Survey.ads_to_read(
   room = max_details.map(limit => Size(max(limit - known.cost(chosen), 0)))
   free = positions_where(@ads, ad => known.settled.has(ad.key) or tried.has(ad.key))
   lost = positions_where(@ads, ad => known.is_lost(ad))
-  wanted = budget.choose(@summaries, @needed_pairs(), room, free, lost)
+  wanted = budget.choose(@summaries, @needed_pairs(), room, free, lost, @other_duplicates())
   wanted.keys().map(ad => @ads[ad].key).filter(key => not tried.has(key))
 }
 
@@ -136,8 +143,14 @@ pub fn Survey.replacements(
   tried = Set.of(chosen.map(key => positions[key]))
   withdrawn = tried.filter(ad => not descriptions.has(@ads[ad].key))
   lost = positions_where(@ads, ad => known.is_lost(ad))
-  wanted =
-    budget.replacements(@summaries, @needed_pairs(), tried, withdrawn, lost).map(ad => @ads[ad].key)
+  wanted = budget.replacements(
+    @summaries,
+    @needed_pairs(),
+    tried,
+    withdrawn,
+    lost,
+    @other_duplicates(),
+  ).map(ad => @ads[ad].key)
   limit = max_details else return wanted
   known.affordable(wanted, limit - known.cost(chosen))
 }
