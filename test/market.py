@@ -1,13 +1,14 @@
 #!/usr/bin/env python3
 # Runs the built program, $PROGRAM, over real sockets on a made-up market whose true vacancies are
 # known, and checks every group and every count. Some of the ads are random words, and the rest are
-# in English. Then it does the same with a store. The first argument is about how many vacancies
-# there are in random words.
+# in English. Then it does the same for some occupations, and with a store. The first argument is
+# about how many vacancies there are in random words.
 import datetime
 import http.server
 import json
 import os
 import random
+import re
 import subprocess
 import sys
 import tempfile
@@ -238,13 +239,13 @@ def run(*more_options):
     return printed
 
 
-def expected_week(start):
+def expected_week(start, is_shown=lambda ad: True):
     def count_up(some_ads):
-        return sum(start - 20 <= ad["day"] < start + 7 for ad in some_ads)
+        return sum(start - 20 <= ad["day"] < start + 7 and is_shown(ad) for ad in some_ads)
 
     return {
         "week_of": date(start),
-        "new": sum(start <= own[0]["day"] < start + 7 for own in vacancies),
+        "new": sum(start <= own[0]["day"] < start + 7 and count_up(own) > 0 for own in vacancies),
         "continuing": sum(own[0]["day"] < start and count_up(own) > 0 for own in vacancies),
         "ads": count_up(ads),
     }
@@ -262,6 +263,19 @@ assert report["unread_likely_duplicates"] == report["ads_with_unchecked_stock"] 
 for source_ads in listed.values():
     rng.shuffle(source_ads)
 assert run() == output, "the order of the pages changed the report"
+
+# A repost may gain or lose "Senior", but it keeps its field.
+for word in ["field7", "senior"]:
+    def has_word(ad):
+        return word in re.findall(r"\w+", ad["title"].lower())
+
+    part = json.loads(run("--title", word))
+    shown = sorted(sorted(ad["id"] for ad in vacancy["ads"]) for vacancy in part["vacancies"])
+    true_parts = [sorted(ad["id"] for ad in own if has_word(ad)) for own in vacancies]
+    assert shown == sorted(filter(None, true_parts)), f"the vacancies for {word} are wrong"
+    assert part["weeks"] == [expected_week(7 * week, has_word) for week in range(WEEKS)], word
+    assert part["unread_likely_duplicates"] == part["ads_with_unchecked_stock"] == 0
+    assert len(asked) < len(ads) // 5, f"{word} took {len(asked)} requests"
 
 with tempfile.TemporaryDirectory() as folder:
     store = ["--store", os.path.join(folder, "new", "store")]
