@@ -107,6 +107,7 @@ fn read_in_full(
   max_details: Size?,
   min_similarity: Threshold,
 ) -> (List<Key>, Map<Key, Text>) {
+  claim listed.ads == (old listed).ads
   claim if succeeds { describe(keys: wanted) returned _ and describe never failed }
   claim before describe(_, _, _, keys) {
     keys == wanted or Survey.replacements returned keys or Survey.ads_to_read returned keys
@@ -196,14 +197,6 @@ fn investigate(
   }
 
   claim before Survey.vacancies(_, _, min_similarity) { min_similarity == options.similarity }
-  claim before Report.new(_, _, _, _) {
-    last Survey.vacancies(_, texts, _) returned all
-      and last Occupation.vacancies_among(_, among) returned _
-      and among == all
-      and last read_in_full returned given
-      and identical(given.1, texts)
-  }
-
   claim before Survey.count_unread(_, texts) {
     last read_in_full returned given and identical(given.1, texts)
   }
@@ -212,16 +205,23 @@ fn investigate(
     asked_for == options.occupation() and Survey.vacancies returned all
   }
 
+  claim before Occupation.parts_of(asked_for, found) {
+    asked_for == options.occupation()
+      and last read_in_full returned given
+      and last Survey.vacancies(_, texts, _) returned all
+      and identical(given.1, texts)
+      and found == asked_for.vacancies_among(all)
+  }
+
   claim before Survey.count_unchecked(_, found, texts) {
-    Occupation.vacancies_among returned found
+    last Occupation.vacancies_among returned found
       and last read_in_full returned given
       and identical(given.1, texts)
   }
 
   claim before Report.new(period, shown, unread, unchecked) {
     period == counted
-      and last Occupation.vacancies_among returned found
-      and shown == found.map(each => options.occupation().part_of(each))
+      and Occupation.parts_of returned shown
       and Survey.count_unread returned unread
       and Survey.count_unchecked returned unchecked
   }
@@ -265,8 +265,7 @@ fn investigate(
 
   found = occupation.vacancies_among(listed.vacancies(descriptions, options.similarity))
   unchecked = listed.count_unchecked(found, descriptions)
-  shown = found.map(each => occupation.part_of(each))
-  Report(counted, shown, listed.count_unread(descriptions), unchecked)
+  Report(counted, occupation.parts_of(found), listed.count_unread(descriptions), unchecked)
 }
 
 fn run(options: Options) {

@@ -29,9 +29,11 @@ pub type Survey {
     @likely_pairs.has(pair) == likely.is_likely_pair(pair, @summaries, @gap)
   }
   claim every at, ad in @ads { not (@occupation.covers(ad) and @set_aside.has(at)) }
+  claim if @occupation.words.is_empty() { @set_aside.is_empty() }
 
 pub fn Survey.of(listed: [Ad], gap: Gap, occupation: Occupation = Occupation {}) -> Survey {
   claim result.ads == ads.distinct(listed) and result.gap == gap and result.occupation == occupation
+  claim every at, ad in result.ads { result.set_aside.has(at) != occupation.covers(ad) }
 
   Survey.of_distinct(ads.distinct(listed), gap, occupation)
 }
@@ -61,7 +63,9 @@ pub proof fn page_order_is_ignored(
   ads.page_order_is_ignored(one_order, another)
 }
 
-fn positions_where(all: [Ad], is_wanted: fn(Ad) -> Bool) -> Set<Size> {
+fn positions_where(all: [Ad], is_wanted: pure fn(Ad) -> Bool) -> Set<Size> {
+  claim every at: Size { result.has(at) == (at < all.size and is_wanted(all[at])) }
+
   Set.of(List<Size>.filled_by(all.size, at => at).filter(at => is_wanted(all[at])))
 }
 
@@ -73,6 +77,26 @@ fn Survey.depends_on(self, ad: Size, other: Size) -> Bool {
 // Returns the likely pairs that the report depends on. An original is needed whatever its title,
 // or its repost would be counted as new.
 fn Survey.needed_pairs(self) -> List<Pair> {
+  claim if @occupation.words.is_empty() { result == @likely_pairs }
+  claim every pair in result {
+    not (@set_aside.has(pair.first) and @set_aside.has(pair.second))
+  }
+
+  // An ad that has the words is always compared with its likely originals.
+  claim every pair in @likely_pairs {
+    (a, b) = (@ads[pair.first], @ads[pair.second])
+    if (@occupation.covers(a) and b.posted <= a.posted)
+        or (@occupation.covers(b) and a.posted <= b.posted) {
+      result.has(pair)
+    }
+  }
+
+  prove every pair in @likely_pairs {
+    pair.first < pair.second < @ads.size
+      and not (@occupation.covers(@ads[pair.first]) and @set_aside.has(pair.first))
+      and not (@occupation.covers(@ads[pair.second]) and @set_aside.has(pair.second))
+  }
+
   @likely_pairs.filter(
     pair => @depends_on(pair.first, pair.second) or @depends_on(pair.second, pair.first)
   )
@@ -104,8 +128,22 @@ pub fn Survey.ads_to_read(
   room = max_details.map(limit => Size(max(limit - known.cost(chosen), 0)))
   free = positions_where(@ads, ad => known.settled.has(ad.key) or tried.has(ad.key))
   lost = positions_where(@ads, ad => known.is_lost(ad))
-  wanted = budget.choose(@summaries, @needed_pairs(), room, free, lost, @other_duplicates())
-  wanted.keys().map(ad => @ads[ad].key).filter(key => not tried.has(key))
+  wanted = budget.choose(@summaries, @needed_pairs(), room, free, lost, @other_duplicates()).keys()
+  keys = wanted.map(ad => @ads[ad].key)
+  prove every at, ad in wanted {
+    free.has(ad) == (known.settled.has(keys[at]) or tried.has(keys[at]))
+  }
+
+  prove keys.count(key => not tried.has(key) and not known.settled.has(key))
+    == wanted.count(ad => not free.has(ad))
+  untried = keys.filter(key => not tried.has(key))
+  prove every key in keys { chosen.has(key) or untried.has(key) }
+  prove every ad in wanted { chosen.has(@ads[ad].key) or untried.has(@ads[ad].key) }
+  prove if max_details is none {
+    every pair in @needed_pairs() { wanted.has(pair.first) and wanted.has(pair.second) }
+  }
+
+  untried
 }
 
 // Stops setting aside the ads that share a vacancy with one of the occupation's, since they may be
