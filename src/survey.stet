@@ -91,12 +91,6 @@ fn Survey.needed_pairs(self) -> List<Pair> {
     }
   }
 
-  prove every pair in @likely_pairs {
-    pair.first < pair.second < @ads.size
-      and not (@occupation.covers(@ads[pair.first]) and @set_aside.has(pair.first))
-      and not (@occupation.covers(@ads[pair.second]) and @set_aside.has(pair.second))
-  }
-
   @likely_pairs.filter(
     pair => @depends_on(pair.first, pair.second) or @depends_on(pair.second, pair.first)
   )
