@@ -22,6 +22,7 @@ It prints something like this:
 | Option | Meaning | Default |
 |-|-|-|
 | `--from`, `--to` | A day in the first and in the last week. Weeks run from Monday to Sunday | required |
+| `--title` | Count only the ads whose titles have all of these words | the whole market |
 | `--gap` | The most days from an ad's last day to its repost | 30 |
 | `--similarity` | The percentage of the shorter ad's own wording that must be in the other | 40 |
 | `--rate` | The most detail requests in a minute, to each service | 60 |
@@ -35,6 +36,21 @@ If a likely duplicate isn't read, because of `--max-details` or because it was w
 The exit code is 0 with a report, 2 for a wrong option or setting, 3 if a service failed, 4 if the output was lost, and 5 if the store can't be used.
 
 Nearly all of a run is spent waiting for the rate limit. Apart from that, a made-up market of 79,000 ads, almost all read in full, took about 50 seconds and 1.6 GB. An advertiser with thousands of near-identical ads takes longer, since every two of them are compared: 15 to 45 seconds for 4,800, or 70 if every paragraph of each was edited.
+
+## Counting one occupation
+    tmp/main --from 2026-11-02 --to 2026-11-29 --title "registered nurse"
+
+The counts and the list then have only the ads, delisted or not, whose titles have every one of those words, in any order. Words are whole, and case and punctuation are ignored, so `nurse` finds "Nurse/Midwife" but not "Nurses Wanted". Every word counts, even "casual". Teasers and descriptions aren't searched. If no ad has the words, the weeks are all zeros. A `--title` with no letter or digit is a wrong option.
+
+Both lists are still read whole, so the number "listed", the lines that name odd ads and the ads that a store gets are for the whole market. But duplicates in other occupations get no detail requests, use none of `--max-details` and add no warning, and `--read-ahead` only reads ads with the words. On a made-up market of 69,000 ads, an occupation with 1,700 took 3,100 requests in place of 68,000.
+
+Two kinds of ad are read though they lack the words. They use `--max-details`, and are never shown or counted:
+- **Stock samples,** since only an advertiser's other jobs can show its stock. Another occupation's duplicate is only taken if no other ad would do as well.
+- **Likely originals** of an ad with the words, which are its likely duplicates from the same day or earlier. If one matches, its own are read too. The warnings include these ads.
+
+**A repost isn't new just because its title is.** If "Registered Nurse" is reposted in a later week as "Registered Nurse - Nights", `--title nights` shows that vacancy as continuing, and as new in no week.
+
+The groups can differ from the whole market's. Stock is only found in the ads that are read, and a later repost that lacks the words isn't read just to join two ads that have them.
 
 ## Remembering ads
     tmp/main --from 2026-11-02 --to 2026-11-29 --store ads --read-ahead
@@ -53,7 +69,7 @@ Nothing is ever removed from a store. One with 74,000 ads and their descriptions
 
 ## How ads are grouped
 1. Two ads are likely duplicates if their place, pay and dates fit, and their titles or teasers are alike.
-2. Those are read in full, with up to two of the advertiser's ads under the titles that are least like theirs, to show its stock paragraphs. If one of those samples has been withdrawn, the next best is asked for, until two are read, none is left or six have been tried. Samples count toward `--max-details` and `--rate`, and replacements get only what's left after the first choices.
+2. Those are read in full (with `--title`, just the ones that it needs), with up to two of the advertiser's ads under the titles that are least like theirs, to show its stock paragraphs. If one of those samples has been withdrawn, the next best is asked for, until two are read, none is left or six have been tried. Samples count toward `--max-details` and `--rate`, and replacements get only what's left after the first choices.
 3. The stock is removed, and so are sentences that give a closing date, a reference or a contact. What's left is compared in overlapping runs of four words. A plain repost matches without that.
 4. Ads that match, directly or through others, are one vacancy.
 
@@ -103,20 +119,21 @@ The proofs cover every input on which the code returns. They go from the ads tha
 
 | Rule | Proved | Only tested |
 |-|-|-|
-| 1 | Every ad that was listed is in exactly one vacancy, even if it's on several pages. The report has those vacancies, and only changes their order. | Asking for the pages, gathering their ads, and printing the report. |
+| 1 | Every ad that was listed is in exactly one vacancy, even if it's on several pages. Without `--title`, the report has those vacancies, and only changes their order. | Asking for the pages, gathering their ads, and printing the report. |
 | 2 | The ads and likely pairs that the grouping starts from are the same in any page order. | That the replacements and the whole report are then the same. |
 | 3 | Ads are in one vacancy only through a chain of matches. Apart from plain reposts, a match needs five shared runs, or most of the runs of two ads from one advertiser. Each of those runs has a word that's in no run of the stock found for any advertiser, wherever the lines break. None comes from a sentence taken for a closing date, a reference or a contact, unless the ad has nothing else but stock and the sentence has other words too. An advertiser's stock has every run shared by two of its ads that were read, have no title word in common, and differ enough to be two jobs. | Splitting a description into words, sentences and runs, and reading its words across line breaks. Choosing the ads that show stock, and replacing withdrawn ones. Finding stock from ads whose titles have a word in common, or by the guess. Stock that isn't found can join ads. |
-| 4 | Two ads are likely duplicates exactly when their place, pay and dates fit, and their titles or teasers are alike. With no `--max-details`, both are chosen to be read. If they're read, share the runs that rule 3 needs, and reach `--similarity` without the stock, they're one vacancy. The one exception is where just one gives a suburb, and their vacancies are in different suburbs. The period that's searched begins one gap before the first week. | That a real repost still reaches `--similarity`, which depends on what's taken for stock or for a closing date, a reference or a contact. Keeping duties that share a paragraph with stock. Picking out the words of a title or a teaser, and turning pay into a yearly amount. |
-| 4 | The weeks run from Monday to Sunday, with none missing. A vacancy is counted as new only in the week of its first ad, and as continuing in exactly the later weeks when one of its ads is up. | The count of ads in each week. |
+| 4 | Two ads are likely duplicates exactly when their place, pay and dates fit, and their titles or teasers are alike. With no `--max-details`, both are chosen to be read, unless the later one lacks the words of `--title`. If they're read, share the runs that rule 3 needs, and reach `--similarity` without the stock, they're one vacancy. The one exception is where just one gives a suburb, and their vacancies are in different suburbs. The period that's searched begins one gap before the first week. | That a real repost still reaches `--similarity`, which depends on what's taken for stock or for a closing date, a reference or a contact. Keeping duties that share a paragraph with stock. Picking out the words of a title or a teaser, and turning pay into a yearly amount. Following a vacancy further back through ads that lack the words of `--title`. |
+| 4 | The weeks run from Monday to Sunday, with none missing. A vacancy is counted as new only in the week of its first ad, and as continuing in exactly the later weeks when one of its ads is up. With `--title`, it counts the same in the weeks when an ad with the words is up, and not at all in the others. | The count of ads in each week. |
 | 5 | No vacancy has ads in two states, two regions or two suburbs. | Telling that two names are the same place, whatever their case and punctuation. |
 | 6 | No more ads are asked for than `--max-details` allows, replacements and reading ahead included. | The rate, and that retries count toward it. |
-| 7 | There's no report if a page couldn't be read, or asking for a description failed. It has a warning for unread ads exactly when a likely duplicate wasn't read. It has one for unchecked stock whenever an ad shares a vacancy, and its advertiser has ads under other titles, none of which was read. | That only a 404, a 410 or an id that can't be asked for is taken for a withdrawal, and that the last page is reached. The number of ads with unchecked stock, and that it's 0 otherwise. The warnings' words, and printing them. |
+| 7 | There's no report if a page couldn't be read, or asking for a description failed. It has a warning for unread ads exactly when a likely duplicate that it needs wasn't read. Without `--title` it needs them all, and with it, at least the pairs whose later ad has the words. It has one for unchecked stock whenever an ad shares a vacancy that's reported, and its advertiser has ads under other titles, none of which was read. | That only a 404, a 410 or an id that can't be asked for is taken for a withdrawal, and that the last page is reached. The number of ads with unchecked stock, and that it's 0 otherwise. The warnings' words, and printing them. That other occupations' duplicates add no warning. |
 | 8 | Two ads are a plain repost exactly when they have the same advertiser and title, their descriptions are found to be the same, and each has a word outside the stock found for that advertiser. If they're read and fit in place, pay and dates, they're one vacancy at any `--similarity`, whatever other advertisers' stock is. Rule 4's exception for suburbs applies. | Telling that two descriptions, or two advertisers' names, are the same. Picking out closing dates, references and contacts. |
 | 9 | A closing date that's too early is moved to the day of posting, and no other is changed. | That both services' ads go through that step, that odd pay or such a date never stops a run, and the line that names the ad. |
 | 10 | Nothing. | That no ad that stayed up is missed, that a changing list gets a report, and the limit on page requests. |
 | 11 | A saved description is only used for an ad that the run has chosen, and never in place of one that it has just been given. An ad isn't asked for if it's delisted, or the store holds a good answer for it. An answer is good until another version of its ad is saved. A delisted ad is only brought into a period in which its own dates have it up. | That the whole report is the same with a store as without. Saving each new version, and reading the store back. |
 | 12 | A delisted ad that's brought in is grouped by the same rules as any other, and closes on the earlier of its own date and its saved Sunday, unless that Sunday is before it was posted. | That every such ad is brought in, with its last description and its latest Sunday. That one with no description isn't a sample. The order of reading ahead. |
 | 13, 14 | Nothing. | Keeping answers through a failure, a kill or a power cut. Finding damage, and leaving it alone. Keeping a second run out, and not saving tokens. |
+| 15 | Every ad in a vacancy is kept for the report, once, if its title has all the words of `--title`, and no other is. Only such ads are read ahead. | Splitting titles and `--title` into words. That other occupations' duplicates get no requests. That the requests without `--title` are as they were. |
 
 An ad that's missing from the pages isn't always noticed. The partner gives no total, and the board's can't show a withdrawal that's hidden by a posting between the same two requests.
 
