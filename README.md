@@ -115,25 +115,36 @@ An odd ad doesn't stop the run:
 An ad whose pay or closing date was treated so gets one line on standard error, with its service, its id and which it was. Anything else that's malformed, such as an ad with no title, stops the run.
 
 ## What's proved, and what's tested
-The proofs cover every input on which the code returns. They go from the ads that were listed and the descriptions that were read, to the vacancies and their weekly counts. The numbers are those of the rules in NOTES.md.
+The proofs go from the ads that were listed and the descriptions that were read, to the vacancies and their weekly counts. They cover every input on which the code returns, and say nothing of how long it takes.
+
+Several rules share these gaps:
+- **Reading and printing are only tested.** That's asking for every page, turning the replies into ads and descriptions, reading the store back, and printing the report and its warnings.
+- **Making sense of text is only tested.** That's splitting it into words, sentences and runs of words, and picking out closing dates, references and contacts. It's also telling that two places, advertisers, titles or descriptions are the same, and turning pay into a yearly amount.
+- **The proofs are about the ads that one run reads.** Stock that those ads don't show can join two jobs. A run with `--title` reads fewer, so its vacancies and counts can differ from the whole market's, with no warning.
+
+The numbers are those of the rules in NOTES.md.
 
 | Rule | Proved | Only tested |
 |-|-|-|
-| 1 | Every ad that was listed is in exactly one vacancy, even if it's on several pages. Without `--title`, the report has those vacancies, and only changes their order. | Asking for the pages, gathering their ads, and printing the report. |
-| 2 | The ads and likely pairs that the grouping starts from are the same in any page order. | That the replacements and the whole report are then the same. |
-| 3 | Ads are in one vacancy only through a chain of matches. Apart from plain reposts, a match needs five shared runs, or most of the runs of two ads from one advertiser. Each of those runs has a word that's in no run of the stock found for any advertiser, wherever the lines break. None comes from a sentence taken for a closing date, a reference or a contact, unless the ad has nothing else but stock and the sentence has other words too. An advertiser's stock has every run shared by two of its ads that were read, have no title word in common, and differ enough to be two jobs. | Splitting a description into words, sentences and runs, and reading its words across line breaks. Choosing the ads that show stock, and replacing withdrawn ones. Finding stock from ads whose titles have a word in common, or by the guess. Stock that isn't found can join ads. |
-| 4 | Two ads are likely duplicates exactly when their place, pay and dates fit, and their titles or teasers are alike. With no `--max-details`, both are chosen to be read, unless the later one lacks the words of `--title`. If they're read, share the runs that rule 3 needs, and reach `--similarity` without the stock, they're one vacancy. The one exception is where just one gives a suburb, and their vacancies are in different suburbs. The period that's searched begins one gap before the first week. | That a real repost still reaches `--similarity`, which depends on what's taken for stock or for a closing date, a reference or a contact. Keeping duties that share a paragraph with stock. Picking out the words of a title or a teaser, and turning pay into a yearly amount. Following a vacancy further back through ads that lack the words of `--title`. |
-| 4 | The weeks run from Monday to Sunday, with none missing. A vacancy is counted as new only in the week of its first ad, and as continuing in exactly the later weeks when one of its ads is up. With `--title`, it counts the same in the weeks when an ad with the words is up, and not at all in the others. | The count of ads in each week. |
-| 5 | No vacancy has ads in two states, two regions or two suburbs. | Telling that two names are the same place, whatever their case and punctuation. |
-| 6 | No more ads are asked for than `--max-details` allows, replacements and reading ahead included. | The rate, and that retries count toward it. |
-| 7 | There's no report if a page couldn't be read, or asking for a description failed. It has a warning for unread ads exactly when a likely duplicate that it needs wasn't read. Without `--title` it needs them all, and with it, at least the pairs whose later ad has the words. It has one for unchecked stock whenever an ad shares a vacancy that's reported, and its advertiser has ads under other titles, none of which was read. | That only a 404, a 410 or an id that can't be asked for is taken for a withdrawal, and that the last page is reached. The number of ads with unchecked stock, and that it's 0 otherwise. The warnings' words, and printing them. That other occupations' duplicates add no warning. |
-| 8 | Two ads are a plain repost exactly when they have the same advertiser and title, their descriptions are found to be the same, and each has a word outside the stock found for that advertiser. If they're read and fit in place, pay and dates, they're one vacancy at any `--similarity`, whatever other advertisers' stock is. Rule 4's exception for suburbs applies. | Telling that two descriptions, or two advertisers' names, are the same. Picking out closing dates, references and contacts. |
-| 9 | A closing date that's too early is moved to the day of posting, and no other is changed. | That both services' ads go through that step, that odd pay or such a date never stops a run, and the line that names the ad. |
-| 10 | Nothing. | That no ad that stayed up is missed, that a changing list gets a report, and the limit on page requests. |
-| 11 | A saved description is only used for an ad that the run has chosen, and never in place of one that it has just been given. An ad isn't asked for if it's delisted, or the store holds a good answer for it. An answer is good until another version of its ad is saved. A delisted ad is only brought into a period in which its own dates have it up. | That the whole report is the same with a store as without. Saving each new version, and reading the store back. |
-| 12 | A delisted ad that's brought in is grouped by the same rules as any other, and closes on the earlier of its own date and its saved Sunday, unless that Sunday is before it was posted. | That every such ad is brought in, with its last description and its latest Sunday. That one with no description isn't a sample. The order of reading ahead. |
-| 13, 14 | Nothing. | Keeping answers through a failure, a kill or a power cut. Finding damage, and leaving it alone. Keeping a second run out, and not saving tokens. |
-| 15 | Every ad in a vacancy is kept for the report, once, if its title has all the words of `--title`, and no other is. Only such ads are read ahead. | Splitting titles and `--title` into words. That other occupations' duplicates get no requests. That the requests without `--title` are as they were. |
+| 1. One vacancy for each ad | Every listed ad is in exactly one vacancy, even if it's on several pages. Without `--title`, the report has each ad once. | |
+| 2. Page order | The ads, and which of them are likely duplicates, are the same in any page order. | That the whole report is then the same. |
+| 3. Stock never joins ads | Ads share a vacancy only through a chain of matches. Apart from plain reposts, a match needs five shared runs, or most of the runs of two ads from one advertiser. Each of those runs has a word that isn't known stock, wherever the lines break. Closing dates, references and contacts don't count, unless an ad has nothing else but stock and the sentence has other words too. | Choosing the ads that show stock, and replacing withdrawn ones. |
+| 3. Finding stock | If an advertiser's two ads have no title word in common, and differ enough to be two jobs, all the runs that they share are stock. | Finding stock when the titles share a word, or when the title has to decide. |
+| 4. Reposts are read | The search begins one gap before the first week. Two ads are likely duplicates exactly when their place, pay and dates fit, and their titles or teasers are alike. With no `--max-details`, both are chosen to be read, unless the later one lacks the words of `--title`. | With `--title`, following a vacancy further back through ads that lack the words. |
+| 4. Reposts are grouped | Likely duplicates are one vacancy if they're read, share the runs that rule 3 needs, and reach `--similarity` without the stock. The one exception is an ad with no suburb, whose vacancy is in another suburb than its match's. | That a real repost reaches `--similarity`, and that its duties aren't removed with the stock. |
+| 4. Weekly counts | The weeks run from Monday to Sunday, with none missing. A vacancy is never new outside the week of its first ad. In later weeks, it's continuing exactly when one of its ads is up. With `--title`, it's only counted in the weeks when an ad with the words is up, and hiding its other ads doesn't change whether it's new or continuing. | That it's new, and not continuing, in that first week. The count of ads in each week. |
+| 5. Different places | No vacancy has ads in two states, two regions or two suburbs. | |
+| 6. Request limits | No more ads are asked for than `--max-details` allows, replacements and reading ahead included. | The rate, and that retries count toward it. |
+| 7. Failed requests | There's no report if a page couldn't be read, or asking for a description failed. | That only a 404, a 410 or an id that can't be asked for is taken for a withdrawal. |
+| 7. Unread ads | Without `--title`, the report warns exactly when a likely duplicate wasn't read. With it, the report warns at least when either ad of a likely pair wasn't read, and the later one has the words. | That other occupations' duplicates add no warning, unless they're likely originals. |
+| 7. Unchecked stock | The report warns whenever an ad shares one of its vacancies, and the ad's advertiser has ads under other titles, none of which was read. | The number in that warning, and that there's no warning otherwise. |
+| 8. Plain reposts | Two ads are a plain repost exactly when they have the same advertiser, title and description, and each has a word outside that advertiser's stock. If they're read, and fit in place, pay and dates, they're one vacancy at any `--similarity`. Rule 4's exception for suburbs applies. | |
+| 9. Odd ads | A closing date that's too early is moved to the day of posting, and no other is changed. | That this is done for both services, that an odd ad never stops a run, and the line that names it. |
+| 10. No ad is missed | Nothing. | That no ad that stayed up is missed, that a changing list gets a report, and the limit on page requests. |
+| 11. A store doesn't change the report | A saved description is only used for an ad that the run has chosen, and never in place of a fresh one. An ad isn't asked for if it's delisted, or has an answer that was saved after its last saved change. | That the whole report is the same with a store as without. Saving each change to an ad. |
+| 12. Delisted ads | A delisted ad is only included if its own dates have it up in the period searched. It's grouped like any other. It closes on its own date or on the last Sunday saved for it, whichever is earlier, unless that Sunday is before it was posted. | That every such ad is included, with its last description and the right Sunday. That one with no description isn't a stock sample. The order of reading ahead. |
+| 13, 14. The store is safe | Nothing. | Keeping answers through a failure, a kill or a power cut. Finding damage, and leaving it alone. Keeping a second run out, and not saving tokens. |
+| 15. `--title` keeps its ads | The report has each ad whose title has all the words, once, and no other ad. Only such ads are chosen for reading ahead. | That other occupations' duplicates get no requests, unless they're stock samples or likely originals. That the requests without `--title` are as they were. |
 
 An ad that's missing from the pages isn't always noticed. The partner gives no total, and the board's can't show a withdrawal that's hidden by a posting between the same two requests.
 
