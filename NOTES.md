@@ -1,8 +1,7 @@
 # Notes
 
 ## Open questions
-- **With `--title`, is a repost new if its original's title lacks the words?** The ticket leaves the original out, and asks for no duplicates in other occupations, but rule 4 says that a repost is never new. The rule is kept. A likely original is read whatever its title, uses `--max-details`, and by rule 7 is warned of if it's unread. It's never shown or counted. So if "RN" is reposted weeks later as "Registered Nurse", `--title nurse` has that vacancy as continuing, and as new in no week.
-- **With `--title`, may other occupations' ads be read to show stock?** They are, since rule 3 needs ads for other jobs. One that's a likely duplicate is only taken if no other ad would do as well.
+None.
 
 ## Rules that must always hold
 1. Every ad belongs to exactly one vacancy.
@@ -33,6 +32,8 @@ The owner has settled these:
 - A sample that's already known to be withdrawn counts among an ad's six, if it's the next best, though it isn't asked for again.
 - An ad that changes and then changes back is asked for again, if a run listed it in between.
 - A service may go by a closing date that's too early, and stop listing that ad though the day it was posted is still searched. To keep rule 11, such an ad isn't taken for delisted in a period that begins after its stated date, unless a run has seen it listed in one. If it really was taken down, its repost is then counted as new.
+- With `--title`, a likely original is read whatever its title, uses `--max-details`, and is warned of if it's unread. It's never shown or counted. So if "RN" is reposted weeks later as "Registered Nurse", `--title nurse` has that vacancy as continuing, and as new in no week.
+- With `--title`, other occupations' ads are read to show stock. One that's a likely duplicate is only taken if no other ad would do as well.
 
 The rest are:
 - The two services are taken to use the same names for states and regions.
