@@ -29,6 +29,24 @@ pub const driver = """
 
 pub const help = "Help residents with showering, dressing and meals."
 
+pub const offices = """
+  Cleaner
+  Vacuum and dust twelve floors of offices close to Central station, from six until ten each weeknight.
+  """
+
+pub const wards = """
+  Cleaner
+  Disinfect wards and operating theatres at a private hospital close to Manly wharf on weekend mornings.
+  """
+
+pub const desk = """
+  Answer the phone and book visits in Outlook for a team of 12.
+  Handle enquiries from Medicare, families and suppliers at our front desk.
+  """
+
+pub const contact =
+  "For a confidential chat, call Priya Nair in our recruitment team on 02 9555 0101."
+
 pub const first_closing =
   "Applications close Sunday 15 November at midnight. Quote reference REQ482113."
 

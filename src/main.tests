@@ -632,6 +632,59 @@ test "a plain repost continues its vacancy though it's all another advertiser's 
   expect_report(ads, ["ab", "xy", "z"], new: [3, 0, 0, 0], continuing: [0, 3, 0, 2])
 }
 
+// ## Duties and contacts
+
+test "two jobs that are close to different places are two vacancies" {
+  ads = [early("a", "Cleaner", [banksia.offices]), late("b", "Cleaner", [banksia.wards])]
+  expect_report(ads, ["a", "b"], new: [1, 0, 0, 1], continuing: [0, 1, 0, 0])
+}
+
+test "an agency's copy of a job that's close to somewhere is in its vacancy" {
+  ads = [
+    early("a", "Cleaner", [banksia.offices]),
+    posted_on(2, "p", "Cleaner", banksia.offices, "Hunt Recruitment"),
+  ]
+  expect_report(ads, ["ap"], new: [1, 0, 0, 0], continuing: [0, 1, 1, 0])
+}
+
+test "an agency's copy of a receptionist's duties is in their vacancy" {
+  hunt = """
+    Hunt Recruitment places health professionals with leading employers in every state and territory.
+    Send your resume today or call one of our consultants for a confidential chat about your next move.
+    """
+  ads = [
+    early("a", "Receptionist", [about, banksia.desk]),
+    late("b", "Receptionist", [about, banksia.desk]),
+    posted_on(2, "p", "Receptionist", "{banksia.desk}\n{hunt}", "Hunt Recruitment"),
+    cooks_ad(),
+  ]
+  expect_report(ads, ["abp", "x"], new: [2, 0, 0, 0], continuing: [0, 2, 1, 1])
+}
+
+test "one contact doesn't join two titles that have nothing else but stock" {
+  ads = [
+    early("a", "Night Cleaner", [about, banksia.contact]),
+    late("b", "Night Cleaner Supervisor", [about, banksia.contact]),
+    cooks_ad(),
+    drivers_ad(),
+  ]
+  expect_report(ads, ["a", "b", "x", "z"], new: [3, 0, 0, 1], continuing: [0, 3, 0, 0])
+}
+
+test "a repost continues its vacancy though its only sentence has a phone number" {
+  text = "Cleaner wanted for night shifts at a busy hotel, call 02 9555 0101."
+  ads = [early("a", "Cleaner", [text]), late("b", each("Cleaner", "Senior Cleaner"), [text])]
+  expect_report(ads, ["ab"], new: [1, 0, 0, 0], continuing: [0, 1, 0, 1])
+}
+
+test "a repost with a new closing day and a new name to contact is wholly similar" {
+  ads = [
+    early("a", "Registered Nurse", [nurse, "Applications close Friday. Contact Mei Tanaka."]),
+    late("b", "Registered Nurse", [nurse, "Applications close 4 December. Contact John Papas."]),
+  ]
+  expect_report(ads, ["ab"], [1, 0, 0, 0], [0, 1, 0, 1], options: "--similarity 100")
+}
+
 // ## Odd ads
 
 fn nurses_ads(second_id: Str = "b") -> List<(Ad, Text)> {
