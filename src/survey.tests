@@ -272,6 +272,77 @@ test "a contact that's in the stock doesn't join ads that have nothing else" {
   expect grouped(market, none, 0).size == 3
 }
 
+// Each has a cue, in its everyday sense.
+table Task  | text: Str {
+  phones    | "Greet each visitor warmly and answer the phone"
+  enquiries | "Sort the morning mail and handle enquiries"
+  questions | "Explain our fees and patiently answer questions"
+  contact   | "Be the friendly first point of contact"
+  quotes    | "Measure each kitchen and then prepare a quote"
+  closing   | "Count the till, sweep up and close the shop"
+}
+
+table Setting | text: Str {
+  tool        | "in Microsoft Outlook"
+  program     | "using Xero"
+  callers     | "from Medicare and Centrelink"
+  subject     | "about the NDIS"
+  clients     | "for our Telstra customers"
+  area        | "across Western Sydney"
+  landmark    | "near Manly wharf"
+  station     | "close to Central station"
+  transport   | "close to shops and 3 stations"
+}
+
+test "duties are compared, whatever place, tool or client they name" (
+  first: Task,
+  second: Task,
+  setting: Setting,
+  post: Post,
+) {
+  heading = each("", "Your day")
+  market = [
+    (sample("", "Carer", "Banksia"), "{heading}\n{first.text} {setting.text}."),
+    (sample("", post.title, post.advertiser), "{heading}\n{second.text} {setting.text}."),
+  ]
+  expect grouped(market, none, 0).has([0, 1]) == (first == second)
+}
+
+// Ways to name a contact, who goes in place of the #.
+table Approach | text: Str {
+  phone        | "For a confidential chat, call # in our recruitment team on 02 9555 0101."
+  email        | "Send your resume and a short letter to # at jobs@banksia.example."
+  direct       | "For more information about this position please contact # from our office."
+  role         | "To hear more about working with us, contact our clinical manager, #."
+  enquiries    | "We would be glad to have any enquiries, in confidence, to #."
+  department   | "If there's anything more you need, your contact in HR is #."
+  touch        | "If this sounds like you, then get in contact with #."
+  question     | "Do you have any questions about the role? # would love to help."
+}
+
+test "however a contact is named, a repost may change it" {
+  approach = each(Approach.all)
+  market = ["Priya Nair", "Tom Walsh"].map(name => {
+    banksias("Carer", [banksia.help, approach.text.replace("#", name)])
+  })
+
+  expect grouped(market + [cooks_ad()], none, 0, 100).has([0, 1])
+}
+
+test "however a contact is named, it doesn't join two titles" (
+  approach: Approach,
+  min_similarity: Threshold,
+) {
+  text = "{each("", banksia.about)}\n{approach.text.replace("#", "Priya Nair")}"
+  market = [
+    (sample("", "Team Leader", "Banksia"), text),
+    (sample("", "Night Team Leader", each("Banksia", "Hunt")), text),
+    cooks_ad(),
+    banksias("Driver", [banksia.driver]),
+  ]
+  expect grouped(market, none, 0, min_similarity).size == 4
+}
+
 table Aside | text: Str {
   unstated  | ""
   again     | "Previous applicants need not apply again, as they are still being considered."
