@@ -75,6 +75,13 @@ Nothing is ever removed from a store. One with 74,000 ads and their descriptions
 
 NOTES.md has the details.
 
+### Duties or a contact?
+A sentence gives a closing date, a reference or a contact if it has an email address, a phone number, or a cue such as "closes" or "call" with a number, a date or a name among the next five words. But **a place, a tool or a client isn't a contact.** So a name doesn't count if it comes after "about", "across", "for", "from", "in", "near" or "using", as in "enquiries from Medicare", and nor does anything after "close to". "Ask for Mei" is still a contact.
+
+**This rule can be wrong either way,** with no warning. "Call Telstra customers" and "Close the shop at 9pm" are ignored as if they weren't duties, so two jobs that differ only in such sentences may be one vacancy, and a copy of one may be missed. "Contact our manager in Bondi, Priya" is taken for duties, so a new name there counts as an edit.
+
+Two ads that have nothing but stock and such sentences are compared by those sentences, if they have the same title, or one of the sentences names the job, as in "Cleaner wanted, call 02 9555 0101". So one contact can still join two otherwise empty ads under one title.
+
 ### Plain reposts
 An ad is a plain repost of another if they have the same advertiser, title and description. In the description, case, punctuation, spacing and line breaks are ignored, and so are the sentences that give a closing date, a reference or a contact. Those are recognized by cues such as "closes" or "call", so one that's worded without a cue counts as an edit.
 

@@ -55,6 +55,9 @@ pub spec fn are_similar(pair: Pair, ads: [Summary], read_ads: Corpus, min_simila
       ads[pair.first].advertiser == ads[pair.second].advertiser,
       min_similarity,
     )
+    and not (first.is_all_notices
+      and second.is_all_notices
+      and not may_match_by_notices(pair, ads, read_ads))
 }
 
 // True if both ads have some run, and in each of them it has a word that's nobody's stock.
@@ -141,7 +144,20 @@ fn similarity_of(pair: Pair, ads: [Summary], read_ads: Corpus) -> Percent {
 
   first = read_ads.wordings.get(pair.first) else return 0
   second = read_ads.wordings.get(pair.second) else return 0
+  if first.is_all_notices
+      and second.is_all_notices
+      and not may_match_by_notices(pair, ads, read_ads) {
+    return 0
+  }
+
   first.similarity(second, ads[pair.first].advertiser == ads[pair.second].advertiser)
+}
+
+// Different jobs may have one contact, so under two titles a notice has to name the job.
+fn may_match_by_notices(pair: Pair, ads: [Summary], read_ads: Corpus) -> Bool {
+  ads[pair.first].title == ads[pair.second].title
+    or ads[pair.first].title.is_in_a_notice(read_ads.texts[pair.first])
+    or ads[pair.second].title.is_in_a_notice(read_ads.texts[pair.second])
 }
 
 fn have_same_names(a: Summary, b: Summary) -> Bool {

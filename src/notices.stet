@@ -29,6 +29,12 @@ const cue_phrases: List<(Text, Text)> = [
   ("talk", "to"),
 ]
 
+// A name after one of these is a place, a tool or a client, and not someone to contact.
+const prepositions: Set<Text> = set_of("about across for from in near using")
+
+// These may come between a preposition and its names.
+const small_words: Set<Text> = set_of("a an the our and or")
+
 // These abbreviations always have a name or a number after them.
 const prefixes: Set<Text> = set_of("dr mr mrs ms prof ref")
 
@@ -72,12 +78,10 @@ pub fn continues_after_full_stop(before: Str, after: Str) -> Bool {
 }
 
 // These words seldom begin a sentence.
-fn is_more_detail(word: Str) -> Bool {
-  has_digit(word) or dates.has(word.lower_ascii()) or word is "at" | "on"
-}
+fn is_more_detail(word: Str) -> Bool { is_number_or_date(word) or word is "at" | "on" }
 
 // A notice that's `bare` has no words that could describe a job, as in "Applications close 4 May".
-// Any other may really be duties, as in "Answer phone enquiries from NDIS participants".
+// Any other may really be duties, as in "Call Telstra customers".
 pub table Kind | is_notice: Bool {
   duties       | false
   notice       | true
@@ -116,29 +120,44 @@ fn has_phone_number(sentence: Str) -> Bool {
 // A cue alone isn't enough, since a job may be to answer the phone or to close the shop.
 fn has_cue_and_detail(words: [Str]) -> Bool {
   for at in 1..words.size {
-    if is_number_or_name(words[at]) and has_cue(words[..at].last_items(reach)) { return true }
+    if not (has_digit(words[at]) or is_capitalized(words[at])) { continue }
+
+    between = after_last_cue(words[..at].last_items(reach)) else continue
+    if is_number_or_date(words[at]) or not leads_elsewhere(between) { return true }
   }
 
   false
 }
 
-fn is_number_or_name(word: Str) -> Bool {
-  has_digit(word) or (word.bytes.decode_char(0) is some((first, _)) and unicode.is_upper(first))
+// True if a name after these words belongs to a preposition, as in "enquiries from Medicare".
+fn leads_elsewhere(words: [Str]) -> Bool {
+  words.last_where(word => not (is_capitalized(word) or small_words.has(word))) is some(last)
+    and prepositions.has(last)
 }
+
+fn is_capitalized(word: Str) -> Bool {
+  word.bytes.decode_char(0) is some((first, _)) and unicode.is_upper(first)
+}
+
+fn is_number_or_date(word: Str) -> Bool { has_digit(word) or dates.has(word.lower_ascii()) }
 
 fn has_digit(word: Str) -> Bool { word.bytes.any(byte => byte.is_digit()) }
 
-fn has_cue(words: [Str]) -> Bool {
-  for at, word in words {
-    if cues.any(cue => word.equals_no_case_ascii(cue)) { return true }
+fn has_cue(words: [Str]) -> Bool { after_last_cue(words) is not none }
 
-    next = words.get(at + 1) else break
+// Returns the words that follow the last cue. What follows "close to" is a place, and no cue's.
+fn after_last_cue(words: [Str]) -> [Str]? {
+  for at, word in reverse words {
+    next = words.get(at + 1) else ""
+    if word.equals_no_case_ascii("close") and next.equals_no_case_ascii("to") { return none }
+    if cues.any(cue => word.equals_no_case_ascii(cue)) { return words[at + 1..] }
+
     is_phrase = cue_phrases.any(((first, second)) => {
       word.equals_no_case_ascii(first) and next.equals_no_case_ascii(second)
     })
 
-    if is_phrase { return true }
+    if is_phrase { return words[at + 2..] }
   }
 
-  false
+  none
 }

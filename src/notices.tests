@@ -14,6 +14,12 @@ test is_notice {
   "Take each call politely and then log it in Xero" => false
   "Earn $80,000 - $90,000 @ head office"   => false
   ""                                       => false
+  "Offices close to Central station"       => false
+  "Handle enquiries from Medicare and the NDIS" => false
+  "Applications close in December"         => true
+  "Deadline for Applications: 4/12/26"     => true
+  "For work in Sydney, call Mei"           => true
+  "Call Telstra customers"                 => true
 }
 
 test "a notice has at most forty words" {

@@ -1,5 +1,5 @@
 // Compares job titles.
-import ./words
+import ./words { Paragraph }
 
 // Words that advertisers add to any title, and which say nothing about the job.
 const filler: Set<Text> = Set.of(words.split("""
@@ -23,6 +23,15 @@ pub fn Title.is_like(self, other: Title) -> Bool {
 // repost is often retitled, so titles that are merely unalike say less.
 pub fn Title.is_unrelated_to(self, other: Title) -> Bool {
   self != other and not @words.has_any(other.words)
+}
+
+// True if a notice has all of the title's words, as "Baker wanted, call Mei" has for a baker.
+pub fn Title.is_in_a_notice(self, description: [Paragraph]) -> Bool {
+  wanted = @words.keys().flat_map(word => words.hashed(word))
+  not wanted.is_empty() and description.any(paragraph => {
+    paragraph.kind == :notice
+      and paragraph.sentences.any(sentence => wanted.all(word => sentence.words.has(word)))
+  })
 }
 
 // A title of each advertiser's, and the advertisers that have used more than one.

@@ -13,7 +13,7 @@ const min_runs_of_duties = 20
 pub type Percent = Int where 0 <= it <= 100
 
 // What's left of a description once the stock is removed.
-pub type Wording { pub readonly runs: Set<Run> }
+pub type Wording { pub readonly runs: Set<Run>, pub readonly is_all_notices: Bool }
 
 // Half is enough, because stock may have the job's title or place filled in.
 pub fn is_stock(runs: [Run], stock: Set<Run>) -> Bool {
@@ -138,7 +138,10 @@ pub fn Wording.of(description: [Paragraph], stock: Set<Run>) -> Wording {
     }
   }
 
-  Wording { runs: Set.of(all_runs.filter(run => not removed.has(run))) }
+  Wording {
+    runs: Set.of(all_runs.filter(run => not removed.has(run))),
+    is_all_notices: own.all(passage => passage.is_notice),
+  }
 }
 
 // Returns the passages that have a run left once these are removed. Only the runs that are stock
