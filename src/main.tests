@@ -1269,6 +1269,87 @@ test "delisted ads with no description aren't among the six samples" {
   }
 }
 
+// ## Bumped ads
+
+fn nurses_ad_on(day: Int) -> (Ad, Text) {
+  posted_on(day, "a", "Registered Nurse", nurse, "Banksia Care")
+}
+
+// Has a store see the ad on 2 November, and then moves it to the 23rd.
+fn save_and_bump() {
+  Peers.ads = [nurses_ad_on(0)]
+  expect with_store(period: first_week).report().new_counts() == [1]
+  Peers.ads = [nurses_ad_on(21)]
+}
+
+// Returns the report's lines for ad a, without its names.
+fn dates_shown(options: Str = in_november) -> List<Text> {
+  printed = run_command("{options} --store kept").stdout
+  printed.lines().filter_map(line => line.strip_prefix("  board/a  ")).map(line => {
+    line.replace("  Banksia Care  Registered Nurse  Sydney NSW", "")
+  })
+}
+
+test "a bumped ad is up from its earlier date, if that's within this run's gap" {
+  with_services(() => {
+    save_and_bump()
+    report = with_store().report()
+    expect report.new_counts() == [1, 0, 0, 0] and report.continuing_counts() == [0, 1, 1, 1]
+    expect report.ad_counts() == [1, 1, 1, 1] and dates_shown() == ["2026-11-02 to 2026-12-06"]
+
+    expect dates_shown("{in_november} --gap 7") == ["2026-11-23 to 2026-12-06"]
+    expect with_store("--gap 7").report().new_counts() == [0, 0, 0, 1]
+    expect with_store("--gap 8").report().new_counts() == [1, 0, 0, 0]
+  })
+}
+
+test "an id that comes back with another title or place is a new ad" {
+  with_services(() => {
+    save_and_bump()
+    if each(false, true) {
+      Peers.ads[0].0.title = "Driver"
+    } else {
+      Peers.ads[0].0.place.region = "Dubbo"
+    }
+
+    expect with_store().report().new_counts() == [0, 0, 0, 1]
+  })
+}
+
+test "an ad keeps its first date through several bumps, and after it's delisted" {
+  december = "--from 2026-12-14 --to 2026-12-27"
+  with_services(() => {
+    save_and_bump()
+    _ = with_store()
+    Peers.ads = [nurses_ad_on(42)]
+    for ending in ["", "  delisted"] {
+      report = with_store(period: december).report()
+      expect report.new_counts() == [0, 0] and report.continuing_counts() == [1, 1]
+      expect dates_shown(december) == ["2026-11-02 to 2026-12-27{ending}"]
+      Peers.ads = []
+    }
+  })
+}
+
+test "a bump doesn't take an ad out of the week when it was new" {
+  with_services(() => {
+    save_and_bump()
+    _ = with_store()
+    expect with_store(period: first_week).report().new_counts() == [1]
+  })
+}
+
+test "a bumped ad is asked for again, and still grouped with a copy of its first posting" {
+  copied = posted_on(-20, "p", "Registered Nurse", nurse, "Hunt Recruitment")
+  with_services(() => {
+    Peers.ads = [nurses_ad_on(0), copied]
+    _ = with_store(period: first_week)
+    Peers.ads[0] = nurses_ad_on(21)
+    next = with_store("--gap 8")
+    expect next.asked == "a" and next.report().groups() == "ap"
+  })
+}
+
 // ## Reading ahead
 
 test "an original that was read ahead is continued by its repost" with Peers = before_the_repost() {
