@@ -1350,6 +1350,77 @@ test "a bumped ad is asked for again, and still grouped with a copy of its first
   })
 }
 
+table Edit   | is_same_job: Bool {
+  nothing    | true
+  teaser     | true
+  spelling   | true
+  title      | false
+  advertiser | false
+  region     | false
+}
+
+// What happens to an ad between two runs, and the second run's gap.
+data Move { days_later: u8, days_up: u8?, change: Edit, gap: u8 }
+
+type Moves = List<Move> where it.size <= 5
+
+// Its days are few, so that a date often stays the same or is just within the gap.
+fn Move.applied_to(self, before: Ad) -> Ad {
+  day = time.days_between(samples.day(0), before.posted) + [7, 14, 21, 0, -7][@days_later % 5]
+  closes = @days_up.map(days => samples.day(day + [6, 13][days % 2]))
+  var ad = Ad { ..before, posted: samples.day(day), closes }
+  match @change {
+    :nothing => {}
+    :teaser => ad.teaser.add("x")
+    :spelling => ad.title.add("!")
+    :title => ad.title.add("x")
+    :advertiser => ad.advertiser.add("x")
+    :region => ad.place.region.add("x")
+  }
+
+  ad
+}
+
+// A version of the ad that a run saw, and the latest Sunday that had then been counted.
+data Sighting { ad: Ad, is_same_job: Bool, last_sunday: time.Date }
+
+// A plain model of the day that the ad's vacancy began.
+fn day_begun(seen: [Sighting], gap: Int) -> time.Date {
+  var begun = seen[0].ad.posted
+  for at in 1..seen.size {
+    (before, now) = (seen[at - 1], seen[at])
+    wait = time.days_between(before.ad.closes else before.last_sunday, now.ad.posted)
+    is_in_time =
+      now.ad.posted == before.ad.posted or (now.ad.posted > before.ad.posted and wait <= gap)
+    if not (now.is_same_job and is_in_time) { begun = now.ad.posted }
+  }
+
+  begun
+}
+
+test "however an ad changes between runs, it's new just in the week that its vacancy began" (
+  moves: Moves,
+) {
+  set_time_limit(120s)
+  with_services(() => {
+    var ad = nurses_ad_on(35).0, seen = List<Sighting>(), last_sunday = samples.day(6)
+    for move in moves {
+      ad = move.applied_to(ad)
+      last_sunday = max(last_sunday, ad.posted.plus_days(6) else panic("it's near 2026"))
+      seen.push(Sighting { ad, is_same_job: move.change.is_same_job, last_sunday })
+
+      gap = [30, 8, 7, 1, 0][move.gap % 5]
+      week = time.days_between(samples.day(0), day_begun(seen, gap)) / 7
+      for is_listed in [true, false] {
+        Peers.ads = if is_listed { [(ad, nurse)] } else { [] }
+        report = with_store("--gap {gap}", "--from 2026-11-02 --to {last_sunday}").report()
+        expect report.groups() == "a" and report.delisted().is_empty() == is_listed
+        expect report.new_counts() == List.filled_by(report.weeks.size, at => Int(at == week))
+      }
+    }
+  })
+}
+
 // ## Reading ahead
 
 test "an original that was read ahead is continued by its repost" with Peers = before_the_repost() {
