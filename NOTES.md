@@ -7,7 +7,7 @@ None.
 1. Every ad belongs to exactly one vacancy.
 2. The order of the pages never changes the groups.
 3. An advertiser's own stock never joins two of its ads by itself. Apart from plain reposts, nobody's stock joins any two ads by itself. Stock is what the ads read in a run show it to be.
-4. An ad that's reposted within the allowed gap continues its vacancy, and isn't counted as a new one, even if its closing date, reference or contact has changed. Where this clashes with rule 3, that one wins.
+4. An ad that's reposted within the allowed gap continues its vacancy, and isn't counted as a new one, even if it keeps its id (given a store that saw both), or its closing date, reference or contact has changed. Where this clashes with rule 3, that one wins.
 5. Openings in different places are never counted as one.
 6. Detail requests, replacements and reading ahead included, stay within the rate and the number that I allow.
 7. I'm never shown counts from an incomplete reading as if they were complete.
@@ -64,6 +64,9 @@ The rest are:
 - An ad that has changed, and that `--max-details` leaves out, is unread. Its old description isn't used.
 - A replacement that costs nothing is used even when `--max-details` has run out.
 - A delisted ad costs nothing of `--max-details`, even if it has no description. It isn't in the number "listed" on standard error, but it's still named there if it's odd. It never closes before the day it's posted.
+- For a bump, advertisers, titles and places are compared as they are for grouping, so "URGENT: nurse" is the same title as "Nurse". Gaining or losing a suburb is a change of place.
+- A bumped ad keeps its earlier date if its teaser, pay or closing date changes, then or later. It loses that date if its advertiser, title or place changes, or its posting date moves back.
+- A bumped ad goes by its earlier date in the order of requests too.
 - Reading ahead compares ids as text, so "10" comes before "9". It includes likely duplicates that `--max-details` left out, and it isn't in the number "to read in full".
 - If a service fails, and the answers so far can't be saved, the exit code is 5.
 - For `--title`, punctuation divides words, so `rn` doesn't find "R.N.", and `nurse` finds "Nurse's Aide".

@@ -61,6 +61,8 @@ The folder is made if it's missing. It gets every ad that's listed, and every an
 
 **Delisted ads.** A saved ad that's missing from a run's lists is delisted. It's taken to close on its own closing date, or on the latest Sunday counted by any run that listed it, whichever is earlier. **That date is a guess,** since the services don't say when an ad was taken down. If it was then up in the period that's searched, it's grouped and counted like any other, and otherwise it's left out. (NOTES.md has an exception, for a closing date that's too early.) It's never asked for, and has its last saved description. Failing that, it's treated as withdrawn, and isn't chosen as a stock sample. Its line in the report ends with "delisted", and JSON gives every ad `delisted`, true or false. If it's listed again, it's an ordinary ad.
 
+**Bumped ads.** An ad is bumped if its posting date moves later, while its id, advertiser, title and place stay the same. The new date has to be within this run's `--gap` of the old closing date or, if there was none, of the last Sunday then saved for it. It's shown once, and is grouped and counted as up from its earlier posting date to its present closing date. **The days between are a guess,** since it may have been down for some of them. This holds through several bumps, and after it's delisted. Any other change replaces the ad. A report that ends before the new date shows the ad as delisted, since the services no longer list it for those weeks.
+
 **Reading ahead.** An original isn't a likely duplicate until its repost appears, and by then it may be gone. After the usual choices and replacements, `--read-ahead` spends what's left of `--max-details` on the other listed ads that have no answer saved since they last changed. The latest posted go first, then the board's before the partner's, then by id. They're only saved, and don't affect that report.
 
 **Failures.** A run that exits with 3 keeps every answer that it got. One that's killed, or loses power, loses at most its last 100, and the next run just works. If the store can't be read or written, is damaged, or is in use by another run, the exit code is 5, and the message names the folder and the reason. A damaged store is left as it is, so restore it or name another folder. Its two files, store.records and store.mark, belong together, so back them up together, while no run is using them.

@@ -1,7 +1,9 @@
-// The ads that runs have listed, and which of them have an answer that's still good.
+// The ads that runs have listed, how they've been bumped, and which have an answer that's still
+// good.
 import bytes { Bytes }
 import time
 import ./ads { Ad, Key }
+import ./summaries { Gap, Summary }
 import ./weeks { Period }
 
 // The latest version of an ad, and the latest days on which the search of any run that listed it
@@ -14,8 +16,16 @@ pub type Entry = listed(Listing) | answered(Key, Text?)
 
 pub Entry is Bytes { is_saved = true }
 
-// `answered` has the ads that haven't changed since their last answer.
-pub type Catalog { listings: Map<Key, Listing> = Map(), answered: Set<Key> = Set() }
+// A move to a later posting date, which was `wait` days after the ad's last day.
+data Bump { old_date: time.Date, wait: Int }
+
+// `answered` has the ads that haven't changed since their last answer. `bumps` has each ad's moves,
+// oldest first, however long they waited, since each run has its own gap.
+pub type Catalog {
+  listings: Map<Key, Listing> = Map(),
+  answered: Set<Key> = Set(),
+  bumps: Map<Key, List<Bump>> = Map(),
+}
 
 pub fn Catalog.new() -> Catalog { Catalog {} }
 
@@ -29,14 +39,63 @@ pub fn Catalog.apply(edit self, entry: Entry) {
     }
   }
 
+  // An ad that's bumped within the gap, or keeps its date, is still taken to be as old as it was.
+  // Any other is as new as it says.
+  claim if entry is :listed(now) and (old @listings).get(now.ad.key) is some(before) {
+    every gap: Gap {
+      @first_posted(now.ad, gap)
+        == if before.is_continued_by(now.ad, gap) {
+          (old self).first_posted(before.ad, gap)
+        } else {
+          now.ad.posted
+        }
+    }
+  }
+
   match entry {
     :answered(key, _) => _ = @answered.add(key)
     :listed(listing) => {
       key = listing.ad.key
-      if @listings.get(key)?.ad != listing.ad { @answered.swap_remove(key) }
+      if @listings.get(key)?.ad != listing.ad {
+        @answered.swap_remove(key)
+        @note_change(listing.ad)
+      }
+
       @listings[key] = listing
     }
   }
+}
+
+spec fn Listing.is_continued_by(self, next: Ad, gap: Gap) -> Bool {
+  last_day = (@ad.closes else @last_sunday).day_number()
+  have_same_names(@ad, next)
+    and (next.posted == @ad.posted
+      or (next.posted > @ad.posted and next.posted.day_number() <= last_day + gap))
+}
+
+fn Catalog.note_change(edit self, ad: Ad) {
+  before = @listings.get(ad.key) else return
+  if ad.posted < before.ad.posted or not have_same_names(before.ad, ad) {
+    @bumps.swap_remove(ad.key)
+  } else if ad.posted > before.ad.posted {
+    wait = time.days_between(before.ad.closes else before.last_sunday, ad.posted)
+    @bumps.get_or_insert(ad.key, []).push(Bump { old_date: before.ad.posted, wait })
+  }
+}
+
+fn have_same_names(one: Ad, other: Ad) -> Bool {
+  (a, b) = (Summary.of(one), Summary.of(other))
+  a.advertiser == b.advertiser
+    and a.title == b.title
+    and a.region == b.region
+    and a.suburb == b.suburb
+}
+
+// Takes the latest version of an ad, and goes back through its bumps while they're within the gap.
+pub fn Catalog.first_posted(self, ad: Ad, gap: Gap) -> time.Date {
+  bumps = @bumps.get(ad.key) else return ad.posted
+  first = if bumps.find_last_where(bump => bump.wait > gap) is some(late) { late + 1 } else { 0 }
+  bumps.get(first)?.old_date else ad.posted
 }
 
 // Returns what there is to save about an ad that a run has listed, unless it's nothing new.
@@ -54,18 +113,22 @@ pub fn Catalog.news_of(self, ad: Ad, searched: Period) -> Entry? {
 pub fn Catalog.has_answer(self, key: Key) -> Bool { @answered.has(key) }
 
 // Returns the saved ads that aren't `listed` now, but are taken to have been up in the period.
-pub fn Catalog.delisted(self, listed: Set<Key>, searched: Period) -> List<Ad> {
+pub fn Catalog.delisted(self, listed: Set<Key>, searched: Period, gap: Gap) -> List<Ad> {
   claim every ad in result {
     ad.is_delisted and not listed.has(ad.key) and searched.has_listing_of(ad)
   }
 
   claim every ad in result {
-    any _, saved in @listings { saved.delisted(searched) == ad }
+    any _, saved in @listings { @backdated(saved, gap).delisted(searched) == ad }
   }
 
   @listings.filter_map((_, saved) => {
-    if listed.has(saved.ad.key) { none } else { saved.delisted(searched) }
+    if listed.has(saved.ad.key) { none } else { @backdated(saved, gap).delisted(searched) }
   })
+}
+
+fn Catalog.backdated(self, saved: Listing, gap: Gap) -> Listing {
+  Listing { ..saved, ad: Ad { ..saved.ad, posted: @first_posted(saved.ad, gap) } }
 }
 
 fn Listing.delisted(self, searched: Period) -> Ad? {

@@ -7,7 +7,7 @@ fn Catalog.list(edit self, ad: Ad, searched: Period = days(0, 6)) {
 }
 
 fn Catalog.closing_days(self, searched: Period) -> List<time.Date?> {
-  @delisted(Set(), searched).map(ad => ad.closes)
+  @delisted(Set(), searched, 30).map(ad => ad.closes)
 }
 
 test "an answer is good until any part of its ad changes, even if it changes back" {
@@ -52,7 +52,7 @@ test "a delisted ad is only kept if it was up on a day that's searched" {
   catalog.list(Ad { ..sample("a"), closes: none })
   periods = [days(-7, -1), days(-7, 0), days(6, 13), days(7, 13)]
   expect periods.map(period => catalog.closing_days(period).size) == [0, 1, 1, 0]
-  expect catalog.delisted(Set.of([sample("a").key]), days(0, 6)).is_empty()
+  expect catalog.delisted(Set.of([sample("a").key]), days(0, 6), 30).is_empty()
 }
 
 test "an ad that was listed before it was posted closes on the day it's posted" {
@@ -70,4 +70,18 @@ test "a closing date that's too early only hides an ad until it's been listed in
   catalog.list(ad, days(3, 13))
   catalog.list(ad, days(0, 13))
   expect catalog.closing_days(days(7, 13)) == [some(day(9))]
+}
+
+test "a bump may change the pay or how a name is written, but no part of the place" {
+  later = sample("a", posted: 7)
+  (moved, first_day) = each(
+    (Ad { ..later, pay: ads.Pay { low: 1, high: 2 } }, 0),
+    (Ad { ..later, title: "URGENT: baker", advertiser: "ACME Pty Ltd" }, 0),
+    (Ad { ..later, place: ads.Place { ..later.place, suburb: "Bondi" } }, 7),
+    (Ad { ..later, place: ads.Place { ..later.place, state: "VIC" } }, 7),
+  )
+  var catalog = Catalog()
+  catalog.list(sample("a"))
+  catalog.list(moved)
+  expect catalog.first_posted(moved, 30) == day(first_day)
 }

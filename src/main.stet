@@ -186,7 +186,7 @@ fn investigate(
       and asked_for == options.occupation()
       and last Sources.list returned given
       and last Store.remember returned saved
-      and all == given + saved.delisted
+      and all == saved.all_ads(ads.distinct(given))
   }
 
   claim before Survey.ads_to_read(_, limit, _, _) { limit == options.max_details }
@@ -227,8 +227,11 @@ fn investigate(
   }
 
   // Nothing is saved until both lists are whole.
-  claim before Store.remember(_, given, period) {
-    period == searched and Sources.list returned given
+  claim before Store.remember(_, up, period, gap) {
+    period == searched
+      and gap == options.gap
+      and last Sources.list returned given
+      and up == ads.distinct(given)
   }
 
   // An ad that's delisted, or has a good answer saved, is never asked for.
@@ -240,9 +243,9 @@ fn investigate(
   claim if options.max_details is some(limit) { Sources.description.calls.size <= limit }
 
   occupation = options.occupation()
-  up = services.list(searched)
-  known = store.remember(up, searched)
-  var listed = Survey.of(up + known.delisted, options.gap, occupation)
+  up = ads.distinct(services.list(searched))
+  known = store.remember(up, searched, options.gap)
+  var listed = Survey.of(known.all_ads(up), options.gap, occupation)
   wanted = listed.ads_to_read(options.max_details, known)
   still_listed = listed.ads.count(ad => not ad.is_delisted)
   Log.line("vacancies: {still_listed} listed, {known.cost(wanted)} to read in full")

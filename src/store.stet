@@ -6,6 +6,7 @@ import ./ads { Ad, Key }
 import ./catalog { Catalog, Entry }
 import ./journal { Journal, Problem }
 import ./known { Known }
+import ./summaries { Gap }
 import ./weeks { Period }
 
 // With no journal, it remembers nothing.
@@ -22,7 +23,9 @@ pub fn Store.open(folder: Path?) -> Store {
 fn entry_in(record: [u8]) -> Entry { bytes.try_decode<Entry>(record) else fail Problem.damaged }
 
 // Saves the ads that this run has listed, and returns what's known of those and the delisted ones.
-pub fn Store.remember(edit self, listed: [Ad], searched: Period) -> Known {
+pub fn Store.remember(edit self, listed: [Ad], searched: Period, gap: Gap) -> Known {
+  proved require every a in 0..listed.size, b in 0..a { listed[a].key != listed[b].key }
+
   // A delisted ad is never asked for, and never takes the place of one that's listed.
   claim if succeeds {
     every gone in result.delisted {
@@ -31,8 +34,9 @@ pub fn Store.remember(edit self, listed: [Ad], searched: Period) -> Known {
   }
 
   claim if succeeds and (old self).journal is not none {
-    last Catalog.delisted(_, _, period) returned found
+    last Catalog.delisted(_, _, period, days) returned found
       and period == searched
+      and days == gap
       and result.delisted == found
   }
 
@@ -41,15 +45,22 @@ pub fn Store.remember(edit self, listed: [Ad], searched: Period) -> Known {
     every ad in listed { result.settled.has(ad.key) == @catalog.has_answer(ad.key) }
   }
 
+  claim if succeeds and (old self).journal is not none {
+    every ad in listed {
+      result.first_posted.get(ad.key) == @catalog.first_posted(ad, gap)
+    }
+  }
+
   if @journal is none { return Known {} }
 
-  @save(ads.distinct(listed).filter_map(ad => @catalog.news_of(ad, searched)))
+  @save(listed.filter_map(ad => @catalog.news_of(ad, searched)))
   keys = Set.of(listed.map(ad => ad.key))
-  delisted = @catalog.delisted(keys, searched)
+  delisted = @catalog.delisted(keys, searched, gap)
   gone = Set.of(delisted.map(ad => ad.key))
   prove every ad in listed { keys.has(ad.key) and not gone.has(ad.key) }
   settled = keys.filter(key => @catalog.has_answer(key)).union(gone)
-  Known { delisted, settled, descriptions: @descriptions(keys.union(gone)) }
+  first_posted = Map.of(listed, ad => (ad.key, @catalog.first_posted(ad, gap)))
+  Known { delisted, first_posted, settled, descriptions: @descriptions(keys.union(gone)) }
 }
 
 // Returns the last description that was saved for each of these ads. A withdrawal leaves it alone.
