@@ -1925,3 +1925,43 @@ test "a short budget goes first to pairs that both have the words"
     expect titled("driver", "--max-details 4").asked == "cdef"
   })
 }
+
+// ## Quoted stock
+
+fn agencies_ads(second_job: Str = theatre, stock: Str = about) -> List<(Ad, Text)> {
+  [
+    early("a", "Registered Nurse", [stock, nurse], "Hunt Recruitment"),
+    late("b", "Registered Nurse", [stock, second_job], "Medistaff"),
+  ]
+}
+
+fn quoting_banksia(second_job: Str = theatre) -> Services {
+  Services {
+    ads: agencies_ads(second_job) + [cooks_ad(), late("y", "Cook", [about, cook]), drivers_ad()],
+  }
+}
+
+test "with --title, an employer's stock doesn't join two agencies' jobs"
+    with Peers = quoting_banksia() {
+  (report, messages) = november("--title nurse")
+  expect report.groups() == "a b" and report.new_counts() == [1, 0, 0, 1] and messages.is_empty()
+}
+
+test "if the quoted employer's ads are left unread, the report warns"
+    with Peers = quoting_banksia() {
+  (report, messages) = november("--title nurse --max-details 2")
+  expect ids_asked_for() == "ab" and report.groups() == "ab"
+  expect report.ads_with_unchecked_stock == 2
+  expect messages
+    == ["vacancies: Some vacancies may have been merged: the stock of 2 ads couldn't be checked."]
+}
+
+test "a quoted employer's stock is checked though it has no likely duplicates" {
+  ads = agencies_ads() + [cooks_ad(), drivers_ad()]
+  expect_report(ads, ["a", "b", "x", "z"], new: [3, 0, 0, 1], continuing: [0, 3, 0, 0])
+}
+
+test "two agencies' ads for one job still match" with Peers = quoting_banksia(nurse) {
+  (report, messages) = november("--title nurse")
+  expect report.groups() == "ab" and messages.is_empty()
+}
