@@ -1965,3 +1965,99 @@ test "two agencies' ads for one job still match" with Peers = quoting_banksia(nu
   (report, messages) = november("--title nurse")
   expect report.groups() == "ab" and messages.is_empty()
 }
+
+// How the stock may name an employer that's listed as "St Luke's Care Pty Ltd".
+table Mention | text: Str                    | is_its_name: Bool {
+  whole       | "St Luke's Care Pty Ltd"     | true
+  plain       | "ST. LUKES CARE"             | true
+  possessive  | "The St Luke’s Care's group" | true
+  longer      | "St Luke's Careers"          | false
+  partial     | "Luke's Care"                | false
+  nobody      | "Our client"                 | false
+}
+
+data EmployersAd { title: u8, is_withdrawn: Bool, is_on_partner: Bool }
+
+type EmployersAds = List<EmployersAd> where it.size <= 6
+
+// Its ads are too far apart in time to be likely duplicates. Their ids are their positions.
+fn quoting(stock: Str, own: [EmployersAd]) -> Services {
+  jobs: [(Str, Str)] = [("Cook", cook), ("Driver", driver), ("Pastry Cook", baking)]
+  var services = Services { ads: agencies_ads(theatre, stock) }
+  for at, post in own {
+    (title, duties) = jobs[post.title % 3]
+    ad = sample("{at}", title, "St Luke's Care Pty Ltd", 42 * at)
+    services.ads.push((if post.is_on_partner { on_partner(ad) } else { ad }, "{stock}\n{duties}"))
+    if post.is_withdrawn { services.withdrawn.push("{at}") }
+  }
+
+  services
+}
+
+fn count_titles(own: [EmployersAd]) -> Int { Set.of(own.map(post => post.title % 3)).size }
+
+test "stock that names an employer with two titles never joins two jobs without a warning" (
+  mention: Mention,
+  own: EmployersAds,
+  limit: u8?,
+  has_title: Bool,
+  seed: u32,
+) {
+  var command = "--from 2026-11-02 --to 2027-06-27 --json --rate 2"
+  if limit is some(most) { command.add(" --max-details {2 + most % 5}") }
+  if has_title { command.add(" --title nurse") }
+
+  with Peers = quoting(about.replace("Banksia Care", mention.text), own) {
+    with_services(() => {
+      outcome = outcome_of(command)
+      report = outcome.report()
+      is_merged = report.groups().contains("ab")
+      if mention.is_its_name and count_titles(own) >= 2 {
+        expect report.ads_with_unchecked_stock == if is_merged { 2 } else { 0 }
+        can_be_checked = count_titles(own.filter(post => not post.is_withdrawn)) >= 2
+        if limit is none { expect is_merged != can_be_checked }
+      } else {
+        expect outcome.asked == "ab" and report.ads_with_unchecked_stock == 0
+      }
+
+      if limit is some(most) { expect Peers.reads.size <= 2 + most % 5 }
+      for _, reads in Peers.reads.group_by(read => read.peer) {
+        for at in 2..reads.size { expect reads[at].at - reads[at - 2].at >= 1m }
+      }
+
+      Peers.seed = seed
+      expect outcome_of("{command} --store kept") == outcome
+      if limit is none {
+        expect outcome_of("{command} --store kept").run.stdout == outcome.run.stdout
+      }
+    })
+  }
+}
+
+test "an employer isn't checked if only one ad names it, or the two don't match"
+    with Peers = quoting_banksia(nurse) {
+  (text, groups) = each<(Text, Text)>((nurse, "ab"), ("Join Banksia Care.\n{theatre}", "a b"))
+  Peers.ads[1].1 = text
+  (report, messages) = november("--title nurse")
+  expect ids_asked_for() == "ab" and report.groups() == groups and messages.is_empty()
+}
+
+test "no more than six of a quoted employer's ads are tried" {
+  others = List.filled_by(9, at => early("{at}", "Job{at}", [about, cook]))
+  with Peers = Services {
+    ads: agencies_ads() + others,
+    withdrawn: others.map(post => post.0.key.id),
+  } {
+    expect november().0.ads_with_unchecked_stock == 2 and ids_asked_for() == "012345ab"
+  }
+}
+
+test "samples in another occupation don't lead to the employers that they quote" {
+  porters = ["c", "d"].map(id => early(id, "Porter", [about, help], "Hunt Recruitment"))
+  with Peers = Services {
+    ads: agencies_ads(nurse, stock: "") + porters + [cooks_ad(), drivers_ad()],
+  } {
+    (_, messages) = november("--title nurse")
+    expect ids_asked_for() == "abcd" and messages.is_empty()
+  }
+}
