@@ -6,7 +6,7 @@ None.
 ## Rules that must always hold
 1. Every ad belongs to exactly one vacancy.
 2. The order of the pages never changes the groups.
-3. An advertiser's own stock never joins two of its ads by itself. Apart from plain reposts, nobody's stock joins any two ads by itself. Stock is what the ads read in a run show it to be.
+3. An advertiser's own stock never joins two of its ads by itself. Apart from plain reposts, nobody's stock joins any two ads by itself. Stock is what the ads read in a run show it to be. If two joined ads both name another advertiser that has ads under two or more titles, its stock is checked, or the report warns.
 4. An ad that's reposted within the allowed gap continues its vacancy, and isn't counted as a new one, even if it keeps its id (given a store that saw both), or its closing date, reference or contact has changed. Where this clashes with rule 3, that one wins.
 5. Openings in different places are never counted as one.
 6. Detail requests, replacements and reading ahead included, stay within the rate and the number that I allow.
@@ -27,7 +27,7 @@ The owner has settled these:
 - A copy needn't match if it runs together duties that are all bullets of under four words.
 - Ads with no suburb that match each other stay together, and join the suburb that has their most similar match. So an agency's copies of a chain's ads in Bondi and Manly both go under one of them.
 - Pay with no `max` is exact, so "from $60,000" doesn't fit "$70,000 to $80,000".
-- There's no warning just because the title had to decide (README.md), or two agencies quote an employer whose own ads weren't read.
+- There's no warning just because the title had to decide (README.md), or two agencies quote stock that names nobody.
 - A page past the end of the board's list is taken to have no ads, and its usual totals. A 404 there stops the run, by rule 7.
 - A sample that's already known to be withdrawn counts among an ad's six, if it's the next best, though it isn't asked for again.
 - An ad that changes and then changes back is asked for again, if a run listed it in between.
@@ -56,6 +56,8 @@ The rest are:
 - A match needs five shared runs that aren't stock, as well as the similarity. Fewer will do for two ads from one advertiser, if they're more than half of each. A paragraph of under four words counts as one run.
 - The two ads that are read to show an ad's stock have titles with no word in common with its own. Failing that, they have the other titles that share the fewest words. An ad with the same title is never read just for this.
 - A withdrawn sample is replaced by the same rule, so its replacement may have its title. That's done even if the ad that it was for has been withdrawn too, since others may quote its stock. What's left of `--max-details` goes to replacements a round at a time, in the order in which their ads were chosen.
+- A description names an advertiser if some whole words in a row spell its name, as names are compared. So "St Lukes" names "St Luke's Pty Ltd", and an advertiser called "Confidential" is named by "a confidential chat". Its delisted ads count toward its two titles.
+- A quoted advertiser's samples are one of its ads, and the two that would show that ad's stock. They get what's left of `--max-details` after replacements and originals, and before reading ahead. They aren't in the number "to read in full".
 - `--max-details` goes first to pairs that are alike in both title and teaser, and then to the latest. A pair is read with its stock samples or not at all. Retries count toward `--rate`, but not toward `--max-details`.
 - A call is tried up to five times. If it still fails, a reply is malformed, or the partner repeats a cursor, no report is printed.
 - The board gets at most five page requests for each page of its list at its longest, and a call's retries count as one request. Only growth during the first five requests for each page that it began with adds to that, so a list that outgrows the reading ends in exit 3.

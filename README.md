@@ -31,7 +31,7 @@ It prints something like this:
 | `--read-ahead` | Spend what's left of `--max-details` on other ads, for later runs. It needs `--store` | |
 | `--json` | Print JSON in place of tables | |
 
-If a likely duplicate isn't read, because of `--max-details` or because it was withdrawn, it stands as a vacancy of its own, and the report says how many there were. It also warns "Some vacancies may have been merged" if any ads share a vacancy, and their advertiser has listed ads under other titles, none of which was read. Both warnings go on standard error too, and JSON always has their numbers, as `unread_likely_duplicates` and `ads_with_unchecked_stock`.
+If a likely duplicate isn't read, because of `--max-details` or because it was withdrawn, it stands as a vacancy of its own, and the report says how many there were. It also warns "Some vacancies may have been merged" if any ads share a vacancy, and their advertiser has listed ads under other titles, none of which was read, or they quote an advertiser whose stock couldn't be checked (step 5 below). Both warnings go on standard error too, and JSON always has their numbers, as `unread_likely_duplicates` and `ads_with_unchecked_stock`.
 
 The exit code is 0 with a report, 2 for a wrong option or setting, 3 if a service failed, 4 if the output was lost, and 5 if the store can't be used.
 
@@ -45,7 +45,7 @@ The counts and the list then have only the ads, delisted or not, whose titles ha
 Both lists are still read whole, so the number "listed", the lines that name odd ads and the ads that a store gets are for the whole market. But duplicates in other occupations get no detail requests, use none of `--max-details` and add no warning, and `--read-ahead` only reads ads with the words. On a made-up market of 69,000 ads, an occupation with 1,700 took 3,100 requests in place of 68,000.
 
 Two kinds of ad are read though they lack the words. They use `--max-details`, and are never shown or counted:
-- **Stock samples,** since only an advertiser's other jobs can show its stock. Another occupation's duplicate is only taken if no other ad would do as well.
+- **Stock samples,** since only an advertiser's other jobs can show its stock. That includes an employer that two matching ads name. Another occupation's duplicate is only taken if no other ad would do as well.
 - **Likely originals** of an ad with the words, which are its likely duplicates from the same day or earlier. If one matches, its own are read too. The warnings include these ads.
 
 **A repost isn't new just because its title is.** If "Registered Nurse" is reposted in a later week as "Registered Nurse - Nights", `--title nights` shows that vacancy as continuing, and as new in no week.
@@ -74,6 +74,7 @@ Nothing is ever removed from a store. One with 74,000 ads and their descriptions
 2. Those are read in full (with `--title`, just the ones that it needs), with up to two of the advertiser's ads under the titles that are least like theirs, to show its stock paragraphs. If one of those samples has been withdrawn, the next best is asked for, until two are read, none is left or six have been tried. Samples count toward `--max-details` and `--rate`, and replacements get only what's left after the first choices.
 3. The stock is removed, and so are sentences that give a closing date, a reference or a contact. What's left is compared in overlapping runs of four words. A plain repost matches without that.
 4. Ads that match, directly or through others, are one vacancy.
+5. If two ads were joined, and both name a third advertiser that has ads under two or more titles, its stock is checked too. Unless its ads under two titles have been read already, up to three are, and the ads are grouped again. If withdrawals leave fewer than two titles, more are asked for, until six have been tried. They count toward `--max-details` and `--rate`. If two titles still haven't been read, the two ads count in `ads_with_unchecked_stock`. **Stock that names nobody isn't checked in this way,** and nor is stock that only gives part of a name, so it can join two agencies' different jobs with no warning.
 
 NOTES.md has the details.
 

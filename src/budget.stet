@@ -124,6 +124,33 @@ fn next_samples(
   []
 }
 
+// Returns the ads to ask for next, to show the stock of advertisers that others quote. Each needs
+// one of its ads, and that ad's usual samples. Any that have been read already serve first.
+pub fn quoted_samples(
+  ads: [Summary],
+  likely_pairs: [Pair],
+  quoted: Set<Text>,
+  asked: Set<Size>,
+  withdrawn: Set<Size>,
+  lost: Set<Size>,
+  unwanted: Set<Size>,
+) -> List<Size> {
+  candidates = candidates_by_advertiser(ads, likely.ads_in(likely_pairs), lost, unwanted)
+  var wanted = List<Size>()
+  for advertiser in quoted {
+    own = candidates[advertiser]
+    left = own.filter(ad => not withdrawn.has(ad)).sorted_by(ad => not asked.has(ad))
+    first = left.first() else continue
+    samples = samples_for(ads[first].title, left, ads)
+    if samples.is_empty() { continue }
+
+    tries_left = max(max_samples_tried - own.count(ad => asked.has(ad)), 0)
+    wanted.extend(([first] + samples).filter(ad => not asked.has(ad)).first_items(tries_left))
+  }
+
+  wanted
+}
+
 // For each likely duplicate, returns some of its advertiser's ads that seem to be for other jobs.
 fn stock_samples(
   ads: [Summary],

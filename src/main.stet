@@ -17,8 +17,8 @@ import ./service { Rate, Service }
 import ./sources { Sources, Unavailable }
 import ./store { Store }
 import ./summaries { Gap }
-import ./survey { Survey }
-import ./weeks { Period }
+import ./survey { Quote, Survey }
+import ./weeks { Period, Vacancy }
 
 // Counts the real vacancies behind the ads on two job boards. BOARD_URL, BOARD_TOKEN, PARTNER_URL
 // and PARTNER_TOKEN say how to reach them.
@@ -96,8 +96,16 @@ fn describe(services: Sources, edit store: Store, known: Known, keys: [Key]) -> 
   descriptions
 }
 
-// Returns the wanted ads, those that replace withdrawn stock samples and any earlier originals that
-// come to light, and their descriptions.
+// The ads that were chosen, their descriptions, and what those show.
+data Findings {
+  chosen: List<Key>,
+  descriptions: Map<Key, Text>,
+  vacancies: List<Vacancy>,
+  quotes: Set<Quote>,
+}
+
+// Reads the wanted ads, and then those that replace withdrawn stock samples, any earlier originals
+// that come to light, and samples of the advertisers that matching ads quote.
 fn read_in_full(
   services: Sources,
   edit store: Store,
@@ -106,11 +114,14 @@ fn read_in_full(
   wanted: [Key],
   max_details: Size?,
   min_similarity: Threshold,
-) -> (List<Key>, Map<Key, Text>) {
+) -> Findings {
   claim listed.ads == (old listed).ads
   claim if succeeds { describe(keys: wanted) returned _ and describe never failed }
   claim before describe(_, _, _, keys) {
-    keys == wanted or Survey.replacements returned keys or Survey.ads_to_read returned keys
+    keys == wanted
+      or Survey.replacements returned keys
+      or Survey.ads_to_read returned keys
+      or Survey.quoted_samples returned keys
   }
 
   claim before Sources.description(_, key) { not known.settled.has(key) }
@@ -118,19 +129,30 @@ fn read_in_full(
     Sources.description.calls.size <= limit
   }
 
-  claim if succeeds { Sources.description.calls.size <= known.cost(result.0) }
+  claim if succeeds { Sources.description.calls.size <= known.cost(result.chosen) }
 
   // It has the descriptions of the ads that were chosen, and nothing else.
   claim if succeeds {
     every describe(_, _, _, _) returned given {
-      every key, _ in given { result.1.has(key) }
+      every key, _ in given { result.descriptions.has(key) }
     }
   }
 
   claim if succeeds {
-    every key, text in result.1 {
+    every key, text in result.descriptions {
       any describe(_, _, _, _) returned given { given.get(key) == text }
     }
+  }
+
+  // The vacancies and the quotes come from all of those.
+  claim if succeeds {
+    last Survey.vacancies(_, texts, least) returned groups
+      and identical(texts, result.descriptions)
+      and least == min_similarity
+      and groups.vacancies == result.vacancies
+      and last Survey.unchecked_quotes(_, joins, _) returned quotes
+      and joins == groups.joins
+      and identical(quotes, result.quotes)
   }
 
   var chosen = copy wanted, descriptions = describe(services, edit store, known, wanted)
@@ -139,8 +161,16 @@ fn read_in_full(
 
     var more = listed.replacements(chosen, descriptions, max_details, known)
     if more.is_empty() {
-      if not listed.follow_matches(descriptions, min_similarity) { return (chosen, descriptions) }
-      more = listed.ads_to_read(max_details, known, chosen)
+      if listed.follow_matches(descriptions, min_similarity) {
+        more = listed.ads_to_read(max_details, known, chosen)
+      } else {
+        groups = listed.vacancies(descriptions, min_similarity)
+        quotes = listed.unchecked_quotes(groups.joins, descriptions)
+        more = listed.quoted_samples(quotes, chosen, descriptions, max_details, known)
+        if more.is_empty() {
+          return Findings { chosen, descriptions, vacancies: groups.vacancies, quotes }
+        }
+      }
     }
 
     for key, text in describe(services, edit store, known, more) { descriptions[key] = text }
@@ -196,27 +226,27 @@ fn investigate(
       and Survey.ads_to_read returned keys
   }
 
-  claim before Survey.vacancies(_, _, min_similarity) { min_similarity == options.similarity }
   claim before Survey.count_unread(_, texts) {
-    last read_in_full returned given and identical(given.1, texts)
+    last read_in_full returned given and identical(given.descriptions, texts)
   }
 
   claim before Occupation.vacancies_among(asked_for, all) {
-    asked_for == options.occupation() and Survey.vacancies returned all
+    asked_for == options.occupation()
+      and last read_in_full returned given
+      and all == given.vacancies
   }
 
   claim before Occupation.parts_of(asked_for, found) {
     asked_for == options.occupation()
       and last read_in_full returned given
-      and last Survey.vacancies(_, texts, _) returned all
-      and identical(given.1, texts)
-      and found == asked_for.vacancies_among(all)
+      and found == asked_for.vacancies_among(given.vacancies)
   }
 
-  claim before Survey.count_unchecked(_, found, texts) {
+  claim before Survey.count_unchecked(_, found, texts, quotes) {
     last Occupation.vacancies_among returned found
       and last read_in_full returned given
-      and identical(given.1, texts)
+      and identical(given.descriptions, texts)
+      and identical(given.quotes, quotes)
   }
 
   claim before Report.new(period, shown, unread, unchecked) {
@@ -253,7 +283,7 @@ fn investigate(
     if ad.warning() is some(warning) { Log.line("vacancies: {warning}") }
   }
 
-  (chosen, descriptions) = read_in_full(
+  Findings { chosen, descriptions, vacancies, quotes } = read_in_full(
     services,
     edit store,
     edit listed,
@@ -266,8 +296,8 @@ fn investigate(
     read_ahead(services, edit store, listed, known, chosen, options.max_details)
   }
 
-  found = occupation.vacancies_among(listed.vacancies(descriptions, options.similarity))
-  unchecked = listed.count_unchecked(found, descriptions)
+  found = occupation.vacancies_among(vacancies)
+  unchecked = listed.count_unchecked(found, descriptions, quotes)
   Report(counted, occupation.parts_of(found), listed.count_unread(descriptions), unchecked)
 }
 

@@ -1483,10 +1483,12 @@ test "replacements come before reading ahead, and saved withdrawals cost nothing
 }
 
 test "what's read ahead doesn't affect the report, nor a later one that doesn't choose it" {
-  // The last two show that the agencies' ads only share Banksia's stock, but nothing is like them.
+  // The last two show that the agencies' ads only share Banksia's stock, but nothing is like them,
+  // and the agencies don't name it.
+  unnamed = about.replace("Banksia Care", "It")
   ads = [
-    early("a", "Cleaner", [about], "Hunt"),
-    late("b", "Cleaner", [about], "Medistaff"),
+    early("a", "Cleaner", [unnamed], "Hunt"),
+    late("b", "Cleaner", [unnamed], "Medistaff"),
     cooks_ad(),
     drivers_ad(),
   ]

@@ -7,6 +7,7 @@ import ./grouping
 import ./known { Known }
 import ./likely { Pair }
 import ./matching { Threshold }
+import ./mentions { Names }
 import ./occupation { Occupation }
 import ./summaries { Gap, Summary }
 import ./titles { TitlesInUse }
@@ -30,6 +31,12 @@ pub type Survey {
   }
   claim every at, ad in @ads { not (@occupation.covers(ad) and @set_aside.has(at)) }
   claim if @occupation.words.is_empty() { @set_aside.is_empty() }
+
+// The vacancies, and the matches that joined their ads.
+pub data Groups { vacancies: List<Vacancy>, joins: List<Pair> }
+
+// An ad that, like one it's joined to, names a third advertiser whose stock hasn't been checked.
+pub data Quote { ad: Key, advertiser: Text }
 
 pub fn Survey.of(listed: [Ad], gap: Gap, occupation: Occupation = Occupation {}) -> Survey {
   claim result.ads == ads.distinct(listed) and result.gap == gap and result.occupation == occupation
@@ -152,7 +159,7 @@ pub fn Survey.follow_matches(
 
   if @set_aside.is_empty() { return false }
 
-  found = @occupation.vacancies_among(@vacancies(descriptions, min_similarity))
+  found = @occupation.vacancies_among(@vacancies(descriptions, min_similarity).vacancies)
   joined = Set.of(found.flat_map(vacancy => vacancy.ads.map(ad => ad.key)))
   needed_before = @needed_pairs().size
   @set_aside = @set_aside.filter(ad => not joined.has(@ads[ad].key))
@@ -169,11 +176,7 @@ pub fn Survey.replacements(
 ) -> List<Key> {
   claim if max_details is some(limit) { known.cost(result) <= max(limit - known.cost(chosen), 0) }
 
-  var positions = Map<Key, Size>()
-  for at, ad in @ads { positions[ad.key] = at }
-
-  tried = Set.of(chosen.map(key => positions[key]))
-  withdrawn = tried.filter(ad => not descriptions.has(@ads[ad].key))
+  (tried, withdrawn) = @tried_and_withdrawn(chosen, descriptions)
   lost = positions_where(@ads, ad => known.is_lost(ad))
   wanted = budget.replacements(
     @summaries,
@@ -181,6 +184,77 @@ pub fn Survey.replacements(
     tried,
     withdrawn,
     lost,
+    @other_duplicates(),
+  ).map(ad => @ads[ad].key)
+  limit = max_details else return wanted
+  known.affordable(wanted, limit - known.cost(chosen))
+}
+
+// Returns the positions of the chosen ads, in order, and of those that have no description.
+fn Survey.tried_and_withdrawn(
+  self,
+  chosen: [Key],
+  descriptions: Map<Key, Text>,
+) -> (Set<Size>, Set<Size>) {
+  var positions = Map<Key, Size>()
+  for at, ad in @ads { positions[ad.key] = at }
+
+  tried = Set.of(chosen.map(key => positions[key]))
+  (tried, tried.filter(ad => not descriptions.has(@ads[ad].key)))
+}
+
+// Returns the quotes that may be all that joins these ads, apart from ads that are set aside.
+pub fn Survey.unchecked_quotes(self, joins: [Pair], descriptions: Map<Key, Text>) -> Set<Quote> {
+  var quotes = Set<Quote>()
+  unchecked = @unchecked_advertisers(descriptions)
+  if unchecked.is_empty() { return quotes }  // This only saves time.
+
+  names = Names.of(unchecked)
+  var named = Map<Size, List<Text>>()
+  for pair in joins {
+    if @set_aside.has(pair.first) and @set_aside.has(pair.second) { continue }
+
+    (a, b) = (@ads[pair.first], @ads[pair.second])
+    in_first = copy named.get_or_insert_by(pair.first, () => names.found_in(descriptions[a.key]))
+    for advertiser in in_first {
+      if advertiser != @summaries[pair.first].advertiser
+          and advertiser != @summaries[pair.second].advertiser
+          and named
+            .get_or_insert_by(pair.second, () => names.found_in(descriptions[b.key]))
+            .has(advertiser) {
+        quotes.extend([Quote { ad: a.key, advertiser }, Quote { ad: b.key, advertiser }])
+      }
+    }
+  }
+
+  quotes
+}
+
+// Returns the advertisers that have ads under two titles, but not among those that were read.
+fn Survey.unchecked_advertisers(self, descriptions: Map<Key, Text>) -> Set<Text> {
+  (listed_titles, read_titles) = @titles_in_use(descriptions)
+  listed_titles.varied.difference(read_titles.varied)
+}
+
+// Returns the ads to read next, to show the stock of the advertisers that are quoted.
+pub fn Survey.quoted_samples(
+  self,
+  quotes: Set<Quote>,
+  chosen: [Key],
+  descriptions: Map<Key, Text>,
+  max_details: Size?,
+  known: Known,
+) -> List<Key> {
+  claim if max_details is some(limit) { known.cost(result) <= max(limit - known.cost(chosen), 0) }
+
+  (tried, withdrawn) = @tried_and_withdrawn(chosen, descriptions)
+  wanted = budget.quoted_samples(
+    @summaries,
+    @needed_pairs(),
+    Set.of(quotes.map(quote => quote.advertiser)),
+    tried,
+    withdrawn,
+    positions_where(@ads, ad => known.is_lost(ad)),
     @other_duplicates(),
   ).map(ad => @ads[ad].key)
   limit = max_details else return wanted
@@ -238,8 +312,14 @@ spec fn Survey.has_unchecked_stock(self, ad: Int, descriptions: Map<Key, Text>) 
   }
 }
 
-// Returns how many ads share a vacancy though their advertiser's stock couldn't be checked.
-pub fn Survey.count_unchecked(self, found: [Vacancy], descriptions: Map<Key, Text>) -> Int {
+// Returns how many ads share a vacancy though their advertiser's stock, or stock that they may
+// quote, couldn't be checked.
+pub fn Survey.count_unchecked(
+  self,
+  found: [Vacancy],
+  descriptions: Map<Key, Text>,
+  quotes: Set<Quote>,
+) -> Int {
   // It's never 0 while such an ad shares a vacancy.
   claim every at, ad in @ads {
     if @has_unchecked_stock(at, descriptions)
@@ -248,7 +328,8 @@ pub fn Survey.count_unchecked(self, found: [Vacancy], descriptions: Map<Key, Tex
     }
   }
 
-  unchecked = @with_unchecked_stock(descriptions)
+  var unchecked = @with_unchecked_stock(descriptions)
+  unchecked.extend(quotes.map(quote => quote.ad))
   shared = found.filter(vacancy => vacancy.ads.size > 1)
   shared.sum(vacancy => vacancy.ads.count(ad => unchecked.has(ad.key)))
 }
@@ -256,6 +337,24 @@ pub fn Survey.count_unchecked(self, found: [Vacancy], descriptions: Map<Key, Tex
 fn Survey.with_unchecked_stock(self, descriptions: Map<Key, Text>) -> Set<Key> {
   claim every at, ad in @ads { result.has(ad.key) == @has_unchecked_stock(at, descriptions) }
 
+  (listed_titles, read_titles) = @titles_in_use(descriptions)
+  var unchecked = Set<Key>()
+  for at, own in @summaries {
+    invariant every done, ad in @ads {
+      unchecked.has(ad.key) == (done < at and @has_unchecked_stock(done, descriptions))
+    }
+
+    if listed_titles.has_other_than(own.advertiser, own.title)
+        and not read_titles.has_other_than(own.advertiser, own.title) {
+      unchecked.add(@ads[at].key)
+    }
+  }
+
+  unchecked
+}
+
+// Returns the titles of all the ads, and of those that were read.
+fn Survey.titles_in_use(self, descriptions: Map<Key, Text>) -> (TitlesInUse, TitlesInUse) {
   var listed_titles = TitlesInUse(), read_titles = TitlesInUse()
   for at, summary in @summaries {
     invariant every ad, own in @summaries {
@@ -273,19 +372,7 @@ fn Survey.with_unchecked_stock(self, descriptions: Map<Key, Text>) -> Set<Key> {
     if descriptions.has(@ads[at].key) { read_titles.add(summary.advertiser, summary.title) }
   }
 
-  var unchecked = Set<Key>()
-  for at, own in @summaries {
-    invariant every done, ad in @ads {
-      unchecked.has(ad.key) == (done < at and @has_unchecked_stock(done, descriptions))
-    }
-
-    if listed_titles.has_other_than(own.advertiser, own.title)
-        and not read_titles.has_other_than(own.advertiser, own.title) {
-      unchecked.add(@ads[at].key)
-    }
-  }
-
-  unchecked
+  (listed_titles, read_titles)
 }
 
 fn Survey.corpus(self, descriptions: Map<Key, Text>) -> Corpus {
@@ -342,20 +429,19 @@ spec fn Survey.has_vacancy_on_both(self, sides: [Bool], vacancies: [Vacancy]) ->
   }
 }
 
-pub fn Survey.vacancies(
-  self,
-  descriptions: Map<Key, Text>,
-  min_similarity: Threshold,
-) -> List<Vacancy> {
+pub fn Survey.vacancies(self, descriptions: Map<Key, Text>, min_similarity: Threshold) -> Groups {
   // Every ad is in exactly one vacancy, once, and nothing else is in any.
-  claim every ad in @ads { result.sum(vacancy => vacancy.ads.count_of(ad)) == 1 }
-  claim every vacancy in result {
+  claim every ad in @ads {
+    result.vacancies.sum(vacancy => vacancy.ads.count_of(ad)) == 1
+  }
+
+  claim every vacancy in result.vacancies {
     every ad in vacancy.ads { @ads.has(ad) }
   }
 
   // Openings in different places are never counted as one.
   claim every a in 0..@ads.size, b in 0..@ads.size {
-    if @are_together(a, b, result) {
+    if @are_together(a, b, result.vacancies) {
       @summaries[a].region == @summaries[b].region
         and not @summaries[a].is_in_another_suburb_than(@summaries[b])
     }
@@ -366,9 +452,9 @@ pub fn Survey.vacancies(
   claim if @corpus(descriptions) returns read_ads {
     every pair: Pair {
       if @is_match(pair, read_ads, min_similarity) {
-        @are_together(pair.first, pair.second, result)
+        @are_together(pair.first, pair.second, result.vacancies)
           or (@summaries[pair.first].suburb != @summaries[pair.second].suburb
-            and @are_in_different_suburbs(pair, result))
+            and @are_in_different_suburbs(pair, result.vacancies))
       }
     }
   }
@@ -377,7 +463,7 @@ pub fn Survey.vacancies(
   // only has ads on both sides if two on different sides match, by more than stock.
   claim if @corpus(descriptions) returns read_ads {
     every sides: List<Bool> {
-      if @has_vacancy_on_both(sides, result) {
+      if @has_vacancy_on_both(sides, result.vacancies) {
         any pair: Pair {
           sides.get(pair.first) != sides.get(pair.second)
             and @is_match(pair, read_ads, min_similarity)
@@ -414,7 +500,10 @@ pub fn Survey.vacancies(
     }
   }
 
-  found
+  Groups {
+    vacancies: found,
+    joins: links.filter(link => labels[link.first] == labels[link.second]),
+  }
 }
 
 // Returns a vacancy for each label, with the ads that have it.

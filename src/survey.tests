@@ -43,7 +43,7 @@ fn grouped(
   rng.shuffle(edit listed)
   survey = Survey.of(listed, 30)
   descriptions = Map.of(survey.ads_to_read(max_details), key => (key, texts[key]))
-  survey.vacancies(descriptions, min_similarity).map(vacancy => {
+  survey.vacancies(descriptions, min_similarity).vacancies.map(vacancy => {
     vacancy.ads.map(ad => ad.key.id.to_int() else panic("ids are positions")).sorted()
   })
 }
@@ -99,7 +99,7 @@ test "ads that share a vacancy are counted if none of their advertiser's other t
   }
 
   survey = Survey.of(listed, 30)
-  found = survey.vacancies(descriptions, 40)
+  found = survey.vacancies(descriptions, 40).vacancies
   var expected = 0
   for at, one in drawn {
     others = drawn.filter(other => {
@@ -112,7 +112,7 @@ test "ads that share a vacancy are counted if none of their advertiser's other t
     }
   }
 
-  expect survey.count_unchecked(found, descriptions) == expected
+  expect survey.count_unchecked(found, descriptions, Set()) == expected
 }
 
 test "an agency's copy with no suburb doesn't merge a chain's openings in two" {
@@ -122,7 +122,8 @@ test "an agency's copy with no suburb doesn't merge a chain's openings in two" {
     Ad { ..sample("b"), place: ads.Place { ..sydney, suburb: "Manly" } },
     sample("c", advertiser: "Hunt"),
   ]
-  found = Survey.of(listed, 30).vacancies(Map.of(listed, ad => (ad.key, Text(baking))), 100)
+  found =
+    Survey.of(listed, 30).vacancies(Map.of(listed, ad => (ad.key, Text(baking))), 100).vacancies
   expect found.map(vacancy => vacancy.ads.map(ad => ad.key.id).join("")) == ["ac", "b"]
 }
 

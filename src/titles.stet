@@ -35,7 +35,7 @@ pub fn Title.is_in_a_notice(self, description: [Paragraph]) -> Bool {
 }
 
 // A title of each advertiser's, and the advertisers that have used more than one.
-pub type TitlesInUse { one: Map<Text, Title> = Map(), varied: Set<Text> = Set() }
+pub type TitlesInUse { one: Map<Text, Title> = Map(), pub readonly varied: Set<Text> = Set() }
 
 pub fn TitlesInUse.new() -> TitlesInUse { TitlesInUse {} }
 
