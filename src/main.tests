@@ -1722,6 +1722,28 @@ test "--title takes whole words in any order, and only looks at titles" {
   }
 }
 
+test "a trade mark or an accent hides neither an ad nor its repost" {
+  (first, second, options) = each(
+    ("Scrum Master™", "Scrum Master", ""),
+    ("Scrum Master™", "Scrum Master", "--title 'scrum master'"),
+    ("Café Manager", "Cafe Manager", ""),
+    ("Café Manager", "Cafe Manager", "--title cafe"),
+    ("Café Manager", "Cafe Manager", "--title café"),
+  )
+  ads = [early("a", first, [nurse]), late("b", second, [nurse])]
+  expect_report(ads, ["ab"], [1, 0, 0, 0], [0, 1, 0, 1], options)
+  with Peers = Services { ads } {
+    with_services(() => {
+      expect run_command("{in_november} {options}").stdout.contains(first)
+    })
+  }
+}
+
+test "in other scripts, --title takes a word's marks as part of it" {
+  ads = [early("a", "माली", [nurse]), late("b", "मूल", [nurse])]
+  expect_report(ads, ["a"], [1, 0, 0, 0], [0, 1, 0, 0], options: "--title माली")
+}
+
 test "if no ad has the words, the weeks are all zeros" with Peers = nurses_and_drivers() {
   with_services(() => {
     plumbers = titled("plumber")
