@@ -11,6 +11,46 @@ test name_key {
   " ST  KILDA " => "stkilda"
 }
 
+// Each row is a different word, with two ways to write it.
+table Spelling | marked: Str         | plain: Str {
+  cafe         | "Café"              | "cafe"
+  pho          | "PHỞ"               | "pho"
+  lodz         | "Łódź"              | "lodz"
+  soren        | "Søren"             | "soren"
+  izmir        | "İzmir"             | "izmir"
+  keycap       | "1\u{fe0f}\u{20e3}" | "1"
+  gardener     | "माली"              | "माली"
+  root         | "मूल"                | "मूल"
+  goods        | "माल"               | "माल"
+  rice         | "ข้าว"               | "ข้าว"
+  news         | "ข่าว"               | "ข่าว"
+  my           | "МОЙ"               | "мой"
+  mine         | "МОИ"               | "мои"
+  gas          | "ｶﾞｽ"               | "ガス"
+  dregs        | "ｶｽ"                | "カス"
+  variant      | "葛\u{e0100}"       | "葛"
+}
+
+table Divider  | text: Str {
+  space        | " "
+  registered   | "®"
+  trade_mark   | "™"
+  emoji        | "™\u{fe0f} "
+  service_mark | "℠"
+  acute        | "´"
+  stray_mark   | " \u{301}"
+}
+
+test "a text has just the words that were written, whatever marks are on or between them" (
+  written: List<(Spelling, Divider)>,
+) {
+  typed = written.map(((word, divider)) => "{word.marked}{divider.text}").join("")
+  text = each(typed, unicode.nfd(typed))
+  plain = written.map(((word, _)) => Text(word.plain))
+  expect split(text) == plain and name_key(text) == plain.join("")
+  expect hashed(text) == hashed(plain.join(" "))
+}
+
 fn runs_in(text: Str) -> List<Run> { runs(hashed(text)) }
 
 test "runs overlap, and are four words long" {
