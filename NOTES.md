@@ -44,6 +44,7 @@ The rest are:
 - Pay of 0 isn't odd. Pay that's negative, or above $100 billion, is.
 - An id can't be asked for if the HTTP client won't put it in a path, as with "", "..", "a/../b" or "%2e", or if the service says that it's too long (414). It uses up one of `--max-details` and is saved, as a withdrawal is, and the client may log that it wasn't sent.
 - Case and punctuation are ignored when wording is compared. So are "The", "Pty", "Ltd", "Limited" and "Inc" in an advertiser's name, and filler such as "urgent" or "full time" in a title.
+- Wherever words are compared, ℠ is punctuation, as ™ and ® are. Special Latin letters are taken as plain ones, so "ø" is "o", "æ" is "ae" and "ß" is "ss". A mark that's invisible, or isn't on a letter, is ignored.
 - A sentence of up to 40 words is ignored if it has an email address, a phone number of eight digits or more, or a cue such as "closes", "reference" or "call" with a number or a capitalized word among the next five. README.md says which names don't count, and src/notices.stet lists the cues. A question counts as part of the sentence after it on its line, and a label such as "Closing date:" as part of the next line. An abbreviation such as "Ref.", "Dr." or "Nov." doesn't end such a sentence. An ad that has nothing else but stock is compared by those sentences, since they may be its duties, but never by one that has only cues, dates, numbers and words such as "applications" or "please". If both ads are like that, they also need the same title, or one of those sentences has to have every word of its ad's title.
 - Places fit if the state and region are the same, and the suburbs are too where both ads give one.
 - Pay fits if either ad gives none or 0, or the yearly ranges are within 10% of overlapping. A year is 52 weeks of five days, or of 38 hours, and its pay is rounded to a cent.

@@ -40,7 +40,7 @@ Nearly all of a run is spent waiting for the rate limit. Apart from that, a made
 ## Counting one occupation
     tmp/main --from 2026-11-02 --to 2026-11-29 --title "registered nurse"
 
-The counts and the list then have only the ads, delisted or not, whose titles have every one of those words, in any order. Words are whole, and case and punctuation are ignored, so `nurse` finds "Nurse/Midwife" but not "Nurses Wanted". Every word counts, even "casual". Teasers and descriptions aren't searched. If no ad has the words, the weeks are all zeros. A `--title` with no letter or digit is a wrong option.
+The counts and the list then have only the ads, delisted or not, whose titles have every one of those words, in any order. Words are whole, and case and punctuation are ignored, so `nurse` finds "Nurse/Midwife" but not "Nurses Wanted". Here, and wherever else words are compared, ™ is punctuation and accents on Latin letters are ignored, so `cafe` finds "Café™". In other scripts, a word's marks are part of it. Every word counts, even "casual". Teasers and descriptions aren't searched. If no ad has the words, the weeks are all zeros. A `--title` with no letter or digit is a wrong option.
 
 Both lists are still read whole, so the number "listed", the lines that name odd ads and the ads that a store gets are for the whole market. But duplicates in other occupations get no detail requests, use none of `--max-details` and add no warning, and `--read-ahead` only reads ads with the words. On a made-up market of 69,000 ads, an occupation with 1,700 took 3,100 requests in place of 68,000.
 

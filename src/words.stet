@@ -1,4 +1,5 @@
 // Turns text into words, and into the overlapping runs of words that ads are compared by.
+import text_search
 import unicode
 import xxh
 import ./notices { Kind }
@@ -12,7 +13,8 @@ pub type Word = u64
 // The hash of a few words in a row.
 pub type Run = u64
 
-// Returns the words in lower case, without punctuation, which reposts and copies often change.
+// Returns the words in lower case, without punctuation or accents on Latin letters, which reposts
+// and copies often change.
 pub fn split(text: Str) -> List<Text> { words_in(folded(text)).map(word => Text(word)) }
 
 pub fn hashed(text: Str) -> List<Word> { words_in(folded(text)).map(word => xxh.xxh64(word)) }
@@ -20,11 +22,42 @@ pub fn hashed(text: Str) -> List<Word> { words_in(folded(text)).map(word => xxh.
 // Returns a form of a name that's the same however it's capitalized, spaced or punctuated.
 pub fn name_key(name: Str) -> Text { words_in(folded(name)).join("") }
 
-fn folded(text: Str) -> Text { unicode.lower(unicode.nfkc(text)) }
+fn folded(text: Str) -> Text {
+  if text.is_ascii() { return text.lower_ascii() }  // This only saves time.
+
+  // NFKC would turn the first two into letters. The third makes an emoji of what's before it.
+  spaced = text.replace("™", " ").replace("℠", " ").replace("\u{fe0f}", " ")
+  without_accents(unicode.lower(unicode.nfkc(spaced)))
+}
+
+// Keeps only the marks that can be seen on a letter of another script, where they're spelling.
+fn without_accents(text: Str) -> Text {
+  var plain = "", keeps_marks = false
+  for c in text.chars {
+    if is_mark(c) {
+      if keeps_marks and not unicode.is_default_ignorable(c) { plain.push_char(c) }
+      continue
+    }
+
+    is_latin = unicode.script(c) == :latin
+    keeps_marks = not is_latin and unicode.is_letter(c)
+    if is_latin and c is not 'a'..='z' {
+      plain.add(text_search.fold("{c}"))
+    } else {
+      plain.push_char(c)
+    }
+  }
+
+  plain
+}
+
+fn is_mark(c: Char) -> Bool {
+  unicode.category(c) is :nonspacing_mark | :spacing_mark | :enclosing_mark
+}
 
 fn words_in(text: Str) -> List<Str> {
   unicode
-    .split_where(text, c => not (unicode.is_letter(c) or unicode.is_digit(c)))
+    .split_where(text, c => not (unicode.is_letter(c) or unicode.is_digit(c) or is_mark(c)))
     .filter(word => not word.is_empty())
 }
 

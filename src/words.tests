@@ -1,9 +1,10 @@
 test split {
   ""                          => []
   " -- "                      => []
-  "Café Manager (Full-time)!" => ["café", "manager", "full", "time"]
-  "CAFE\u{301}\u{a0}24/7"     => ["café", "24", "7"]
+  "Café Manager (Full-time)!" => ["cafe", "manager", "full", "time"]
+  "CAFE\u{301}\u{a0}24/7"     => ["cafe", "24", "7"]
   "You’ll"                    => ["you", "ll"]
+  "1\u{fe0f}\u{20e3}Nurse"    => ["1", "nurse"]
 }
 
 test name_key {
@@ -49,6 +50,14 @@ test "a text has just the words that were written, whatever marks are on or betw
   plain = written.map(((word, _)) => Text(word.plain))
   expect split(text) == plain and name_key(text) == plain.join("")
   expect hashed(text) == hashed(plain.join(" "))
+}
+
+test "every accented Latin letter is the same as its plain one" {
+  for code in 0xc0..0x2200 {
+    letter = Char.of(u32(code)) else panic("it's below the surrogates")
+    plain = unicode.nfd("{letter}").char_list()[0]
+    if unicode.script(letter) == :latin { expect split("x{letter}x") == split("x{plain}x") }
+  }
 }
 
 fn runs_in(text: Str) -> List<Run> { runs(hashed(text)) }
