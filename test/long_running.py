@@ -1,5 +1,5 @@
 #!/usr/bin/env python3
-# Times the built program, $PROGRAM, on a market with one vacancy that's reposted every week for a
+# Times the built program, $PROGRAM, on markets with one vacancy that's reposted every week for a
 # year, and only has the word "nurse" in its last title. The first argument is how many other
 # vacancies there are.
 import datetime
@@ -46,15 +46,32 @@ def post(title, advertiser, region, day, days_up, text):
     ads.append((listing, text))
 
 
-def make_market():
+# Each feature gives the steps back through the reposts some other work that they might repeat.
+def make_market(features):
+    ads.clear()
+    stocks = [paragraphs(3) for _ in range(VACANCIES // 40)]
     for n in range(VACANCIES):
-        employer, region = f"Employer {n % (VACANCIES // 40)}", f"Region {n % 40}"
+        employer, region = f"Employer {n % len(stocks)}", f"Region {n % 40}"
         day, text = rng.randrange(350), paragraphs(7)
-        post(f"K{n} Nurse", employer, region, day, 13, text)
+        if "stock" in features:
+            text = f"{stocks[n % len(stocks)]}\n{paragraphs(4)}"
+
+        first_title = f"K{n}" if {"retitling", "look-alikes"} & features else f"K{n} Nurse"
+        first_text = paragraphs(7) if "look-alikes" in features else text
+        if "withdrawals" in features and rng.random() < 0.05:
+            first_text = None
+        post(first_title, employer, region, day, 13, first_text)
         post(f"K{n} Nurse", employer, region, day + 14, 13, text)
 
+    employer = "Employer 0" if features else "Banksia Care"
     for week in range(52):
-        post("RN Nurse" if week == 51 else "RN", "Banksia Care", "Sydney", 7 * week, 6, NURSE)
+        text = NURSE
+        if "stock" in features and week < 51:
+            news = paragraphs(1)  # Another job has it too, so each step back finds more stock.
+            text = f"{news}\n{NURSE}"
+            post(f"W{week} Nurse", employer, "Dubbo", 0, 13, f"{news}\n{paragraphs(4)}")
+            post(f"W{week} Nurse", employer, "Dubbo", 14, 13, ads[-1][1])
+        post("RN Nurse" if week == 51 else "RN", employer, "Sydney", 7 * week, 6, text)
 
 
 class Services(http.server.BaseHTTPRequestHandler):
@@ -75,7 +92,7 @@ class Services(http.server.BaseHTTPRequestHandler):
             reply = {"listings": []}
 
         body = json.dumps(reply).encode()
-        self.send_response(200)
+        self.send_response(404 if reply == {"description": None} else 200)
         self.send_header("Content-Length", str(len(body)))
         self.end_headers()
         self.wfile.write(body)
@@ -112,8 +129,9 @@ def check(name, *options):
     assert part <= 2 * whole, timing
 
 
-make_market()
-with tempfile.TemporaryDirectory() as folder:
-    run("--store", folder)
-    for gap in ["30", "7"]:
-        check(f"gap {gap}", "--store", folder, "--gap", gap)
+for features in [set(), {"stock", "retitling", "withdrawals"}, {"look-alikes", "withdrawals"}]:
+    make_market(features)
+    with tempfile.TemporaryDirectory() as folder:
+        run("--store", folder)
+        for gap in ["30", "7"]:
+            check(f"{sorted(features)}, gap {gap}", "--store", folder, "--gap", gap)
