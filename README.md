@@ -50,6 +50,8 @@ Two kinds of ad are read though they lack the words. They use `--max-details`, a
 
 **A repost isn't new just because its title is.** If "Registered Nurse" is reposted in a later week as "Registered Nurse - Nights", `--title nights` shows that vacancy as continuing, and as new in no week.
 
+Following a vacancy back takes little time. With 40,000 saved ads that have the words, and one vacancy that was reposted weekly for a year without them, `--title` took about as long as the whole market. But each step back looks again for the stock of the advertisers whose ads it reads. So it's slower if hundreds of advertisers have such a vacancy, or one does that has thousands of the ads.
+
 The groups can differ from the whole market's. Stock is only found in the ads that are read, and a later repost that lacks the words isn't read just to join two ads that have them.
 
 ## Remembering ads

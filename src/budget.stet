@@ -14,7 +14,7 @@ const max_samples_tried = 6
 // advertisers' stock. If there's a limit, a pair is taken with its samples or not at all, so that a
 // short budget can't leave stock in two ads that are then compared. The `free` ads need no
 // request, so they don't count toward the limit. The `lost` ones can't serve as samples. The
-// `unwanted` ones go last, both in pairs and as samples.
+// `unwanted` ones go last, both in pairs and as samples. A pair of `unaffected` ads is skipped.
 pub fn choose(
   ads: [Summary],
   likely_pairs: [Pair],
@@ -22,17 +22,19 @@ pub fn choose(
   free: Set<Size> = Set(),
   lost: Set<Size> = Set(),
   unwanted: Set<Size> = Set(),
+  unaffected: Set<Size> = Set(),
 ) -> Set<Size> {
   claim if max_details is some(limit) { result.keys().count(ad => not free.has(ad)) <= limit }
 
   // With no limit, no likely duplicate is left out.
   claim if max_details is none {
-    every pair in likely_pairs { result.has(pair.first) and result.has(pair.second) }
+    every pair in likely_pairs { pair.is_among(result) or pair.is_among(unaffected) }
   }
 
-  samples = stock_samples(ads, likely.ads_in(likely_pairs), lost, unwanted)
+  open = likely_pairs.filter(pair => not pair.is_among(unaffected))
+  samples = stock_samples(likely.ads_in(open).keys(), ads, likely_pairs, lost, unwanted)
   var chosen = Set<Size>(), spent = 0
-  by_priority = likely_pairs.sorted_by(pair => priority(ads, pair, unwanted))
+  by_priority = open.sorted_by(pair => priority(ads, pair, unwanted))
   for at, pair in by_priority {
     invariant spent == chosen.keys().count(ad => not free.has(ad)) <= (max_details else spent)
     invariant if max_details is none {
@@ -84,7 +86,7 @@ pub fn replacements(
   if withdrawn.is_empty() { return wanted }
 
   affected = Set.of(withdrawn.map(ad => ads[ad].advertiser))
-  candidates = candidates_by_advertiser(ads, likely.ads_in(likely_pairs), lost, unwanted)
+  candidates = candidates_by_advertiser(affected, ads, likely_pairs, lost, unwanted)
   chosen =
     likely.ads_in(likely_pairs.filter(pair => asked.has(pair.first) and asked.has(pair.second)))
   for ad in asked {
@@ -135,7 +137,7 @@ pub fn quoted_samples(
   lost: Set<Size>,
   unwanted: Set<Size>,
 ) -> List<Size> {
-  candidates = candidates_by_advertiser(ads, likely.ads_in(likely_pairs), lost, unwanted)
+  candidates = candidates_by_advertiser(quoted, ads, likely_pairs, lost, unwanted)
   var wanted = List<Size>()
   for advertiser in quoted {
     own = candidates[advertiser]
@@ -151,30 +153,37 @@ pub fn quoted_samples(
   wanted
 }
 
-// For each likely duplicate, returns some of its advertiser's ads that seem to be for other jobs.
+// For each of these ads, returns some of its advertiser's ads that seem to be for other jobs.
 fn stock_samples(
+  to_check: [Size],
   ads: [Summary],
-  likely_ads: Set<Size>,
+  likely_pairs: [Pair],
   lost: Set<Size>,
   unwanted: Set<Size>,
 ) -> Map<Size, List<Size>> {
-  candidates = candidates_by_advertiser(ads, likely_ads, lost, unwanted)
-  Map.of(
-    likely_ads.keys(),
-    ad => (ad, samples_for(ads[ad].title, candidates[ads[ad].advertiser], ads)),
-  )
+  advertisers = Set.of(to_check.map(ad => ads[ad].advertiser))
+  candidates = candidates_by_advertiser(advertisers, ads, likely_pairs, lost, unwanted)
+  Map.of(to_check, ad => (ad, samples_for(ads[ad].title, candidates[ads[ad].advertiser], ads)))
 }
 
 // Other likely duplicates come first, because they may be read anyway, and then the latest ads that
 // aren't `unwanted`.
 fn candidates_by_advertiser(
+  advertisers: Set<Text>,
   ads: [Summary],
-  likely_ads: Set<Size>,
+  likely_pairs: [Pair],
   lost: Set<Size>,
   unwanted: Set<Size>,
 ) -> Map<Text, List<Size>> {
+  var is_likely = List.filled(ads.size, false)
+  for pair in likely_pairs {
+    is_likely[pair.first] = true
+    is_likely[pair.second] = true
+  }
+
   var positions = List<Size>.filled_by(ads.size, ad => ad)
-  positions.sort_by(ad => (not likely_ads.has(ad), unwanted.has(ad), -ads[ad].posted.day_number()))
+  positions.retain(ad => advertisers.has(ads[ad].advertiser))
+  positions.sort_by(ad => (not is_likely[ad], unwanted.has(ad), -ads[ad].posted.day_number()))
   var candidates = positions.group_by(ad => ads[ad].advertiser)
   for _, edit own in candidates { own.retain(ad => not lost.has(ad)) }
   candidates

@@ -8,23 +8,17 @@ import ./words { Paragraph, Run }
 // `stocks` is by advertiser, and the other maps are by the ad's position. Agencies quote employers,
 // so `all_stock` pools every advertiser's stock, and it's removed from every ad.
 pub type Corpus {
-  pub readonly descriptions: Map<Size, Text>,
-  pub readonly texts: Map<Size, List<Paragraph>>,
-  pub readonly stocks: Map<Text, Set<Run>>,
-  pub readonly all_stock: Set<Run>,
-  pub readonly wordings: Map<Size, Wording>,
+  pub readonly descriptions: Map<Size, Text> = Map(),
+  pub readonly texts: Map<Size, List<Paragraph>> = Map(),
+  pub readonly stocks: Map<Text, Set<Run>> = Map(),
+  pub readonly all_stock: Set<Run> = Set(),
 }
-  claim every ad: Size {
-    @texts.has(ad) == @descriptions.has(ad) and @wordings.has(ad) == @texts.has(ad)
-  }
+  claim every ad: Size { @texts.has(ad) == @descriptions.has(ad) }
   claim every run: Run {
     @all_stock.has(run) == any _, runs in @stocks { runs.has(run) }
   }
 
-  // Each run that an ad is compared by has a word that's nobody's stock, wherever its lines break.
-  claim every ad, own in @wordings {
-    @texts.has(ad) and every run in own.runs { stock_words.is_own_run(@texts[ad], run, @all_stock) }
-  }
+pub fn Corpus.new() -> Corpus { Corpus {} }
 
 spec fn has_stock_of_every_two(
   stocks: Map<Text, Set<Run>>,
@@ -47,42 +41,46 @@ pub spec fn Corpus.has_stock_of(self, ads: [Summary]) -> Bool {
   has_stock_of_every_two(@stocks, ads, @texts)
 }
 
-pub fn Corpus.of(ads: [Summary], take descriptions: Map<Size, Text>) -> Corpus {
-  claim identical(result.descriptions, old descriptions)
-  claim every ad, text in result.texts {
-    identical(text, words.paragraphs(result.descriptions[ad]))
+// Adds ads that it doesn't have, and only looks for their advertisers' stock again. Returns the ads
+// whose matches may have changed, which is all of them if any stock has.
+pub fn Corpus.add(edit self, ads: [Summary], take more: Map<Size, Text>) -> List<Size> {
+  proved require @has_stock_of(ads), every ad, _ in more { ad < ads.size and not @texts.has(ad) }
+
+  claim every ad: Size {
+    @descriptions.get(ad) == ((old @descriptions).get(ad) else (old more).get(ad))
   }
 
-  claim identical(result.stocks, stock_by_advertiser(ads, result.texts))
-  claim result.has_stock_of(ads)
-  claim every ad, own in result.wordings {
-    identical(own, Wording.of(result.texts[ad], result.all_stock))
+  claim every ad, text in old @texts { identical(@texts[ad], text) }
+  claim every ad, description in old more { identical(@texts[ad], words.paragraphs(description)) }
+  claim @has_stock_of(ads)
+
+  added = more.keys()
+  for ad, description in take more {
+    @texts[ad] = words.paragraphs(description)
+    @descriptions[ad] = description
   }
 
-  texts = split(descriptions)
-  stocks = stock_by_advertiser(ads, texts)
-  all_stock = pooled(stocks)
-  wordings = without_stock(texts, all_stock)
-  Corpus { descriptions, texts, stocks, all_stock, wordings }
+  found = stock_by_advertiser(ads, @texts, Set.of(added.map(ad => ads[ad].advertiser)))
+  is_same = found.all((advertiser, runs) => runs == (@stocks.get(advertiser) else Set()))
+  for advertiser, runs in take found { @stocks[advertiser] = runs }
+  @all_stock = pooled(@stocks)
+  if is_same { added } else { @texts.keys() }
 }
 
-fn split(descriptions: Map<Size, Text>) -> Map<Size, List<Paragraph>> {
-  claim every ad: Size { result.has(ad) == descriptions.has(ad) }
-  claim every ad, text in result { identical(text, words.paragraphs(descriptions[ad])) }
-
-  var texts = Map<Size, List<Paragraph>>()
-  for ad, description in descriptions { texts[ad] = words.paragraphs(description) }
-  texts
-}
-
-fn stock_by_advertiser(ads: [Summary], texts: Map<Size, List<Paragraph>>) -> Map<Text, Set<Run>> {
+fn stock_by_advertiser(
+  ads: [Summary],
+  texts: Map<Size, List<Paragraph>>,
+  advertisers: Set<Text>,
+) -> Map<Text, Set<Run>> {
   require texts.keys().all(ad => ad < ads.size)
 
   claim has_stock_of_every_two(result, ads, texts)
 
   prove every ad, _ in texts { texts.keys().has(ad) and ad < ads.size }
   var stocks = Map<Text, Set<Run>>()
-  by_advertiser = texts.keys().group_by(ad => ads[ad].advertiser)
+  by_advertiser = texts.keys()
+    .filter(ad => advertisers.has(ads[ad].advertiser))
+    .group_by(ad => ads[ad].advertiser)
   for advertiser, positions in by_advertiser {
     invariant every done, own in by_advertiser {
       _rest.has(done) or (stocks.has(done) and has_stock_among(stocks[done], own, ads, texts))
@@ -133,25 +131,24 @@ fn pooled(stocks: Map<Text, Set<Run>>) -> Set<Run> {
   all
 }
 
-fn without_stock(texts: Map<Size, List<Paragraph>>, all_stock: Set<Run>) -> Map<Size, Wording> {
-  claim every ad: Size { result.has(ad) == texts.has(ad) }
-  claim every ad, own in result { identical(own, Wording.of(texts[ad], all_stock)) }
-  claim every ad, own in result {
-    every run in own.runs { stock_words.is_own_run(texts[ad], run, all_stock) }
+// Returns what's left of each of these ads that was read.
+pub fn Corpus.wordings(self, among: Set<Size>) -> Map<Size, Wording> {
+  claim every ad: Size { result.has(ad) == (among.has(ad) and @texts.has(ad)) }
+  claim @has_wordings(result)
+
+  var found = Map<Size, Wording>()
+  for ad in among {
+    if @texts.get(ad) is some(text) { found[ad] = Wording.of(text, @all_stock) }
   }
 
-  var wordings = Map<Size, Wording>()
-  for ad, text in texts {
-    invariant every done, own in wordings {
-      texts.has(done)
-        and identical(own, Wording.of(texts[done], all_stock))
-        and every run in own.runs { stock_words.is_own_run(texts[done], run, all_stock) }
-    }
+  found
+}
 
-    invariant every done, _ in texts { _rest.has(done) or wordings.has(done) }
-
-    wordings[ad] = Wording.of(text, all_stock)
+// Each run that an ad is compared by has a word that's nobody's stock, wherever its lines break.
+pub spec fn Corpus.has_wordings(self, found: Map<Size, Wording>) -> Bool {
+  every ad, own in found {
+    @texts.has(ad)
+      and identical(own, Wording.of(@texts[ad], @all_stock))
+      and every run in own.runs { stock_words.is_own_run(@texts[ad], run, @all_stock) }
   }
-
-  wordings
 }

@@ -1,9 +1,12 @@
 // Picks out the pairs of ads whose summaries make them likely duplicates.
+import graph { UnionFind }
 import ./summaries { Gap, Summary }
 import ./words { Run }
 
 // Two ads, by their positions in the list of all ads.
 pub data Pair { first: Size, second: Size }
+
+pub fn Pair.is_among(self, ads: Set<Size>) -> Bool { ads.has(@first) and ads.has(@second) }
 
 spec fn mostly_overlap<T: Key + Copy>(a: Set<T>, b: Set<T>) -> Bool {
   2 * a.keys().count(item => b.has(item)) > min(a.size, b.size)
@@ -180,4 +183,13 @@ pub fn ads_in(some_pairs: [Pair]) -> Set<Size> {
   var ads = Set<Size>()
   for pair in some_pairs { ads.extend([pair.first, pair.second]) }
   ads
+}
+
+// Returns the pairs that can be reached from these ads, by going from pair to pair.
+pub fn reached_from(starts: [Size], some_pairs: [Pair]) -> List<Pair> {
+  var sets = UnionFind.new()
+  for pair in some_pairs { _ = sets.union(pair.first, pair.second) }
+
+  reached = Set.of(starts.map(ad => sets.find(ad)))
+  some_pairs.filter(pair => reached.has(sets.find(pair.first)))
 }

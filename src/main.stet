@@ -7,6 +7,7 @@ import io
 import system
 import time
 import ./ads { Key }
+import ./corpus { Corpus }
 import ./journal { Problem }
 import ./json_report
 import ./known { Known }
@@ -146,8 +147,8 @@ fn read_in_full(
 
   // The vacancies and the quotes come from all of those.
   claim if succeeds {
-    last Survey.vacancies(_, texts, least) returned groups
-      and identical(texts, result.descriptions)
+    last Survey.vacancies(_, compared, least) returned groups
+      and listed.has_all_in(compared, result.descriptions)
       and least == min_similarity
       and groups.vacancies == result.vacancies
       and last Survey.unchecked_quotes(_, joins, _) returned quotes
@@ -156,15 +157,21 @@ fn read_in_full(
   }
 
   var chosen = copy wanted, descriptions = describe(services, edit store, known, wanted)
+  var read_ads = Corpus(), news = copy wanted
   loop {
     invariant Sources.description.calls.size <= known.cost(chosen)
+    invariant listed.has_some_in(read_ads, descriptions)
 
-    var more = listed.replacements(chosen, descriptions, max_details, known)
+    var more =
+      listed.replacements(chosen, descriptions, max_details, known, listed.unaffected_by(news))
+    news.clear()
     if more.is_empty() {
-      if listed.follow_matches(descriptions, min_similarity) {
-        more = listed.ads_to_read(max_details, known, chosen)
+      changed = listed.add_to(edit read_ads, descriptions)
+      news = listed.follow_matches(read_ads, changed, min_similarity)
+      if not news.is_empty() {
+        more = listed.ads_to_read(max_details, known, chosen, listed.unaffected_by(news))
       } else {
-        groups = listed.vacancies(descriptions, min_similarity)
+        groups = listed.vacancies(read_ads, min_similarity)
         quotes = listed.unchecked_quotes(groups.joins, descriptions)
         more = listed.quoted_samples(quotes, chosen, descriptions, max_details, known)
         if more.is_empty() {
@@ -173,7 +180,11 @@ fn read_in_full(
       }
     }
 
-    for key, text in describe(services, edit store, known, more) { descriptions[key] = text }
+    for key, text in describe(services, edit store, known, more) {
+      _ = descriptions.get_or_insert(key, text)
+    }
+
+    news.extend(more)
     chosen.append(more)
   }
 }
@@ -219,7 +230,7 @@ fn investigate(
       and all == saved.all_ads(ads.distinct(given))
   }
 
-  claim before Survey.ads_to_read(_, limit, _, _) { limit == options.max_details }
+  claim before Survey.ads_to_read(_, limit, _, _, _) { limit == options.max_details }
   claim before read_in_full(_, _, _, _, keys, limit, min_similarity) {
     limit == options.max_details
       and min_similarity == options.similarity

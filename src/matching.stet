@@ -4,7 +4,7 @@ import ./likely { Pair }
 import ./reposts { Body }
 import ./stock_words
 import ./summaries { Summary }
-import ./wording { Percent }
+import ./wording { Percent, Wording }
 import ./words { Run }
 
 // At 0, ads would match with no wording in common.
@@ -46,18 +46,19 @@ pub spec fn is_plain_repost(pair: Pair, ads: [Summary], read_ads: Corpus) -> Boo
 pub spec fn are_similar(pair: Pair, ads: [Summary], read_ads: Corpus, min_similarity: Int) -> Bool {
   opaque
 
-  pair.first < ads.size
-    and pair.second < ads.size
-    and read_ads.wordings.get(pair.first) is some(first)
-    and read_ads.wordings.get(pair.second) is some(second)
-    and first.is_similar_to(
-      second,
-      ads[pair.first].advertiser == ads[pair.second].advertiser,
-      min_similarity,
-    )
-    and not (first.is_all_notices
-      and second.is_all_notices
-      and not may_match_by_notices(pair, ads, read_ads))
+  if pair.first >= ads.size or pair.second >= ads.size { return false }
+
+  first_text = read_ads.texts.get(pair.first) else return false
+  second_text = read_ads.texts.get(pair.second) else return false
+  first = Wording.of(first_text, read_ads.all_stock)
+  second = Wording.of(second_text, read_ads.all_stock)
+  first.is_similar_to(
+    second,
+    ads[pair.first].advertiser == ads[pair.second].advertiser,
+    min_similarity,
+  )
+    and (not (first.is_all_notices and second.is_all_notices)
+      or may_match_by_notices(pair, ads, read_ads))
 }
 
 // True if both ads have some run, and in each of them it has a word that's nobody's stock.
@@ -120,6 +121,7 @@ fn matches(
   }
 
   bodies = repost_bodies(ads, likely_pairs, read_ads)
+  wordings = read_ads.wordings(likely.ads_in(likely_pairs))
   var found = List<(Percent, Pair)>()
   for at, pair in likely_pairs {
     invariant every done in likely_pairs[..at] {
@@ -131,19 +133,28 @@ fn matches(
       and bodies.get(pair.second) is some(body)
       and body.repeats(original)
     prove is_repost == is_plain_repost(pair, ads, read_ads)
-    similarity: Percent = if is_repost { 100 } else { similarity_of(pair, ads, read_ads) }
+    similarity: Percent = if is_repost { 100 } else { similarity_of(pair, ads, read_ads, wordings) }
     if similarity >= min_similarity { found.push((similarity, pair)) }
   }
 
   found
 }
 
-fn similarity_of(pair: Pair, ads: [Summary], read_ads: Corpus) -> Percent {
+fn similarity_of(
+  pair: Pair,
+  ads: [Summary],
+  read_ads: Corpus,
+  wordings: Map<Size, Wording>,
+) -> Percent {
+  proved require read_ads.has_wordings(wordings)
+  proved require wordings.has(pair.first) == read_ads.texts.has(pair.first)
+  proved require wordings.has(pair.second) == read_ads.texts.has(pair.second)
+
   claim every least: Threshold { (result >= least) == are_similar(pair, ads, read_ads, least) }
   claim if result > 0 { share_more_than_stock(pair, read_ads) }
 
-  first = read_ads.wordings.get(pair.first) else return 0
-  second = read_ads.wordings.get(pair.second) else return 0
+  first = wordings.get(pair.first) else return 0
+  second = wordings.get(pair.second) else return 0
   if first.is_all_notices
       and second.is_all_notices
       and not may_match_by_notices(pair, ads, read_ads) {

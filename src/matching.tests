@@ -6,7 +6,9 @@ fn linked(ads: [(Str, Str, Str)], min_similarity: Threshold = 50) -> List<(Int, 
   var descriptions = Map<Size, Text>()
   for position, ad in ads { descriptions[position] = ad.2 }
 
-  found = links(all, likely.pairs(all, 30), Corpus.of(all, descriptions), min_similarity)
+  var read_ads = Corpus()
+  _ = read_ads.add(all, descriptions)
+  found = links(all, likely.pairs(all, 30), read_ads, min_similarity)
   found.map(pair => (Int(pair.first), Int(pair.second)))
 }
 
@@ -79,7 +81,7 @@ test "the most similar pair comes first" {
 
 test "ads that weren't read match nothing" {
   all = [Summary.of(sample("a")), Summary.of(sample("b"))]
-  expect links(all, likely.pairs(all, 30), Corpus.of(all, Map()), 1).is_empty()
+  expect links(all, likely.pairs(all, 30), Corpus(), 1).is_empty()
 }
 
 test "a few words match only if they're most of both ads, and from one advertiser" {

@@ -116,12 +116,14 @@ pub fn Survey.ads_to_read(
   max_details: Size?,
   known: Known = Known {},
   chosen: [Key] = [],
+  unaffected: Set<Size> = Set(),
 ) -> List<Key> {
   claim if max_details is some(limit) { known.cost(result) <= max(limit - known.cost(chosen), 0) }
   claim if max_details is none {
     every pair in @needed_pairs() {
-      (chosen.has(@ads[pair.first].key) or result.has(@ads[pair.first].key))
-        and (chosen.has(@ads[pair.second].key) or result.has(@ads[pair.second].key))
+      pair.is_among(unaffected)
+        or ((chosen.has(@ads[pair.first].key) or result.has(@ads[pair.first].key))
+          and (chosen.has(@ads[pair.second].key) or result.has(@ads[pair.second].key)))
     }
   }
 
@@ -129,7 +131,15 @@ pub fn Survey.ads_to_read(
   room = max_details.map(limit => Size(max(limit - known.cost(chosen), 0)))
   free = positions_where(@ads, ad => known.settled.has(ad.key) or tried.has(ad.key))
   lost = positions_where(@ads, ad => known.is_lost(ad))
-  wanted = budget.choose(@summaries, @needed_pairs(), room, free, lost, @other_duplicates()).keys()
+  wanted = budget.choose(
+    @summaries,
+    @needed_pairs(),
+    room,
+    free,
+    lost,
+    @other_duplicates(),
+    unaffected,
+  ).keys()
   keys = wanted.map(ad => @ads[ad].key)
   prove every at, ad in wanted {
     free.has(ad) == (known.settled.has(keys[at]) or tried.has(keys[at]))
@@ -141,29 +151,66 @@ pub fn Survey.ads_to_read(
   prove every key in keys { chosen.has(key) or untried.has(key) }
   prove every ad in wanted { chosen.has(@ads[ad].key) or untried.has(@ads[ad].key) }
   prove if max_details is none {
-    every pair in @needed_pairs() { wanted.has(pair.first) and wanted.has(pair.second) }
+    every pair in @needed_pairs() {
+      pair.is_among(unaffected) or (wanted.has(pair.first) and wanted.has(pair.second))
+    }
   }
 
   untried
 }
 
 // Stops setting aside the ads that share a vacancy with one of the occupation's, since they may be
-// reposts too. Returns true if more pairs are then needed. Going by likeness alone would lead from
+// reposts too. Returns them if more pairs are then needed. Going by likeness alone would lead from
 // title to title through most of the market.
+//
+// It's called for each step back through a vacancy's reposts, so it only compares the ads that are
+// connected to one whose matches may have `changed` since the last call.
 pub fn Survey.follow_matches(
   edit self,
-  descriptions: Map<Key, Text>,
+  read_ads: Corpus,
+  changed: [Size],
   min_similarity: Threshold,
-) -> Bool {
+) -> List<Key> {
   claim identical(self, Survey { ..old self, set_aside: @set_aside })
 
-  if @set_aside.is_empty() { return false }
+  if @set_aside.is_empty() { return [] }
 
-  found = @occupation.vacancies_among(@vacancies(descriptions, min_similarity).vacancies)
-  joined = Set.of(found.flat_map(vacancy => vacancy.ads.map(ad => ad.key)))
+  joined = @joined_to_occupation(read_ads, changed, min_similarity).intersection(@set_aside)
   needed_before = @needed_pairs().size
-  @set_aside = @set_aside.filter(ad => not joined.has(@ads[ad].key))
-  @needed_pairs().size > needed_before
+  @set_aside = @set_aside.filter(ad => not joined.has(ad))
+  if @needed_pairs().size > needed_before { joined.map(ad => @ads[ad].key) } else { [] }
+}
+
+fn Survey.joined_to_occupation(
+  self,
+  read_ads: Corpus,
+  changed: [Size],
+  min_similarity: Threshold,
+) -> Set<Size> {
+  both_read =
+    @likely_pairs.filter(pair => read_ads.texts.has(pair.first) and read_ads.texts.has(pair.second))
+  pairs = likely.reached_from(@set_aside.keys(), likely.reached_from(changed, both_read))
+  links = matching.links(@summaries, pairs, read_ads, min_similarity)
+  labels = grouping.labels(@summaries.map(summary => summary.suburb), links)
+  linked = likely.ads_in(links)
+  reported = Set.of(linked.filter(ad => @occupation.covers(@ads[ad])).map(ad => labels[ad]))
+  linked.filter(ad => reported.has(labels[ad]))
+}
+
+// Takes the ads that have just been chosen, or are no longer set aside. Returns those whose pairs
+// and samples needn't be chosen again, since their advertisers have none of these, nor a likely
+// duplicate of one.
+pub fn Survey.unaffected_by(self, news: [Key]) -> Set<Size> {
+  keys = Set.of(news)
+  fresh = positions_where(@ads, ad => keys.has(ad.key))
+  near =
+    likely.ads_in(@likely_pairs.filter(pair => fresh.has(pair.first) or fresh.has(pair.second)))
+  affected = Set.of(fresh.union(near).map(ad => @summaries[ad].advertiser))
+  Set.of(
+    List<Size>
+      .filled_by(@ads.size, at => at)
+      .filter(at => not affected.has(@summaries[at].advertiser))
+  )
 }
 
 // Returns the ads to read next, in place of stock samples that were chosen but withdrawn.
@@ -173,14 +220,15 @@ pub fn Survey.replacements(
   descriptions: Map<Key, Text>,
   max_details: Size?,
   known: Known = Known {},
+  unaffected: Set<Size> = Set(),
 ) -> List<Key> {
   claim if max_details is some(limit) { known.cost(result) <= max(limit - known.cost(chosen), 0) }
 
-  (tried, withdrawn) = @tried_and_withdrawn(chosen, descriptions)
+  (tried, withdrawn) = @tried_and_withdrawn(chosen, descriptions, skipped: unaffected)
   lost = positions_where(@ads, ad => known.is_lost(ad))
   wanted = budget.replacements(
     @summaries,
-    @needed_pairs(),
+    @needed_pairs().filter(pair => not pair.is_among(unaffected)),
     tried,
     withdrawn,
     lost,
@@ -195,11 +243,14 @@ fn Survey.tried_and_withdrawn(
   self,
   chosen: [Key],
   descriptions: Map<Key, Text>,
+  skipped: Set<Size> = Set(),
 ) -> (Set<Size>, Set<Size>) {
   var positions = Map<Key, Size>()
-  for at, ad in @ads { positions[ad.key] = at }
+  for at, ad in @ads {
+    if not skipped.has(at) { positions[ad.key] = at }
+  }
 
-  tried = Set.of(chosen.map(key => positions[key]))
+  tried = Set.of(chosen.filter_map(key => positions.get(key)))
   (tried, tried.filter(ad => not descriptions.has(@ads[ad].key)))
 }
 
@@ -375,20 +426,42 @@ fn Survey.titles_in_use(self, descriptions: Map<Key, Text>) -> (TitlesInUse, Tit
   (listed_titles, read_titles)
 }
 
-fn Survey.corpus(self, descriptions: Map<Key, Text>) -> Corpus {
-  claim every at, ad in @ads { result.descriptions.get(at) == descriptions.get(ad.key) }
-  claim result.has_stock_of(@summaries)
+// True if the corpus has the stock that its ads show, and no descriptions but these.
+pub spec fn Survey.has_some_in(self, read_ads: Corpus, descriptions: Map<Key, Text>) -> Bool {
+  read_ads.has_stock_of(@summaries) and every at, text in read_ads.descriptions {
+    at < @ads.size and descriptions.get(@ads[at].key) == text
+  }
+}
 
-  var by_position = Map<Size, Text>()
+// True if it has all of them, too.
+pub spec fn Survey.has_all_in(self, read_ads: Corpus, descriptions: Map<Key, Text>) -> Bool {
+  @has_some_in(read_ads, descriptions)
+    and every at, ad in @ads { read_ads.descriptions.get(at) == descriptions.get(ad.key) }
+}
+
+// Adds the descriptions that the corpus lacks, and returns the ads whose matches may have changed.
+pub fn Survey.add_to(self, edit read_ads: Corpus, descriptions: Map<Key, Text>) -> List<Size> {
+  proved require @has_some_in(read_ads, descriptions)
+
+  claim @has_all_in(read_ads, descriptions)
+
+  var more = Map<Size, Text>()
   for position, ad in @ads {
-    invariant every at, each in @ads {
-      by_position.get(at) == if at < position { descriptions.get(each.key) } else { none }
+    invariant every at: Size {
+      more.get(at)
+        == if at < position and not read_ads.descriptions.has(at) {
+          descriptions.get(@ads[at].key)
+        } else {
+          none
+        }
     }
 
-    if descriptions.get(ad.key) is some(description) { by_position[position] = description }
+    if not read_ads.descriptions.has(position) and descriptions.get(ad.key) is some(description) {
+      more[position] = description
+    }
   }
 
-  Corpus.of(@summaries, by_position)
+  read_ads.add(@summaries, more)
 }
 
 // True if the two ads fit in place, pay and dates, look alike, and are a plain repost or similar.
@@ -429,7 +502,7 @@ spec fn Survey.has_vacancy_on_both(self, sides: [Bool], vacancies: [Vacancy]) ->
   }
 }
 
-pub fn Survey.vacancies(self, descriptions: Map<Key, Text>, min_similarity: Threshold) -> Groups {
+pub fn Survey.vacancies(self, read_ads: Corpus, min_similarity: Threshold) -> Groups {
   // Every ad is in exactly one vacancy, once, and nothing else is in any.
   claim every ad in @ads {
     result.vacancies.sum(vacancy => vacancy.ads.count_of(ad)) == 1
@@ -449,31 +522,26 @@ pub fn Survey.vacancies(self, descriptions: Map<Key, Text>, min_similarity: Thre
 
   // A repost within the gap continues its vacancy. Only an ad with no suburb can be kept from one
   // that it matches, and only if the two are in vacancies in different suburbs.
-  claim if @corpus(descriptions) returns read_ads {
-    every pair: Pair {
-      if @is_match(pair, read_ads, min_similarity) {
-        @are_together(pair.first, pair.second, result.vacancies)
-          or (@summaries[pair.first].suburb != @summaries[pair.second].suburb
-            and @are_in_different_suburbs(pair, result.vacancies))
-      }
+  claim every pair: Pair {
+    if @is_match(pair, read_ads, min_similarity) {
+      @are_together(pair.first, pair.second, result.vacancies)
+        or (@summaries[pair.first].suburb != @summaries[pair.second].suburb
+          and @are_in_different_suburbs(pair, result.vacancies))
     }
   }
 
   // Nothing else joins ads, and nor does stock alone. However the ads are divided in two, a vacancy
   // only has ads on both sides if two on different sides match, by more than stock.
-  claim if @corpus(descriptions) returns read_ads {
-    every sides: List<Bool> {
-      if @has_vacancy_on_both(sides, result.vacancies) {
-        any pair: Pair {
-          sides.get(pair.first) != sides.get(pair.second)
-            and @is_match(pair, read_ads, min_similarity)
-            and @has_more_than_stock(pair, read_ads)
-        }
+  claim every sides: List<Bool> {
+    if @has_vacancy_on_both(sides, result.vacancies) {
+      any pair: Pair {
+        sides.get(pair.first) != sides.get(pair.second)
+          and @is_match(pair, read_ads, min_similarity)
+          and @has_more_than_stock(pair, read_ads)
       }
     }
   }
 
-  read_ads = @corpus(descriptions)
   links = matching.links(@summaries, @likely_pairs, read_ads, min_similarity)
   prove every link in links {
     @is_match(link, read_ads, min_similarity) and @has_more_than_stock(link, read_ads)

@@ -25,6 +25,16 @@ fn groups(drafts: [Draft], max_details: Size?, seed: u32) -> List<List<Int>> {
   grouped(market, max_details, seed)
 }
 
+fn Survey.vacancies_from(
+  self,
+  descriptions: Map<Key, Text>,
+  min_similarity: Threshold,
+) -> List<Vacancy> {
+  var read_ads = Corpus()
+  _ = @add_to(edit read_ads, descriptions)
+  @vacancies(read_ads, min_similarity).vacancies
+}
+
 // Takes each ad and its description, and lists the ads in a shuffled order. Returns the positions
 // of the ads for each vacancy.
 fn grouped(
@@ -43,7 +53,7 @@ fn grouped(
   rng.shuffle(edit listed)
   survey = Survey.of(listed, 30)
   descriptions = Map.of(survey.ads_to_read(max_details), key => (key, texts[key]))
-  survey.vacancies(descriptions, min_similarity).vacancies.map(vacancy => {
+  survey.vacancies_from(descriptions, min_similarity).map(vacancy => {
     vacancy.ads.map(ad => ad.key.id.to_int() else panic("ids are positions")).sorted()
   })
 }
@@ -99,7 +109,7 @@ test "ads that share a vacancy are counted if none of their advertiser's other t
   }
 
   survey = Survey.of(listed, 30)
-  found = survey.vacancies(descriptions, 40).vacancies
+  found = survey.vacancies_from(descriptions, 40)
   var expected = 0
   for at, one in drawn {
     others = drawn.filter(other => {
@@ -122,8 +132,7 @@ test "an agency's copy with no suburb doesn't merge a chain's openings in two" {
     Ad { ..sample("b"), place: ads.Place { ..sydney, suburb: "Manly" } },
     sample("c", advertiser: "Hunt"),
   ]
-  found =
-    Survey.of(listed, 30).vacancies(Map.of(listed, ad => (ad.key, Text(baking))), 100).vacancies
+  found = Survey.of(listed, 30).vacancies_from(Map.of(listed, ad => (ad.key, Text(baking))), 100)
   expect found.map(vacancy => vacancy.ads.map(ad => ad.key.id).join("")) == ["ac", "b"]
 }
 
@@ -744,4 +753,106 @@ test "an advertiser's own stock doesn't join its ad to a copy with other case or
     banksias("Driver", [banksia.driver]),
   ]
   expect grouped(market, none, 0, 1).size == 4
+}
+
+// ## Following reposts back
+
+// Makes the rounds that main does. The plain way looks at the whole market afresh in each, and the
+// other only at what has changed. Returns the ads that each round chose.
+fn rounds(
+  take survey: Survey,
+  texts: Map<Key, Text>,
+  limit: Size?,
+  is_plain: Bool,
+) -> List<List<Key>> {
+  var found: List<List<Key>> = [survey.ads_to_read(limit)], read_ads = Corpus()
+  var news = copy found[0]
+  loop {
+    chosen = found.flat_map(round => round)
+    descriptions = texts.filter((key, _) => chosen.has(key))
+    var more = survey.replacements(
+      chosen,
+      descriptions,
+      limit,
+      unaffected: if is_plain { Set() } else { survey.unaffected_by(news) },
+    )
+    news.clear()
+    if more.is_empty() and is_plain {
+      needed_before = survey.needed_pairs().size
+      for vacancy in survey.occupation.vacancies_among(survey.vacancies_from(descriptions, 40)) {
+        survey.set_aside = survey.set_aside.filter(ad => not vacancy.ads.has(survey.ads[ad]))
+      }
+
+      if survey.needed_pairs().size == needed_before { return found }
+      more = survey.ads_to_read(limit, chosen: chosen)
+    } else if more.is_empty() {
+      changed = survey.add_to(edit read_ads, descriptions)
+      news = survey.follow_matches(read_ads, changed, 40)
+      if news.is_empty() { return found }
+      more = survey.ads_to_read(limit, chosen: chosen, unaffected: survey.unaffected_by(news))
+    }
+
+    news.extend(more)
+    found.push(more)
+  }
+}
+
+test "looking only at what has changed chooses the same ads, in the same order" (
+  seed: u32,
+  limit: u8?,
+) {
+  var listed = List<Ad>(), texts = Map<Key, Text>(), rng = random.new(seed)
+  for at in 0..30 {
+    title = ["Casual RN", "RN", "RN", "RN", "RN", "RN", "Cook", "Job{at}"][rng.below(8)]
+    var ad = sample("{at}", title, "Employer{rng.below(8)}", 7 * rng.below(8))
+    ad.place.suburb = ["", "", "Bondi", "Manly"][rng.below(4)]
+    stock = [banksia.about, about_us, ""][rng.below(3)]
+    duties = [banksia.nurse, banksia.nurse, banksia.nurse, banksia.theatre][rng.below(4)]
+    if rng.below(6) > 0 { texts[ad.key] = "{stock}\n{duties}" }
+    listed.push(ad)
+  }
+
+  survey = Survey.of(listed, 1, Occupation.of("casual"))
+  max_details = limit.map(most => Size(most % 30))
+  expect rounds(survey, texts, max_details, is_plain: false)
+    == rounds(survey, texts, max_details, is_plain: true)
+}
+
+// Each ad is an id, a title, an advertiser, a week and a description, unless that's empty. Returns
+// the ids that each round chose.
+fn rounds_for_casual(market: [(Str, Str, Str, Int, Text)]) -> List<Text> {
+  var listed = List<Ad>(), texts = Map<Key, Text>()
+  for (id, title, advertiser, week, text) in market {
+    ad = sample(id, title, advertiser, 7 * week)
+    if not text.is_empty() { texts[ad.key] = text }
+    listed.push(ad)
+  }
+
+  found = rounds(Survey.of(listed, 1, Occupation.of("casual")), texts, none, each(true, false))
+  found.map(round => round.map(key => key.id).sorted().join(""))
+}
+
+test "stock that's found on the way back through one vacancy can lead back through another" {
+  market: List<(Str, Str, Str, Int, Text)> = [
+    ("a", "Casual RN", "Banksia", 2, banksia.nurse),
+    ("b", "RN", "Banksia", 1, banksia.nurse),
+    ("c", "RN", "Acme", 0, "{about_us}\n{banksia.nurse}"),
+    ("d", "Baker", "Acme", 0, "{about_us}\n{baking}"),
+    ("p", "Casual Cook", "Hunt", 2, "{about_us}\n{banksia.cook}"),
+    ("q", "Cook", "Medistaff", 1, "{banksia.about}\n{banksia.cook}"),
+    ("r", "Cook", "Medistaff", 0, banksia.cook),
+  ]
+  expect rounds_for_casual(market) == ["abpq", "cd", "r"]
+}
+
+test "an earlier original's withdrawn sample is replaced, though it has another advertiser" {
+  market: List<(Str, Str, Str, Int, Text)> = [
+    ("a", "Casual RN", "Hunt", 2, banksia.nurse),
+    ("b", "RN", "Hunt", 1, banksia.nurse),
+    ("c", "RN", "Acme", 0, banksia.nurse),
+    ("d", "Baker", "Acme", 3, ""),
+    ("e", "Cook", "Acme", 2, banksia.cook),
+    ("f", "Driver", "Acme", 1, banksia.driver),
+  ]
+  expect rounds_for_casual(market) == ["ab", "cde", "f"]
 }

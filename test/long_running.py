@@ -14,7 +14,7 @@ import tempfile
 import threading
 import urllib.parse
 
-VACANCIES = int(sys.argv[1]) if len(sys.argv) > 1 else 2000
+VACANCIES = int(sys.argv[1]) if len(sys.argv) > 1 else 6000
 MONDAY = datetime.date(2026, 11, 2)
 PAGE_SIZE = 500
 NURSE = """\
@@ -116,17 +116,21 @@ def run(*options):
     return json.loads(printed), sum(resource.getrusage(resource.RUSAGE_CHILDREN)[:2]) - before
 
 
+# A timing can be unlucky, so this goes by the best of up to three.
 def check(name, *options):
     asked.clear()
-    runs = [(run(*options), run(*options, "--title", "nurse")) for _ in range(3)]
-    whole, part = (min(seconds for _, seconds in of_one_kind) for of_one_kind in zip(*runs))
-    report = runs[0][1][0]
+    whole, part = [], []
+    while len(part) < 3 and (not part or min(part) > 2 * min(whole)):
+        whole.append(run(*options)[1])
+        report, seconds = run(*options, "--title", "nurse")
+        part.append(seconds)
+
     [last] = [own for own in report["vacancies"] if own["ads"][0]["title"] == "RN Nurse"]
     assert last["status"] == "continuing" and not asked, name
 
-    timing = f"{name}: {part:.2f} s with --title, and {whole:.2f} s without"
+    timing = f"{name}: {min(part):.2f} s with --title, and {min(whole):.2f} s without"
     print(timing)
-    assert part <= 2 * whole, timing
+    assert min(part) <= 2 * min(whole), timing
 
 
 for features in [set(), {"stock", "retitling", "withdrawals"}, {"look-alikes", "withdrawals"}]:
