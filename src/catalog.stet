@@ -26,6 +26,7 @@ pub type Catalog {
   answered: Set<Key> = Set(),
   bumps: Map<Key, List<Bump>> = Map(),
 }
+  claim every key, saved in @listings { saved.ad.key == key }
 
 pub fn Catalog.new() -> Catalog { Catalog {} }
 
@@ -67,6 +68,8 @@ pub fn Catalog.apply(edit self, entry: Entry) {
 }
 
 spec fn Listing.is_continued_by(self, next: Ad, gap: Gap) -> Bool {
+  if next == @ad { return true }
+
   last_day = (@ad.closes else @last_sunday).day_number()
   have_same_names(@ad, next)
     and (next.posted == @ad.posted
@@ -74,12 +77,30 @@ spec fn Listing.is_continued_by(self, next: Ad, gap: Gap) -> Bool {
 }
 
 fn Catalog.note_change(edit self, ad: Ad) {
+  claim if @listings.get(ad.key) is some(saved) {
+    every gap: Gap {
+      @first_posted(ad, gap)
+        == if saved.is_continued_by(ad, gap) {
+          (old self).first_posted(saved.ad, gap)
+        } else {
+          ad.posted
+        }
+    }
+  }
+
   before = @listings.get(ad.key) else return
   if ad.posted < before.ad.posted or not have_same_names(before.ad, ad) {
     @bumps.swap_remove(ad.key)
   } else if ad.posted > before.ad.posted {
     wait = time.days_between(before.ad.closes else before.last_sunday, ad.posted)
-    @bumps.get_or_insert(ad.key, []).push(Bump { old_date: before.ad.posted, wait })
+    edit bumps = @bumps.get_or_insert(ad.key, [])
+    spec earlier = bumps
+    bumps.push(Bump { old_date: before.ad.posted, wait })
+    prove bumps[..bumps.size - 1] == earlier
+    prove every gap: Gap {
+      traced_back(bumps, ad.posted, gap)
+        == if wait > gap { ad.posted } else { traced_back(earlier, before.ad.posted, gap) }
+    }
   }
 }
 
@@ -94,8 +115,26 @@ fn have_same_names(one: Ad, other: Ad) -> Bool {
 // Takes the latest version of an ad, and goes back through its bumps while they're within the gap.
 pub fn Catalog.first_posted(self, ad: Ad, gap: Gap) -> time.Date {
   bumps = @bumps.get(ad.key) else return ad.posted
-  first = if bumps.find_last_where(bump => bump.wait > gap) is some(late) { late + 1 } else { 0 }
-  bumps.get(first)?.old_date else ad.posted
+  date_before(bumps, ad.posted, gap)
+}
+
+spec fn traced_back(bumps: [Bump], posted: time.Date, gap: Gap) -> time.Date {
+  last = bumps.last() else return posted
+  if last.wait > gap { posted } else { traced_back(bumps[..bumps.size - 1], last.old_date, gap) }
+}
+
+fn date_before(bumps: [Bump], posted: time.Date, gap: Gap) -> time.Date {
+  claim result == traced_back(bumps, posted, gap)
+
+  var date = posted
+  for at, bump in reverse bumps {
+    invariant traced_back(bumps[..at], date, gap) == traced_back(bumps, posted, gap)
+
+    if bump.wait > gap { break }
+    date = bump.old_date
+  }
+
+  date
 }
 
 // Returns what there is to save about an ad that a run has listed, unless it's nothing new.

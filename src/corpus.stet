@@ -20,51 +20,133 @@ pub type Corpus {
 
 pub fn Corpus.new() -> Corpus { Corpus {} }
 
-spec fn has_stock_of_every_two(
+spec fn has_stock_for(
+  a: Size,
   stocks: Map<Text, Set<Run>>,
   ads: [Summary],
   texts: Map<Size, List<Paragraph>>,
 ) -> Bool {
-  every a, _ in texts {
-    a < ads.size and stocks.has(ads[a].advertiser) and every b, _ in texts {
-      if b < ads.size
-          and ads[a].advertiser == ads[b].advertiser
-          and stock.are_clearly_different(usage(a, ads, texts), usage(b, ads, texts)) {
-        stock.has_shared_runs(stocks[ads[a].advertiser], usage(a, ads, texts), usage(b, ads, texts))
-      }
+  a < ads.size and texts.has(a) and stocks.has(ads[a].advertiser) and every b, _ in texts {
+    if b < ads.size
+        and ads[a].advertiser == ads[b].advertiser
+        and stock.are_clearly_different(usage(a, ads, texts), usage(b, ads, texts)) {
+      stock.has_shared_runs(stocks[ads[a].advertiser], usage(a, ads, texts), usage(b, ads, texts))
     }
   }
 }
 
 // True if an advertiser's stock has whatever its ads for two clearly different jobs share.
 pub spec fn Corpus.has_stock_of(self, ads: [Summary]) -> Bool {
-  has_stock_of_every_two(@stocks, ads, @texts)
+  opaque
+
+  every ad, _ in @texts { has_stock_for(ad, @stocks, ads, @texts) }
 }
 
 // Adds ads that it doesn't have, and only looks for their advertisers' stock again. Returns the ads
 // whose matches may have changed, which is all of them if any stock has.
-pub fn Corpus.add(edit self, ads: [Summary], take more: Map<Size, Text>) -> List<Size> {
+pub fn Corpus.add(edit self, ads: [Summary], more: Map<Size, Text>) -> List<Size> {
   proved require @has_stock_of(ads), every ad, _ in more { ad < ads.size and not @texts.has(ad) }
 
   claim every ad: Size {
-    @descriptions.get(ad) == ((old @descriptions).get(ad) else (old more).get(ad))
+    @descriptions.get(ad) == ((old @descriptions).get(ad) else more.get(ad))
   }
 
   claim every ad, text in old @texts { identical(@texts[ad], text) }
-  claim every ad, description in old more { identical(@texts[ad], words.paragraphs(description)) }
+  claim every ad, description in more { identical(@texts[ad], words.paragraphs(description)) }
   claim @has_stock_of(ads)
 
   added = more.keys()
-  for ad, description in take more {
-    @texts[ad] = words.paragraphs(description)
-    @descriptions[ad] = description
+  advertisers = Set.of(added.map(ad => ads[ad].advertiser))
+  add_texts(edit @texts, more)
+  put_all(edit @descriptions, more)
+  prove every ad, _ in @texts {
+    ad < ads.size
+      and (advertisers.has(ads[ad].advertiser)
+        or ((old @texts).has(ad) and identical(@texts[ad], (old @texts)[ad])))
   }
 
-  found = stock_by_advertiser(ads, @texts, Set.of(added.map(ad => ads[ad].advertiser)))
-  is_same = found.all((advertiser, runs) => runs == (@stocks.get(advertiser) else Set()))
-  for advertiser, runs in take found { @stocks[advertiser] = runs }
+  prove every ad, _ in @texts {
+    if not advertisers.has(ads[ad].advertiser) { has_stock_for(ad, @stocks, ads, @texts) }
+  } by {
+    others_ads_change_nothing(ad, @stocks, ads, old @texts, @texts)
+  }
+
+  has_changed = update_stocks(edit @stocks, ads, @texts, advertisers)
   @all_stock = pooled(@stocks)
-  if is_same { added } else { @texts.keys() }
+  if has_changed { @texts.keys() } else { added }
+}
+
+proof fn others_ads_change_nothing(
+  a: Size,
+  stocks: Map<Text, Set<Run>>,
+  ads: [Summary],
+  before: Map<Size, List<Paragraph>>,
+  after: Map<Size, List<Paragraph>>,
+) {
+  require has_stock_for(a, stocks, ads, before) and after.has(a)
+  require every b, text in after {
+    if b < ads.size and ads[b].advertiser == ads[a].advertiser {
+      before.has(b) and identical(before[b], text)
+    }
+  }
+
+  claim has_stock_for(a, stocks, ads, after)
+
+  prove every b, _ in after {
+    if b < ads.size and ads[b].advertiser == ads[a].advertiser {
+      identical(usage(b, ads, before), usage(b, ads, after))
+    }
+  }
+}
+
+fn put_all<K: Key + Copy, V: Copy>(edit map: Map<K, V>, more: Map<K, V>) {
+  from more
+
+  claim every key: K {
+    identical(map.get(key), more.get(key) else (old map).get(key))
+  }
+
+  for key, value in more {
+    invariant every each: K {
+      identical(
+        map.get(each),
+        if more.has(each) and not _rest.has(each) { more.get(each) } else { (old map).get(each) },
+      )
+    }
+
+    map[key] = value
+  }
+}
+
+fn add_texts(edit texts: Map<Size, List<Paragraph>>, more: Map<Size, Text>) {
+  claim every ad: Size {
+    more.has(ad) or identical(texts.get(ad), (old texts).get(ad))
+  }
+
+  claim every ad, description in more {
+    texts.has(ad) and identical(texts[ad], words.paragraphs(description))
+  }
+
+  for ad, description in more { texts[ad] = words.paragraphs(description) }
+}
+
+// Returns true if any of these advertisers' stock has changed.
+fn update_stocks(
+  edit stocks: Map<Text, Set<Run>>,
+  ads: [Summary],
+  texts: Map<Size, List<Paragraph>>,
+  advertisers: Set<Text>,
+) -> Bool {
+  proved require every ad, _ in texts {
+    ad < ads.size and (advertisers.has(ads[ad].advertiser) or has_stock_for(ad, stocks, ads, texts))
+  }
+
+  claim every ad, _ in texts { has_stock_for(ad, stocks, ads, texts) }
+
+  found = stock_by_advertiser(ads, texts, advertisers)
+  has_changed = found.any((advertiser, runs) => runs != (stocks.get(advertiser) else Set()))
+  put_all(edit stocks, found)
+  has_changed
 }
 
 fn stock_by_advertiser(
@@ -74,7 +156,11 @@ fn stock_by_advertiser(
 ) -> Map<Text, Set<Run>> {
   require texts.keys().all(ad => ad < ads.size)
 
-  claim has_stock_of_every_two(result, ads, texts)
+  claim every advertiser, _ in result { advertisers.has(advertiser) }
+  claim every ad, _ in texts {
+    ad < ads.size
+      and if advertisers.has(ads[ad].advertiser) { has_stock_for(ad, result, ads, texts) }
+  }
 
   prove every ad, _ in texts { texts.keys().has(ad) and ad < ads.size }
   var stocks = Map<Text, Set<Run>>()
@@ -91,8 +177,9 @@ fn stock_by_advertiser(
 
   prove every ad, _ in texts {
     ad < ads.size
-      and by_advertiser.has(ads[ad].advertiser)
-      and by_advertiser[ads[ad].advertiser].has(ad)
+      and if advertisers.has(ads[ad].advertiser) {
+        by_advertiser.has(ads[ad].advertiser) and by_advertiser[ads[ad].advertiser].has(ad)
+      }
   }
 
   stocks

@@ -161,6 +161,13 @@ fn read_in_full(
   loop {
     invariant Sources.description.calls.size <= known.cost(chosen)
     invariant listed.has_some_in(read_ads, descriptions)
+    invariant every describe(_, _, _, _) returned given {
+      every key, _ in given { descriptions.has(key) }
+    }
+
+    invariant every key, text in descriptions {
+      any describe(_, _, _, _) returned given { given.get(key) == text }
+    }
 
     var more =
       listed.replacements(chosen, descriptions, max_details, known, listed.unaffected_by(news))
@@ -180,12 +187,19 @@ fn read_in_full(
       }
     }
 
-    for key, text in describe(services, edit store, known, more) {
-      _ = descriptions.get_or_insert(key, text)
-    }
-
+    add_new(edit descriptions, describe(services, edit store, known, more))
     news.extend(more)
     chosen.append(more)
+  }
+}
+
+fn add_new(edit descriptions: Map<Key, Text>, more: Map<Key, Text>) {
+  claim every key: Key {
+    descriptions.get(key) == ((old descriptions).get(key) else more.get(key))
+  }
+
+  for key, text in more {
+    if not descriptions.has(key) { descriptions[key] = text }
   }
 }
 

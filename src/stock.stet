@@ -110,6 +110,8 @@ pub spec fn are_clearly_different(a: Usage, b: Usage) -> Bool {
 }
 
 pub spec fn has_shared_runs(stock: Set<Run>, a: Usage, b: Usage) -> Bool {
+  opaque
+
   every run in words.all_runs(a.description) {
     if words.all_runs(b.description).has(run) { stock.has(run) }
   }

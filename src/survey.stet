@@ -373,7 +373,7 @@ pub fn Survey.count_unchecked(
 ) -> Int {
   // It's never 0 while such an ad shares a vacancy.
   claim every at, ad in @ads {
-    if @has_unchecked_stock(at, descriptions)
+    if (@has_unchecked_stock(at, descriptions) or any quote in quotes { quote.ad == ad.key })
         and found.any(vacancy => vacancy.ads.size > 1 and vacancy.ads.has(ad)) {
       result > 0
     }
@@ -428,6 +428,8 @@ fn Survey.titles_in_use(self, descriptions: Map<Key, Text>) -> (TitlesInUse, Tit
 
 // True if the corpus has the stock that its ads show, and no descriptions but these.
 pub spec fn Survey.has_some_in(self, read_ads: Corpus, descriptions: Map<Key, Text>) -> Bool {
+  opaque
+
   read_ads.has_stock_of(@summaries) and every at, text in read_ads.descriptions {
     at < @ads.size and descriptions.get(@ads[at].key) == text
   }
