@@ -106,16 +106,7 @@ fn put_all<K: Key + Copy, V: Copy>(edit map: Map<K, V>, more: Map<K, V>) {
     identical(map.get(key), more.get(key) else (old map).get(key))
   }
 
-  for key, value in more {
-    invariant every each: K {
-      identical(
-        map.get(each),
-        if more.has(each) and not _rest.has(each) { more.get(each) } else { (old map).get(each) },
-      )
-    }
-
-    map[key] = value
-  }
+  for key, value in more { map[key] = value }
 }
 
 fn add_texts(edit texts: Map<Size, List<Paragraph>>, more: Map<Size, Text>) {
