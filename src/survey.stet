@@ -224,13 +224,13 @@ pub fn Survey.replacements(
 ) -> List<Key> {
   claim if max_details is some(limit) { known.cost(result) <= max(limit - known.cost(chosen), 0) }
 
-  (tried, withdrawn) = @tried_and_withdrawn(chosen, descriptions, skipped: unaffected)
+  (tried, withdrawn) = @tried_and_withdrawn(chosen, descriptions)
   lost = positions_where(@ads, ad => known.is_lost(ad))
   wanted = budget.replacements(
     @summaries,
     @needed_pairs().filter(pair => not pair.is_among(unaffected)),
     tried,
-    withdrawn,
+    withdrawn.difference(unaffected),
     lost,
     @other_duplicates(),
   ).map(ad => @ads[ad].key)
@@ -243,14 +243,11 @@ fn Survey.tried_and_withdrawn(
   self,
   chosen: [Key],
   descriptions: Map<Key, Text>,
-  skipped: Set<Size> = Set(),
 ) -> (Set<Size>, Set<Size>) {
   var positions = Map<Key, Size>()
-  for at, ad in @ads {
-    if not skipped.has(at) { positions[ad.key] = at }
-  }
+  for at, ad in @ads { positions[ad.key] = at }
 
-  tried = Set.of(chosen.filter_map(key => positions.get(key)))
+  tried = Set.of(chosen.map(key => positions[key]))
   (tried, tried.filter(ad => not descriptions.has(@ads[ad].key)))
 }
 

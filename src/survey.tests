@@ -802,13 +802,14 @@ test "looking only at what has changed chooses the same ads, in the same order" 
   limit: u8?,
 ) {
   var listed = List<Ad>(), texts = Map<Key, Text>(), rng = random.new(seed)
-  for at in 0..30 {
-    title = ["Casual RN", "RN", "RN", "RN", "RN", "RN", "Cook", "Job{at}"][rng.below(8)]
+  for at in 0..30 + rng.below(40) {
+    titles: List<Text> = ["Casual RN", "RN", "RN", "RN", "RN", "RN", "Cook", "Job{at}"]
+    title = titles[if at < 30 { rng.below(8) } else { 7 }]  // The rest can only be samples.
     var ad = sample("{at}", title, "Employer{rng.below(8)}", 7 * rng.below(8))
     ad.place.suburb = ["", "", "Bondi", "Manly"][rng.below(4)]
     stock = [banksia.about, about_us, ""][rng.below(3)]
     duties = [banksia.nurse, banksia.nurse, banksia.nurse, banksia.theatre][rng.below(4)]
-    if rng.below(6) > 0 { texts[ad.key] = "{stock}\n{duties}" }
+    if rng.below(if at < 30 { 6 } else { 2 }) > 0 { texts[ad.key] = "{stock}\n{duties}" }
     listed.push(ad)
   }
 
@@ -845,14 +846,15 @@ test "stock that's found on the way back through one vacancy can lead back throu
   expect rounds_for_casual(market) == ["abpq", "cd", "r"]
 }
 
-test "an earlier original's withdrawn sample is replaced, though it has another advertiser" {
+test "an earlier original's withdrawn samples are replaced, though it has another advertiser" {
   market: List<(Str, Str, Str, Int, Text)> = [
     ("a", "Casual RN", "Hunt", 2, banksia.nurse),
     ("b", "RN", "Hunt", 1, banksia.nurse),
     ("c", "RN", "Acme", 0, banksia.nurse),
     ("d", "Baker", "Acme", 3, ""),
     ("e", "Cook", "Acme", 2, banksia.cook),
-    ("f", "Driver", "Acme", 1, banksia.driver),
+    ("f", "Driver", "Acme", 1, ""),
+    ("g", "Porter", "Acme", 0, banksia.driver),
   ]
-  expect rounds_for_casual(market) == ["ab", "cde", "f"]
+  expect rounds_for_casual(market) == ["ab", "cde", "f", "g"]
 }
