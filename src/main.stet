@@ -248,7 +248,9 @@ fn investigate(
   claim before read_in_full(_, _, _, _, keys, limit, min_similarity) {
     limit == options.max_details
       and min_similarity == options.similarity
-      and Survey.ads_to_read returned keys
+      and last Survey.ads_to_read(_, _, _, earlier, skipped) returned keys
+      and earlier.is_empty()
+      and skipped.is_empty()
   }
 
   claim before Survey.count_unread(_, texts) {
