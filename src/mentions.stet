@@ -1,6 +1,7 @@
 // Finds the advertisers that a description names.
 import crc
 import ./summaries
+import ./words
 
 // Some advertisers' keys. `beginnings` has a checksum of each way that one starts, so that most
 // words of a description take only one lookup.
@@ -21,7 +22,8 @@ pub fn Names.of(take keys: Set<Text>) -> Names {
 
 // Returns the keys that some whole words in a row spell out.
 pub fn Names.found_in(self, description: Str) -> List<Text> {
-  text = summaries.naming_words(description)
+  folded = words.folded(description)
+  text = words.words_in(folded).filter(word => not summaries.is_company_word(word))
   var found = List<Text>()
   for first in 0..text.size {
     var checksum: u32 = 0

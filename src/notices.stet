@@ -148,10 +148,11 @@ fn has_cue(words: [Str]) -> Bool { after_last_cue(words) is not none }
 // Returns the words that follow the last cue. What follows "close to" is a place, and no cue's.
 fn after_last_cue(words: [Str]) -> [Str]? {
   for at, word in reverse words {
-    next = words.get(at + 1) else ""
-    if word.equals_no_case_ascii("close") and next.equals_no_case_ascii("to") { return none }
-    if cues.any(cue => word.equals_no_case_ascii(cue)) { return words[at + 1..] }
+    if cues.any(cue => word.equals_no_case_ascii(cue)) {
+      return if starts_with_close_to(words[at..]) { none } else { words[at + 1..] }
+    }
 
+    next = words.get(at + 1) else continue
     is_phrase = cue_phrases.any(((first, second)) => {
       word.equals_no_case_ascii(first) and next.equals_no_case_ascii(second)
     })
@@ -160,4 +161,10 @@ fn after_last_cue(words: [Str]) -> [Str]? {
   }
 
   none
+}
+
+fn starts_with_close_to(words: [Str]) -> Bool {
+  words is [first, second, ..]
+    and first.equals_no_case_ascii("close")
+    and second.equals_no_case_ascii("to")
 }

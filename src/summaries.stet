@@ -37,16 +37,11 @@ pub fn Summary.of(ad: Ad) -> Summary {
   }
 }
 
-const company_words: List<Text> = ["the", "pty", "ltd", "limited", "inc"]
+pub fn is_company_word(word: Str) -> Bool { word is "the" | "pty" | "ltd" | "limited" | "inc" }
 
 // One service may say "Acme" where the other says "ACME Pty. Ltd."
-fn advertiser_key(name: Str) -> Text { naming_words(name).join("") }
-
-// Returns the words that could tell one advertiser from another.
-pub fn naming_words(text: Str) -> List<Text> {
-  var found = words.split(text)
-  found.retain(word => not company_words.has(word))
-  found
+fn advertiser_key(name: Str) -> Text {
+  words.split(name).filter(word => not is_company_word(word)).join("")
 }
 
 pub spec fn Summary.is_in_another_suburb_than(self, other: Summary) -> Bool {

@@ -22,7 +22,8 @@ pub fn hashed(text: Str) -> List<Word> { words_in(folded(text)).map(word => xxh.
 // Returns a form of a name that's the same however it's capitalized, spaced or punctuated.
 pub fn name_key(name: Str) -> Text { words_in(folded(name)).join("") }
 
-fn folded(text: Str) -> Text {
+// Returns text in the form that it's compared in.
+pub fn folded(text: Str) -> Text {
   if text.is_ascii() { return text.lower_ascii() }  // This only saves time.
 
   // NFKC would turn the first two into letters. The third makes an emoji of what's before it.
@@ -55,7 +56,8 @@ fn is_mark(c: Char) -> Bool {
   unicode.category(c) is :nonspacing_mark | :spacing_mark | :enclosing_mark
 }
 
-fn words_in(text: Str) -> List<Str> {
+// Takes text that's `folded`.
+pub fn words_in(text: Str) -> List<Str> {
   unicode
     .split_where(text, c => not (unicode.is_letter(c) or unicode.is_digit(c) or is_mark(c)))
     .filter(word => not word.is_empty())
