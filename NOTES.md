@@ -1,7 +1,7 @@
 # Notes
 
 ## Open questions
-None.
+- **Is one id that's listed under two dates a bump?** If a service lists both all along, but one run's weeks only show the earlier and a later run's only the later, it looks just like one, and is taken for one. That report then differs from one without a store, though rule 11 says that it shouldn't.
 
 ## Rules that must always hold
 1. Every ad belongs to exactly one vacancy.

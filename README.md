@@ -35,7 +35,7 @@ If a likely duplicate isn't read, because of `--max-details` or because it was w
 
 The exit code is 0 with a report, 2 for a wrong option or setting, 3 if a service failed, 4 if the output was lost, and 5 if the store can't be used.
 
-Nearly all of a run is spent waiting for the rate limit. Apart from that, a made-up market of 79,000 ads, almost all read in full, took about 50 seconds and 1.6 GB. An advertiser with thousands of near-identical ads takes longer, since every two of them are compared: 15 to 45 seconds for 4,800, or 70 if every paragraph of each was edited.
+Nearly all of a run is spent waiting for the rate limit. Apart from that, a made-up market of 79,000 ads, almost all read in full, took about 50 seconds and 1.6 GB. Grouping again, after a quoted advertiser's ads are read, adds up to half to that time. An advertiser with thousands of near-identical ads takes longer, since every two of them are compared: 15 to 45 seconds for 4,800, or 70 if every paragraph of each was edited.
 
 ## Counting one occupation
     tmp/main --from 2026-11-02 --to 2026-11-29 --title "registered nurse"
@@ -140,24 +140,25 @@ The numbers are those of the rules in NOTES.md.
 |-|-|-|
 | 1. One vacancy for each ad | Every listed ad is in exactly one vacancy, even if it's on several pages. Without `--title`, the report has each ad once. | |
 | 2. Page order | The ads, and which of them are likely duplicates, are the same in any page order. | That the whole report is then the same. |
-| 3. Stock never joins ads | Ads share a vacancy only through a chain of matches. Apart from plain reposts, a match needs five shared runs, or most of the runs of two ads from one advertiser. Each of those runs has a word that isn't known stock, wherever the lines break. Closing dates, references and contacts don't count, unless an ad has nothing else but stock and the sentence has other words too. | Choosing the ads that show stock, and replacing withdrawn ones. |
+| 3. Stock never joins ads | Ads share a vacancy only through a chain of matches. Apart from plain reposts, a match needs five shared runs, or most of the runs of two ads from one advertiser. Each of those runs has a word that isn't known stock, wherever the lines break. Closing dates, references and contacts don't count, unless an ad has nothing else but stock and the sentence has other words too. | Choosing the ads that show stock, a quoted advertiser's included, and replacing withdrawn ones. That one contact doesn't join two titles. |
 | 3. Finding stock | If an advertiser's two ads have no title word in common, and differ enough to be two jobs, all the runs that they share are stock. | Finding stock when the titles share a word, or when the title has to decide. |
 | 4. Reposts are read | The search begins one gap before the first week. Two ads are likely duplicates exactly when their place, pay and dates fit, and their titles or teasers are alike. With no `--max-details`, both are chosen to be read, unless the later one lacks the words of `--title`. | With `--title`, following a vacancy further back through ads that lack the words. |
-| 4. Reposts are grouped | Likely duplicates are one vacancy if they're read, share the runs that rule 3 needs, and reach `--similarity` without the stock. The one exception is an ad with no suburb, whose vacancy is in another suburb than its match's. | That a real repost reaches `--similarity`, and that its duties aren't removed with the stock. |
+| 4. Reposts are grouped | Likely duplicates are one vacancy if they're read, share the runs that rule 3 needs, and reach `--similarity` without the stock. One exception is an ad with no suburb, whose vacancy is in another suburb than its match's. The other is two ads under different titles that have only stock and contacts, which don't name the job. | That a real repost reaches `--similarity`, and that its duties aren't removed with the stock. Telling which ads the second exception covers. |
 | 4. Weekly counts | The weeks run from Monday to Sunday, with none missing. A vacancy is never new outside the week of its first ad. In later weeks, it's continuing exactly when one of its ads is up. With `--title`, it's only counted in the weeks when an ad with the words is up, and hiding its other ads doesn't change whether it's new or continuing. | That it's new, and not continuing, in that first week. The count of ads in each week. |
+| 4. Bumped ads | When a saved ad changes, it keeps its earlier date just if it's bumped within the gap, or its posting date, advertiser, title and place stay the same. It's grouped and counted from that date, and nothing else about a listed ad is altered. | Saving each version, with the right Sunday. That saving other ads leaves its date alone. |
 | 5. Different places | No vacancy has ads in two states, two regions or two suburbs. | |
 | 6. Request limits | No more ads are asked for than `--max-details` allows, replacements and reading ahead included. | The rate, and that retries count toward it. |
 | 7. Failed requests | There's no report if a page couldn't be read, or asking for a description failed. | That only a 404, a 410 or an id that can't be asked for is taken for a withdrawal. |
 | 7. Unread ads | Without `--title`, the report warns exactly when a likely duplicate wasn't read. With it, the report warns at least when either ad of a likely pair wasn't read, and the later one has the words. | That other occupations' duplicates add no warning, unless they're likely originals. |
-| 7. Unchecked stock | The report warns whenever an ad shares one of its vacancies, and the ad's advertiser has ads under other titles, none of which was read. | The number in that warning, and that there's no warning otherwise. |
+| 7. Unchecked stock | The report warns whenever an ad shares one of its vacancies, and the ad's advertiser has ads under other titles, none of which was read, or the ad was found to quote an unchecked advertiser. | Finding the ads that quote one. The number in that warning, and that there's no warning otherwise. |
 | 8. Plain reposts | Two ads are a plain repost exactly when they have the same advertiser, title and description, and each has a word outside that advertiser's stock. If they're read, and fit in place, pay and dates, they're one vacancy at any `--similarity`. Rule 4's exception for suburbs applies. | |
 | 9. Odd ads | A closing date that's too early is moved to the day of posting, and no other is changed. | That this is done for both services, that an odd ad never stops a run, and the line that names it. |
 | 10. No ad is missed | Nothing. | That no ad that stayed up is missed, that a changing list gets a report, and the limit on page requests. |
 | 11. A store doesn't change the report | A saved description is only used for an ad that the run has chosen, and never in place of a fresh one. An ad isn't asked for if it's delisted, or has an answer that was saved after its last saved change. | That the whole report is the same with a store as without. Saving each change to an ad. |
-| 12. Delisted ads | A delisted ad is only included if its own dates have it up in the period searched. It's grouped like any other. It closes on its own date or on the last Sunday saved for it, whichever is earlier, unless that Sunday is before it was posted. | That every such ad is included, with its last description and the right Sunday. That one with no description isn't a stock sample. The order of reading ahead. |
+| 12. Delisted ads | A delisted ad is only included if its own dates, from before any bumps, have it up in the period searched. It's grouped like any other. It closes on its own date or on the last Sunday saved for it, whichever is earlier, unless that Sunday is before it was posted. | That every such ad is included, with its last description and the right Sunday. That one with no description isn't a stock sample. The order of reading ahead. |
 | 13, 14. The store is safe | Nothing. | Keeping answers through a failure, a kill or a power cut. Finding damage, and leaving it alone. Keeping a second run out, and not saving tokens. |
-| 15. `--title` keeps its ads | The report has each ad whose title has all the words, once, and no other ad. Only such ads are chosen for reading ahead. | That other occupations' duplicates get no requests, unless they're stock samples or likely originals. That the requests without `--title` are as they were. |
+| 15. `--title` keeps its ads | The report has each ad whose title has all the words, once, and no other ad. Only such ads are chosen for reading ahead. | That other occupations' duplicates get no requests, unless they're stock samples or likely originals. That the requests without `--title` are as they were. That looking only at what has changed, on the way back through reposts, misses nothing. |
 
 An ad that's missing from the pages isn't always noticed. The partner gives no total, and the board's can't show a withdrawal that's hidden by a posting between the same two requests.
 
-Retries, failing services, pages that change and failing disks are tested against fakes. test/market.py runs the built program on a made-up market, and checks every group and count, with and without a store. Some of its ads are in English, with shared phrases, reposts under new titles, and lines that break anywhere. The thresholds haven't been tried on real ads.
+Retries, failing services, pages that change and failing disks are tested against fakes. test/market.py runs the built program on a made-up market, and checks every group and count, with and without a store. Some of its ads are in English, with shared phrases, reposts under new titles, and lines that break anywhere. test/long_running.py times `--title` against the whole market. The thresholds haven't been tried on real ads.
