@@ -35,7 +35,7 @@ If a likely duplicate isn't read, because of `--max-details` or because it was w
 
 The exit code is 0 with a report, 2 for a wrong option or setting, 3 if a service failed, 4 if the output was lost, and 5 if the store can't be used.
 
-Nearly all of a run is spent waiting for the rate limit. Apart from that, a made-up market of 79,000 ads, almost all read in full, took about 50 seconds and 1.6 GB. Grouping again, after a quoted advertiser's ads are read, adds up to half to that time. An advertiser with thousands of near-identical ads takes longer, since every two of them are compared: 15 to 45 seconds for 4,800, or 70 if every paragraph of each was edited.
+Nearly all of a run is spent waiting for the rate limit. Apart from that, a made-up market of 79,000 ads, almost all read in full, took about 50 seconds and 1.6 GB. On another market, grouping again after reading a quoted advertiser's ads added a third to the time. An advertiser with thousands of near-identical ads takes longer, since every two of them are compared: 15 to 45 seconds for 4,800, or 70 if every paragraph of each was edited.
 
 ## Counting one occupation
     tmp/main --from 2026-11-02 --to 2026-11-29 --title "registered nurse"
