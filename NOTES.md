@@ -1,8 +1,5 @@
 # Notes
 
-## Open questions
-- **Is one id that's listed under two dates a bump?** If a service lists both all along, but one run's weeks only show the earlier and a later run's only the later, it looks just like one, and is taken for one. That report then differs from one without a store, though rule 11 says that it shouldn't.
-
 ## Rules that must always hold
 1. Every ad belongs to exactly one vacancy.
 2. The order of the pages never changes the groups.
@@ -14,7 +11,7 @@
 8. A plain repost that's read, and fits in place, pay and dates, matches its original, unless its own advertiser's ads show it to be nothing but stock.
 9. Odd pay, or a closing date that's too early, never stops a run.
 10. An ad that's on the board throughout the reading is in the report, or there's no report, unless a withdrawal is hidden by a posting between the same two requests.
-11. So long as the services' ads don't change, a report with no `--max-details` is the same with a store as without, whatever earlier runs asked for and however they ended.
+11. So long as the services' ads don't change, a report with no `--max-details` is the same with a store as without, whatever earlier runs asked for and however they ended. The limit is an id that a service lists under two dates. If one run sees it under the earlier date, and a later run under the later, it's taken for a bump.
 12. A repost within the gap continues its vacancy even if the original is delisted, provided that its description was saved and the two match.
 13. A run that exits with 3 keeps every answer that it got. One that's killed loses at most its last 100, and the next run just works.
 14. A damaged store is never replaced, and tokens are never saved.
