@@ -27,6 +27,11 @@ pub const driver = """
   You need a light rigid licence, a first aid certificate and plenty of patience.
   """
 
+pub const bus_runs = """
+  Drive our twelve seat bus on morning and afternoon runs, taking clients to day centres and medical appointments.
+  You need a light rigid licence, a clean driving record and a current first aid certificate.
+  """
+
 pub const help = "Help residents with showering, dressing and meals."
 
 pub const offices = """

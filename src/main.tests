@@ -8,11 +8,14 @@ import server/scenarios {
 import tasks
 import ./ads { Ad, Place }
 import ./banksia {
-  about, cook, driver, first_closing, first_pitch, help, nurse, second_closing, second_pitch,
-  theatre,
+  about, bus_runs, cook, driver, first_closing, first_pitch, help, nurse, second_closing,
+  second_pitch, theatre,
 }
 import ./busy { BusyBoard, Change }
 import ./end_to_end/fake_services { Override, Services, on_partner }
+import ./end_to_end/postings {
+  banksias_three, carers_ads, cooks_ad, drivers_ad, early, late, nurses_ads, posted_on,
+}
 import ./samples { baking, driving, sample }
 
 with scenarios
@@ -189,16 +192,6 @@ test "wrong options and settings are refused before any call" {
 }
 
 // ## Telling reposts from stock
-
-fn early(id: Str, title: Str, texts: [Str], advertiser: Str = "Banksia Care") -> (Ad, Text) {
-  (Ad { ..sample(id, title, advertiser), closes: samples.day(13) }, texts.join("\n"))
-}
-
-fn late(id: Str, title: Str, texts: [Str], advertiser: Str = "Banksia Care") -> (Ad, Text) {
-  (Ad { ..sample(id, title, advertiser, 21), closes: samples.day(34) }, texts.join("\n"))
-}
-
-fn cooks_ad() -> (Ad, Text) { early("x", "Cook", [about, cook]) }
 
 // Runs the command for the four weeks of November. Returns its report, and what it then has on
 // standard error, apart from the first line's progress.
@@ -399,8 +392,6 @@ test "an edited repost or a copy continues its vacancy though it's written as on
 
 // ## Plain reposts
 
-fn drivers_ad() -> (Ad, Text) { early("z", "Driver", [about, driver]) }
-
 // The agency's two ads make the nurse's duties look like its stock.
 fn nurses_ads_with(repost: (Ad, Text)) -> List<(Ad, Text)> {
   [
@@ -511,7 +502,7 @@ test "two jobs that are close to different places are two vacancies" {
 test "an agency's copy of a job that's close to somewhere is in its vacancy" {
   ads = [
     early("a", "Cleaner", [banksia.offices]),
-    posted_on(2, "p", "Cleaner", banksia.offices, "Hunt Recruitment"),
+    posted_on(2, "p", "Cleaner", [banksia.offices], "Hunt Recruitment"),
   ]
   expect_report(ads, ["ap"], new: [1, 0, 0, 0], continuing: [0, 1, 1, 0])
 }
@@ -524,7 +515,7 @@ test "an agency's copy of a receptionist's duties is in their vacancy" {
   ads = [
     early("a", "Receptionist", [about, banksia.desk]),
     late("b", "Receptionist", [about, banksia.desk]),
-    posted_on(2, "p", "Receptionist", "{banksia.desk}\n{hunt}", "Hunt Recruitment"),
+    posted_on(2, "p", "Receptionist", [banksia.desk, hunt], "Hunt Recruitment"),
     cooks_ad(),
   ]
   expect_report(ads, ["abp", "x"], new: [2, 0, 0, 0], continuing: [0, 2, 1, 1])
@@ -555,13 +546,6 @@ test "a repost with a new closing day and a new name to contact is wholly simila
 }
 
 // ## Odd ads
-
-fn nurses_ads(second_id: Str = "b") -> List<(Ad, Text)> {
-  [
-    early("a", "Registered Nurse", [about, nurse]),
-    late(second_id, "Registered Nurse", [about, nurse]),
-  ]
-}
 
 const odd_pay = "its pay isn't any known range of dollars, and is taken as none"
 const early_closing = "its closing date is too early, and is taken as the day it's posted"
@@ -746,20 +730,9 @@ test "a board that's always an ad short gets no report, after at most five reque
 
 // ## Withdrawn samples
 
-// Two brief jobs, which only another of Banksia's ads can tell apart.
-fn carers_ads() -> List<(Ad, Text)> {
-  [
-    early("a", "Care Worker", [about, help]),
-    late("b", "Care Worker", [about, "Drive clients to the shops and to appointments."]),
-  ]
-}
-
 // The two latest ads for other jobs, y and z, have been withdrawn.
 fn with_withdrawn_samples() -> Services {
-  latest = [("y", "Driver"), ("z", "Payroll Officer")].map(((id, title)) => {
-    (Ad { ..sample(id, title, "Banksia Care", 14), closes: samples.day(27) }, Text(about))
-  })
-
+  latest = [posted_on(14, "y", "Driver", [about]), posted_on(14, "z", "Payroll Officer", [about])]
   Services { ads: carers_ads() + [cooks_ad()] + latest, withdrawn: ["y", "z"] }
 }
 
@@ -875,11 +848,6 @@ test "on any market, no ad is asked for twice or beyond the number, and the orde
 
 const in_november = "--from 2026-11-02 --to 2026-11-29"
 
-const bus_runs = """
-  Drive our twelve seat bus on morning and afternoon runs, taking clients to day centres and medical appointments.
-  You need a light rigid licence, a clean driving record and a current first aid certificate.
-  """
-
 // What a run printed, and the ids that it asked for, in one word.
 data Outcome { run: CommandResult, asked: Text }
 
@@ -902,8 +870,6 @@ fn Outcome.report(self) -> PrintedReport {
 
 fn PrintedReport.new_counts(self) -> List<Int> { @weeks.map(week => week.new) }
 
-fn banksias_three() -> Services { Services { ads: nurses_ads() + [cooks_ad()] } }
-
 test "an ad whose answer is saved isn't asked for again" with Peers = banksias_three() {
   with_services(() => {
     plain = without_store()
@@ -921,8 +887,8 @@ test "an ad whose answer is saved isn't asked for again" with Peers = banksias_t
 
 test "repeated runs on a small budget get further each time" with Peers = banksias_three() {
   freight = "Coastal Freight"
-  later = Ad { ..sample("d", "Driver", freight, 14), closes: samples.day(27) }
-  Peers.ads.extend([early("c", "Driver", [bus_runs], freight), (later, bus_runs)])
+  Peers.ads.push(early("c", "Driver", [bus_runs], freight))
+  Peers.ads.push(posted_on(14, "d", "Driver", [bus_runs], freight))
   with_services(() => {
     first = with_store("--max-details 3")
     expect first.asked == "abx" and first.report().new_counts() == [3, 0, 1, 0]
@@ -1140,9 +1106,7 @@ test "delisted ads with no description aren't among the six samples" {
 
 // ## Bumped ads
 
-fn nurses_ad_on(day: Int) -> (Ad, Text) {
-  posted_on(day, "a", "Registered Nurse", nurse, "Banksia Care")
-}
+fn nurses_ad_on(day: Int) -> (Ad, Text) { posted_on(day, "a", "Registered Nurse", [nurse]) }
 
 // Has a store see the ad on 2 November, and then moves it to the 23rd.
 fn save_and_bump() {
@@ -1209,7 +1173,7 @@ test "a bump doesn't take an ad out of the week when it was new" {
 }
 
 test "a bumped ad is asked for again, and still grouped with a copy of its first posting" {
-  copied = posted_on(-20, "p", "Registered Nurse", nurse, "Hunt Recruitment")
+  copied = posted_on(-20, "p", "Registered Nurse", [nurse], "Hunt Recruitment")
   with_services(() => {
     Peers.ads = [nurses_ad_on(0), copied]
     _ = with_store(period: first_week)
@@ -1517,17 +1481,13 @@ test "of two runs that start together, each gives the report or finds the store 
 
 // ## One occupation
 
-fn posted_on(day: Int, id: Str, title: Str, text: Str, advertiser: Str) -> (Ad, Text) {
-  (Ad { ..sample(id, title, advertiser, day), closes: samples.day(day + 13) }, text)
-}
-
 fn nurses_and_drivers() -> Services {
   Services {
     ads: [
       early("a", "Registered Nurse", [nurse]),
       late("b", "Registered Nurse", [nurse]),
-      posted_on(0, "c", "Driver", bus_runs, "Coastal Freight"),
-      posted_on(14, "d", "Driver", bus_runs, "Coastal Freight"),
+      posted_on(0, "c", "Driver", [bus_runs], "Coastal Freight"),
+      posted_on(14, "d", "Driver", [bus_runs], "Coastal Freight"),
     ],
   }
 }
@@ -1555,7 +1515,7 @@ test "--title counts and lists only the ads that have its words" with Peers = nu
 
 test "an agency's copy that has the words is in the same vacancy"
     with Peers = nurses_and_drivers() {
-  (ad, text) = posted_on(2, "p", "Registered Nurse - Nights", nurse, "Hunt Recruitment")
+  (ad, text) = posted_on(2, "p", "Registered Nurse - Nights", [nurse], "Hunt Recruitment")
   Peers.ads.push((on_partner(ad), text))
   with_services(() => {
     report = titled("nurse").report()
@@ -1713,7 +1673,7 @@ test "samples that match each other add no warning" {
 // Each is only within the gap of the next, and the last is posted on 2 November.
 fn chain_of_reposts(titles: [Str]) -> List<(Ad, Text)> {
   List.filled_by(titles.size, at => {
-    posted_on(14 * (at + 1 - titles.size), "{at}", titles[at], nurse, "Banksia Care")
+    posted_on(14 * (at + 1 - titles.size), "{at}", titles[at], [nurse])
   })
 }
 
@@ -1733,7 +1693,7 @@ test "reposts without the words still join those that have them" {
 }
 
 test "a copy of this week's repost isn't new, though only the copy has the words" {
-  (ad, text) = posted_on(each(1, 6), "p", "Casual RN", nurse, "Hunt Recruitment")
+  (ad, text) = posted_on(each(1, 6), "p", "Casual RN", [nurse], "Hunt Recruitment")
   with Peers = Services { ads: chain_of_reposts(["RN", "RN"]) + [(on_partner(ad), text)] } {
     with_services(() => {
       report = outcome_of("{since_august} --title casual").report()
@@ -1743,7 +1703,7 @@ test "a copy of this week's repost isn't new, though only the copy has the words
 }
 
 test "a likely original that doesn't match leads to no more requests" {
-  ads = chain_of_reposts(["RN", "RN"]) + [posted_on(14, "t", "Theatre RN", theatre, "Hunt")]
+  ads = chain_of_reposts(["RN", "RN"]) + [posted_on(14, "t", "Theatre RN", [theatre], "Hunt")]
   with Peers = Services { ads } {
     with_services(() => {
       outcome = outcome_of("{since_august} --title theatre")

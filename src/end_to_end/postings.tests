@@ -1,0 +1,49 @@
+// Ads with their descriptions, for the fake services to list.
+import ../ads { Ad }
+import ../banksia { about, cook, driver, help, nurse }
+import ../samples { sample }
+import ./fake_services { Services }
+
+const employer = "Banksia Care"
+
+// An ad on the board, in Sydney, that's up for two weeks. Day 0 is Monday 2 November.
+pub fn posted_on(
+  day: Int,
+  id: Str,
+  title: Str,
+  lines: [Str],
+  advertiser: Str = employer,
+) -> (Ad, Text) {
+  (Ad { ..sample(id, title, advertiser, day), closes: samples.day(day + 13) }, lines.join("\n"))
+}
+
+// It's posted in the first week of November.
+pub fn early(id: Str, title: Str, lines: [Str], advertiser: Str = employer) -> (Ad, Text) {
+  posted_on(0, id, title, lines, advertiser)
+}
+
+// It's posted in the fourth week, eight days after an early ad closes.
+pub fn late(id: Str, title: Str, lines: [Str], advertiser: Str = employer) -> (Ad, Text) {
+  posted_on(21, id, title, lines, advertiser)
+}
+
+pub fn cooks_ad() -> (Ad, Text) { early("x", "Cook", [about, cook]) }
+
+pub fn drivers_ad() -> (Ad, Text) { early("z", "Driver", [about, driver]) }
+
+pub fn nurses_ads(second_id: Str = "b") -> List<(Ad, Text)> {
+  [
+    early("a", "Registered Nurse", [about, nurse]),
+    late(second_id, "Registered Nurse", [about, nurse]),
+  ]
+}
+
+// Two brief jobs, which only another of Banksia's ads can tell apart.
+pub fn carers_ads() -> List<(Ad, Text)> {
+  [
+    early("a", "Care Worker", [about, help]),
+    late("b", "Care Worker", [about, "Drive clients to the shops and to appointments."]),
+  ]
+}
+
+pub fn banksias_three() -> Services { Services { ads: nurses_ads() + [cooks_ad()] } }
