@@ -16,6 +16,9 @@ import ./end_to_end/fake_services { Override, Services, on_partner }
 import ./end_to_end/postings {
   banksias_three, carers_ads, cooks_ad, drivers_ad, early, late, nurses_ads, posted_on,
 }
+import ./end_to_end/runs {
+  Outcome, PrintedAd, PrintedWeek, expect_report, first_week, november, run_tool, with_store,
+}
 import ./samples { baking, driving, sample }
 
 with scenarios
@@ -23,7 +26,7 @@ with Peers = Services {}
 
 // ## Running the command
 
-fn with_services(scene: fn()) {
+pub fn with_services(scene: fn()) {
   variables: [Str] = [
     "BOARD_URL={peer_address("board")}",
     "BOARD_TOKEN=board-placeholder",
@@ -33,9 +36,7 @@ fn with_services(scene: fn()) {
   scenarios.run(main, autostart: false, settings: variables, scene)
 }
 
-fn three_weeks(options: Str = "") -> CommandResult {
-  run_command("--from 2026-11-04 --to 2026-11-17 {options}")
-}
+const three_weeks = "--from 2026-11-04 --to 2026-11-17"
 
 const whole_report = """
   Week of     New  Continuing  Ads
@@ -72,8 +73,8 @@ test "reposts and copies are grouped, whatever the order of the pages" (seed: u3
   with Peers = Services { seed } {
     with_services(() => {
       stderr = "vacancies: 9 listed, 7 to read in full\n"
-      expect three_weeks() == CommandResult { stdout: whole_report, stderr }
-      expect Peers.reads.map(read => read.route[2]).sorted()
+      expect run_command(three_weeks) == CommandResult { stdout: whole_report, stderr }
+      expect Peers.ids_asked_for().sorted()
         == ["bread1", "bread2", "bread3", "cakes", "nurse", "van1", "van2"]
     })
   }
@@ -81,13 +82,14 @@ test "reposts and copies are grouped, whatever the order of the pages" (seed: u3
 
 test "a repost that's one day past the gap is a new vacancy" {
   with_services(() => {
-    expect three_weeks("--gap 29").stdout.lines()[1] == "2026-11-02    2           0    3"
+    expect run_command("{three_weeks} --gap 29").stdout.lines()[1]
+      == "2026-11-02    2           0    3"
   })
 }
 
 test "--json prints the same findings for programs" {
   with_services(() => {
-    document = json.parse(three_weeks("--json").stdout)
+    document = json.parse(run_command("{three_weeks} --json").stdout)
     expect document.at("weeks").item(1).at("new").int() == 2
     expect document.at("vacancies").item(1).at("ads").item(1).at("id").text() == "bread3"
   })
@@ -96,11 +98,10 @@ test "--json prints the same findings for programs" {
 test "detail requests stay under the rate, and pages aren't held up by it" {
   with_services(() => {
     start = Clock.now()
-    expect three_weeks("--rate 2").stdout == whole_report
+    expect run_command("{three_weeks} --rate 2").stdout == whole_report
 
     times = Peers.reads.filter(read => read.peer == "board").map(read => read.at)
-    expect times.size == 5 and times[1] - start < 10s
-    for at in 2..times.size { expect times[at] - times[at - 2] >= 1m }
+    expect times.size == 5 and times[1] - start < 10s and Peers.kept_to_rate(2)
   })
 }
 
@@ -108,20 +109,18 @@ test "retries count toward each service's rate, but not toward --max-details" {
   rate = each(1, 3)
   with Peers = Services { refusals: 2 } {
     with_services(() => {
-      expect three_weeks("--rate {rate} --max-details 7").stdout == whole_report
+      expect run_command("{three_weeks} --rate {rate} --max-details 7").stdout == whole_report
       expect Peers.reads.size == 3 * 7
-      for _, reads in Peers.reads.group_by(read => read.peer) {
-        for at in rate..reads.size { expect reads[at].at - reads[at - rate].at >= 1m }
-      }
+      expect Peers.kept_to_rate(rate)
     })
   }
 }
 
 test "a short budget is kept to, and the report says what it cost" {
   with_services(() => {
-    run = three_weeks("--max-details 4")
+    run = run_command("{three_weeks} --max-details 4")
     warning = "Some vacancies may be counted twice: the wording of 2 likely duplicates wasn't read."
-    expect Peers.reads.map(read => read.route[2]).sorted() == ["bread1", "bread2", "van1", "van2"]
+    expect Peers.ids_asked_for().sorted() == ["bread1", "bread2", "van1", "van2"]
     expect run.exit_code == 0 and run.stdout.contains(warning) and run.stderr.contains(warning)
   })
 }
@@ -129,7 +128,7 @@ test "a short budget is kept to, and the report says what it cost" {
 test "a withdrawn ad is a vacancy of its own, and the report says that it wasn't read" {
   with_services(() => {
     set_peer_behavior("board", Behavior { path: "/ads/bread2", response: :status(404) })
-    run = three_weeks()
+    run = run_command(three_weeks)
     expect run.exit_code == 0 and run.stdout.contains("1 likely duplicate wasn't read")
     expect run.stdout.contains(": new\n  board/bread2  ")
   })
@@ -151,7 +150,7 @@ test "if a service fails, it's named and no counts are printed" {
   )
   with_services(() => {
     set_peer_behavior(peer, behavior)
-    run = three_weeks()
+    run = run_command(three_weeks)
     expect run.exit_code == 3 and run.stdout == ""
     expect run.stderr.contains("vacancies: can't read the {peer}: ")
   })
@@ -161,7 +160,7 @@ test "whatever goes wrong with the calls, the report is whole or there's none" {
   with_services(() => {
     set_peer("board", :flaky(20))
     set_peer("partner", :flaky(20))
-    run = simulate(() => three_weeks())
+    run = simulate(() => run_command(three_weeks))
 
     // It may be stopped, or the power may fail, between printing the report and exiting.
     was_killed_after_printing = run.exit_code is 137 | 143 and run.stdout != ""
@@ -192,48 +191,6 @@ test "wrong options and settings are refused before any call" {
 }
 
 // ## Telling reposts from stock
-
-// Runs the command for the four weeks of November. Returns its report, and what it then has on
-// standard error, apart from the first line's progress.
-fn november(options: Str = "") -> (PrintedReport, List<Text>) {
-  var run = CommandResult {}
-  with_services(() => run = run_command("--from 2026-11-02 --to 2026-11-29 --json {options}"))
-  expect run.exit_code == 0
-
-  (json.decode<PrintedReport>(run.stdout), run.stderr.lines()[1..].map(line => Text(line)))
-}
-
-fn expect_report(
-  ads: [(Ad, Text)],
-  vacancies: [Str],
-  new: [Int],
-  continuing: [Int],
-  options: Str = "",
-) {
-  with Peers = Services { ads } {
-    (report, messages) = november(options)
-    expect messages.is_empty()
-    expect report.groups() == vacancies.join(" ")
-    expect report.weeks.map(week => week.new) == new
-    expect report.weeks.map(week => week.continuing) == continuing
-  }
-}
-
-data PrintedReport is json.Json {
-  weeks: List<PrintedWeek>,
-  unread_likely_duplicates: Int,
-  ads_with_unchecked_stock: Int,
-  vacancies: List<PrintedVacancy>,
-}
-
-data PrintedWeek { new: Int, continuing: Int, ads: Int }
-data PrintedVacancy { ads: List<PrintedAd> }
-data PrintedAd { id: Text, closes: Text?, delisted: Bool }
-
-// Each vacancy is its ads' ids in one word.
-fn PrintedReport.groups(self) -> Text {
-  @vacancies.map(vacancy => vacancy.ads.map(ad => ad.id).sorted().join("")).sorted().join(" ")
-}
 
 test "a repost with a new closing line continues its vacancy" {
   ads = [
@@ -559,19 +516,26 @@ test "odd pay, a null teaser and a closing date that's too early don't stop a ru
     Override { id: "x", field: "closes", value: `"2026-11-02"` },
   ]
   with Peers = Services { ads, overrides } {
-    (report, messages) = november()
-    expect report.groups() == "ab x"
-    expect report.vacancies[1].ads == [PrintedAd { id: "x", closes: "2026-11-09", delisted: false }]
-    expect report.weeks.map(week => (week.new, week.continuing, week.ads))
-      == [(1, 0, 1), (1, 1, 2), (0, 0, 0), (0, 1, 1)]
-    expect messages == ["vacancies: board/b: {odd_pay}", "vacancies: board/x: {early_closing}"]
+    with_services(() => {
+      outcome = run_tool()
+      report = outcome.report()
+      expect report.groups() == "ab x"
+      expect report.vacancies[1].ads
+        == [PrintedAd { id: "x", closes: "2026-11-09", delisted: false }]
+      expect report.weeks.map(week => (week.new, week.continuing, week.ads))
+        == [(1, 0, 1), (1, 1, 2), (0, 0, 0), (0, 1, 1)]
+      expect outcome.warnings()
+        == ["vacancies: board/b: {odd_pay}", "vacancies: board/x: {early_closing}"]
+    })
   }
 }
 
 test "an ad whose id can't be asked for is counted, and treated as withdrawn" {
   with Peers = Services { ads: nurses_ads("..") + [cooks_ad()] } {
-    (report, _) = november()
-    expect report.groups() == ".. a x" and report.unread_likely_duplicates == 1
+    with_services(() => {
+      report = run_tool().report()
+      expect report.groups() == ".. a x" and report.unread_likely_duplicates == 1
+    })
   }
 }
 
@@ -644,11 +608,18 @@ test "no pay, closing date or null stops a run, and each odd ad has one line" (
   if days_up < 0 { oddities.push(early_closing) }
 
   with Peers = Services { ads: ads_on(service), overrides } {
-    (report, messages) = november()
-    expect report.groups() == "ab x"
-    expect report.vacancies[0].ads[1].closes == "{samples.day(21 + max(Int(days_up), 0))}"
-    expect messages.join("\n")
-      == if oddities.is_empty() { "" } else { "vacancies: {service.name}/b: {oddities.join("; ")}" }
+    with_services(() => {
+      outcome = run_tool()
+      report = outcome.report()
+      expect report.groups() == "ab x"
+      expect report.vacancies[0].ads[1].closes == "{samples.day(21 + max(Int(days_up), 0))}"
+      expect outcome.warnings().join("\n")
+        == if oddities.is_empty() {
+          ""
+        } else {
+          "vacancies: {service.name}/b: {oddities.join("; ")}"
+        }
+    })
   }
 }
 
@@ -669,12 +640,14 @@ type IdParts = List<IdPart> where it.size <= 4
 test "no id stops a run, and an ad is unread just if it wasn't asked for" (parts: IdParts) {
   id = parts.map(part => part.text).join("")
   with Peers = Services { ads: ads_on(each(Fields.all), id) } {
-    (report, _) = november()
-    was_asked_for = Peers.reads.size == 3
-    expect report.vacancies.flat_map(vacancy => vacancy.ads.map(ad => ad.id)).has(id)
-    expect (report.vacancies.size, report.unread_likely_duplicates)
-      == if was_asked_for { (2, 0) } else { (3, 1) }
-    expect was_asked_for or parts.is_empty() or parts.any(part => part != :letter)
+    with_services(() => {
+      report = run_tool().report()
+      was_asked_for = Peers.reads.size == 3
+      expect report.ids().has(id)
+      expect (report.vacancies.size, report.unread_likely_duplicates)
+        == if was_asked_for { (2, 0) } else { (3, 1) }
+      expect was_asked_for or parts.is_empty() or parts.any(part => part != :letter)
+    })
   }
 }
 
@@ -689,7 +662,7 @@ test "anything else that's malformed in an ad stops the run" {
   )
   with Peers = Services { ads: ads_on(service), overrides: [Override { id: "b", field, value }] } {
     with_services(() => {
-      run = run_command("--from 2026-11-02 --to 2026-11-29")
+      run = run_command(november)
       expect run.exit_code == 3 and run.stdout == ""
     })
   }
@@ -713,16 +686,18 @@ test "a board that keeps changing gets a report, with every ad that stayed up" {
   set_time_limit(120s)
   kinds: List<List<Change>> = [[:withdrawal(0), :posting(0)], [:withdrawal(0)], [:posting(0)]]
   with Peers = BusyServices { board: BusyBoard(1000, 10, busy.after_every(7, each(kinds))) } {
-    (report, messages) = november()
-    reported = Set.of(report.vacancies.flat_map(vacancy => vacancy.ads.map(ad => ad.id)))
-    expect messages.is_empty() and Peers.board.always_up.all(id => reported.has(id))
+    with_services(() => {
+      outcome = Outcome { run: run_command("{november} --json"), asked: "" }
+      reported = Set.of(outcome.report().ids())
+      expect outcome.warnings().is_empty() and Peers.board.always_up.all(id => reported.has(id))
+    })
   }
 }
 
 test "a board that's always an ad short gets no report, after at most five requests a page" {
   with Peers = BusyServices { board: BusyBoard { ..BusyBoard(30, 10), hidden: ["old29"] } } {
     with_services(() => {
-      run = run_command("--from 2026-11-02 --to 2026-11-29")
+      run = run_command(november)
       expect run.exit_code == 3 and run.stdout == "" and Peers.board.requests <= 15
     })
   }
@@ -736,22 +711,26 @@ fn with_withdrawn_samples() -> Services {
   Services { ads: carers_ads() + [cooks_ad()] + latest, withdrawn: ["y", "z"] }
 }
 
-fn ids_asked_for() -> Text { Peers.reads.map(read => read.route[2]).sorted().join("") }
-
 test "a withdrawn sample is replaced" with Peers = with_withdrawn_samples() {
-  (report, messages) = november()
-  expect ids_asked_for() == "abxyz" and report.groups() == "a b x y z"
-  expect report.weeks.map(week => week.new) == [2, 0, 2, 1]
-  expect report.ads_with_unchecked_stock == 0 and messages.is_empty()
+  with_services(() => {
+    outcome = run_tool()
+    report = outcome.report()
+    expect outcome.asked == "abxyz" and report.groups() == "a b x y z"
+    expect report.new_counts() == [2, 0, 2, 1]
+    expect report.ads_with_unchecked_stock == 0 and outcome.warnings().is_empty()
+  })
 }
 
 test "with no budget left to replace it, the report warns" with Peers = with_withdrawn_samples() {
-  (report, messages) = november("--max-details 4")
-  expect ids_asked_for() == "abyz" and report.groups() == "ab x y z"
-  expect report.weeks.map(week => week.new) == [2, 0, 2, 0]
-  expect report.ads_with_unchecked_stock == 2 and report.unread_likely_duplicates == 0
-  expect messages
-    == ["vacancies: Some vacancies may have been merged: the stock of 2 ads couldn't be checked."]
+  with_services(() => {
+    outcome = run_tool("--max-details 4")
+    report = outcome.report()
+    expect outcome.asked == "abyz" and report.groups() == "ab x y z"
+    expect report.new_counts() == [2, 0, 2, 0]
+    expect report.ads_with_unchecked_stock == 2 and report.unread_likely_duplicates == 0
+    expect outcome.warnings()
+      == ["vacancies: Some vacancies may have been merged: the stock of 2 ads couldn't be checked."]
+  })
 }
 
 // Another of Banksia's ads, under a title of its own that may share a word with the carers'.
@@ -790,14 +769,15 @@ fn expect_samples_are_replaced(others: [OtherJob], limit: Int, seed: u32) {
   tried = if is_pair_read { samples_to_try(others, limit - 2) } else { List<Int>() }
   is_merged = is_pair_read and tried.all(at => others[at].is_withdrawn)
   with Peers = services_with(others, seed) {
-    (report, _) = november("--max-details {limit} --rate 2")
-    expect ids_asked_for()
-      == tried.sorted().map(at => "{at}").join("") + if is_pair_read { "ab" } else { "" }
-    expect report.vacancies.size == others.size + 2 - Int(is_merged)
-    expect report.ads_with_unchecked_stock == if is_merged and others.size > 0 { 2 } else { 0 }
-    for _, reads in Peers.reads.group_by(read => read.peer) {
-      for at in 2..reads.size { expect reads[at].at - reads[at - 2].at >= 1m }
-    }
+    with_services(() => {
+      outcome = run_tool("--max-details {limit} --rate 2")
+      report = outcome.report()
+      expect outcome.asked
+        == tried.sorted().map(at => "{at}").join("") + if is_pair_read { "ab" } else { "" }
+      expect report.vacancies.size == others.size + 2 - Int(is_merged)
+      expect report.ads_with_unchecked_stock == if is_merged and others.size > 0 { 2 } else { 0 }
+      expect Peers.kept_to_rate(2)
+    })
   }
 }
 
@@ -834,10 +814,11 @@ test "on any market, no ad is asked for twice or beyond the number, and the orde
 
   results = [0, seed].map(order => {
     with Peers = Services { ads, withdrawn, seed: order } {
-      outcome = november("--max-details {limit % 12}")
-      asked = Peers.reads.map(read => read.route[2])
-      expect asked.size <= limit % 12 and Set.of(asked).size == asked.size
-      outcome
+      var run = CommandResult {}
+      with_services(() => run = run_tool("--max-details {limit % 12}").run)
+      asked = Peers.ids_asked_for()
+      expect run.exit_code == 0 and asked.size <= limit % 12 and Set.of(asked).size == asked.size
+      run
     }
   })
 
@@ -846,37 +827,13 @@ test "on any market, no ad is asked for twice or beyond the number, and the orde
 
 // ## A store
 
-const in_november = "--from 2026-11-02 --to 2026-11-29"
-
-// What a run printed, and the ids that it asked for, in one word.
-data Outcome { run: CommandResult, asked: Text }
-
-fn outcome_of(command: Str) -> Outcome {
-  Peers.reads.clear()
-  run = run_command(command)
-  Outcome { run, asked: ids_asked_for() }
-}
-
-fn without_store() -> Outcome { outcome_of("{in_november} --json") }
-
-fn with_store(options: Str = "", period: Str = in_november) -> Outcome {
-  outcome_of("{period} --json --store kept {options}")
-}
-
-fn Outcome.report(self) -> PrintedReport {
-  expect @run.exit_code == 0
-  json.decode<PrintedReport>(@run.stdout)
-}
-
-fn PrintedReport.new_counts(self) -> List<Int> { @weeks.map(week => week.new) }
-
 test "an ad whose answer is saved isn't asked for again" with Peers = banksias_three() {
   with_services(() => {
-    plain = without_store()
+    plain = run_tool()
     report = plain.report()
     expect main_host().edit_disk(disk => disk.files.is_empty())
     expect report.groups() == "ab x" and report.new_counts() == [2, 0, 0, 0]
-    expect report.weeks.map(week => week.continuing) == [0, 2, 0, 1]
+    expect report.continuing_counts() == [0, 2, 0, 1]
 
     expect with_store() == plain and plain.asked == "abx"
     run = CommandResult { ..plain.run, stderr: "vacancies: 3 listed, 0 to read in full\n" }
@@ -928,7 +885,7 @@ test "a run that a service fails keeps the answers that it got" with Peers = ban
 
     Peers.breaks_after = none
     next = with_store()
-    expect next.asked == third and next.run.stdout == without_store().run.stdout
+    expect next.asked == third and next.run.stdout == run_tool().run.stdout
   })
 }
 
@@ -961,7 +918,7 @@ test "a damaged store is refused, and left as it is" with Peers = banksias_three
 
 test "a store that's in use is refused, until that run is killed" with Peers = banksias_three() {
   with_services(() => {
-    other = start_command("{in_november} --store kept --rate 1")
+    other = start_command("{november} --store kept --rate 1")
     expect becomes_true(10s, () => Peers.reads.size == 1)
     expect_store_is_refused("another run is using it")
 
@@ -985,7 +942,7 @@ test "saving holds up neither service, and a kill loses at most 100 answers"
     with Peers = many_pairs(90) {
   set_time_limit(120s)
   with_services(() => {
-    first = start_command("{in_november} --store kept --rate 40")
+    first = start_command("{november} --store kept --rate 40")
     wait(90s)
     expect Peers.reads.size == 2 * 2 * 40
 
@@ -1027,12 +984,6 @@ test "no token is saved" {
 }
 
 // ## Delisted ads
-
-const first_week = "--from 2026-11-02 --to 2026-11-08"
-
-fn PrintedReport.delisted(self) -> List<PrintedAd> {
-  @vacancies.flat_map(vacancy => vacancy.ads.filter(ad => ad.delisted))
-}
 
 fn before_the_repost() -> Services { Services { ads: [nurses_ads()[0], cooks_ad()] } }
 
@@ -1116,7 +1067,7 @@ fn save_and_bump() {
 }
 
 // Returns the report's lines for ad a, without its names.
-fn dates_shown(options: Str = in_november) -> List<Text> {
+fn dates_shown(options: Str = november) -> List<Text> {
   printed = run_command("{options} --store kept").stdout
   printed.lines().filter_map(line => line.strip_prefix("  board/a  ")).map(line => {
     line.replace("  Banksia Care  Registered Nurse  Sydney NSW", "")
@@ -1130,7 +1081,7 @@ test "a bumped ad is up from its earlier date, if that's within this run's gap" 
     expect report.new_counts() == [1, 0, 0, 0] and report.continuing_counts() == [0, 1, 1, 1]
     expect report.ad_counts() == [1, 1, 1, 1] and dates_shown() == ["2026-11-02 to 2026-12-06"]
 
-    expect dates_shown("{in_november} --gap 7") == ["2026-11-23 to 2026-12-06"]
+    expect dates_shown("{november} --gap 7") == ["2026-11-23 to 2026-12-06"]
     expect with_store("--gap 7").report().new_counts() == [0, 0, 0, 1]
     expect with_store("--gap 8").report().new_counts() == [1, 0, 0, 0]
   })
@@ -1269,7 +1220,7 @@ test "an original that was read ahead is continued by its repost" with Peers = b
     expect report.weeks.map(week => (week.new, week.continuing, week.ads))
       == [(2, 0, 2), (0, 1, 1), (0, 0, 0), (0, 1, 1)]
     expect next.run.stderr == "vacancies: 2 listed, 1 to read in full\n"
-    expect without_store().report().new_counts() == [1, 0, 0, 1]
+    expect run_tool().report().new_counts() == [1, 0, 0, 1]
   })
 }
 
@@ -1284,7 +1235,7 @@ test "a delisted ad is left out of later weeks, and is ordinary if it's listed a
     Peers.ads.push(nurses_ads()[0])
     Peers.withdrawn = []
     again = with_store()
-    expect again.asked == "" and again.run.stdout == without_store().run.stdout
+    expect again.asked == "" and again.run.stdout == run_tool().run.stdout
     expect again.report().vacancies[0].ads[0]
       == PrintedAd { id: "a", closes: "2026-11-15", delisted: false }
   })
@@ -1327,7 +1278,7 @@ test "what's read ahead doesn't affect the report, nor a later one that doesn't 
   ]
   with Peers = Services { ads } {
     with_services(() => {
-      plain = without_store()
+      plain = run_tool()
       expect plain.asked == "ab" and plain.report().groups() == "ab x z"
       expect with_store("--read-ahead") == Outcome { run: plain.run, asked: "abxz" }
       expect with_store().run.stdout == plain.run.stdout
@@ -1357,7 +1308,7 @@ test "an ad isn't taken for delisted because its closing date is too early to be
     expect with_store().report().groups() == "ab x"
 
     later = "--from 2026-11-09 --to 2026-11-29 --gap 0"
-    expect with_store(period: later).run.stdout == outcome_of("{later} --json").run.stdout
+    expect with_store(period: later).run.stdout == run_tool(period: later).run.stdout
   })
 }
 
@@ -1410,11 +1361,9 @@ fn EarlierRun.make(self) -> List<Text> {
     or (exit_code == 3 and @ending is :service_fails(_))
     or (exit_code == 137 and @ending is :killed(_))
 
-  asked = Peers.reads.map(read => read.route[2])
+  asked = Peers.ids_asked_for()
   expect Set.of(asked).size <= limit
-  for _, reads in Peers.reads.group_by(read => read.peer) {
-    for at in 2..reads.size { expect reads[at].at - reads[at - 2].at >= 1m }
-  }
+  expect Peers.kept_to_rate(2)
 
   answered = if exit_code == 137 { 0 } else { Peers.breaks_after else asked.size }
   Peers.breaks_after = none
@@ -1439,7 +1388,7 @@ test "while the ads don't change, earlier runs only change what's asked for" (
       stored = with_store(period: weeks.options())
       expect not Peers.reads.any(read => kept.has(read.route[2]))
 
-      plain = outcome_of("{weeks.options()} --json")
+      plain = run_tool(period: weeks.options())
       expect stored.run.exit_code == 0 and stored.run.stdout == plain.run.stdout
     })
   }
@@ -1450,8 +1399,8 @@ test "after a kill, a power cut or a failing disk at any point, the next run jus
   set_time_limit(120s)
   with_services(() => {
     if each(false, true) { _ = with_store("--read-ahead --max-details 1", first_week) }
-    plain = without_store().run.stdout
-    run = simulate(() => run_command("{in_november} --json --store kept"))
+    plain = run_tool().run.stdout
+    run = simulate(() => run_command("{november} --json --store kept"))
     expect run.stdout
       == if run.exit_code == 0 or (run.exit_code is 137 | 143 and run.stdout != "") {
         plain
@@ -1468,11 +1417,11 @@ test "after a kill, a power cut or a failing disk at any point, the next run jus
 test "of two runs that start together, each gives the report or finds the store in use"
     with Peers = banksias_three() {
   with_services(() => {
-    command = "{in_november} --json --store kept"
+    command = "{november} --json --store kept"
     runs = simulate(only: [], () => tasks.map_index(2, _ => run_command(command)))
-    expect ids_asked_for() == "abx"
+    expect Peers.ids_asked_for().sorted() == ["a", "b", "x"]
 
-    plain = without_store().run.stdout
+    plain = run_tool().run.stdout
     for run in runs {
       expect run.stdout == plain or (run.exit_code == 5 and run.stderr.contains("another run"))
     }
@@ -1492,24 +1441,16 @@ fn nurses_and_drivers() -> Services {
   }
 }
 
-fn titled(title: Str, options: Str = "") -> Outcome {
-  outcome_of("{in_november} --json --title '{title}' {options}")
-}
-
-fn PrintedReport.continuing_counts(self) -> List<Int> { @weeks.map(week => week.continuing) }
-
-fn PrintedReport.ad_counts(self) -> List<Int> { @weeks.map(week => week.ads) }
-
 test "--title counts and lists only the ads that have its words" with Peers = nurses_and_drivers() {
   with_services(() => {
-    nurses = titled("nurse").report()
+    nurses = run_tool("--title nurse").report()
     expect nurses.groups() == "ab" and nurses.new_counts() == [1, 0, 0, 0]
     expect nurses.continuing_counts() == [0, 1, 0, 1] and nurses.ad_counts() == [1, 1, 0, 1]
 
-    drivers = titled("DRIVER").report()
+    drivers = run_tool("--title DRIVER").report()
     expect drivers.groups() == "cd" and drivers.new_counts() == [1, 0, 0, 0]
     expect drivers.continuing_counts() == [0, 1, 1, 1]
-    expect without_store().report().new_counts() == [2, 0, 0, 0]
+    expect run_tool().report().new_counts() == [2, 0, 0, 0]
   })
 }
 
@@ -1518,7 +1459,7 @@ test "an agency's copy that has the words is in the same vacancy"
   (ad, text) = posted_on(2, "p", "Registered Nurse - Nights", [nurse], "Hunt Recruitment")
   Peers.ads.push((on_partner(ad), text))
   with_services(() => {
-    report = titled("nurse").report()
+    report = run_tool("--title nurse").report()
     expect report.groups() == "abp" and report.new_counts() == [1, 0, 0, 0]
     expect report.continuing_counts() == [0, 1, 1, 1] and report.ad_counts() == [2, 2, 1, 1]
   })
@@ -1537,9 +1478,10 @@ test "--title takes whole words in any order, and only looks at titles" {
   ads[3].0.teaser = "Help our nurse"
   with Peers = Services { ads } {
     with_services(() => {
-      report = titled("nurse").report()
+      report = run_tool("--title nurse").report()
       expect report.groups() == "e f g" and report.new_counts() == [3, 0, 0, 0]
-      expect titled(each("registered nurse", "casual")).report().groups() == "e"
+      words = each("registered nurse", "casual")
+      expect run_tool("--title '{words}'").report().groups() == "e"
     })
   }
 }
@@ -1556,7 +1498,7 @@ test "a trade mark or an accent hides neither an ad nor its repost" {
   expect_report(ads, ["ab"], [1, 0, 0, 0], [0, 1, 0, 1], options)
   with Peers = Services { ads } {
     with_services(() => {
-      expect run_command("{in_november} {options}").stdout.contains(first)
+      expect run_command("{november} {options}").stdout.contains(first)
     })
   }
 }
@@ -1568,7 +1510,7 @@ test "in other scripts, --title takes a word's marks as part of it" {
 
 test "if no ad has the words, the weeks are all zeros" with Peers = nurses_and_drivers() {
   with_services(() => {
-    plumbers = titled("plumber")
+    plumbers = run_tool("--title plumber")
     expect plumbers.asked == "" and plumbers.report().vacancies.is_empty()
     expect plumbers.report().weeks == List.filled(4, PrintedWeek { new: 0, continuing: 0, ads: 0 })
   })
@@ -1577,7 +1519,7 @@ test "if no ad has the words, the weeks are all zeros" with Peers = nurses_and_d
 test "a repost isn't new because its original lacks the words" with Peers = nurses_and_drivers() {
   Peers.ads[1].0.title = "Registered Nurse - Nights"
   with_services(() => {
-    expect run_command("{in_november} --title nights").stdout == """
+    expect run_command("{november} --title nights").stdout == """
       Week of     New  Continuing  Ads
       2026-11-02    0           0    0
       2026-11-09    0           0    0
@@ -1611,7 +1553,7 @@ test "--title limits reading ahead and delisted ads, but every listed ad is save
 test "other occupations' duplicates aren't asked for or warned of"
     with Peers = nurses_and_drivers() {
   with_services(() => {
-    nurses = titled("nurse")
+    nurses = run_tool("--title nurse")
     expect nurses.asked == "ab" and nurses.report().unread_likely_duplicates == 0
     expect nurses.run.stderr == "vacancies: 4 listed, 2 to read in full\n"
   })
@@ -1619,10 +1561,10 @@ test "other occupations' duplicates aren't asked for or warned of"
 
 test "other occupations' duplicates use none of --max-details" with Peers = nurses_and_drivers() {
   with_services(() => {
-    drivers = titled("driver", "--max-details 2")
-    expect drivers.asked == "cd" and drivers == titled("DRIVER")
+    drivers = run_tool("--title driver --max-details 2")
+    expect drivers.asked == "cd" and drivers == run_tool("--title DRIVER")
 
-    unread = titled("driver", "--max-details 0").report()
+    unread = run_tool("--title driver --max-details 0").report()
     expect unread.groups() == "c d" and unread.new_counts() == [1, 0, 1, 0]
     expect unread.unread_likely_duplicates == 2
   })
@@ -1631,7 +1573,7 @@ test "other occupations' duplicates use none of --max-details" with Peers = nurs
 test "odd ads in other occupations are still named" with Peers = nurses_and_drivers() {
   Peers.state_closing(Peers.ads[3].0, 2)
   with_services(() => {
-    expect titled("nurse").run.stderr
+    expect run_tool("--title nurse").run.stderr
       == "vacancies: 4 listed, 2 to read in full\nvacancies: board/d: {early_closing}\n"
   })
 }
@@ -1641,23 +1583,23 @@ test "a likely duplicate without the words is only needed if it may be the origi
   Peers.ads[0].0.title = "Registered Nurse (Casual)"
   Peers.ads[1].0.title = "Registered Nurse (Permanent)"
   with_services(() => {
-    original = titled("casual")
+    original = run_tool("--title casual")
     expect original.asked == "" and original.report().unread_likely_duplicates == 0
     expect original.report().new_counts() == [1, 0, 0, 0]
 
-    repost = titled("permanent")
+    repost = run_tool("--title permanent")
     expect repost.asked == "ab" and repost.report().new_counts() == [0, 0, 0, 0]
-    expect titled("permanent", "--max-details 0").report().unread_likely_duplicates == 2
+    expect run_tool("--title permanent --max-details 0").report().unread_likely_duplicates == 2
   })
 }
 
 test "other occupations still show stock, or the report warns"
     with Peers = with_withdrawn_samples() {
   with_services(() => {
-    carers = titled("care worker")
+    carers = run_tool("--title 'care worker'")
     expect carers.asked == "abxyz" and carers.report().groups() == "a b"
 
-    short = titled("care worker", "--max-details 4").report()
+    short = run_tool("--title 'care worker' --max-details 4").report()
     expect short.groups() == "ab" and short.ads_with_unchecked_stock == 2
   })
 }
@@ -1665,8 +1607,10 @@ test "other occupations still show stock, or the report warns"
 test "samples that match each other add no warning" {
   cooks = [cooks_ad(), late("y", "Cook", [about, cook])]
   with Peers = Services { ads: carers_ads() + cooks, withdrawn: ["a", "b"] } {
-    expect november().0.ads_with_unchecked_stock == 2
-    expect november("--title care").0.ads_with_unchecked_stock == 0
+    with_services(() => {
+      expect run_tool().report().ads_with_unchecked_stock == 2
+      expect run_tool("--title care").report().ads_with_unchecked_stock == 0
+    })
   }
 }
 
@@ -1677,16 +1621,16 @@ fn chain_of_reposts(titles: [Str]) -> List<(Ad, Text)> {
   })
 }
 
-const since_august = "--from 2026-08-03 --to 2026-11-29 --gap 1 --json"
+const since_august = "--from 2026-08-03 --to 2026-11-29 --gap 1"
 
 test "reposts without the words still join those that have them" {
   with Peers = Services { ads: chain_of_reposts(["Casual RN", "RN", "RN", "RN", "Casual RN"]) } {
     with_services(() => {
-      whole = outcome_of("{since_august} --title casual {each("", "--max-details 5")}")
+      whole = run_tool("--title casual {each("", "--max-details 5")}", since_august)
       expect whole.asked == "01234" and whole.report().groups() == "04"
       expect whole.report().new_counts().sum() == 1 and whole.report().unread_likely_duplicates == 0
 
-      short = outcome_of("{since_august} --title casual --max-details 3")
+      short = run_tool("--title casual --max-details 3", since_august)
       expect short.asked == "234" and short.report().unread_likely_duplicates == 1
     })
   }
@@ -1696,7 +1640,7 @@ test "a copy of this week's repost isn't new, though only the copy has the words
   (ad, text) = posted_on(each(1, 6), "p", "Casual RN", [nurse], "Hunt Recruitment")
   with Peers = Services { ads: chain_of_reposts(["RN", "RN"]) + [(on_partner(ad), text)] } {
     with_services(() => {
-      report = outcome_of("{since_august} --title casual").report()
+      report = run_tool("--title casual", since_august).report()
       expect report.groups() == "p" and report.new_counts().sum() == 0
     })
   }
@@ -1706,15 +1650,11 @@ test "a likely original that doesn't match leads to no more requests" {
   ads = chain_of_reposts(["RN", "RN"]) + [posted_on(14, "t", "Theatre RN", [theatre], "Hunt")]
   with Peers = Services { ads } {
     with_services(() => {
-      outcome = outcome_of("{since_august} --title theatre")
+      outcome = run_tool("--title theatre", since_august)
       expect outcome.asked == "1t" and outcome.report().new_counts().sum() == 1
       expect outcome.report().unread_likely_duplicates == 0
     })
   }
-}
-
-fn PrintedReport.ids(self) -> List<Text> {
-  @vacancies.flat_map(vacancy => vacancy.ads.map(ad => ad.id)).sorted()
 }
 
 test "on any market, --title keeps its ads and the limit, whatever the order or the store" (
@@ -1734,13 +1674,13 @@ test "on any market, --title keeps its ads and the limit, whatever the order or 
 
   with Peers = take services {
     with_services(() => {
-      expected = without_store().report().ids().filter(id => casual_ids.has(id))
-      plain = titled("casual")
+      expected = run_tool().report().ids().filter(id => casual_ids.has(id))
+      plain = run_tool("--title casual")
       expect plain.report().ids() == expected
 
       Peers.seed = seed
       short = with_store("--title casual --read-ahead --max-details {limit % 8}")
-      asked = Peers.reads.map(read => read.route[2])
+      asked = Peers.ids_asked_for()
       expect short.report().ids() == expected
       expect asked.size <= limit % 8 and Set.of(asked).size == asked.size
       expect with_store("--title casual").run.stdout == plain.run.stdout
@@ -1754,8 +1694,12 @@ test "another occupation's duplicate is only a sample if no other ad would do" {
   (count, gone, asked) =
     each((3, "", "abxy"), (3, "x", "abxyz"), (2, "x", "abcxy"), (0, "", "abcd"))
   with Peers = Services { ads: carers_ads() + drivers + others[..count], withdrawn: [gone] } {
-    (report, messages) = november("--title care")
-    expect ids_asked_for() == asked and report.groups() == "a b" and messages.is_empty()
+    with_services(() => {
+      outcome = run_tool("--title care")
+      expect outcome.asked == asked
+        and outcome.report().groups() == "a b"
+        and outcome.warnings().is_empty()
+    })
   }
 }
 
@@ -1767,8 +1711,8 @@ test "a short budget goes first to pairs that both have the words"
   ])
   for edit post in Peers.ads[4..] { post.0.place.region = "Dubbo" }
   with_services(() => {
-    expect titled("driver", "--max-details 2").asked == "cd"
-    expect titled("driver", "--max-details 4").asked == "cdef"
+    expect run_tool("--title driver --max-details 2").asked == "cd"
+    expect run_tool("--title driver --max-details 4").asked == "cdef"
   })
 }
 
@@ -1789,17 +1733,25 @@ fn quoting_banksia(second_job: Str = theatre) -> Services {
 
 test "with --title, an employer's stock doesn't join two agencies' jobs"
     with Peers = quoting_banksia() {
-  (report, messages) = november("--title nurse")
-  expect report.groups() == "a b" and report.new_counts() == [1, 0, 0, 1] and messages.is_empty()
+  with_services(() => {
+    outcome = run_tool("--title nurse")
+    report = outcome.report()
+    expect report.groups() == "a b"
+      and report.new_counts() == [1, 0, 0, 1]
+      and outcome.warnings().is_empty()
+  })
 }
 
 test "if the quoted employer's ads are left unread, the report warns"
     with Peers = quoting_banksia() {
-  (report, messages) = november("--title nurse --max-details 2")
-  expect ids_asked_for() == "ab" and report.groups() == "ab"
-  expect report.ads_with_unchecked_stock == 2
-  expect messages
-    == ["vacancies: Some vacancies may have been merged: the stock of 2 ads couldn't be checked."]
+  with_services(() => {
+    outcome = run_tool("--title nurse --max-details 2")
+    report = outcome.report()
+    expect outcome.asked == "ab" and report.groups() == "ab"
+    expect report.ads_with_unchecked_stock == 2
+    expect outcome.warnings()
+      == ["vacancies: Some vacancies may have been merged: the stock of 2 ads couldn't be checked."]
+  })
 }
 
 test "a quoted employer's stock is checked though it has no likely duplicates" {
@@ -1808,8 +1760,10 @@ test "a quoted employer's stock is checked though it has no likely duplicates" {
 }
 
 test "two agencies' ads for one job still match" with Peers = quoting_banksia(nurse) {
-  (report, messages) = november("--title nurse")
-  expect report.groups() == "ab" and messages.is_empty()
+  with_services(() => {
+    outcome = run_tool("--title nurse")
+    expect outcome.report().groups() == "ab" and outcome.warnings().is_empty()
+  })
 }
 
 // How the stock may name an employer that's listed as "St Luke's Care Pty Ltd".
@@ -1849,13 +1803,14 @@ test "stock that names an employer with two titles never joins two jobs without 
   has_title: Bool,
   seed: u32,
 ) {
-  var command = "--from 2026-11-02 --to 2027-06-27 --json --rate 2"
-  if limit is some(most) { command.add(" --max-details {2 + most % 5}") }
-  if has_title { command.add(" --title nurse") }
+  period = "--from 2026-11-02 --to 2027-06-27"
+  var options = "--rate 2"
+  if limit is some(most) { options.add(" --max-details {2 + most % 5}") }
+  if has_title { options.add(" --title nurse") }
 
   with Peers = quoting(about.replace("Banksia Care", mention.text), own) {
     with_services(() => {
-      outcome = outcome_of(command)
+      outcome = run_tool(options, period)
       report = outcome.report()
       is_merged = report.groups().contains("ab")
       if mention.is_its_name and count_titles(own) >= 2 {
@@ -1867,14 +1822,12 @@ test "stock that names an employer with two titles never joins two jobs without 
       }
 
       if limit is some(most) { expect Peers.reads.size <= 2 + most % 5 }
-      for _, reads in Peers.reads.group_by(read => read.peer) {
-        for at in 2..reads.size { expect reads[at].at - reads[at - 2].at >= 1m }
-      }
+      expect Peers.kept_to_rate(2)
 
       Peers.seed = seed
-      expect outcome_of("{command} --store kept") == outcome
+      expect with_store(options, period) == outcome
       if limit is none {
-        expect outcome_of("{command} --store kept").run.stdout == outcome.run.stdout
+        expect with_store(options, period).run.stdout == outcome.run.stdout
       }
     })
   }
@@ -1884,8 +1837,12 @@ test "an employer isn't checked if only one ad names it, or the two don't match"
     with Peers = quoting_banksia(nurse) {
   (text, groups) = each<(Text, Text)>((nurse, "ab"), ("Join Banksia Care.\n{theatre}", "a b"))
   Peers.ads[1].1 = text
-  (report, messages) = november("--title nurse")
-  expect ids_asked_for() == "ab" and report.groups() == groups and messages.is_empty()
+  with_services(() => {
+    outcome = run_tool("--title nurse")
+    expect outcome.asked == "ab"
+      and outcome.report().groups() == groups
+      and outcome.warnings().is_empty()
+  })
 }
 
 test "no more than six of a quoted employer's ads are tried" {
@@ -1894,7 +1851,10 @@ test "no more than six of a quoted employer's ads are tried" {
     ads: agencies_ads() + others,
     withdrawn: others.map(post => post.0.key.id),
   } {
-    expect november().0.ads_with_unchecked_stock == 2 and ids_asked_for() == "012345ab"
+    with_services(() => {
+      outcome = run_tool()
+      expect outcome.report().ads_with_unchecked_stock == 2 and outcome.asked == "012345ab"
+    })
   }
 }
 
@@ -1903,7 +1863,9 @@ test "samples in another occupation don't lead to the employers that they quote"
   with Peers = Services {
     ads: agencies_ads(nurse, stock: "") + porters + [cooks_ad(), drivers_ad()],
   } {
-    (_, messages) = november("--title nurse")
-    expect ids_asked_for() == "abcd" and messages.is_empty()
+    with_services(() => {
+      outcome = run_tool("--title nurse")
+      expect outcome.asked == "abcd" and outcome.warnings().is_empty()
+    })
   }
 }

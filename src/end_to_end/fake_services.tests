@@ -47,6 +47,19 @@ pub fn Services.state_closing(edit self, ad: Ad, day: Int) {
   @unlisted_after[ad.key.id] = "{samples.day(day)}"
 }
 
+pub fn Services.ids_asked_for(self) -> List<Text> { @reads.map(read => read.route[2]) }
+
+// True if neither service got more than this many detail requests in any minute.
+pub fn Services.kept_to_rate(self, rate: Int) -> Bool {
+  for _, reads in @reads.group_by(read => read.peer) {
+    for at in rate..reads.size {
+      if reads[at].at - reads[at - rate].at < 1m { return false }
+    }
+  }
+
+  true
+}
+
 pub Services is Peers {
   fn respond(edit self, request: PeerRequest) -> FakeResponse {
     if request.header("authorization") != "Bearer {request.peer}-placeholder" {
