@@ -12,6 +12,8 @@ with Peers = Services {}
 pub const november = "--from 2026-11-02 --to 2026-11-29"
 pub const first_week = "--from 2026-11-02 --to 2026-11-08"
 
+pub const early_closing = "its closing date is too early, and is taken as the day it's posted"
+
 // What a run printed, and the ids that it asked for, in one word.
 pub data Outcome { run: CommandResult, asked: Text }
 
