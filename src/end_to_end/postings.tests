@@ -47,3 +47,11 @@ pub fn carers_ads() -> List<(Ad, Text)> {
 }
 
 pub fn banksias_three() -> Services { Services { ads: nurses_ads() + [cooks_ad()] } }
+
+// The two latest ads for other jobs, y and z, have been withdrawn.
+pub fn with_withdrawn_samples() -> Services {
+  latest = [posted_on(14, "y", "Driver", [about]), posted_on(14, "z", "Payroll Officer", [about])]
+  Services { ads: carers_ads() + [cooks_ad()] + latest, withdrawn: ["y", "z"] }
+}
+
+pub data Posting { title: u8, advertiser: u8, posted: u8, is_withdrawn: Bool }
