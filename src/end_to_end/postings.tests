@@ -2,7 +2,7 @@
 import ../ads { Ad }
 import ../banksia { about, cook, driver, help, nurse }
 import ../samples { sample }
-import ./fake_services { Services }
+import ./fake_services { Services, on_partner }
 
 const employer = "Banksia Care"
 
@@ -55,3 +55,23 @@ pub fn with_withdrawn_samples() -> Services {
 }
 
 pub data Posting { title: u8, advertiser: u8, posted: u8, is_withdrawn: Bool }
+
+pub data Post { kind: Posting, days_up: i8?, is_on_partner: Bool }
+
+pub type Posts = List<Post> where it.size <= 8
+
+pub fn services_of(posts: [Post]) -> Services {
+  var services = Services { ads: [] }
+  duties: [Str] = [nurse, help, cook]
+  for at, post in posts {
+    (kind, posted) = (post.kind, post.kind.posted % 40)
+    var ad = sample("{at}", "Job{kind.title % 3}", "Employer{kind.advertiser % 2}", posted)
+    if post.is_on_partner { ad = on_partner(ad) }
+    ad.closes = post.days_up.map(days => samples.day(Int(posted) + max(Int(days) % 20, 0)))
+    if post.days_up is some(days) { services.state_closing(ad, Int(posted) + Int(days) % 20) }
+    if kind.is_withdrawn { services.withdrawn.push("{at}") }
+    services.ads.push((ad, "{about}\n{duties[(Int(kind.title) + at / 4) % 3]}"))
+  }
+
+  services
+}
