@@ -3,9 +3,12 @@
 import json
 import server/scenarios {
   Behavior, CommandResult, Peers, checkpoint, peer_address, run_command, set_peer,
-  set_peer_behavior,
+  set_peer_behavior, start_command,
 }
+import ./banksia
 import ./end_to_end/fake_services { Services }
+import ./end_to_end/postings { early }
+import ./end_to_end/runs { november }
 
 with scenarios
 with Peers = Services {}
@@ -149,6 +152,17 @@ test "whatever goes wrong with the calls, the report is whole or there's none" {
     expect run.stdout
       == if run.exit_code == 0 or was_killed_after_printing { whole_report } else { "" }
   })
+}
+
+test "if the report can't be written, the exit code is 4" {
+  with Peers = Services { ads: [early("a", "Registered Nurse", [banksia.nurse])] } {
+    with_services(() => {
+      process = start_command(november)
+      process.close_output()
+      expect process.wait_for_exit(1m) == 4
+      expect process.stderr().contains("vacancies: output was lost")
+    })
+  }
 }
 
 test "wrong options and settings are refused before any call" {

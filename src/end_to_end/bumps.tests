@@ -74,8 +74,21 @@ test "a bump doesn't take an ad out of the week when it was new" {
   with_services(() => {
     save_and_bump()
     _ = with_store()
-    expect with_store(period: first_week).report().new_counts() == [1]
+    report = with_store(period: first_week).report()
+    expect report.new_counts() == [1] and report.groups() == "a"
+    expect dates_shown(first_week) == ["2026-11-02 to 2026-11-29  delisted"]
   })
+}
+
+test "an id that's always listed under two dates is taken for a bump, if runs see them in turn" {
+  later_week = "--from 2026-11-30 --to 2026-12-06 --gap 8"
+  with Peers = Services { ads: [nurses_ad_on(0), nurses_ad_on(21)] } {
+    with_services(() => {
+      _ = with_store(period: first_week)
+      expect dates_shown(later_week) == ["2026-11-02 to 2026-12-06"]
+      expect run_command(later_week).stdout.contains("board/a  2026-11-23 to 2026-12-06")
+    })
+  }
 }
 
 test "a bumped ad is asked for again, and still grouped with a copy of its first posting" {

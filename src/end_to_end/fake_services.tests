@@ -29,6 +29,7 @@ pub data Override { id: Text, field: Text, value: Text }
 
 // `seed` decides the order of the ads on the pages, and `reads` has each detail request. The first
 // `refusals` requests for each ad get a 503, and all that come after `breaks_after` get a 500.
+// Those that come after `stalls_after` get no answer in time.
 pub shared type Services {
   pub ads: List<(Ad, Text)> = market(),
   pub overrides: List<Override> = [],
@@ -37,6 +38,7 @@ pub shared type Services {
   pub seed: u32 = 0,
   pub refusals: Int = 0,
   pub breaks_after: Int? = none,
+  pub stalls_after: Int? = none,
   pub reads: List<PeerRequest> = [],
 }
 
@@ -85,6 +87,10 @@ pub Services is Peers {
 
         if @breaks_after is some(count) and @reads.size > count {
           return FakeResponse { status: 500 }
+        }
+
+        if @stalls_after is some(count) and @reads.size > count {
+          return FakeResponse { delay_ms: 1h.ms() }
         }
 
         if @withdrawn.has(id) { return FakeResponse { status: 404 } }

@@ -71,13 +71,15 @@ test "--title takes whole words in any order, and only looks at titles" {
   }
 }
 
-test "a trade mark or an accent hides neither an ad nor its repost" {
+test "a trade mark, an accent or a special letter hides neither an ad nor its repost" {
   (first, second, options) = each(
     ("Scrum Master™", "Scrum Master", ""),
     ("Scrum Master™", "Scrum Master", "--title 'scrum master'"),
     ("Café Manager", "Cafe Manager", ""),
     ("Café Manager", "Cafe Manager", "--title cafe"),
     ("Café Manager", "Cafe Manager", "--title café"),
+    ("Straße Guide", "Strasse Guide", "--title strasse"),
+    ("Pædiatric Nurse", "Paediatric Nurse", "--title paediatric"),
   )
   ads = [early("a", first, [nurse]), late("b", second, [nurse])]
   expect_report(ads, ["ab"], [1, 0, 0, 0], [0, 1, 0, 1], options)

@@ -5,7 +5,9 @@ import ../banksia { about, cook, driver, help, nurse, theatre }
 import ../main { with_services }
 import ../samples { baking, sample }
 import ./fake_services { Services, on_partner }
-import ./postings { Posting, carers_ads, cooks_ad, drivers_ad, early, late, with_withdrawn_samples }
+import ./postings {
+  Posting, carers_ads, cooks_ad, drivers_ad, early, late, posted_on, with_withdrawn_samples,
+}
 import ./runs { expect_report, run_tool, with_store }
 
 with scenarios
@@ -113,6 +115,25 @@ test "delisted ads with no description aren't among the six samples" {
   }
 }
 
+test "delisted ads with no description aren't samples, though their run read other ads" {
+  trades = List.filled_by(7, at => posted_on(5, "{at}", "Trade{at}", [about, cook]))
+  drivers = [(0, "c"), (14, "d")].map(((day, id)) => {
+    posted_on(day, id, "Driver", [driver], "Coastal Freight")
+  })
+
+  with_services(() => {
+    Peers.ads = trades + drivers
+    expect with_store().asked == "cd"
+
+    Peers.ads = [
+      early("a", "Registered Nurse", [nurse]),
+      late("b", "Registered Nurse", [nurse]),
+      cooks_ad(),
+    ]
+    expect with_store().asked == "abx"
+  })
+}
+
 type Postings = List<Posting> where it.size <= 14
 
 test "on any market, no ad is asked for twice or beyond the number, and the order doesn't matter" (
@@ -189,6 +210,32 @@ test "two agencies' ads for one job still match" with Peers = quoting_banksia(nu
     outcome = run_tool("--title nurse")
     expect outcome.report().groups() == "ab" and outcome.warnings().is_empty()
   })
+}
+
+test "a quoted employer's delisted ads show its stock if they were read, or else the report warns" {
+  was_read_ahead = each(false, true)
+  with_services(() => {
+    Peers.ads = [cooks_ad(), drivers_ad()]
+    _ = with_store(if was_read_ahead { "--read-ahead" } else { "" })
+
+    Peers.ads = agencies_ads()
+    next = with_store("--title nurse")
+    report = next.report()
+    expect next.asked == "ab"
+    expect (report.groups(), report.ads_with_unchecked_stock)
+      == if was_read_ahead { ("a b", 0) } else { ("ab", 2) }
+  })
+}
+
+test "a quoted employer's samples come before reading ahead, and aren't in the number to read" {
+  vets_ad = posted_on(22, "v", "Vet", [driver], "Paws")
+  with Peers = Services { ads: agencies_ads() + [cooks_ad(), drivers_ad(), vets_ad] } {
+    with_services(() => {
+      outcome = with_store("--read-ahead --max-details 4")
+      expect outcome.asked == "abxz" and outcome.report().groups() == "a b v x z"
+      expect outcome.run.stderr == "vacancies: 5 listed, 2 to read in full\n"
+    })
+  }
 }
 
 // How the stock may name an employer that's listed as "St Luke's Care Pty Ltd".

@@ -9,7 +9,7 @@ import ../banksia { about, bus_runs }
 import ../main { with_services }
 import ../samples { baking, sample }
 import ./fake_services { Services, on_partner }
-import ./postings { Posts, banksias_three, early, posted_on, services_of }
+import ./postings { Posts, banksias_three, early, late, posted_on, services_of }
 import ./runs { Outcome, first_week, november, run_tool, with_store }
 
 with scenarios
@@ -143,6 +143,27 @@ test "saving holds up neither service, and a kill loses at most 100 answers"
     expect with_store().report().vacancies.size == 90
     expect Peers.reads.size <= 180 - 160 + 100
   })
+}
+
+test "a run that's killed after 101 answers has saved at least one" {
+  set_time_limit(120s)
+  ads = List.filled_by(150, at => at).flat_map(at => [
+    early("a{at}", "Job{at}", [banksia.nurse], "Employer{at}"),
+    late("b{at}", "Job{at}", [banksia.nurse], "Employer{at}"),
+  ])
+  with Peers = Services { ads, stalls_after: 101 } {
+    with_services(() => {
+      first = start_command("{november} --store kept --rate 1000")
+      expect becomes_true(20s, () => Peers.reads.size == 102)
+      answered = Set.of(Peers.ids_asked_for()[..101])
+      first.signal(:kill)
+      expect first.wait_for_exit(1s) == 137
+
+      Peers.stalls_after = none
+      expect with_store("--rate 1000").report().vacancies.size == 150
+      expect Peers.ids_asked_for().count(id => answered.has(id)) <= 100
+    })
+  }
 }
 
 test "one service's answers are kept when the other fails" with Peers = many_pairs(3) {
