@@ -3,26 +3,20 @@
 # known, and checks every group and every count. Some of the ads are random words, and the rest are
 # in English. Then it does the same for some occupations, and with a store. The first argument is
 # about how many vacancies there are in random words.
-import datetime
-import http.server
 import json
 import os
 import random
 import re
-import subprocess
 import sys
 import tempfile
-import threading
 import time
-import urllib.parse
 
 sys.dont_write_bytecode = True
 import english
+from fake_services import Services, date
 
 VACANCIES = int(sys.argv[1]) if len(sys.argv) > 1 else 5000
 WEEKS = 8
-PAGE_SIZE = 100
-MONDAY = datetime.date(2026, 11, 2)
 REGIONS = ["Sydney"] * 5 + ["Newcastle", "Wollongong", "Dubbo"]
 
 rng = random.Random(1)
@@ -37,10 +31,6 @@ def edited(paragraph):
     words = paragraph.split()
     words[rng.randrange(len(words))] = rng.choice(vocabulary)
     return " ".join(words)
-
-
-def date(day):
-    return str(MONDAY + datetime.timedelta(days=day))
 
 
 def closing_line(day):
@@ -153,90 +143,17 @@ vacancies += [make_english_vacancy() for _ in range(VACANCIES // 5)]
 vacancies += [own for n in range(VACANCIES // 100) for own in make_small_employer(f"Shop {n}")]
 ads = [ad for vacancy in vacancies for ad in vacancy]
 for number, ad in enumerate(ads):
-    ad["id"] = str(number)
-listed = {source: [ad for ad in ads if ad["source"] == source] for source in ["board", "partner"]}
+    ad.update(id=str(number), last_day=ad["day"] + 20)
+
+services = Services(int(os.environ["PORT"]))
+services.show(ads)
+asked = services.asked
+command = [os.environ["PROGRAM"], "--from", date(0), "--to", date(7 * WEEKS - 1)]
+command += ["--rate", "10000000", "--json"]
 
 
-def board_page(number):
-    page = [
-        {
-            "id": ad["id"], "title": ad["title"], "advertiser": ad["by"], "teaser": ad["teaser"],
-            "location": {"state": "NSW", "region": ad["region"], "suburb": ad["suburb"]},
-            "salary": ad["pay"], "posted": date(ad["day"]), "closes": date(ad["day"] + 20),
-        }
-        for ad in listed["board"][(number - 1) * PAGE_SIZE:number * PAGE_SIZE]
-    ]
-    total = len(listed["board"])
-    return {"ads": page, "total_pages": -(-total // PAGE_SIZE), "total_ads": total}
-
-
-def partner_page(start):
-    end = start + PAGE_SIZE
-    page = [
-        {
-            "reference": ad["id"], "headline": ad["title"], "company": ad["by"],
-            "summary": ad["teaser"], "state": "NSW", "area": ad["region"],
-            "listed": date(ad["day"]), "expires": date(ad["day"] + 20),
-        }
-        for ad in listed["partner"][start:end]
-    ]
-    return {"listings": page, "next_cursor": str(end) if end < len(listed["partner"]) else None}
-
-
-asked = []
-
-
-class Services(http.server.BaseHTTPRequestHandler):
-    protocol_version = "HTTP/1.1"
-    disable_nagle_algorithm = True
-
-    def do_GET(self):
-        url = urllib.parse.urlsplit(self.path)
-        query = dict(urllib.parse.parse_qsl(url.query))
-        kind, _, number = url.path[1:].partition("/")
-        if number:
-            asked.append(number)
-            reply = {"description" if kind == "ads" else "body": ads[int(number)]["text"]}
-        elif kind == "ads":
-            reply = board_page(int(query["page"]))
-        else:
-            reply = partner_page(int(query.get("cursor", 0)))
-
-        body = json.dumps(reply).encode()
-        self.send_response(200)
-        self.send_header("Content-Length", str(len(body)))
-        self.end_headers()
-        self.wfile.write(body)
-
-    def log_message(self, *_):
-        pass
-
-
-class Server(http.server.ThreadingHTTPServer):
-    def handle_error(self, request, address):
-        if not isinstance(sys.exc_info()[1], ConnectionError):  # One run is killed.
-            super().handle_error(request, address)
-
-
-server = Server(("127.0.0.1", int(os.environ["PORT"])), Services)
-threading.Thread(target=server.serve_forever, daemon=True).start()
-
-
-def launch(*more_options):
-    asked.clear()
-    url = f"http://127.0.0.1:{server.server_port}"
-    settings = {"BOARD_URL": url, "BOARD_TOKEN": "a", "PARTNER_URL": url, "PARTNER_TOKEN": "b"}
-    options = ["--from", date(0), "--to", date(7 * WEEKS - 1), "--rate", "10000000", "--json"]
-    environment = {**os.environ, **settings}
-    command = [os.environ["PROGRAM"], *options, *more_options]
-    return subprocess.Popen(command, env=environment, stdout=subprocess.PIPE)
-
-
-def run(*more_options):
-    process = launch(*more_options)
-    printed, _ = process.communicate()
-    assert process.returncode == 0, process.returncode
-    return printed
+def run(*options):
+    return services.run([*command, *options])
 
 
 def expected_week(start, is_shown=lambda ad: True):
@@ -260,8 +177,8 @@ assert found == expected, f"{len(wrong)} vacancies are wrong, such as {wrong[:1]
 assert report["weeks"] == [expected_week(7 * week) for week in range(WEEKS)], report["weeks"]
 assert report["unread_likely_duplicates"] == report["ads_with_unchecked_stock"] == 0
 
-for source_ads in listed.values():
-    rng.shuffle(source_ads)
+shuffled = rng.sample(ads, len(ads))
+services.show(shuffled)
 assert run() == output, "the order of the pages changed the report"
 
 # A repost may gain or lose "Senior", but it keeps its field.
@@ -279,7 +196,7 @@ for word in ["field7", "senior"]:
 
 with tempfile.TemporaryDirectory() as folder:
     store = ["--store", os.path.join(folder, "new", "store")]
-    killed = launch(*store, "--read-ahead")
+    killed = services.launch([*command, *store, "--read-ahead"])
     while len(asked) < len(ads) // 4 and killed.poll() is None:
         time.sleep(0.001)
     killed.kill()
@@ -292,8 +209,7 @@ with tempfile.TemporaryDirectory() as folder:
 
     # Every vacancy's first ad is taken down.
     originals = {own[0]["id"] for own in vacancies}
-    for source_ads in listed.values():
-        source_ads[:] = [ad for ad in source_ads if ad["id"] not in originals]
+    services.show([ad for ad in shuffled if ad["id"] not in originals])
     later = json.loads(run(*store, "--max-details", "0"))
     assert not asked and later["weeks"] == report["weeks"], "delisting changed the counts"
     groups = [vacancy["ads"] for vacancy in later["vacancies"]]
