@@ -1,7 +1,9 @@
 // The descriptions that were read, the stock that they show, and what's left of each without it.
+import ./ads
 import ./stock { Usage }
 import ./stock_words
 import ./summaries { Summary }
+import ./survey { Survey }
 import ./wording { Wording }
 import ./words { Paragraph, Run }
 
@@ -40,6 +42,46 @@ pub spec fn Corpus.has_stock_of(self, ads: [Summary]) -> Bool {
   opaque
 
   every ad, _ in @texts { has_stock_for(ad, @stocks, ads, @texts) }
+}
+
+// True if it has the stock that its ads show, and no descriptions but these.
+pub spec fn Corpus.has_some_of(self, survey: Survey, descriptions: Map<ads.Key, Text>) -> Bool {
+  opaque
+
+  @has_stock_of(survey.summaries) and every at, text in @descriptions {
+    at < survey.ads.size and descriptions.get(survey.ads[at].key) == text
+  }
+}
+
+// True if it has all of them, too.
+pub spec fn Corpus.has_all_of(self, survey: Survey, descriptions: Map<ads.Key, Text>) -> Bool {
+  @has_some_of(survey, descriptions)
+    and every at, ad in survey.ads { @descriptions.get(at) == descriptions.get(ad.key) }
+}
+
+// Adds the descriptions that it lacks, and returns the ads whose matches may have changed.
+pub fn Corpus.catch_up(edit self, survey: Survey, descriptions: Map<ads.Key, Text>) -> List<Size> {
+  proved require @has_some_of(survey, descriptions)
+
+  claim @has_all_of(survey, descriptions)
+
+  var more = Map<Size, Text>()
+  for position, ad in survey.ads {
+    invariant every at: Size {
+      more.get(at)
+        == if at < position and not @descriptions.has(at) {
+          descriptions.get(survey.ads[at].key)
+        } else {
+          none
+        }
+    }
+
+    if not @descriptions.has(position) and descriptions.get(ad.key) is some(description) {
+      more[position] = description
+    }
+  }
+
+  @add(survey.summaries, more)
 }
 
 // Adds ads that it doesn't have, and only looks for their advertisers' stock again. Returns the ads

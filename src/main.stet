@@ -19,6 +19,7 @@ import ./sources { Sources, Unavailable }
 import ./store { Store }
 import ./summaries { Gap }
 import ./survey { Quote, Survey }
+import ./vacancies
 import ./weeks { Period, Vacancy }
 
 // Counts the real vacancies behind the ads on two job boards. BOARD_URL, BOARD_TOKEN, PARTNER_URL
@@ -147,8 +148,8 @@ fn read_in_full(
 
   // The vacancies and the quotes come from all of those.
   claim if succeeds {
-    last Survey.vacancies(_, compared, least) returned groups
-      and listed.has_all_in(compared, result.descriptions)
+    last vacancies.group(_, compared, least) returned groups
+      and compared.has_all_of(listed, result.descriptions)
       and least == min_similarity
       and groups.vacancies == result.vacancies
       and last Survey.unchecked_quotes(_, joins, _) returned quotes
@@ -160,7 +161,7 @@ fn read_in_full(
   var read_ads = Corpus(), news = copy wanted
   loop {
     invariant Sources.description.calls.size <= known.cost(chosen)
-    invariant listed.has_some_in(read_ads, descriptions)
+    invariant read_ads.has_some_of(listed, descriptions)
     invariant every describe(_, _, _, _) returned given {
       every key, _ in given { descriptions.has(key) }
     }
@@ -173,12 +174,12 @@ fn read_in_full(
       listed.replacements(chosen, descriptions, max_details, known, listed.unaffected_by(news))
     news.clear()
     if more.is_empty() {
-      changed = listed.add_to(edit read_ads, descriptions)
+      changed = read_ads.catch_up(listed, descriptions)
       news = listed.follow_matches(read_ads, changed, min_similarity)
       if not news.is_empty() {
         more = listed.ads_to_read(max_details, known, chosen, listed.unaffected_by(news))
       } else {
-        groups = listed.vacancies(read_ads, min_similarity)
+        groups = vacancies.group(listed, read_ads, min_similarity)
         quotes = listed.unchecked_quotes(groups.joins, descriptions)
         more = listed.quoted_samples(quotes, chosen, descriptions, max_details, known)
         if more.is_empty() {

@@ -17,11 +17,11 @@ import ./weeks { Vacancy }
 // occupation is `set_aside`, until it turns out to share a vacancy with one in this.
 pub type Survey {
   pub readonly ads: List<Ad>,
-  summaries: List<Summary>,
-  gap: Gap,
-  likely_pairs: List<Pair>,
-  occupation: Occupation,
-  set_aside: Set<Size>,
+  pub readonly summaries: List<Summary>,
+  pub readonly gap: Gap,
+  pub readonly likely_pairs: List<Pair>,
+  pub readonly occupation: Occupation,
+  pub readonly set_aside: Set<Size>,
 }
   claim @summaries.size == @ads.size
   claim every at, ad in @ads { identical(@summaries[at], Summary.of(ad)) }
@@ -31,9 +31,6 @@ pub type Survey {
   }
   claim every at, ad in @ads { not (@occupation.covers(ad) and @set_aside.has(at)) }
   claim if @occupation.words.is_empty() { @set_aside.is_empty() }
-
-// The vacancies, and the matches that joined their ads.
-pub data Groups { vacancies: List<Vacancy>, joins: List<Pair> }
 
 // An ad that, like one it's joined to, names a third advertiser whose stock hasn't been checked.
 pub data Quote { ad: Key, advertiser: Text }
@@ -421,188 +418,4 @@ fn Survey.titles_in_use(self, descriptions: Map<Key, Text>) -> (TitlesInUse, Tit
   }
 
   (listed_titles, read_titles)
-}
-
-// True if the corpus has the stock that its ads show, and no descriptions but these.
-pub spec fn Survey.has_some_in(self, read_ads: Corpus, descriptions: Map<Key, Text>) -> Bool {
-  opaque
-
-  read_ads.has_stock_of(@summaries) and every at, text in read_ads.descriptions {
-    at < @ads.size and descriptions.get(@ads[at].key) == text
-  }
-}
-
-// True if it has all of them, too.
-pub spec fn Survey.has_all_in(self, read_ads: Corpus, descriptions: Map<Key, Text>) -> Bool {
-  @has_some_in(read_ads, descriptions)
-    and every at, ad in @ads { read_ads.descriptions.get(at) == descriptions.get(ad.key) }
-}
-
-// Adds the descriptions that the corpus lacks, and returns the ads whose matches may have changed.
-pub fn Survey.add_to(self, edit read_ads: Corpus, descriptions: Map<Key, Text>) -> List<Size> {
-  proved require @has_some_in(read_ads, descriptions)
-
-  claim @has_all_in(read_ads, descriptions)
-
-  var more = Map<Size, Text>()
-  for position, ad in @ads {
-    invariant every at: Size {
-      more.get(at)
-        == if at < position and not read_ads.descriptions.has(at) {
-          descriptions.get(@ads[at].key)
-        } else {
-          none
-        }
-    }
-
-    if not read_ads.descriptions.has(position) and descriptions.get(ad.key) is some(description) {
-      more[position] = description
-    }
-  }
-
-  read_ads.add(@summaries, more)
-}
-
-// True if the two ads fit in place, pay and dates, look alike, and are a plain repost or similar.
-spec fn Survey.is_match(self, pair: Pair, read_ads: Corpus, min_similarity: Threshold) -> Bool {
-  likely.is_likely_pair(pair, @summaries, @gap)
-    and (matching.is_plain_repost(pair, @summaries, read_ads)
-      or matching.are_similar(pair, @summaries, read_ads, min_similarity))
-}
-
-// True if the two ads have more in common than stock, or one is the other's plain repost.
-spec fn Survey.has_more_than_stock(self, pair: Pair, read_ads: Corpus) -> Bool {
-  matching.is_plain_repost(pair, @summaries, read_ads)
-    or matching.share_more_than_stock(pair, read_ads)
-}
-
-spec fn Survey.are_together(self, a: Int, b: Int, vacancies: [Vacancy]) -> Bool {
-  opaque
-
-  0 <= a < @ads.size
-    and 0 <= b < @ads.size
-    and any vacancy in vacancies { vacancy.ads.has(@ads[a]) and vacancy.ads.has(@ads[b]) }
-}
-
-// True if the two ads' vacancies have ads that give different suburbs.
-spec fn Survey.are_in_different_suburbs(self, pair: Pair, vacancies: [Vacancy]) -> Bool {
-  any a, one in @summaries {
-    any b, other in @summaries {
-      one.is_in_another_suburb_than(other)
-        and @are_together(a, pair.first, vacancies)
-        and @are_together(b, pair.second, vacancies)
-    }
-  }
-}
-
-spec fn Survey.has_vacancy_on_both(self, sides: [Bool], vacancies: [Vacancy]) -> Bool {
-  any a in 0..@ads.size, b in 0..@ads.size {
-    @are_together(a, b, vacancies) and sides.get(a) != sides.get(b)
-  }
-}
-
-pub fn Survey.vacancies(self, read_ads: Corpus, min_similarity: Threshold) -> Groups {
-  // Every ad is in exactly one vacancy, once, and nothing else is in any.
-  claim every ad in @ads {
-    result.vacancies.sum(vacancy => vacancy.ads.count_of(ad)) == 1
-  }
-
-  claim every vacancy in result.vacancies {
-    every ad in vacancy.ads { @ads.has(ad) }
-  }
-
-  // Openings in different places are never counted as one.
-  claim every a in 0..@ads.size, b in 0..@ads.size {
-    if @are_together(a, b, result.vacancies) {
-      @summaries[a].region == @summaries[b].region
-        and not @summaries[a].is_in_another_suburb_than(@summaries[b])
-    }
-  }
-
-  // A repost within the gap continues its vacancy. Only an ad with no suburb can be kept from one
-  // that it matches, and only if the two are in vacancies in different suburbs.
-  claim every pair: Pair {
-    if @is_match(pair, read_ads, min_similarity) {
-      @are_together(pair.first, pair.second, result.vacancies)
-        or (@summaries[pair.first].suburb != @summaries[pair.second].suburb
-          and @are_in_different_suburbs(pair, result.vacancies))
-    }
-  }
-
-  // Nothing else joins ads, and nor does stock alone. However the ads are divided in two, a vacancy
-  // only has ads on both sides if two on different sides match, by more than stock.
-  claim every sides: List<Bool> {
-    if @has_vacancy_on_both(sides, result.vacancies) {
-      any pair: Pair {
-        sides.get(pair.first) != sides.get(pair.second)
-          and @is_match(pair, read_ads, min_similarity)
-          and @has_more_than_stock(pair, read_ads)
-      }
-    }
-  }
-
-  links = matching.links(@summaries, @likely_pairs, read_ads, min_similarity)
-  prove every link in links {
-    @is_match(link, read_ads, min_similarity) and @has_more_than_stock(link, read_ads)
-  }
-
-  prove every pair: Pair {
-    if @is_match(pair, read_ads, min_similarity) { links.has(pair) }
-  }
-
-  suburbs = @summaries.map(summary => summary.suburb)
-  labels = grouping.labels(suburbs, links)
-  prove every a in 0..@ads.size, b in 0..@ads.size {
-    if labels[a] == labels[b] { @summaries[a].region == @summaries[b].region }
-  } by {
-    spec sides = @summaries.map(summary => summary.region == @summaries[a].region)
-    prove grouping.separates(sides, links)
-    prove sides.get(a) == sides.get(b)
-  }
-
-  found = @with_labels(labels)
-  prove every link in links {
-    if grouping.would_merge_suburbs(link, suburbs, labels) {
-      @are_in_different_suburbs(link, found)
-    }
-  }
-
-  Groups {
-    vacancies: found,
-    joins: links.filter(link => labels[link.first] == labels[link.second]),
-  }
-}
-
-// Returns a vacancy for each label, with the ads that have it.
-fn Survey.with_labels(self, labels: [Size]) -> List<Vacancy> {
-  proved require labels.size == @ads.size
-
-  claim every ad in @ads { result.sum(vacancy => vacancy.ads.count_of(ad)) == 1 }
-  claim every vacancy in result {
-    every ad in vacancy.ads { @ads.has(ad) }
-  }
-
-  claim every a in 0..@ads.size, b in 0..@ads.size {
-    @are_together(a, b, result) == (labels[a] == labels[b])
-  }
-
-  groups = grouping.members(labels)
-  found = groups.map(group => Vacancy { ads: group.map(ad => @ads[ad]) })
-  prove every position in 0..@ads.size {
-    found.sum(vacancy => vacancy.ads.count_of(@ads[position])) == 1
-  } by {
-    prove every i in 0..groups.size {
-      found[i].ads.count_of(@ads[position]) == groups[i].count_of(position)
-    }
-  }
-
-  prove every position in 0..@ads.size, i in 0..groups.size {
-    found[i].ads.has(@ads[position]) == groups[i].has(position)
-  }
-
-  prove every position in 0..@ads.size {
-    any group in groups { group.has(position) }
-  }
-
-  found
 }
