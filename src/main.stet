@@ -13,13 +13,15 @@ import ./json_report
 import ./known { Known }
 import ./matching { Threshold }
 import ./occupation { Occupation }
+import ./quotes { Quote }
 import ./report { Report }
 import ./service { Rate, Service }
 import ./sources { Sources, Unavailable }
 import ./store { Store }
 import ./summaries { Gap }
-import ./survey { Quote, Survey }
+import ./survey { Survey }
 import ./vacancies
+import ./warnings
 import ./weeks { Period, Vacancy }
 
 // Counts the real vacancies behind the ads on two job boards. BOARD_URL, BOARD_TOKEN, PARTNER_URL
@@ -152,9 +154,9 @@ fn read_in_full(
       and compared.has_all_of(listed, result.descriptions)
       and least == min_similarity
       and groups.vacancies == result.vacancies
-      and last Survey.unchecked_quotes(_, joins, _) returned quotes
+      and last quotes.find(_, joins, _) returned found
       and joins == groups.joins
-      and identical(quotes, result.quotes)
+      and identical(found, result.quotes)
   }
 
   var chosen = copy wanted, descriptions = describe(services, edit store, known, wanted)
@@ -180,10 +182,10 @@ fn read_in_full(
         more = listed.ads_to_read(max_details, known, chosen, listed.unaffected_by(news))
       } else {
         groups = vacancies.group(listed, read_ads, min_similarity)
-        quotes = listed.unchecked_quotes(groups.joins, descriptions)
-        more = listed.quoted_samples(quotes, chosen, descriptions, max_details, known)
+        found = quotes.find(listed, groups.joins, descriptions)
+        more = listed.quoted_samples(found, chosen, descriptions, max_details, known)
         if more.is_empty() {
-          return Findings { chosen, descriptions, vacancies: groups.vacancies, quotes }
+          return Findings { chosen, descriptions, vacancies: groups.vacancies, quotes: found }
         }
       }
     }
@@ -254,7 +256,7 @@ fn investigate(
       and skipped.is_empty()
   }
 
-  claim before Survey.count_unread(_, texts) {
+  claim before warnings.count_unread(_, texts) {
     last read_in_full returned given and identical(given.descriptions, texts)
   }
 
@@ -270,7 +272,7 @@ fn investigate(
       and found == asked_for.vacancies_among(given.vacancies)
   }
 
-  claim before Survey.count_unchecked(_, found, texts, quotes) {
+  claim before warnings.count_unchecked(_, found, texts, quotes) {
     last Occupation.vacancies_among returned found
       and last read_in_full returned given
       and identical(given.descriptions, texts)
@@ -280,8 +282,8 @@ fn investigate(
   claim before Report.new(period, shown, unread, unchecked) {
     period == counted
       and Occupation.parts_of returned shown
-      and Survey.count_unread returned unread
-      and Survey.count_unchecked returned unchecked
+      and warnings.count_unread returned unread
+      and warnings.count_unchecked returned unchecked
   }
 
   // Nothing is saved until both lists are whole.
@@ -325,8 +327,13 @@ fn investigate(
   }
 
   found = occupation.vacancies_among(vacancies)
-  unchecked = listed.count_unchecked(found, descriptions, quotes)
-  Report(counted, occupation.parts_of(found), listed.count_unread(descriptions), unchecked)
+  unchecked = warnings.count_unchecked(listed, found, descriptions, quotes)
+  Report(
+    counted,
+    occupation.parts_of(found),
+    warnings.count_unread(listed, descriptions),
+    unchecked,
+  )
 }
 
 fn run(options: Options) {

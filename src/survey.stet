@@ -7,11 +7,10 @@ import ./grouping
 import ./known { Known }
 import ./likely { Pair }
 import ./matching { Threshold }
-import ./mentions { Names }
 import ./occupation { Occupation }
+import ./quotes { Quote }
 import ./summaries { Gap, Summary }
 import ./titles { TitlesInUse }
-import ./weeks { Vacancy }
 
 // `summaries` is in the same order as `ads`, and a pair holds positions in both. An ad in another
 // occupation is `set_aside`, until it turns out to share a vacancy with one in this.
@@ -31,9 +30,6 @@ pub type Survey {
   }
   claim every at, ad in @ads { not (@occupation.covers(ad) and @set_aside.has(at)) }
   claim if @occupation.words.is_empty() { @set_aside.is_empty() }
-
-// An ad that, like one it's joined to, names a third advertiser whose stock hasn't been checked.
-pub data Quote { ad: Key, advertiser: Text }
 
 pub fn Survey.of(listed: [Ad], gap: Gap, occupation: Occupation = Occupation {}) -> Survey {
   claim result.ads == ads.distinct(listed) and result.gap == gap and result.occupation == occupation
@@ -80,7 +76,7 @@ fn Survey.depends_on(self, ad: Size, other: Size) -> Bool {
 
 // Returns the likely pairs that the report depends on. An original is needed whatever its title,
 // or its repost would be counted as new.
-fn Survey.needed_pairs(self) -> List<Pair> {
+pub fn Survey.needed_pairs(self) -> List<Pair> {
   claim if @occupation.words.is_empty() { result == @likely_pairs }
   claim every pair in result {
     not (@set_aside.has(pair.first) and @set_aside.has(pair.second))
@@ -248,39 +244,6 @@ fn Survey.tried_and_withdrawn(
   (tried, tried.filter(ad => not descriptions.has(@ads[ad].key)))
 }
 
-// Returns the quotes that may be all that joins these ads, apart from ads that are set aside.
-pub fn Survey.unchecked_quotes(self, joins: [Pair], descriptions: Map<Key, Text>) -> Set<Quote> {
-  var quotes = Set<Quote>()
-  unchecked = @unchecked_advertisers(descriptions)
-  if unchecked.is_empty() { return quotes }  // This only saves time.
-
-  names = Names.of(unchecked)
-  var named = Map<Size, List<Text>>()
-  for pair in joins {
-    if @set_aside.has(pair.first) and @set_aside.has(pair.second) { continue }
-
-    (a, b) = (@ads[pair.first], @ads[pair.second])
-    in_first = copy named.get_or_insert_by(pair.first, () => names.found_in(descriptions[a.key]))
-    for advertiser in in_first {
-      if advertiser != @summaries[pair.first].advertiser
-          and advertiser != @summaries[pair.second].advertiser
-          and named
-            .get_or_insert_by(pair.second, () => names.found_in(descriptions[b.key]))
-            .has(advertiser) {
-        quotes.extend([Quote { ad: a.key, advertiser }, Quote { ad: b.key, advertiser }])
-      }
-    }
-  }
-
-  quotes
-}
-
-// Returns the advertisers that have ads under two titles, but not among those that were read.
-fn Survey.unchecked_advertisers(self, descriptions: Map<Key, Text>) -> Set<Text> {
-  (listed_titles, read_titles) = @titles_in_use(descriptions)
-  listed_titles.varied.difference(read_titles.varied)
-}
-
 // Returns the ads to read next, to show the stock of the advertisers that are quoted.
 pub fn Survey.quoted_samples(
   self,
@@ -334,76 +297,19 @@ pub fn Survey.ads_to_read_ahead(
   others.map(ad => ad.key)
 }
 
-// Returns how many of the likely duplicates that are needed had no description to compare.
-pub fn Survey.count_unread(self, descriptions: Map<Key, Text>) -> Int {
-  claim (result == 0) == every pair in @needed_pairs() {
-    descriptions.has(@ads[pair.first].key) and descriptions.has(@ads[pair.second].key)
-  }
-
-  likely.ads_in(@needed_pairs()).count(ad => not descriptions.has(@ads[ad].key))
-}
-
-spec fn Survey.is_another_title_of(self, other: Int, ad: Int) -> Bool {
+pub spec fn Survey.is_another_title_of(self, other: Int, ad: Int) -> Bool {
   0 <= other < @ads.size
     and 0 <= ad < @ads.size
     and @summaries[other].advertiser == @summaries[ad].advertiser
     and @summaries[other].title != @summaries[ad].title
 }
 
-// True if the ad's advertiser has listed ads under other titles, none of which was read.
-spec fn Survey.has_unchecked_stock(self, ad: Int, descriptions: Map<Key, Text>) -> Bool {
-  (any other in 0..@ads.size { @is_another_title_of(other, ad) }) and every other in 0..@ads.size {
-    if @is_another_title_of(other, ad) { not descriptions.has(@ads[other].key) }
-  }
-}
-
-// Returns how many ads share a vacancy though their advertiser's stock, or stock that they may
-// quote, couldn't be checked.
-pub fn Survey.count_unchecked(
-  self,
-  found: [Vacancy],
-  descriptions: Map<Key, Text>,
-  quotes: Set<Quote>,
-) -> Int {
-  // It's never 0 while such an ad shares a vacancy.
-  claim every at, ad in @ads {
-    if (@has_unchecked_stock(at, descriptions) or any quote in quotes { quote.ad == ad.key })
-        and found.any(vacancy => vacancy.ads.size > 1 and vacancy.ads.has(ad)) {
-      result > 0
-    }
-  }
-
-  var unchecked = @with_unchecked_stock(descriptions)
-  unchecked.extend(quotes.map(quote => quote.ad))
-  shared = found.filter(vacancy => vacancy.ads.size > 1)
-  shared.sum(vacancy => vacancy.ads.count(ad => unchecked.has(ad.key)))
-}
-
-fn Survey.with_unchecked_stock(self, descriptions: Map<Key, Text>) -> Set<Key> {
-  claim every at, ad in @ads { result.has(ad.key) == @has_unchecked_stock(at, descriptions) }
-
-  (listed_titles, read_titles) = @titles_in_use(descriptions)
-  var unchecked = Set<Key>()
-  for at, own in @summaries {
-    invariant every done, ad in @ads {
-      unchecked.has(ad.key) == (done < at and @has_unchecked_stock(done, descriptions))
-    }
-
-    if listed_titles.has_other_than(own.advertiser, own.title)
-        and not read_titles.has_other_than(own.advertiser, own.title) {
-      unchecked.add(@ads[at].key)
-    }
-  }
-
-  unchecked
-}
-
 // Returns the titles of all the ads, and of those that were read.
-fn Survey.titles_in_use(self, descriptions: Map<Key, Text>) -> (TitlesInUse, TitlesInUse) {
-  var listed_titles = TitlesInUse(), read_titles = TitlesInUse()
+pub fn Survey.titles_in_use(self, descriptions: Map<Key, Text>) -> (TitlesInUse, TitlesInUse) {
+  var all_titles = TitlesInUse(), read_titles = TitlesInUse()
   for at, summary in @summaries {
     invariant every ad, own in @summaries {
-      listed_titles.has_other_than(own.advertiser, own.title)
+      all_titles.has_other_than(own.advertiser, own.title)
         == any other in 0..at { @is_another_title_of(other, ad) }
     }
 
@@ -413,9 +319,9 @@ fn Survey.titles_in_use(self, descriptions: Map<Key, Text>) -> (TitlesInUse, Tit
       }
     }
 
-    listed_titles.add(summary.advertiser, summary.title)
+    all_titles.add(summary.advertiser, summary.title)
     if descriptions.has(@ads[at].key) { read_titles.add(summary.advertiser, summary.title) }
   }
 
-  (listed_titles, read_titles)
+  (all_titles, read_titles)
 }
