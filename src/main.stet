@@ -13,6 +13,7 @@ import ./json_report
 import ./known { Known }
 import ./matching { Threshold }
 import ./occupation { Occupation }
+import ./originals
 import ./quotes { Quote }
 import ./report { Report }
 import ./service { Rate, Service }
@@ -177,7 +178,7 @@ fn read_in_full(
     news.clear()
     if more.is_empty() {
       changed = read_ads.catch_up(listed, descriptions)
-      news = listed.follow_matches(read_ads, changed, min_similarity)
+      news = originals.step_back(edit listed, read_ads, changed, min_similarity)
       if not news.is_empty() {
         more = listed.ads_to_read(max_details, known, chosen, listed.unaffected_by(news))
       } else {

@@ -2,11 +2,8 @@
 // then to vacancies.
 import ./ads { Ad, Key }
 import ./budget
-import ./corpus { Corpus }
-import ./grouping
 import ./known { Known }
 import ./likely { Pair }
-import ./matching { Threshold }
 import ./occupation { Occupation }
 import ./quotes { Quote }
 import ./summaries { Gap, Summary }
@@ -103,6 +100,18 @@ fn Survey.other_duplicates(self) -> Set<Size> {
   likely.ads_in(@likely_pairs).intersection(@set_aside)
 }
 
+// True if nothing has changed but which ads are set aside.
+pub spec fn Survey.is_still(self, before: Survey) -> Bool {
+  identical(self, Survey { ..before, set_aside: @set_aside })
+}
+
+// Stops setting these ads aside.
+pub fn Survey.bring_back(edit self, positions: Set<Size>) {
+  claim @is_still(old self)
+
+  @set_aside = @set_aside.filter(ad => not positions.has(ad))
+}
+
 // Returns the ads to compare that aren't `chosen` yet, including those whose answers are saved.
 pub fn Survey.ads_to_read(
   self,
@@ -150,44 +159,6 @@ pub fn Survey.ads_to_read(
   }
 
   untried
-}
-
-// Stops setting aside the ads that share a vacancy with one of the occupation's, since they may be
-// reposts too. Returns them if more pairs are then needed. Going by likeness alone would lead from
-// title to title through most of the market.
-//
-// It's called for each step back through a vacancy's reposts, so it only compares the ads that are
-// connected to one whose matches may have `changed` since the last call.
-pub fn Survey.follow_matches(
-  edit self,
-  read_ads: Corpus,
-  changed: [Size],
-  min_similarity: Threshold,
-) -> List<Key> {
-  claim identical(self, Survey { ..old self, set_aside: @set_aside })
-
-  if @set_aside.is_empty() { return [] }
-
-  joined = @joined_to_occupation(read_ads, changed, min_similarity).intersection(@set_aside)
-  needed_before = @needed_pairs().size
-  @set_aside = @set_aside.filter(ad => not joined.has(ad))
-  if @needed_pairs().size > needed_before { joined.map(ad => @ads[ad].key) } else { [] }
-}
-
-fn Survey.joined_to_occupation(
-  self,
-  read_ads: Corpus,
-  changed: [Size],
-  min_similarity: Threshold,
-) -> Set<Size> {
-  both_read =
-    @likely_pairs.filter(pair => read_ads.texts.has(pair.first) and read_ads.texts.has(pair.second))
-  pairs = likely.reached_from(@set_aside.keys(), likely.reached_from(changed, both_read))
-  links = matching.links(@summaries, pairs, read_ads, min_similarity)
-  labels = grouping.labels(@summaries.map(summary => summary.suburb), links)
-  linked = likely.ads_in(links)
-  reported = Set.of(linked.filter(ad => @occupation.covers(@ads[ad])).map(ad => labels[ad]))
-  linked.filter(ad => reported.has(labels[ad]))
 }
 
 // Takes the ads that have just been chosen, or are no longer set aside. Returns those whose pairs

@@ -1,5 +1,7 @@
 import random
 import ./banksia
+import ./corpus { Corpus }
+import ./originals
 import ./samples { about_us, baking, sample }
 import ./vacancies
 
@@ -35,7 +37,7 @@ fn rounds(
       more = survey.ads_to_read(limit, chosen: chosen)
     } else if more.is_empty() {
       changed = read_ads.catch_up(survey, descriptions)
-      news = survey.follow_matches(read_ads, changed, 40)
+      news = originals.step_back(edit survey, read_ads, changed, 40)
       if news.is_empty() { return found }
       more = survey.ads_to_read(limit, chosen: chosen, unaffected: survey.unaffected_by(news))
     }
