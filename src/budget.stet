@@ -1,8 +1,8 @@
 // Chooses the ads to spend detail requests on.
+import ./collections { count_shared }
 import ./likely { Pair }
 import ./summaries { Summary }
 import ./titles { Title }
-import ./words
 
 // One would do, unless it has been withdrawn or uses another of the advertiser's templates.
 const stock_samples_per_ad = 2
@@ -208,7 +208,7 @@ fn samples_for(title: Title, candidates: [Size], ads: [Summary], kept: [Size] = 
     })
 
     samples.push(
-      untried.min_by(other => words.count_shared(title.words, ads[other].title.words)) else break
+      untried.min_by(other => count_shared(title.words, ads[other].title.words)) else break
     )
   }
 

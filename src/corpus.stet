@@ -1,5 +1,6 @@
 // The descriptions that were read, the stock that they show, and what's left of each without it.
-import ./ads
+import ./ads { Key }
+import ./collections { put_all }
 import ./stock { Usage }
 import ./stock_words
 import ./summaries { Summary }
@@ -45,7 +46,7 @@ pub spec fn Corpus.has_stock_of(self, ads: [Summary]) -> Bool {
 }
 
 // True if it has the stock that its ads show, and no descriptions but these.
-pub spec fn Corpus.has_some_of(self, survey: Survey, descriptions: Map<ads.Key, Text>) -> Bool {
+pub spec fn Corpus.has_some_of(self, survey: Survey, descriptions: Map<Key, Text>) -> Bool {
   opaque
 
   @has_stock_of(survey.summaries) and every at, text in @descriptions {
@@ -54,13 +55,13 @@ pub spec fn Corpus.has_some_of(self, survey: Survey, descriptions: Map<ads.Key, 
 }
 
 // True if it has all of them, too.
-pub spec fn Corpus.has_all_of(self, survey: Survey, descriptions: Map<ads.Key, Text>) -> Bool {
+pub spec fn Corpus.has_all_of(self, survey: Survey, descriptions: Map<Key, Text>) -> Bool {
   @has_some_of(survey, descriptions)
     and every at, ad in survey.ads { @descriptions.get(at) == descriptions.get(ad.key) }
 }
 
 // Adds the descriptions that it lacks, and returns the ads whose matches may have changed.
-pub fn Corpus.catch_up(edit self, survey: Survey, descriptions: Map<ads.Key, Text>) -> List<Size> {
+pub fn Corpus.catch_up(edit self, survey: Survey, descriptions: Map<Key, Text>) -> List<Size> {
   proved require @has_some_of(survey, descriptions)
 
   claim @has_all_of(survey, descriptions)
@@ -139,16 +140,6 @@ proof fn others_ads_change_nothing(
       identical(usage(b, ads, before), usage(b, ads, after))
     }
   }
-}
-
-fn put_all<K: Key + Copy, V: Copy>(edit map: Map<K, V>, more: Map<K, V>) {
-  from more
-
-  claim every key: K {
-    identical(map.get(key), more.get(key) else (old map).get(key))
-  }
-
-  for key, value in more { map[key] = value }
 }
 
 fn add_texts(edit texts: Map<Size, List<Paragraph>>, more: Map<Size, Text>) {

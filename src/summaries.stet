@@ -2,6 +2,7 @@
 // dates that two ads for one vacancy have to meet.
 import time
 import ./ads { Ad, Pay }
+import ./collections { count_shared }
 import ./titles { Title }
 import ./words { Run }
 
@@ -90,5 +91,5 @@ fn Summary.is_posted_in_time(self, other: Summary, gap: Gap) -> Bool {
 
 // True if more than half of the shorter teaser is in the longer one.
 pub fn Summary.has_teaser_like(self, other: Summary) -> Bool {
-  2 * words.count_shared(@teaser, other.teaser) > min(@teaser.size, other.teaser.size)
+  2 * count_shared(@teaser, other.teaser) > min(@teaser.size, other.teaser.size)
 }

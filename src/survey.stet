@@ -2,6 +2,7 @@
 // then to vacancies.
 import ./ads { Ad, Key }
 import ./budget
+import ./collections { positions_where }
 import ./known { Known }
 import ./likely { Pair }
 import ./occupation { Occupation }
@@ -58,12 +59,6 @@ pub proof fn page_order_is_ignored(
   }
 
   ads.page_order_is_ignored(one_order, another)
-}
-
-fn positions_where(all: [Ad], is_wanted: pure fn(Ad) -> Bool) -> Set<Size> {
-  claim every at: Size { result.has(at) == (at < all.size and is_wanted(all[at])) }
-
-  Set.of(List<Size>.filled_by(all.size, at => at).filter(at => is_wanted(all[at])))
 }
 
 // True if the ad isn't set aside, and the other was posted early enough to be its original.
@@ -170,11 +165,7 @@ pub fn Survey.unaffected_by(self, news: [Key]) -> Set<Size> {
   near =
     likely.ads_in(@likely_pairs.filter(pair => fresh.has(pair.first) or fresh.has(pair.second)))
   affected = Set.of(fresh.union(near).map(ad => @summaries[ad].advertiser))
-  Set.of(
-    List<Size>
-      .filled_by(@ads.size, at => at)
-      .filter(at => not affected.has(@summaries[at].advertiser))
-  )
+  positions_where(@summaries, summary => not affected.has(summary.advertiser))
 }
 
 // Returns the ads to read next, in place of stock samples that were chosen but withdrawn.

@@ -1,4 +1,5 @@
 // Compares job titles.
+import ./collections { count_shared }
 import ./words { Paragraph }
 
 // Words that advertisers add to any title, and which say nothing about the job.
@@ -16,7 +17,7 @@ pub fn Title.of(text: Str) -> Title {
 
 // True if more than half of the shorter title is in the longer one.
 pub fn Title.is_like(self, other: Title) -> Bool {
-  self == other or 2 * words.count_shared(@words, other.words) > min(@words.size, other.words.size)
+  self == other or 2 * count_shared(@words, other.words) > min(@words.size, other.words.size)
 }
 
 // True if the titles have no word in common, which suggests that they're for different jobs. A

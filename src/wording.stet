@@ -1,4 +1,5 @@
 // Compares what two ads say, apart from their advertisers' stock paragraphs.
+import ./collections { count_shared }
 import ./reposts
 import ./stock_words
 import ./words { Paragraph, Run, Sentence }
@@ -195,7 +196,7 @@ pub fn Wording.similarity(self, other: Wording, from_one_advertiser: Bool = fals
     any run in @runs { other.runs.has(run) }
   }
 
-  shared = words.count_shared(@runs, other.runs)
+  shared = count_shared(@runs, other.runs)
   is_brief_repost = from_one_advertiser and 2 * shared > max(@runs.size, other.runs.size)
   if shared < min_shared_runs and not is_brief_repost { return 0 }
 

@@ -174,5 +174,3 @@ pub fn run_of(words: [Word]) -> Run {
 
   hash
 }
-
-pub fn count_shared<T: Key>(a: Set<T>, b: Set<T>) -> Int { a.count(item => b.has(item)) }
