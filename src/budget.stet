@@ -1,191 +1,226 @@
-// Chooses the ads to spend detail requests on.
-import ./collections { count_shared }
+// Chooses the ads to spend detail requests on. Each choice is of ads that aren't in the selection
+// yet, by their positions in the survey, and fits in what's left of --max-details.
+import ./collections { count_shared, positions_where }
 import ./likely { Pair }
+import ./selection { Selection }
 import ./summaries { Summary }
+import ./survey { Survey }
 import ./titles { Title }
 
 // One would do, unless it has been withdrawn or uses another of the advertiser's templates.
 const stock_samples_per_ad = 2
 
 // This includes the withdrawn ones.
-const max_samples_tried = 6
+const max_samples_per_ad = 6
 
-// Returns the positions of the ads to read: the likely duplicates, and the samples that show their
-// advertisers' stock. If there's a limit, a pair is taken with its samples or not at all, so that a
-// short budget can't leave stock in two ads that are then compared. The `free` ads need no
-// request, so they don't count toward the limit. The `lost` ones can't serve as samples. The
-// `unwanted` ones go last, both in pairs and as samples. A pair of `unaffected` ads is skipped.
-pub fn choose(
-  ads: [Summary],
-  likely_pairs: [Pair],
-  max_details: Size?,
-  free: Set<Size> = Set(),
-  lost: Set<Size> = Set(),
-  unwanted: Set<Size> = Set(),
+// Returns the likely duplicates that are needed, and the samples that show their advertisers'
+// stock. If there's a limit, a pair is taken with its samples or not at all, so that a short budget
+// can't leave stock in two ads that are then compared. A pair of `unaffected` ads is skipped.
+pub fn duplicates(
+  survey: Survey,
+  selection: Selection,
   unaffected: Set<Size> = Set(),
-) -> Set<Size> {
-  claim if max_details is some(limit) { result.keys().count(ad => not free.has(ad)) <= limit }
+) -> List<Size> {
+  claim selection.can_afford(result)
 
   // With no limit, no likely duplicate is left out.
-  claim if max_details is none {
-    every pair in likely_pairs { pair.is_among(result) or pair.is_among(unaffected) }
+  claim if selection.max_details is none {
+    every pair in survey.needed_pairs() {
+      pair.is_among(unaffected)
+        or ((selection.chosen.has(pair.first) or result.has(pair.first))
+          and (selection.chosen.has(pair.second) or result.has(pair.second)))
+    }
   }
 
-  open = likely_pairs.filter(pair => not pair.is_among(unaffected))
-  samples = stock_samples(likely.ads_in(open).keys(), ads, likely_pairs, lost, unwanted)
-  var chosen = Set<Size>(), spent = 0
-  by_priority = open.sorted_by(pair => priority(ads, pair, unwanted))
+  needed_pairs = survey.needed_pairs()
+  open = needed_pairs.filter(pair => not pair.is_among(unaffected))
+  samples = stock_samples(likely.ads_in(open).keys(), survey, needed_pairs, selection)
+  other_duplicates = survey.other_duplicates()
+  by_priority = open.sorted_by(pair => priority(survey.summaries, pair, other_duplicates))
+  var taken = Set<Size>(), spent = 0
   for at, pair in by_priority {
-    invariant spent == chosen.keys().count(ad => not free.has(ad)) <= (max_details else spent)
-    invariant if max_details is none {
-      every done in by_priority[..at] { chosen.has(done.first) and chosen.has(done.second) }
+    invariant spent == selection.cost(taken.keys()) and selection.can_afford(taken.keys())
+    invariant if selection.max_details is none {
+      every done in by_priority[..at] {
+        (selection.chosen.has(done.first) or taken.has(done.first))
+          and (selection.chosen.has(done.second) or taken.has(done.second))
+      }
     }
 
     needed = samples[pair.first] + samples[pair.second] + [pair.first, pair.second]
     prove needed[needed.size - 2] == pair.first and needed[needed.size - 1] == pair.second
-    extra = Set.of(needed.filter(ad => not chosen.has(ad))).keys()
-    cost = extra.count(ad => not free.has(ad))
-    if max_details is some(limit) and spent + cost > limit { continue }
+    extra = Set.of(needed.filter(ad => not (taken.has(ad) or selection.chosen.has(ad)))).keys()
+    cost = selection.cost(extra)
+    if selection.room() is some(room) and spent + cost > room { continue }
 
-    spec before = chosen.keys()
+    spec before = taken.keys()
     for done, ad in extra {
-      invariant chosen.keys() == before + extra[..done]
-      invariant every each in before + extra[..done] { chosen.has(each) }
+      invariant taken.keys() == before + extra[..done]
+      invariant every each in before + extra[..done] { taken.has(each) }
 
-      chosen.add(ad)
+      taken.add(ad)
     }
 
-    prove every ad in needed { chosen.has(ad) }
+    prove every ad in needed { taken.has(ad) or selection.chosen.has(ad) }
     spent += cost
   }
 
-  chosen
+  taken.keys()
 }
 
-// Pairs that are alike in both title and teaser go first. Then the latest do, since the earliest
-// ads are from before the weeks that are counted.
-fn priority(ads: [Summary], pair: Pair, unwanted: Set<Size>) -> (Bool, Bool, Int, Int, Int) {
+// Pairs with another occupation's ad go last. Otherwise those that are alike in both title and
+// teaser go first. Then the latest do, since the earliest ads are from before the weeks that are
+// counted.
+fn priority(
+  ads: [Summary],
+  pair: Pair,
+  other_duplicates: Set<Size>,
+) -> (Bool, Bool, Int, Int, Int) {
   (a, b) = (ads[pair.first], ads[pair.second])
   is_alike_in_both = a.title.is_like(b.title) and a.has_teaser_like(b)
   latest = max(a.posted.day_number(), b.posted.day_number())
-  is_unwanted = unwanted.has(pair.first) or unwanted.has(pair.second)
-  (is_unwanted, not is_alike_in_both, -latest, pair.first, pair.second)
+  has_other = other_duplicates.has(pair.first) or other_duplicates.has(pair.second)
+  (has_other, not is_alike_in_both, -latest, pair.first, pair.second)
 }
 
-// Returns the ads to ask for next, in place of samples that were withdrawn. Those for the ads that
-// were chosen first come first.
+// Returns the ads to read in place of samples that were withdrawn, apart from `unaffected` ones.
+// Those for the ads that were chosen first come first.
 pub fn replacements(
-  ads: [Summary],
-  likely_pairs: [Pair],
-  asked: Set<Size>,
-  withdrawn: Set<Size>,
-  lost: Set<Size> = Set(),
-  unwanted: Set<Size> = Set(),
-) -> Set<Size> {
+  survey: Survey,
+  selection: Selection,
+  unaffected: Set<Size> = Set(),
+) -> List<Size> {
+  claim selection.can_afford(result)
+
+  ads = survey.summaries
+  advertisers = Set.of(selection.withdrawn.difference(unaffected).map(ad => ads[ad].advertiser))
+  if advertisers.is_empty() { return [] }
+
+  open = survey.needed_pairs().filter(pair => not pair.is_among(unaffected))
+  candidates = candidates_by_advertiser(advertisers, survey, open, selection)
+  compared = likely.ads_in(open.filter(pair => pair.is_among(selection.chosen)))
   var wanted = Set<Size>()
-  if withdrawn.is_empty() { return wanted }
+  for ad in selection.chosen {
+    if not (compared.has(ad) and advertisers.has(ads[ad].advertiser)) { continue }
 
-  affected = Set.of(withdrawn.map(ad => ads[ad].advertiser))
-  candidates = candidates_by_advertiser(affected, ads, likely_pairs, lost, unwanted)
-  chosen =
-    likely.ads_in(likely_pairs.filter(pair => asked.has(pair.first) and asked.has(pair.second)))
-  for ad in asked {
-    if not (chosen.has(ad) and affected.has(ads[ad].advertiser)) { continue }
-
-    wanted.extend(
-      next_samples(ads[ad].title, candidates[ads[ad].advertiser], ads, asked, withdrawn)
-    )
+    wanted.extend(next_samples(ads[ad].title, candidates[ads[ad].advertiser], ads, selection))
   }
 
-  wanted
+  selection.affordable(wanted.keys())
 }
 
-// Retraces the samples that have been tried for an ad, and returns the next ones.
+// Retraces the samples that have been chosen for an ad, and returns the next ones.
 fn next_samples(
   title: Title,
   candidates: [Size],
   ads: [Summary],
-  asked: Set<Size>,
-  withdrawn: Set<Size>,
+  selection: Selection,
 ) -> List<Size> {
-  var tried = samples_for(title, candidates, ads)
-  if not tried.all(ad => asked.has(ad)) { return [] }  // The budget left this ad's pairs out.
+  var samples = samples_for(title, candidates, ads)
 
-  while tried.size < max_samples_tried {
-    kept = tried.filter(ad => not withdrawn.has(ad))
+  // The budget left its pairs out.
+  if not samples.all(ad => selection.chosen.has(ad)) { return [] }
+
+  while samples.size < max_samples_per_ad {
+    kept = samples.filter(ad => not selection.withdrawn.has(ad))
     if kept.size == stock_samples_per_ad { break }
 
-    refilled = samples_for(title, candidates.filter(ad => not tried.has(ad)), ads, kept)
-    next = refilled[kept.size..].first_items(max_samples_tried - tried.size)
-    unasked = next.filter(ad => not asked.has(ad))
-    if next.is_empty() or not unasked.is_empty() { return unasked }
+    refilled = samples_for(title, candidates.filter(ad => not samples.has(ad)), ads, kept)
+    next = refilled[kept.size..].first_items(max_samples_per_ad - samples.size)
+    unchosen = next.filter(ad => not selection.chosen.has(ad))
+    if next.is_empty() or not unchosen.is_empty() { return unchosen }
 
-    tried.extend(next)
+    samples.extend(next)
   }
 
   []
 }
 
-// Returns the ads to ask for next, to show the stock of advertisers that others quote. Each needs
+// Returns the ads that would show the stock of these advertisers, which others quote. Each needs
 // one of its ads, and that ad's usual samples. Any that have been read already serve first.
-pub fn quoted_samples(
-  ads: [Summary],
-  likely_pairs: [Pair],
-  quoted: Set<Text>,
-  asked: Set<Size>,
-  withdrawn: Set<Size>,
-  lost: Set<Size>,
-  unwanted: Set<Size>,
-) -> List<Size> {
-  candidates = candidates_by_advertiser(quoted, ads, likely_pairs, lost, unwanted)
+pub fn quoted_samples(survey: Survey, selection: Selection, quoted: Set<Text>) -> List<Size> {
+  claim selection.can_afford(result)
+
+  (ads, chosen) = (survey.summaries, selection.chosen)
+  candidates = candidates_by_advertiser(quoted, survey, survey.needed_pairs(), selection)
   var wanted = List<Size>()
   for advertiser in quoted {
     own = candidates[advertiser]
-    left = own.filter(ad => not withdrawn.has(ad)).sorted_by(ad => not asked.has(ad))
+    left = own.filter(ad => not selection.withdrawn.has(ad)).sorted_by(ad => not chosen.has(ad))
     first = left.first() else continue
     samples = samples_for(ads[first].title, left, ads)
     if samples.is_empty() { continue }
 
-    tries_left = max(max_samples_tried - own.count(ad => asked.has(ad)), 0)
-    wanted.extend(([first] + samples).filter(ad => not asked.has(ad)).first_items(tries_left))
+    most = max(max_samples_per_ad - own.count(ad => chosen.has(ad)), 0)
+    wanted.extend(([first] + samples).filter(ad => not chosen.has(ad)).first_items(most))
   }
 
-  wanted
+  selection.affordable(wanted)
+}
+
+// Returns the occupation's other ads that have no answer, with the latest first.
+pub fn to_read_ahead(survey: Survey, selection: Selection) -> List<Size> {
+  claim if selection.max_details is some(limit) { selection.spent + result.size <= limit }
+  claim every ad in result {
+    not selection.settled.has(ad) and not selection.chosen.has(ad)
+  }
+
+  claim every ad in result {
+    ad < survey.ads.size and survey.occupation.covers(survey.ads[ad])
+  }
+
+  claim if selection.max_details is none {
+    every at, ad in survey.ads {
+      if survey.occupation.covers(ad) {
+        selection.settled.has(at) or selection.chosen.has(at) or result.has(at)
+      }
+    }
+  }
+
+  ads = survey.ads
+  var others = positions_where(ads, ad => survey.occupation.covers(ad))
+    .keys()
+    .filter(ad => not (selection.settled.has(ad) or selection.chosen.has(ad)))
+  others.sort_by(ad => (-ads[ad].posted.day_number(), ads[ad].key.order()))
+  if selection.room() is some(room) { others.truncate(room) }
+  others
 }
 
 // For each of these ads, returns some of its advertiser's ads that seem to be for other jobs.
 fn stock_samples(
   to_check: [Size],
-  ads: [Summary],
-  likely_pairs: [Pair],
-  lost: Set<Size>,
-  unwanted: Set<Size>,
+  survey: Survey,
+  needed_pairs: [Pair],
+  selection: Selection,
 ) -> Map<Size, List<Size>> {
+  ads = survey.summaries
   advertisers = Set.of(to_check.map(ad => ads[ad].advertiser))
-  candidates = candidates_by_advertiser(advertisers, ads, likely_pairs, lost, unwanted)
+  candidates = candidates_by_advertiser(advertisers, survey, needed_pairs, selection)
   Map.of(to_check, ad => (ad, samples_for(ads[ad].title, candidates[ads[ad].advertiser], ads)))
 }
 
-// Other likely duplicates come first, because they may be read anyway, and then the latest ads that
-// aren't `unwanted`.
+// Returns the ads that could be samples, best first. Those in the needed pairs may be read anyway,
+// so they lead. Then other occupations' duplicates go last, and otherwise the latest go first.
 fn candidates_by_advertiser(
   advertisers: Set<Text>,
-  ads: [Summary],
-  likely_pairs: [Pair],
-  lost: Set<Size>,
-  unwanted: Set<Size>,
+  survey: Survey,
+  needed_pairs: [Pair],
+  selection: Selection,
 ) -> Map<Text, List<Size>> {
-  var is_likely = List.filled(ads.size, false)
-  for pair in likely_pairs {
-    is_likely[pair.first] = true
-    is_likely[pair.second] = true
+  ads = survey.summaries
+  var is_needed = List.filled(ads.size, false)
+  for pair in needed_pairs {
+    is_needed[pair.first] = true
+    is_needed[pair.second] = true
   }
 
-  var positions = List<Size>.filled_by(ads.size, ad => ad)
-  positions.retain(ad => advertisers.has(ads[ad].advertiser))
-  positions.sort_by(ad => (not is_likely[ad], unwanted.has(ad), -ads[ad].posted.day_number()))
+  other_duplicates = survey.other_duplicates()
+  var positions = positions_where(ads, ad => advertisers.has(ad.advertiser)).keys()
+  positions.sort_by(
+    ad => (not is_needed[ad], other_duplicates.has(ad), -ads[ad].posted.day_number())
+  )
   var candidates = positions.group_by(ad => ads[ad].advertiser)
-  for _, edit own in candidates { own.retain(ad => not lost.has(ad)) }
+  for _, edit own in candidates { own.retain(ad => not selection.lost.has(ad)) }
   candidates
 }
 

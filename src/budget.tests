@@ -1,13 +1,16 @@
 import ./ads { Ad }
+import ./known { Known }
 import ./samples { sample }
 
+fn ids_of(positions: [Size], survey: Survey) -> List<Text> {
+  survey.keys_of(positions).map(key => key.id)
+}
+
 // The ids of the ads that are chosen, in one word.
-fn chosen(ads: [Ad], max_details: Size? = none, free: [Size] = []) -> Text {
-  all = ads.map(ad => Summary.of(ad))
-  choose(all, likely.pairs(all, 30), max_details, Set.of(free))
-    .map(ad => ads[ad].key.id)
-    .sorted()
-    .join("")
+fn chosen(ads: [Ad], max_details: Size? = none, settled: [Size] = []) -> Text {
+  survey = Survey.of(ads, 30)
+  known = Known { settled: Set.of(settled.map(at => ads[at].key)) }
+  ids_of(duplicates(survey, Selection(survey.ads, known, max_details)), survey).sorted().join("")
 }
 
 test "nothing is spent on ads that have no likely duplicate" {
@@ -49,9 +52,9 @@ test "a pair is read with its samples or not at all" {
 
 test "a saved answer costs nothing, and changes nothing else about the choice" {
   ads = [sample("a"), sample("b"), sample("c", "Cook"), sample("d", "Clerk", "Hunt")]
-  expect chosen(ads, 2, free: [2]) == "abc"
-  expect chosen(ads, 1, free: [2, 3]) == ""
-  expect chosen(ads, 0, free: [0, 1, 2, 3]) == "abc"
+  expect chosen(ads, 2, settled: [2]) == "abc"
+  expect chosen(ads, 1, settled: [2, 3]) == ""
+  expect chosen(ads, 0, settled: [0, 1, 2, 3]) == "abc"
 }
 
 test "a short budget goes to the likeliest pairs, and then the latest" {
@@ -67,17 +70,18 @@ test "a short budget goes to the likeliest pairs, and then the latest" {
 }
 
 // The ids of the replacements that are asked for in each round, if these ads have been withdrawn.
+// The limit only applies to the first choice.
 fn replaced(ads: [Ad], gone: Str, max_details: Size? = none) -> List<Text> {
-  all = ads.map(ad => Summary.of(ad))
-  pairs = likely.pairs(all, 30)
-  var asked = choose(all, pairs, max_details), rounds = List<Text>()
+  survey = Survey.of(ads, 30)
+  var round = duplicates(survey, Selection(survey.ads, Known {}, max_details))
+  var selection = Selection(survey.ads, Known {}, none), rounds = List<Text>()
   loop {
-    withdrawn = asked.filter(ad => gone.contains(ads[ad].key.id))
-    more = replacements(all, pairs, asked, withdrawn)
-    if more.is_empty() { return rounds }
+    selection.add(round)
+    selection.note_withdrawn(round.filter(ad => gone.contains(survey.ads[ad].key.id)))
+    round = replacements(survey, selection)
+    if round.is_empty() { return rounds }
 
-    rounds.push(more.map(ad => ads[ad].key.id).join(""))
-    asked.add_all(more)
+    rounds.push(ids_of(round, survey).join(""))
   }
 }
 

@@ -29,20 +29,3 @@ pub fn Known.unsettled(self, keys: [Key]) -> List<Key> { keys.filter(key => not 
 
 // Returns how much of --max-details it takes to read these ads.
 pub fn Known.cost(self, keys: [Key]) -> Size { keys.count(key => not @settled.has(key)) }
-
-// Returns these ads in order, apart from those that there's no room to ask for.
-pub fn Known.affordable(self, keys: [Key], room: Int) -> List<Key> {
-  claim @cost(result) <= max(room, 0)
-  claim every key in result { keys.has(key) }
-
-  var kept = List<Key>(), spent = 0
-  for key in keys {
-    price = Int(not @settled.has(key))
-    if price > 0 and spent >= room { continue }
-
-    kept.push(key)
-    spent += price
-  }
-
-  kept
-}

@@ -7,6 +7,7 @@ import io
 import system
 import time
 import ./ads { Key }
+import ./budget
 import ./corpus { Corpus }
 import ./journal { Problem }
 import ./json_report
@@ -16,6 +17,7 @@ import ./occupation { Occupation }
 import ./originals
 import ./quotes { Quote }
 import ./report { Report }
+import ./selection { Selection }
 import ./service { Rate, Service }
 import ./sources { Sources, Unavailable }
 import ./store { Store }
@@ -102,12 +104,7 @@ fn describe(services: Sources, edit store: Store, known: Known, keys: [Key]) -> 
 }
 
 // The ads that were chosen, their descriptions, and what those show.
-data Findings {
-  chosen: List<Key>,
-  descriptions: Map<Key, Text>,
-  vacancies: List<Vacancy>,
-  quotes: Set<Quote>,
-}
+data Findings { descriptions: Map<Key, Text>, vacancies: List<Vacancy>, quotes: Set<Quote> }
 
 // Reads the wanted ads, and then those that replace withdrawn stock samples, any earlier originals
 // that come to light, and samples of the advertisers that matching ads quote.
@@ -116,25 +113,27 @@ fn read_in_full(
   edit store: Store,
   edit listed: Survey,
   known: Known,
-  wanted: [Key],
-  max_details: Size?,
+  edit selection: Selection,
+  wanted: [Size],
   min_similarity: Threshold,
 ) -> Findings {
   claim listed.ads == (old listed).ads
-  claim if succeeds { describe(keys: wanted) returned _ and describe never failed }
+  claim if succeeds {
+    describe(keys: (old listed).keys_of(wanted)) returned _ and describe never failed
+  }
+
   claim before describe(_, _, _, keys) {
-    keys == wanted
-      or Survey.replacements returned keys
-      or Survey.ads_to_read returned keys
-      or Survey.quoted_samples returned keys
+    last Survey.keys_of(_, round) returned keys
+      and (round == wanted
+        or budget.replacements returned round
+        or budget.duplicates returned round
+        or budget.quoted_samples returned round)
   }
 
   claim before Sources.description(_, key) { not known.settled.has(key) }
-  claim if max_details is some(limit) and known.cost(wanted) <= limit {
-    Sources.description.calls.size <= limit
-  }
+  claim if selection.max_details is some(limit) { Sources.description.calls.size <= limit }
 
-  claim if succeeds { Sources.description.calls.size <= known.cost(result.chosen) }
+  claim if succeeds { Sources.description.calls.size <= selection.spent }
 
   // It has the descriptions of the ads that were chosen, and nothing else.
   claim if succeeds {
@@ -160,10 +159,9 @@ fn read_in_full(
       and identical(found, result.quotes)
   }
 
-  var chosen = copy wanted, descriptions = describe(services, edit store, known, wanted)
-  var read_ads = Corpus(), news = copy wanted
+  var descriptions = Map<Key, Text>(), read_ads = Corpus(), more = copy wanted, news = List<Size>()
   loop {
-    invariant Sources.description.calls.size <= known.cost(chosen)
+    invariant Sources.description.calls.size <= selection.spent
     invariant read_ads.has_some_of(listed, descriptions)
     invariant every describe(_, _, _, _) returned given {
       every key, _ in given { descriptions.has(key) }
@@ -173,27 +171,28 @@ fn read_in_full(
       any describe(_, _, _, _) returned given { given.get(key) == text }
     }
 
-    var more =
-      listed.replacements(chosen, descriptions, max_details, known, listed.unaffected_by(news))
+    selection.add(more)
+    add_new(edit descriptions, describe(services, edit store, known, listed.keys_of(more)))
+    selection.note_withdrawn(more.filter(ad => not descriptions.has(listed.ads[ad].key)))
+    news.extend(more)
+
+    more = budget.replacements(listed, selection, listed.unaffected_by(news))
     news.clear()
     if more.is_empty() {
       changed = read_ads.catch_up(listed, descriptions)
       news = originals.step_back(edit listed, read_ads, changed, min_similarity)
       if not news.is_empty() {
-        more = listed.ads_to_read(max_details, known, chosen, listed.unaffected_by(news))
+        more = budget.duplicates(listed, selection, listed.unaffected_by(news))
       } else {
         groups = vacancies.group(listed, read_ads, min_similarity)
         found = quotes.find(listed, groups.joins, descriptions)
-        more = listed.quoted_samples(found, chosen, descriptions, max_details, known)
+        more =
+          budget.quoted_samples(listed, selection, Set.of(found.map(quote => quote.advertiser)))
         if more.is_empty() {
-          return Findings { chosen, descriptions, vacancies: groups.vacancies, quotes: found }
+          return Findings { descriptions, vacancies: groups.vacancies, quotes: found }
         }
       }
     }
-
-    add_new(edit descriptions, describe(services, edit store, known, more))
-    news.extend(more)
-    chosen.append(more)
   }
 }
 
@@ -213,16 +212,17 @@ fn read_ahead(
   edit store: Store,
   listed: Survey,
   known: Known,
-  chosen: [Key],
-  max_details: Size?,
+  selection: Selection,
 ) {
+  proved require selection.agrees_with(listed.ads, known)
+
   claim if succeeds { Sources.descriptions never failed }
   claim before Sources.description(_, key) { not known.settled.has(key) }
-  claim if max_details is some(limit) {
-    Sources.description.calls.size <= max(limit - known.cost(chosen), 0)
+  claim if selection.max_details is some(limit) {
+    selection.spent + Sources.description.calls.size <= limit
   }
 
-  _ = services.descriptions(listed.ads_to_read_ahead(chosen, max_details, known), edit store)
+  _ = describe(services, edit store, known, listed.keys_of(budget.to_read_ahead(listed, selection)))
 }
 
 fn investigate(
@@ -248,12 +248,11 @@ fn investigate(
       and all == saved.all_ads(ads.distinct(given))
   }
 
-  claim before Survey.ads_to_read(_, limit, _, _, _) { limit == options.max_details }
-  claim before read_in_full(_, _, _, _, keys, limit, min_similarity) {
-    limit == options.max_details
-      and min_similarity == options.similarity
-      and last Survey.ads_to_read(_, _, _, earlier, skipped) returned keys
-      and earlier.is_empty()
+  claim before Selection.new(_, _, limit) { limit == options.max_details }
+  claim before read_in_full(_, _, _, _, _, first, min_similarity) {
+    min_similarity == options.similarity
+      and last budget.duplicates(_, earlier, skipped) returned first
+      and earlier.chosen.is_empty()
       and skipped.is_empty()
   }
 
@@ -307,25 +306,24 @@ fn investigate(
   up = ads.distinct(services.list(searched))
   known = store.remember(up, searched, options.gap)
   var listed = Survey.of(known.all_ads(up), options.gap, occupation)
-  wanted = listed.ads_to_read(options.max_details, known)
+  var selection = Selection(listed.ads, known, options.max_details)
+  wanted = budget.duplicates(listed, selection)
   still_listed = listed.ads.count(ad => not ad.is_delisted)
-  Log.line("vacancies: {still_listed} listed, {known.cost(wanted)} to read in full")
+  Log.line("vacancies: {still_listed} listed, {selection.cost(wanted)} to read in full")
   for ad in listed.ads {
     if ad.warning() is some(warning) { Log.line("vacancies: {warning}") }
   }
 
-  Findings { chosen, descriptions, vacancies, quotes } = read_in_full(
+  Findings { descriptions, vacancies, quotes } = read_in_full(
     services,
     edit store,
     edit listed,
     known,
+    edit selection,
     wanted,
-    options.max_details,
     options.similarity,
   )
-  if options.read_ahead {
-    read_ahead(services, edit store, listed, known, chosen, options.max_details)
-  }
+  if options.read_ahead { read_ahead(services, edit store, listed, known, selection) }
 
   found = occupation.vacancies_among(vacancies)
   unchecked = warnings.count_unchecked(listed, found, descriptions, quotes)

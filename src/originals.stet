@@ -1,5 +1,4 @@
 // With --title, follows the occupation's vacancies back through ads that lack its words.
-import ./ads { Key }
 import ./corpus { Corpus }
 import ./grouping
 import ./likely
@@ -17,7 +16,7 @@ pub fn step_back(
   read_ads: Corpus,
   changed: [Size],
   min_similarity: Threshold,
-) -> List<Key> {
+) -> List<Size> {
   claim survey.is_still(old survey)
 
   if survey.set_aside.is_empty() { return [] }
@@ -26,7 +25,7 @@ pub fn step_back(
     joined_to_occupation(survey, read_ads, changed, min_similarity).intersection(survey.set_aside)
   needed_before = survey.needed_pairs().size
   survey.bring_back(joined)
-  if survey.needed_pairs().size > needed_before { joined.map(ad => survey.ads[ad].key) } else { [] }
+  if survey.needed_pairs().size > needed_before { joined.keys() } else { [] }
 }
 
 fn joined_to_occupation(

@@ -1,12 +1,9 @@
-// The whole job apart from the calls: from the ads that were listed, to the ones worth reading, and
-// then to vacancies.
+// A run's ads, and what their summaries show: which are likely duplicates, and which of those the
+// report depends on.
 import ./ads { Ad, Key }
-import ./budget
 import ./collections { positions_where }
-import ./known { Known }
 import ./likely { Pair }
 import ./occupation { Occupation }
-import ./quotes { Quote }
 import ./summaries { Gap, Summary }
 import ./titles { TitlesInUse }
 
@@ -61,6 +58,8 @@ pub proof fn page_order_is_ignored(
   ads.page_order_is_ignored(one_order, another)
 }
 
+pub fn Survey.keys_of(self, positions: [Size]) -> List<Key> { positions.map(ad => @ads[ad].key) }
+
 // True if the ad isn't set aside, and the other was posted early enough to be its original.
 fn Survey.depends_on(self, ad: Size, other: Size) -> Bool {
   not @set_aside.has(ad) and @ads[other].posted <= @ads[ad].posted
@@ -89,7 +88,7 @@ pub fn Survey.needed_pairs(self) -> List<Pair> {
 }
 
 // Returns the likely duplicates that are set aside.
-fn Survey.other_duplicates(self) -> Set<Size> {
+pub fn Survey.other_duplicates(self) -> Set<Size> {
   if @set_aside.is_empty() { return Set() }  // This only saves time.
 
   likely.ads_in(@likely_pairs).intersection(@set_aside)
@@ -107,156 +106,15 @@ pub fn Survey.bring_back(edit self, positions: Set<Size>) {
   @set_aside = @set_aside.filter(ad => not positions.has(ad))
 }
 
-// Returns the ads to compare that aren't `chosen` yet, including those whose answers are saved.
-pub fn Survey.ads_to_read(
-  self,
-  max_details: Size?,
-  known: Known = Known {},
-  chosen: [Key] = [],
-  unaffected: Set<Size> = Set(),
-) -> List<Key> {
-  claim if max_details is some(limit) { known.cost(result) <= max(limit - known.cost(chosen), 0) }
-  claim if max_details is none {
-    every pair in @needed_pairs() {
-      pair.is_among(unaffected)
-        or ((chosen.has(@ads[pair.first].key) or result.has(@ads[pair.first].key))
-          and (chosen.has(@ads[pair.second].key) or result.has(@ads[pair.second].key)))
-    }
-  }
-
-  tried = Set.of(chosen)
-  room = max_details.map(limit => Size(max(limit - known.cost(chosen), 0)))
-  free = positions_where(@ads, ad => known.settled.has(ad.key) or tried.has(ad.key))
-  lost = positions_where(@ads, ad => known.is_lost(ad))
-  wanted = budget.choose(
-    @summaries,
-    @needed_pairs(),
-    room,
-    free,
-    lost,
-    @other_duplicates(),
-    unaffected,
-  ).keys()
-  keys = wanted.map(ad => @ads[ad].key)
-  prove every at, ad in wanted {
-    free.has(ad) == (known.settled.has(keys[at]) or tried.has(keys[at]))
-  }
-
-  prove keys.count(key => not tried.has(key) and not known.settled.has(key))
-    == wanted.count(ad => not free.has(ad))
-  untried = keys.filter(key => not tried.has(key))
-  prove every key in keys { chosen.has(key) or untried.has(key) }
-  prove every ad in wanted { chosen.has(@ads[ad].key) or untried.has(@ads[ad].key) }
-  prove if max_details is none {
-    every pair in @needed_pairs() {
-      pair.is_among(unaffected) or (wanted.has(pair.first) and wanted.has(pair.second))
-    }
-  }
-
-  untried
-}
-
 // Takes the ads that have just been chosen, or are no longer set aside. Returns those whose pairs
 // and samples needn't be chosen again, since their advertisers have none of these, nor a likely
 // duplicate of one.
-pub fn Survey.unaffected_by(self, news: [Key]) -> Set<Size> {
-  keys = Set.of(news)
-  fresh = positions_where(@ads, ad => keys.has(ad.key))
+pub fn Survey.unaffected_by(self, changed: [Size]) -> Set<Size> {
+  fresh = Set.of(changed)
   near =
     likely.ads_in(@likely_pairs.filter(pair => fresh.has(pair.first) or fresh.has(pair.second)))
   affected = Set.of(fresh.union(near).map(ad => @summaries[ad].advertiser))
   positions_where(@summaries, summary => not affected.has(summary.advertiser))
-}
-
-// Returns the ads to read next, in place of stock samples that were chosen but withdrawn.
-pub fn Survey.replacements(
-  self,
-  chosen: [Key],
-  descriptions: Map<Key, Text>,
-  max_details: Size?,
-  known: Known = Known {},
-  unaffected: Set<Size> = Set(),
-) -> List<Key> {
-  claim if max_details is some(limit) { known.cost(result) <= max(limit - known.cost(chosen), 0) }
-
-  (tried, withdrawn) = @tried_and_withdrawn(chosen, descriptions)
-  lost = positions_where(@ads, ad => known.is_lost(ad))
-  wanted = budget.replacements(
-    @summaries,
-    @needed_pairs().filter(pair => not pair.is_among(unaffected)),
-    tried,
-    withdrawn.difference(unaffected),
-    lost,
-    @other_duplicates(),
-  ).map(ad => @ads[ad].key)
-  limit = max_details else return wanted
-  known.affordable(wanted, limit - known.cost(chosen))
-}
-
-// Returns the positions of the chosen ads, in order, and of those that have no description.
-fn Survey.tried_and_withdrawn(
-  self,
-  chosen: [Key],
-  descriptions: Map<Key, Text>,
-) -> (Set<Size>, Set<Size>) {
-  var positions = Map<Key, Size>()
-  for at, ad in @ads { positions[ad.key] = at }
-
-  tried = Set.of(chosen.map(key => positions[key]))
-  (tried, tried.filter(ad => not descriptions.has(@ads[ad].key)))
-}
-
-// Returns the ads to read next, to show the stock of the advertisers that are quoted.
-pub fn Survey.quoted_samples(
-  self,
-  quotes: Set<Quote>,
-  chosen: [Key],
-  descriptions: Map<Key, Text>,
-  max_details: Size?,
-  known: Known,
-) -> List<Key> {
-  claim if max_details is some(limit) { known.cost(result) <= max(limit - known.cost(chosen), 0) }
-
-  (tried, withdrawn) = @tried_and_withdrawn(chosen, descriptions)
-  wanted = budget.quoted_samples(
-    @summaries,
-    @needed_pairs(),
-    Set.of(quotes.map(quote => quote.advertiser)),
-    tried,
-    withdrawn,
-    positions_where(@ads, ad => known.is_lost(ad)),
-    @other_duplicates(),
-  ).map(ad => @ads[ad].key)
-  limit = max_details else return wanted
-  known.affordable(wanted, limit - known.cost(chosen))
-}
-
-// Returns the occupation's other ads that have no answer, as far as the limit allows once the
-// chosen ones are read.
-pub fn Survey.ads_to_read_ahead(
-  self,
-  chosen: [Key],
-  max_details: Size?,
-  known: Known,
-) -> List<Key> {
-  claim if max_details is some(limit) { result.size <= max(limit - known.cost(chosen), 0) }
-  claim every key in result { not known.settled.has(key) and not chosen.has(key) }
-  claim every key in result { @ads.any(ad => ad.key == key and @occupation.covers(ad)) }
-  claim if max_details is none {
-    every ad in @ads {
-      if @occupation.covers(ad) {
-        known.settled.has(ad.key) or chosen.has(ad.key) or result.has(ad.key)
-      }
-    }
-  }
-
-  tried = Set.of(chosen)
-  var others = @ads.filter(
-    ad => @occupation.covers(ad) and not (known.settled.has(ad.key) or tried.has(ad.key))
-  )
-  others.sort_by(ad => (-ad.posted.day_number(), ad.key.order()))
-  if max_details is some(limit) { others.truncate(max(limit - known.cost(chosen), 0)) }
-  others.map(ad => ad.key)
 }
 
 pub spec fn Survey.is_another_title_of(self, other: Int, ad: Int) -> Bool {

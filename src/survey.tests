@@ -1,8 +1,11 @@
 import random
 import ./banksia
+import ./budget
 import ./corpus { Corpus }
+import ./known { Known }
 import ./originals
 import ./samples { about_us, baking, sample }
+import ./selection { Selection }
 import ./vacancies
 
 // Makes the rounds that main does. The plain way looks at the whole market afresh in each, and the
@@ -13,16 +16,18 @@ fn rounds(
   limit: Size?,
   is_plain: Bool,
 ) -> List<List<Key>> {
-  var found: List<List<Key>> = [survey.ads_to_read(limit)], read_ads = Corpus()
-  var news = copy found[0]
+  var selection = Selection(survey.ads, Known {}, limit), read_ads = Corpus()
+  var found = List<List<Key>>(), more = budget.duplicates(survey, selection), news = List<Size>()
   loop {
-    chosen = found.flat_map(round => round)
-    descriptions = texts.filter((key, _) => chosen.has(key))
-    var more = survey.replacements(
-      chosen,
-      descriptions,
-      limit,
-      unaffected: if is_plain { Set() } else { survey.unaffected_by(news) },
+    news.extend(more)
+    found.push(survey.keys_of(more))
+    selection.add(more)
+    selection.note_withdrawn(more.filter(ad => not texts.has(survey.ads[ad].key)))
+    descriptions = texts.filter((key, _) => found.any(round => round.has(key)))
+    more = budget.replacements(
+      survey,
+      selection,
+      if is_plain { Set() } else { survey.unaffected_by(news) },
     )
     news.clear()
     if more.is_empty() and is_plain {
@@ -34,16 +39,13 @@ fn rounds(
       }
 
       if survey.needed_pairs().size == needed_before { return found }
-      more = survey.ads_to_read(limit, chosen: chosen)
+      more = budget.duplicates(survey, selection)
     } else if more.is_empty() {
       changed = read_ads.catch_up(survey, descriptions)
       news = originals.step_back(edit survey, read_ads, changed, 40)
       if news.is_empty() { return found }
-      more = survey.ads_to_read(limit, chosen: chosen, unaffected: survey.unaffected_by(news))
+      more = budget.duplicates(survey, selection, survey.unaffected_by(news))
     }
-
-    news.extend(more)
-    found.push(more)
   }
 }
 

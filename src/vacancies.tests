@@ -1,7 +1,10 @@
 import random
 import ./ads { Ad, Key }
 import ./banksia
+import ./budget
+import ./known { Known }
 import ./samples { about_the_agency, about_us, baking, driving, icing, sample }
+import ./selection { Selection }
 
 // Two of the jobs have one title, so only their wording tells them apart.
 table Job | title: Str | duties: Str {
@@ -54,7 +57,8 @@ fn grouped(
 
   rng.shuffle(edit listed)
   survey = Survey.of(listed, 30)
-  descriptions = Map.of(survey.ads_to_read(max_details), key => (key, texts[key]))
+  chosen = budget.duplicates(survey, Selection(survey.ads, Known {}, max_details))
+  descriptions = Map.of(survey.keys_of(chosen), key => (key, texts[key]))
   found_in(survey, descriptions, min_similarity).map(vacancy => {
     vacancy.ads.map(ad => ad.key.id.to_int() else panic("ids are positions")).sorted()
   })
