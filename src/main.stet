@@ -8,24 +8,21 @@ import system
 import time
 import ./ads { Key }
 import ./budget
-import ./corpus { Corpus }
 import ./journal { Problem }
 import ./json_report
 import ./known { Known }
 import ./matching { Threshold }
 import ./occupation { Occupation }
-import ./originals
-import ./quotes { Quote }
 import ./report { Report }
+import ./rounds { Findings, Rounds }
 import ./selection { Selection }
 import ./service { Rate, Service }
 import ./sources { Sources, Unavailable }
 import ./store { Store }
 import ./summaries { Gap }
 import ./survey { Survey }
-import ./vacancies
 import ./warnings
-import ./weeks { Period, Vacancy }
+import ./weeks { Period }
 
 // Counts the real vacancies behind the ads on two job boards. BOARD_URL, BOARD_TOKEN, PARTNER_URL
 // and PARTNER_TOKEN say how to reach them.
@@ -103,106 +100,54 @@ fn describe(services: Sources, edit store: Store, known: Known, keys: [Key]) -> 
   descriptions
 }
 
-// The ads that were chosen, their descriptions, and what those show.
-data Findings { descriptions: Map<Key, Text>, vacancies: List<Vacancy>, quotes: Set<Quote> }
-
-// Reads the wanted ads, and then those that replace withdrawn stock samples, any earlier originals
-// that come to light, and samples of the advertisers that matching ads quote.
+// Reads each round's ads, until there are no more.
 fn read_in_full(
   services: Sources,
   edit store: Store,
-  edit listed: Survey,
   known: Known,
-  edit selection: Selection,
-  wanted: [Size],
-  min_similarity: Threshold,
+  edit rounds: Rounds,
 ) -> Findings {
-  claim listed.ads == (old listed).ads
+  proved require rounds.selection.agrees_with(rounds.survey.ads, known)
+  proved require rounds.selection.spent == rounds.cost_of_round() and rounds.descriptions.is_empty()
+
+  claim rounds.survey.is_still((old rounds).survey)
+  claim rounds.min_similarity == (old rounds).min_similarity
+  claim rounds.selection.max_details == (old rounds).selection.max_details
+  claim rounds.selection.agrees_with(rounds.survey.ads, known)
+  claim if succeeds { rounds.gave(result) }
   claim if succeeds {
-    describe(keys: (old listed).keys_of(wanted)) returned _ and describe never failed
+    describe(keys: (old rounds).to_read()) returned _ and describe never failed
   }
 
-  claim before describe(_, _, _, keys) {
-    last Survey.keys_of(_, round) returned keys
-      and (round == wanted
-        or budget.replacements returned round
-        or budget.duplicates returned round
-        or budget.quoted_samples returned round)
-  }
-
+  claim before describe(_, _, _, keys) { last Rounds.to_read returned keys }
   claim before Sources.description(_, key) { not known.settled.has(key) }
-  claim if selection.max_details is some(limit) { Sources.description.calls.size <= limit }
-
-  claim if succeeds { Sources.description.calls.size <= selection.spent }
+  claim Sources.description.calls.size <= rounds.selection.spent
 
   // It has the descriptions of the ads that were chosen, and nothing else.
   claim if succeeds {
     every describe(_, _, _, _) returned given {
-      every key, _ in given { result.descriptions.has(key) }
+      every key, _ in given { rounds.descriptions.has(key) }
     }
   }
 
   claim if succeeds {
-    every key, text in result.descriptions {
+    every key, text in rounds.descriptions {
       any describe(_, _, _, _) returned given { given.get(key) == text }
     }
   }
 
-  // The vacancies and the quotes come from all of those.
-  claim if succeeds {
-    last vacancies.group(_, compared, least) returned groups
-      and compared.has_all_of(listed, result.descriptions)
-      and least == min_similarity
-      and groups.vacancies == result.vacancies
-      and last quotes.find(_, joins, _) returned found
-      and joins == groups.joins
-      and identical(found, result.quotes)
-  }
-
-  var descriptions = Map<Key, Text>(), read_ads = Corpus(), more = copy wanted, news = List<Size>()
   loop {
-    invariant Sources.description.calls.size <= selection.spent
-    invariant read_ads.has_some_of(listed, descriptions)
+    invariant Sources.description.calls.size + rounds.cost_of_round() <= rounds.selection.spent
     invariant every describe(_, _, _, _) returned given {
-      every key, _ in given { descriptions.has(key) }
+      every key, _ in given { rounds.descriptions.has(key) }
     }
 
-    invariant every key, text in descriptions {
+    invariant every key, text in rounds.descriptions {
       any describe(_, _, _, _) returned given { given.get(key) == text }
     }
 
-    selection.add(more)
-    add_new(edit descriptions, describe(services, edit store, known, listed.keys_of(more)))
-    selection.note_withdrawn(more.filter(ad => not descriptions.has(listed.ads[ad].key)))
-    news.extend(more)
-
-    more = budget.replacements(listed, selection, listed.unaffected_by(news))
-    news.clear()
-    if more.is_empty() {
-      changed = read_ads.catch_up(listed, descriptions)
-      news = originals.step_back(edit listed, read_ads, changed, min_similarity)
-      if not news.is_empty() {
-        more = budget.duplicates(listed, selection, listed.unaffected_by(news))
-      } else {
-        groups = vacancies.group(listed, read_ads, min_similarity)
-        found = quotes.find(listed, groups.joins, descriptions)
-        more =
-          budget.quoted_samples(listed, selection, Set.of(found.map(quote => quote.advertiser)))
-        if more.is_empty() {
-          return Findings { descriptions, vacancies: groups.vacancies, quotes: found }
-        }
-      }
-    }
-  }
-}
-
-fn add_new(edit descriptions: Map<Key, Text>, more: Map<Key, Text>) {
-  claim every key: Key {
-    descriptions.get(key) == ((old descriptions).get(key) else more.get(key))
-  }
-
-  for key, text in more {
-    if not descriptions.has(key) { descriptions[key] = text }
+    answers = describe(services, edit store, known, rounds.to_read())
+    if rounds.advance(answers) is some(findings) { return findings }
   }
 }
 
@@ -210,11 +155,11 @@ fn add_new(edit descriptions: Map<Key, Text>, more: Map<Key, Text>) {
 fn read_ahead(
   services: Sources,
   edit store: Store,
-  listed: Survey,
   known: Known,
+  survey: Survey,
   selection: Selection,
 ) {
-  proved require selection.agrees_with(listed.ads, known)
+  proved require selection.agrees_with(survey.ads, known)
 
   claim if succeeds { Sources.descriptions never failed }
   claim before Sources.description(_, key) { not known.settled.has(key) }
@@ -222,7 +167,16 @@ fn read_ahead(
     selection.spent + Sources.description.calls.size <= limit
   }
 
-  _ = describe(services, edit store, known, listed.keys_of(budget.to_read_ahead(listed, selection)))
+  _ = services.descriptions(survey.keys_of(budget.to_read_ahead(survey, selection)), edit store)
+}
+
+// Says how much there is to read, and names the odd ads.
+fn announce(survey: Survey, requests: Size) {
+  listed = survey.ads.count(ad => not ad.is_delisted)
+  Log.line("vacancies: {listed} listed, {requests} to read in full")
+  for ad in survey.ads {
+    if ad.warning() is some(warning) { Log.line("vacancies: {warning}") }
+  }
 }
 
 fn investigate(
@@ -240,43 +194,47 @@ fn investigate(
   }
 
   // Each step gets its option, and all that the step before it gave.
-  claim before Survey.of(all, gap, asked_for) {
+  claim before Survey.of(all, gap, occupation) {
     gap == options.gap
-      and asked_for == options.occupation()
+      and occupation == options.occupation()
       and last Sources.list returned given
       and last Store.remember returned saved
       and all == saved.all_ads(ads.distinct(given))
   }
 
-  claim before Selection.new(_, _, limit) { limit == options.max_details }
-  claim before read_in_full(_, _, _, _, _, first, min_similarity) {
-    min_similarity == options.similarity
-      and last budget.duplicates(_, earlier, skipped) returned first
-      and earlier.chosen.is_empty()
-      and skipped.is_empty()
+  claim before Rounds.new(_, _, limit, min_similarity) {
+    limit == options.max_details and min_similarity == options.similarity
   }
 
-  claim before warnings.count_unread(_, texts) {
-    last read_in_full returned given and identical(given.descriptions, texts)
+  claim before read_in_full(_, _, _, first) {
+    last Rounds.new returned given and identical(given, first)
   }
 
-  claim before Occupation.vacancies_among(asked_for, all) {
-    asked_for == options.occupation()
+  claim before warnings.count_unread(_, descriptions) {
+    any read_in_full(_, _, _, finished) returned _ {
+      identical(finished.descriptions, descriptions)
+    }
+  }
+
+  claim before Occupation.vacancies_among(occupation, all) {
+    occupation == options.occupation()
       and last read_in_full returned given
       and all == given.vacancies
   }
 
-  claim before Occupation.parts_of(asked_for, found) {
-    asked_for == options.occupation()
+  claim before Occupation.parts_of(occupation, found) {
+    occupation == options.occupation()
       and last read_in_full returned given
-      and found == asked_for.vacancies_among(given.vacancies)
+      and found == occupation.vacancies_among(given.vacancies)
   }
 
-  claim before warnings.count_unchecked(_, found, texts, quotes) {
+  claim before warnings.count_unchecked(_, found, descriptions, quotes) {
     last Occupation.vacancies_among returned found
       and last read_in_full returned given
-      and identical(given.descriptions, texts)
       and identical(given.quotes, quotes)
+      and any read_in_full(_, _, _, finished) returned _ {
+        identical(finished.descriptions, descriptions)
+      }
   }
 
   claim before Report.new(period, shown, unread, unchecked) {
@@ -287,11 +245,11 @@ fn investigate(
   }
 
   // Nothing is saved until both lists are whole.
-  claim before Store.remember(_, up, period, gap) {
+  claim before Store.remember(_, listed, period, gap) {
     period == searched
       and gap == options.gap
       and last Sources.list returned given
-      and up == ads.distinct(given)
+      and listed == ads.distinct(given)
   }
 
   // An ad that's delisted, or has a good answer saved, is never asked for.
@@ -303,36 +261,21 @@ fn investigate(
   claim if options.max_details is some(limit) { Sources.description.calls.size <= limit }
 
   occupation = options.occupation()
-  up = ads.distinct(services.list(searched))
-  known = store.remember(up, searched, options.gap)
-  var listed = Survey.of(known.all_ads(up), options.gap, occupation)
-  var selection = Selection(listed.ads, known, options.max_details)
-  wanted = budget.duplicates(listed, selection)
-  still_listed = listed.ads.count(ad => not ad.is_delisted)
-  Log.line("vacancies: {still_listed} listed, {selection.cost(wanted)} to read in full")
-  for ad in listed.ads {
-    if ad.warning() is some(warning) { Log.line("vacancies: {warning}") }
+  listed = ads.distinct(services.list(searched))
+  known = store.remember(listed, searched, options.gap)
+  survey = Survey.of(known.all_ads(listed), options.gap, occupation)
+  var rounds = Rounds(survey, known, options.max_details, options.similarity)
+  announce(rounds.survey, known.cost(rounds.to_read()))
+
+  findings = read_in_full(services, edit store, known, edit rounds)
+  if options.read_ahead {
+    read_ahead(services, edit store, known, rounds.survey, rounds.selection)
   }
 
-  Findings { descriptions, vacancies, quotes } = read_in_full(
-    services,
-    edit store,
-    edit listed,
-    known,
-    edit selection,
-    wanted,
-    options.similarity,
-  )
-  if options.read_ahead { read_ahead(services, edit store, listed, known, selection) }
-
-  found = occupation.vacancies_among(vacancies)
-  unchecked = warnings.count_unchecked(listed, found, descriptions, quotes)
-  Report(
-    counted,
-    occupation.parts_of(found),
-    warnings.count_unread(listed, descriptions),
-    unchecked,
-  )
+  found = occupation.vacancies_among(findings.vacancies)
+  unread = warnings.count_unread(rounds.survey, rounds.descriptions)
+  unchecked = warnings.count_unchecked(rounds.survey, found, rounds.descriptions, findings.quotes)
+  Report(counted, occupation.parts_of(found), unread, unchecked)
 }
 
 fn run(options: Options) {

@@ -106,17 +106,6 @@ pub fn Survey.bring_back(edit self, positions: Set<Size>) {
   @set_aside = @set_aside.filter(ad => not positions.has(ad))
 }
 
-// Takes the ads that have just been chosen, or are no longer set aside. Returns those whose pairs
-// and samples needn't be chosen again, since their advertisers have none of these, nor a likely
-// duplicate of one.
-pub fn Survey.unaffected_by(self, changed: [Size]) -> Set<Size> {
-  fresh = Set.of(changed)
-  near =
-    likely.ads_in(@likely_pairs.filter(pair => fresh.has(pair.first) or fresh.has(pair.second)))
-  affected = Set.of(fresh.union(near).map(ad => @summaries[ad].advertiser))
-  positions_where(@summaries, summary => not affected.has(summary.advertiser))
-}
-
 pub spec fn Survey.is_another_title_of(self, other: Int, ad: Int) -> Bool {
   0 <= other < @ads.size
     and 0 <= ad < @ads.size

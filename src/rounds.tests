@@ -1,51 +1,44 @@
 import random
+import ./ads { Ad }
 import ./banksia
-import ./budget
-import ./corpus { Corpus }
-import ./known { Known }
-import ./originals
+import ./occupation { Occupation }
 import ./samples { about_us, baking, sample }
-import ./selection { Selection }
-import ./vacancies
 
-// Makes the rounds that main does. The plain way looks at the whole market afresh in each, and the
-// other only at what has changed. Returns the ads that each round chose.
-fn rounds(
-  take survey: Survey,
-  texts: Map<Key, Text>,
-  limit: Size?,
-  is_plain: Bool,
-) -> List<List<Key>> {
-  var selection = Selection(survey.ads, Known {}, limit), read_ads = Corpus()
-  var found = List<List<Key>>(), more = budget.duplicates(survey, selection), news = List<Size>()
+// Returns the ads that each round chose. Those that aren't in `descriptions` have been withdrawn.
+fn real_rounds(survey: Survey, descriptions: Map<Key, Text>, limit: Size?) -> List<List<Key>> {
+  var rounds = Rounds(survey, Known {}, limit, 40), found = List<List<Key>>()
   loop {
-    news.extend(more)
-    found.push(survey.keys_of(more))
-    selection.add(more)
-    selection.note_withdrawn(more.filter(ad => not texts.has(survey.ads[ad].key)))
-    descriptions = texts.filter((key, _) => found.any(round => round.has(key)))
-    more = budget.replacements(
-      survey,
-      selection,
-      if is_plain { Set() } else { survey.unaffected_by(news) },
-    )
-    news.clear()
-    if more.is_empty() and is_plain {
-      needed_before = survey.needed_pairs().size
-      for vacancy in survey.occupation.vacancies_among(
-        vacancies.found_in(survey, descriptions, 40)
-      ) {
-        survey.set_aside = survey.set_aside.filter(ad => not vacancy.ads.has(survey.ads[ad]))
-      }
+    keys = rounds.to_read()
+    found.push(keys)
+    if rounds.advance(descriptions.filter((key, _) => keys.has(key))) is not none { return found }
+  }
+}
 
-      if survey.needed_pairs().size == needed_before { return found }
-      more = budget.duplicates(survey, selection)
-    } else if more.is_empty() {
-      changed = read_ads.catch_up(survey, descriptions)
-      news = originals.step_back(edit survey, read_ads, changed, 40)
-      if news.is_empty() { return found }
-      more = budget.duplicates(survey, selection, survey.unaffected_by(news))
+// A plain model, which looks at the whole market afresh in each round. It's for markets where no
+// joined ads quote a third advertiser.
+fn plain_rounds(
+  take survey: Survey,
+  descriptions: Map<Key, Text>,
+  limit: Size?,
+) -> List<List<Key>> {
+  var selection = Selection(survey.ads, Known {}, limit), found = List<List<Key>>()
+  var next = budget.duplicates(survey, selection)
+  loop {
+    found.push(survey.keys_of(next))
+    selection.add(next)
+    selection.note_withdrawn(next.filter(ad => not descriptions.has(survey.ads[ad].key)))
+
+    next = budget.replacements(survey, selection)
+    if not next.is_empty() { continue }
+
+    so_far = descriptions.filter((key, _) => found.any(round => round.has(key)))
+    needed_before = survey.needed_pairs().size
+    for vacancy in survey.occupation.vacancies_among(vacancies.found_in(survey, so_far, 40)) {
+      survey.bring_back(positions_where(survey.ads, ad => vacancy.ads.has(ad)))
     }
+
+    if survey.needed_pairs().size == needed_before { return found }
+    next = budget.duplicates(survey, selection)
   }
 }
 
@@ -53,7 +46,7 @@ test "looking only at what has changed chooses the same ads, in the same order" 
   seed: u32,
   limit: u8?,
 ) {
-  var listed = List<Ad>(), texts = Map<Key, Text>(), rng = random.new(seed)
+  var all = List<Ad>(), descriptions = Map<Key, Text>(), rng = random.new(seed)
   for at in 0..30 + rng.below(40) {
     titles: List<Text> = ["Casual RN", "RN", "RN", "RN", "RN", "RN", "Cook", "Job{at}"]
     title = titles[if at < 30 { rng.below(8) } else { 7 }]  // The rest can only be samples.
@@ -61,27 +54,29 @@ test "looking only at what has changed chooses the same ads, in the same order" 
     ad.place.suburb = ["", "", "Bondi", "Manly"][rng.below(4)]
     stock = [banksia.about, about_us, ""][rng.below(3)]
     duties = [banksia.nurse, banksia.nurse, banksia.nurse, banksia.theatre][rng.below(4)]
-    if rng.below(if at < 30 { 6 } else { 2 }) > 0 { texts[ad.key] = "{stock}\n{duties}" }
-    listed.push(ad)
+    if rng.below(if at < 30 { 6 } else { 2 }) > 0 { descriptions[ad.key] = "{stock}\n{duties}" }
+    all.push(ad)
   }
 
-  survey = Survey.of(listed, 1, Occupation.of("casual"))
+  survey = Survey.of(all, 1, Occupation.of("casual"))
   max_details = limit.map(most => Size(most % 30))
-  expect rounds(survey, texts, max_details, is_plain: false)
-    == rounds(survey, texts, max_details, is_plain: true)
+  expect real_rounds(survey, descriptions, max_details)
+    == plain_rounds(survey, descriptions, max_details)
 }
 
 // Each ad is an id, a title, an advertiser, a week and a description, unless that's empty. Returns
 // the ids that each round chose.
 fn rounds_for_casual(market: [(Str, Str, Str, Int, Text)]) -> List<Text> {
-  var listed = List<Ad>(), texts = Map<Key, Text>()
+  var all = List<Ad>(), descriptions = Map<Key, Text>()
   for (id, title, advertiser, week, text) in market {
     ad = sample(id, title, advertiser, 7 * week)
-    if not text.is_empty() { texts[ad.key] = text }
-    listed.push(ad)
+    if not text.is_empty() { descriptions[ad.key] = text }
+    all.push(ad)
   }
 
-  found = rounds(Survey.of(listed, 1, Occupation.of("casual")), texts, none, each(true, false))
+  survey = Survey.of(all, 1, Occupation.of("casual"))
+  found = real_rounds(survey, descriptions, none)
+  expect found == plain_rounds(survey, descriptions, none)
   found.map(round => round.map(key => key.id).sorted().join(""))
 }
 
