@@ -1,12 +1,13 @@
 // The descriptions that were read, the stock that they show, and what's left of each without it.
 import ./ads { Key }
 import ./collections { put_all }
+import ./layout { Paragraph }
 import ./stock { Usage }
 import ./stock_words
 import ./summaries { Summary }
 import ./survey { Survey }
 import ./wording { Wording }
-import ./words { Paragraph, Run }
+import ./words { Run }
 
 // `stocks` is by advertiser, and the other maps are by the ad's position. Agencies quote employers,
 // so `all_stock` pools every advertiser's stock, and it's removed from every ad.
@@ -95,7 +96,7 @@ pub fn Corpus.add(edit self, ads: [Summary], more: Map<Size, Text>) -> List<Size
   }
 
   claim every ad, text in old @texts { identical(@texts[ad], text) }
-  claim every ad, description in more { identical(@texts[ad], words.paragraphs(description)) }
+  claim every ad, description in more { identical(@texts[ad], layout.paragraphs(description)) }
   claim @has_stock_of(ads)
 
   added = more.keys()
@@ -148,10 +149,10 @@ fn add_texts(edit texts: Map<Size, List<Paragraph>>, more: Map<Size, Text>) {
   }
 
   claim every ad, description in more {
-    texts.has(ad) and identical(texts[ad], words.paragraphs(description))
+    texts.has(ad) and identical(texts[ad], layout.paragraphs(description))
   }
 
-  for ad, description in more { texts[ad] = words.paragraphs(description) }
+  for ad, description in more { texts[ad] = layout.paragraphs(description) }
 }
 
 // Returns true if any of these advertisers' stock has changed.

@@ -1,10 +1,11 @@
 // Tells whether one description repeats another, as a plain repost's does, and whether it says more
 // than its advertiser's stock.
 import xxh
+import ./layout { Paragraph }
 import ./notices
 import ./sentences
 import ./stock_words
-import ./words { Paragraph, Run }
+import ./words { Run }
 
 // True if the description has a word that's neither in a notice nor in the stock.
 pub fn says_more_than(description: [Paragraph], stock: Set<Run>) -> Bool {

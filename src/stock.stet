@@ -2,11 +2,12 @@
 // isn't enough, and nor is a second title, since a repost repeats every word and may be retitled.
 part stock_search
 
+import ./layout { Paragraph, Sentence }
 import ./notices { Kind }
 import ./reposts
 import ./titles { Title }
 import ./wording
-import ./words { Paragraph, Run, Sentence }
+import ./words { Run }
 
 // An ad needs about a sentence that another lacks, before it's taken to say something different.
 const min_different_words = 10
@@ -112,8 +113,8 @@ pub spec fn are_clearly_different(a: Usage, b: Usage) -> Bool {
 pub spec fn has_shared_runs(stock: Set<Run>, a: Usage, b: Usage) -> Bool {
   opaque
 
-  every run in words.all_runs(a.description) {
-    if words.all_runs(b.description).has(run) { stock.has(run) }
+  every run in layout.all_runs(a.description) {
+    if layout.all_runs(b.description).has(run) { stock.has(run) }
   }
 }
 
@@ -129,12 +130,12 @@ pub fn find(usages: [Usage]) -> Set<Run> {
   // What only one ad says never is.
   claim every run in result {
     any a in 0..usages.size, b in 0..a {
-      words.all_runs(usages[a].description).has(run)
-        and words.all_runs(usages[b].description).has(run)
+      layout.all_runs(usages[a].description).has(run)
+        and layout.all_runs(usages[b].description).has(run)
     }
   }
 
-  runs = usages.map(usage => words.all_runs(usage.description))
+  runs = usages.map(usage => layout.all_runs(usage.description))
   var stock = copy no_stock
   for at, sign in Sign.all {
     invariant if at == 0 { identical(stock, no_stock) }

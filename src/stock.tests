@@ -1,7 +1,7 @@
 import ./samples { about_the_agency, about_us, baking, driving, icing }
 
 fn usage(title: Str, text: Str) -> Usage {
-  Usage { title: Title.of(title), description: words.paragraphs(text) }
+  Usage { title: Title.of(title), description: layout.paragraphs(text) }
 }
 
 // Includes the runs that cross a line break. No line of these texts is shorter than a run.

@@ -1,7 +1,8 @@
 // Finds the stock in a description word by word, so that it doesn't matter where the lines break. A
 // heading may be a line of its own in one ad, and begin a paragraph in the ads that showed the
 // stock. Then it's a run that isn't in the stock, though each of its words is.
-import ./words { Paragraph, Position, Reading, Run, Word, words_in_a_run }
+import ./layout { Paragraph, Position, Reading }
+import ./words { Run, Word, words_in_a_run }
 
 // A run is shorter than four words if it was a heading or a bullet point.
 spec fn is_stock_run(text: [Word], start: Int, end: Int, stock: Set<Run>) -> Bool {
@@ -23,7 +24,7 @@ spec fn shows_as_stock(reading: Reading, word: Position, stock: Set<Run>) -> Boo
 spec fn is_stock_word(description: [Paragraph], word: Position, stock: Set<Run>) -> Bool {
   opaque
 
-  any reading in words.readings(description) { shows_as_stock(reading, word, stock) }
+  any reading in layout.readings(description) { shows_as_stock(reading, word, stock) }
 }
 
 // True if one of these words of the description isn't in any run of the stock.
@@ -81,7 +82,7 @@ pub fn positions(description: [Paragraph], stock: Set<Run>) -> Set<Position> {
   claim every word: Position { result.has(word) == is_stock_word(description, word, stock) }
 
   var found = Set<Position>()
-  readings = words.readings(description)
+  readings = layout.readings(description)
   for at, reading in readings {
     invariant every word: Position {
       found.has(word) == any done in readings[..at] { shows_as_stock(done, word, stock) }

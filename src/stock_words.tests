@@ -1,7 +1,7 @@
-fn runs_in(text: Str) -> Set<Run> { Set.of(words.paragraphs(text).flat_map(each => each.runs)) }
+fn runs_in(text: Str) -> Set<Run> { Set.of(layout.paragraphs(text).flat_map(each => each.runs)) }
 
 fn stock_positions(text: Str, stock: Str) -> List<Position> {
-  positions(words.paragraphs(text), runs_in(stock)).keys().sorted()
+  positions(layout.paragraphs(text), runs_in(stock)).keys().sorted()
 }
 
 test stock_positions {
@@ -15,7 +15,7 @@ test stock_positions {
 
 test "a run is stock if all of its words are, and only then" {
   found = runs(
-    words.paragraphs("About us\nWe bake bread and free parking too"),
+    layout.paragraphs("About us\nWe bake bread and free parking too"),
     runs_in("""
       About us we bake bread
       And

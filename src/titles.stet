@@ -1,6 +1,7 @@
 // Compares job titles.
 import ./collections { count_shared }
-import ./words { Paragraph }
+import ./layout { Paragraph }
+import ./words
 
 // Words that advertisers add to any title, and which say nothing about the job.
 const filler: Set<Text> = Set.of(words.split("""

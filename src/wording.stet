@@ -1,8 +1,9 @@
 // Compares what two ads say, apart from their advertisers' stock paragraphs.
 import ./collections { count_shared }
+import ./layout { Paragraph, Sentence }
 import ./reposts
 import ./stock_words
-import ./words { Paragraph, Run, Sentence }
+import ./words { Run }
 
 // Five runs are eight words in a row. Any two ads might share fewer, in headings and set phrases.
 const min_shared_runs = 5

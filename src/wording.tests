@@ -1,8 +1,8 @@
 import ./samples { about_the_agency, about_us, baking, icing }
 
 fn wording(text: Str, stock: Str = "") -> Wording {
-  stock_runs = words.paragraphs(stock).flat_map(paragraph => paragraph.runs)
-  Wording.of(words.paragraphs(text), Set.of(stock_runs))
+  stock_runs = layout.paragraphs(stock).flat_map(paragraph => paragraph.runs)
+  Wording.of(layout.paragraphs(text), Set.of(stock_runs))
 }
 
 test "a copy with paragraphs added or reordered has all of the original" {
