@@ -1,6 +1,7 @@
 // Compares what two ads say, apart from their advertisers' stock paragraphs.
 import ./collections { count_shared }
 import ./layout { Paragraph, Sentence }
+import ./notices { Kind }
 import ./reposts
 import ./stock_words
 import ./words { Run }
@@ -25,11 +26,11 @@ pub fn is_stock(runs: [Run], stock: Set<Run>) -> Bool {
 }
 
 // The runs of a paragraph, or of some of its sentences.
-data Passage { runs: List<Run>, is_notice: Bool }
+data Passage { runs: List<Run>, kind: Kind }
 
 spec fn Passage.is_from(self, paragraph: Paragraph) -> Bool {
   paragraph.kind != :bare
-    and @is_notice == paragraph.kind.is_notice
+    and @kind == paragraph.kind
     and every run in @runs { paragraph.runs.has(run) }
 }
 
@@ -62,15 +63,15 @@ fn own_passage(paragraph: Paragraph, stock: Set<Run>, keeps_sentences: Bool) -> 
 
   if paragraph.kind is :bare { return none }
 
-  is_notice = paragraph.kind.is_notice
-  if not is_stock(paragraph.runs, stock) { return Passage { runs: paragraph.runs, is_notice } }
+  kind = paragraph.kind
+  if not is_stock(paragraph.runs, stock) { return Passage { runs: paragraph.runs, kind } }
 
   if not keeps_sentences { return none }
 
   sentences = paragraph.sentences.filter(sentence => has_no_stock(sentence, stock))
   in_sentences = Set.of(sentences.flat_map(sentence => words.runs(sentence.words)))
   runs = paragraph.runs.filter(run => in_sentences.has(run))
-  if runs.is_empty() { none } else { Passage { runs, is_notice } }
+  if runs.is_empty() { none } else { Passage { runs, kind } }
 }
 
 // Takes the passages of a description that aren't stock, and returns those that describe the job.
@@ -82,14 +83,14 @@ fn about_the_job(
   stock: Set<Run>,
 ) -> List<Passage> {
   claim every passage in result { (old own).has(passage) }
-  claim every passage in old own { passage.is_notice or result.has(passage) }
+  claim every passage in old own { passage.kind.is_notice or result.has(passage) }
   claim if reposts.says_more_than(description, stock) {
-    every passage in result { not passage.is_notice }
+    every passage in result { not passage.kind.is_notice }
   }
 
   has_only_notices =
-    own.all(passage => passage.is_notice) and not reposts.says_more_than(description, stock)
-  own.retain(passage => has_only_notices or not passage.is_notice)
+    own.all(passage => passage.kind.is_notice) and not reposts.says_more_than(description, stock)
+  own.retain(passage => has_only_notices or not passage.kind.is_notice)
   own
 }
 
@@ -122,7 +123,7 @@ pub fn Wording.of(description: [Paragraph], stock: Set<Run>) -> Wording {
   own = about_the_job(passages_left(description, stock, removed), description, stock)
   all_runs = own.flat_map(passage => passage.runs)
 
-  spec has_no_notice = every passage in own { not passage.is_notice }
+  spec has_no_notice = every passage in own { not passage.kind.is_notice }
   prove every run in all_runs {
     any paragraph in description {
       paragraph.kind != :bare
@@ -142,7 +143,7 @@ pub fn Wording.of(description: [Paragraph], stock: Set<Run>) -> Wording {
 
   Wording {
     runs: Set.of(all_runs.filter(run => not removed.has(run))),
-    is_all_notices: own.all(passage => passage.is_notice),
+    is_all_notices: own.all(passage => passage.kind.is_notice),
   }
 }
 
@@ -158,7 +159,7 @@ fn passages_left(description: [Paragraph], stock: Set<Run>, removed: Set<Run>) -
     if not paragraph.kind.is_notice and not is_stock(paragraph.runs, stock) {
       every run in paragraph.runs {
         removed.has(run)
-          or any passage in result { not passage.is_notice and passage.runs.has(run) }
+          or any passage in result { not passage.kind.is_notice and passage.runs.has(run) }
       }
     }
   }
