@@ -83,12 +83,12 @@ fn in_order(ads: [Ad]) -> List<Ad> { ads.sorted_by(ad => ad.order()) }
 //
 // An ad that's edited while the pages are being read may come in two versions. The one that's kept
 // is chosen by what they say, and not by which came first.
-pub fn distinct(listed: [Ad]) -> List<Ad> {
-  claim every ad in listed { result.any(kept => kept.key == ad.key) }
-  claim every ad in result { listed.has(ad) }
+pub fn distinct(all: [Ad]) -> List<Ad> {
+  claim every ad in all { result.any(kept => kept.key == ad.key) }
+  claim every ad in result { all.has(ad) }
   claim every a in 0..result.size, b in 0..a { result[a].key != result[b].key }
 
-  one_for_each_key(in_order(listed))
+  one_for_each_key(in_order(all))
 }
 
 fn one_for_each_key(ads: [Ad]) -> List<Ad> {

@@ -71,7 +71,7 @@ spec fn Listing.is_continued_by(self, next: Ad, gap: Gap) -> Bool {
   if next == @ad { return true }
 
   last_day = (@ad.closes else @last_sunday).day_number()
-  have_same_names(@ad, next)
+  have_same_advertiser_title_and_place(@ad, next)
     and (next.posted == @ad.posted
       or (next.posted > @ad.posted and next.posted.day_number() <= last_day + gap))
 }
@@ -89,7 +89,7 @@ fn Catalog.note_change(edit self, ad: Ad) {
   }
 
   before = @listings.get(ad.key) else return
-  if ad.posted < before.ad.posted or not have_same_names(before.ad, ad) {
+  if ad.posted < before.ad.posted or not have_same_advertiser_title_and_place(before.ad, ad) {
     @bumps.swap_remove(ad.key)
   } else if ad.posted > before.ad.posted {
     wait = time.days_between(before.ad.closes else before.last_sunday, ad.posted)
@@ -104,7 +104,7 @@ fn Catalog.note_change(edit self, ad: Ad) {
   }
 }
 
-fn have_same_names(one: Ad, other: Ad) -> Bool {
+fn have_same_advertiser_title_and_place(one: Ad, other: Ad) -> Bool {
   (a, b) = (Summary.of(one), Summary.of(other))
   a.advertiser == b.advertiser
     and a.title == b.title

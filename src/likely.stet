@@ -101,18 +101,18 @@ type Index<T: Key + Copy> {
   claim @shared.size == @sizes.size
   claim every count in @shared { count == 0 }
 
-spec fn is_listed<T: Key + Copy>(
+spec fn is_indexed<T: Key + Copy>(
   ads_by_item: Map<(Region, T), List<Size>>,
   key: (Region, T),
   ad: Int,
 ) -> Bool {
-  ads_by_item.get(key) is some(listed) and any each in listed { each == ad }
+  ads_by_item.get(key) is some(ads) and any each in ads { each == ad }
 }
 
 spec fn Index.has_ad(self, ad: Int, region: Region, items: Set<T>) -> Bool {
   0 <= ad < @sizes.size
     and @sizes[ad] == items.size
-    and every item in items { is_listed(@ads_by_item, (region, item), ad) }
+    and every item in items { is_indexed(@ads_by_item, (region, item), ad) }
 }
 
 // Adds an ad, and returns the earlier ones in its region that share more than half of the items of
@@ -138,14 +138,14 @@ fn Index.add(edit self, region: Region, items: Set<T>) -> List<Size> {
     invariant @shared.size == (old @shared).size
     invariant every ad, count in @shared { count == 0 or overlapping.has(ad) }
     invariant every ad, count in @shared {
-      count >= keys[..at].count(done => is_listed(old @ads_by_item, (region, done), ad))
+      count >= keys[..at].count(done => is_indexed(old @ads_by_item, (region, done), ad))
     }
 
     invariant every key: (Region, T), ad: Size {
-      if is_listed(old @ads_by_item, key, ad) { is_listed(@ads_by_item, key, ad) }
+      if is_indexed(old @ads_by_item, key, ad) { is_indexed(@ads_by_item, key, ad) }
     }
 
-    invariant every done in keys[..at] { is_listed(@ads_by_item, (region, done), @sizes.size) }
+    invariant every done in keys[..at] { is_indexed(@ads_by_item, (region, done), @sizes.size) }
 
     edit others = @ads_by_item.get_or_insert((region, item), [])
     tally(edit @shared, edit overlapping, others)

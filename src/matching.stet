@@ -16,9 +16,9 @@ pub const default_threshold: Threshold = 40
 
 spec fn says_more_than_own_stock(ad: Size, ads: [Summary], read_ads: Corpus) -> Bool {
   ad < ads.size
-    and read_ads.texts.has(ad)
+    and read_ads.paragraphs.has(ad)
     and read_ads.stocks.has(ads[ad].advertiser)
-    and reposts.says_more_than(read_ads.texts[ad], read_ads.stocks[ads[ad].advertiser])
+    and reposts.says_more_than(read_ads.paragraphs[ad], read_ads.stocks[ads[ad].advertiser])
 }
 
 // True if the ads were read, have one advertiser and title, and each says more than that
@@ -48,10 +48,10 @@ pub spec fn are_similar(pair: Pair, ads: [Summary], read_ads: Corpus, min_simila
 
   if pair.first >= ads.size or pair.second >= ads.size { return false }
 
-  first_text = read_ads.texts.get(pair.first) else return false
-  second_text = read_ads.texts.get(pair.second) else return false
-  first = Wording.of(first_text, read_ads.all_stock)
-  second = Wording.of(second_text, read_ads.all_stock)
+  first_paragraphs = read_ads.paragraphs.get(pair.first) else return false
+  second_paragraphs = read_ads.paragraphs.get(pair.second) else return false
+  first = Wording.of(first_paragraphs, read_ads.all_stock)
+  second = Wording.of(second_paragraphs, read_ads.all_stock)
   first.is_similar_to(
     second,
     ads[pair.first].advertiser == ads[pair.second].advertiser,
@@ -65,9 +65,9 @@ pub spec fn are_similar(pair: Pair, ads: [Summary], read_ads: Corpus, min_simila
 pub spec fn share_more_than_stock(pair: Pair, read_ads: Corpus) -> Bool {
   opaque
 
-  read_ads.texts.has(pair.first) and read_ads.texts.has(pair.second) and any run: Run {
-    stock_words.is_own_run(read_ads.texts[pair.first], run, read_ads.all_stock)
-      and stock_words.is_own_run(read_ads.texts[pair.second], run, read_ads.all_stock)
+  read_ads.paragraphs.has(pair.first) and read_ads.paragraphs.has(pair.second) and any run: Run {
+    stock_words.is_own_run(read_ads.paragraphs[pair.first], run, read_ads.all_stock)
+      and stock_words.is_own_run(read_ads.paragraphs[pair.second], run, read_ads.all_stock)
   }
 }
 
@@ -128,7 +128,7 @@ fn matches(
       if is_plain_repost(done, ads, read_ads) { found.has((100, done)) }
     }
 
-    is_repost = have_same_names(ads[pair.first], ads[pair.second])
+    is_repost = have_same_advertiser_and_title(ads[pair.first], ads[pair.second])
       and bodies.get(pair.first) is some(original)
       and bodies.get(pair.second) is some(body)
       and body.repeats(original)
@@ -147,8 +147,8 @@ fn similarity_of(
   wordings: Map<Size, Wording>,
 ) -> Percent {
   proved require read_ads.has_wordings(wordings)
-  proved require wordings.has(pair.first) == read_ads.texts.has(pair.first)
-  proved require wordings.has(pair.second) == read_ads.texts.has(pair.second)
+  proved require wordings.has(pair.first) == read_ads.paragraphs.has(pair.first)
+  proved require wordings.has(pair.second) == read_ads.paragraphs.has(pair.second)
 
   claim every least: Threshold { (result >= least) == are_similar(pair, ads, read_ads, least) }
   claim if result > 0 { share_more_than_stock(pair, read_ads) }
@@ -167,11 +167,11 @@ fn similarity_of(
 // Different jobs may have one contact, so under two titles a notice has to name the job.
 fn may_match_by_notices(pair: Pair, ads: [Summary], read_ads: Corpus) -> Bool {
   ads[pair.first].title == ads[pair.second].title
-    or ads[pair.first].title.is_in_a_notice(read_ads.texts[pair.first])
-    or ads[pair.second].title.is_in_a_notice(read_ads.texts[pair.second])
+    or ads[pair.first].title.is_in_a_notice(read_ads.paragraphs[pair.first])
+    or ads[pair.second].title.is_in_a_notice(read_ads.paragraphs[pair.second])
 }
 
-fn have_same_names(a: Summary, b: Summary) -> Bool {
+fn have_same_advertiser_and_title(a: Summary, b: Summary) -> Bool {
   a.advertiser == b.advertiser and a.title == b.title
 }
 
@@ -198,17 +198,18 @@ fn repost_bodies(ads: [Summary], likely_pairs: [Pair], read_ads: Corpus) -> Map<
       }
     }
 
-    if have_same_names(ads[pair.first], ads[pair.second]) {
+    if have_same_advertiser_and_title(ads[pair.first], ads[pair.second]) {
       candidates.extend([pair.first, pair.second])
     }
   }
 
-  for ad, text in read_ads.texts {
+  for ad, paragraphs in read_ads.paragraphs {
     invariant every done in candidates {
       if not _rest.has(done) and says_more_than_own_stock(done, ads, read_ads) { bodies.has(done) }
     }
 
-    if candidates.has(ad) and reposts.says_more_than(text, read_ads.stocks[ads[ad].advertiser]) {
+    if candidates.has(ad)
+        and reposts.says_more_than(paragraphs, read_ads.stocks[ads[ad].advertiser]) {
       bodies[ad] = Body.of(read_ads.descriptions[ad])
     }
   }

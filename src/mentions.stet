@@ -23,7 +23,7 @@ pub fn Names.of(take keys: Set<Text>) -> Names {
 // Returns the keys that some whole words in a row spell out.
 pub fn Names.found_in(self, description: Str) -> List<Text> {
   folded = words.folded(description)
-  text = words.words_in(folded).filter(word => not summaries.is_company_word(word))
+  text = words.split_folded(folded).filter(word => not summaries.is_company_word(word))
   var found = List<Text>()
   for first in 0..text.size {
     var checksum: u32 = 0

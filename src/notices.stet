@@ -56,25 +56,29 @@ const other_bare_words: Set<Text> = set_of("""
   are at before by is of on the will midnight noon am pm a p m aest aedt
   """)
 
-fn set_of(listed: Str) -> Set<Text> { Set.of(listed.words().map(word => Text(word))) }
+fn set_of(text: Str) -> Set<Text> { Set.of(text.words().map(word => Text(word))) }
 
 const separators = ascii_set_where(c => not (c.is_letter() or c.is_digit()))
 
-fn words_in(text: Str) -> List<Str> {
+// Unlike `words.split`, this keeps capitals, since they're what marks a name. It only divides at
+// ASCII punctuation and spaces, which is quick, and enough for cues that are all in English.
+fn words_as_written(text: Str) -> List<Str> {
   text.split_in(separators).filter(word => not word.is_empty())
 }
 
 // True if the line ends like "Closing date:", so that the notice's detail is on the next one.
 pub fn is_label(line: Str) -> Bool {
-  line.ends_with(":") and has_cue(words_in(line).last_items(2))
+  line.ends_with(":") and has_cue(words_as_written(line).last_items(2))
 }
 
 // True if the full stop between these ends an abbreviation in a notice, as in "Ref. 4821".
 pub fn continues_after_full_stop(before: Str, after: Str) -> Bool {
   last = (before.cut_last(' ').1 else before).trim_prefix("(").lower_ascii()
   is_unfinished = prefixes.has(last)
-    or (abbreviations.has(last) and words_in(after).first() is some(next) and is_more_detail(next))
-  is_unfinished and has_cue(words_in(before))
+    or (abbreviations.has(last)
+      and words_as_written(after).first() is some(next)
+      and is_more_detail(next))
+  is_unfinished and has_cue(words_as_written(before))
 }
 
 // These words seldom begin a sentence.
@@ -90,7 +94,11 @@ pub table Kind | is_notice: Bool {
 
 pub fn kind_of(sentence: Str) -> Kind {
   if not is_notice(sentence) { return :duties }
-  if words_in(sentence).all(word => is_bare_word(word.lower_ascii())) { :bare } else { :notice }
+  if words_as_written(sentence).all(word => is_bare_word(word.lower_ascii())) {
+    :bare
+  } else {
+    :notice
+  }
 }
 
 fn is_bare_word(word: Str) -> Bool {
@@ -98,7 +106,7 @@ fn is_bare_word(word: Str) -> Bool {
 }
 
 pub fn is_notice(sentence: Str) -> Bool {
-  words = words_in(sentence)
+  words = words_as_written(sentence)
   words.size <= max_words
     and (has_email_address(sentence) or has_phone_number(sentence) or has_cue_and_detail(words))
 }

@@ -35,7 +35,7 @@ fn joined_to_occupation(
   min_similarity: Threshold,
 ) -> Set<Size> {
   both_read = survey.likely_pairs.filter(
-    pair => read_ads.texts.has(pair.first) and read_ads.texts.has(pair.second)
+    pair => read_ads.paragraphs.has(pair.first) and read_ads.paragraphs.has(pair.second)
   )
   pairs = likely.reached_from(survey.set_aside.keys(), likely.reached_from(changed, both_read))
   links = matching.links(survey.summaries, pairs, read_ads, min_similarity)

@@ -26,11 +26,11 @@ pub type Survey {
   claim every at, ad in @ads { not (@occupation.covers(ad) and @set_aside.has(at)) }
   claim if @occupation.words.is_empty() { @set_aside.is_empty() }
 
-pub fn Survey.of(listed: [Ad], gap: Gap, occupation: Occupation = Occupation {}) -> Survey {
-  claim result.ads == ads.distinct(listed) and result.gap == gap and result.occupation == occupation
+pub fn Survey.of(all: [Ad], gap: Gap, occupation: Occupation = Occupation {}) -> Survey {
+  claim result.ads == ads.distinct(all) and result.gap == gap and result.occupation == occupation
   claim every at, ad in result.ads { result.set_aside.has(at) != occupation.covers(ad) }
 
-  Survey.of_distinct(ads.distinct(listed), gap, occupation)
+  Survey.of_distinct(ads.distinct(all), gap, occupation)
 }
 
 fn Survey.of_distinct(take all: List<Ad>, gap: Gap, occupation: Occupation) -> Survey {

@@ -48,17 +48,17 @@ fn grouped(
   seed: u32,
   min_similarity: Threshold = matching.default_threshold,
 ) -> List<List<Int>> {
-  var listed = List<Ad>(), texts = Map<Key, Text>(), rng = random.new(seed)
+  var listed = List<Ad>(), by_key = Map<Key, Text>(), rng = random.new(seed)
   for position, (ad, text) in market {
     key = Key { source: :board, id: "{position}" }
-    texts[key] = text
+    by_key[key] = text
     listed.push(Ad { ..ad, key })
   }
 
   rng.shuffle(edit listed)
   survey = Survey.of(listed, 30)
   chosen = budget.duplicates(survey, Selection(survey.ads, Known {}, max_details))
-  descriptions = Map.of(survey.keys_of(chosen), key => (key, texts[key]))
+  descriptions = Map.of(survey.keys_of(chosen), key => (key, by_key[key]))
   found_in(survey, descriptions, min_similarity).map(vacancy => {
     vacancy.ads.map(ad => ad.key.id.to_int() else panic("ids are positions")).sorted()
   })

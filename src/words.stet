@@ -13,12 +13,12 @@ pub type Run = u64
 
 // Returns the words in lower case, without punctuation or accents on Latin letters, which reposts
 // and copies often change.
-pub fn split(text: Str) -> List<Text> { words_in(folded(text)).map(word => Text(word)) }
+pub fn split(text: Str) -> List<Text> { split_folded(folded(text)).map(word => Text(word)) }
 
-pub fn hashed(text: Str) -> List<Word> { words_in(folded(text)).map(word => xxh.xxh64(word)) }
+pub fn hashed(text: Str) -> List<Word> { split_folded(folded(text)).map(word => xxh.xxh64(word)) }
 
 // Returns a form of a name that's the same however it's capitalized, spaced or punctuated.
-pub fn name_key(name: Str) -> Text { words_in(folded(name)).join("") }
+pub fn name_key(name: Str) -> Text { split_folded(folded(name)).join("") }
 
 // Returns text in the form that it's compared in.
 pub fn folded(text: Str) -> Text {
@@ -54,8 +54,9 @@ fn is_mark(c: Char) -> Bool {
   unicode.category(c) is :nonspacing_mark | :spacing_mark | :enclosing_mark
 }
 
-// Takes text that's `folded`.
-pub fn words_in(text: Str) -> List<Str> {
+// Returns the words of text that's `folded` already. In any script, they're letters, digits and
+// marks.
+pub fn split_folded(text: Str) -> List<Str> {
   unicode
     .split_where(text, c => not (unicode.is_letter(c) or unicode.is_digit(c) or is_mark(c)))
     .filter(word => not word.is_empty())
