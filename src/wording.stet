@@ -204,25 +204,3 @@ pub fn Wording.similarity(self, other: Wording, from_one_advertiser: Bool = fals
 
   Percent(100 * shared / min(@runs.size, other.runs.size))
 }
-
-// If all that two descriptions share is one advertiser's stock or the other's, they have no
-// similarity at all.
-pub proof fn stock_is_never_similar(
-  first: [Paragraph],
-  first_stock: Set<Run>,
-  second: [Paragraph],
-  second_stock: Set<Run>,
-  from_one_advertiser: Bool,
-) {
-  require every a in first, b in second {
-    every run in a.runs {
-      not b.runs.has(run) or first_stock.has(run) or second_stock.has(run)
-    }
-  }
-
-  claim if Wording.of(first, first_stock) returns one {
-    if Wording.of(second, second_stock) returns other {
-      one.similarity(other, from_one_advertiser) == 0
-    }
-  }
-}
