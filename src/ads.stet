@@ -26,11 +26,13 @@ pub data Ad {
   is_delisted: Bool = false,       // only an earlier run listed it
 } where posted <= (closes else posted)
 
-// Returns the day that an ad is taken to close, given the one that its service states.
-pub fn closing_day(posted: time.Date, stated: time.Date?) -> time.Date? {
-  claim result == if stated is some(day) and day < posted { some(posted) } else { stated }
+// Takes the closing date that a service states. Returns the day that the ad is taken to close, and
+// the stated one if that was too early.
+pub fn read_closing(posted: time.Date, stated: time.Date?) -> (time.Date?, time.Date?) {
+  claim result.0 == if stated is some(day) and day < posted { some(posted) } else { stated }
+  claim result.1 == if result.0 == stated { none } else { stated }
 
-  max(try stated, posted)
+  if stated is some(day) and day < posted { (posted, day) } else { (stated, none) }
 }
 
 // Says what made no sense in the ad, if anything did.

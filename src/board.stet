@@ -31,7 +31,7 @@ data Location is Json { state: Text, region: Text, suburb: Text? }
 
 fn Listing.ad(self) -> Ad {
   (pay, has_odd_pay) = salary.read(@salary)
-  closes = ads.closing_day(@posted, @closes)
+  (closes, odd_closing) = ads.read_closing(@posted, @closes)
   Ad {
     key: Key { source: :board, id: @id },
     posted: @posted,
@@ -42,7 +42,7 @@ fn Listing.ad(self) -> Ad {
     place: Place { state: @location.state, region: @location.region, suburb: @location.suburb },
     pay,
     has_odd_pay,
-    odd_closing: if closes == @closes { none } else { @closes },
+    odd_closing,
   }
 }
 

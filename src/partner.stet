@@ -31,7 +31,7 @@ data Listing is Json {
 
 fn Listing.ad(self) -> Ad {
   (pay, has_odd_pay) = salary.read(@pay)
-  closes = ads.closing_day(@listed, @expires)
+  (closes, odd_closing) = ads.read_closing(@listed, @expires)
   Ad {
     key: Key { source: :partner, id: @reference },
     posted: @listed,
@@ -42,7 +42,7 @@ fn Listing.ad(self) -> Ad {
     place: Place { state: @state, region: @area, suburb: @suburb },
     pay,
     has_odd_pay,
-    odd_closing: if closes == @expires { none } else { @expires },
+    odd_closing,
   }
 }
 
