@@ -26,9 +26,7 @@ pub fn duplicates(
   // With no limit, no likely duplicate is left out.
   claim if selection.max_details is none {
     every pair in survey.needed_pairs() {
-      pair.is_among(unaffected)
-        or ((selection.chosen.has(pair.first) or result.has(pair.first))
-          and (selection.chosen.has(pair.second) or result.has(pair.second)))
+      pair.is_among(unaffected) or is_covered(pair, selection.chosen, result)
     }
   }
 
@@ -37,35 +35,43 @@ pub fn duplicates(
   samples = stock_samples(likely.ads_in(open).keys(), survey, needed_pairs, selection)
   other_duplicates = survey.other_duplicates()
   by_priority = open.sorted_by(pair => priority(survey.summaries, pair, other_duplicates))
-  var taken = Set<Size>(), spent = 0
-  for at, pair in by_priority {
-    invariant spent == selection.cost(taken.keys()) and selection.can_afford(taken.keys())
+  with_samples(by_priority, samples, selection)
+}
+
+// Takes each pair in turn, with its `samples`, if there's room for all of them.
+fn with_samples(pairs: [Pair], samples: Map<Size, List<Size>>, selection: Selection) -> List<Size> {
+  claim selection.can_afford(result)
+  claim if selection.max_details is none {
+    every pair in pairs { is_covered(pair, selection.chosen, result) }
+  }
+
+  var found = List<Size>(), chosen = copy selection.chosen, spent = 0
+  for at, pair in pairs {
+    invariant spent == selection.cost(found) and selection.can_afford(found)
+    invariant every ad in chosen { selection.chosen.has(ad) or found.has(ad) }
     invariant if selection.max_details is none {
-      every done in by_priority[..at] {
-        (selection.chosen.has(done.first) or taken.has(done.first))
-          and (selection.chosen.has(done.second) or taken.has(done.second))
-      }
+      every done in pairs[..at] { done.is_among(chosen) }
     }
 
     needed = samples[pair.first] + samples[pair.second] + [pair.first, pair.second]
     prove needed[needed.size - 2] == pair.first and needed[needed.size - 1] == pair.second
-    extra = Set.of(needed.filter(ad => not (taken.has(ad) or selection.chosen.has(ad)))).keys()
+    extra = Set.of(needed.filter(ad => not chosen.has(ad))).keys()
     cost = selection.cost(extra)
     if selection.room() is some(room) and spent + cost > room { continue }
 
-    spec before = taken.keys()
-    for done, ad in extra {
-      invariant taken.keys() == before + extra[..done]
-      invariant every each in before + extra[..done] { taken.has(each) }
-
-      taken.add(ad)
-    }
-
-    prove every ad in needed { taken.has(ad) or selection.chosen.has(ad) }
+    chosen.extend(extra)
+    prove every ad in needed { chosen.has(ad) }
+    found.append(extra)
     spent += cost
   }
 
-  taken.keys()
+  found
+}
+
+// True if each of the pair's ads was chosen either earlier or now.
+spec fn is_covered(pair: Pair, earlier: Set<Size>, now: [Size]) -> Bool {
+  (earlier.has(pair.first) or now.has(pair.first))
+    and (earlier.has(pair.second) or now.has(pair.second))
 }
 
 // Pairs with another occupation's ad go last. Otherwise those that are alike in both title and
@@ -238,12 +244,12 @@ fn samples_for(title: Title, candidates: [Size], ads: [Summary], kept: [Size] = 
   }
 
   while samples.size < stock_samples_per_ad {
-    untried = candidates.filter(other => {
+    with_new_titles = candidates.filter(other => {
       ads[other].title != title and not samples.any(sample => ads[sample].title == ads[other].title)
     })
 
     samples.push(
-      untried.min_by(other => count_shared(title.words, ads[other].title.words)) else break
+      with_new_titles.min_by(other => count_shared(title.words, ads[other].title.words)) else break
     )
   }
 

@@ -43,10 +43,9 @@ pub fn Rounds.new(
   claim result.selection.spent == result.cost_of_round()
 
   // With no limit, the first round leaves out no likely duplicate that's needed.
-  claim if max_details is none {
+  claim if max_details is none and result.to_read() returns keys {
     every pair in result.survey.needed_pairs() {
-      result.to_read().has(result.survey.ads[pair.first].key)
-        and result.to_read().has(result.survey.ads[pair.second].key)
+      keys.has(result.survey.ads[pair.first].key) and keys.has(result.survey.ads[pair.second].key)
     }
   }
 
