@@ -27,19 +27,19 @@ data Member is Json {
   delisted: Bool,
 }
 
-pub fn text(findings: Report) -> Text {
-  weeks = findings.weekly.map(week => {
+pub fn text(report: Report) -> Text {
+  weeks = report.weekly.map(week => {
     Week { week_of: week.period.first, new: week.new, continuing: week.continuing, ads: week.ads }
   })
 
-  vacancies = findings.vacancies.map(vacancy => {
-    Group { status: vacancy.status(findings.period).name, ads: vacancy.ads.map(ad => member(ad)) }
+  vacancies = report.vacancies.map(vacancy => {
+    Group { status: vacancy.status(report.period).name, ads: vacancy.ads.map(ad => member(ad)) }
   })
 
   document = Document {
     weeks,
-    unread_likely_duplicates: findings.unread,
-    ads_with_unchecked_stock: findings.unchecked,
+    unread_likely_duplicates: report.unread,
+    ads_with_unchecked_stock: report.unchecked,
     vacancies,
   }
 

@@ -288,7 +288,7 @@ fn run(options: Options) {
     else fail Failure.bad_setting("the weeks and the gap must be within the years 0 to 9999")
   services = Sources.from_env(options.rate) catch e { fail Failure.bad_setting("{e}") }
 
-  findings = {
+  report = {
     var store = Store.open(options.store?.path())
     investigate(services, edit store, counted, searched, options)
   } catch failure {
@@ -301,9 +301,9 @@ fn run(options: Options) {
     }
   }
 
-  output = if options.json { json_report.text(findings) } else { findings.text() }
+  output = if options.json { json_report.text(report) } else { report.text() }
   io.write_stdout(output) catch e { fail Failure.output_lost("output was lost: {e}") }
-  for warning in findings.warnings() { Log.line("vacancies: {system.unquoted_line(warning)}") }
+  for warning in report.warnings() { Log.line("vacancies: {system.unquoted_line(warning)}") }
 }
 
 fn main() -> u8 {
