@@ -81,13 +81,13 @@ pub spec fn Rounds.gave(self, findings: Findings) -> Bool {
 // the next round, or returns the findings if no more is needed or can be afforded.
 //
 // The order here is the order in which the rest of --max-details is spent.
-pub fn Rounds.advance(edit self, answers: Map<Key, Text>) -> Findings? {
+pub fn Rounds.advance(edit self, take answers: Map<Key, Text>) -> Findings? {
   claim @survey.is_still(old @survey) and @min_similarity == old @min_similarity
   claim @selection.max_details == old @selection.max_details
   claim identical(@selection.settled, old @selection.settled)
   claim @selection.spent == old @selection.spent + if result is none { @cost_of_round() } else { 0 }
   claim every key: Key {
-    @descriptions.get(key) == (answers.get(key) else (old @descriptions).get(key))
+    @descriptions.get(key) == ((old answers).get(key) else (old @descriptions).get(key))
   }
 
   claim if result is some(findings) { @gave(findings) }
@@ -109,7 +109,7 @@ pub fn Rounds.advance(edit self, answers: Map<Key, Text>) -> Findings? {
   none
 }
 
-fn Rounds.record(edit self, answers: Map<Key, Text>) {
+fn Rounds.record(edit self, take answers: Map<Key, Text>) {
   require not answers.any((key, _) => @descriptions.has(key))  // No ad is chosen twice.
 
   @selection.note_withdrawn(@current.to_read.filter(ad => not answers.has(@survey.ads[ad].key)))
