@@ -1,24 +1,71 @@
 # Counting real vacancies
 
-One vacancy can produce a dozen ads. This command reads the ads on your job board and a partner's, groups the reposts and agency copies, and prints how many vacancies were new and continuing in each week, with the ads under each one.
+One vacancy can produce a dozen job ads, because employers repost it and agencies copy it. This command is for analysts who need to count the openings and not the ads. It reads the ads on your job board and a partner's, and groups those that are for one opening by comparing their wording. Then it prints how many vacancies were new and continuing in each week, with the ads under each one.
 
-## Running it
-`stet build` writes the program to tmp/main. Set `BOARD_URL`, `BOARD_TOKEN`, `PARTNER_URL` and `PARTNER_TOKEN`, and then:
+## Trying it
+You need Stet and Python 3. The command calls two services, so demo/stand_in.py stands in for both, with five made-up ads. Run this from the project's top folder:
 
-    tmp/main --from 2026-11-02 --to 2026-11-22
+```sh
+stet build
+python3 demo/stand_in.py tmp/main --from 2026-11-02 --to 2026-11-15
+```
 
-It prints something like this:
+After a line of progress on standard error, it prints this report:
 
-    Week of     New  Continuing  Ads
-    2026-11-02    1           0    2
-    2026-11-09    0           1    1
-    2026-11-16    0           1    1
+```text
+Week of     New  Continuing  Ads
+2026-11-02    2           0    3
+2026-11-09    1           2    3
 
-    Vacancy 1: new
-      board/b1    2026-11-02 to 2026-11-08  Acme  Baker          Sydney NSW
-      partner/p1  2026-11-04 to 2026-11-10  Hunt  Artisan Baker  Sydney NSW
-      board/b2    2026-11-16 to 2026-11-22  Acme  Baker          Sydney NSW
+Vacancy 1: new
+  board/b1    2026-11-02 to 2026-11-08  Acme  Baker          Sydney NSW
+  partner/p1  2026-11-04 to 2026-11-10  Hunt  Artisan Baker  Sydney NSW
 
+Vacancy 2: new
+  board/b2  2026-11-02 to 2026-11-08  Banksia  Registered Nurse  Sydney NSW
+  board/b3  2026-11-11 to 2026-11-17  Banksia  Registered Nurse  Sydney NSW
+
+Vacancy 3: new
+  board/b4  2026-11-09 to 2026-11-15  Coastal  Driver  Sydney NSW
+```
+
+The five ads are three vacancies, since an agency copied the baker's ad and the nurse's was reposted. A vacancy is new in the week of its first ad, and continuing in any later week when one of its ads is up.
+
+To use the real services, set `BOARD_URL`, `BOARD_TOKEN`, `PARTNER_URL` and `PARTNER_TOKEN`, and run `tmp/main` by itself.
+
+## The weekly run
+**Use both `--store` and `--read-ahead` for your weekly count.** An ad is often taken down before its repost appears, and then the services no longer have it. `--store` names a folder that remembers such ads, and `--read-ahead` saves their descriptions while they can still be had. Without both, their reposts can be counted as new.
+
+These are two weeks' runs. `--today` belongs to the stand-in, and has it list only the ads that are up on that day.
+
+```sh
+python3 demo/stand_in.py --today 2026-11-08 \
+  tmp/main --from 2026-11-02 --to 2026-11-08 --store tmp/ads --read-ahead
+python3 demo/stand_in.py --today 2026-11-15 \
+  tmp/main --from 2026-11-09 --to 2026-11-15 --store tmp/ads --read-ahead
+```
+
+The second run knows that the nurse's ad is a repost, though its original has gone:
+
+```text
+Week of     New  Continuing  Ads
+2026-11-09    1           1    2
+
+Vacancy 1: not listed in these weeks
+  board/b1    2026-11-02 to 2026-11-08  Acme  Baker          Sydney NSW  delisted
+  partner/p1  2026-11-04 to 2026-11-08  Hunt  Artisan Baker  Sydney NSW  delisted
+
+Vacancy 2: continuing
+  board/b2  2026-11-02 to 2026-11-08  Banksia  Registered Nurse  Sydney NSW  delisted
+  board/b3  2026-11-11 to 2026-11-17  Banksia  Registered Nurse  Sydney NSW
+
+Vacancy 3: new
+  board/b4  2026-11-09 to 2026-11-15  Coastal  Driver  Sydney NSW
+```
+
+Give the real services a store of their own, or the stand-in's ads will be counted with theirs.
+
+## Options
 | Option | Meaning | Default |
 |-|-|-|
 | `--from`, `--to` | A day in the first and in the last week. Weeks run from Monday to Sunday | required |
