@@ -78,11 +78,56 @@ Give the real services a store of their own, or the stand-in's ads will be count
 | `--read-ahead` | Spend what's left of `--max-details` on other ads, for later runs. It needs `--store` | |
 | `--json` | Print JSON in place of tables | |
 
-If a likely duplicate isn't read, because of `--max-details` or because it was withdrawn, it stands as a vacancy of its own, and the report says how many there were. It also warns "Some vacancies may have been merged" if any ads share a vacancy, and their advertiser has listed ads under other titles, none of which was read, or they quote an advertiser whose stock couldn't be checked (step 5 below). Both warnings go on standard error too, and JSON always has their numbers, as `unread_likely_duplicates` and `ads_with_unchecked_stock`.
+A detail request asks a service for one ad's description. Those are rate-limited, so they're spent on *likely duplicates*, which are ads whose summaries look alike, and on a few samples that show each advertiser's *stock*. That's the wording that it puts in ads for different jobs, such as a paragraph about itself.
+
+The report has two warnings. Both go on standard error too, and JSON always has their numbers.
+- **"Some vacancies may be counted twice"** means that a likely duplicate wasn't read, because of `--max-details` or because it was withdrawn. It then stands as a vacancy of its own. JSON's number is `unread_likely_duplicates`.
+- **"Some vacancies may have been merged"** means that ads share a vacancy though their stock couldn't be checked. Either their advertiser has ads under other titles, none of which was read, or they quote another advertiser whose ads weren't read. JSON's number is `ads_with_unchecked_stock`.
+
+A report with neither warning can still be wrong, in the ways that are listed under [Limits](#limits).
 
 The exit code is 0 with a report, 2 for a wrong option or setting, 3 if a service failed, 4 if the output was lost, and 5 if the store can't be used.
 
 Nearly all of a run is spent waiting for the rate limit. Apart from that, a made-up market of 79,000 ads, almost all read in full, took about 50 seconds and 1.6 GB. On another market, grouping again after reading a quoted advertiser's ads added a third to the time. An advertiser with thousands of near-identical ads takes longer, since every two of them are compared: 15 to 45 seconds for 4,800, or 70 if every paragraph of each was edited.
+
+## What's proved, and what's only tested
+The proofs go from the ads that were listed and the descriptions that were read, to the vacancies and their weekly counts. They cover every input on which the code returns, and say nothing of how long it takes. They're about the ads that one run reads, so they don't cover stock that those ads don't show. The terms that they use are explained further down.
+
+Two jobs are only tested, and everything below relies on them:
+- **Reading and printing are only tested.** That means asking for every page, turning the replies into ads and descriptions, reading the store back, and printing the report and its warnings.
+- **Making sense of text is only tested.** That means splitting it into words, sentences and runs of words, and picking out closing dates, references and contacts. It also means telling that two places, advertisers, titles or descriptions are the same, and turning pay into a yearly amount.
+
+**Every ad is in exactly one vacancy.** That's proved, even for an ad that's on several pages. It's also proved that the report has each ad once, or with `--title`, each ad that has the words and no other.
+
+**Page order doesn't matter.** It's proved that the ads, and which of them are likely duplicates, are the same in any page order. That the whole report is then the same is only tested.
+
+**Different places stay apart.** It's proved that no vacancy has ads in two states, two regions or two suburbs.
+
+**Stock alone doesn't join ads.** It's proved that ads only share a vacancy through a chain of matches. Apart from plain reposts, a match needs five shared runs of words, or most of the runs of two ads from one advertiser, and each of those runs has a word that isn't known stock, wherever the lines break. Closing dates, references and contacts don't count, unless an ad has nothing else but stock and the sentence has other words too. That one contact doesn't join two titles is only tested.
+
+**Finding stock is partly proved.** If an advertiser's two ads have no title word in common, and differ enough to be two jobs, it's proved that all the runs that they share are stock. Finding it when the titles share a word, or when the title has to decide, is only tested. So is choosing the samples that show it, a quoted advertiser's included, and replacing withdrawn ones.
+
+**Reposts are read.** It's proved that the search begins one gap before the first week, and that two ads are likely duplicates exactly when their place, pay and dates fit and their titles or teasers are alike. With no `--max-details`, both are then chosen to be read, unless the later one lacks the words of `--title`. Following a vacancy further back, through ads that lack the words, is only tested. So is the rule that other occupations' duplicates get no requests, unless they're stock samples or likely originals.
+
+**Reposts are grouped.** It's proved that likely duplicates are one vacancy if they're read, share the runs that a match needs, and reach `--similarity` without the stock. A plain repost and its original are one vacancy at any `--similarity`, if they're read and fit in place, pay and dates. In both cases, an ad with no suburb is kept from its match if their vacancies are in different suburbs. Nor do two ads under different titles match if they have only stock and contacts, and those don't name the job. Telling which ads are like that is only tested. So is whether a real repost reaches `--similarity`, and keeps its duties when the stock is removed.
+
+**The weeks are counted as described.** It's proved that they run from Monday to Sunday with none missing, and that a vacancy is never new outside the week of its first ad. In later weeks, it's continuing exactly when one of its ads is up. With `--title`, it's only counted in the weeks when an ad with the words is up, and hiding its other ads doesn't change whether it's new or continuing. That it's new in its first week is only tested, and so is the number of ads in each week.
+
+**Requests stay within your limits.** It's proved that no more ads are asked for than `--max-details` allows, replacements and reading ahead included, and that only ads with the words of `--title` are chosen for reading ahead. The rate is only tested, and so is the order of reading ahead.
+
+**A failed request means no report.** It's proved that there's none if a page couldn't be read, or if asking for a description failed. It's only tested that nothing is taken for a withdrawal but a 404, a 410 or an id that can't be asked for. Nothing is proved about a list that changes while it's being read. Tests check that it gets a report, within the limit on page requests, and that no ad that stayed up is missed.
+
+**The report warns of what wasn't read.** Without `--title`, it's proved to warn exactly when a likely duplicate wasn't read. With it, the report warns at least when either ad of a likely pair wasn't read, and the later one has the words. It's also proved to warn whenever an ad shares a vacancy, and either its advertiser has ads under other titles, none of which was read, or it was found to quote an unchecked advertiser. Finding those quotes is only tested. So are the numbers in the warnings, and that there's no warning otherwise.
+
+**Odd ads don't stop a run.** That's only tested, along with the line that names such an ad. It's proved that the function that reads a closing date moves one that's too early to the day of posting, and changes no other.
+
+**A store only saves requests.** It's proved that a saved description is only used for an ad that the run has chosen, and never in place of a fresh one. An ad isn't asked for if it's delisted, or has an answer that was saved after its last saved change. It's only tested that each change is saved, and that the whole report is the same with a store as without, while the ads stay the same.
+
+**Delisted and bumped ads get the dates that are described below.** It's proved that a delisted ad is only included if its own dates, from before any bumps, have it up in the period searched. It closes on its own date or on the last Sunday saved for it, whichever is earlier, unless that Sunday is before it was posted. When a saved ad changes, it keeps its earlier date just if it's bumped within the gap, or its posting date, advertiser, title and place stay the same. It's grouped and counted from that date, and nothing else about a listed ad is altered. It's only tested that the right Sunday is saved, that saving other ads leaves an ad's date alone, and that every such ad is included, with its last description.
+
+**The store's safety is only tested.** That covers keeping answers through a failure, a kill or a power cut, finding damage and leaving it alone, keeping a second run out, and not saving tokens.
+
+`stet prove` checks the proofs, and `stet test --scripts` runs the tests. Those in src/main.tests and src/end_to_end/ run the whole command against fakes, with retries, failing services, pages that change and failing disks. test/market.py runs the built program on a made-up market, partly in English, and checks every group and count. test/long_running.py times `--title` against the whole market, and test/readme.py runs the examples above. **The thresholds for matching haven't been tried on real ads.**
 
 ## Counting one occupation
     tmp/main --from 2026-11-02 --to 2026-11-29 --title "registered nurse"
@@ -173,39 +218,3 @@ An odd ad doesn't stop the run:
 
 An ad whose pay or closing date was treated so gets one line on standard error, with its service, its id and which it was. Anything else that's malformed, such as an ad with no title, stops the run.
 
-## What's proved, and what's tested
-The proofs go from the ads that were listed and the descriptions that were read, to the vacancies and their weekly counts. They cover every input on which the code returns, and say nothing of how long it takes.
-
-Several rules share these gaps:
-- **Reading and printing are only tested.** That's asking for every page, turning the replies into ads and descriptions, reading the store back, and printing the report and its warnings.
-- **Making sense of text is only tested.** That's splitting it into words, sentences and runs of words, and picking out closing dates, references and contacts. It's also telling that two places, advertisers, titles or descriptions are the same, and turning pay into a yearly amount.
-- **The proofs are about the ads that one run reads.** Stock that those ads don't show can join two jobs. A run with `--title` reads fewer, so its vacancies and counts can differ from the whole market's, with no warning.
-
-The numbers are those of the rules in NOTES.md.
-
-| Rule | Proved | Only tested |
-|-|-|-|
-| 1. One vacancy for each ad | Every listed ad is in exactly one vacancy, even if it's on several pages. Without `--title`, the report has each ad once. | |
-| 2. Page order | The ads, and which of them are likely duplicates, are the same in any page order. | That the whole report is then the same. |
-| 3. Stock never joins ads | Ads share a vacancy only through a chain of matches. Apart from plain reposts, a match needs five shared runs, or most of the runs of two ads from one advertiser. Each of those runs has a word that isn't known stock, wherever the lines break. Closing dates, references and contacts don't count, unless an ad has nothing else but stock and the sentence has other words too. | Choosing the ads that show stock, a quoted advertiser's included, and replacing withdrawn ones. That one contact doesn't join two titles. |
-| 3. Finding stock | If an advertiser's two ads have no title word in common, and differ enough to be two jobs, all the runs that they share are stock. | Finding stock when the titles share a word, or when the title has to decide. |
-| 4. Reposts are read | The search begins one gap before the first week. Two ads are likely duplicates exactly when their place, pay and dates fit, and their titles or teasers are alike. With no `--max-details`, both are chosen to be read, unless the later one lacks the words of `--title`. | With `--title`, following a vacancy further back through ads that lack the words. |
-| 4. Reposts are grouped | Likely duplicates are one vacancy if they're read, share the runs that rule 3 needs, and reach `--similarity` without the stock. One exception is an ad with no suburb, whose vacancy is in another suburb than its match's. The other is two ads under different titles that have only stock and contacts, which don't name the job. | That a real repost reaches `--similarity`, and that its duties aren't removed with the stock. Telling which ads the second exception covers. |
-| 4. Weekly counts | The weeks run from Monday to Sunday, with none missing. A vacancy is never new outside the week of its first ad. In later weeks, it's continuing exactly when one of its ads is up. With `--title`, it's only counted in the weeks when an ad with the words is up, and hiding its other ads doesn't change whether it's new or continuing. | That it's new, and not continuing, in that first week. The count of ads in each week. |
-| 4. Bumped ads | When a saved ad changes, it keeps its earlier date just if it's bumped within the gap, or its posting date, advertiser, title and place stay the same. It's grouped and counted from that date, and nothing else about a listed ad is altered. | Saving each version, with the right Sunday. That saving other ads leaves its date alone. |
-| 5. Different places | No vacancy has ads in two states, two regions or two suburbs. | |
-| 6. Request limits | No more ads are asked for than `--max-details` allows, replacements and reading ahead included. | The rate, and that retries count toward it. |
-| 7. Failed requests | There's no report if a page couldn't be read, or asking for a description failed. | That only a 404, a 410 or an id that can't be asked for is taken for a withdrawal. |
-| 7. Unread ads | Without `--title`, the report warns exactly when a likely duplicate wasn't read. With it, the report warns at least when either ad of a likely pair wasn't read, and the later one has the words. | That other occupations' duplicates add no warning, unless they're likely originals. |
-| 7. Unchecked stock | The report warns whenever an ad shares one of its vacancies, and the ad's advertiser has ads under other titles, none of which was read, or the ad was found to quote an unchecked advertiser. | Finding the ads that quote one. The number in that warning, and that there's no warning otherwise. |
-| 8. Plain reposts | Two ads are a plain repost exactly when they have the same advertiser, title and description, and each has a word outside that advertiser's stock. If they're read, and fit in place, pay and dates, they're one vacancy at any `--similarity`. Rule 4's exception for suburbs applies. | |
-| 9. Odd ads | A closing date that's too early is moved to the day of posting, and no other is changed. | That this is done for both services, that an odd ad never stops a run, and the line that names it. |
-| 10. No ad is missed | Nothing. | That no ad that stayed up is missed, that a changing list gets a report, and the limit on page requests. |
-| 11. A store doesn't change the report | A saved description is only used for an ad that the run has chosen, and never in place of a fresh one. An ad isn't asked for if it's delisted, or has an answer that was saved after its last saved change. | That the whole report is the same with a store as without. Saving each change to an ad. |
-| 12. Delisted ads | A delisted ad is only included if its own dates, from before any bumps, have it up in the period searched. It's grouped like any other. It closes on its own date or on the last Sunday saved for it, whichever is earlier, unless that Sunday is before it was posted. | That every such ad is included, with its last description and the right Sunday. That one with no description isn't a stock sample. The order of reading ahead. |
-| 13, 14. The store is safe | Nothing. | Keeping answers through a failure, a kill or a power cut. Finding damage, and leaving it alone. Keeping a second run out, and not saving tokens. |
-| 15. `--title` keeps its ads | The report has each ad whose title has all the words, once, and no other ad. Only such ads are chosen for reading ahead. | That other occupations' duplicates get no requests, unless they're stock samples or likely originals. That the requests without `--title` are as they were. That looking only at what has changed, on the way back through reposts, misses nothing. |
-
-An ad that's missing from the pages isn't always noticed. The partner gives no total, and the board's can't show a withdrawal that's hidden by a posting between the same two requests.
-
-Retries, failing services, pages that change and failing disks are tested against fakes. test/market.py runs the built program on a made-up market, and checks every group and count, with and without a store. Some of its ads are in English, with shared phrases, reposts under new titles, and lines that break anywhere. test/long_running.py times `--title` against the whole market. The thresholds haven't been tried on real ads.
