@@ -88,8 +88,6 @@ A report with neither warning can still be wrong, in the ways that are listed un
 
 The exit code is 0 with a report, 2 for a wrong option or setting, 3 if a service failed, 4 if the output was lost, and 5 if the store can't be used.
 
-Nearly all of a run is spent waiting for the rate limit. Apart from that, a made-up market of 79,000 ads, almost all read in full, took about 50 seconds and 1.6 GB. On another market, grouping again after reading a quoted advertiser's ads added a third to the time. An advertiser with thousands of near-identical ads takes longer, since every two of them are compared: 15 to 45 seconds for 4,800, or 70 if every paragraph of each was edited.
-
 ## What's proved, and what's only tested
 The proofs go from the ads that were listed and the descriptions that were read, to the vacancies and their weekly counts. They cover every input on which the code returns, and say nothing of how long it takes. They're about the ads that one run reads, so they don't cover stock that those ads don't show. The terms that they use are explained further down.
 
@@ -134,7 +132,7 @@ Two jobs are only tested, and everything below relies on them:
 
 The counts and the list then have only the ads, delisted or not, whose titles have every one of those words, in any order. Words are whole, and case and punctuation are ignored, so `nurse` finds "Nurse/Midwife" but not "Nurses Wanted". Here, and wherever else words are compared, ™ is punctuation and accents on Latin letters are ignored, so `cafe` finds "Café™". In other scripts, a word's marks are part of it. Every word counts, even "casual". Teasers and descriptions aren't searched. If no ad has the words, the weeks are all zeros. A `--title` with no letter or digit is a wrong option.
 
-Both lists are still read whole, so the number "listed", the lines that name odd ads and the ads that a store gets are for the whole market. But duplicates in other occupations get no detail requests, use none of `--max-details` and add no warning, and `--read-ahead` only reads ads with the words. On a made-up market of 69,000 ads, an occupation with 1,700 took 3,100 requests in place of 68,000.
+Both lists are still read whole, so the number "listed", the lines that name odd ads and the ads that a store gets are for the whole market. But duplicates in other occupations get no detail requests, use none of `--max-details` and add no warning, and `--read-ahead` only reads ads with the words.
 
 Two kinds of ad are read though they lack the words. They use `--max-details`, and are never shown or counted:
 - **Stock samples,** since only an advertiser's other jobs can show its stock. That includes an employer that two matching ads name. Another occupation's duplicate is only taken if no other ad would do as well.
@@ -142,45 +140,35 @@ Two kinds of ad are read though they lack the words. They use `--max-details`, a
 
 **A repost isn't new just because its title is.** If "Registered Nurse" is reposted in a later week as "Registered Nurse - Nights", `--title nights` shows that vacancy as continuing, and as new in no week.
 
-Following a vacancy back takes little time. With 40,000 saved ads that have the words, and one vacancy that was reposted weekly for a year without them, `--title` took about as long as the whole market. But each step back looks again for the stock of the advertisers whose ads it reads. So it's slower if hundreds of advertisers have such a vacancy, or one does that has thousands of the ads.
-
-The groups can differ from the whole market's. Stock is only found in the ads that are read, and a later repost that lacks the words isn't read just to join two ads that have them.
-
 ## Remembering ads
-    tmp/main --from 2026-11-02 --to 2026-11-29 --store ads --read-ahead
+The folder that `--store` names is made if it's missing. It gets every ad that's listed, and every answer to a detail request, withdrawals included. Tokens are never saved.
 
-The folder is made if it's missing. It gets every ad that's listed, and every answer to a detail request, withdrawals included. Tokens are never saved.
+**Descriptions.** An ad is only asked for again if its title, advertiser, teaser, place, pay or dates have changed since its answer. If it then proves withdrawn, its old description is used. Ads are chosen and compared as they are without a store, but a saved answer costs nothing of `--max-details` or `--rate`, and isn't in the number "to read in full". So repeated runs on a small budget get further, as long as it's enough for one more pair and its samples. A saved description that a run doesn't choose plays no part in its report, even for stock.
 
-**Descriptions.** An ad is only asked for again if its title, advertiser, teaser, place, pay or dates have changed since its answer. If it then proves withdrawn, its old description is used. Ads are chosen and compared as they are without a store, but a saved answer costs nothing of `--max-details` or `--rate`, and isn't in the number "to read in full". So repeated runs on a small budget get further each time. A saved description that a run doesn't choose plays no part in its report, even for stock.
+**Delisted ads.** A saved ad that's missing from a run's lists is delisted. It's taken to close on its own closing date, or on the latest Sunday counted by any run that listed it, whichever is earlier. That date is a guess, since the services don't say when an ad was taken down. If it was then up in the period that's searched, it's grouped and counted like any other, and otherwise it's left out. (NOTES.md has an exception, for a closing date that's too early.) It's never asked for, and has its last saved description. Failing that, it's treated as withdrawn, and isn't chosen as a stock sample. Its line in the report ends with "delisted", and JSON gives every ad `delisted`, true or false. If it's listed again, it's an ordinary ad.
 
-**Delisted ads.** A saved ad that's missing from a run's lists is delisted. It's taken to close on its own closing date, or on the latest Sunday counted by any run that listed it, whichever is earlier. **That date is a guess,** since the services don't say when an ad was taken down. If it was then up in the period that's searched, it's grouped and counted like any other, and otherwise it's left out. (NOTES.md has an exception, for a closing date that's too early.) It's never asked for, and has its last saved description. Failing that, it's treated as withdrawn, and isn't chosen as a stock sample. Its line in the report ends with "delisted", and JSON gives every ad `delisted`, true or false. If it's listed again, it's an ordinary ad.
-
-**Bumped ads.** An ad is bumped if its posting date moves later, while its id, advertiser, title and place stay the same. The new date has to be within this run's `--gap` of the old closing date or, if there was none, of the last Sunday then saved for it. It's shown once, and is grouped and counted as up from its earlier posting date to its present closing date. **The days between are a guess,** since it may have been down for some of them. This holds through several bumps, and after it's delisted. Any other change replaces the ad. A report that ends before the new date shows the ad as delisted, since the services no longer list it for those weeks.
+**Bumped ads.** An ad is bumped if its posting date moves later, while its id, advertiser, title and place stay the same. The new date has to be within this run's `--gap` of the old closing date or, if there was none, of the last Sunday then saved for it. It's shown once, and is grouped and counted as up from its earlier posting date to its present closing date. The days between are a guess, since it may have been down for some of them. This holds through several bumps, and after it's delisted. Any other change replaces the ad. A report that ends before the new date shows the ad as delisted, since the services no longer list it for those weeks.
 
 **Reading ahead.** An original isn't a likely duplicate until its repost appears, and by then it may be gone. After the usual choices and replacements, `--read-ahead` spends what's left of `--max-details` on the other listed ads that have no answer saved since they last changed. The latest posted go first, then the board's before the partner's, then by id. They're only saved, and don't affect that report.
 
-**Failures.** A run that exits with 3 keeps every answer that it got. One that's killed, or loses power, loses at most its last 100, and the next run just works. If the store can't be read or written, is damaged, or is in use by another run, the exit code is 5, and the message names the folder and the reason. A damaged store is left as it is, so restore it or name another folder. Its two files, store.records and store.mark, belong together, so back them up together, while no run is using them.
-
-Nothing is ever removed from a store. One with 74,000 ads and their descriptions took 194 MB, and added little to a run's time or memory. Each run reads all of it, and holds every saved ad's summary in memory, but only its own ads' descriptions.
+**Failures.** A run that exits with 3 keeps every answer that it got. One that's killed, or loses power, loses at most its last 100, and the next run just works. If the store can't be read or written, is found to be damaged, or is in use by another run, the exit code is 5, and the message names the folder and the reason. A damaged store is left as it is, so restore it or name another folder. Its two files, store.records and store.mark, belong together, so back them up and restore them together, while no run is using them.
 
 ## How ads are grouped
 1. Two ads are likely duplicates if their place, pay and dates fit, and their titles or teasers are alike.
 2. Those are read in full (with `--title`, just the ones that it needs), with up to two of the advertiser's ads under the titles that are least like theirs, to show its stock paragraphs. If one of those samples has been withdrawn, the next best is asked for, until two are read, none is left or six have been tried. Samples count toward `--max-details` and `--rate`, and replacements get only what's left after the first choices.
 3. The stock is removed, and so are sentences that give a closing date, a reference or a contact. What's left is compared in overlapping runs of four words. A plain repost matches without that.
 4. Ads that match, directly or through others, are one vacancy.
-5. If two ads were joined, and both name a third advertiser that has ads under two or more titles, its stock is checked too. Unless its ads under two titles have been read already, up to three are, and the ads are grouped again. If withdrawals leave fewer than two titles, more are asked for, until six have been tried. They count toward `--max-details` and `--rate`. If two titles still haven't been read, the two ads count in `ads_with_unchecked_stock`. **Stock that names nobody isn't checked in this way,** and nor is stock that only gives part of a name, so it can join two agencies' different jobs with no warning.
+5. If two ads were joined, and both name a third advertiser that has ads under two or more titles, its stock is checked too. Unless its ads under two titles have been read already, up to three are, and the ads are grouped again. If withdrawals leave fewer than two titles, more are asked for, until six have been tried. They count toward `--max-details` and `--rate`. If two titles still haven't been read, the two ads count in `ads_with_unchecked_stock`.
 
 NOTES.md has the details.
 
 ### Duties or a contact?
 A sentence gives a closing date, a reference or a contact if it has an email address, a phone number, or a cue such as "closes" or "call" with a number, a date or a name among the next five words. But **a place, a tool or a client isn't a contact.** So a name doesn't count if it comes after "about", "across", "for", "from", "in", "near" or "using", as in "enquiries from Medicare", and nor does anything after "close to". "Ask for Mei" is still a contact.
 
-**This rule can be wrong either way,** with no warning. "Call Telstra customers" and "Close the shop at 9pm" are ignored as if they weren't duties, so two jobs that differ only in such sentences may be one vacancy, and a copy of one may be missed. "Contact our manager in Bondi, Priya" is taken for duties, so a new name there counts as an edit.
-
-Two ads that have nothing but stock and such sentences are compared by those sentences, if they have the same title, or one of the sentences names the job, as in "Cleaner wanted, call 02 9555 0101". So one contact can still join two otherwise empty ads under one title.
+Two ads that have nothing but stock and such sentences are compared by those sentences, if they have the same title, or one of the sentences names the job, as in "Cleaner wanted, call 02 9555 0101".
 
 ### Plain reposts
-An ad is a plain repost of another if they have the same advertiser, title and description. In the description, case, punctuation, spacing and line breaks are ignored, and so are the sentences that give a closing date, a reference or a contact. Those are recognized by cues such as "closes" or "call", so one that's worded without a cue counts as an edit.
+An ad is a plain repost of another if they have the same advertiser, title and description. In the description, case, punctuation, spacing and line breaks are ignored, and so are the sentences that give a closing date, a reference or a contact.
 
 A plain repost counts as wholly similar to its original, at any `--similarity`, whatever stock other advertisers' ads show. Both still have to be read, and their place, pay and dates still have to fit.
 
@@ -189,13 +177,9 @@ There's one exception. If the advertiser's own ads show all of that description 
 ### What counts as stock
 Stock is wording that one advertiser uses for two different jobs, in ads that were read in this run. It's then removed from every ad, whoever placed it, before any two that aren't a plain repost are compared. It's found and removed wherever the lines break, so a heading is stock whether it has a line of its own or runs into a paragraph. A new title alone doesn't make a different job. Two ads are for different jobs if each has at least 10 words in sentences that the other lacks, and they have 40 such words between them.
 
-Ads that differ by less can't settle whether they're one job with a line changed, or two brief jobs under the same stock. If the advertiser's ads have already shown stock in either, the rest is taken for the job. Otherwise the program guesses, and **the title decides:**
+Ads that differ by less can't settle whether they're one job with a line changed, or two brief jobs under the same stock. If the advertiser's ads have already shown stock in either, the rest is taken for the job. Otherwise the program guesses, and the title decides:
 - Under the same title, they're one job.
 - Under different titles, they're two jobs if each has a sentence, of five words or more, that the other lacks. If the titles have no word in common, it's enough that one ad adds 20 words.
-
-The guess can be wrong either way, and the report doesn't say when it was used. If an employer's only two ads have one title, and a short sentence of duties each, they're counted as one vacancy. If its only two ads are a job and a repost with a new title and a replaced sentence, they're counted as two.
-
-Three more limits apply. A repost with more than a sentence or so replaced looks like a different job, so the wording that it kept is taken for stock, and other ads that have only that wording are counted separately, apart from plain reposts. So an agency's two ads for one job, under different opening paragraphs, are two vacancies. Duties are lost with a paragraph that's at least half stock, unless about 25 words of them are in sentences that have no stock, and then an edited repost or a copy is counted as new. And stock that no single advertiser was seen to use for two jobs isn't found, so it can still join two ads. Nor is a phrase of under four words, unless it's next to other stock or is a whole sentence or line in both jobs.
 
 ## The services
 Each gets its token as `Authorization: Bearer`. A list has the ads that were up on any day between two dates. A description is plain text, with a line for each paragraph. Fields marked `?` may be missing or null.
@@ -218,3 +202,58 @@ An odd ad doesn't stop the run:
 
 An ad whose pay or closing date was treated so gets one line on standard error, with its service, its id and which it was. Anything else that's malformed, such as an ad with no title, stops the run.
 
+## Limits
+### Limits that give no warning
+In each of these cases, the report looks whole and the exit code is 0.
+
+**Two openings can be counted as one.**
+- Stock is only found if one advertiser is seen to use it for two jobs, in ads that the run reads. Other stock can still join two ads, and so can a phrase of under four words, unless it's next to other stock or is a whole sentence or line in both jobs.
+- A quoted employer's stock isn't checked if it names nobody, or only gives part of a name, so it can join two agencies' different jobs.
+- Where the title has to decide, it can be wrong. If an employer's only two ads have one title, and a short sentence of duties each, they're one vacancy.
+- If an advertiser has two templates that share a heading such as "About us", two brief jobs under one of them can be merged, when only the other is known as stock.
+- Duties such as "Call Telstra customers" or "Close the shop at 9pm" are taken for a contact or a closing date, so two jobs that differ only in those may be one vacancy.
+- One contact can join two otherwise empty ads under one title.
+- One agency ad can join two employers' openings, if it quotes both, or has little more than a sentence that both use.
+- An ad with no pay can join two ads whose pay doesn't fit, if it matches both.
+
+**One opening can be counted as two.**
+- A small change of title hides a repost, unless the teasers are alike. "Nurse" and "Nurses" are never compared, and nor are "Cleaner - REQ4821" and "Cleaner - REQ5930".
+- A suburb that's written differently, such as "Bondi" and "Bondi NSW 2026", is another place.
+- A repost with more than a sentence or so replaced looks like a different job. The wording that it kept is then taken for stock, and other ads that have only that wording are counted separately, apart from plain reposts. So an agency's two ads for one job, under different opening paragraphs, are two vacancies.
+- If an employer's only two ads are a job and a repost with a new title and a replaced sentence, the title decides that they're two jobs.
+- A contact that isn't recognized is taken for duties, so a new name there counts as an edit. That's so of "Reach out to Mei Tanaka" and of "Contact our manager in Bondi, Priya". The other way round, a copy may be missed if its duties are taken for a contact.
+- Duties are lost with a paragraph that's at least half stock, unless about 25 words of them are in sentences that have no stock. An edited repost or a copy is then counted as new.
+- In a language that has no spaces between words, such as Chinese, an agency's copy of a short ad may have too few runs to match.
+
+**`--title` can differ from the whole market.** It reads fewer ads, so it finds less stock. And a later repost that lacks the words isn't read just to join two earlier ads, so `--title` can call a repost new when the whole market doesn't.
+
+**An ad can be missed.**
+- The partner gives no total, so an ad that's missing from its pages isn't noticed. The board's total can't show a withdrawal that's hidden by a posting between the same two requests, and then an ad that stayed up can be skipped.
+- If a service lists one id twice, under two dates or in two regions, only one of the two is counted.
+
+**A store can mislead.**
+- A delisted ad is taken to close by the last Sunday counted by a run that listed it. So if you skip some weeks, a repost that was within the gap of its real closing date can be counted as new.
+- One run with a mistyped `--to`, far in the future, stays in the store. An ad that it listed with no closing date is continuing until then, even after it's taken down.
+- A description that changes while its summary stays the same isn't read again. If "Details to follow" was saved, that ad's repost is counted as new.
+- One id that's seen under an earlier date and then a later one is taken for a bump, even if the service lists both all along. The report then differs from one without a store.
+- A store doesn't know which services filled it, so the ads from a test board are counted as delisted vacancies.
+- An older store.mark that's put back alone isn't seen as damage. The records that were saved after it are ignored, and erased for good when a run next saves anything.
+- If you restore a backup while a run is using the store, that run succeeds, but it damages the restored store, and the next run refuses it.
+
+**The rate starts afresh in each run,** so several runs in a row can exceed `--rate` between them.
+
+### Limits that give a warning or an error
+- A pair is read with its samples or not at all. If `--max-details` is too small for that, which can take six ads, no run reads the pair, however often it's repeated.
+- With `--title`, other occupations' ads can cost requests and add to the warnings, as likely originals or as samples. An "Aged Care Nurse" needs another employer's earlier "Aged Care Cook" to be read.
+- A store remembers a 404 as a withdrawal, even if it was only a passing fault. The ad isn't asked for again until it changes, and is warned of if it's a likely duplicate.
+- A call is tried up to five times, but retries stop if most of a service's calls are failing. So if every detail request fails once, a run exits with 3 after a few dozen ads.
+- A malformed description stops the run with exit code 3, even if the ad was only being read ahead. Every run with `--read-ahead` that reaches that ad then fails.
+
+### Time and memory
+Nearly all of a run is spent waiting for the rate limit. These figures leave that out, and are from made-up markets.
+- A market of 74,000 ads, almost all read in full, took about 15 seconds of processor time and 1.5 GB, or 1.8 GB with a store. On another, grouping again after reading a quoted advertiser's ads added a third to the time.
+- Nothing is ever removed from a store, and one with 74,000 ads and their descriptions took 194 MB. Each run reads all of it, and holds every saved ad's summary in memory, but only its own ads' descriptions.
+- An advertiser with thousands of near-identical ads is slow, since every two of them are compared. 4,800 took 15 to 45 seconds, or 70 if every paragraph of each was edited.
+- A common title is costly, even with a small `--max-details`. 5,000 ads with one title in one region took 1.3 GB, and 10,000 took 5.4 GB. One chain's 20,000 ads, all with "Team Member" in their titles, took about 30 seconds, and 40,000 took over four minutes.
+- `--title` saves requests. On a market of 69,000 ads, an occupation with 1,700 took 3,100 requests in place of 68,000.
+- With 40,000 saved ads that have the words, and one vacancy that was reposted weekly for a year without them, `--title` took about as long as the whole market. But each step back looks again for the stock of the advertisers whose ads it reads. So it's slower if hundreds of advertisers have such a vacancy, or if one does that has thousands of the ads.
