@@ -107,7 +107,7 @@ Two jobs are only tested, and everything below relies on them:
 
 **Reposts are read.** It's proved that the search begins one gap before the first week, and that two ads are likely duplicates exactly when their place, pay and dates fit and their titles or teasers are alike. With no `--max-details`, both are then chosen to be read, unless the later one lacks the words of `--title`. Following a vacancy further back, through ads that lack the words, is only tested. So is the rule that other occupations' duplicates get no requests, unless they're stock samples or likely originals.
 
-**Reposts are grouped.** It's proved that likely duplicates are one vacancy if they're read, share the runs that a match needs, and reach `--similarity` without the stock. A plain repost and its original are one vacancy at any `--similarity`, if they're read and fit in place, pay and dates. In both cases, an ad with no suburb is kept from its match if their vacancies are in different suburbs. Nor do two ads under different titles match if they have only stock and contacts, and those don't name the job. Telling which ads are like that is only tested. So is whether a real repost reaches `--similarity`, and keeps its duties when the stock is removed.
+**Reposts are grouped.** It's proved that likely duplicates are one vacancy if they're read, share the runs that a match needs, and reach `--similarity` without the stock. It's proved that two ads are a plain repost exactly when they have the same advertiser, title and description, and each has a word outside that advertiser's stock. They're then one vacancy at any `--similarity`, if they're read and fit in place, pay and dates. There are two exceptions. An ad with no suburb is kept from its match if their vacancies are in different suburbs. And two ads under different titles don't match if they have only stock and contacts, and those don't name the job. Telling which ads the second covers is only tested. So is whether a real repost reaches `--similarity`, and keeps its duties when the stock is removed.
 
 **The weeks are counted as described.** It's proved that they run from Monday to Sunday with none missing, and that a vacancy is never new outside the week of its first ad. In later weeks, it's continuing exactly when one of its ads is up. With `--title`, it's only counted in the weeks when an ad with the words is up, and hiding its other ads doesn't change whether it's new or continuing. That it's new in its first week is only tested, and so is the number of ads in each week.
 
@@ -119,7 +119,7 @@ Two jobs are only tested, and everything below relies on them:
 
 **Odd ads don't stop a run.** That's only tested, along with the line that names such an ad. It's proved that the function that reads a closing date moves one that's too early to the day of posting, and changes no other.
 
-**A store only saves requests.** It's proved that a saved description is only used for an ad that the run has chosen, and never in place of a fresh one. An ad isn't asked for if it's delisted, or has an answer that was saved after its last saved change. It's only tested that each change is saved, and that the whole report is the same with a store as without, while the ads stay the same.
+**A saved answer stands in for a request.** It's proved that a saved description is only used for an ad that the run has chosen, and never in place of a fresh one. An ad isn't asked for if it's delisted, or has an answer that was saved after its last saved change. It's only tested that each change is saved, and that the whole report is the same with a store as without, while the ads stay the same.
 
 **Delisted and bumped ads get the dates that are described below.** It's proved that a delisted ad is only included if its own dates, from before any bumps, have it up in the period searched. It closes on its own date or on the last Sunday saved for it, whichever is earlier, unless that Sunday is before it was posted. When a saved ad changes, it keeps its earlier date just if it's bumped within the gap, or its posting date, advertiser, title and place stay the same. It's grouped and counted from that date, and nothing else about a listed ad is altered. It's only tested that the right Sunday is saved, that saving other ads leaves an ad's date alone, and that every such ad is included, with its last description.
 
