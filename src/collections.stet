@@ -8,10 +8,12 @@ pub fn positions_where<T>(items: [T], is_wanted: pure fn(T) -> Bool) -> Set<Size
   Set.of(List<Size>.filled_by(items.size, at => at).filter(at => is_wanted(items[at])))
 }
 
-pub fn put_all<K: Key + Copy, V: Copy>(edit map: Map<K, V>, take more: Map<K, V>) {
+pub fn put_all<K: Key + Copy, V: Copy>(edit map: Map<K, V>, more: Map<K, V>) {
+  from more
+
   claim every key: K {
-    identical(map.get(key), (old more).get(key) else (old map).get(key))
+    identical(map.get(key), more.get(key) else (old map).get(key))
   }
 
-  for key, value in take more { map[key] = value }
+  for key, value in more { map[key] = value }
 }

@@ -109,6 +109,7 @@ pub fn Rounds.advance(edit self, take answers: Map<Key, Text>) -> Findings? {
   none
 }
 
+// It takes the answers so that they're dropped here, and not held twice while the ads are grouped.
 fn Rounds.record(edit self, take answers: Map<Key, Text>) {
   require not answers.any((key, _) => @descriptions.has(key))  // No ad is chosen twice.
 
